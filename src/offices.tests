@@ -1,0 +1,62 @@
+import test_tabs { css }
+import server/scenarios { TestClient }
+import ./account { joined, signed_in }
+import ./main { play }
+
+with scenarios
+
+// Returns the new office's id.
+pub fn add_office(editor: TestClient, name: Str) -> Text {
+  editor.send(Server.offices.add(Office { name, address: "1 Rizal Street" }))
+}
+
+pub fn close_office(editor: TestClient, name: Str) {
+  all = editor.send(Server.offices.list())
+  listed = all.first_where(it => it.office.name == name) else panic("there's no such office")
+  closing = Edit.of(listed.office, Office { ..listed.office, is_open: false })
+  _ = editor.send(Server.offices.update(listed.id, closing))
+}
+
+test "an editor adds an office, and later closes it" with test_tabs {
+  play(() => {
+    tab = signed_in("admin").open_tab("/offices")
+    expect tab.is_visible("There are no payout offices yet.")
+    tab.click("Add an office")
+    tab.type("Name", "Ormoc")
+    tab.type("Address", "Real Street")
+    tab.type("Opening hours", "8 to 5")
+    tab.click("Save")
+    expect tab.texts(css("tbody .office-name")) == ["Ormoc"] and tab.is_visible("8 to 5")
+
+    tab.click("Edit Ormoc")
+    tab.click("It's open, and pays out")
+    tab.click("Save")
+    expect tab.is_visible("Closed")
+  })
+}
+
+test "two offices can't have the same name" with test_tabs {
+  play(() => {
+    editor = signed_in("admin")
+    _ = (add_office(editor, "Ormoc"), add_office(editor, "Baybay"))
+    expect add_office(editor, " ORMOC") fails e and e.message == "Another office has that name."
+
+    tab = editor.open_tab("/offices")
+    tab.click("Edit Baybay")
+    tab.type("Name", "Ormoc")
+    tab.click("Save")
+    expect tab.has_text(css("dialog"), "Another office has that name.")
+  })
+}
+
+test "a clerk can read the offices, but not change them" with test_tabs {
+  play(() => {
+    _ = add_office(signed_in("admin"), "Ormoc")
+    clerk = joined("carlo")
+    tab = clerk.open_tab("/offices")
+    expect tab.is_visible("Ormoc") and not tab.is_visible("Add an office")
+    expect not tab.is_visible("Edit Ormoc")
+    expect add_office(clerk, "Baybay") fails e and e.kind is :forbidden
+    expect close_office(clerk, "Ormoc") fails e and e.kind is :forbidden
+  })
+}
