@@ -1,0 +1,69 @@
+// How names are compared. People write the same name in many ways, so "Brgy. Sto. Niño", "santo
+// nino" and "Santo-Nino" all have one key.
+import text_search
+
+table spelled_out(word: Str) -> Str? {
+  "sto"  => "santo"
+  "sta"  => "santa"
+  "sn"   => "san"
+  "gen"  => "general"
+  "pres" => "president"
+  "pob"  => "poblacion"
+  "mt"   => "mount"
+  else   => none
+}
+
+// These say what sort of place it is, and people add them or leave them out as they like.
+fn is_filler(word: Str) -> Bool {
+  word is "barangay" | "brgy" | "bgy" | "barrio" | "sitio" | "city" | "municipality" | "of"
+}
+
+const word_bytes = ascii_set_where(c => c is 'a'..='z' | '0'..='9')
+
+// The words that count, in lower case and without accents or abbreviations.
+pub fn words(text: Str) -> List<Text> {
+  var spaced = ""
+  for byte in text_search.fold(text).bytes {
+    spaced.push_char(if word_bytes.has(byte) { Char(byte) } else { ' ' })
+  }
+
+  all = spaced.words().list().map(word => Text(spelled_out(word) else word))
+  telling = all.filter(word => not is_filler(word))
+  if telling.is_empty() { all } else { telling }
+}
+
+// A key has no spaces, since "Lapu-Lapu" is also written "Lapulapu".
+pub fn key(text: Str) -> Text { words(text).join("") }
+
+// The key of each run of whole words, which are all the keys that find this name.
+pub fn keys_in(text: Str) -> List<Text> {
+  all = words(text)
+  var keys = List<Text>()
+  for start in 0..all.size {
+    for end in start + 1..=all.size { keys.push(all[start..end].join("")) }
+  }
+
+  keys
+}
+
+// Whether one key is likely to be a mistyping of the other. A longer name is allowed more slips.
+pub fn is_close(a: Str, b: Str) -> Bool {
+  allowed = if min(a.size, b.size) < 7 { 1 } else { 2 }
+  (a.size - b.size).abs() <= allowed and edit_distance(a.bytes, b.bytes) <= allowed
+}
+
+// The fewest bytes that have to be added, removed or replaced to turn one into the other.
+fn edit_distance(a: [u8], b: [u8]) -> Int {
+  var costs = List.filled_by(b.size + 1, j => Int(j))
+  for i, byte in a {
+    var diagonal = costs[0]
+    costs[0] = i + 1
+    for j, other in b {
+      replaced = diagonal + (if byte == other { 0 } else { 1 })
+      diagonal = costs[j + 1]
+      costs[j + 1] = min(replaced, min(costs[j], diagonal) + 1)
+    }
+  }
+
+  costs[b.size]
+}

@@ -1,0 +1,28 @@
+test "the ways to write one name have one key" {
+  expect key(each("Santo Niño", "Brgy. Sto. Niño", " santo  nino ", "STO-NINO")) == "santonino"
+  expect key("Santo Nin\u{303}o") == "santonino"
+  expect key(each("Lapu-Lapu City", "City of Lapulapu")) == "lapulapu"
+  expect key(each("Barangay 12", "bgy 12")) == "12"
+}
+
+test "a name that's only filler keeps its words" {
+  expect key("Barangay") == "barangay"
+  expect key(each("", " ", "?!")) == ""
+}
+
+test "a name is found by any run of its whole words" {
+  expect keys_in("San Isidro (Pob.)")
+    == ["san", "sanisidro", "sanisidropoblacion", "isidro", "isidropoblacion", "poblacion"]
+}
+
+test "every name is found by its own key" (name: Text) {
+  expect key(name).is_empty() or keys_in(name).has(key(name))
+}
+
+test "a slip or two is close, and another name isn't" {
+  expect is_close("sanisidro", each("sanysidro", "sanisdro", "sanisirdo", "sanisidroo"))
+  expect not is_close("sanisidro", each("sanpedro", "sanjose", ""))
+  expect is_close("rizal", "risal") and not is_close("rizal", "real")
+}
+
+expect edit_distance("kitten", "sitting") == 3
