@@ -1,0 +1,52 @@
+// What the directory says about one place.
+import json { Json }
+import ./provinces { Province }
+import ./spelling
+
+pub type Name = Text
+  where it.char_count() <= 80 and has_letter_or_digit(it), "Enter a name of up to 80 characters."
+
+pub fn has_letter_or_digit(text: Str) -> Bool {
+  text.bytes.any(byte => byte is 'a'..='z' | 'A'..='Z' | '0'..='9')
+}
+
+pub table Kind | label: Str {
+  village | "Village"
+  town | "Town or city"
+}
+
+// A detail that nobody knows is none. `town` is the one that a village is in, so a town has none. A
+// place that turns out to be a duplicate is unlisted, which keeps it out of lookups.
+pub data Entry {
+  name: Name,
+  kind: Kind = :village,
+  town: Name? = none,
+  province: Province? = none,
+  landmark: Name? = none,
+  nicknames: List<Name> = [],
+  old_names: List<Name> = [],
+  office_id: Text? = none,
+  is_listed: Bool = true,
+}
+
+// Everyone may see all of an entry, and propose any of it.
+pub Entry is Json
+
+// Its name, and each that it used to have.
+pub fn Entry.official_names(self) -> List<Name> { [copy @name] + @old_names }
+
+pub fn Entry.all_names(self) -> List<Name> { @official_names() + @nicknames }
+
+// The old names that are worth showing, which leaves out other spellings of its present one.
+pub fn Entry.former_names(self) -> List<Name> {
+  @old_names.filter(name => spelling.key(name) != spelling.key(@name))
+}
+
+pub fn Entry.keeps_names_of(self, earlier: Entry) -> Bool {
+  (earlier.name == @name or @old_names.has(earlier.name))
+    and earlier.old_names.all(name => name == @name or @old_names.has(name))
+}
+
+pub fn has_name(names: [Name], name: Str) -> Bool {
+  names.any(other => spelling.key(other) == spelling.key(name))
+}

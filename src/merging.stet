@@ -1,0 +1,55 @@
+// What an entry becomes when a correction is approved. Others may have been approved since it was
+// proposed, so a correction is what its author changed, and not all that their form held.
+import ../share/entries { Entry, Name, has_name }
+
+// `was` is the entry that the author saw, and `wanted` is what they made of it.
+pub fn merged(current: Entry, was: Entry, wanted: Entry) -> Entry {
+  claim result.keeps_names_of(current)
+
+  claim result.name == (if wanted.name == was.name { current.name } else { wanted.name })
+  claim result.kind == (if wanted.kind == was.kind { current.kind } else { wanted.kind })
+  claim result.town == (if wanted.town == was.town { current.town } else { wanted.town })
+  claim result.province
+    == (if wanted.province == was.province { current.province } else { wanted.province })
+  claim result.landmark
+    == (if wanted.landmark == was.landmark { current.landmark } else { wanted.landmark })
+  claim result.office_id
+    == (if wanted.office_id == was.office_id { current.office_id } else { wanted.office_id })
+
+  // The harm would be to lose a nickname that this author never removed.
+  claim every nickname in current.nicknames {
+    result.nicknames.has(nickname)
+      or (was.nicknames.has(nickname) and not wanted.nicknames.has(nickname))
+  }
+
+  name = pick(current.name, was.name, wanted.name)
+  Entry {
+    old_names: old_names_after(current, name, wanted.old_names),
+    name,
+    kind: pick(current.kind, was.kind, wanted.kind),
+    town: pick(current.town, was.town, wanted.town),
+    province: pick(current.province, was.province, wanted.province),
+    landmark: pick(current.landmark, was.landmark, wanted.landmark),
+    nicknames: merged_nicknames(current.nicknames, was.nicknames, wanted.nicknames),
+    office_id: pick(current.office_id, was.office_id, wanted.office_id),
+    is_listed: pick(current.is_listed, was.is_listed, wanted.is_listed),
+  }
+}
+
+fn pick<T: Copy + Equal + Owned>(current: T, was: T, wanted: T) -> T {
+  if wanted == was { copy current } else { copy wanted }
+}
+
+fn merged_nicknames(current: [Name], was: [Name], wanted: [Name]) -> List<Name> {
+  kept = current.filter(nickname => wanted.has(nickname) or not was.has(nickname))
+  kept + wanted.filter(nickname => not was.has(nickname) and not has_name(kept, nickname))
+}
+
+fn old_names_after(current: Entry, name: Name, proposed: [Name]) -> List<Name> {
+  claim current.name == name or result.has(current.name)
+  claim every old_name in current.old_names { old_name == name or result.has(old_name) }
+
+  known = current.old_names + [copy current.name]
+  all = known + proposed.filter(other => not has_name(known, other))
+  all.filter(other => other != name)
+}
