@@ -1,10 +1,13 @@
 // What the server saves. Rows are held in memory, and each change is synced to a log on disk before
 // the reply is sent.
 import server/members
+import server/private_rows { Private }
 import server/saved_state
 import server/store
 import ../share/office { Office }
+import ./records { Change, ChangeIndexes, Place, PlaceIndexes, Reason }
 import ./roles { Role }
+import ./row_rules
 
 // A form shows the message that follows each `where`.
 pub type UserName = Text
@@ -14,6 +17,11 @@ pub type State {
   // By user id. Show these to others, and not email addresses.
   pub names: store.Table<Text, UserName> = store.Table(),
   pub offices: store.Table<Text, Office> = store.Table(),  // by id
+  pub places: store.Table<Text, Place, store.InMemory, PlaceIndexes> = store.Table(),
+  pub changes: store.Table<Text, Change, store.InMemory, ChangeIndexes> = store.Table(),
+
+  // Why a change was declined, by its id. That's between its author, who owns the row, and editors.
+  pub reasons: store.Table<Text, Private<Reason>> = store.Table(),
 }
 
 pub State is store.Tables
@@ -36,7 +44,7 @@ pub State is saved_state.Stored {
 
   // This runs after every write. If a rule is broken, nothing is saved.
   fn rules(before: State, after: State, edit tx: saved_state.Tx) {
-    State { names, offices } = after
+    State { names, offices, places, changes, reasons } = after
     is_editor = tx.role >= Role.editor.rank()
 
     only_own_name = names.all_changes(before.names, (member_id, _, _) => member_id == tx.user_id)
@@ -48,5 +56,50 @@ pub State is saved_state.Stored {
     kept_offices =
       tx.keeps_rule("only an editor changes an office, and none is deleted", offices_stay)
     proved require kept_offices
+
+    are_approved = places.all_changes(before.places, (id, _, place) => {
+      is_editor
+        and place is some(changed)
+        and row_rules.is_newly_approved(before, after, id, changed)
+    })
+
+    kept_approvals = tx.keeps_rule("a place only changes as an editor has approved", are_approved)
+    proved require kept_approvals
+
+    names_stay = places.all_changes(before.places, (_, old_place, new_place) => {
+      row_rules.keeps_its_names(old_place, new_place)
+    })
+
+    kept_names = tx.keeps_rule("a place keeps every name that it has had", names_stay)
+    proved require kept_names
+
+    proposals_stay = changes.all_changes(before.changes, (_, old_change, new_change) => {
+      row_rules.keeps_its_proposal(old_change, new_change, tx.user_id)
+    })
+
+    kept_proposals =
+      tx.keeps_rule("a proposal is its author's, and is never rewritten", proposals_stay)
+    proved require kept_proposals
+
+    are_decided_once = changes.all_changes(before.changes, (_, old_change, new_change) => {
+      row_rules.is_rightly_decided(old_change, new_change, tx.user_id, is_editor)
+    })
+
+    kept_decisions = tx.keeps_rule("a change is decided once, by someone who may", are_decided_once)
+    proved require kept_decisions
+
+    reasons_stay =
+      reasons.all_changes(before.reasons, (_, old_reason, _) => is_editor and old_reason is none)
+    tx.guard_rule("only an editor gives a reason, and it's never rewritten", reasons_stay)
+  }
+
+  fn invariants(before: State, after: State, edit checks: saved_state.Checks) {
+    offices_exist = after.places.all_new_values(
+      before.places,
+      place => place.entry.office_id,
+      office_id => if office_id is some(id) { after.offices.has(id) } else { true },
+    )
+
+    checks.guard_rule("a place's office exists", offices_exist)
   }
 }

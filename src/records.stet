@@ -1,0 +1,64 @@
+// The rows that are saved for places and for changes to them.
+import server/store
+import ../share/entries { Entry }
+import ../share/spelling
+
+// `change_id` is the approved change that made the entry what it is.
+pub data Place { entry: Entry, change_id: Text }
+
+pub type Note = Text where it.char_count() <= 500, "Keep this to 500 characters."
+
+pub type Reason = Text
+  where not it.is_blank() and it.char_count() <= 500, "Say why, in up to 500 characters."
+
+// What someone asked for. `was` is the entry that they were correcting, or none for a new place.
+pub data Proposal {
+  place_id: Text,
+  was: Entry?,
+  wanted: Entry,
+  note: Note = "",
+  author_id: Text,
+  at: Moment,
+}
+
+// `before` and `after` can differ from the proposal's entries, if another change came in between.
+pub data Approval { editor_id: Text, at: Moment, before: Entry?, after: Entry }
+
+pub data Refusal { editor_id: Text, at: Moment }
+
+pub type Outcome = waiting | approved(Approval) | declined(Refusal) | withdrawn
+
+pub data Change { proposal: Proposal, outcome: Outcome = :waiting }
+
+pub data ChangeIndexes {
+  place: store.Index<Text>,
+  author: store.Index<Text>,
+  waiting: store.Index<Moment>,
+}
+
+pub ChangeIndexes is store.Indexes<Text, Change> {
+  fn add_keys(edit self, _id: Text, change: Change) {
+    @place.add(change.proposal.place_id)
+    @author.add(change.proposal.author_id)
+    if change.outcome is :waiting { @waiting.add(change.proposal.at) }
+  }
+}
+
+// These have only the places that are listed.
+pub data PlaceIndexes {
+  name: store.Index<Text>,  // by each key that finds the place
+  town_and_name: store.Index<(Text, Text)>,
+}
+
+pub PlaceIndexes is store.Indexes<Text, Place> {
+  fn add_keys(edit self, _id: Text, place: Place) {
+    entry = place.entry
+    if not entry.is_listed { return }
+    for key in Set.of(entry.all_names().flat_map(name => spelling.keys_in(name))) { @name.add(key) }
+    for key in Set.of(entry.official_names().map(name => spelling.key(name))) {
+      @town_and_name.add((town_key(entry), copy key))
+    }
+  }
+}
+
+pub fn town_key(entry: Entry) -> Text { spelling.key(entry.town else "") }
