@@ -3,14 +3,14 @@
 // They're in the order that a sender is likely to know them, which settles a tie between two
 // questions. `takes_other` says that an answer which is on no record still means something. A place
 // is in only one town, but it can be near any number of landmarks that nobody has written down.
-pub table Detail | label: Str | question: Str | in_filipino: Str | takes_other: Bool {
-  province | "Province" | "Which province is it in?" | "Saang probinsya po?" | true
-  town | "Town" | "Which town or city is it in?" | "Saang bayan o lungsod po?" | true
-  islands | "Island group" | "Is it in Luzon, the Visayas or Mindanao?" | "Sa Luzon, Visayas o Mindanao po?" | true
-  full_name | "Full name" | "What's its full name?" | "Ano po ang buong pangalan ng lugar?" | false
-  kind | "Town or village" | "Is it a town or a village?" | "Bayan po ba ito o barangay?" | false
-  landmark | "Landmark" | "What landmark is it near?" | "Ano pong palatandaan ang malapit?" | false
-  nickname | "Other name" | "Does it go by another name?" | "May iba po ba itong tawag?" | false
+pub table Detail | label: Str        | question: Str                              | in_filipino: Str                      | takes_other: Bool {
+  province       | "Province"        | "Which province is it in?"                 | "Saang probinsya po?"                 | true
+  town           | "Town"            | "Which town or city is it in?"             | "Saang bayan o lungsod po?"           | true
+  islands        | "Island group"    | "Is it in Luzon, the Visayas or Mindanao?" | "Sa Luzon, Visayas o Mindanao po?"    | true
+  full_name      | "Full name"       | "What's its full name?"                    | "Ano po ang buong pangalan ng lugar?" | false
+  kind           | "Town or village" | "Is it a town or a village?"               | "Bayan po ba ito o barangay?"         | false
+  landmark       | "Landmark"        | "What landmark is it near?"                | "Ano pong palatandaan ang malapit?"   | false
+  nickname       | "Other name"      | "Does it go by another name?"              | "May iba po ba itong tawag?"          | false
 }
 
 // `value` is none if the sender doesn't know.

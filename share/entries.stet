@@ -11,8 +11,8 @@ pub fn has_letter_or_digit(text: Str) -> Bool {
 }
 
 pub table Kind | label: Str {
-  village | "Village"
-  town | "Town or city"
+  village      | "Village"
+  town         | "Town or city"
 }
 
 // A detail that nobody knows is none. `town` is the one that a village is in, so a town has none. A

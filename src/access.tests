@@ -1,9 +1,12 @@
 import server/access_test { Customer }
 import server/scenarios { anonymous }
 import server/two_worlds
+import ../share/entries { Name }
 import ./account { joined, signed_in }
 import ./main { play }
+import ./offices { add_office }
 import ./people { invited }
+import ./proposals { add, village }
 
 // This fails if a user can see or change what's another's, or use what's only for staff. It finds
 // each export by itself. The directory is the same for everyone, so what reads it is `:shared`.
@@ -13,6 +16,9 @@ test "each route keeps users apart" with scenarios {
     :shared("/_calls/account/join"),
     :shared("/_calls/reset/*"),
     :shared("/_calls/offices/list"),
+    :shared("/_calls/places/*"),
+    :shared("/_calls/proposals/add_place"),
+    :shared("/_calls/proposals/correct"),
   ])
 }
 
@@ -45,10 +51,14 @@ fn set_up_users(name: Str) -> Customer {
   expect signed_out.post("/_calls/sign_out", "").status() == 204
   ((editor, _), (leaver, leaver_id)) =
     (invited("editor-{name}", :editor), invited("left-{name}", :editor))
+  office_id = add_office(admin, "Office of {name}")
+  _ = add(user, village("San Isidro", Name.of(name), :leyte, office_id))
   Customer {
     people: [user],
     staff: [copy admin, copy editor],  // They may see every user's data.
-    staff_only: ["/_calls/people/*", "/_calls/offices/add", "/_calls/offices/update"],
+    staff_only: [
+      "/_calls/people/*", "/_calls/offices/add", "/_calls/offices/update", "/_calls/review/*",
+    ],
     refused: [(signed_out, "/_calls/account/me"), (editor, only_for_admins)],
     leavers: [(leaver, admin.new_call(Server.people.set_disabled(leaver_id, true)))],
   }

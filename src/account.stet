@@ -18,7 +18,7 @@ export query me(user: User, db: State) -> Profile {
   Profile {
     name: name_of(db, user.id),
     role: roles.with_rank(user.role),
-    is_editor: access.is_editor(user),
+    is_editor: access.may_approve(user.role),
   }
 }
 

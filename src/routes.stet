@@ -5,7 +5,10 @@ import ./account
 import ./account_mail
 import ./offices
 import ./people
+import ./places
+import ./proposals
 import ./reset
+import ./review
 import ./state { database }
 
 // To keep one user from filling the server, add `calls_per_tenant` (`stet doc OVERLOAD`).
@@ -20,7 +23,10 @@ pub fn add(edit router: backend.Router) {
   account.add_routes(edit router)
   offices.add_routes(edit router)
   people.add_routes(edit router)
+  places.add_routes(edit router)
+  proposals.add_routes(edit router)
   reset.add_routes(edit router)
+  review.add_routes(edit router)
   backend.add_sign_out(edit router, database)
   router.background(() => account_mail.send_codes(database))
   router.background(() => account_mail.send_links(database))

@@ -24,7 +24,12 @@ pub fn keeps_its_proposal(old_change: Change?, new_change: Change?, user_id: Str
   }
 }
 
-pub fn is_rightly_decided(old_change: Change?, new_change: Change?, user_id: Str, is_editor: Bool) -> Bool {
+pub fn is_rightly_decided(
+  old_change: Change?,
+  new_change: Change?,
+  user_id: Str,
+  is_editor: Bool,
+) -> Bool {
   if old_change is some(earlier) and earlier.outcome is not :waiting { return false }
   later = new_change else return true
   match later.outcome {

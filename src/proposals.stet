@@ -1,0 +1,78 @@
+// Proposing a change to the directory, and taking it back.
+import calls { Edit }
+import server/backend { Tx, User }
+import ../share/entries { Entry }
+import ./access
+import ./records { Change, Note, Proposal }
+import ./review
+import ./state { State }
+import ./vetting
+
+// Returns the new place's id, which is also that of the change that adds it.
+// allow(mass-assignment): anyone may propose every field of an entry
+export mutation add_place(
+  user: User,
+  edit db: State,
+  edit tx: Tx,
+  entry: Entry,
+  note: Note,
+) -> Text {
+  wanted = vetting.vetted(db, entry, none)
+  id = tx.new_id()
+  submit(edit db, tx, id, Proposal {
+    place_id: id,
+    was: none,
+    wanted,
+    note,
+    author_id: user.id,
+    at: tx.now,
+  })
+
+  id
+}
+
+// allow(mass-assignment): anyone may propose every field of an entry
+export mutation correct(
+  user: User,
+  edit db: State,
+  edit tx: Tx,
+  place_id: Text,
+  change: Edit<Entry>,
+  note: Note,
+) -> Entry {
+  was = access.place(db, place_id).entry
+  wanted = vetting.vetted(db, change.over(was), was)
+  proposal = Proposal { place_id, was, wanted, note, author_id: user.id, at: tx.now }
+  if review.outcome_of(proposal, was) == was { fail calls.invalid("You haven't changed anything.") }
+
+  id = tx.new_id()
+  submit(edit db, tx, id, proposal)
+  access.place(db, place_id).entry
+}
+
+export mutation withdraw(user: User, edit db: State, id: Text) {
+  change = access.own_change(db, user, id)
+  review.check_is_waiting(change)
+  db.changes.put(id, Change { ..change, outcome: :withdrawn })
+}
+
+// An editor's own change needs nobody else's approval.
+fn submit(edit db: State, tx: Tx, id: Str, proposal: Proposal) {
+  vetting.check_is_no_duplicate(db, proposal.place_id, proposal.was, proposal.wanted)
+  if access.may_approve(tx.role) {
+    db.changes.insert(id, Change { proposal })
+    review.put_into_effect(edit db, tx, id, proposal)
+  } else if is_already_waiting(db, proposal) {
+    fail calls.invalid("The same change is already waiting for the editor.")
+  } else {
+    db.changes.insert(id, Change { proposal })
+  }
+}
+
+fn is_already_waiting(db: State, proposal: Proposal) -> Bool {
+  db.changes.all_by(it => it.waiting).values().any(change => {
+    other = change.proposal
+    (other.was, other.wanted) == (proposal.was, proposal.wanted)
+      and (other.was is none or other.place_id == proposal.place_id)
+  })
+}

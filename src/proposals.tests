@@ -1,0 +1,122 @@
+import server/scenarios { TestClient }
+import ../share/provinces { Province }
+import ../share/entries { Name }
+import ./account { joined, signed_in }
+import ./main { play }
+import ./offices { add_office, close_office }
+import ./places
+
+with scenarios
+
+pub fn village(name: Name, town: Name?, province: Province?, office_id: Text? = none) -> Entry {
+  Entry { name, town, province, office_id }
+}
+
+// Returns the place's id, which is also the change's.
+pub fn add(person: TestClient, entry: Entry) -> Text {
+  person.send(Server.proposals.add_place(entry, ""))
+}
+
+pub fn entry_of(person: TestClient, id: Str) -> Entry { person.send(Server.places.entry(id)) }
+
+pub fn amend(person: TestClient, id: Str, make_edit: fn(edit Entry)) {
+  was = entry_of(person, id)
+  var wanted = copy was
+  make_edit(edit wanted)
+  _ = person.send(Server.proposals.correct(id, Edit.of(was, wanted), ""))
+}
+
+test "a clerk's change waits, and an editor's takes effect at once" {
+  play(() => {
+    (editor, clerk) = (signed_in("admin"), joined("carlo"))
+    proposed = add(clerk, village("San Isidro", "Palo", :leyte))
+    expect entry_of(clerk, proposed) fails e and e.kind is :not_found
+
+    id = add(editor, village("San Isidro", "Dulag", :leyte))
+    amend(clerk, id, entry => entry.town = "Tanauan")
+    expect entry_of(clerk, id).town == "Dulag"
+    amend(editor, id, entry => entry.town = "Tolosa")
+    expect entry_of(clerk, id).town == "Tolosa"
+  })
+}
+
+test "an entry is tidied" {
+  play(() => {
+    editor = signed_in("admin")
+    untidy = Entry {
+      name: " San  Isidro ",
+      kind: :town,
+      town: "Palo",
+      nicknames: ["Isid ", "ISID"],
+    }
+
+    expect entry_of(editor, add(editor, untidy))
+      == Entry { name: "San Isidro", kind: :town, nicknames: ["Isid"] }
+  })
+}
+
+test "a proposal is refused if it changes nothing, or repeats one that's waiting" {
+  play(() => {
+    (editor, clerk) = (signed_in("admin"), joined("carlo"))
+    id = add(editor, village("San Isidro", "Palo", :leyte))
+    expect amend(clerk, id, entry => entry.name = "San Isidro ") fails e
+      and e.message == "You haven't changed anything."
+
+    amend(clerk, id, entry => entry.town = "Dulag")
+    expect amend(joined("bea"), id, entry => entry.town = "Dulag") fails e
+      and e.message == "The same change is already waiting for the editor."
+  })
+}
+
+test "a correction from a form that's out of date is refused" {
+  play(() => {
+    editor = signed_in("admin")
+    first = village("San Isidro", "Palo", :leyte)
+    id = add(editor, first)
+    amend(editor, id, entry => entry.town = "Dulag")
+    late = Server.proposals.correct(id, Edit.of(first, Entry { ..first, landmark: "Pier" }), "")
+    expect joined("carlo").send(late) fails e and e.code == "changed_elsewhere"
+  })
+}
+
+test "a place can't be given an office that has closed, but may keep one" {
+  play(() => {
+    editor = signed_in("admin")
+    ormoc = add_office(editor, "Ormoc")
+    id = add(editor, village("San Isidro", "Palo", :leyte, ormoc))
+    close_office(editor, "Ormoc")
+    amend(editor, id, entry => entry.landmark = "Pier")
+    expect add(editor, village("Luna", none, none, ormoc)) fails e
+      and e.message == "Ormoc has closed."
+    expect add(editor, village("Luna", none, none, "x")) fails e
+      and e.message == "There's no such office."
+  })
+}
+
+test "a place isn't listed twice, but a namesake that may be another is let in" {
+  play(() => {
+    editor = signed_in("admin")
+    palo = Entry { ..village("Santo Niño", "Palo", :leyte), landmark: "Pier" }
+    id = add(editor, palo)
+    expect add(editor, village("Sto. Nino", "PALO", :leyte)) fails e
+      and e.message.starts_with("That place is already in the directory.")
+
+    _ = add(editor, Entry { ..palo, landmark: "Market" })
+    _ = add(editor, village("Santo Niño", "Palo", :cebu))
+    _ = add(editor, village("Santo Niño", none, :leyte, add_office(editor, "Ormoc")))
+    vague = add(editor, village("Santo Niño", none, :leyte))
+    expect amend(editor, vague, entry => entry.town = "Palo") fails e and e.kind is :invalid
+
+    amend(editor, id, entry => entry.is_listed = false)
+    _ = add(editor, palo)
+    expect amend(editor, id, entry => entry.is_listed = true) fails e and e.kind is :invalid
+  })
+}
+
+test "a place can't have endless nicknames" {
+  play(() => {
+    nicknames = List.filled_by(13, n => Name.of("Purok {n}") else panic("that's a name"))
+    expect add(signed_in("admin"), Entry { name: "Luna", nicknames }) fails e
+      and e.message.contains("up to 12 nicknames")
+  })
+}

@@ -1,0 +1,58 @@
+// An editor's decision on a change.
+import calls { Seen }
+import server/backend { Staff, Tx }
+import server/private_rows { Private }
+import ../share/entries { Entry }
+import ./access
+import ./merging
+import ./records { Approval, Change, Place, Proposal, Reason, Refusal }
+import ./state { State }
+import ./vetting
+
+// A proposal is never rewritten, so all that an approval depends on is the entry that it changes.
+pub data Case { change_id: Text, current: Entry? }
+
+// allow(mass-assignment): the entry is only compared
+export mutation approve(_: Staff, edit db: State, edit tx: Tx, seen: Seen<Case>) {
+  id = seen.value.change_id
+  change = access.change(db, id)
+  check_is_waiting(change)
+  current = db.places.get(change.proposal.place_id)?.entry
+  seen.check_unchanged(Case { change_id: id, current })
+  put_into_effect(edit db, tx, id, change.proposal)
+}
+
+export mutation decline(_: Staff, edit db: State, edit tx: Tx, id: Text, reason: Reason) {
+  change = access.change(db, id)
+  check_is_waiting(change)
+  refusal = Refusal { editor_id: tx.user_id, at: tx.now }
+  db.changes.put(id, Change { ..change, outcome: :declined(refusal) })
+  db.reasons.insert(id, Private(change.proposal.author_id, reason))
+}
+
+pub fn check_is_waiting(change: Change) {
+  match change.outcome {
+    :waiting => {}
+    :approved(_) => fail calls.invalid("That change has already been approved.")
+    :declined(_) => fail calls.invalid("That change has already been declined.")
+    :withdrawn => fail calls.invalid("That change has been withdrawn.")
+  }
+}
+
+// What the place's entry would be if the proposal were approved.
+pub fn outcome_of(proposal: Proposal, current: Entry?) -> Entry {
+  claim if current is some(entry) { result.keeps_names_of(entry) }
+
+  entry = current else return copy proposal.wanted
+  merging.merged(entry, proposal.was else entry, proposal.wanted)
+}
+
+pub fn put_into_effect(edit db: State, tx: Tx, change_id: Str, proposal: Proposal) {
+  before = db.places.get(proposal.place_id)?.entry
+  after = outcome_of(proposal, before)
+  vetting.check_is_no_duplicate(db, proposal.place_id, before, after)
+
+  approval = Approval { editor_id: tx.user_id, at: tx.now, before, after }
+  db.changes.put(change_id, Change { proposal, outcome: :approved(approval) })
+  db.places.put(proposal.place_id, Place { entry: after, change_id })
+}

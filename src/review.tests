@@ -1,0 +1,81 @@
+import tasks
+import server/scenarios { kill, start }
+import ./account { joined, signed_in }
+import ./main { play }
+import ./people { invited }
+import ./proposals { add, entry_of, village }
+
+with scenarios
+
+fn approval_of_new(change_id: Str) -> calls.ExportCall<()> {
+  Server.review.approve(Seen.of(Case { change_id, current: none }))
+}
+
+test "a clerk can't approve or decline, even their own change" {
+  play(() => {
+    clerk = joined("carlo")
+    id = add(clerk, village("San Isidro", "Palo", :leyte))
+    expect clerk.send(approval_of_new(id)) fails e and e.kind is :forbidden
+    expect clerk.send(Server.review.decline(id, "No.")) fails e and e.kind is :forbidden
+
+    invited("edna", :editor).0.send(approval_of_new(id))
+    expect entry_of(clerk, id).town == "Palo"
+  })
+}
+
+test "only its author withdraws a change, and it can't be approved after that" {
+  play(() => {
+    (editor, clerk) = (signed_in("admin"), joined("carlo"))
+    id = add(clerk, village("San Isidro", "Palo", :leyte))
+    for other in [copy editor, joined("bea")] {
+      expect other.send(Server.proposals.withdraw(id)) fails e and e.kind is :not_found
+    }
+
+    clerk.send(Server.proposals.withdraw(id))
+    expect editor.send(approval_of_new(id)) fails e
+      and e.message == "That change has been withdrawn."
+  })
+}
+
+test "when two editors and the author all decide at once, exactly one does" {
+  play(() => {
+    simulate(only: [], () => {
+      (admin, (edna, _), clerk) = (signed_in("admin"), invited("edna", :editor), joined("carlo"))
+      id = add(clerk, village("San Isidro", "Palo", :leyte))
+      statuses = tasks.map_index(3, i => match i {
+        0 => admin.post_call(approval_of_new(id)).status()
+        1 => edna.post_call(Server.review.decline(id, "It's in Cebu.")).status()
+        else => clerk.post_call(Server.proposals.withdraw(id)).status()
+      })
+
+      expect statuses.count(status => status == 200) == 1
+      expect (entry_of(clerk, id) fails _) == (statuses[0] != 200)
+    })
+  })
+}
+
+test "if two clerks propose the same place, only one can be approved" {
+  play(() => {
+    editor = signed_in("admin")
+    first = add(joined("carlo"), village("Santo Niño", "Palo", :leyte))
+    second = add(joined("bea"), village("Sto. Nino", "Palo", :leyte))
+    editor.send(approval_of_new(first))
+    expect editor.send(approval_of_new(second)) fails e
+      and e.message.starts_with("That place is already in the directory.")
+  })
+}
+
+test "an approval is saved once, even if the server crashes or its disk fails" {
+  play(() => {
+    (editor, clerk) = (signed_in("admin"), joined("carlo"))
+    id = add(clerk, village("San Isidro", "Palo", :leyte))
+    same_call = editor.with_header("idempotency-key", "approval")
+    _ = simulate(() => same_call.post_call(approval_of_new(id)))
+    same_call.send(approval_of_new(id))
+    kill()
+    start([])
+    expect entry_of(clerk, id).town == "Palo"
+    expect clerk.send(Server.proposals.withdraw(id)) fails e
+      and e.message == "That change has already been approved."
+  })
+}

@@ -1,0 +1,86 @@
+// What's checked of an entry when it's proposed, and again when it's approved.
+import calls
+import unicode
+import ../share/entries { Entry, Name, has_name }
+import ../share/spelling
+import ./records
+import ./state { State }
+
+const max_other_names = 12
+
+// Returns the entry without stray spaces or repeated names, or refuses it. `was` is the entry that
+// it corrects, whose office may have closed since.
+pub fn vetted(db: State, entry: Entry, was: Entry?) -> Entry {
+  if entry.nicknames.size > max(max_other_names, was?.nicknames.size else 0)
+      or entry.old_names.size > max(max_other_names, was?.old_names.size else 0) {
+    fail calls.invalid("A place can have up to {max_other_names} nicknames, and as many old names.")
+  }
+
+  if entry.office_id is some(id) and entry.office_id != was?.office_id {
+    office =
+      db.offices.get(id) else fail calls.invalid("There's no such office.", field: "office_id")
+    if not office.is_open {
+      fail calls.invalid("{office.name} has closed.", field: "office_id")
+    }
+  }
+
+  Entry {
+    ..entry,
+    name: tidy(entry.name),
+    town: if entry.kind is :village { entry.town.map(tidy) } else { none },
+    landmark: entry.landmark.map(tidy),
+    nicknames: tidy_all(entry.nicknames),
+    old_names: tidy_all(entry.old_names),
+  }
+}
+
+fn tidy(name: Name) -> Name {
+  Name.of(unicode.words(name).join(" ")) else panic("dropping spaces leaves a name's letters")
+}
+
+fn tidy_all(names: [Name]) -> List<Name> {
+  var distinct = List<Name>()
+  for name in names {
+    if not has_name(distinct, name) { distinct.push(tidy(name)) }
+  }
+
+  distinct
+}
+
+// A place that's listed twice could never be narrowed to one.
+pub fn check_is_no_duplicate(db: State, place_id: Str, current: Entry?, entry: Entry) {
+  if is_duplicate(db, place_id, current, entry) {
+    fail calls.invalid(
+      "That place is already in the directory. If this is another one, give each a landmark."
+    )
+  }
+}
+
+// Whether going from `current` to `entry` would make it a copy of another place.
+pub fn is_duplicate(db: State, place_id: Str, current: Entry?, entry: Entry) -> Bool {
+  address = (records.town_key(entry), spelling.key(entry.name))
+  for row in db.places.all_with_key(it => it.town_and_name, address) {
+    other = row.value().entry
+    was_so_already = current is some(earlier) and is_same_place(earlier, other)
+    if row.key() != place_id and is_same_place(entry, other) and not was_so_already { return true }
+  }
+
+  false
+}
+
+// Two entries with blanks may well be two places. To refuse one would hide it from lookups, and
+// give its money to the other's office, so those are only the same if nothing at all differs.
+fn is_same_place(entry: Entry, other: Entry) -> Bool {
+  if not entry.is_listed { return false }
+  is_located = entry.province is not none and (entry.kind is :town or entry.town is not none)
+  landmarks_differ = entry.landmark is some(ours)
+    and other.landmark is some(theirs)
+    and spelling.key(ours) != spelling.key(theirs)
+
+  entry == other
+    or (is_located
+      and (entry.kind, entry.province) == (other.kind, other.province)
+      and records.town_key(entry) == records.town_key(other)
+      and has_name(other.official_names(), entry.name)
+      and not landmarks_differ)
+}
