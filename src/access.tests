@@ -15,6 +15,7 @@ test "each route keeps users apart" with scenarios {
   access_test.run(play, set_up_users, [
     :shared("/_calls/account/join"),
     :shared("/_calls/reset/*"),
+    :shared("/_calls/lookup/*"),
     :shared("/_calls/offices/list"),
     :shared("/_calls/places/*"),
     :shared("/_calls/proposals/add_place"),

@@ -48,6 +48,7 @@ pub ChangeIndexes is store.Indexes<Text, Change> {
 pub data PlaceIndexes {
   name: store.Index<Text>,  // by each key that finds the place
   town_and_name: store.Index<(Text, Text)>,
+  renamed_town: store.Index<Text>,  // by each name that it has had
 }
 
 pub PlaceIndexes is store.Indexes<Text, Place> {
@@ -57,6 +58,7 @@ pub PlaceIndexes is store.Indexes<Text, Place> {
     for key in Set.of(entry.all_names().flat_map(name => spelling.keys_in(name))) { @name.add(key) }
     for key in Set.of(entry.official_names().map(name => spelling.key(name))) {
       @town_and_name.add((town_key(entry), copy key))
+      if entry.kind is :town and not entry.old_names.is_empty() { @renamed_town.add(key) }
     }
   }
 }

@@ -1,0 +1,122 @@
+// Finding the place that a sender means. Nothing is saved: the page sends what was said and each
+// answer so far, so a lookup always goes by the directory as it is now.
+import calls
+import server/backend { User }
+import ../share/asking { Answer, Detail }
+import ../share/entries { Entry }
+import ../share/office { Office }
+import ../share/provinces { Province }
+import ../share/spelling
+import ./matching
+import ./narrowing { Candidate, Clue, Question }
+import ./state { State }
+import ./summaries { Summary }
+
+pub type Said = Text where it.char_count() <= 200, "That's too long for the name of a place."
+
+// An answer, and how many places were left after it.
+pub data Step { answer: Answer, left: Int }
+
+pub type Payout = at(Office) | closed(name: Text) | unknown
+
+// The one place that remains, and any reasons for the clerk to read it back to the sender.
+pub data Found {
+  place: Summary,
+  payout: Payout,
+  unchecked: List<Answer>,  // The place has a blank for these.
+  stray_words: List<Text>,  // The sender said these after its name, and they aren't on its record.
+  has_waiting_change: Bool,
+}
+
+pub data Lookup {
+  matched: Int,
+  steps: List<Step>,
+  places: List<Summary>,      // those that remain
+  questions: List<Question>,  // The first is the one to ask.
+  mentioned: List<Answer>,    // The sender may have given these already, along with the name.
+  waiting_namesakes: Int,     // changes that would add a match, if they were approved
+  found: Found?,
+}
+
+export query find(_: User, db: State, said: Said, answers: List<Answer>) -> Lookup {
+  claim if succeeds { (result.found is not none) == (result.places.size == 1) }
+
+  if answers.size > Detail.all.size { fail calls.invalid("There aren't that many questions.") }
+  phrase = matching.parse(db, said)
+  entries = matching.matches(db, phrase.name_key)
+  matches = entries.map((id, entry) => matching.candidate(db, id, entry, phrase.name_key))
+  clues = answers.map(clue)
+  left = narrowing.remaining(matches, clues)
+  questions = narrowing.questions(left, clues)
+
+  Lookup {
+    matched: matches.size,
+    steps: List.filled_by(answers.size, i => Step {
+      answer: answers[i],
+      left: narrowing.remaining(matches, clues[..i + 1]).size,
+    }),
+    places: summaries.in_order(left.map(place => Summary(place.id, entries[place.id]))),
+    mentioned: mentioned(questions, phrase.extra_words),
+    questions,
+    waiting_namesakes: waiting_namesakes(db, entries, phrase.name_key),
+    found: if left is [only] {
+      found(db, only, entries[only.id], answers, phrase.extra_words)
+    } else {
+      none
+    },
+  }
+}
+
+fn clue(answer: Answer) -> Clue {
+  key = spelling.key(answer.value else "")
+  Clue { detail: answer.detail, key: if key.is_empty() { none } else { key } }
+}
+
+fn found(
+  db: State,
+  place: Candidate,
+  entry: Entry,
+  answers: [Answer],
+  extra_words: [Text],
+) -> Found {
+  on_record =
+    Detail.all.flat_map(detail => place.facts(detail).flat_map(fact => spelling.words(fact.label)))
+  Found {
+    place: Summary(place.id, entry),
+    payout: payout(db, entry),
+    unchecked: answers.filter(answer => answer.value is not none and place.is_blank(answer.detail)),
+    stray_words: extra_words.filter(word => not on_record.has(word)),
+    has_waiting_change: db.changes
+      .all_with_key(it => it.place, place.id)
+      .values()
+      .any(change => change.outcome is :waiting),
+  }
+}
+
+fn payout(db: State, entry: Entry) -> Payout {
+  claim (result is :at(_)) == (entry.office_id is some(id) and db.offices.row(id)?.is_open == true)
+  claim if result is :at(given) { entry.office_id is some(id) and db.offices.row(id) == given }
+
+  nearest = db.offices.get(entry.office_id else return :unknown) else return :unknown
+  if nearest.is_open { :at(nearest) } else { :closed(nearest.name) }
+}
+
+// These are offered and not applied, since "Quezon" may be a province or any of six towns.
+fn mentioned(questions: [Question], extra_words: [Text]) -> List<Answer> {
+  if extra_words.is_empty() { return [] }
+  extra = extra_words.join(" ")
+  keys = spelling.keys_in(extra) + [spelling.key(Province.named(extra)?.label else extra)]
+  questions.flat_map(question => {
+    named = question.choices.filter(choice => keys.has(spelling.key(choice.label)))
+    named.map(choice => Answer { detail: question.detail, value: choice.label })
+  })
+}
+
+fn waiting_namesakes(db: State, matches: Map<Text, Entry>, name_key: Str) -> Int {
+  db.changes.all_by(it => it.waiting).values().count(change => {
+    wanted = change.proposal.wanted
+    wanted.is_listed
+      and not matches.has(change.proposal.place_id)
+      and wanted.all_names().any(name => spelling.keys_in(name).has(name_key))
+  })
+}

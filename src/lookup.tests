@@ -1,0 +1,123 @@
+import server/scenarios { TestClient, anonymous }
+import ./account { joined, signed_in }
+import ./main { play }
+import ./offices { add_office, close_office }
+import ./proposals { add, amend, village }
+
+with scenarios
+
+fn look_up(person: TestClient, said: Said, answers: List<Answer> = []) -> Lookup {
+  person.send(Server.lookup.find(said, answers))
+}
+
+fn towns(lookup: Lookup) -> List<Text> { lookup.places.map(place => place.town else "?") }
+fn saying(detail: Detail, value: Text) -> Answer { Answer { detail, value } }
+
+fn office_name(lookup: Lookup) -> Text? {
+  if lookup.found?.payout is some(:at(given)) { Text(given.name) } else { none }
+}
+
+test "a place is matched by its name, a nickname or an old name, in whole words" {
+  play(() => {
+    editor = signed_in("admin")
+    _ = add(editor, village("Santo Niño", "Alangalang", :leyte))
+    _ = add(editor, village("Sto. Niño Norte", "Burauen", :leyte))
+    _ = add(editor, Entry { ..village("Luna", "Carigara", :leyte), nicknames: ["Santo Nino"] })
+    renamed = add(editor, village("Santo Niño", "Dulag", :leyte))
+    amend(editor, renamed, entry => entry.name = "Mabini")
+    amend(editor, renamed, entry => entry.name = "Rizal")
+    _ = add(editor, village("Santo Ninong", "Hilongos", :leyte))
+    unlisted = add(editor, village("Santo Niño", "Isabel", :leyte))
+    amend(editor, unlisted, entry => entry.is_listed = false)
+    _ = add(joined("carlo"), village("Santo Niño", "Jaro", :leyte))
+
+    lookup = look_up(editor, "Brgy. sto nino")
+    expect towns(lookup) == ["Alangalang", "Burauen", "Carigara", "Dulag"]
+    expect lookup.waiting_namesakes == 1
+    expect towns(look_up(editor, "Mabini")) == ["Dulag"]
+    expect look_up(editor, each("", " , ", "Santo Ni")).matched == 0
+    expect look_up(anonymous(), "Mabini") fails e and e.kind is :signed_out
+  })
+}
+
+test "no office is sent until exactly one place remains, even if they all share it" {
+  play(() => {
+    editor = signed_in("admin")
+    tacloban = add_office(editor, "Tacloban")
+    _ = add(editor, village("San Isidro", "Palo", :leyte, tacloban))
+    _ = add(editor, village("San Isidro", "Dulag", :leyte, tacloban))
+    reply = editor.post_call(Server.lookup.find("San Isidro", []))
+    expect reply.contains("Dulag")
+      and not reply.contains("Tacloban")
+      and not reply.contains(tacloban)
+    expect look_up(editor, "San Isidro", [saying(:town, "Jaro")]).found is none
+    expect office_name(look_up(editor, "San Isidro", [saying(:town, "palo")])) == "Tacloban"
+
+    close_office(editor, "Tacloban")
+    expect look_up(editor, "San Isidro", [saying(:town, "Palo")]).found?.payout
+      == :closed("Tacloban")
+  })
+}
+
+test "a blank is never ruled out, and the clerk is told what couldn't be checked" {
+  play(() => {
+    editor = signed_in("admin")
+    _ = add(editor, village("San Isidro", "Palo", :leyte))
+    _ = add(editor, village("San Isidro", none, none))
+    expect towns(look_up(editor, "San Isidro", [saying(:town, "Palo")])) == ["Palo", "?"]
+
+    answer = saying(each(:province, :islands, :town), "Elsewhere")
+    lookup = look_up(editor, "San Isidro", [Answer { detail: :kind, value: none }, copy answer])
+    expect lookup.steps.map(step => step.left) == [2, 1]
+    expect lookup.found?.unchecked == [answer] and lookup.found?.payout == :unknown
+  })
+}
+
+test "a village is found under either name of a town that has been renamed" {
+  play(() => {
+    editor = signed_in("admin")
+    town = add(editor, Entry { name: "Bumbaran", kind: :town, province: :lanao_del_sur })
+    _ = add(editor, village("Poblacion", "Bumbaran", :lanao_del_sur))
+    _ = add(editor, village("Poblacion", "Bumbaran", :cebu))
+    amend(editor, town, entry => entry.name = "Amai Manabilang")
+
+    by_new_name = look_up(editor, "Poblacion", [saying(:town, "Amai Manabilang")])
+    expect by_new_name.found?.place.province == :lanao_del_sur
+    expect look_up(editor, "Poblacion", [saying(:town, "Bumbaran")]).places.size == 2
+  })
+}
+
+test "the full name tells a place from one whose name only includes it" {
+  play(() => {
+    editor = signed_in("admin")
+    _ = add(editor, village("San Isidro", "Palo", :leyte))
+    _ = add(editor, village("San Isidro Norte", "Palo", :leyte))
+    expect look_up(editor, "San Isidro").questions.map(it => it.detail) == [:full_name]
+    expect look_up(editor, "San Isidro", [saying(:full_name, "San Isidro")]).found?.place.name
+      == "San Isidro"
+  })
+}
+
+test "a sender who gives a place's official name as its other name doesn't rule it out" {
+  play(() => {
+    editor = signed_in("admin")
+    _ = add(editor, Entry { ..village("Mabini", "Palo", :leyte), nicknames: ["Ibaba", "Sentro"] })
+    _ = add(editor, Entry { ..village("Ibaba", "Dulag", :leyte), nicknames: ["Mabini"] })
+    _ = add(editor, Entry { ..village("Ibaba", "Jaro", :leyte), nicknames: ["Pantalan"] })
+    expect towns(look_up(editor, "Ibaba", [saying(:nickname, "Mabini")])) == ["Dulag", "Palo"]
+  })
+}
+
+test "words after the name are offered as answers, and rule nothing out by themselves" {
+  play(() => {
+    editor = signed_in("admin")
+    _ = add(editor, village("San Isidro", "Quezon", :bukidnon))
+    _ = add(editor, village("San Isidro", "Lopez", :quezon))
+    _ = add(editor, village("Malinao", "Monkayo", :davao_de_oro))
+    lookup = look_up(editor, each("San Isidro, Quezon", "san isidro quezon"))
+    expect lookup.places.size == 2
+    expect lookup.mentioned == [saying(:province, "Quezon"), saying(:town, "Quezon")]
+    expect look_up(editor, "Malinao, Monkayo, Aklan").found?.stray_words == ["aklan"]
+    expect look_up(editor, "San Pedro").matched == 0
+  })
+}
