@@ -59,6 +59,7 @@ fn set_up_users(name: Str) -> Customer {
     staff: [copy admin, copy editor],  // They may see every user's data.
     staff_only: [
       "/_calls/people/*", "/_calls/offices/add", "/_calls/offices/update", "/_calls/review/*",
+      "/_calls/importing/*",
     ],
     refused: [(signed_out, "/_calls/account/me"), (editor, only_for_admins)],
     leavers: [(leaver, admin.new_call(Server.people.set_disabled(leaver_id, true)))],

@@ -16,7 +16,9 @@ pub fn parse(db: State, said: Str) -> Phrase {
   if db.places.count_by(it => it.name, whole) == 0 {
     for end in reverse 1..words.size {
       name_key = words[..end].join("")
-      if is_a_whole_name(db, name_key) { return Phrase { name_key, extra_words: words[end..] + after_comma } }
+      if is_a_whole_name(db, name_key) {
+        return Phrase { name_key, extra_words: words[end..] + after_comma }
+      }
     }
   }
 
@@ -30,7 +32,10 @@ fn is_a_whole_name(db: State, key: Str) -> Bool {
 // The listed places that a key finds, by id.
 pub fn matches(db: State, name_key: Str) -> Map<Text, Entry> {
   var found = Map<Text, Entry>()
-  for row in db.places.all_with_key(it => it.name, name_key) { found[row.key()] = row.value().entry }
+  for row in db.places.all_with_key(it => it.name, name_key) {
+    found[row.key()] = row.value().entry
+  }
+
   found
 }
 
@@ -42,8 +47,8 @@ pub fn candidate(db: State, id: Str, entry: Entry, name_key: Str) -> Candidate {
   claim if entry.nicknames.is_empty() { result.is_blank(:nickname) }
   claim result.id == id
 
-  // A sender doesn't know which of a place's names is official. So the ones that have what they said
-  // answer "What's its full name?", and all the others answer "Does it go by another name?".
+  // A sender doesn't know which of a place's names is official. So the ones that have what they
+  // said answer "What's its full name?", and all the others answer "Does it go by another name?".
   names = entry.all_names()
   matched = names.filter(name => spelling.keys_in(name).has(name_key))
   Candidate {
@@ -54,7 +59,11 @@ pub fn candidate(db: State, id: Str, entry: Entry, name_key: Str) -> Candidate {
     full_name: matched.map(name => fact(name)),
     kind: [fact(entry.kind.label)],
     landmark: if entry.landmark is some(landmark) { [fact(landmark)] } else { [] },
-    nickname: if entry.nicknames.is_empty() { [] } else { names.filter(name => not matched.has(name)).map(name => fact(name)) },
+    nickname: if entry.nicknames.is_empty() {
+      []
+    } else {
+      names.filter(name => not matched.has(name)).map(name => fact(name))
+    },
   }
 }
 

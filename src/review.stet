@@ -56,3 +56,11 @@ pub fn put_into_effect(edit db: State, tx: Tx, change_id: Str, proposal: Proposa
   db.changes.put(change_id, Change { proposal, outcome: :approved(approval) })
   db.places.put(proposal.place_id, Place { entry: after, change_id })
 }
+
+// Adds a new place in one step, as an import does. Its change has the same id.
+pub fn add_approved(edit db: State, tx: Tx, proposal: Proposal) {
+  id = proposal.place_id
+  approval = Approval { editor_id: tx.user_id, at: tx.now, before: none, after: proposal.wanted }
+  db.changes.insert(id, Change { proposal, outcome: :approved(approval) })
+  db.places.insert(id, Place { entry: proposal.wanted, change_id: id })
+}

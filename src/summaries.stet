@@ -33,6 +33,11 @@ pub fn in_order(places: [Summary]) -> List<Summary> {
   claim result.size == places.size
 
   places.sorted_by(place => {
-    (place.province is none, place.province?.label else "", place.town is none and place.kind is :village, text_search.fold(place.town else place.name))
+    (
+      place.province is none,
+      place.province?.label else "",
+      place.town is none and place.kind is :village,
+      text_search.fold(place.town else place.name),
+    )
   })
 }

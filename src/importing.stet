@@ -1,0 +1,52 @@
+// Adding many places at once, from a spreadsheet or from the sample.
+import calls
+import server/backend { Staff, Tx }
+import ../share/entries { Entry }
+import ./records { Note, Proposal }
+import ./review
+import ./sample
+import ./sheet
+import ./state { State }
+import ./vetting
+
+pub data Imported { added: Int = 0, skipped: Int = 0 }
+
+// If any row is wrong, nothing is added. A place that's already listed is skipped, so it's safe to
+// import a file again.
+export mutation from_file(
+  _: Staff,
+  edit db: State,
+  edit tx: Tx,
+  file: calls.Upload<1_000_000>,
+) -> Imported {
+  text = file.bytes.utf8()
+    else fail calls.invalid("Save the file as “CSV UTF-8”, and try again.", field: "file")
+  add_all(edit db, edit tx, sheet.read(db, text), "Imported from a spreadsheet.")
+}
+
+// The sample's offices are made up, so it mustn't be mixed with real ones.
+export mutation load_sample(_: Staff, edit db: State, edit tx: Tx) -> Imported {
+  if db.places.size() > 0 or db.offices.size() > 0 {
+    fail calls.invalid("The sample can only be loaded into an empty directory.")
+  }
+
+  for office in sample.offices() { db.offices.insert(tx.new_id(), office) }
+  add_all(edit db, edit tx, sheet.read(db, sample.places), "From the sample.")
+}
+
+fn add_all(edit db: State, edit tx: Tx, rows: [Entry], note: Note) -> Imported {
+  var imported = Imported {}
+  for wanted in rows {
+    id = tx.new_id()
+    if vetting.is_duplicate(db, id, none, wanted) {
+      imported.skipped += 1
+      continue
+    }
+
+    proposal = Proposal { place_id: id, was: none, wanted, note, author_id: tx.user_id, at: tx.now }
+    review.add_approved(edit db, tx, proposal)
+    imported.added += 1
+  }
+
+  imported
+}

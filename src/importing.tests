@@ -1,0 +1,84 @@
+import server/scenarios { TestClient }
+import ./account { joined, signed_in }
+import ./lookup
+import ./main { play }
+import ./offices { add_office }
+import ./proposals { entry_of }
+
+with scenarios
+
+pub fn import_text(person: TestClient, text: [u8]) -> Imported {
+  file: calls.Upload<1_000_000> = calls.Upload {
+    client_file_name: "places.csv",
+    client_content_type: "text/csv",
+    bytes: text,
+  }
+
+  person.send(Server.importing.from_file(file))
+}
+
+// Returns an editor, who has loaded the sample.
+pub fn with_sample() -> TestClient {
+  editor = signed_in("admin")
+  _ = editor.send(Server.importing.load_sample())
+  editor
+}
+
+test "a file's columns may come in any order, and importing it again adds nothing" {
+  play(() => {
+    editor = signed_in("admin")
+    office_id = add_office(editor, "Ormoc")
+    text = "\u{feff}Office,Name,Old names,Nicknames,Province,Town,Landmark\r\n"
+      + "ormoc,Mabini,San Isidro,Ibaba; Sentro,Compostela Valley,Maco,\"Pier, old\"\r\n,,,,,,\r\n,Luna,,,,,\r\n"
+    expect import_text(editor, text) == Imported { added: 2 }
+    expect import_text(editor, text) == Imported { skipped: 2 }
+
+    id = editor.send(Server.lookup.find("San Isidro", [])).places[0].id
+    expect entry_of(editor, id) == Entry {
+      name: "Mabini",
+      town: "Maco",
+      province: :davao_de_oro,
+      landmark: "Pier, old",
+      nicknames: ["Ibaba", "Sentro"],
+      old_names: ["San Isidro"],
+      office_id,
+    }
+  })
+}
+
+test "a file that has a mistake adds nothing, and says where it is" {
+  play(() => {
+    editor = signed_in("admin")
+    mistakes: List<(Str, Str)> = [
+      ("name,province\nLuna,Leyte\nLuna,Leyt", "Row 3: There's no province called “Leyt”."),
+      ("name,office\nLuna,\nLuna,Ormoc", "Row 3: There's no office called “Ormoc”."),
+      ("name,town\nLuna,?", "Row 2: “?” isn't a name"),
+      ("name,town\nLuna,\n,Palo", "Row 3: It has no name."),
+      ("name,kind\nLuna,island", "Row 2: Its kind has to be"),
+      ("name,city\nLuna,Palo", "“city” isn't a column."),
+      ("name,town,town\nLuna,Palo,Jaro", "There are two “town” columns."),
+      ("name,town\nLuna,Palo,Leyte", "Row 2: It has more cells"),
+      ("name\n\"Luna", "That file isn't CSV"),
+      ("", "That file is empty."),
+    ]
+
+    for (text, message) in mistakes {
+      expect import_text(editor, text) fails e and e.message.starts_with(message)
+    }
+
+    expect import_text(editor, [0xf1]) fails e and e.message.contains("CSV UTF-8")
+    expect editor.send(Server.lookup.find("Luna", [])).matched == 0
+  })
+}
+
+test "only an editor imports, and the sample only goes in an empty directory" {
+  play(() => {
+    clerk = joined("carlo")
+    expect import_text(clerk, "name\nLuna") fails e and e.kind is :forbidden
+    expect clerk.send(Server.importing.load_sample()) fails e and e.kind is :forbidden
+
+    editor = signed_in("admin")
+    expect editor.send(Server.importing.load_sample()) == Imported { added: 51 }
+    expect editor.send(Server.importing.load_sample()) fails e and e.kind is :invalid
+  })
+}

@@ -1,0 +1,100 @@
+// Reads places from a CSV file, whose first row names its columns.
+import calls
+import csv
+import ../share/entries { Entry, Kind, Name }
+import ../share/provinces { Province }
+import ./offices
+import ./state { State }
+import ./vetting
+
+const columns: List<Text> = [
+  "name", "kind", "town", "province", "landmark", "nicknames", "old names", "office",
+]
+
+// One row's cells, by their column's name. A blank cell is left out.
+type Cells = Map<Text, Text>
+
+pub fn read(db: State, text: Str) -> List<Entry> {
+  rows = csv.rows(text, ',') catch e { fail refusal("That file isn't CSV: {e}.") }
+  header =
+    (rows.first() else fail refusal("That file is empty.")).map(cell => cell.trim().lower_ascii())
+  check_header(header)
+
+  var entries = List<Entry>()
+  for at, row in rows[1..] {
+    if row.size > header.size {
+      fail refusal("Row {at + 2}: It has more cells than there are columns.")
+    }
+
+    cells = cells_of(header, row)
+    if cells.size == 0 { continue }
+    entry = vetting.vetted(db, entry_from(db, cells), none) catch e {
+      fail refusal("Row {at + 2}: {e.message}")
+    }
+
+    entries.push(entry)
+  }
+
+  entries
+}
+
+fn refusal(message: Str) -> calls.CallError { calls.invalid(message, field: "file") }
+
+// A column that's misspelled would otherwise leave that detail blank in every place.
+fn check_header(header: [Text]) {
+  for column in header {
+    if not columns.has(column) {
+      fail refusal("“{column.first_bytes(40)}” isn't a column. They are: {columns.join(", ")}.")
+    }
+
+    if header.count(other => other == column) > 1 {
+      fail refusal("There are two “{column}” columns.")
+    }
+  }
+}
+
+fn cells_of(header: [Text], row: [Text]) -> Cells {
+  var cells = Map<Text, Text>()
+  for at, column in header {
+    if row.get(at) is some(cell) and not cell.is_blank() { cells[column] = cell.trim() }
+  }
+
+  cells
+}
+
+fn entry_from(db: State, cells: Cells) -> Entry {
+  Entry {
+    name: name_from(cells.get("name") else fail calls.invalid("It has no name.")),
+    kind: kind_from(cells.get("kind") else "village"),
+    town: cells.get("town").map(cell => name_from(cell)),
+    province: cells.get("province").map(cell => {
+      Province.named(cell)
+        else fail calls.invalid("There's no province called “{cell.first_bytes(80)}”.")
+    }),
+    landmark: cells.get("landmark").map(cell => name_from(cell)),
+    nicknames: names_from(cells.get("nicknames") else ""),
+    old_names: names_from(cells.get("old names") else ""),
+    office_id: cells.get("office").map(cell => {
+      offices.id_by_name(db, cell)
+        else fail calls.invalid("There's no office called “{cell.first_bytes(80)}”. Add it first.")
+    }),
+  }
+}
+
+fn kind_from(cell: Str) -> Kind {
+  match cell.lower_ascii() {
+    "village" | "barangay" | "sitio" => :village
+    "town" | "municipality" | "city" => :town
+    else => fail calls.invalid("Its kind has to be “village” or “town”.")
+  }
+}
+
+fn name_from(cell: Str) -> Name {
+  Name.of(Text(cell)) else fail calls.invalid(
+    "“{cell.first_bytes(80)}” isn't a name of up to 80 characters. If it isn't known, leave it blank."
+  )
+}
+
+fn names_from(cell: Str) -> List<Name> {
+  cell.split(';').list().filter(part => not part.is_blank()).map(part => name_from(part))
+}
