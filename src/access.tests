@@ -20,6 +20,7 @@ test "each route keeps users apart" with scenarios {
     :shared("/_calls/places/*"),
     :shared("/_calls/proposals/add_place"),
     :shared("/_calls/proposals/correct"),
+    :shared("/_calls/suggestions/*"),
   ])
 }
 
