@@ -15,3 +15,18 @@ pub table Detail | label: Str        | question: Str                            
 
 // `value` is none if the sender doesn't know.
 pub data Answer { key detail: Detail, value: Text? }
+
+// An answer as it's written in the page's address, such as "town:Palo", or "town" if the sender
+// doesn't know.
+pub fn Answer.written(self) -> Text {
+  if @value is some(value) { "{@detail.name}:{value}" } else { Text(@detail.name) }
+}
+
+pub fn Answer.read(text: Str) -> Answer? {
+  (name, value) = text.cut(':')
+  Answer { detail: try Detail.from_name(name), value: value.map(it => Text(it)) }
+}
+
+test "an answer is read back as it was written" (answer: Answer) {
+  expect Answer.read(answer.written()) == answer
+}

@@ -1,4 +1,5 @@
 @import "stet/look";
+@import "./lookup.css";
 
 /* The blue and the gold are the flag's, on warm paper. */
 @palette { color: #1b4a9c; gray: warm }
@@ -12,13 +13,15 @@
 .brand { font-family: var(--font-heading); white-space: nowrap }
 .who { display: flex; align-items: center; gap: .5rem; color: inherit; text-decoration: none; line-height: 1.15 }
 .who small { display: block; color: var(--muted-foreground); text-transform: capitalize }
+.eyebrow { display: flex; align-items: center; gap: .4rem; color: var(--primary-text); font-size: .78rem; font-weight: 700; letter-spacing: .06em; text-transform: uppercase }
+.blank { color: var(--muted-foreground); text-decoration: underline dotted }
 .short-form { max-width: 28rem }
 
 /* Signing in */
 .doorway { display: grid; grid-template-columns: 1fr 1fr; min-height: 100dvh }
 .doorway > aside { display: grid; align-content: center; gap: 1rem; padding: 4rem; background: var(--navy); color: white; font-size: 1.15rem }
 .doorway > aside > svg { width: 3.5rem; height: 3.5rem; color: var(--gold) }
-.doorway > aside > p { max-width: 28rem }
+.doorway > aside > p { max-width: 28rem; margin: 0 }
 .doorway-title { font: 600 2.75rem/1.1 var(--font-heading) }
 .doorway > main { align-content: center; justify-content: center; width: 100%; max-width: 28rem; margin-inline: auto; padding: 2rem }
 .sign-in { width: 100%; max-width: 24rem; margin-inline: auto }

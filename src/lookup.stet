@@ -29,6 +29,7 @@ pub data Found {
 }
 
 pub data Lookup {
+  said: Said,
   matched: Int,
   steps: List<Step>,
   places: List<Summary>,      // those that remain
@@ -50,6 +51,7 @@ export query find(_: User, db: State, said: Said, answers: List<Answer>) -> Look
   questions = narrowing.questions(left, clues)
 
   Lookup {
+    said,
     matched: matches.size,
     steps: List.filled_by(answers.size, i => Step {
       answer: answers[i],

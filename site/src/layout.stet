@@ -31,6 +31,9 @@ pub view Shell(children: view()) in Layout {
     <header>
       <a class="brand" href="/"><Icon name={icons.signpost}/>"Which San Isidro"</a>
       <nav>
+        <a href="/" aria-current={if @section == "" { "page" }}>
+          <Icon name={icons.search}/>"Find"
+        </a>
         <a href="/offices" aria-current={if @section == "offices" { "page" }}>
           <Icon name={icons.store}/>
           "Offices"

@@ -1,0 +1,82 @@
+// The one place that remains, and its payout office.
+import icons { Icon }
+import widgets/toasts
+import ../../share/office { Office }
+import ../../src/lookup { Found }
+import ./place_list { OtherNames, Whereabouts }
+
+pub view AnswerCard(found: Found, waiting: Int) {
+  live place = found.place
+
+  <div class="stack answer" role="status">
+    for caution in cautions(found, waiting) {
+      <p class="alert warning"><Icon name={icons.triangle_alert}/>{caution}</p>
+    }
+    <div class="answer-halves">
+      <section>
+        <p class="eyebrow"><Icon name={icons.map_pin}/>"One place remains"</p>
+        <h2>{@place.name}</h2>
+        <p class="lead"><Whereabouts place={@place}/></p>
+        <OtherNames place={@place}/>
+        <a href="/places/{@place.id}">"See or correct this place"</a>
+      </section>
+      <section class="payout" class.missing={found.payout is not :at(_)}>
+        <p class="eyebrow"><Icon name={icons.store}/>"Payout office"</p>
+        match found.payout {
+          :at(nearest) => <OfficeDetails office={nearest}/>
+          :closed(name) => {
+            <h2>"Its office has closed"</h2>
+            <p>"Don't send the money to {name}. Ask the editor which office is nearest now."</p>
+          }
+          :unknown => {
+            <h2>"None is on record"</h2>
+            <p>"If you find out which office is nearest, propose it as a correction."</p>
+          }
+        }
+      </section>
+    </div>
+  </div>
+}
+
+view OfficeDetails(office: Office) {
+  live in_a_line = "{office.name} office, {office.address}"
+
+  <h2>{office.name}</h2>
+  <p class="lead">{office.address}</p>
+  <p>{[Text(office.hours), Text(office.phone)].filter(it => not it.is_blank()).join(" · ")}</p>
+  <button
+    on.click={
+      if await Clipboard.write(@in_a_line) {
+        toasts.show("Copied.", kind: :success)
+      } else {
+        toasts.show("Your browser wouldn't copy it.", kind: :error)
+      }
+    }
+  >
+    <Icon name={icons.clipboard}/>
+    "Copy the address"
+  </button>
+}
+
+// The reasons that this may not be the sender's place, though it's the only one left.
+fn cautions(found: Found, waiting: Int) -> List<Text> {
+  var all = found.unchecked.map(answer => {
+    "“{answer.value else ""}” couldn't be checked, since this place's {answer.detail.label.lower_ascii()} is blank. Read the rest back to the sender."
+  })
+
+  if not found.stray_words.is_empty() {
+    all.push(
+      "The sender also said “{found.stray_words.join(" ")}”, which isn't on this place's record."
+    )
+  }
+
+  if found.has_waiting_change {
+    all.push("A correction to this place is waiting for the editor.")
+  }
+
+  if waiting > 0 {
+    all.push("Another place with this name is waiting for the editor's approval.")
+  }
+
+  all
+}

@@ -1,0 +1,45 @@
+// Places, as they're shown among their namesakes.
+import ../../src/summaries { Summary }
+
+pub view PlaceList(places: [Summary]) {
+  <ul class="places">
+    for place in places row_height 64 {
+      <li class="place">
+        <div>
+          <a href="/places/{place.id}">{place.name}</a>
+          <span class="whereabouts"><Whereabouts place={place}/></span>
+        </div>
+        <OtherNames place={place}/>
+      </li>
+    }
+  </ul>
+}
+
+pub view Whereabouts(place: Summary) {
+  if place.kind is :town {
+    <span class="badge hue-1">"Town"</span>
+    " in "
+  } else {
+    if place.town is some(town) { {town} } else { <i class="blank">"town not known"</i> }
+    ", "
+  }
+  if place.province is some(province) {
+    {province.label}
+  } else {
+    <i class="blank">"province not known"</i>
+  }
+}
+
+pub view OtherNames(place: Summary) {
+  live notes = notes_on(place)
+
+  if not @notes.is_empty() { <small class="muted">{@notes.join(" · ")}</small> }
+}
+
+fn notes_on(place: Summary) -> List<Text> {
+  var notes = List<Text>()
+  if not place.former_names.is_empty() { notes.push("Formerly {place.former_names.join(", ")}") }
+  if not place.nicknames.is_empty() { notes.push("Also called {place.nicknames.join(", ")}") }
+  if place.landmark is some(landmark) { notes.push("Landmark: {landmark}") }
+  notes
+}

@@ -1,0 +1,160 @@
+// The lookup, as a clerk uses it. The figures are worked out by hand from sample.csv.
+import test_tabs { BrowserTab, css }
+import server/scenarios { becomes_true, wait }
+import ./account { joined }
+import ./importing { with_sample }
+import ./lookup
+import ./main { play }
+import ./offices { close_office }
+import ./proposals { add, amend, village }
+
+with scenarios, test_tabs
+
+pub fn search(tab: BrowserTab, said: Str) {
+  tab.type("What the sender said", said)
+  tab.click("Search")
+}
+
+fn after_searching(said: Str) -> BrowserTab {
+  _ = with_sample()
+  tab = joined("carlo").open_tab("/")
+  search(tab, said)
+  tab
+}
+
+fn question(tab: BrowserTab) -> Text { tab.texts(css(".question h2")).join("") }
+fn payout(tab: BrowserTab) -> Text { tab.texts(css(".payout h2")).join("") }
+fn trail(tab: BrowserTab) -> List<Text> { tab.texts(css(".trail b")) }
+
+fn ranking(tab: BrowserTab) -> List<Text> {
+  worst_cases = tab.texts(css(".ranking b"))
+  labels = tab.texts(css(".ranking button > span:first-child"))
+  List.filled_by(labels.size, i => "{labels[i]} {worst_cases[i]}")
+}
+
+test "a clerk narrows 22 San Isidros to one, and only then sees an office" {
+  play(() => {
+    tab = after_searching("Brgy. San Isidro")
+    expect tab.is_visible("22 places it could be") and question(tab) == "Which province is it in?"
+    expect ranking(tab) == [
+      "Province 5",
+      "Landmark 7",
+      "Town 9",
+      "Island group 11",
+      "Town or village 14",
+      "Other name 18",
+      "Full name 20",
+    ]
+
+    tab.click("Leyte, leaves 5")
+    expect question(tab) == "What landmark is it near?" and payout(tab) == ""
+    expect tab.texts(css(".whereabouts")) == [
+      "Baybay City, Leyte",
+      "Dulag, Leyte",
+      "Palo, Leyte",
+      "Town in Leyte",
+      "town not known, Leyte",
+    ]
+
+    tab.click("Rice mill, leaves 1")
+    expect trail(tab) == ["22", "5", "1"] and payout(tab) == "Tacloban"
+    expect tab.is_visible("Palo, Leyte") and tab.count(css(".alert")) == 0
+    tab.click("Copy the address")
+    expect tab.copied() == "Tacloban office, Justice Romualdez Street, Tacloban City, Leyte"
+
+    tab.reload()
+    expect payout(tab) == "Tacloban"
+    tab.click("Take back Landmark")
+    expect payout(tab) == "" and tab.is_visible("5 places it could be")
+    tab.click("Next sender")
+    expect tab.value("What the sender said") == "" and tab.address() == "/"
+  })
+}
+
+test "a sender who doesn't know is asked something else, and a blank stays in the list" {
+  play(() => {
+    tab = after_searching("San Isidro, Leyte")
+    tab.click("Province: Leyte")
+    tab.click("They don't know")
+    expect question(tab) == "Which town or city is it in?" and trail(tab) == ["22", "5", "5"]
+    expect tab.is_visible("1 place has a blank here, so no answer rules it out.")
+    expect tab.attribute(css(".ranking [aria-pressed=true] .bar > span"), "style") is some(style)
+      and style.contains("40%")
+
+    tab.click("Palo, leaves 2")
+    expect tab.texts(css(".whereabouts")) == ["Palo, Leyte", "town not known, Leyte"]
+    expect question(tab) == "There's nothing left to ask" and payout(tab) == ""
+    tab.click("Ask again: What landmark is it near?")
+    tab.click("Hanging bridge, leaves 1")
+    expect payout(tab) == "Ormoc"
+    expect tab.has_text(
+      css(".alert"),
+      "“Palo” couldn't be checked, since this place's town is blank.",
+    )
+  })
+}
+
+test "a clerk asks another question, and types an answer that's on no record" {
+  play(() => {
+    tab = after_searching("Santo Niño")
+    tab.click("Ask by Province: 3 left at worst")
+    tab.type("Their answer", "compostela")
+    tab.click("Davao de Oro, leaves 1")
+    expect payout(tab) == "None is on record"
+
+    search(tab, "San Roque")
+    tab.type("Their answer", "Tolos")
+    tab.press_in("Their answer", "enter")
+    expect trail(tab) == ["6"]
+    tab.click("Another town: Tolos")
+    expect tab.is_visible("No place fits all of those answers")
+    tab.click("Take back “Tolos”")
+    tab.type("Their answer", "tolosa")
+    tab.press_in("Their answer", "enter")
+    expect payout(tab) == "Tacloban"
+  })
+}
+
+test "a name is suggested while it's typed, and after it's misspelled" {
+  play(() => {
+    tab = after_searching("San Rokue")
+    expect tab.is_visible("No place is called “San Rokue”")
+    tab.click("San Roque")
+    expect trail(tab) == ["6"]
+
+    tab.type("What the sender said", "sta c")
+    tab.click(css("[role=option]"))
+    expect trail(tab) == ["4"] and tab.value("What the sender said") == "Santa Cruz"
+  })
+}
+
+test "an answer on the screen follows what the editor and other clerks do" {
+  play(() => {
+    (editor, bea) = (with_sample(), joined("bea"))
+    tab = joined("carlo").open_tab("/?said=Bagong+Silang")
+    expect payout(tab) == "Santiago"
+
+    id = bea.send(Server.lookup.find("Bagong Silang", [])).places[0].id
+    amend(bea, id, entry => entry.office_id = none)
+    _ = add(bea, village("Bagong Silang", "Lopez", :quezon))
+    expect becomes_true(2s, () => tab.count(css(".alert")) == 2) and payout(tab) == "Santiago"
+
+    close_office(editor, "Santiago")
+    expect becomes_true(2s, () => payout(tab) == "Its office has closed")
+    _ = add(editor, village("Bagong Silang", "Labo", :camarines_norte))
+    expect becomes_true(2s, () => tab.is_visible("2 places it could be")) and payout(tab) == ""
+  })
+}
+
+test "the last sender's office isn't left on the screen while the network is slow" {
+  play(() => {
+    tab = after_searching("Santa Cruz")
+    tab.click("Leyte, leaves 1")
+    expect payout(tab) == "Tacloban"
+    tab.set_network(:late_request(5s), only: "lookup/find")
+    if each(true, false) { search(tab, "San Roque") } else { tab.click("Take back Province") }
+    expect payout(tab) == ""
+    wait(20s)
+    expect question(tab) != ""
+  })
+}
