@@ -7,6 +7,7 @@ import ./main { play }
 import ./offices { add_office }
 import ./people { invited }
 import ./proposals { add, village }
+import ./review
 
 // This fails if a user can see or change what's another's, or use what's only for staff. It finds
 // each export by itself. The directory is the same for everyone, so what reads it is `:shared`.
@@ -15,6 +16,9 @@ test "each route keeps users apart" with scenarios {
   access_test.run(play, set_up_users, [
     :shared("/_calls/account/join"),
     :shared("/_calls/reset/*"),
+    :shared("/_calls/changes/count_waiting"),
+    :shared("/_calls/changes/list"),
+    :shared("/_calls/look_alikes/*"),
     :shared("/_calls/lookup/*"),
     :shared("/_calls/offices/list"),
     :shared("/_calls/places/*"),
@@ -36,6 +40,21 @@ test "only editors can tell what a clerk's email address is" with scenarios {
       outsiders: [bo, anonymous()],
       () => admin.post_call(Server.people.invite("Ann", "ann@example.com", :clerk)),
       () => admin.post_call(Server.people.invite("Ann", "amy@example.com", :clerk)),
+    )
+  })
+}
+
+test "no other clerk can tell why a change was declined" with scenarios {
+  set_time_limit(5m)
+  two_worlds.run(play, worlds => {
+    (admin, carlo, bea) = (signed_in("admin"), joined("carlo"), joined("bea"))
+    _ = add(admin, village("Luna", "Palo", :leyte))
+    id = add(carlo, village("San Isidro", "Palo", :leyte))
+    _ = worlds.secretly_either(
+      owner: admin,
+      outsiders: [bea, anonymous()],
+      () => admin.post_call(Server.review.decline(id, "Careless")),
+      () => admin.post_call(Server.review.decline(id, "Unproven")),
     )
   })
 }

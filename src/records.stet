@@ -28,12 +28,22 @@ pub data Refusal { editor_id: Text, at: Moment }
 
 pub type Outcome = waiting | approved(Approval) | declined(Refusal) | withdrawn
 
+// Which editor approved or declined it, and when.
+pub fn Outcome.decider(self) -> (Text, Moment)? {
+  match self {
+    :approved(approval) => (approval.editor_id, approval.at)
+    :declined(refusal) => (refusal.editor_id, refusal.at)
+    :waiting | :withdrawn => none
+  }
+}
+
 pub data Change { proposal: Proposal, outcome: Outcome = :waiting }
 
 pub data ChangeIndexes {
   place: store.Index<Text>,
   author: store.Index<Text>,
   waiting: store.Index<Moment>,
+  decided: store.Index<Moment>,
 }
 
 pub ChangeIndexes is store.Indexes<Text, Change> {
@@ -41,6 +51,7 @@ pub ChangeIndexes is store.Indexes<Text, Change> {
     @place.add(change.proposal.place_id)
     @author.add(change.proposal.author_id)
     if change.outcome is :waiting { @waiting.add(change.proposal.at) }
+    if change.outcome.decider() is some((_, at)) { @decided.add(at) }
   }
 }
 

@@ -3,7 +3,9 @@ import server/backend
 import server/http
 import ./account
 import ./account_mail
+import ./changes
 import ./importing
+import ./look_alikes
 import ./lookup
 import ./offices
 import ./people
@@ -24,7 +26,9 @@ pub fn config() -> http.Config {
 // A file's add_routes serves its queries and mutations.
 pub fn add(edit router: backend.Router) {
   account.add_routes(edit router)
+  changes.add_routes(edit router)
   importing.add_routes(edit router)
+  look_alikes.add_routes(edit router)
   lookup.add_routes(edit router)
   offices.add_routes(edit router)
   people.add_routes(edit router)

@@ -1,0 +1,84 @@
+import calls { Seen }
+import server/scenarios { TestClient }
+import ./account { joined, signed_in }
+import ./main { play }
+import ./proposals { add, amend, entry_of, village }
+
+with scenarios
+
+pub fn listed(person: TestClient, shelf: Shelf) -> List<ShownChange> {
+  person.send(Server.changes.list(shelf, "")).changes
+}
+
+fn approve(editor: TestClient, change: ShownChange) {
+  case = change.review?.case else panic("an editor is sent a review")
+  editor.send(Server.review.approve(Seen.of(case)))
+}
+
+fn in_words(change: ShownChange) -> List<Text> {
+  change.differences.map(it => {
+    "{it.label}: {it.before else "-"} > {it.after else "-"}{if it.overrides { " !" } else { "" }}"
+  })
+}
+
+test "a correction that another has overtaken is shown afresh, and keeps the other's work" {
+  play(() => {
+    (editor, carlo, bea) = (signed_in("admin"), joined("carlo"), joined("bea"))
+    id = add(editor, village("San Isidro", "Palo", :leyte))
+    amend(carlo, id, entry => (entry.name, entry.town) = ("Mabini", "Dulag"))
+    amend(bea, id, entry => (entry.town, entry.landmark) = ("Jaro", "Pier"))
+    [carlos, beas] = listed(editor, :waiting) else panic("two are waiting")
+    expect in_words(carlos)
+      == ["Name: San Isidro > Mabini", "Town: Palo > Dulag", "Old names: - > San Isidro"]
+
+    approve(editor, carlos)
+    expect approve(editor, beas) fails e and e.code == "changed_elsewhere"
+    afresh = copy listed(editor, :waiting)[0]
+    expect in_words(afresh) == ["Town: Dulag > Jaro !", "Landmark: - > Pier"]
+    approve(editor, afresh)
+    expect entry_of(bea, id)
+      == Entry { ..village("Mabini", "Jaro", :leyte), landmark: "Pier", old_names: ["San Isidro"] }
+    expect listed(bea, :decided).map(it => it.author) == ["bea", "carlo", "Admin"]
+  })
+}
+
+test "a reason is read by the change's author and by editors, and by no other clerk" {
+  play(() => {
+    (editor, carlo, bea) = (signed_in("admin"), joined("carlo"), joined("bea"))
+    id = add(carlo, village("San Isidro", "Palo", :leyte))
+    expect listed(bea, :waiting)[0].review is none and listed(bea, :mine).is_empty()
+    editor.send(Server.review.decline(id, "Check your spelling."))
+    expect listed(carlo, :mine)[0].decision?.reason == "Check your spelling."
+    expect listed(editor, :decided)[0].decision?.reason == "Check your spelling."
+    expect listed(bea, :decided)[0].decision?.reason is none
+    expect bea.send(Server.changes.wanted(id)) fails e and e.kind is :not_found
+  })
+}
+
+test "the editor is warned of a place that no question could tell from another" {
+  play(() => {
+    (editor, carlo) = (signed_in("admin"), joined("carlo"))
+    palo = add(editor, village("San Isidro", "Palo", :leyte))
+    _ = add(editor, village("San Isidro", "Bogo", :cebu))
+    _ = add(carlo, village("San Isidro", none, :leyte))
+    _ = add(carlo, village("San Isidro", "Dulag", :leyte))
+    alike = listed(editor, :waiting).map(change => (change.review?.alike else []).map(it => it.id))
+    expect alike == [[palo], []]
+  })
+}
+
+test "the queue is oldest first, and its second page starts where the first ends" {
+  play(() => {
+    (editor, carlo) = (signed_in("admin"), joined("carlo"))
+    for number in 1..=22 {
+      _ = add(carlo, Entry { name: entries.Name.of("Purok {number}") else panic("that's a name") })
+    }
+
+    first = editor.send(Server.changes.list(none, ""))
+    second = editor.send(Server.changes.list(none, first.next else ""))
+    expect first.changes.size == 20 and first.changes[0].place.name == "Purok 1"
+    expect second.changes.map(it => it.place.name) == ["Purok 21", "Purok 22"]
+      and second.next is none
+    expect editor.send(Server.changes.count_waiting()) == 22
+  })
+}
