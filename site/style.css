@@ -1,5 +1,6 @@
 @import "stet/look";
 @import "./lookup.css";
+@import "./changes.css";
 
 /* The blue and the gold are the flag's, on warm paper. */
 @palette { color: #1b4a9c; gray: warm }

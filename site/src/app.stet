@@ -4,6 +4,7 @@ import calls { CallError }
 import site
 import ./layout { Doorway, Layout }
 import ./account_screen
+import ./changes_screen
 import ./lookup_screen
 import ./offices_screen
 import ./people_screen

@@ -5,6 +5,7 @@ import router
 import widgets/dialog
 import widgets/toasts
 import ../../src/account
+import ../../src/changes
 import ./sign_in { SignInAgain }
 
 // Goes around every screen, including the sign-in form.
@@ -22,6 +23,7 @@ pub view Layout(children: view()) {
 // Goes around the screens that need an account.
 pub view Shell(children: view()) in Layout {
   live me = await Server.account.me()
+  live waiting = await Server.changes.count_waiting()
   live section = router.segments().first() else ""
 
   // An answer that's on the screen has to go as soon as an approved change makes it doubtful.
@@ -33,6 +35,11 @@ pub view Shell(children: view()) in Layout {
       <nav>
         <a href="/" aria-current={if @section == "" { "page" }}>
           <Icon name={icons.search}/>"Find"
+        </a>
+        <a href="/changes" aria-current={if @section == "changes" { "page" }}>
+          <Icon name={icons.inbox}/>
+          "Changes"
+          if @me.is_editor and @waiting > 0 { <span class="badge">"{@waiting}"</span> }
         </a>
         <a href="/offices" aria-current={if @section == "offices" { "page" }}>
           <Icon name={icons.store}/>

@@ -43,3 +43,19 @@ fn notes_on(place: Summary) -> List<Text> {
   if place.landmark is some(landmark) { notes.push("Landmark: {landmark}") }
   notes
 }
+
+pub view LookAlikes(places: [Summary]) {
+  if places.is_empty() { return }
+
+  <div class="alert warning look-alikes">
+    <div>
+      <strong>"No question is sure to tell it from:"</strong>
+      <ul>
+        for place in places {
+          <li><a href="/places/{place.id}">{place.name}</a> " " <Whereabouts place={place}/></li>
+        }
+      </ul>
+      "A town, a province or a landmark for each would help."
+    </div>
+  </div>
+}

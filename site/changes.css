@@ -1,0 +1,21 @@
+/* A change, and the parts of an entry */
+.changes { max-width: 52rem }
+.change { display: grid; gap: .9rem; overflow-wrap: anywhere }
+.change > *, .change > header > div > * { max-width: none; margin: 0 }
+.change > header { display: flex; align-items: start; justify-content: space-between; gap: 1rem }
+.change > header > .badge { flex: none }
+.change h3 { font-size: 1.2rem }
+.change h3 a { color: inherit; text-decoration: none }
+.change h3 a:hover { text-decoration: underline }
+.change > footer { display: flex; flex-wrap: wrap; align-items: center; justify-content: end; gap: .5rem }
+.change blockquote { white-space: pre-line }
+.byline { flex: 1 1 14rem }
+
+.parts { display: grid; grid-template-columns: 7.5rem minmax(0, 1fr); gap: .4rem 1rem; margin: 0; overflow-wrap: anywhere }
+.parts:empty { display: none }
+.parts dt { margin: 0; color: var(--muted-foreground); font-weight: 400 }
+.parts dd { margin: 0; color: var(--foreground) }
+.parts del { color: var(--muted-foreground); background: none }
+.parts ins { padding: .1rem .35rem; border-radius: .3rem; background: color-mix(in srgb, var(--gold) 30%, transparent); color: inherit; font-weight: 600; text-decoration: none }
+
+.look-alikes ul { margin: .35rem 0; padding-inline-start: 1.1rem }

@@ -1,0 +1,91 @@
+// Deciding on changes, through the page.
+import test_tabs { css }
+import server/scenarios { becomes_true, wait }
+import ./account { joined, signed_in }
+import ./changes { listed }
+import ./main { play }
+import ./offices { add_office }
+import ./people { invited }
+import ./proposals { add, amend, entry_of, village }
+
+with scenarios, test_tabs
+
+test "an editor sees what a correction alters, and approves it once whatever the network does" {
+  play(() => {
+    ((edna, _), carlo) = (invited("edna", :editor), joined("carlo"))
+    (ormoc, tacloban) = (add_office(edna, "Ormoc"), add_office(edna, "Tacloban"))
+    id = add(edna, village("San Isidro", none, :leyte, ormoc))
+    amend(carlo, id, entry => (entry.town, entry.office_id) = ("Palo", tacloban))
+
+    tab = edna.open_tab("/changes")
+    expect tab.texts(css("nav .badge")) == ["1"]
+    expect tab.texts(css("dt")) == ["Town", "Payout office"]
+    expect tab.texts(css("dd")) == ["blank → Palo", "Ormoc → Tacloban"]
+    tab.set_network(each(:ok, :lost_request(1), :lost_reply(1), :repeat(5s)))
+    tab.click("Approve San Isidro")
+    wait(20s)
+    expect tab.is_visible("Nothing is waiting for the editor.")
+      and tab.count(css("nav .badge")) == 0
+    expect not tab.has_text(css("body"), "already been approved")
+    expect entry_of(carlo, id).office_id == tacloban and listed(edna, :decided).size == 2
+
+    tab.click("Decided")
+    expect tab.texts(css(".byline"))[0].contains("Approved by edna")
+  })
+}
+
+test "an editor whose screen has changed under them is stopped once" {
+  play(() => {
+    (admin, (edna, _)) = (signed_in("admin"), invited("edna", :editor))
+    id = add(admin, village("San Isidro", "Palo", :leyte))
+    amend(joined("carlo"), id, entry => entry.town = "Dulag")
+    tab = edna.open_tab("/changes")
+    amend(admin, id, entry => entry.town = "Jaro")
+    expect becomes_true(2s, () => tab.is_visible("Changed since it was proposed"))
+    wait(1s)
+
+    tab.click("Approve San Isidro")
+    expect tab.has_text(css("body"), "has changed since") and entry_of(admin, id).town == "Jaro"
+    tab.click("Approve San Isidro")
+    expect entry_of(admin, id).town == "Dulag"
+  })
+}
+
+test "a clerk is told why their change was declined, and can withdraw another" {
+  play(() => {
+    carlo = joined("carlo")
+    _ = add(carlo, village("Luna", "Palo", :leyte))
+    _ = add(carlo, village("Rizal", "Palo", :leyte))
+    mine = carlo.open_tab("/changes")
+    expect mine.texts(css(".change h3")) == ["Rizal", "Luna"]
+      and not mine.is_visible("Approve Luna")
+
+    queue = signed_in("admin").open_tab("/changes")
+    expect queue.texts(css(".change h3")) == ["Luna", "Rizal"]
+    queue.click("Decline Luna")
+    queue.type("Reason", " ")
+    queue.click("Decline it")
+    expect queue.is_visible("Say why, in up to 500 characters.")
+    queue.type("Reason", "It's in Dulag.")
+    queue.click("Decline it")
+    expect becomes_true(2s, () => mine.is_visible("Why it was declined: It's in Dulag."))
+
+    wait(1s)
+    mine.click("Withdraw Rizal")
+    mine.click(css("dialog button", text: "Withdraw"))
+    expect mine.texts(css(".change > header > .badge")) == ["Withdrawn", "Declined"]
+    expect becomes_true(2s, () => queue.is_visible("Nothing is waiting for the editor."))
+  })
+}
+
+test "the queue marks a duplicate, and a place that would be hard to tell from another" {
+  play(() => {
+    (editor, carlo) = (signed_in("admin"), joined("carlo"))
+    _ = add(carlo, village("Sto. Niño", "Palo", :leyte))
+    _ = add(carlo, village("Santo Nino", none, :leyte))
+    _ = add(editor, village("Santo Niño", "Palo", :leyte))
+    tab = editor.open_tab("/changes")
+    expect tab.is_disabled("Approve Sto. Niño") and tab.is_enabled("Approve Santo Nino")
+    expect tab.texts(css(".look-alikes li")) == ["Santo Niño Palo, Leyte"]
+  })
+}
