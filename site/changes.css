@@ -19,3 +19,17 @@
 .parts ins { padding: .1rem .35rem; border-radius: .3rem; background: color-mix(in srgb, var(--gold) 30%, transparent); color: inherit; font-weight: 600; text-decoration: none }
 
 .look-alikes ul { margin: .35rem 0; padding-inline-start: 1.1rem }
+
+/* A record or a form, with something beside it */
+.beside { display: grid; grid-template-columns: minmax(0, 5fr) minmax(0, 7fr); align-items: start; gap: 2rem }
+.beside.form-first { grid-template-columns: minmax(0, 7fr) minmax(0, 5fr) }
+.beside > form { max-width: none }
+.beside > aside { position: sticky; top: 5rem }
+.record { row-gap: .75rem }
+.pair { display: grid; grid-template-columns: repeat(auto-fit, minmax(12rem, 1fr)); align-items: start; gap: 1rem }
+.pair select { width: 100% }
+.labeled { display: grid; gap: .35rem }
+
+@media (max-width: 52rem) {
+  .beside, .beside.form-first { grid-template-columns: minmax(0, 1fr) }
+}

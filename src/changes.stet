@@ -64,9 +64,10 @@ export query list(user: User, db: State, shelf: Shelf?, cursor: Text) -> ChangeP
   ChangePage { shelf: chosen, changes: page.items, next: page.next }
 }
 
-// What the user asked for in one of their own changes, so that they can revise it.
+// What one of the user's own changes would make of the place now, so that they can revise it.
 export query wanted(user: User, db: State, id: Text?) -> Entry? {
-  access.own_change(db, user, id else return none).proposal.wanted
+  proposal = access.own_change(db, user, id else return none).proposal
+  review.outcome_of(proposal, db.places.get(proposal.place_id)?.entry)
 }
 
 pub fn shown(db: State, user: User, id: Str, change: Change) -> ShownChange {

@@ -9,7 +9,7 @@ pub data Part { key label: Text, value: Text? }
 pub data Difference { key label: Text, before: Text?, after: Text?, overrides: Bool = false }
 
 // Every entry has the same parts, in the same order.
-pub fn parts(db: State, entry: Entry) -> List<Part> {
+fn parts(db: State, entry: Entry) -> List<Part> {
   Entry { name, kind, town, province, landmark, nicknames, old_names: _, office_id, is_listed } = entry
   [
     Part { label: "Name", value: Text(name) },
@@ -24,6 +24,15 @@ pub fn parts(db: State, entry: Entry) -> List<Part> {
   ]
 }
 
+// This leaves out what goes without saying: that a place is in lookups, and a town's own town.
+pub fn telling_parts(db: State, entry: Entry) -> List<Part> {
+  parts(db, entry).filter(part => match part.label {
+    "In lookups" => not entry.is_listed
+    "Town" => entry.kind is :village
+    else => true
+  })
+}
+
 fn joined(names: [Name]) -> Text? { if names.is_empty() { none } else { names.join("; ") } }
 
 pub fn office_name(db: State, id: Str) -> Text {
@@ -33,13 +42,11 @@ pub fn office_name(db: State, id: Str) -> Text {
 
 // The parts that differ, or for a new place all that it has. `seen` is what the author corrected.
 pub fn between(db: State, before: Entry?, after: Entry, seen: Entry?) -> List<Difference> {
-  new_parts = parts(db, after)
   earlier = before else {
-    worth_showing = new_parts.filter(part => not (part.label == "In lookups" and after.is_listed) and not (part.label == "Town" and after.kind is :town))
-    return worth_showing.map(part => Difference { label: part.label, before: none, after: part.value })
+    return telling_parts(db, after).map(part => Difference { label: part.label, before: none, after: part.value })
   }
 
-  (old_parts, seen_parts) = (parts(db, earlier), parts(db, seen else earlier))
+  (old_parts, seen_parts, new_parts) = (parts(db, earlier), parts(db, seen else earlier), parts(db, after))
   all = List.filled_by(new_parts.size, i => Difference {
     label: new_parts[i].label,
     before: old_parts[i].value,

@@ -8,6 +8,8 @@ import ./changes_screen
 import ./lookup_screen
 import ./offices_screen
 import ./people_screen
+import ./place_screen
+import ./proposal_screens
 import ./reset_screens
 import ./sign_in { SignInForm }
 

@@ -134,5 +134,13 @@ view AuthorButtons(change: ShownChange) {
     >
       "Withdraw"
     </button>
+  } else if change.status is not :approved {
+    <a
+      class="button"
+      aria-label="Revise {change.place.name}"
+      href={if change.is_new_place { "/places/new?revise={change.id}" } else { "/places/{change.place.id}/correct?revise={change.id}" }}
+    >
+      "Revise"
+    </a>
   }
 }

@@ -1,4 +1,5 @@
 // Places, as they're shown among their namesakes.
+import ../../src/look_alikes { Namesakes }
 import ../../src/summaries { Summary }
 
 pub view PlaceList(places: [Summary]) {
@@ -58,4 +59,16 @@ pub view LookAlikes(places: [Summary]) {
       "A town, a province or a landmark for each would help."
     </div>
   </div>
+}
+
+pub view NamesakesNote(name: Str, namesakes: Namesakes) {
+  <p class="namesakes">
+    if namesakes.count == 0 {
+      "No other place has this name."
+    } else {
+      <a href="/?said={name}">{namesakes.count.with_noun("other place", "other places")}</a>
+      if namesakes.count == 1 { " has this name." } else { " have this name." }
+    }
+  </p>
+  <LookAlikes places={namesakes.alike}/>
 }

@@ -1,0 +1,125 @@
+// Adding and correcting places, through the page.
+import test_tabs { css }
+import server/scenarios { becomes_true, wait }
+import ../share/entries { Entry }
+import ./account { joined, signed_in }
+import ./changes { listed }
+import ./lookup_screen { search }
+import ./main { play }
+import ./offices { add_office, close_office }
+import ./proposals { add, amend, entry_of, village }
+import ./review
+
+with scenarios, test_tabs
+
+test "a clerk adds a place that a lookup didn't find, and finds it once it's approved" {
+  play(() => {
+    editor = signed_in("admin")
+    _ = add_office(editor, "Ormoc")
+    tab = joined("carlo").open_tab("/")
+    search(tab, "Ipil")
+    tab.click("Add it to the directory")
+    expect tab.value("Name") == "Ipil" and tab.is_visible("No other place has this name.")
+    tab.type("Town", "Ormoc City")
+    tab.type("Province", "leyte")
+    tab.type("Nearest payout office", "orm")
+    tab.click(css("[role=option]"))
+    tab.type("Nicknames", "Pantalan")
+    tab.press_in("Nicknames", "enter")
+    tab.type("How do you know?", "I grew up there.")
+    tab.click("Send to the editor")
+    expect tab.address() == "/changes" and tab.is_visible("I grew up there.")
+    expect tab.texts(css("dd"))
+      == ["Ipil", "Village", "Ormoc City", "Leyte", "blank", "Pantalan", "blank", "Ormoc"]
+
+    tab.visit("/?said=Pantalan")
+    expect tab.is_visible("One with that name is waiting for the editor's approval.")
+    editor.open_tab("/changes").click("Approve Ipil")
+    expect becomes_true(2s, () => tab.texts(css(".payout h2")) == ["Ormoc"])
+  })
+}
+
+test "a place that's renamed through the form shows its old name, and its history" {
+  play(() => {
+    editor = signed_in("admin")
+    ormoc = add_office(editor, "Ormoc")
+    id = add(editor, Entry { ..village("San Isidro", "Palo", :leyte, ormoc), old_names: ["Tabuk"] })
+    close_office(editor, "Ormoc")
+    tab = editor.open_tab("/places/{id}")
+    tab.click("Correct this place")
+    tab.click("Save")
+    expect tab.is_visible("You haven't changed anything.")
+    tab.type("Name", "Mabini")
+    tab.type("Province", "")
+    tab.click("Save")
+    expect tab.texts(css(".record dd")) == [
+      "Mabini", "Village", "Palo", "blank", "blank", "blank", "Tabuk; San Isidro", "Ormoc (closed)",
+    ]
+    expect tab.texts(css(".change .eyebrow")) == ["Correction", "New place"]
+  })
+}
+
+test "the form warns of a look-alike until a detail tells them apart" {
+  play(() => {
+    editor = signed_in("admin")
+    _ = (add(editor, village("Luna", "Palo", :leyte)), add(editor, village("Luna", "Bogo", :cebu)))
+    tab = joined("carlo").open_tab("/places/new?name=Luna")
+    expect tab.texts(css(".namesakes")) == ["2 other places have this name."]
+    tab.type("Province", "leyte")
+    expect tab.texts(css(".look-alikes li")) == ["Luna Palo, Leyte"]
+    tab.type("Town", "Palo")
+    tab.click("Send to the editor")
+    expect tab.has_text(css("form.card"), "That place is already in the directory.")
+    tab.type("Town", "Dulag")
+    expect tab.is_visible("These details tell it from all the others.")
+  })
+}
+
+test "a clerk revises a place that was declined, and it's sent once though the reply is lost" {
+  play(() => {
+    (editor, carlo) = (signed_in("admin"), joined("carlo"))
+    id = add(carlo, village("Luna", "Palo", :leyte, add_office(editor, "Ormoc")))
+    editor.send(Server.review.decline(id, "It's in Dulag."))
+    tab = carlo.open_tab("/changes")
+    tab.click("Revise Luna")
+    expect tab.value("Town") == "Palo" and tab.value("Nearest payout office") == "Ormoc"
+    tab.type("Town", "Dulag")
+    tab.set_network(:lost_reply(1))
+    tab.click("Send to the editor")
+    wait(20s)
+    expect tab.address() == "/changes"
+    expect listed(editor, :waiting).map(change => change.place.town else "") == ["Dulag"]
+  })
+}
+
+test "a form that was open during someone else's change doesn't undo it" {
+  play(() => {
+    (editor, carlo) = (signed_in("admin"), joined("carlo"))
+    id = add(editor, village("Luna", "Palo", :leyte))
+    tab = carlo.open_tab("/places/{id}/correct")
+    tab.click("Include it in lookups")
+    amend(editor, id, entry => entry.town = "Dulag")
+    expect becomes_true(2s, () => tab.value("Town") == "Dulag")
+    wait(1s)
+    tab.click("Send to the editor")  // The first press is stopped, to point out the new town.
+    expect listed(editor, :waiting).is_empty()
+    tab.click("Send to the editor")
+    expect tab.texts(css("dt")) == ["In lookups"] and entry_of(carlo, id).is_listed
+  })
+}
+
+test "a correction that was declined is revised from the place as it is now" {
+  play(() => {
+    (editor, carlo) = (signed_in("admin"), joined("carlo"))
+    id = add(editor, village("Luna", "Palo", :leyte))
+    amend(carlo, id, entry => entry.landmark = "Peir")
+    editor.send(Server.review.decline(listed(editor, :waiting)[0].id, "Check the spelling."))
+    amend(editor, id, entry => entry.town = "Dulag")
+    tab = carlo.open_tab("/changes")
+    tab.click("Revise Luna")
+    expect tab.value("Landmark") == "Peir" and tab.value("Town") == "Dulag"
+    tab.type("Landmark", "Pier")
+    tab.click("Send to the editor")
+    expect tab.texts(css("dd")) == ["blank → Pier", "blank → Peir"]
+  })
+}
