@@ -15,6 +15,9 @@
 .how h2 { font-size: 1.15rem }
 .how p { color: var(--muted-foreground) }
 
+.on-record { max-width: none; text-align: center }
+.first-steps { width: 100%; max-width: 44rem; margin-inline: auto }
+
 /* The answers so far */
 .trail { display: flex; flex: 1 1 20rem; flex-wrap: wrap; gap: .5rem; margin: 0; padding: 0; list-style: none }
 .trail li { display: flex; align-items: center; gap: .5rem; min-height: 2.25rem; margin: 0; padding-inline: .85rem .4rem; border-radius: 2rem; background: var(--muted); overflow-wrap: anywhere }

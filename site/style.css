@@ -16,6 +16,7 @@
 .who small { display: block; color: var(--muted-foreground); text-transform: capitalize }
 .eyebrow { display: flex; align-items: center; gap: .4rem; color: var(--primary-text); font-size: .78rem; font-weight: 700; letter-spacing: .06em; text-transform: uppercase }
 .blank { color: var(--muted-foreground); text-decoration: underline dotted }
+.gap { margin-inline-end: .25rem }
 .short-form { max-width: 28rem }
 
 /* Signing in */

@@ -18,6 +18,7 @@ test "each route keeps users apart" with scenarios {
     :shared("/_calls/reset/*"),
     :shared("/_calls/changes/count_waiting"),
     :shared("/_calls/changes/list"),
+    :shared("/_calls/directory/*"),
     :shared("/_calls/look_alikes/*"),
     :shared("/_calls/lookup/*"),
     :shared("/_calls/offices/list"),

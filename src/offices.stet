@@ -5,10 +5,11 @@ import server/backend { Staff, Tx, User }
 import ../share/office { Office }
 import ./state { State }
 
-pub data ListedOffice { key id: Text, office: Office }
+// `places` is how many have it as their nearest.
+pub data ListedOffice { key id: Text, office: Office, places: Int }
 
 export query list(_: User, db: State) -> List<ListedOffice> {
-  offices = db.offices.all().map(row => ListedOffice { id: row.key(), office: row.value() })
+  offices = db.offices.all().map(row => ListedOffice { id: row.key(), office: row.value(), places: db.places.count_by(it => it.office, row.key()) })
   offices.sorted_by(listed => text_search.fold(listed.office.name))
 }
 

@@ -59,6 +59,7 @@ pub ChangeIndexes is store.Indexes<Text, Change> {
 pub data PlaceIndexes {
   name: store.Index<Text>,  // by each key that finds the place
   town_and_name: store.Index<(Text, Text)>,
+  office: store.Index<Text>,
   renamed_town: store.Index<Text>,  // by each name that it has had
 }
 
@@ -66,6 +67,7 @@ pub PlaceIndexes is store.Indexes<Text, Place> {
   fn add_keys(edit self, _id: Text, place: Place) {
     entry = place.entry
     if not entry.is_listed { return }
+    if entry.office_id is some(id) { @office.add(id) }
     for key in Set.of(entry.all_names().flat_map(name => spelling.keys_in(name))) { @name.add(key) }
     for key in Set.of(entry.official_names().map(name => spelling.key(name))) {
       @town_and_name.add((town_key(entry), copy key))

@@ -4,6 +4,7 @@ import server/http
 import ./account
 import ./account_mail
 import ./changes
+import ./directory
 import ./importing
 import ./look_alikes
 import ./lookup
@@ -27,6 +28,7 @@ pub fn config() -> http.Config {
 pub fn add(edit router: backend.Router) {
   account.add_routes(edit router)
   changes.add_routes(edit router)
+  directory.add_routes(edit router)
   importing.add_routes(edit router)
   look_alikes.add_routes(edit router)
   lookup.add_routes(edit router)

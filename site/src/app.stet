@@ -5,6 +5,8 @@ import site
 import ./layout { Doorway, Layout }
 import ./account_screen
 import ./changes_screen
+import ./directory_screen
+import ./import_screen
 import ./lookup_screen
 import ./offices_screen
 import ./people_screen

@@ -36,6 +36,10 @@ pub view Shell(children: view()) in Layout {
         <a href="/" aria-current={if @section == "" { "page" }}>
           <Icon name={icons.search}/>"Find"
         </a>
+        <a href="/places" aria-current={if @section is "places" | "import" { "page" }}>
+          <Icon name={icons.map}/>
+          "Directory"
+        </a>
         <a href="/changes" aria-current={if @section == "changes" { "page" }}>
           <Icon name={icons.inbox}/>
           "Changes"

@@ -9,13 +9,13 @@ import ../../src/account
 import ../../src/offices { ListedOffice }
 import ./layout { Field, Shell }
 
-data OfficeRow { id: Text, name: Text, address: Text, hours: Text, phone: Text, is_open: Bool }
+data OfficeRow { id: Text, name: Text, address: Text, hours: Text, phone: Text, is_open: Bool, places: Int }
 
 OfficeRow is fields.Fields
 
 fn OfficeRow.new(listed: ListedOffice) -> OfficeRow {
   Office { name, address, hours, phone, is_open } = listed.office
-  OfficeRow { id: listed.id, name, address, hours, phone, is_open }
+  OfficeRow { id: listed.id, name, address, hours, phone, is_open, places: listed.places }
 }
 
 fn columns(is_editor: Bool) -> List<data_table.Column> {
@@ -24,6 +24,7 @@ fn columns(is_editor: Bool) -> List<data_table.Column> {
     data_table.column("address", "Street address", cell_class: "wrap"),
     data_table.column("hours", "Hours", sortable: false),
     data_table.column("phone", "Telephone", sortable: false),
+    data_table.column("places", "Places"),
   ]
 
   if is_editor { shown.push(data_table.actions_column("Edit")) }
@@ -55,6 +56,7 @@ view OfficesScreen() at "/offices" in Shell {
           <strong class="office-name">{row.name}</strong>
           if not row.is_open { " " <span class="badge danger">"Closed"</span> }
         }
+        "places" => <a href="/places?filter=office:{row.id}" aria-label="Places nearest to {row.name}">{row.places.with_commas()}</a>
         "actions" => {
           <button
             class="ghost icon small"

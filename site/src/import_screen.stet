@@ -1,0 +1,62 @@
+// Where an editor adds many places at once.
+import ../../src/account
+import ../../src/importing { Imported }
+import ./layout { Shell }
+
+view ImportScreen() at "/import" in Shell {
+  live me = await Server.account.me()
+  var last: Imported? = none
+
+  <title>"Import places"</title>
+  <hgroup>
+    <h1>"Import places"</h1>
+    <p>"Places that are already listed are skipped. If any row has a mistake, nothing is added."</p>
+  </hgroup>
+  if not @me.is_editor {
+    <p class="alert warning">"Only an editor can import places."</p>
+    return
+  }
+  <div class="beside">
+    <form
+      class="card"
+      on.submit={
+        @last = none
+        @last = await Server.importing.from_file(form)
+        form.reset()
+      }
+    >
+      <div><label>"A CSV file of up to 1 MB" <input type="file" name="file" accept=".csv,text/csv" required/></label></div>
+      <button class="primary">"Import"</button>
+      <div role="status">
+        if @last is some(imported) {
+          <p class="alert success">"Added {imported.added.with_noun("place", "places")}, and skipped {imported.skipped.with_commas()} already listed."</p>
+        }
+      </div>
+    </form>
+    <Columns/>
+  </div>
+}
+
+view Columns() {
+  <div class="stack">
+    <h2>"The first row names the columns"</h2>
+    <dl class="parts">
+      <dt><code>"name"</code></dt>
+      <dd>"This is the only one that's required."</dd>
+      <dt><code>"kind"</code></dt>
+      <dd>"“village” or “town”. A blank is a village."</dd>
+      <dt><code>"town"</code></dt>
+      <dd>"The town or city that a village is in."</dd>
+      <dt><code>"province"</code></dt>
+      <dd>"One of the 82, or Metro Manila."</dd>
+      <dt><code>"landmark"</code></dt>
+      <dd>"Something that anyone from there would know."</dd>
+      <dt><code>"nicknames"</code></dt>
+      <dd>"Put a semicolon between them."</dd>
+      <dt><code>"old names"</code></dt>
+      <dd>"Put a semicolon between these too."</dd>
+      <dt><code>"office"</code></dt>
+      <dd>"The name of one of your " <a href="/offices">"payout offices"</a> "."</dd>
+    </dl>
+  </div>
+}

@@ -1,0 +1,99 @@
+// The whole directory, a page at a time.
+import fields
+import text_search
+import extra/data_table { Query, ServerPage }
+import server/backend { User }
+import ../share/entries { Entry }
+import ../share/gaps { Gap }
+import ../share/spelling
+import ./state { State }
+
+// A detail that's blank is "".
+pub data DirectoryRow {
+  id: Text,
+  name: Text,
+  other_names: Text,
+  kind: Text,
+  town: Text,
+  province: Text,
+  office: Text,
+  gaps: List<Gap>,
+}
+
+pub DirectoryRow is fields.Fields
+
+export query size(_: User, db: State) -> Int { db.places.size() }
+
+export query list(_: User, db: State, query: Query) -> ServerPage<DirectoryRow> {
+  filters = Filters(query)
+  var rows = List<DirectoryRow>()
+  for saved in db.places.all() {
+    entry = saved.value().entry
+    row = DirectoryRow(db, saved.key(), entry)
+    if filters.admit(entry, row) { rows.push(row) }
+  }
+
+  order = query.order("name")
+  keys = rows.map(row => sort_key(row, order.field))
+  var positions = List.filled_by(rows.size, i => i).sorted_by(i => keys[i][..])
+  if order.is_descending { positions.reverse() }
+  page = query.page_of(positions)
+  ServerPage { rows: page.rows.map(i => copy rows[i]), total: page.total, query: page.query }
+}
+
+fn DirectoryRow.new(db: State, id: Str, entry: Entry) -> DirectoryRow {
+  nearest = if entry.office_id is some(office_id) { db.offices.get(office_id) } else { none }
+  DirectoryRow {
+    id,
+    name: entry.name,
+    other_names: (entry.former_names() + entry.nicknames).join(", "),
+    kind: entry.kind.label,
+    town: if entry.kind is :town { entry.name } else { entry.town else "" },
+    province: entry.province?.label else "",
+    office: nearest?.name else "",
+    gaps: Gap.all.filter(gap => match gap {
+      :no_town => entry.kind is :village and entry.town is none
+      :no_province => entry.province is none
+      :no_office => nearest is none
+      :closed_office => nearest?.is_open == false
+      :unlisted => not entry.is_listed
+    }),
+  }
+}
+
+// Rows that tie go by their name, and then by where they are.
+fn sort_key(row: DirectoryRow, field: Str) -> Text {
+  first = match field {
+    "kind" => row.kind[..]
+    "town" => row.town[..]
+    "province" => row.province[..]
+    "office" => row.office[..]
+    else => ""
+  }
+
+  text_search.fold("{first}\t{row.name}\t{row.province}\t{row.town}")
+}
+
+// An empty list lets every place through.
+data Filters { words: List<Text>, provinces: List<Text>, offices: List<Text>, gaps: List<Text> }
+
+fn Filters.new(query: Query) -> Filters {
+  Filters {
+    words: spelling.words(query.search.first_bytes(200)),
+    provinces: query.filter_values("province"),
+    offices: query.filter_values("office"),
+    gaps: query.filter_values("gaps"),
+  }
+}
+
+fn Filters.admit(self, entry: Entry, row: DirectoryRow) -> Bool {
+  (@provinces.is_empty() or @provinces.has(entry.province?.name else ""))
+    and (@offices.is_empty() or @offices.has(entry.office_id else ""))
+    and (@gaps.is_empty() or row.gaps.any(gap => @gaps.has(gap.name)))
+    and (@words.is_empty() or has_words(row, @words))
+}
+
+fn has_words(row: DirectoryRow, words: [Text]) -> Bool {
+  searched = spelling.key("{row.name} {row.other_names} {row.town} {row.province}")
+  words.all(word => searched.contains(word))
+}

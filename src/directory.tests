@@ -1,0 +1,72 @@
+// The directory and its import, through the page. The figures are worked out from sample.csv.
+import test_tabs { BrowserTab, css }
+import server/scenarios { wait }
+import ./account { joined, signed_in }
+import ./importing { with_sample }
+import ./main { play }
+import ./offices { close_office }
+
+with scenarios, test_tabs
+
+fn names(tab: BrowserTab) -> List<Text> { tab.texts(css(".row-link")) }
+
+test "the directory is listed by name, and can be searched, sorted and paged" {
+  play(() => {
+    _ = with_sample()
+    tab = joined("carlo").open_tab("/places")
+    expect names(tab).size == 25 and not tab.is_visible("Import")
+    expect names(tab)[..4] == ["Amai Manabilang", "Bagong Silang", "Magsaysay", "Malitbog"]
+    tab.visit("/places?page=3")
+    expect names(tab) == ["Santo Niño"]
+
+    tab.visit("/places?search=sto+nino+leyte&sort=-town")
+    expect tab.texts(css("tbody td:nth-child(3)")) == ["Tanauan", "Tacloban City"]
+    tab.visit("/places?search=san+isidro&filter=province:isabela")
+    expect names(tab) == ["Bagong Silang", "San Isidro"]
+  })
+}
+
+test "the places that need attention can be picked out, as after an office closes" {
+  play(() => {
+    editor = with_sample()
+    tab = editor.open_tab("/places?filter=gaps:no_office")
+    expect names(tab) == ["Malitbog", "Santa Cruz", "Santo Niño"]
+    expect tab.texts(css(".gap"))
+      == ["No office", "No office", "No town", "No province", "No office"]
+
+    close_office(editor, "Santiago")
+    tab.visit("/places?filter=gaps:closed_office")
+    expect names(tab) == ["Bagong Silang", "San Isidro"]
+    tab.click("Offices")
+    expect tab.texts(css("[aria-label$='nearest to Ormoc']")) == ["3"]
+    tab.click("Places nearest to Lucena")
+    expect tab.texts(css("tbody td:nth-child(3)")) == ["Lopez"]
+  })
+}
+
+test "an editor imports a file, after being told of its mistake" {
+  play(() => {
+    tab = signed_in("admin").open_tab("/import")
+    tab.add_file("bad.csv", "text/csv", "name,province\nLuna,Leyt")
+    tab.add_file("good.csv", "text/csv", "name,province\nLuna,Leyte\nRizal,Cebu\nLuna,Leyte")
+    tab.type("A CSV file of up to 1 MB", "bad.csv")
+    tab.click("Import")
+    expect tab.is_visible("Row 2: There's no province called “Leyt”.")
+    tab.type("A CSV file of up to 1 MB", "good.csv")
+    tab.click("Import")
+    expect tab.is_visible("Added 2 places, and skipped 1 already listed.")
+  })
+}
+
+test "an empty directory offers the sample to an editor, and not to a clerk" {
+  play(() => {
+    clerk = joined("carlo").open_tab("/")
+    expect clerk.is_visible("The directory is empty") and not clerk.is_visible("Load a sample")
+    tab = signed_in("admin").open_tab("/")
+    tab.click("Load a sample")
+    tab.click("Load it")
+    wait(1s)
+    expect tab.is_visible("51 places are on record.")
+      and clerk.is_visible("51 places are on record.")
+  })
+}
