@@ -8,14 +8,15 @@
 .change h3 a { color: inherit; text-decoration: none }
 .change h3 a:hover { text-decoration: underline }
 .change > footer { display: flex; flex-wrap: wrap; align-items: center; justify-content: end; gap: .5rem }
-.change blockquote { white-space: pre-line }
+.change blockquote { padding-inline-start: .75rem; border-inline-start: 3px solid var(--border); white-space: pre-line }
 .byline { flex: 1 1 14rem }
 
-.parts { display: grid; grid-template-columns: 7.5rem minmax(0, 1fr); gap: .4rem 1rem; margin: 0; overflow-wrap: anywhere }
+.parts { display: grid; grid-template-columns: 7.5rem minmax(0, 1fr); align-items: baseline; gap: .4rem 1rem; margin: 0; overflow-wrap: anywhere }
 .parts:empty { display: none }
 .parts dt { margin: 0; color: var(--muted-foreground); font-weight: 400 }
 .parts dd { margin: 0; color: var(--foreground) }
 .parts del { color: var(--muted-foreground); background: none }
+.parts del .blank { display: inline-block }
 .parts ins { padding: .1rem .35rem; border-radius: .3rem; background: color-mix(in srgb, var(--gold) 30%, transparent); color: inherit; font-weight: 600; text-decoration: none }
 
 .look-alikes ul { margin: .35rem 0; padding-inline-start: 1.1rem }
@@ -28,7 +29,12 @@
 .record { row-gap: .75rem }
 .pair { display: grid; grid-template-columns: repeat(auto-fit, minmax(12rem, 1fr)); align-items: start; gap: 1rem }
 .pair select { width: 100% }
+.labeled > input { width: 100% }
 .labeled { display: grid; gap: .35rem }
+
+@media (min-width: 64rem) {
+  .parts.whole { grid-template-columns: repeat(2, 6.5rem minmax(0, 1fr)) }
+}
 
 @media (max-width: 52rem) {
   .beside, .beside.form-first { grid-template-columns: minmax(0, 1fr) }

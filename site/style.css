@@ -15,8 +15,10 @@
 .who { display: flex; align-items: center; gap: .5rem; color: inherit; text-decoration: none; line-height: 1.15 }
 .who small { display: block; color: var(--muted-foreground); text-transform: capitalize }
 .eyebrow { display: flex; align-items: center; gap: .4rem; color: var(--primary-text); font-size: .78rem; font-weight: 700; letter-spacing: .06em; text-transform: uppercase }
-.blank { color: var(--muted-foreground); text-decoration: underline dotted }
+.blank { color: var(--muted-foreground) }
 .gap { margin-inline-end: .25rem }
+nav .badge { background: var(--gold); color: var(--navy); font-weight: 700 }
+main > hgroup { margin-bottom: 1.5rem }
 .short-form { max-width: 28rem }
 
 /* Signing in */

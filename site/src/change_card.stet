@@ -48,7 +48,7 @@ pub view ChangeCard(change: ShownChange) {
 
 view Differences(differences: [Difference], is_new_place: Bool) {
   if differences.is_empty() { <p class="muted">"The directory already says this."</p> }
-  <dl class="parts">
+  <dl class="parts" class.whole={is_new_place}>
     for difference in differences {
       <dt>{difference.label}</dt>
       <dd>
