@@ -9,7 +9,12 @@ import ./state { State }
 pub data ListedOffice { key id: Text, office: Office, places: Int }
 
 export query list(_: User, db: State) -> List<ListedOffice> {
-  offices = db.offices.all().map(row => ListedOffice { id: row.key(), office: row.value(), places: db.places.count_by(it => it.office, row.key()) })
+  offices = db.offices.all().map(row => ListedOffice {
+    id: row.key(),
+    office: row.value(),
+    places: db.places.count_by(it => it.office, row.key()),
+  })
+
   offices.sorted_by(listed => text_search.fold(listed.office.name))
 }
 
@@ -32,16 +37,17 @@ export mutation update(_: Staff, edit db: State, id: Text, change: Edit<Office>)
 
 // Clerks choose an office by its name, so two with the same one would get mixed up.
 fn check_name_is_free(db: State, id: Str, name: Str) {
-  if id_by_name(db, name) is some(other_id) and other_id != id {
+  if OfficeIds(db).named(name) is some(other_id) and other_id != id {
     fail calls.invalid("Another office has that name.", field: "name")
   }
 }
 
-pub fn id_by_name(db: State, name: Str) -> Text? {
-  wanted = text_search.fold(name.trim())
-  for row in db.offices.all() {
-    if text_search.fold(row.value().name.trim()) == wanted { return row.key() }
-  }
+// Finds offices by name, whatever its case or accents.
+pub type OfficeIds { by_name: Map<Text, Text> }
 
-  none
+pub fn OfficeIds.new(db: State) -> OfficeIds {
+  all = db.offices.all().to_list()
+  OfficeIds { by_name: Map.of(all, ((id, saved)) => (text_search.fold(saved.name.trim()), id)) }
 }
+
+pub fn OfficeIds.named(self, name: Str) -> Text? { @by_name.get(text_search.fold(name.trim())) }

@@ -3,7 +3,7 @@ import calls
 import csv
 import ../share/entries { Entry, Kind, Name }
 import ../share/provinces { Province }
-import ./offices
+import ./offices { OfficeIds }
 import ./state { State }
 import ./vetting
 
@@ -20,6 +20,7 @@ pub fn read(db: State, text: Str) -> List<Entry> {
     (rows.first() else fail refusal("That file is empty.")).map(cell => cell.trim().lower_ascii())
   check_header(header)
 
+  office_ids = OfficeIds(db)
   var entries = List<Entry>()
   for at, row in rows[1..] {
     if row.size > header.size {
@@ -28,7 +29,7 @@ pub fn read(db: State, text: Str) -> List<Entry> {
 
     cells = cells_of(header, row)
     if cells.size == 0 { continue }
-    entry = vetting.vetted(db, entry_from(db, cells), none) catch e {
+    entry = vetting.vetted(db, entry_from(cells, office_ids), none) catch e {
       fail refusal("Row {at + 2}: {e.message}")
     }
 
@@ -62,7 +63,7 @@ fn cells_of(header: [Text], row: [Text]) -> Cells {
   cells
 }
 
-fn entry_from(db: State, cells: Cells) -> Entry {
+fn entry_from(cells: Cells, office_ids: OfficeIds) -> Entry {
   Entry {
     name: name_from(cells.get("name") else fail calls.invalid("It has no name.")),
     kind: kind_from(cells.get("kind") else "village"),
@@ -75,7 +76,7 @@ fn entry_from(db: State, cells: Cells) -> Entry {
     nicknames: names_from(cells.get("nicknames") else ""),
     old_names: names_from(cells.get("old names") else ""),
     office_id: cells.get("office").map(cell => {
-      offices.id_by_name(db, cell)
+      office_ids.named(cell)
         else fail calls.invalid("There's no office called “{cell.first_bytes(80)}”. Add it first.")
     }),
   }

@@ -1,0 +1,121 @@
+#!/usr/bin/env python3
+"""Imports as many villages as the Philippines has into the built server, and restarts it.
+
+It then narrows the commonest name to one place, checking each step against a plain count.
+"""
+import collections, http.cookiejar, json, os, random, subprocess, time, urllib.error, urllib.request, uuid
+
+URL = os.environ["URL"]
+ADMIN = {"email": "admin@example.com", "password": "a-long-password"}
+PROVINCES = ["Abra", "Aklan", "Albay", "Bohol", "Capiz", "Cebu", "Iloilo", "Leyte", "Rizal", "Sulu"]
+VILLAGES, OFFICES, ROWS_PER_FILE = 42_000, 1_000, 14_000
+
+Village = collections.namedtuple("Village", "name town province office")
+browser = urllib.request.build_opener(urllib.request.HTTPCookieProcessor(http.cookiejar.CookieJar()))
+
+
+def post(path, body, content_type):
+    headers = {"Content-Type": content_type, "Origin": URL, "Idempotency-Key": str(uuid.uuid4())}
+    try:
+        with browser.open(urllib.request.Request(f"{URL}/_calls/{path}", body, headers)) as reply:
+            return json.load(reply)
+    except urllib.error.HTTPError as refusal:
+        raise SystemExit(f"{path}: {refusal.code} {refusal.read()}")
+
+
+def call(path, **arguments):
+    return post(path, json.dumps(arguments).encode(), "application/json")
+
+
+def import_rows(rows):
+    sheet = "name,town,province,office\n" + "\n".join(",".join(row) for row in rows)
+    body = (
+        '--part\r\nContent-Disposition: form-data; name="arguments"\r\n\r\n{"file": 1}\r\n'
+        '--part\r\nContent-Disposition: form-data; name="file"; filename="places.csv"\r\n'
+        f"Content-Type: text/csv\r\n\r\n{sheet}\r\n--part--\r\n"
+    )
+    return post("importing/from_file", body.encode(), "multipart/form-data; boundary=part")
+
+
+def timed(label, work):
+    start = time.monotonic()
+    result = work()
+    print(f"{label}: {(time.monotonic() - start) * 1000:.0f} ms")
+    return result
+
+
+def start_server():
+    settings = {"ADMIN_EMAIL": ADMIN["email"], "ADMIN_PASSWORD": ADMIN["password"], "DATA": "data"}
+    server = subprocess.Popen([os.environ["PROGRAM"]], env=os.environ | settings, stderr=subprocess.DEVNULL)
+    for _ in range(600):
+        try:
+            urllib.request.urlopen(f"{URL}/healthz").close()
+            return server
+        except OSError:
+            time.sleep(0.1)
+    server.kill()
+    raise SystemExit("the server didn't start")
+
+
+def made_up_villages():
+    """Each town has 28 villages, of which two are a Poblacion."""
+    rng = random.Random(1)
+    word = lambda: "".join(rng.choice("bdgklmnpst") + rng.choice("aiou") for _ in range(5))
+    towns = [word() for _ in range(VILLAGES // 28)]
+    return [
+        Village(
+            ["Poblacion Norte", "Poblacion Sur"][at] if at < 2 else word(),
+            town,
+            PROVINCES[number % len(PROVINCES)],
+            f"Office {number % OFFICES}",
+        )
+        for number, town in enumerate(towns)
+        for at in range(28)
+    ]
+
+
+def fill(villages):
+    call("account/sign_in", **ADMIN)
+    for number in range(OFFICES):
+        call("offices/add", office={"name": f"Office {number}", "address": "Rizal Street"})
+    for start in range(0, len(villages), ROWS_PER_FILE):
+        rows = villages[start : start + ROWS_PER_FILE]
+        assert timed("import", lambda: import_rows(rows)) == {"added": len(rows), "skipped": 0}
+
+
+def narrow(villages):
+    left = [village for village in villages if village.name.startswith("Poblacion")]
+    meant, answers = left[-1], []
+    columns = {"town": "town", "province": "province", "full_name": "name"}
+    while True:
+        lookup = timed(f"{len(left)} left", lambda: call("lookup/find", said="Pob.", answers=answers))
+        assert len(lookup["places"]) == len(left) and ("found" in lookup) == (len(left) == 1)
+        if len(left) == 1:
+            assert lookup["found"]["payout"]["at"]["name"] == meant.office
+            return
+
+        largest = lambda column: max(collections.Counter(getattr(it, column) for it in left).values())
+        best = lookup["questions"][0]
+        assert best["worst_case"] == min(largest(column) for column in columns.values())
+        column = columns[best["detail"]]
+        answers.append({"detail": best["detail"], "value": getattr(meant, column)})
+        left = [village for village in left if getattr(village, column) == getattr(meant, column)]
+
+
+def browse(villages):
+    assert timed("directory", lambda: call("directory/list", query={}))["total"] == len(villages)
+    name = villages[5].name
+    assert timed("misspelling", lambda: call("suggestions/list", typed="x" + name[1:]))
+    entry = {"name": "Poblacion Norte", "town": "Palo", "province": "leyte"}
+    assert timed("namesakes", lambda: call("look_alikes/preview", id="", entry=entry))["alike"] == []
+
+
+villages = made_up_villages()
+for steps in [[fill], [narrow, browse]]:
+    server = timed("start", start_server)
+    try:
+        for step in steps:
+            step(villages)
+    finally:
+        server.kill()
+        server.wait()
