@@ -7,23 +7,25 @@ import ./state { State }
 // What a sender said, as the key of a name and then any other words, such as a province.
 pub data Phrase { name_key: Text, extra_words: List<Text> = [] }
 
-// A comma ends the name. Without one, words are only split off if no name has them all, and what
-// comes before them is a place's whole name.
+// A comma ends the name, if what comes before it is one. Otherwise words are only split off if no
+// name has them all, and what comes before them is a place's whole name.
 pub fn parse(db: State, said: Str) -> Phrase {
-  (first_part, rest) = said.cut(',')
-  (words, after_comma) = (spelling.words(first_part), spelling.words(rest else ""))
-  whole = words.join("")
-  if db.places.count_by(it => it.name, whole) == 0 {
-    for end in reverse 1..words.size {
-      name_key = words[..end].join("")
-      if is_a_whole_name(db, name_key) {
-        return Phrase { name_key, extra_words: words[end..] + after_comma }
-      }
-    }
+  if said.cut(',') is (name, some(rest)) and finds_any(db, spelling.key(name)) {
+    return Phrase { name_key: spelling.key(name), extra_words: spelling.words(rest) }
   }
 
-  Phrase { name_key: whole, extra_words: after_comma }
+  words = spelling.words(said)
+  whole = Phrase { name_key: words.join("") }
+  if finds_any(db, whole.name_key) { return whole }
+  for end in reverse 1..words.size {
+    name_key = words[..end].join("")
+    if is_a_whole_name(db, name_key) { return Phrase { name_key, extra_words: copy words[end..] } }
+  }
+
+  whole
 }
+
+fn finds_any(db: State, key: Str) -> Bool { db.places.count_by(it => it.name, key) > 0 }
 
 fn is_a_whole_name(db: State, key: Str) -> Bool {
   matches(db, key).any((_, entry) => entry.all_names().any(name => spelling.key(name) == key))

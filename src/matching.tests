@@ -1,0 +1,22 @@
+import ./records { Place }
+
+fn is_found(entry: Entry, said: Str) -> Bool {
+  var db = State {}
+  db.places.insert("meant", Place { entry, change_id: "" })
+  matches(db, parse(db, said).name_key).has("meant")
+}
+
+test "a place is found by any of its names, whatever is in them" (name: Name) {
+  expect is_found(Entry { name }, name)
+  expect is_found(Entry { name: "Mabini", old_names: [copy name] }, name)
+  expect is_found(Entry { name: "Mabini", nicknames: [copy name] }, name)
+}
+
+test "a comma that doesn't follow a name is only a slip" {
+  expect is_found(
+    Entry { name: "San Isidro" },
+    each("Brgy, San Isidro", ", San Isidro", "San Isidro Palo, Leyte"),
+  )
+}
+
+test "a name that starts with a comma is found" { expect is_found(Entry { name: ",a" }, ",a") }
