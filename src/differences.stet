@@ -10,7 +10,8 @@ pub data Difference { key label: Text, before: Text?, after: Text?, overrides: B
 
 // Every entry has the same parts, in the same order.
 fn parts(db: State, entry: Entry) -> List<Part> {
-  Entry { name, kind, town, province, landmark, nicknames, old_names: _, office_id, is_listed } = entry
+  Entry { name, kind, town, province, landmark, nicknames, old_names: _, office_id, is_listed } =
+    entry
   [
     Part { label: "Name", value: Text(name) },
     Part { label: "Kind", value: Text(kind.label) },
@@ -33,7 +34,9 @@ pub fn telling_parts(db: State, entry: Entry) -> List<Part> {
   })
 }
 
-fn joined(names: [Name]) -> Text? { if names.is_empty() { none } else { names.join("; ") } }
+fn joined(names: [Name]) -> Text? {
+  if names.is_empty() { none } else { names.join("; ") }
+}
 
 pub fn office_name(db: State, id: Str) -> Text {
   office = db.offices.get(id) else panic("an office is never deleted")
@@ -42,11 +45,11 @@ pub fn office_name(db: State, id: Str) -> Text {
 
 // The parts that differ, or for a new place all that it has. `seen` is what the author corrected.
 pub fn between(db: State, before: Entry?, after: Entry, seen: Entry?) -> List<Difference> {
-  earlier = before else {
-    return telling_parts(db, after).map(part => Difference { label: part.label, before: none, after: part.value })
-  }
+  earlier = before else return telling_parts(db, after)
+    .map(part => Difference { label: part.label, before: none, after: part.value })
 
-  (old_parts, seen_parts, new_parts) = (parts(db, earlier), parts(db, seen else earlier), parts(db, after))
+  (old_parts, seen_parts, new_parts) =
+    (parts(db, earlier), parts(db, seen else earlier), parts(db, after))
   all = List.filled_by(new_parts.size, i => Difference {
     label: new_parts[i].label,
     before: old_parts[i].value,

@@ -15,7 +15,9 @@ const max_shown = 5
 
 // This is for a form, before its entry is proposed. `id` is "" for a new place.
 // allow(mass-assignment): the entry is only compared
-export query preview(_: User, db: State, id: Text, entry: Entry) -> Namesakes { namesakes(db, id, entry) }
+export query preview(_: User, db: State, id: Text, entry: Entry) -> Namesakes {
+  namesakes(db, id, entry)
+}
 
 pub fn namesakes(db: State, id: Str, entry: Entry) -> Namesakes {
   if not entry.is_listed { return Namesakes { count: 0, alike: [] } }

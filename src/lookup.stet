@@ -42,6 +42,14 @@ pub data Lookup {
 export query find(_: User, db: State, said: Said, answers: List<Answer>) -> Lookup {
   claim if succeeds { (result.found is not none) == (result.places.size == 1) }
 
+  // The harm would be to send the money to another place's office, or to one that has closed.
+  claim if succeeds and result.found is some(one) and one.payout is :at(given) {
+    one.place.id == result.places[0].id
+      and db.places.row(one.place.id)?.entry.office_id is some(office_id)
+      and db.offices.row(office_id) == given
+      and given.is_open
+  }
+
   if answers.size > Detail.all.size { fail calls.invalid("There aren't that many questions.") }
   phrase = matching.parse(db, said)
   entries = matching.matches(db, phrase.name_key)

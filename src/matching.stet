@@ -33,6 +33,8 @@ fn is_a_whole_name(db: State, key: Str) -> Bool {
 
 // The listed places that a key finds, by id.
 pub fn matches(db: State, name_key: Str) -> Map<Text, Entry> {
+  claim every id, entry in result { db.places.row(id)?.entry == entry }
+
   var found = Map<Text, Entry>()
   for row in db.places.all_with_key(it => it.name, name_key) {
     found[row.key()] = row.value().entry

@@ -15,6 +15,8 @@ pub fn merged(current: Entry, was: Entry, wanted: Entry) -> Entry {
     == (if wanted.landmark == was.landmark { current.landmark } else { wanted.landmark })
   claim result.office_id
     == (if wanted.office_id == was.office_id { current.office_id } else { wanted.office_id })
+  claim result.is_listed
+    == (if wanted.is_listed == was.is_listed { current.is_listed } else { wanted.is_listed })
 
   // The harm would be to lose a nickname that this author never removed.
   claim every nickname in current.nicknames {

@@ -30,7 +30,7 @@ pub fn Summary.new(id: Str, entry: Entry) -> Summary {
 
 // By province and then by town, with the blanks last.
 pub fn in_order(places: [Summary]) -> List<Summary> {
-  claim result.size == places.size
+  claim is_permutation(result, places)
 
   places.sorted_by(place => {
     (

@@ -11,9 +11,9 @@ import ../../src/review
 import ./place_list { LookAlikes, Whereabouts }
 
 table badge_for(status: Status) -> (Str, Literal) {
-  :waiting => ("Waiting", "warning")
-  :approved => ("Approved", "success")
-  :declined => ("Declined", "danger")
+  :waiting   => ("Waiting", "warning")
+  :approved  => ("Approved", "success")
+  :declined  => ("Declined", "danger")
   :withdrawn => ("Withdrawn", "")
 }
 
@@ -24,9 +24,15 @@ pub view ChangeCard(change: ShownChange) {
   <article class="card change" tabindex="-1">
     <header>
       <div>
-        <p class="eyebrow">if change.is_new_place { "New place" } else { "Correction" }</p>
+        <p class="eyebrow">
+          if change.is_new_place { "New place" } else { "Correction" }
+        </p>
         <h3>
-          if change.is_new_place and change.status is not :approved { {@place.name} } else { <a href="/places/{@place.id}">{@place.name}</a> }
+          if change.is_new_place and change.status is not :approved {
+            {@place.name}
+          } else {
+            <a href="/places/{@place.id}">{@place.name}</a>
+          }
         </h3>
         <p class="muted"><Whereabouts place={@place}/></p>
       </div>
@@ -59,7 +65,9 @@ view Differences(differences: [Difference], is_new_place: Bool) {
           " → "
           <ins><OrBlank value={difference.after}/></ins>
         }
-        if difference.overrides { " " <span class="badge warning">"Changed since it was proposed"</span> }
+        if difference.overrides {
+          " " <span class="badge warning">"Changed since it was proposed"</span>
+        }
       </dd>
     }
   </dl>
@@ -127,7 +135,10 @@ view AuthorButtons(change: ShownChange) {
     <button
       aria-label="Withdraw {change.place.name}"
       on.click={
-        if await dialog.confirm("Withdraw your change to {change.place.name}?", accept: "Withdraw") {
+        if await dialog.confirm(
+          "Withdraw your change to {change.place.name}?",
+          accept: "Withdraw",
+        ) {
           await Server.proposals.withdraw(change.id)
         }
       }
@@ -138,7 +149,13 @@ view AuthorButtons(change: ShownChange) {
     <a
       class="button"
       aria-label="Revise {change.place.name}"
-      href={if change.is_new_place { "/places/new?revise={change.id}" } else { "/places/{change.place.id}/correct?revise={change.id}" }}
+      href={
+        if change.is_new_place {
+          "/places/new?revise={change.id}"
+        } else {
+          "/places/{change.place.id}/correct?revise={change.id}"
+        }
+      }
     >
       "Revise"
     </a>

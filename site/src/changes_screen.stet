@@ -7,13 +7,13 @@ import ./layout { Shell }
 
 table label_of(shelf: Shelf) -> Str {
   :waiting => "Waiting"
-  :mine => "Yours"
+  :mine    => "Yours"
   :decided => "Decided"
 }
 
 table when_empty(shelf: Shelf) -> Str {
   :waiting => "Nothing is waiting for the editor."
-  :mine => "You haven't proposed anything yet. Add a place that's missing, or open one and correct it."
+  :mine    => "You haven't proposed anything yet. Add a place that's missing, or open one and correct it."
   :decided => "Nothing has been decided yet."
 }
 
@@ -29,15 +29,25 @@ view ChangesScreen(edit shelf: Shelf? = none, edit after: Text = "") at "/change
     </hgroup>
     <a class="button" href="/places/new"><Icon name={icons.plus}/>"Add a place"</a>
   </header>
-  <tabs.Tabs id="shelves" aria-label="Changes" items={Shelf.all} selected={@page.shelf} on.select={(@shelf, @after) = (value, "")}>
+  <tabs.Tabs
+    id="shelves"
+    aria-label="Changes"
+    items={Shelf.all}
+    selected={@page.shelf}
+    on.select={(@shelf, @after) = (value, "")}
+  >
     view label(each_shelf) { {label_of(each_shelf)} }
   </tabs.Tabs>
   <tabs.Panel id="shelves" class="stack changes">
     if @page.changes.is_empty() { <p class="empty">{when_empty(@page.shelf)}</p> }
     for change in @page.changes { <ChangeCard change={change}/> }
     <div class="row">
-      if not @after.is_empty() { <button on.click={@after = ""}>"Back to the first"</button> }
-      if @page.next is some(next) { <button class="end" on.click={@after = next}>"Next page"</button> }
+      if not @after.is_empty() {
+        <button on.click={@after = ""}>"Back to the first"</button>
+      }
+      if @page.next is some(next) {
+        <button class="end" on.click={@after = next}>"Next page"</button>
+      }
     </div>
   </tabs.Panel>
 }

@@ -18,7 +18,13 @@ fn columns(all_offices: [ListedOffice]) -> List<Column> {
     data_table.column("town", "Town"),
     data_table.column("province", "Province", options: by_province),
     data_table.column("office", "Nearest office", options: by_office),
-    data_table.column("gaps", "Needs attention", sortable: false, options: by_gap, cell_class: "wrap"),
+    data_table.column(
+      "gaps",
+      "Needs attention",
+      sortable: false,
+      options: by_gap,
+      cell_class: "wrap",
+    ),
   ]
 }
 
@@ -31,8 +37,22 @@ view DirectoryScreen(
 ) at "/places" in Shell {
   live me = await Server.account.me()
   live all_offices = await Server.offices.list()
-  live found = await Server.directory.list(Query { search: @search, filter: @filter, sort: @sort, page: @page, page_size: @page_size })
-  live query = Query { search: @search, filter: @filter, sort: @sort, page: @page, page_size: @page_size }
+  live found = await Server.directory.list(Query {
+    search: @search,
+    filter: @filter,
+    sort: @sort,
+    page: @page,
+    page_size: @page_size,
+  })
+
+  live query = Query {
+    search: @search,
+    filter: @filter,
+    sort: @sort,
+    page: @page,
+    page_size: @page_size,
+  }
+
   live table = data_table.table(
     @found.rows,
     row => row.id,
@@ -51,7 +71,9 @@ view DirectoryScreen(
       <p>"Every place on record. With a sender at the counter, use " <a href="/">"Find"</a> "."</p>
     </hgroup>
     <div class="row">
-      if @me.is_editor { <a class="button" href="/import"><Icon name={icons.upload}/>"Import"</a> }
+      if @me.is_editor {
+        <a class="button" href="/import"><Icon name={icons.upload}/>"Import"</a>
+      }
       <a class="button primary" href="/places/new"><Icon name={icons.plus}/>"Add a place"</a>
     </div>
   </header>

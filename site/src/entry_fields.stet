@@ -35,9 +35,24 @@ pub view EntryFields(edit entry: Draft<Entry>, saved: Entry? = none) {
     </label>
   </div>
   <OfficeField office_id={edit @entry.office_id}/>
-  <Field label="Landmark" placeholder="Something that anyone from there would know" value={edit @entry.landmark} autocomplete="off"/>
-  <NamesField id="nicknames" label="Nicknames" names={@entry.nicknames.value() else []} on.change={@entry.nicknames.set(value)}/>
-  <NamesField id="old-names" label="Old names" names={@more_old_names} on.change={@entry.old_names.set(@kept_names + value)}/>
+  <Field
+    label="Landmark"
+    placeholder="Something that anyone from there would know"
+    value={edit @entry.landmark}
+    autocomplete="off"
+  />
+  <NamesField
+    id="nicknames"
+    label="Nicknames"
+    names={@entry.nicknames.value() else []}
+    on.change={@entry.nicknames.set(value)}
+  />
+  <NamesField
+    id="old-names"
+    label="Old names"
+    names={@more_old_names}
+    on.change={@entry.old_names.set(@kept_names + value)}
+  />
   if saved?.former_names() is some(former) and not former.is_empty() {
     <small class="muted">"It also keeps {former.join(", ")}."</small>
   }
@@ -49,6 +64,7 @@ view OfficeField(edit office_id: Draft<Text?>) {
 
   listed = @all else return
   chosen = listed.first_where(it => it.id == @office_id.text())
+
   <div class="labeled">
     <label for="office">"Nearest payout office"</label>
     <combobox.SelectField
@@ -63,20 +79,29 @@ view OfficeField(edit office_id: Draft<Text?>) {
 }
 
 fn offered(listed: [ListedOffice], typed: Str) -> List<Option> {
-  fitting = listed.filter(it => it.office.is_open and text_search.contains("{it.office.name} {it.office.address}", typed.trim()))
+  fitting = listed.filter(
+    it => it.office.is_open
+      and text_search.contains("{it.office.name} {it.office.address}", typed.trim())
+  )
   fitting[..min(fitting.size, 50)].map(option_for)
 }
 
 fn option_for(listed: ListedOffice) -> Option {
   name = listed.office.name
-  Option { value: listed.id, label: if listed.office.is_open { Text(name) } else { "{name} (closed)" } }
+  Option {
+    value: listed.id,
+    label: if listed.office.is_open { Text(name) } else { "{name} (closed)" },
+  }
 }
 
 view NamesField(id: HtmlName, label: Str, names: [Name], on.change: List<Name>) {
   fn choose(options: [Option]) {
     valid = options.filter_map(option => Name.of(option.value))
     if valid.size < options.size {
-      toasts.show("A name needs a letter or a digit, and can have up to 80 characters.", kind: :error)
+      toasts.show(
+        "A name needs a letter or a digit, and can have up to 80 characters.",
+        kind: :error,
+      )
     }
 
     on.change(valid)

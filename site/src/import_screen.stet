@@ -25,11 +25,18 @@ view ImportScreen() at "/import" in Shell {
         form.reset()
       }
     >
-      <div><label>"A CSV file of up to 1 MB" <input type="file" name="file" accept=".csv,text/csv" required/></label></div>
+      <div>
+        <label>
+          "A CSV file of up to 1 MB"
+          <input type="file" name="file" accept=".csv,text/csv" required/>
+        </label>
+      </div>
       <button class="primary">"Import"</button>
       <div role="status">
         if @last is some(imported) {
-          <p class="alert success">"Added {imported.added.with_noun("place", "places")}, and skipped {imported.skipped.with_commas()} already listed."</p>
+          <p class="alert success">
+            "Added {imported.added.with_noun("place", "places")}, and skipped {imported.skipped.with_commas()} already listed."
+          </p>
         }
       </div>
     </form>

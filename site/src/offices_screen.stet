@@ -9,7 +9,15 @@ import ../../src/account
 import ../../src/offices { ListedOffice }
 import ./layout { Field, Shell }
 
-data OfficeRow { id: Text, name: Text, address: Text, hours: Text, phone: Text, is_open: Bool, places: Int }
+data OfficeRow {
+  id: Text,
+  name: Text,
+  address: Text,
+  hours: Text,
+  phone: Text,
+  is_open: Bool,
+  places: Int,
+}
 
 OfficeRow is fields.Fields
 
@@ -56,7 +64,12 @@ view OfficesScreen() at "/offices" in Shell {
           <strong class="office-name">{row.name}</strong>
           if not row.is_open { " " <span class="badge danger">"Closed"</span> }
         }
-        "places" => <a href="/places?filter=office:{row.id}" aria-label="Places nearest to {row.name}">{row.places.with_commas()}</a>
+        "places" => <a
+          href="/places?filter=office:{row.id}"
+          aria-label="Places nearest to {row.name}"
+        >
+          {row.places.with_commas()}
+        </a>
         "actions" => {
           <button
             class="ghost icon small"

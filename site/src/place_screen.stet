@@ -15,10 +15,14 @@ view PlaceScreen(id: Text) at "/places/{id}" in Shell {
       <h1>{@place.name}</h1>
       <p><Whereabouts place={@place}/></p>
     </hgroup>
-    <a class="button primary" href="/places/{id}/correct"><Icon name={icons.pencil}/>"Correct this place"</a>
+    <a class="button primary" href="/places/{id}/correct">
+      <Icon name={icons.pencil}/>"Correct this place"
+    </a>
   </header>
   if not @page.is_listed {
-    <p class="alert warning">"This place has been taken out of lookups. A correction can put it back."</p>
+    <p class="alert warning">
+      "This place has been taken out of lookups. A correction can put it back."
+    </p>
   }
   <div class="beside">
     <div class="stack">
@@ -29,7 +33,9 @@ view PlaceScreen(id: Text) at "/places/{id}" in Shell {
           <dd><OrBlank value={part.value}/></dd>
         }
       </dl>
-      if @page.is_listed { <NamesakesNote name={@place.name} namesakes={@page.namesakes}/> }
+      if @page.is_listed {
+        <NamesakesNote name={@place.name} namesakes={@page.namesakes}/>
+      }
     </div>
     <div class="stack">
       <h2>"History"</h2>

@@ -26,7 +26,9 @@ view NewPlaceScreen(name: Text = "", revise: Text? = none) at "/places/new" in S
   <title>"Add a place"</title>
   <hgroup>
     <h1>"Add a place"</h1>
-    <p>"Leave blank whatever you aren't sure of. A blank never rules a place out, but a wrong guess does."</p>
+    <p>
+      "Leave blank whatever you aren't sure of. A blank never rules a place out, but a wrong guess does."
+    </p>
   </hgroup>
   <div class="beside form-first">
     <form
@@ -92,11 +94,16 @@ view Ending(is_editor: Bool, on.cancel) {
   <div>
     <label>
       "How do you know?"
-      <textarea name="note" placeholder="Optional. Everyone can read this, so leave out customers' details."></textarea>
+      <textarea
+        name="note"
+        placeholder="Optional. Everyone can read this, so leave out customers' details."
+      ></textarea>
     </label>
   </div>
   <footer>
-    <button class="primary">if is_editor { "Save" } else { "Send to the editor" }</button>
+    <button class="primary">
+      if is_editor { "Save" } else { "Send to the editor" }
+    </button>
     <button type="button" on.click={on.cancel()}>"Cancel"</button>
   </footer>
 }

@@ -79,7 +79,9 @@ view Choices(question: Question, on.pick: Text) {
   // Enter doesn't guess, since Pila and Pilar are different towns.
   fn pick_what_was_typed() {
     key = spelling.key(@typed)
-    if @offered.first_where(choice => spelling.key(choice.label) == key) is some(choice) { on.pick(choice.label) }
+    if @offered.first_where(choice => spelling.key(choice.label) == key) is some(choice) {
+      on.pick(choice.label)
+    }
   }
 
   <input

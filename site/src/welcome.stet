@@ -23,7 +23,9 @@ view EmptyDirectory() {
     skip if running
 
     detail = "Its offices are made up, and places can't be deleted. So don't load it where you'll keep your real directory."
-    if await dialog.confirm("Load a sample?", detail, accept: "Load it") { _ = await Server.importing.load_sample() }
+    if await dialog.confirm("Load a sample?", detail, accept: "Load it") {
+      _ = await Server.importing.load_sample()
+    }
   }
 
   <div class="card stack first-steps">
