@@ -58,7 +58,7 @@ test "a clerk narrows 22 San Isidros to one, and only then sees an office" {
 
     tab.click("Rice mill, leaves 1")
     expect trail(tab) == ["22", "5", "1"] and payout(tab) == "Tacloban"
-    expect tab.is_visible("Palo, Leyte") and tab.count(css(".alert")) == 0
+    expect tab.is_visible("Palo, Leyte") and tab.has_text(css(".alert"), "This goes by a landmark")
     tab.click("Copy the address")
     expect tab.copied() == "Tacloban office, Justice Romualdez Street, Tacloban City, Leyte"
 
@@ -88,7 +88,7 @@ test "a sender who doesn't know is asked something else, and a blank stays in th
     tab.click("Hanging bridge, leaves 1")
     expect payout(tab) == "Ormoc"
     expect tab.has_text(
-      css(".alert"),
+      css(".answer"),
       "“Palo” couldn't be checked, since this place's town is blank.",
     )
   })
@@ -111,7 +111,7 @@ test "a clerk asks another question, and types an answer that's on no record" {
     tab.click("Take back “Tolos”")
     tab.type("Their answer", "tolosa")
     tab.press_in("Their answer", "enter")
-    expect payout(tab) == "Tacloban"
+    expect payout(tab) == "Tacloban" and tab.count(css(".alert")) == 0
   })
 }
 
@@ -156,5 +156,20 @@ test "the last sender's office isn't left on the screen while the network is slo
     expect payout(tab) == ""
     wait(20s)
     expect question(tab) != ""
+  })
+}
+
+test "an address that has been tampered with still shows the lookup" {
+  play(() => {
+    tab = with_sample().open_tab("/?said=San+Roque&answers=town&answers=town&answers=color:red")
+    expect trail(tab) == ["6", "6", "6"]
+  })
+}
+
+test "a stray word is pointed out beside the only match" {
+  play(() => {
+    tab = after_searching("Bagong Silang, Cebu")
+    expect tab.texts(css(".alert"))
+      == ["The sender also said “cebu”, which isn't on this place's record."]
   })
 }

@@ -2,14 +2,14 @@
 import icons { Icon }
 import widgets/toasts
 import ../../share/office { Office }
-import ../../src/lookup { Found }
+import ../../src/lookup { Found, Lookup }
 import ./place_list { OtherNames, Whereabouts }
 
-pub view AnswerCard(found: Found, waiting: Int) {
+pub view AnswerCard(found: Found, lookup: Lookup) {
   live place = found.place
 
   <div class="stack answer" role="status">
-    for caution in cautions(found, waiting) {
+    for caution in cautions(found, lookup) {
       <p class="alert warning"><Icon name={icons.triangle_alert}/>{caution}</p>
     }
     <div class="answer-halves">
@@ -59,10 +59,14 @@ view OfficeDetails(office: Office) {
 }
 
 // The reasons that this may not be the sender's place, though it's the only one left.
-fn cautions(found: Found, waiting: Int) -> List<Text> {
+fn cautions(found: Found, lookup: Lookup) -> List<Text> {
   var all = found.unchecked.map(answer => {
-    "“{answer.value else ""}” couldn't be checked, since this place's {answer.detail.label.lower_ascii()} is blank. Read the rest back to the sender."
+    "“{answer.value else ""}” couldn't be checked, since this place's {answer.detail.label.lower_ascii()} is blank."
   })
+
+  if lookup.steps.any(step => step.answer.detail is :landmark and step.answer.value is not none) {
+    all.push("This goes by a landmark, and other places may have one like it. Read it back to the sender.")
+  }
 
   if not found.stray_words.is_empty() {
     all.push(
@@ -74,7 +78,7 @@ fn cautions(found: Found, waiting: Int) -> List<Text> {
     all.push("A correction to this place is waiting for the editor.")
   }
 
-  if waiting > 0 {
+  if lookup.waiting_namesakes > 0 {
     all.push("Another place with this name is waiting for the editor's approval.")
   }
 

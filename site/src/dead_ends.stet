@@ -43,7 +43,7 @@ pub view NoQuestionLeft(lookup: Lookup, on.take_back: Detail) {
   <section class="card stack question">
     <h2>"There's nothing left to ask"</h2>
     <p>"No office can be given while {lookup.places.size} places remain."</p>
-    for step in lookup.steps if step.answer.value is none key step.answer.detail {
+    for i, step in lookup.steps if step.answer.value is none key i {
       <button on.click={on.take_back(step.answer.detail)}>
         "Ask again: {step.answer.detail.question}"
       </button>

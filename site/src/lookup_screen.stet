@@ -50,7 +50,7 @@ view LookupScreen(edit said: Said = "", edit answers: List<Text> = []) at "/" in
     <div class="lookup" aria-busy={not @is_current}>
       if @lookup.found is some(found) {
         if @is_current {
-          <AnswerCard found={found} waiting={@lookup.waiting_namesakes}/>
+          <AnswerCard found={found} lookup={@lookup}/>
         }
       } else if @lookup.places.is_empty() {
         <NoneLeft lookup={@lookup} on.take_back={take_back(value)}/>
@@ -105,7 +105,7 @@ view Trail(lookup: Lookup, on.take_back: Detail, on.clear) {
   <div class="row">
     <ol class="trail" aria-label="What the sender has said">
       <li><span>"“{lookup.said}”"</span> <b>{lookup.matched.with_commas()}</b></li>
-      for step in lookup.steps key step.answer.detail {
+      for i, step in lookup.steps key i {
         detail = step.answer.detail
         <li class.unknown={step.answer.value is none}>
           <span>"{detail.label}: {step.answer.value else "doesn't know"}"</span>
