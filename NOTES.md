@@ -6,7 +6,8 @@ The brief leaves these open. Each says what the app does today.
 - **Does an editor's own change need a second editor?** No. The brief has one editor, so their changes take effect at once, and are recorded like any other.
 - **May a clerk see a place's office outside a lookup?** Yes. The directory shows it as part of the record, since clerks have to be able to correct it. Only a lookup gives an *answer*.
 - **What if all the places that remain share one office?** It's still not shown. The brief says exactly one place.
-- **Can an old name that was a mistake be dropped?** No. It can only make a list longer, and never picks the wrong office.
+- **Should a landmark rule places out?** The brief doesn't list landmarks, but two villages in one town need something. A landmark that's on one place's record rules out those that have another, so the answer then comes with a caution to read it back.
+- **Can an old name that was a mistake be dropped?** No. Every name stays findable, so a mistaken one goes on matching too. The only way out is to take the place out of lookups and add it afresh.
 
 ## Rules that must always hold
 
@@ -23,7 +24,7 @@ The brief leaves these open. Each says what the app does today.
 Nobody joins without an invitation, and a visitor sees nothing but the sign-in form.
 
 ### Looking a place up
-1. I see every listed place whose name, nickname or old name has the words that I typed.
+1. I see every listed place whose name, nickname or old name has the words that I typed, whole and in that order.
 2. A place is only ruled out by a detail that it has on record, and that differs from the sender's answer. A blank never rules it out, and nor does "Doesn't know".
 3. The question that's suggested is the one whose worst answer leaves the fewest places. A place with a blank counts as left by every answer.
 4. I'm given a payout office only when exactly one place remains. It's that place's office, and never one that has closed.
@@ -37,3 +38,20 @@ Nobody joins without an invitation, and a visitor sees nothing but the sign-in f
 10. An editor approves what they saw. If the place has changed since, they're shown that first.
 11. Approving a correction changes only the details that it corrected, so it doesn't undo someone else's.
 12. Only an editor changes an office. An office is never deleted, so a place's office always exists.
+
+## Other rules
+- Case, accents, spaces and punctuation don't matter in a name. Nor do short forms such as Sto., Sta., Gen. and Pob., or words such as Barangay, Sitio and City.
+- Words after a name, as in "San Isidro, Leyte", are offered as answers and rule nothing out by themselves. If one place remains and they aren't on its record, the clerk is told.
+- The questions are the province, the town, the island group, the full name, town or village, a landmark and another name. A tie goes to the earlier one. The clerk may ask any of them instead of the best, and take any answer back.
+- A question isn't offered if no answer to it could shorten the list without emptying it.
+- A province, town or island group that's on no record leaves just the places that have a blank there. A landmark or a name that's on no record can't be given as an answer.
+- A town is its own answer to "Which town?". If it has been renamed, its villages answer to either name.
+- An answer comes with a caution if one of the sender's answers met a blank, or if a correction to the place or a new namesake is waiting.
+- Lookups aren't saved on the server. One is kept in the page's address, and follows the directory as it changes.
+- A place that's a duplicate or doesn't exist is taken out of lookups by a correction, and can be put back.
+- A place is refused as a duplicate if a listed one has its name, kind, town and province, unless their landmarks differ. With a blank town or province, it's refused only if nothing at all differs.
+- A proposal is refused if it changes nothing, if a clerk's is the same as one that's waiting, or if it newly names an office that has closed.
+- A name has up to 80 characters, with at least one Latin letter or digit. A form takes up to 12 nicknames and 12 old names.
+- Two offices can't have the same name. When one closes, its places keep it until they're corrected, and the directory marks them.
+- An import is a CSV file of up to 1 MB. It adds all of its rows or none, skips duplicates, and never changes a place that's there.
+- The sample can only be loaded while there are no places or offices.
