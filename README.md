@@ -14,10 +14,12 @@ Open http://127.0.0.1:8081, sign in with those, press **Load a sample**, and sea
 
 ## What's proved
 Of the server's code, for every input:
-- A lookup gives a place and its office when, and only when, exactly one place remains. The office is the one on that place's record, and it's open.
-- An answer rules a place out only if the place has that detail and it differs. A blank province, landmark, list of nicknames or village's town counts as not having it. Finding the matches, and comparing spellings, are only tested.
+- A lookup has an answer when, and only when, it lists exactly one place. Any office that it gives is the one on that place's record, and is open.
+- An answer rules a place out only if the place has that detail and it differs. A blank province, landmark, list of nicknames or village's town counts as not having it.
 - Of the questions that are still open, none has a smaller worst case than the one that's suggested, and that worst case is exact, blanks included.
-- A correction changes just the details that its author changed, and loses no nickname that they didn't remove.
+- A correction changes just the details that its author changed, and removes no nickname that they didn't remove.
+
+The last three are about the functions that narrow, ask and merge. Finding the matches, comparing spellings, and passing those functions the right values are only tested.
 
 Of every mutation, including any that's added later:
 - A place changes only when an editor approves a change to it, and it becomes just what that approval records.

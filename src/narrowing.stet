@@ -135,14 +135,13 @@ fn question(places: [Candidate], detail: Detail) -> Question {
 
   blanks = places.count(place => place.is_blank(detail))
   found = tallies(places, detail)
+
+  // An answer leaves the places that have it, and all of those with a blank.
   prove every said: Text {
     left_by(places, detail, said) == count_of(found, said) + blanks
-  } by {
-    blanks_are_always_left(places, detail, said)
   }
 
   (_commonest, largest) = most_common(found)
-  prove left_by(places, detail, _commonest) == largest + blanks
 
   choices = found.map((_, tally) => Choice { label: tally.label, left: tally.count + blanks })
   Question { detail, choices, blanks, worst_case: largest + blanks }
@@ -150,14 +149,6 @@ fn question(places: [Candidate], detail: Detail) -> Question {
 
 spec fn left_by(places: [Candidate], detail: Detail, said: Text) -> Int {
   places.count(place => not rules_out(Clue { detail, key: said }, place))
-}
-
-proof fn blanks_are_always_left(places: [Candidate], detail: Detail, said: Text) {
-  claim left_by(places, detail, said)
-    == places.count(place => place.has(detail, said))
-      + places.count(place => place.is_blank(detail))
-
-  if places.size > 0 { blanks_are_always_left(places[1..], detail, said) }
 }
 
 data Tally { label: Text, count: Size = 0 }
@@ -190,11 +181,6 @@ fn count_once(edit found: Map<Text, Tally>, facts: [Fact]) {
   }
 
   for at, fact in facts {
-    invariant every key: Text {
-      count_of(found, key)
-        == count_of(old found, key) + (if facts[..at].any(it => it.key == key) { 1 } else { 0 })
-    }
-
     if facts[..at].any(it => it.key == fact.key) { continue }
     found.get_or_insert(fact.key, Tally { label: fact.label }).count += 1
   }

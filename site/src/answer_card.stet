@@ -65,7 +65,9 @@ fn cautions(found: Found, lookup: Lookup) -> List<Text> {
   })
 
   if lookup.steps.any(step => step.answer.detail is :landmark and step.answer.value is not none) {
-    all.push("This goes by a landmark, and other places may have one like it. Read it back to the sender.")
+    all.push(
+      "This goes by a landmark, and other places may have one like it. Read it back to the sender."
+    )
   }
 
   if not found.stray_words.is_empty() {
