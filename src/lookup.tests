@@ -84,6 +84,7 @@ test "a village is found under either name of a town that has been renamed" {
     by_new_name = look_up(editor, "Poblacion", [saying(:town, "Amai Manabilang")])
     expect by_new_name.found?.place.province == :lanao_del_sur
     expect look_up(editor, "Poblacion", [saying(:town, "Bumbaran")]).places.size == 2
+    expect look_up(editor, "Bumbaran", [saying(:town, "Bumbaran")]).found?.place.id == town
   })
 }
 

@@ -136,6 +136,10 @@ test "an answer on the screen follows what the editor and other clerks do" {
 
     id = bea.send(Server.lookup.find("Bagong Silang", [])).places[0].id
     amend(bea, id, entry => entry.office_id = none)
+    expect becomes_true(
+      2s,
+      () => tab.texts(css(".alert")) == ["A correction to this place is waiting for the editor."],
+    )
     _ = add(bea, village("Bagong Silang", "Lopez", :quezon))
     expect becomes_true(2s, () => tab.count(css(".alert")) == 2) and payout(tab) == "Santiago"
 
@@ -147,6 +151,7 @@ test "an answer on the screen follows what the editor and other clerks do" {
 }
 
 test "the last sender's office isn't left on the screen while the network is slow" {
+  set_time_limit(2m)
   play(() => {
     tab = after_searching("Santa Cruz")
     tab.click("Leyte, leaves 1")

@@ -15,7 +15,8 @@ with scenarios, test_tabs
 test "a clerk adds a place that a lookup didn't find, and finds it once it's approved" {
   play(() => {
     editor = signed_in("admin")
-    _ = add_office(editor, "Ormoc")
+    _ = (add_office(editor, "Ormoc"), add_office(editor, "Ormoc Pier"))
+    close_office(editor, "Ormoc Pier")
     tab = joined("carlo").open_tab("/")
     search(tab, "Ipil")
     tab.click("Add it to the directory")
@@ -23,6 +24,7 @@ test "a clerk adds a place that a lookup didn't find, and finds it once it's app
     tab.type("Town", "Ormoc City")
     tab.type("Province", "leyte")
     tab.type("Nearest payout office", "orm")
+    expect tab.texts(css("[role=option]")) == ["Ormoc"]
     tab.click(css("[role=option]"))
     tab.type("Nicknames", "Pantalan")
     tab.press_in("Nicknames", "enter")
@@ -51,9 +53,18 @@ test "a place that's renamed through the form shows its old name, and its histor
     expect tab.is_visible("You haven't changed anything.")
     tab.type("Name", "Mabini")
     tab.type("Province", "")
+    tab.type("Old names", "Lumang Bayan")
+    tab.press_in("Old names", "enter")
     tab.click("Save")
     expect tab.texts(css(".record dd")) == [
-      "Mabini", "Village", "Palo", "blank", "blank", "blank", "Tabuk; San Isidro", "Ormoc (closed)",
+      "Mabini",
+      "Village",
+      "Palo",
+      "blank",
+      "blank",
+      "blank",
+      "Tabuk; San Isidro; Lumang Bayan",
+      "Ormoc (closed)",
     ]
     expect tab.texts(css(".change .eyebrow")) == ["Correction", "New place"]
   })
