@@ -48,8 +48,8 @@
 .ranking button:is(:hover, [aria-pressed=true]) { background: var(--muted) }
 .ranking b { text-align: end }
 .bar { height: .55rem; border-radius: 1rem; background: var(--border) }
-.bar > span { display: block; height: 100%; border-radius: inherit; background: var(--muted-foreground) }
-[aria-pressed=true] > .bar > span { background: var(--primary) }
+.bar > span { display: block; height: 100%; border-radius: inherit; background: color-mix(in srgb, var(--muted-foreground) 50%, transparent) }
+[aria-pressed=true] > .bar > span { background: var(--primary-text) }
 
 .places { margin: 0; padding: 0; list-style: none }
 .place { position: relative; display: grid; gap: .1rem; margin: 0; padding: .6rem .5rem; border-top: 1px solid var(--border); overflow-wrap: anywhere }
