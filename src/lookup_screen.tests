@@ -1,4 +1,5 @@
 // The lookup, as a clerk uses it. The figures are worked out by hand from sample.csv.
+// These run in Chromium, which can be slow to start, so each has a longer time limit.
 import test_tabs { BrowserTab, css }
 import server/scenarios { becomes_true, wait }
 import ./account { joined }
@@ -33,6 +34,7 @@ fn ranking(tab: BrowserTab) -> List<Text> {
 }
 
 test "a clerk narrows 22 San Isidros to one, and only then sees an office" {
+  set_time_limit(2m)
   play(() => {
     tab = after_searching("Brgy. San Isidro")
     expect tab.is_visible("22 places it could be") and question(tab) == "Which province is it in?"
@@ -72,6 +74,7 @@ test "a clerk narrows 22 San Isidros to one, and only then sees an office" {
 }
 
 test "a sender who doesn't know is asked something else, and a blank stays in the list" {
+  set_time_limit(2m)
   play(() => {
     tab = after_searching("San Isidro, Leyte")
     tab.click("Province: Leyte")
@@ -95,6 +98,7 @@ test "a sender who doesn't know is asked something else, and a blank stays in th
 }
 
 test "a clerk asks another question, and types an answer that's on no record" {
+  set_time_limit(2m)
   play(() => {
     tab = after_searching("Santo Niño")
     tab.click("Ask by Province: 3 left at worst")
@@ -116,6 +120,7 @@ test "a clerk asks another question, and types an answer that's on no record" {
 }
 
 test "a name is suggested while it's typed, and after it's misspelled" {
+  set_time_limit(2m)
   play(() => {
     tab = after_searching("San Rokue")
     expect tab.is_visible("No place is called “San Rokue”")
@@ -129,6 +134,7 @@ test "a name is suggested while it's typed, and after it's misspelled" {
 }
 
 test "an answer on the screen follows what the editor and other clerks do" {
+  set_time_limit(2m)
   play(() => {
     (editor, bea) = (with_sample(), joined("bea"))
     tab = joined("carlo").open_tab("/?said=Bagong+Silang")
@@ -165,6 +171,7 @@ test "the last sender's office isn't left on the screen while the network is slo
 }
 
 test "an address that has been tampered with still shows the lookup" {
+  set_time_limit(2m)
   play(() => {
     tab = with_sample().open_tab("/?said=San+Roque&answers=town&answers=town&answers=color:red")
     expect trail(tab) == ["6", "6", "6"]
@@ -172,6 +179,7 @@ test "an address that has been tampered with still shows the lookup" {
 }
 
 test "a stray word is pointed out beside the only match" {
+  set_time_limit(2m)
   play(() => {
     tab = after_searching("Bagong Silang, Cebu")
     expect tab.texts(css(".alert"))

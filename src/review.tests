@@ -39,9 +39,9 @@ test "only its author withdraws a change, and it can't be approved after that" {
 
 test "when two editors and the author all decide at once, exactly one does" {
   play(() => {
+    (admin, (edna, _), clerk) = (signed_in("admin"), invited("edna", :editor), joined("carlo"))
+    id = add(clerk, village("San Isidro", "Palo", :leyte))
     simulate(only: [], () => {
-      (admin, (edna, _), clerk) = (signed_in("admin"), invited("edna", :editor), joined("carlo"))
-      id = add(clerk, village("San Isidro", "Palo", :leyte))
       statuses = tasks.map_index(3, i => match i {
         0 => admin.post_call(approval_of_new(id)).status()
         1 => edna.post_call(Server.review.decline(id, "It's in Cebu.")).status()
