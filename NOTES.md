@@ -36,8 +36,9 @@ Nobody joins without an invitation, and a visitor sees nothing but the sign-in f
 8. Nobody proposes or decides in someone else's name, and nobody rewrites a proposal.
 9. A change is decided once. Only an editor approves or declines it, and only its author withdraws it.
 10. An editor approves what they saw. If the place has changed since, they're shown that first.
-11. Approving a correction changes only the details that it corrected, so it doesn't undo someone else's.
+11. Approving a correction changes only the details that it corrected, so it doesn't undo someone else's. The one exception follows from rule 13.
 12. Only an editor changes an office. An office is never deleted, so a place's office always exists.
+13. A town has no town of its own. A village that becomes a town loses its town, and a correction that gives it another makes no difference.
 
 ## Other rules
 - Case, accents, spaces and punctuation don't matter in a name. Nor do short forms such as Sto., Sta., Gen. and Pob., or words such as Barangay, Sitio and City.

@@ -15,6 +15,11 @@ pub table Kind | label: Str {
   town         | "Town or city"
 }
 
+// Only a village is in a town.
+pub fn Kind.town_if_any(self, town: Name?) -> Name? {
+  if self is :village { copy town } else { none }
+}
+
 // A detail that nobody knows is none. `town` is the one that a village is in, so a town has none. A
 // place that turns out to be a duplicate is unlisted, which keeps it out of lookups.
 pub data Entry {

@@ -42,6 +42,22 @@ test "a correction that another has overtaken is shown afresh, and keeps the oth
   })
 }
 
+test "a village that becomes a town has no town, whichever correction is approved first" {
+  play(() => {
+    (editor, carlo, bea) = (signed_in("admin"), joined("carlo"), joined("bea"))
+    id = add(editor, village("San Isidro", each(some("Palo"), none), :leyte))
+    amend(carlo, id, entry => entry.kind = :town)
+    amend(bea, id, entry => entry.town = "Dulag")
+    approve(editor, listed(editor, :waiting)[each(0, 1)])
+    approve(editor, listed(editor, :waiting)[0])
+
+    town = Entry { name: "San Isidro", kind: :town, province: :leyte }
+    expect entry_of(bea, id) == town
+    expect add(editor, town) fails e
+      and e.message.starts_with("That place is already in the directory.")
+  })
+}
+
 test "a reason is read by the change's author and by editors, and by no other clerk" {
   play(() => {
     (editor, carlo, bea) = (signed_in("admin"), joined("carlo"), joined("bea"))

@@ -34,6 +34,17 @@ test "an editor sees what a correction alters, and approves it once whatever the
   })
 }
 
+test "an editor is told that another town makes no difference to what's now a town" {
+  play(() => {
+    editor = signed_in("admin")
+    id = add(editor, village("San Isidro", "Palo", :leyte))
+    amend(joined("carlo"), id, entry => entry.town = "Dulag")
+    amend(editor, id, entry => entry.kind = :town)
+    tab = editor.open_tab("/changes")
+    expect tab.is_visible("This makes no difference to the place.") and tab.count(css("dd")) == 0
+  })
+}
+
 test "an editor whose screen has changed under them is stopped once" {
   play(() => {
     (admin, (edna, _)) = (signed_in("admin"), invited("edna", :editor))

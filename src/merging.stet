@@ -8,7 +8,12 @@ pub fn merged(current: Entry, was: Entry, wanted: Entry) -> Entry {
 
   claim result.name == (if wanted.name == was.name { current.name } else { wanted.name })
   claim result.kind == (if wanted.kind == was.kind { current.kind } else { wanted.kind })
-  claim result.town == (if wanted.town == was.town { current.town } else { wanted.town })
+  claim if result.kind is :town {
+    result.town is none
+  } else {
+    result.town == (if wanted.town == was.town { current.town } else { wanted.town })
+  }
+
   claim result.province
     == (if wanted.province == was.province { current.province } else { wanted.province })
   claim result.landmark
@@ -25,11 +30,12 @@ pub fn merged(current: Entry, was: Entry, wanted: Entry) -> Entry {
   }
 
   name = pick(current.name, was.name, wanted.name)
+  kind = pick(current.kind, was.kind, wanted.kind)
   Entry {
     old_names: old_names_after(current, name, wanted.old_names),
     name,
-    kind: pick(current.kind, was.kind, wanted.kind),
-    town: pick(current.town, was.town, wanted.town),
+    kind,
+    town: kind.town_if_any(pick(current.town, was.town, wanted.town)),
     province: pick(current.province, was.province, wanted.province),
     landmark: pick(current.landmark, was.landmark, wanted.landmark),
     nicknames: merged_nicknames(current.nicknames, was.nicknames, wanted.nicknames),

@@ -35,3 +35,8 @@ test "a correction that was proposed earlier doesn't list a place again" {
   unlisted = Entry { ..first, is_listed: false }
   expect not merged(unlisted, first, Entry { ..first, town: "Tanauan" }).is_listed
 }
+
+test "any correction mends a town that was saved with a town" {
+  saved = Entry { ..first, kind: :town }
+  expect merged(saved, saved, Entry { ..saved, landmark: "Pier" }).town is none
+}

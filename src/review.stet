@@ -42,9 +42,11 @@ pub fn check_is_waiting(change: Change) {
 // What the place's entry would be if the proposal were approved.
 pub fn outcome_of(proposal: Proposal, current: Entry?) -> Entry {
   claim if current is some(entry) { result.keeps_names_of(entry) }
+  claim if result.kind is :town { result.town is none }
 
-  entry = current else return copy proposal.wanted
-  merging.merged(entry, proposal.was else entry, proposal.wanted)
+  wanted = proposal.wanted
+  entry = current else return Entry { ..wanted, town: wanted.kind.town_if_any(wanted.town) }
+  merging.merged(entry, proposal.was else entry, wanted)
 }
 
 pub fn put_into_effect(edit db: State, tx: Tx, change_id: Str, proposal: Proposal) {
@@ -60,7 +62,8 @@ pub fn put_into_effect(edit db: State, tx: Tx, change_id: Str, proposal: Proposa
 // Adds a new place in one step, as an import does. Its change has the same id.
 pub fn add_approved(edit db: State, tx: Tx, proposal: Proposal) {
   id = proposal.place_id
-  approval = Approval { editor_id: tx.user_id, at: tx.now, before: none, after: proposal.wanted }
+  after = outcome_of(proposal, none)
+  approval = Approval { editor_id: tx.user_id, at: tx.now, before: none, after }
   db.changes.insert(id, Change { proposal, outcome: :approved(approval) })
-  db.places.insert(id, Place { entry: proposal.wanted, change_id: id })
+  db.places.insert(id, Place { entry: after, change_id: id })
 }

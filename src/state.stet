@@ -73,6 +73,14 @@ pub State is saved_state.Stored {
     kept_names = tx.keeps_rule("a place keeps every name that it has had", names_stay)
     proved require kept_names
 
+    // This isn't an invariant, since an earlier release could save such a place.
+    are_in_no_town = places.all_changes(before.places, (_, _, place) => {
+      place?.entry.kind != :town or place?.entry.town is none
+    })
+
+    kept_towns = tx.keeps_rule("a town has no town of its own", are_in_no_town)
+    proved require kept_towns
+
     proposals_stay = changes.all_changes(before.changes, (_, old_change, new_change) => {
       row_rules.keeps_its_proposal(old_change, new_change, tx.user_id)
     })

@@ -93,6 +93,11 @@ test "a place keeps every name that it has had" {
   expect not is_allowed("edna", db => db.places.remove("place"))
 }
 
+test "a town has no town of its own" {
+  expect is_allowed("edna", db => approve(edit db, "edna", Entry { ..first, kind: :town }))
+  expect not is_allowed("edna", db => approve(edit db, "edna", Entry { ..moved, kind: :town }))
+}
+
 test "a proposal is its author's, and is never rewritten" {
   expect is_allowed("carlo", db => decide(edit db, "new", :waiting))
   expect not is_allowed(each("bea", "edna"), db => decide(edit db, "new", :waiting))

@@ -27,7 +27,7 @@ pub fn vetted(db: State, entry: Entry, was: Entry?) -> Entry {
   Entry {
     ..entry,
     name: tidy(entry.name),
-    town: if entry.kind is :village { entry.town.map(tidy) } else { none },
+    town: entry.kind.town_if_any(entry.town.map(tidy)),
     landmark: entry.landmark.map(tidy),
     nicknames: tidy_all(entry.nicknames),
     old_names: tidy_all(entry.old_names),

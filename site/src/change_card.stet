@@ -53,7 +53,9 @@ pub view ChangeCard(change: ShownChange) {
 }
 
 view Differences(differences: [Difference], is_new_place: Bool) {
-  if differences.is_empty() { <p class="muted">"The directory already says this."</p> }
+  if differences.is_empty() {
+    <p class="muted">"This makes no difference to the place."</p>
+  }
   <dl class="parts" class.whole={is_new_place}>
     for difference in differences {
       <dt>{difference.label}</dt>
