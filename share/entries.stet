@@ -52,6 +52,13 @@ pub fn Entry.keeps_names_of(self, earlier: Entry) -> Bool {
     and earlier.old_names.all(name => name == @name or @old_names.has(name))
 }
 
+// Whether it's one of these, however it's spelled.
+pub spec fn is_among(name: Str, names: [Name]) -> Bool {
+  any other in names { spelling.key_of(other) == spelling.key_of(name) }
+}
+
 pub fn has_name(names: [Name], name: Str) -> Bool {
+  claim result == is_among(name, names)
+
   names.any(other => spelling.key(other) == spelling.key(name))
 }

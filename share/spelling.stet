@@ -33,7 +33,11 @@ pub fn words(text: Str) -> List<Text> {
 }
 
 // A key has no spaces, since "Lapu-Lapu" is also written "Lapulapu".
-pub fn key(text: Str) -> Text { words(text).join("") }
+pub fn key(text: Str) -> Text {
+  claim result == key_of(text)
+
+  words(text).join("")
+}
 
 // The key of each run of whole words, which are all the keys that find this name.
 pub fn keys_in(text: Str) -> List<Text> {
@@ -45,6 +49,13 @@ pub fn keys_in(text: Str) -> List<Text> {
 
   keys
 }
+
+// Claims use these in place of `words` and `key`, which a proof doesn't know to return. So they
+// hold however a text is split into words, and that's left to the tests.
+pub spec fn words_of(text: Str) -> [Text] { words_if_any(text) else [] }
+pub spec fn key_of(text: Str) -> [u8] { words_of(text).join("") }
+
+fn words_if_any(text: Str) -> List<Text>? { words(text) }
 
 // Whether one key is likely to be a mistyping of the other. A longer name is allowed more slips.
 pub fn is_close(a: Str, b: Str) -> Bool {

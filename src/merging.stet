@@ -1,6 +1,6 @@
 // What an entry becomes when a correction is approved. Others may have been approved since it was
 // proposed, so a correction is what its author changed, and not all that their form held.
-import ../share/entries { Entry, Name, has_name }
+import ../share/entries { Entry, Name, has_name, is_among }
 
 // `was` is the entry that the author saw, and `wanted` is what they made of it.
 pub fn merged(current: Entry, was: Entry, wanted: Entry) -> Entry {
@@ -27,6 +27,27 @@ pub fn merged(current: Entry, was: Entry, wanted: Entry) -> Entry {
   claim every nickname in current.nicknames {
     result.nicknames.has(nickname)
       or (was.nicknames.has(nickname) and not wanted.nicknames.has(nickname))
+  }
+
+  // A nickname that they added is there, though perhaps as someone else has since spelled it. One
+  // that they removed is gone, and no other comes in.
+  claim every nickname in wanted.nicknames {
+    was.nicknames.has(nickname) or is_among(nickname, result.nicknames)
+  }
+
+  claim every nickname in was.nicknames {
+    wanted.nicknames.has(nickname) or not result.nicknames.has(nickname)
+  }
+
+  claim every nickname in result.nicknames {
+    current.nicknames.has(nickname)
+      or (wanted.nicknames.has(nickname) and not was.nicknames.has(nickname))
+  }
+
+  // Each old name that they gave is there, and none is made up.
+  claim every old_name in wanted.old_names { is_among(old_name, [result.name] + result.old_names) }
+  claim every old_name in result.old_names {
+    old_name == current.name or current.old_names.has(old_name) or wanted.old_names.has(old_name)
   }
 
   name = pick(current.name, was.name, wanted.name)

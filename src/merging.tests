@@ -31,6 +31,12 @@ test "two corrections of different details both stand" {
   }
 }
 
+test "a nickname can be respelled, and one that someone else removed stays gone" {
+  wanted = Entry { ..first, nicknames: ["Ibabá", "Crossing"] }
+  expect merged(first, first, wanted).nicknames == ["Crossing", "Ibabá"]
+  expect merged(Entry { ..first, nicknames: ["Ibaba"] }, first, wanted).nicknames == ["Ibabá"]
+}
+
 test "a correction that was proposed earlier doesn't list a place again" {
   unlisted = Entry { ..first, is_listed: false }
   expect not merged(unlisted, first, Entry { ..first, town: "Tanauan" }).is_listed
