@@ -4,6 +4,7 @@ import server/backend { Staff, Tx }
 import ../share/entries { Entry }
 import ./records { Note, Proposal }
 import ./review
+import ./row_rules
 import ./sample
 import ./sheet
 import ./state { State }
@@ -37,6 +38,15 @@ export mutation load_sample(_: Staff, edit db: State, edit tx: Tx) -> Imported {
 fn add_all(edit db: State, edit tx: Tx, rows: [Entry], note: Note) -> Imported {
   var imported = Imported {}
   for wanted in rows {
+    invariant every change_id: Text {
+      if db.changes.row(change_id) is some(change)
+          and not identical(some(change), (old db).changes.row(change_id)) {
+        change.outcome is :approved(approval)
+          and approval.before is none
+          and row_rules.is_added(approval.after, change.proposal.wanted)
+      }
+    }
+
     id = tx.new_id()
     if vetting.is_duplicate(db, id, none, wanted) {
       imported.skipped += 1

@@ -58,6 +58,9 @@ export mutation withdraw(user: User, edit db: State, id: Text) {
 
 // An editor's own change needs nobody else's approval.
 fn submit(edit db: State, tx: Tx, id: Str, proposal: Proposal) {
+  // For a new place, this is that its id isn't taken.
+  require proposal.was == db.places.get(proposal.place_id)?.entry
+
   vetting.check_is_no_duplicate(db, proposal.place_id, proposal.was, proposal.wanted)
   if access.may_approve(tx.role) {
     db.changes.insert(id, Change { proposal })

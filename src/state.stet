@@ -66,6 +66,21 @@ pub State is saved_state.Stored {
     kept_approvals = tx.keeps_rule("a place only changes as an editor has approved", are_approved)
     proved require kept_approvals
 
+    are_true_records = changes.all_changes(before.changes, (id, _, change) => {
+      row_rules.is_a_true_record(before, after, id, change)
+    })
+
+    kept_records =
+      tx.keeps_rule("an approval records what its place was, and is now", are_true_records)
+    proved require kept_records
+
+    are_as_proposed = changes.all_changes(before.changes, (_, _, change) => {
+      row_rules.approves_what_was_proposed(change)
+    })
+
+    kept_corrections = tx.keeps_rule("an approval changes just what was proposed", are_as_proposed)
+    proved require kept_corrections
+
     names_stay = places.all_changes(before.places, (_, old_place, new_place) => {
       row_rules.keeps_its_names(old_place, new_place)
     })
@@ -88,6 +103,13 @@ pub State is saved_state.Stored {
     kept_proposals =
       tx.keeps_rule("a proposal is its author's, and is never rewritten", proposals_stay)
     proved require kept_proposals
+
+    start_from_places = changes.all_changes(before.changes, (id, _, change) => {
+      row_rules.starts_from_the_place(before, id, change)
+    })
+
+    kept_starts = tx.keeps_rule("a proposal starts from the place as it is", start_from_places)
+    proved require kept_starts
 
     are_decided_once = changes.all_changes(before.changes, (_, old_change, new_change) => {
       row_rules.is_rightly_decided(old_change, new_change, tx.user_id, is_editor)
