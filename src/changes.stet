@@ -71,6 +71,18 @@ export query wanted(user: User, db: State, id: Text?) -> Entry? {
 }
 
 pub fn shown(db: State, user: User, id: Str, change: Change) -> ShownChange {
+  // An editor decides on the same entry that they're shown the differences from, and those are the
+  // differences that approving would make.
+  claim if result.review is some(Review { case, .. }) {
+    case == Case { change_id: id, current: db.places.row(change.proposal.place_id)?.entry }
+      and result.differences == differences.between(
+        db,
+        case.current,
+        review.outcome_of(change.proposal, case.current),
+        change.proposal.was,
+      )
+  }
+
   proposal = change.proposal
   (before, after) = versions(db, change)
   is_to_review = change.outcome is :waiting and access.may_approve(user.role)

@@ -1,6 +1,7 @@
 // Starts the server, which embeds the built page. Its settings are HOST, PORT, HOSTS, DATA,
 // STET_BEHIND_PROXY, ADMIN_EMAIL, ADMIN_PASSWORD and those in mail_settings.stet.
 
+import calls
 import cores
 import settings
 import system
@@ -14,11 +15,19 @@ import server/private_rows
 import server/saved_state
 import ./access
 import ./people
+import ./proposals
+import ./records
+import ./review
 import ./routes
 import ./state { database }
 
 // Only access.reason can read why a change was declined.
 claim never uses private_rows.read_as except [access.reason]
+
+// A change that's waiting is only approved by review.approve, and on the page's word for what the
+// editor saw. The other two approve a change that they've just made.
+claim never uses records.Approval.new except [review.approve, proposals.submit, review.add_approved]
+claim never uses calls.Seen.of
 
 fn main() {
   system.private_file_modes()  // so that this machine's other users can't read what it saves

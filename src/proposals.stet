@@ -19,6 +19,7 @@ export mutation add_place(
 ) -> Text {
   wanted = vetting.vetted(db, entry, none)
   id = tx.new_id()
+  if db.places.has(id) { panic("an id is never given out twice") }
   submit(edit db, tx, id, Proposal {
     place_id: id,
     was: none,
@@ -40,6 +41,11 @@ export mutation correct(
   change: Edit<Entry>,
   note: Note,
 ) -> Entry {
+  // It's refused if the place isn't as the form showed it.
+  claim if succeeds {
+    (old db).places.row(place_id) is some(place) and change.over(place.entry) returns _
+  }
+
   was = access.place(db, place_id).entry
   wanted = vetting.vetted(db, change.over(was), was)
   proposal = Proposal { place_id, was, wanted, note, author_id: user.id, at: tx.now }
@@ -58,9 +64,6 @@ export mutation withdraw(user: User, edit db: State, id: Text) {
 
 // An editor's own change needs nobody else's approval.
 fn submit(edit db: State, tx: Tx, id: Str, proposal: Proposal) {
-  // For a new place, this is that its id isn't taken.
-  require proposal.was == db.places.get(proposal.place_id)?.entry
-
   vetting.check_is_no_duplicate(db, proposal.place_id, proposal.was, proposal.wanted)
   if access.may_approve(tx.role) {
     db.changes.insert(id, Change { proposal })

@@ -22,7 +22,19 @@ pub data Proposal {
 }
 
 // `before` and `after` can differ from the proposal's entries, if another change came in between.
-pub data Approval { editor_id: Text, at: Moment, before: Entry?, after: Entry }
+pub type Approval {
+  pub readonly editor_id: Text,
+  pub readonly at: Moment,
+  pub readonly before: Entry?,
+  pub readonly after: Entry,
+}
+
+pub Approval is store.Row
+
+// This is the only way to make one, and main.stet lists who may call it.
+pub fn Approval.new(editor_id: Str, at: Moment, before: Entry?, after: Entry) -> Approval {
+  Approval { editor_id, at, before, after }
+}
 
 pub data Refusal { editor_id: Text, at: Moment }
 

@@ -6,6 +6,7 @@ import ../share/entries { Entry }
 import ./access
 import ./merging
 import ./records { Approval, Change, Place, Proposal, Reason, Refusal }
+import ./row_rules
 import ./state { State }
 import ./vetting
 
@@ -14,6 +15,23 @@ pub data Case { change_id: Text, current: Entry? }
 
 // allow(mass-assignment): the entry is only compared
 export mutation approve(_: Staff, edit db: State, edit tx: Tx, seen: Seen<Case>) {
+  spec case = seen.value
+  spec saved = (old db).changes.row(case.change_id)
+  spec is_as_seen = saved is some(it)
+    and it.outcome is :waiting
+    and (old db).places.row(it.proposal.place_id)?.entry == case.current
+
+  // It approves the change that the editor saw, to the place as they saw it, and no other.
+  claim if succeeds {
+    is_as_seen
+      and db.changes.row(case.change_id)?.outcome is some(:approved(approval))
+      and approval.before == case.current
+      and db.changes.differs_only_at((old db).changes, case.change_id)
+  }
+
+  // The only other reason to refuse is that it would list a place twice.
+  claim if fails and is_as_seen { vetting.check_is_no_duplicate failed _ }
+
   id = seen.value.change_id
   change = access.change(db, id)
   check_is_waiting(change)
@@ -43,10 +61,25 @@ pub fn check_is_waiting(change: Change) {
 pub fn outcome_of(proposal: Proposal, current: Entry?) -> Entry {
   claim if current is some(entry) { result.keeps_names_of(entry) }
   claim if result.kind is :town { result.town is none }
+  claim if row_rules.is_as_proposed(proposal, current, result) returns is_so { is_so }
 
   wanted = proposal.wanted
   entry = current else return Entry { ..wanted, town: wanted.kind.town_if_any(wanted.town) }
-  merging.merged(entry, proposal.was else entry, wanted)
+  was = proposal.was else entry
+  after = merging.merged(entry, was, wanted)
+  prove if row_rules.nicknames_follow(
+    entry.nicknames, after.nicknames, was.nicknames, wanted.nicknames,
+  ) returns is_so {
+    is_so
+  }
+
+  prove if row_rules.old_names_follow(
+    entry, after.name, after.old_names, wanted.old_names,
+  ) returns is_so {
+    is_so
+  }
+
+  after
 }
 
 pub fn put_into_effect(edit db: State, tx: Tx, change_id: Str, proposal: Proposal) {
@@ -54,7 +87,7 @@ pub fn put_into_effect(edit db: State, tx: Tx, change_id: Str, proposal: Proposa
   after = outcome_of(proposal, before)
   vetting.check_is_no_duplicate(db, proposal.place_id, before, after)
 
-  approval = Approval { editor_id: tx.user_id, at: tx.now, before, after }
+  approval = Approval(tx.user_id, tx.now, before, after)
   db.changes.put(change_id, Change { proposal, outcome: :approved(approval) })
   db.places.put(proposal.place_id, Place { entry: after, change_id })
 }
@@ -63,7 +96,7 @@ pub fn put_into_effect(edit db: State, tx: Tx, change_id: Str, proposal: Proposa
 pub fn add_approved(edit db: State, tx: Tx, proposal: Proposal) {
   id = proposal.place_id
   after = outcome_of(proposal, none)
-  approval = Approval { editor_id: tx.user_id, at: tx.now, before: none, after }
+  approval = Approval(tx.user_id, tx.now, none, after)
   db.changes.insert(id, Change { proposal, outcome: :approved(approval) })
   db.places.insert(id, Place { entry: after, change_id: id })
 }

@@ -1,9 +1,10 @@
 import tasks
 import server/scenarios { kill, start }
 import ./account { joined, signed_in }
+import ./changes { listed }
 import ./main { play }
 import ./people { invited }
-import ./proposals { add, entry_of, village }
+import ./proposals { add, amend, entry_of, village }
 
 with scenarios
 
@@ -50,6 +51,24 @@ test "when two editors and the author all decide at once, exactly one does" {
 
       expect statuses.count(status => status == 200) == 1
       expect (entry_of(clerk, id) fails _) == (statuses[0] != 200)
+    })
+  })
+}
+
+test "when two editors approve corrections of one place at once, the later is stopped" {
+  play(() => {
+    (editors, clerk) = ([signed_in("admin"), invited("edna", :editor).0], joined("carlo"))
+    seen = village("San Isidro", "Palo", :leyte)
+    id = add(editors[0], seen)
+    wanted = [Entry { ..seen, town: "Dulag" }, Entry { ..seen, landmark: "Pier" }]
+    for entry in wanted { amend(clerk, id, it => it = entry) }
+    cases = listed(clerk, :waiting).map(change => Case { change_id: change.id, current: seen })
+    simulate(only: [], () => {
+      approvals = cases.map(case => Server.review.approve(Seen.of(case)))
+      replies = tasks.map_index(2, i => editors[i].post_call(approvals[i]))
+      first = replies.find_where(reply => reply.status() == 200) else panic("one is approved")
+      expect replies[1 - first].text_at("code") == "changed_elsewhere"
+      expect entry_of(clerk, id) == wanted[first]
     })
   })
 }

@@ -23,11 +23,12 @@ pub fn is_a_true_record(before: State, after: State, change_id: Str, change: Cha
 pub fn approves_what_was_proposed(change: Change?) -> Bool {
   Change { proposal, outcome } = change else return true
   :approved(approval) = outcome else return true
-  wanted = proposal.wanted
-  match approval.before {
-    some(before) => is_corrected(before, approval.after, proposal.was else before, wanted)
-    none => is_added(approval.after, wanted)
-  }
+  is_as_proposed(proposal, approval.before, approval.after)
+}
+
+pub fn is_as_proposed(proposal: Proposal, before: Entry?, after: Entry) -> Bool {
+  earlier = before else return is_added(after, proposal.wanted)
+  is_corrected(earlier, after, proposal.was else earlier, proposal.wanted)
 }
 
 pub fn is_added(after: Entry, wanted: Entry) -> Bool {
@@ -47,20 +48,22 @@ fn is_corrected(before: Entry, after: Entry, was: Entry, wanted: Entry) -> Bool 
     and follows(before.office_id, office_id, was.office_id, wanted.office_id)
     and follows(before.is_listed, is_listed, was.is_listed, wanted.is_listed)
     and nicknames_follow(before.nicknames, nicknames, was.nicknames, wanted.nicknames)
-    and wanted.old_names.all(given => has_name(after.official_names(), given))
-    and old_names.all(
-      it => it == before.name or before.old_names.has(it) or wanted.old_names.has(it)
-    )
+    and old_names_follow(before, name, old_names, wanted.old_names)
 }
 
 fn follows<T: Equal>(before: T, after: T, was: T, wanted: T) -> Bool {
   if was == wanted { after == before } else { after == wanted }
 }
 
-fn nicknames_follow(before: [Name], after: [Name], was: [Name], wanted: [Name]) -> Bool {
+pub fn nicknames_follow(before: [Name], after: [Name], was: [Name], wanted: [Name]) -> Bool {
   before.all(it => after.has(it) == (wanted.has(it) or not was.has(it)))
     and wanted.all(it => was.has(it) or has_name(after, it))
     and after.all(it => before.has(it) or (wanted.has(it) and not was.has(it)))
+}
+
+pub fn old_names_follow(before: Entry, name: Name, after: [Name], wanted: [Name]) -> Bool {
+  wanted.all(it => has_name([copy name], it) or has_name(after, it))
+    and after.all(it => it == before.name or before.old_names.has(it) or wanted.has(it))
 }
 
 pub fn keeps_its_names(old_place: Place?, new_place: Place?) -> Bool {

@@ -20,7 +20,7 @@ const proposal = Proposal {
 fn wanting(wanted: Entry) -> Proposal { Proposal { ..proposal, wanted } }
 
 fn approved_by(editor_id: Str, before: Entry?, after: Entry) -> Outcome {
-  :approved(Approval { editor_id, at: Moment.epoch(), before, after })
+  :approved(Approval(editor_id, Moment.epoch(), before, after))
 }
 
 fn declined_by(editor_id: Str) -> Outcome { :declined(Refusal { editor_id, at: Moment.epoch() }) }
