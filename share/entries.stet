@@ -42,6 +42,19 @@ pub fn Entry.official_names(self) -> List<Name> { [copy @name] + @old_names }
 
 pub fn Entry.all_names(self) -> List<Name> { @official_names() + @nicknames }
 
+// Whether a search for this key should find it.
+pub spec fn Entry.is_found_by(self, key: Str) -> Bool {
+  @is_listed and (any name in [@name] + @old_names + @nicknames { spelling.has_run(name, key) })
+}
+
+// Whether it's a listed town that has had several names, of which one has this key.
+pub spec fn Entry.is_renamed_town(self, key: [u8]) -> Bool {
+  @is_listed
+    and @kind is :town
+    and @old_names.size > 0
+    and (any name in [@name] + @old_names { spelling.key_of(name) == key })
+}
+
 // The old names that are worth showing, which leaves out other spellings of its present one.
 pub fn Entry.former_names(self) -> List<Name> {
   @old_names.filter(name => spelling.key(name) != spelling.key(@name))

@@ -41,10 +41,23 @@ pub fn key(text: Str) -> Text {
 
 // The key of each run of whole words, which are all the keys that find this name.
 pub fn keys_in(text: Str) -> List<Text> {
+  claim every wanted: Text { result.has(wanted) == has_run(text, wanted) }
+
   all = words(text)
   var keys = List<Text>()
   for start in 0..all.size {
-    for end in start + 1..=all.size { keys.push(all[start..end].join("")) }
+    invariant every wanted: Text {
+      keys.has(wanted) == (any earlier in 0..start { has_run_from(all, earlier, all.size, wanted) })
+    }
+
+    spec before = keys
+    for last in start..all.size {
+      invariant every wanted: Text {
+        keys.has(wanted) == (before.has(wanted) or has_run_from(all, start, last, wanted))
+      }
+
+      keys.push(all[start..last + 1].join(""))
+    }
   }
 
   keys
@@ -54,6 +67,20 @@ pub fn keys_in(text: Str) -> List<Text> {
 // hold however a text is split into words, and that's left to the tests.
 pub spec fn words_of(text: Str) -> [Text] { words_if_any(text) else [] }
 pub spec fn key_of(text: Str) -> [u8] { words_of(text).join("") }
+
+// Whether some of the text's words, whole and in a row, spell this key.
+pub spec fn has_run(text: Str, key: Str) -> Bool {
+  opaque
+
+  all = words_of(text)
+  any start in 0..all.size { has_run_from(all, start, all.size, key) }
+}
+
+spec fn has_run_from(all: [Text], start: Int, limit: Int, key: Str) -> Bool {
+  0 <= start
+    and limit <= all.size
+    and (any last in start..limit { all[start..last + 1].join("") == key })
+}
 
 fn words_if_any(text: Str) -> List<Text>? { words(text) }
 

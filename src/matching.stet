@@ -33,7 +33,13 @@ fn is_a_whole_name(db: State, key: Str) -> Bool {
 
 // The listed places that a key finds, by id.
 pub fn matches(db: State, name_key: Str) -> Map<Text, Entry> {
-  claim every id, entry in result { db.places.row(id)?.entry == entry }
+  claim every id, entry in result {
+    db.places.row(id)?.entry == entry and entry.is_found_by(name_key)
+  }
+
+  claim every id: Text {
+    if db.places.row(id) is some(place) and place.entry.is_found_by(name_key) { result.has(id) }
+  }
 
   var found = Map<Text, Entry>()
   for row in db.places.all_with_key(it => it.name, name_key) {

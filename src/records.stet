@@ -77,15 +77,48 @@ pub data PlaceIndexes {
 
 pub PlaceIndexes is store.Indexes<Text, Place> {
   fn add_keys(edit self, _id: Text, place: Place) {
+    claim every key: Text {
+      @name.has(key) == ((old @name).has(key) or place.entry.is_found_by(key))
+    }
+
+    claim every key: Text {
+      @renamed_town.has(key) == ((old @renamed_town).has(key) or place.entry.is_renamed_town(key))
+    }
+
     entry = place.entry
     if not entry.is_listed { return }
     if entry.office_id is some(id) { @office.add(id) }
-    for key in Set.of(entry.all_names().flat_map(name => spelling.keys_in(name))) { @name.add(key) }
-    for key in Set.of(entry.official_names().map(name => spelling.key(name))) {
-      @town_and_name.add((town_key(entry), copy key))
-      if entry.kind is :town and not entry.old_names.is_empty() { @renamed_town.add(key) }
+    add_each(edit @name, search_keys(entry))
+    official_keys = Set.of(entry.official_names().map(name => spelling.key(name)))
+    for key in official_keys { @town_and_name.add((town_key(entry), copy key)) }
+    if entry.kind is :town and not entry.old_names.is_empty() {
+      add_each(edit @renamed_town, official_keys)
     }
   }
+}
+
+fn search_keys(entry: Entry) -> Set<Text> {
+  claim if entry.is_listed {
+    every key: Text { result.has(key) == entry.is_found_by(key) }
+  }
+
+  names = entry.all_names()
+  var keys = Set<Text>()
+  for at, name in names {
+    invariant every key: Text {
+      keys.has(key) == (any done in names[..at] { spelling.has_run(done, key) })
+    }
+
+    keys.extend(spelling.keys_in(name))
+  }
+
+  keys
+}
+
+fn add_each(edit index: store.Index<Text>, keys: Set<Text>) {
+  claim every key: Text { index.has(key) == ((old index).has(key) or keys.has(key)) }
+
+  for key in keys { index.add(key) }
 }
 
 pub fn town_key(entry: Entry) -> Text { spelling.key(entry.town else "") }
