@@ -43,8 +43,13 @@ pub fn Entry.official_names(self) -> List<Name> { [copy @name] + @old_names }
 pub fn Entry.all_names(self) -> List<Name> { @official_names() + @nicknames }
 
 // Whether a search for this key should find it.
-pub spec fn Entry.is_found_by(self, key: Str) -> Bool {
+pub spec fn Entry.is_found_by(self, key: [u8]) -> Bool {
   @is_listed and (any name in [@name] + @old_names + @nicknames { spelling.has_run(name, key) })
+}
+
+// Whether it's listed, and one of its names has these words in a row.
+pub spec fn Entry.has_words(self, typed: [Text]) -> Bool {
+  @is_listed and (any name in [@name] + @old_names + @nicknames { spelling.has_words(name, typed) })
 }
 
 // Whether it's a listed town that has had several names, of which one has this key.

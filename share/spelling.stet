@@ -69,17 +69,43 @@ pub spec fn words_of(text: Str) -> [Text] { words_if_any(text) else [] }
 pub spec fn key_of(text: Str) -> [u8] { words_of(text).join("") }
 
 // Whether some of the text's words, whole and in a row, spell this key.
-pub spec fn has_run(text: Str, key: Str) -> Bool {
+pub spec fn has_run(text: Str, key: [u8]) -> Bool {
   opaque
 
   all = words_of(text)
   any start in 0..all.size { has_run_from(all, start, all.size, key) }
 }
 
-spec fn has_run_from(all: [Text], start: Int, limit: Int, key: Str) -> Bool {
+spec fn has_run_from(all: [Text], start: Int, limit: Int, key: [u8]) -> Bool {
   0 <= start
     and limit <= all.size
     and (any last in start..limit { all[start..last + 1].join("") == key })
+}
+
+// Whether the text has these very words, in a row.
+pub spec fn has_words(text: Str, typed: [Text]) -> Bool {
+  opaque
+
+  claim if result { typed.size > 0 }
+
+  all = words_of(text)
+  typed.size > 0
+    and (any start in 0..=all.size - typed.size { all[start..start + typed.size] == typed })
+}
+
+// A name that has some words is found by the first few of them, or by all.
+pub proof fn first_words_find(text: Str, typed: [Text], count: Int) {
+  require has_words(text, typed) and 0 < count <= typed.size
+  claim has_run(text, typed[..count].join(""))
+
+  all = words_of(text)
+  prove every start in 0..=all.size - typed.size {
+    if all[start..start + typed.size] == typed { has_run(text, typed[..count].join("")) }
+  } by {
+    last = start + count - 1
+    prove all[start..last + 1] == typed[..count]
+    prove has_run_from(all, start, all.size, typed[..count].join(""))
+  }
 }
 
 fn words_if_any(text: Str) -> List<Text>? { words(text) }

@@ -10,12 +10,42 @@ pub data Phrase { name_key: Text, extra_words: List<Text> = [] }
 // A comma ends the name, if what comes before it is one. Otherwise words are only split off if no
 // name has them all, and what comes before them is a place's whole name.
 pub fn parse(db: State, said: Str) -> Phrase {
-  if said.cut(',') is (name, some(rest)) and finds_any(db, spelling.key(name)) {
-    return Phrase { name_key: spelling.key(name), extra_words: spelling.words(rest) }
+  spec typed = spelling.words_of(said)
+
+  // The harm would be that a shorter name hides a place that has all of the words.
+  claim every id: Text {
+    if db.places.row(id) is some(place) and place.entry.has_words(typed) {
+      place.entry.is_found_by(result.name_key)
+    }
   }
+
+  // It never searches for something that wasn't said, nor for less than it has to.
+  claim result.name_key == spelling.key_of(said)
+    or (said.cut(',') is (name, some(_)) and result.name_key == spelling.key_of(name))
+    or ((any end in 1..typed.size { result.name_key == typed[..end].join("") })
+      and not is_any_found(db, spelling.key_of(said)))
 
   words = spelling.words(said)
   whole = Phrase { name_key: words.join("") }
+  if words.size > 0 {
+    proof first_words_find(db, typed, words.size)
+  }
+
+  if said.cut(',') is (name, some(rest)) and finds_any(db, spelling.key(name)) {
+    // A word such as Barrio only counts if it stands alone, and then it isn't one of `words`.
+    name_words = spelling.words(name)
+    is_first = name_words.size > 0 and words.starts_with(name_words)
+    if not is_first and finds_any(db, whole.name_key) {
+      return Phrase { ..whole, extra_words: name_words }
+    }
+
+    if is_first {
+      proof first_words_find(db, typed, name_words.size)
+    }
+
+    return Phrase { name_key: name_words.join(""), extra_words: spelling.words(rest) }
+  }
+
   if finds_any(db, whole.name_key) { return whole }
   for end in reverse 1..words.size {
     name_key = words[..end].join("")
@@ -25,7 +55,32 @@ pub fn parse(db: State, said: Str) -> Phrase {
   whole
 }
 
-fn finds_any(db: State, key: Str) -> Bool { db.places.count_by(it => it.name, key) > 0 }
+proof fn first_words_find(db: State, typed: [Text], count: Int) {
+  require 0 < count <= typed.size
+  claim every id: Text {
+    if db.places.row(id) is some(place) and place.entry.has_words(typed) {
+      place.entry.is_found_by(typed[..count].join(""))
+    }
+  }
+
+  prove every name: Text {
+    if spelling.has_words(name, typed) { spelling.has_run(name, typed[..count].join("")) }
+  } by {
+    spelling.first_words_find(name, typed, count)
+  }
+}
+
+spec fn is_any_found(db: State, key: [u8]) -> Bool {
+  any id: Text {
+    db.places.row(id) is some(place) and place.entry.is_found_by(key)
+  }
+}
+
+fn finds_any(db: State, key: Str) -> Bool {
+  claim result == is_any_found(db, key)
+
+  db.places.count_by(it => it.name, key) > 0
+}
 
 fn is_a_whole_name(db: State, key: Str) -> Bool {
   matches(db, key).any((_, entry) => entry.all_names().any(name => spelling.key(name) == key))

@@ -20,3 +20,11 @@ test "a comma that doesn't follow a name is only a slip" {
 }
 
 test "a name that starts with a comma is found" { expect is_found(Entry { name: ",a" }, ",a") }
+
+test "a place that's only called Barrio doesn't hide the name after a comma" {
+  var db = State {}
+  db.places.insert("meant", Place { entry: Entry { name: "Barrio, Luz" }, change_id: "" })
+  db.places.insert("other", Place { entry: Entry { name: "Barrio" }, change_id: "" })
+  expect parse(db, "Barrio, Luz") == Phrase { name_key: "luz", extra_words: ["barrio"] }
+  expect parse(db, "Barrio, Palo") == Phrase { name_key: "barrio", extra_words: ["palo"] }
+}
