@@ -52,12 +52,13 @@ pub spec fn Entry.has_words(self, typed: [Text]) -> Bool {
   @is_listed and (any name in [@name] + @old_names + @nicknames { spelling.has_words(name, typed) })
 }
 
+pub spec fn Entry.was_ever_called(self, key: [u8]) -> Bool {
+  any name in [@name] + @old_names { spelling.key_of(name) == key }
+}
+
 // Whether it's a listed town that has had several names, of which one has this key.
 pub spec fn Entry.is_renamed_town(self, key: [u8]) -> Bool {
-  @is_listed
-    and @kind is :town
-    and @old_names.size > 0
-    and (any name in [@name] + @old_names { spelling.key_of(name) == key })
+  @is_listed and @kind is :town and @old_names.size > 0 and @was_ever_called(key)
 }
 
 // The old names that are worth showing, which leaves out other spellings of its present one.

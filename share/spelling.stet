@@ -66,7 +66,12 @@ pub fn keys_in(text: Str) -> List<Text> {
 // Claims use these in place of `words` and `key`, which a proof doesn't know to return. So they
 // hold however a text is split into words, and that's left to the tests.
 pub spec fn words_of(text: Str) -> [Text] { words_if_any(text) else [] }
-pub spec fn key_of(text: Str) -> [u8] { words_of(text).join("") }
+
+pub spec fn key_of(text: Str) -> [u8] {
+  opaque
+
+  words_of(text).join("")
+}
 
 // Whether some of the text's words, whole and in a row, spell this key.
 pub spec fn has_run(text: Str, key: [u8]) -> Bool {

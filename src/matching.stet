@@ -1,7 +1,9 @@
 // Finds the places that have a name, and the facts by which each could be told from the rest.
+import ../share/asking { Detail }
 import ../share/entries { Entry, Name }
 import ../share/spelling
 import ./narrowing { Candidate, Fact }
+import ./on_record
 import ./state { State }
 
 // What a sender said, as the key of a name and then any other words, such as a province.
@@ -105,6 +107,12 @@ pub fn matches(db: State, name_key: Str) -> Map<Text, Entry> {
 }
 
 pub fn candidate(db: State, id: Str, entry: Entry, name_key: Str) -> Candidate {
+  claim every detail: Detail {
+    every key: Text {
+      result.has(detail, key) == on_record.has(db, entry, name_key, detail, key)
+    }
+  }
+
   // A detail that's blank in the entry has no facts, so nothing can rule the place out by it.
   claim if entry.province is none { result.is_blank(:province) and result.is_blank(:islands) }
   claim if entry.kind is :village and entry.town is none { result.is_blank(:town) }
@@ -114,40 +122,118 @@ pub fn candidate(db: State, id: Str, entry: Entry, name_key: Str) -> Candidate {
 
   // A sender doesn't know which of a place's names is official. So the ones that have what they
   // said answer "What's its full name?", and all the others answer "Does it go by another name?".
-  names = entry.all_names()
-  matched = names.filter(name => spelling.keys_in(name).has(name_key))
-  Candidate {
+  (matched, others) = split(entry.all_names(), name_key)
+  place = Candidate {
     id,
     province: if entry.province is some(province) { [fact(province.label)] } else { [] },
-    town: town_names(db, entry).map(name => fact(name)),
+    town: facts(town_names(db, entry)),
     islands: if entry.province is some(province) { [fact(province.islands.label)] } else { [] },
-    full_name: matched.map(name => fact(name)),
+    full_name: facts(matched),
     kind: [fact(entry.kind.label)],
     landmark: if entry.landmark is some(landmark) { [fact(landmark)] } else { [] },
-    nickname: if entry.nicknames.is_empty() {
-      []
-    } else {
-      names.filter(name => not matched.has(name)).map(name => fact(name))
-    },
+    nickname: if entry.nicknames.is_empty() { [] } else { facts(others) },
   }
+
+  prove every key: Text {
+    place.has(:province, key) == on_record.has(db, entry, name_key, :province, key)
+  }
+
+  prove every key: Text {
+    place.has(:islands, key) == on_record.has(db, entry, name_key, :islands, key)
+  }
+
+  prove every key: Text {
+    place.has(:kind, key) == on_record.has(db, entry, name_key, :kind, key)
+  }
+
+  prove every key: Text {
+    place.has(:landmark, key) == on_record.has(db, entry, name_key, :landmark, key)
+  }
+
+  prove every key: Text {
+    place.has(:town, key) == on_record.has(db, entry, name_key, :town, key)
+  }
+
+  prove every key: Text {
+    place.has(:full_name, key) == on_record.has(db, entry, name_key, :full_name, key)
+  }
+
+  prove every key: Text {
+    place.has(:nickname, key) == on_record.has(db, entry, name_key, :nickname, key)
+  }
+
+  place
 }
 
-fn fact(label: Str) -> Fact { Fact { key: spelling.key(label), label } }
+// Returns the names that the key finds, and then the rest.
+fn split(names: [Name], name_key: Str) -> (List<Name>, List<Name>) {
+  claim every name: Name {
+    result.0.has(name) == (names.has(name) and spelling.has_run(name, name_key))
+  }
+
+  claim every name: Name {
+    result.1.has(name) == (names.has(name) and not spelling.has_run(name, name_key))
+  }
+
+  matched = names.filter(name => spelling.keys_in(name).has(name_key))
+  others = names.filter(name => not matched.has(name))
+  (matched, others)
+}
+
+fn fact(label: Str) -> Fact {
+  claim result.key == spelling.key_of(label)
+
+  Fact { key: spelling.key(label), label }
+}
+
+fn facts(names: [Name]) -> List<Fact> {
+  claim result.size == names.size
+  claim every key: Text {
+    result.any(it => it.key == key) == (any name in names { spelling.key_of(name) == key })
+  }
+
+  names.map(name => fact(name))
+}
 
 // A town is its own town. If a village's town has been renamed, either name is a true answer,
 // whichever of them the village's entry has.
 fn town_names(db: State, entry: Entry) -> List<Name> {
   claim if entry.kind is :village and entry.town is none { result.is_empty() }
+  claim every key: Text {
+    (any name in result { spelling.key_of(name) == key }) == on_record.is_its_town(db, entry, key)
+  }
 
   if entry.kind is :town { return entry.official_names() }
   town = entry.town else return []
   var names: List<Name> = [copy town]
-  for row in db.places.all_with_key(it => it.renamed_town, spelling.key(town)) {
-    renamed = row.value().entry
-    if entry.province is none or renamed.province is none or entry.province == renamed.province {
-      names.extend(renamed.official_names())
+  towns =
+    renamed_towns(db, spelling.key(town)).filter(other => may_be_in_one_province(entry, other))
+  for at, renamed in towns {
+    invariant every key: Text {
+      (any name in names { spelling.key_of(name) == key })
+        == (spelling.key_of(town) == key or (any done in towns[..at] { done.was_ever_called(key) }))
     }
+
+    names.extend(renamed.official_names())
   }
 
   names
+}
+
+fn may_be_in_one_province(a: Entry, b: Entry) -> Bool {
+  a.province is none or b.province is none or a.province == b.province
+}
+
+fn renamed_towns(db: State, key: Str) -> List<Entry> {
+  claim every town in result {
+    town.is_renamed_town(key) and (any id: Text { db.places.row(id)?.entry == town })
+  }
+
+  claim every id: Text {
+    if db.places.row(id) is some(place) and place.entry.is_renamed_town(key) {
+      result.has(place.entry)
+    }
+  }
+
+  db.places.all_with_key(it => it.renamed_town, key).values().map(place => place.entry)
 }

@@ -41,7 +41,7 @@ pub fn Candidate.facts(self, detail: Detail) -> [Fact] {
 
 pub fn Candidate.is_blank(self, detail: Detail) -> Bool { @facts(detail).is_empty() }
 
-fn Candidate.has(self, detail: Detail, key: Str) -> Bool {
+pub fn Candidate.has(self, detail: Detail, key: Str) -> Bool {
   @facts(detail).any(fact => fact.key == key)
 }
 
