@@ -1,5 +1,7 @@
 // Finding the place that a sender means. Nothing is saved: the page sends what was said and each
 // answer so far, so a lookup always goes by the directory as it is now.
+part lookup_proofs
+
 import calls
 import server/backend { User }
 import ../share/asking { Answer, Detail }
@@ -9,6 +11,7 @@ import ../share/provinces { Province }
 import ../share/spelling
 import ./matching
 import ./narrowing { Candidate, Clue, Question }
+import ./on_record { may_leave }
 import ./state { State }
 import ./summaries { Summary }
 
@@ -39,7 +42,46 @@ pub data Lookup {
   found: Found?,
 }
 
+spec fn Lookup.ids(self) -> [Text] { @places.map(place => place.id) }
+spec fn Lookup.worst_case(self) -> Int { @questions.first()?.worst_case else @places.size }
+
 export query find(_: User, db: State, said: Said, answers: List<Answer>) -> Lookup {
+  spec name_key = matching.parse(db, said).name_key
+  claim fails == (answers.size > Detail.all.size)
+
+  // It lists each place that has the name and that no answer rules out, once, and no other.
+  claim if succeeds {
+    every id: Text {
+      result.ids().has(id) == on_record.remains(db, id, name_key, answers)
+    }
+  }
+
+  claim if succeeds { result.ids().all_distinct(id => id) }
+
+  // The harm would be to lose the place that the sender means, or to settle on another. That can't
+  // happen if it has the words that they said, and each answer is true of it or meets a blank.
+  claim every id: Text {
+    if succeeds and on_record.may_be_meant(db, id, said, name_key, answers) {
+      result.ids().has(id) and (if result.found is some(one) { one.place.id == id })
+    }
+  }
+
+  // Each question is still open, and its worst case is the most that any answer would leave.
+  claim if succeeds {
+    every offered in result.questions {
+      not answers.any(answer => answer.detail == offered.detail)
+        and may_leave(db, result.ids(), name_key, offered.detail, offered.worst_case)
+        and not may_leave(db, result.ids(), name_key, offered.detail, offered.worst_case + 1)
+    }
+  }
+
+  // No open question does better than the first, or than asking nothing if none is offered.
+  claim every detail: Detail {
+    if succeeds and not answers.any(answer => answer.detail == detail) {
+      may_leave(db, result.ids(), name_key, detail, result.worst_case())
+    }
+  }
+
   claim if succeeds { (result.found is not none) == (result.places.size == 1) }
 
   // The harm would be to send the money to another place's office, or to one that has closed.
@@ -50,13 +92,27 @@ export query find(_: User, db: State, said: Said, answers: List<Answer>) -> Look
       and given.is_open
   }
 
+  // If that place has an office that's open, it is given.
+  claim if succeeds
+      and result.found is some(one)
+      and db.places.row(one.place.id)?.entry.office_id is some(office_id) {
+    (one.payout is :at(_)) == (db.offices.row(office_id)?.is_open == true)
+  }
+
   if answers.size > Detail.all.size { fail calls.invalid("There aren't that many questions.") }
   phrase = matching.parse(db, said)
   entries = matching.matches(db, phrase.name_key)
-  matches = entries.map((id, entry) => matching.candidate(db, id, entry, phrase.name_key))
+  matches = matching.candidates(db, entries, phrase.name_key)
   clues = answers.map(clue)
   left = narrowing.remaining(matches, clues)
   questions = narrowing.questions(left, clues)
+  places = listing(left, entries)
+  proof leaves_the_right_places(db, phrase.name_key, matches, answers, clues, left)
+  proof counts_agree(db, phrase.name_key, left, places.map(place => place.id))
+  prove places.size == left.size
+  prove every detail: Detail {
+    narrowing.is_asked(detail, clues) == answers.any(answer => answer.detail == detail)
+  }
 
   Lookup {
     said,
@@ -65,7 +121,7 @@ export query find(_: User, db: State, said: Said, answers: List<Answer>) -> Look
       answer: answers[i],
       left: narrowing.remaining(matches, clues[..i + 1]).size,
     }),
-    places: summaries.in_order(left.map(place => Summary(place.id, entries[place.id]))),
+    places,
     mentioned: mentioned(questions, phrase.extra_words),
     questions,
     waiting_namesakes: waiting_namesakes(db, entries, phrase.name_key),
@@ -78,8 +134,26 @@ export query find(_: User, db: State, said: Said, answers: List<Answer>) -> Look
 }
 
 fn clue(answer: Answer) -> Clue {
-  key = spelling.key(answer.value else "")
+  claim stands_for(result, answer)
+
+  value = answer.value else return Clue { detail: answer.detail, key: none }
+  key = spelling.key(value)
   Clue { detail: answer.detail, key: if key.is_empty() { none } else { key } }
+}
+
+spec fn stands_for(clue: Clue, answer: Answer) -> Bool {
+  if clue.detail != answer.detail { return false }
+  if answer.value is some(value) and spelling.key_of(value).size > 0 {
+    clue.key is some(key) and key == spelling.key_of(value)
+  } else {
+    clue.key is none
+  }
+}
+
+fn listing(left: [Candidate], entries: Map<Text, Entry>) -> List<Summary> {
+  claim is_permutation(result.map(it => it.id), left.map(it => it.id))
+
+  summaries.in_order(left.map(place => Summary(place.id, entries[place.id])))
 }
 
 fn found(
@@ -89,13 +163,13 @@ fn found(
   answers: [Answer],
   extra_words: [Text],
 ) -> Found {
-  on_record =
+  known_words =
     Detail.all.flat_map(detail => place.facts(detail).flat_map(fact => spelling.words(fact.label)))
   Found {
     place: Summary(place.id, entry),
     payout: payout(db, entry),
     unchecked: answers.filter(answer => answer.value is not none and place.is_blank(answer.detail)),
-    stray_words: extra_words.filter(word => not on_record.has(word)),
+    stray_words: extra_words.filter(word => not known_words.has(word)),
     has_waiting_change: db.changes
       .all_with_key(it => it.place, place.id)
       .values()

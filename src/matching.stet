@@ -2,7 +2,7 @@
 import ../share/asking { Detail }
 import ../share/entries { Entry, Name }
 import ../share/spelling
-import ./narrowing { Candidate, Fact }
+import ./narrowing { Candidate, Clue, Fact }
 import ./on_record
 import ./state { State }
 
@@ -106,10 +106,36 @@ pub fn matches(db: State, name_key: Str) -> Map<Text, Entry> {
   found
 }
 
+pub fn candidates(db: State, matches: Map<Text, Entry>, name_key: Str) -> List<Candidate> {
+  proved require every id, entry in matches { db.places.row(id)?.entry == entry }
+  claim result.map(it => it.id) == matches.entry_list().map(it => it.key)
+  claim every place in result { is_faithful(db, place, name_key) }
+
+  matches.map((id, entry) => candidate(db, id, entry, name_key))
+}
+
+// Whether an answer rules the candidate out just when it should rule out the saved place.
+pub spec fn is_faithful(db: State, place: Candidate, name_key: Str) -> Bool {
+  entry = db.places.row(place.id)?.entry else return false
+  every detail: Detail {
+    every key: Text {
+      narrowing.rules_out(Clue { detail, key }, place)
+        == on_record.rules_out(db, entry, name_key, detail, key)
+    }
+  }
+}
+
 pub fn candidate(db: State, id: Str, entry: Entry, name_key: Str) -> Candidate {
   claim every detail: Detail {
     every key: Text {
       result.has(detail, key) == on_record.has(db, entry, name_key, detail, key)
+    }
+  }
+
+  claim every detail: Detail {
+    every key: Text {
+      narrowing.rules_out(Clue { detail, key }, result)
+        == on_record.rules_out(db, entry, name_key, detail, key)
     }
   }
 
@@ -160,6 +186,12 @@ pub fn candidate(db: State, id: Str, entry: Entry, name_key: Str) -> Candidate {
 
   prove every key: Text {
     place.has(:nickname, key) == on_record.has(db, entry, name_key, :nickname, key)
+  }
+
+  prove every detail: Detail {
+    if place.facts(detail).size > 0 {
+      on_record.has(db, entry, name_key, detail, place.facts(detail)[0].key)
+    }
   }
 
   place

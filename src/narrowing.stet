@@ -95,6 +95,17 @@ pub fn questions(places: [Candidate], clues: [Clue]) -> List<Question> {
       or (result.first()?.worst_case else places.size) <= question(places, detail).worst_case
   }
 
+  // The same two, in terms of what an answer could leave.
+  claim every offered in result {
+    may_leave(places, offered.detail, offered.worst_case)
+      and not may_leave(places, offered.detail, offered.worst_case + 1)
+  }
+
+  claim every detail: Detail {
+    is_asked(detail, clues)
+      or may_leave(places, detail, result.first()?.worst_case else places.size)
+  }
+
   var useful = List<Question>()
   for at, detail in Detail.all {
     invariant every offered in useful {
@@ -116,7 +127,7 @@ pub fn questions(places: [Candidate], clues: [Clue]) -> List<Question> {
   useful
 }
 
-fn is_asked(detail: Detail, clues: [Clue]) -> Bool { clues.any(clue => clue.detail == detail) }
+pub fn is_asked(detail: Detail, clues: [Clue]) -> Bool { clues.any(clue => clue.detail == detail) }
 
 // Whether it's sure to leave fewer than `count` places, or at least may, without leaving none.
 fn Question.can_narrow(self, count: Int) -> Bool {
@@ -130,6 +141,10 @@ fn question(places: [Candidate], detail: Detail) -> Question {
   // many.
   claim every said: Text { left_by(places, detail, said) <= result.worst_case }
   claim any said: Text { left_by(places, detail, said) == result.worst_case }
+  claim every count: Int {
+    may_leave(places, detail, count) == (count <= result.worst_case)
+  }
+
   claim result.detail == detail
   claim result.worst_case <= places.size
 
@@ -147,7 +162,14 @@ fn question(places: [Candidate], detail: Detail) -> Question {
   Question { detail, choices, blanks, worst_case: largest + blanks }
 }
 
-spec fn left_by(places: [Candidate], detail: Detail, said: Text) -> Int {
+// Whether some answer would leave at least `count` of the places.
+pub spec fn may_leave(places: [Candidate], detail: Detail, count: Int) -> Bool {
+  opaque
+
+  any said: Text { left_by(places, detail, said) >= count }
+}
+
+pub spec fn left_by(places: [Candidate], detail: Detail, said: Text) -> Int {
   places.count(place => not rules_out(Clue { detail, key: said }, place))
 }
 

@@ -1,13 +1,69 @@
 // What the directory has on record about a place, and so what an answer rules out. The lookup's
 // claims are written in these terms. None of this is run, and none of it calls the code that it
 // judges. `name_key` is what was searched for.
-import ../share/asking { Detail }
+import ../share/asking { Answer, Detail }
 import ../share/entries { Entry, Name }
 import ../share/spelling { has_run, key_of }
 import ./state { State }
 
+// Whether a lookup should list the place with this id, after these answers.
+pub spec fn remains(db: State, id: Str, name_key: Str, answers: [Answer]) -> Bool {
+  entry = db.places.row(id)?.entry else return false
+  entry.is_found_by(name_key) and not answers.any(answer => {
+    answer.value is some(value)
+      and key_of(value).size > 0
+      and rules_out(db, entry, name_key, answer.detail, key_of(value))
+  })
+}
+
+// Whether a sender who means this place, and makes no mistake, could have said all of this.
+pub spec fn may_be_meant(db: State, id: Str, said: Str, name_key: Str, answers: [Answer]) -> Bool {
+  entry = db.places.row(id)?.entry else return false
+  entry.has_words(spelling.words_of(said))
+    and (every answer in answers {
+      if answer.value is some(value) {
+        has(db, entry, name_key, answer.detail, key_of(value)) or is_blank(entry, answer.detail)
+      }
+    })
+}
+
+spec fn is_blank(entry: Entry, detail: Detail) -> Bool {
+  match detail {
+    :province | :islands => entry.province is none
+    :town => entry.kind is :village and entry.town is none
+    :landmark => entry.landmark is none
+    :nickname => entry.nicknames.size == 0
+    :full_name | :kind => false
+  }
+}
+
+// Whether some answer about this detail would leave at least `count` of these places.
+pub spec fn may_leave(db: State, ids: [Text], name_key: Str, detail: Detail, count: Int) -> Bool {
+  opaque
+
+  any key: Text { left_by(db, ids, name_key, detail, key) >= count }
+}
+
+pub spec fn left_by(db: State, ids: [Text], name_key: Str, detail: Detail, key: Str) -> Int {
+  ids.count(
+    id => db.places.row(id) is some(place) and not rules_out(db, place.entry, name_key, detail, key)
+  )
+}
+
+// An answer rules a place out if something else is on record for that detail, and it isn't.
+pub spec fn rules_out(db: State, entry: Entry, name_key: Str, detail: Detail, key: [u8]) -> Bool {
+  opaque
+
+  (any other: Text { has(db, entry, name_key, detail, other) })
+    and not has(db, entry, name_key, detail, key)
+}
+
 // Whether `key` is a true answer about this detail of the place.
 pub spec fn has(db: State, entry: Entry, name_key: Str, detail: Detail, key: [u8]) -> Bool {
+  opaque
+
+  claim if is_blank(entry, detail) { not result }
+
   names = [entry.name] + entry.old_names + entry.nicknames
   match detail {
     :province => entry.province is some(province) and key_of(province.label) == key
