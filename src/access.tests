@@ -1,8 +1,9 @@
 import server/access_test { Customer }
-import server/scenarios { anonymous }
+import server/scenarios { TestClient, anonymous }
 import server/two_worlds
 import ../share/entries { Name }
 import ./account { joined, signed_in }
+import ./importing { upload }
 import ./main { play }
 import ./offices { add_office }
 import ./people { invited }
@@ -36,12 +37,15 @@ test "only editors can tell what a clerk's email address is" with scenarios {
   set_time_limit(5m)
   two_worlds.run(play, worlds => {
     (admin, (bo, _)) = (signed_in("admin"), invited("bo"))
+    outsiders = [bo, anonymous()]
     _ = worlds.secretly_either(
       owner: admin,
-      outsiders: [bo, anonymous()],
+      outsiders: outsiders,
       () => admin.post_call(Server.people.invite("Ann", "ann@example.com", :clerk)),
       () => admin.post_call(Server.people.invite("Ann", "amy@example.com", :clerk)),
     )
+
+    for outsider in outsiders { try_to_import(outsider) }
   })
 }
 
@@ -51,13 +55,22 @@ test "no other clerk can tell why a change was declined" with scenarios {
     (admin, carlo, bea) = (signed_in("admin"), joined("carlo"), joined("bea"))
     _ = add(admin, village("Luna", "Palo", :leyte))
     id = add(carlo, village("San Isidro", "Palo", :leyte))
+    outsiders = [bea, anonymous()]
     _ = worlds.secretly_either(
       owner: admin,
-      outsiders: [bea, anonymous()],
+      outsiders: outsiders,
       () => admin.post_call(Server.review.decline(id, "Careless")),
       () => admin.post_call(Server.review.decline(id, "Unproven")),
     )
+
+    for outsider in outsiders { try_to_import(outsider) }
   })
+}
+
+// two_worlds can't make up these calls by itself.
+fn try_to_import(person: TestClient) {
+  _ = person.post_call(Server.importing.from_file(upload("name,town\nSan Isidro,Palo")))
+  _ = person.post_call(Server.importing.load_sample())
 }
 
 // List what a lower role may use after `except`, so that a route that's added later is refused too.

@@ -7,14 +7,12 @@ import ./proposals { entry_of }
 
 with scenarios
 
-pub fn import_text(person: TestClient, text: [u8]) -> Imported {
-  file: calls.Upload<1_000_000> = calls.Upload {
-    client_file_name: "places.csv",
-    client_content_type: "text/csv",
-    bytes: text,
-  }
+pub fn upload(text: [u8]) -> calls.Upload<1_000_000> {
+  calls.Upload { client_file_name: "places.csv", client_content_type: "text/csv", bytes: text }
+}
 
-  person.send(Server.importing.from_file(file))
+pub fn import_text(person: TestClient, text: [u8]) -> Imported {
+  person.send(Server.importing.from_file(upload(text)))
 }
 
 // Returns an editor, who has loaded the sample.

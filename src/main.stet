@@ -14,15 +14,19 @@ import server/http
 import server/private_rows
 import server/saved_state
 import ./access
+import ./changes
 import ./people
+import ./privacy
 import ./proposals
 import ./records
 import ./review
 import ./routes
 import ./state { database }
 
-// Only access.reason can read why a change was declined.
+// Only access.reason can read why a change was declined, and only for changes.shown, which
+// privacy.stet's proof is about.
 claim never uses private_rows.read_as except [access.reason]
+claim never uses access.reason except [changes.shown]
 
 // A change that's waiting is only approved by review.approve, and on the page's word for what the
 // editor saw. The other two approve a change that they've just made.

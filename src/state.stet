@@ -120,7 +120,18 @@ pub State is saved_state.Stored {
 
     reasons_stay =
       reasons.all_changes(before.reasons, (_, old_reason, _) => is_editor and old_reason is none)
-    tx.guard_rule("only an editor gives a reason, and it's never rewritten", reasons_stay)
+    kept_reasons =
+      tx.keeps_rule("only an editor gives a reason, and it's never rewritten", reasons_stay)
+    proved require kept_reasons
+
+    are_the_authors = reasons.all_changes(before.reasons, (id, _, reason) => {
+      changes.get(id) is some(change)
+        and change.outcome is :declined(_)
+        and reason?.owner == change.proposal.author_id
+    })
+
+    kept_owners = tx.keeps_rule("a reason belongs to the declined change's author", are_the_authors)
+    proved require kept_owners
   }
 
   fn invariants(before: State, after: State, edit checks: saved_state.Checks) {

@@ -206,10 +206,22 @@ test "a change is decided once, by someone who may" {
   expect not row_rules.is_rightly_decided(Change { proposal }, by_clerk, "bea", false)
 }
 
+fn decline(edit db: State, reason: Private<Reason>) {
+  decide(edit db, "waiting", declined_by("edna"))
+  db.reasons.put("waiting", reason)
+}
+
+test "a reason belongs to the declined change's author" {
+  rule = "a reason belongs to the declined change's author"
+  expect broken("edna", db => decline(edit db, Private(each("bea", "edna"), Reason("No.")))) == rule
+  reason = Private("carlo", Reason("No."))
+  expect broken("edna", db => db.reasons.put(each("waiting", "earlier", "unknown"), reason)) == rule
+}
+
 test "only an editor gives a reason, and it's never rewritten" {
   rule = "only an editor gives a reason, and it's never rewritten"
   reason = Private("carlo", Reason("It's in Cebu."))
-  expect broken("edna", db => db.reasons.put("waiting", reason)) is none
+  expect broken("edna", db => decline(edit db, reason)) is none
   expect broken("carlo", db => db.reasons.put("waiting", reason)) == rule
   expect broken("edna", db => db.reasons.put("declined", reason)) == rule
 }
