@@ -48,7 +48,9 @@ pub State is saved_state.Stored {
     is_editor = tx.role >= Role.editor.rank()
 
     only_own_name = names.all_changes(before.names, (member_id, _, _) => member_id == tx.user_id)
-    tx.guard_rule("only an editor can set someone else's name", only_own_name or is_editor)
+    kept_own_name =
+      tx.keeps_rule("only an editor can set someone else's name", only_own_name or is_editor)
+    proved require kept_own_name
 
     offices_stay =
       offices.all_changes(before.offices, (_, _, office) => { is_editor and office is not none })
