@@ -12,6 +12,7 @@ import ../share/spelling
 import ./matching
 import ./narrowing { Candidate, Clue, Question }
 import ./on_record { may_leave }
+import ./review
 import ./state { State }
 import ./summaries { Summary }
 
@@ -198,9 +199,9 @@ fn mentioned(questions: [Question], extra_words: [Text]) -> List<Answer> {
 
 fn waiting_namesakes(db: State, matches: Map<Text, Entry>, name_key: Str) -> Int {
   db.changes.all_by(it => it.waiting).values().count(change => {
-    wanted = change.proposal.wanted
-    wanted.is_listed
-      and not matches.has(change.proposal.place_id)
-      and wanted.all_names().any(name => spelling.keys_in(name).has(name_key))
+    place_id = change.proposal.place_id
+    if matches.has(place_id) { return false }
+    after = review.outcome_of(change.proposal, db.places.get(place_id)?.entry)
+    after.is_listed and after.all_names().any(name => spelling.keys_in(name).has(name_key))
   })
 }

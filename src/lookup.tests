@@ -73,6 +73,17 @@ test "a blank is never ruled out, and the clerk is told what couldn't be checked
   })
 }
 
+test "a waiting change counts as a namesake by what it would make of the place now" {
+  play(() => {
+    editor = signed_in("admin")
+    id = add(editor, Entry { name: "Mabini", nicknames: ["Ibaba"], is_listed: false })
+    amend(joined("carlo"), id, entry => entry.is_listed = true)
+    amend(editor, id, entry => entry.nicknames = ["San Isidro"])
+    expect look_up(editor, "San Isidro").waiting_namesakes == 1
+    expect look_up(editor, "Ibaba").waiting_namesakes == 0
+  })
+}
+
 test "a village is found under either name of a town that has been renamed" {
   play(() => {
     editor = signed_in("admin")
