@@ -1,5 +1,6 @@
 // A plain model of the directory, written from NOTES.md, for model_check.tests. It calls none of the
 // server's code, and keeps a correction as the one thing that its author did.
+import ../share/asking { Answer, Detail }
 import ../share/entries { Entry, Kind, Name }
 import ../share/provinces { Province }
 
@@ -96,4 +97,94 @@ pub fn Model.accepts(self, change: Waiting, is_by_editor: Bool) -> Bool {
 pub fn Model.approve(edit self, change: Waiting) {
   after = @outcome(change)
   @places[change.place_id] = after
+}
+
+// ## Looking a place up
+
+fn is_match(name: Str, called: Called) -> Bool { name.starts_with(called.written) }
+
+fn has_a_match(entry: Entry, called: Called) -> Bool {
+  entry.is_listed and names_of(entry).any(name => is_match(name, called))
+}
+
+fn official_names_of(entry: Entry) -> List<Text> {
+  [Text(entry.name)] + entry.old_names.map(name => Text(name))
+}
+
+fn names_of(entry: Entry) -> List<Text> {
+  official_names_of(entry) + entry.nicknames.map(name => Text(name))
+}
+
+// If no place has Norte in its name, that's taken for a word after the name.
+pub fn Model.searched_for(self, said: Called) -> Called {
+  is_split = said is :nino_norte and @left(said, []).is_empty() and not @left(:nino, []).is_empty()
+  if is_split { :nino } else { said }
+}
+
+// Each true answer about a place. There are none if that detail is blank.
+pub fn Model.truths(self, id: Str, called: Called, detail: Detail) -> List<Text> {
+  entry = @places[id]
+  match detail {
+    :province => if entry.province is some(it) { [Text(it.label)] } else { [] }
+    :islands => if entry.province is some(it) { [Text(it.islands.label)] } else { [] }
+    :landmark => if entry.landmark is some(it) { [Text(it)] } else { [] }
+    :kind => [Text(entry.kind.label)]
+    :town => if entry.kind is :town { official_names_of(entry) } else { @towns_of(entry) }
+    :full_name => names_of(entry).filter(name => is_match(name, called))
+    :nickname => names_of(entry).filter(name => entry.nicknames.size > 0 and not is_match(name, called))
+  }
+}
+
+fn Model.towns_of(self, village: Entry) -> List<Text> {
+  town = Text(village.town else return [])
+  may_be_it = @places.values().filter(other => {
+    other.is_listed and other.kind is :town and official_names_of(other).has(town)
+      and (other.province is none or village.province is none or other.province == village.province)
+  })
+
+  [town] + may_be_it.flat_map(official_names_of)
+}
+
+// The ids of the places that are left, in order of id.
+pub fn Model.left(self, called: Called, answers: [Answer]) -> List<Text> {
+  @places.keys().sorted().filter(id => {
+    has_a_match(@places[id], called) and answers.all(answer => {
+      truths = @truths(id, called, answer.detail)
+      truths.is_empty() or truths.has(answer.value else return true)
+    })
+  })
+}
+
+// Each answer that's on record for the places that are left, and how many it would leave.
+pub fn Model.choices(self, called: Called, answers: [Answer], detail: Detail) -> List<(Text, Int)> {
+  truths = @left(called, answers).flat_map(id => @truths(id, called, detail))
+  distinct = Set.of(truths).into_list().sorted()
+  distinct.map(value => (copy value, @left_by(called, answers, detail, value)))
+}
+
+fn Model.left_by(self, called: Called, answers: [Answer], detail: Detail, value: Str) -> Int {
+  @left(called, answers + [Answer { detail, value: Text(value) }]).size
+}
+
+// The questions to offer and their worst cases, best first.
+pub fn Model.ranking(self, called: Called, answers: [Answer]) -> List<(Detail, Int)> {
+  count = @left(called, answers).size
+  var ranking = List<(Detail, Int)>()
+  for detail in Detail.all {
+    if answers.any(answer => answer.detail == detail) { continue }
+    var outcomes = @choices(called, answers, detail).map(choice => choice.1)
+    if detail is :province | :town | :islands {
+      outcomes.push(@left_by(called, answers, detail, "Elsewhere"))
+    }
+
+    if outcomes.any(left => 0 < left < count) { ranking.push((detail, outcomes.max() else 0)) }
+  }
+
+  ranking.sorted_by(((detail, worst_case)) => (worst_case, Int(detail)))
+}
+
+pub fn Model.waiting_namesakes(self, called: Called) -> Int {
+  @waiting.count(change => {
+    has_a_match(@outcome(change), called) and not @left(called, []).has(change.place_id)
+  })
 }

@@ -1,10 +1,12 @@
 // Runs generated days of work on both the server and model.tests, and compares them.
 import calls { Seen }
 import server/scenarios { TestClient, kill, start }
+import ../share/asking { Answer, Detail }
 import ../share/entries { Entry }
 import ./account { joined, signed_in }
 import ./changes { listed }
 import ./directory
+import ./lookup { Found, Said }
 import ./main { play }
 import ./model { Called, Fix, Model, Region, Waiting, fixed }
 import ./offices { add_office }
@@ -26,11 +28,23 @@ type Action =
 
 type Day = List<Action> where it.size <= 12
 
-data World { editor: TestClient, clerk: TestClient, model: Model = Model {} }
+// What a sender says about a detail. `truth_of` is something that's true of one of the places.
+type Reply = truth_of(place: Pick, which: Pick) | elsewhere | unknown
+
+type Replies = List<(Detail, Reply)> where it.size <= 3
+
+// `offices` has each one's name, by id.
+data World {
+  editor: TestClient,
+  clerk: TestClient,
+  offices: Map<Text, Text> = Map(),
+  model: Model = Model {},
+}
 
 fn World.new() -> World {
   var world = World { editor: signed_in("admin"), clerk: joined("carlo") }
   (ormoc, bogo) = (add_office(world.editor, "Ormoc"), add_office(world.editor, "Bogo"))
+  (world.offices[ormoc], world.offices[bogo]) = ("Ormoc", "Bogo")
   first_places = [
     village("Santo Niño", "Mabini", :leyte, ormoc),
     Entry { ..village("Santo Niño", "Luna", :cebu, bogo), nicknames: ["Mabini"] },
@@ -116,7 +130,67 @@ fn World.expect_same_places(self) {
   expect listed(@clerk, :waiting).map(it => it.place.id) == @model.waiting.map(it => it.place_id)
 }
 
-test "the server agrees with a plain model" (day: Day) {
+// Looks a name up, and again after each reply.
+fn World.expect_same_lookups(self, said: Called, replies: Replies) {
+  called = @model.searched_for(said)
+  var answers = List<Answer>()
+  @expect_same_lookup(said, answers)
+  matches = @model.left(called, [])
+  for (detail, reply) in replies {
+    if matches.is_empty() { return }
+    value: Text? = match reply {
+      :truth_of(place, which) => {
+        truths = @model.truths(matches[Int(place) % matches.size], called, detail)
+        truths.get(Int(which) % max(truths.size, 1))
+      }
+      :elsewhere => "Elsewhere"
+      :unknown => none
+    }
+
+    answers.push(Answer { detail, value })
+    @expect_same_lookup(said, answers)
+  }
+}
+
+fn World.expect_same_lookup(self, said: Called, answers: [Answer]) {
+  typed = Said.of(Text(said.typed)) else panic("each is short")
+  lookup = @clerk.send(Server.lookup.find(typed, answers))
+  called = @model.searched_for(said)
+  left = @model.left(called, answers)
+  expect lookup.places.map(place => place.id).sorted() == left
+  expect lookup.matched == @model.left(called, []).size
+  expect lookup.waiting_namesakes == @model.waiting_namesakes(called)
+  expect lookup.steps.map(step => step.left)
+    == List.filled_by(answers.size, i => @model.left(called, answers[..i + 1]).size)
+
+  for place in lookup.places {
+    entry = @model.places[place.id]
+    expect (place.name, place.kind, place.province)
+      == (Text(entry.name), entry.kind, entry.province)
+    expect (place.town else "") == (entry.town else "")
+  }
+
+  expect lookup.questions.map(it => (it.detail, it.worst_case)) == @model.ranking(called, answers)
+  for question in lookup.questions {
+    expect question.choices.map(it => (copy it.label, it.left)).sorted()
+      == @model.choices(called, answers, question.detail)
+  }
+
+  expect lookup.found?.place.id == (if left is [only] { some(only) } else { none })
+  if lookup.found is some(found) { @expect_same_answer(found, called, answers) }
+}
+
+fn World.expect_same_answer(self, found: Found, called: Called, answers: [Answer]) {
+  id = found.place.id
+  given = if found.payout is :at(office) { Text(office.name) } else { "" }
+  expect given == (@offices.get(@model.places[id].office_id else "") else "")
+  expect found.has_waiting_change == @model.waiting.any(change => change.place_id == id)
+  expect found.unchecked == answers.filter(answer => {
+    answer.value is not none and @model.truths(id, called, answer.detail).is_empty()
+  })
+}
+
+test "the server agrees with a plain model" (day: Day, replies: Replies) {
   set_time_limit(2m)
   play(() => {
     var world = World()
@@ -125,7 +199,9 @@ test "the server agrees with a plain model" (day: Day) {
       world.expect_same_places()
     }
 
+    for said in Called.all { world.expect_same_lookups(said, replies) }
     while world.model.waiting.size > 0 { world.decide(0) }
     world.expect_same_places()
+    for said in Called.all { world.expect_same_lookups(said, replies) }
   })
 }
