@@ -1,7 +1,9 @@
-import calls { Seen }
+import calls { Edit, Seen }
 import server/scenarios { TestClient }
 import ./account { joined, signed_in }
 import ./main { play }
+import ./offices { add_office }
+import ./places
 import ./proposals { add, amend, entry_of, village }
 
 with scenarios
@@ -10,7 +12,7 @@ pub fn listed(person: TestClient, shelf: Shelf) -> List<ShownChange> {
   person.send(Server.changes.list(shelf, "")).changes
 }
 
-fn approve(editor: TestClient, change: ShownChange) {
+pub fn approve(editor: TestClient, change: ShownChange) {
   case = change.review?.case else panic("an editor is sent a review")
   editor.send(Server.review.approve(Seen.of(case)))
 }
@@ -39,6 +41,71 @@ test "a correction that another has overtaken is shown afresh, and keeps the oth
     expect entry_of(bea, id)
       == Entry { ..village("Mabini", "Jaro", :leyte), landmark: "Pier", old_names: ["San Isidro"] }
     expect listed(bea, :decided).map(it => it.author) == ["bea", "carlo", "Admin"]
+  })
+}
+
+test "an editor is shown every detail that a correction would change" {
+  play(() => {
+    (editor, carlo) = (signed_in("admin"), joined("carlo"))
+    first = village("San Isidro", "Palo", :leyte, add_office(editor, "Ormoc"))
+    id = add(editor, Entry { ..first, nicknames: ["Ibaba"] })
+    wanted = Entry {
+      name: "Mabini",
+      kind: :town,
+      province: :cebu,
+      landmark: "Pier",
+      nicknames: ["Ibaba", "Sentro"],
+      old_names: ["Tabuk"],
+      office_id: add_office(editor, "Bogo"),
+      is_listed: false,
+    }
+
+    _ = carlo.send(
+      Server.proposals.correct(id, Edit.of(entry_of(carlo, id), wanted), "I was there.")
+    )
+    [shown] = listed(editor, :waiting) else panic("one is waiting")
+    expect shown.note == "I was there."
+    expect in_words(shown) == [
+      "Name: San Isidro > Mabini",
+      "Kind: Village > Town or city",
+      "Town: Palo > -",
+      "Province: Leyte > Cebu",
+      "Landmark: - > Pier",
+      "Nicknames: Ibaba > Ibaba; Sentro",
+      "Old names: - > San Isidro; Tabuk",
+      "Payout office: Ormoc > Bogo",
+      "In lookups: Yes > No",
+    ]
+  })
+}
+
+test "a place's history has what each change came to, and leaves out only those withdrawn" {
+  play(() => {
+    (editor, carlo) = (signed_in("admin"), joined("carlo"))
+    id = add(editor, village("San Isidro", "Palo", :leyte))
+    towns: [entries.Name] = ["Dulag", "Jaro", "Tolosa", "Burauen"]
+    for town in towns { amend(carlo, id, entry => entry.town = town) }
+    amend(editor, id, entry => entry.town = "Tanauan")
+    [dulag, jaro, tolosa, _] = listed(editor, :waiting) else panic("four are waiting")
+    approve(editor, dulag)
+    editor.send(Server.review.decline(jaro.id, "It isn't."))
+    carlo.send(Server.proposals.withdraw(tolosa.id))
+
+    history = carlo.send(Server.places.page(id)).history
+    expect history.map(it => (it.status, it.author, it.decision?.editor else "")) == [
+      (:approved, "Admin", "Admin"),
+      (:waiting, "carlo", ""),
+      (:declined, "carlo", "Admin"),
+      (:approved, "carlo", "Admin"),
+      (:approved, "Admin", "Admin"),
+    ]
+
+    expect history[..4].flat_map(in_words) == [
+      "Town: Palo > Tanauan",
+      "Town: Dulag > Burauen !",
+      "Town: Palo > Jaro",
+      "Town: Tanauan > Dulag !",
+    ]
   })
 }
 

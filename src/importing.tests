@@ -3,7 +3,7 @@ import ./account { joined, signed_in }
 import ./lookup
 import ./main { play }
 import ./offices { add_office }
-import ./proposals { entry_of }
+import ./proposals { add, entry_of }
 
 with scenarios
 
@@ -78,5 +78,19 @@ test "only an editor imports, and the sample only goes in an empty directory" {
     editor = signed_in("admin")
     expect editor.send(Server.importing.load_sample()) == Imported { added: 51 }
     expect editor.send(Server.importing.load_sample()) fails e and e.kind is :invalid
+  })
+}
+
+test "one real place or office is enough to keep the sample out" {
+  play(() => {
+    editor = signed_in("admin")
+    _ = if each(true, false) {
+      add_office(editor, "Real")
+    } else {
+      add(editor, Entry { name: "Real" })
+    }
+
+    expect editor.send(Server.importing.load_sample()) fails e
+      and e.message == "The sample can only be loaded into an empty directory."
   })
 }

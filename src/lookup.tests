@@ -1,5 +1,6 @@
 import server/scenarios { TestClient, anonymous }
 import ./account { joined, signed_in }
+import ./changes { listed }
 import ./main { play }
 import ./offices { add_office, close_office }
 import ./proposals { add, amend, village }
@@ -70,6 +71,17 @@ test "a blank is never ruled out, and the clerk is told what couldn't be checked
     lookup = look_up(editor, "San Isidro", [Answer { detail: :kind, value: none }, copy answer])
     expect lookup.steps.map(step => step.left) == [2, 1]
     expect lookup.found?.unchecked == [answer] and lookup.found?.payout == :unknown
+  })
+}
+
+test "an answer is only cautioned about a correction while that waits" {
+  play(() => {
+    (editor, carlo) = (signed_in("admin"), joined("carlo"))
+    id = add(editor, village("San Isidro", "Palo", :leyte))
+    amend(carlo, id, entry => entry.town = "Dulag")
+    expect look_up(editor, "San Isidro").found?.has_waiting_change == true
+    editor.send(Server.review.decline(listed(editor, :waiting)[0].id, "It isn't."))
+    expect look_up(editor, "San Isidro").found?.has_waiting_change == false
   })
 }
 

@@ -1,26 +1,27 @@
-// A plain model of the directory, written from NOTES.md, for model_check.tests. It calls none of the
-// server's code, and keeps a correction as the one thing that its author did.
+// A plain model of the directory, written from NOTES.md, for model_check.tests. It calls none of
+// the server's code, and keeps a correction as the one thing that its author did.
 import ../share/asking { Answer, Detail }
 import ../share/entries { Entry, Kind, Name }
 import ../share/provinces { Province }
 
 // There are few of each, so that places share them and corrections cross.
-pub table Called | written: Str | typed: Str {
-  nino | "Santo Niño" | "brgy. sto nino"
-  nino_norte | "Santo Niño Norte" | "Santo-Nino NORTE"
-  mabini | "Mabini" | "mabini, "
-  luna | "Luna" | "Luna City"
+pub table Called | written: Str       | typed: Str {
+  nino           | "Santo Niño"       | "brgy. sto nino"
+  nino_norte     | "Santo Niño Norte" | "Santo-Nino NORTE"
+  mabini         | "Mabini"           | "mabini, "
+  luna           | "Luna"             | "Luna City"
 }
 
 pub fn Called.as_name(self) -> Name { Name.of(Text(@written)) else panic("each is a name") }
 
 pub table Region | province: Province {
-  leyte | :leyte
-  cebu | :cebu
-  abra | :abra
+  leyte          | :leyte
+  cebu           | :cebu
+  abra           | :abra
 }
 
-pub type Fix = rename(Called)
+pub type Fix =
+  | rename(Called)
   | set_kind(Kind)
   | set_town(Called?)
   | set_province(Region?)
@@ -86,7 +87,8 @@ fn is_copy_of(entry: Entry, other: Entry) -> Bool {
 
 pub fn Model.accepts(self, change: Waiting, is_by_editor: Bool) -> Bool {
   is_waiting = @waiting.any(other => {
-    other.work == change.work and (change.work is :new_place(_) or other.place_id == change.place_id)
+    other.work == change.work
+      and (change.work is :new_place(_) or other.place_id == change.place_id)
   })
 
   @places.get(change.place_id) != @outcome(change)
@@ -131,14 +133,17 @@ pub fn Model.truths(self, id: Str, called: Called, detail: Detail) -> List<Text>
     :kind => [Text(entry.kind.label)]
     :town => if entry.kind is :town { official_names_of(entry) } else { @towns_of(entry) }
     :full_name => names_of(entry).filter(name => is_match(name, called))
-    :nickname => names_of(entry).filter(name => entry.nicknames.size > 0 and not is_match(name, called))
+    :nickname =>
+      names_of(entry).filter(name => entry.nicknames.size > 0 and not is_match(name, called))
   }
 }
 
 fn Model.towns_of(self, village: Entry) -> List<Text> {
   town = Text(village.town else return [])
   may_be_it = @places.values().filter(other => {
-    other.is_listed and other.kind is :town and official_names_of(other).has(town)
+    other.is_listed
+      and other.kind is :town
+      and official_names_of(other).has(town)
       and (other.province is none or village.province is none or other.province == village.province)
   })
 

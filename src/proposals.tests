@@ -2,6 +2,7 @@ import server/scenarios { TestClient }
 import ../share/provinces { Province }
 import ../share/entries { Name }
 import ./account { joined, signed_in }
+import ./changes { approve, listed }
 import ./main { play }
 import ./offices { add_office, close_office }
 import ./places
@@ -47,11 +48,12 @@ test "an entry is tidied" {
       name: " San  Isidro ",
       kind: :town,
       town: "Palo",
+      landmark: "Old  pier ",
       nicknames: ["Isid ", "ISID"],
     }
 
     expect entry_of(editor, add(editor, untidy))
-      == Entry { name: "San Isidro", kind: :town, nicknames: ["Isid"] }
+      == Entry { name: "San Isidro", kind: :town, landmark: "Old pier", nicknames: ["Isid"] }
   })
 }
 
@@ -113,10 +115,30 @@ test "a place isn't listed twice, but a namesake that may be another is let in" 
   })
 }
 
-test "a place can't have endless nicknames" {
+fn puroks(count: Size) -> List<Name> {
+  List.filled_by(count, n => Name.of("Purok {n}") else panic("that's a name"))
+}
+
+test "a place can't have endless nicknames or old names" {
   play(() => {
-    nicknames = List.filled_by(13, n => Name.of("Purok {n}") else panic("that's a name"))
-    expect add(signed_in("admin"), Entry { name: "Luna", nicknames }) fails e
-      and e.message.contains("up to 12 nicknames")
+    entry = each(
+      Entry { name: "Luna", nicknames: puroks(13) },
+      Entry { name: "Luna", old_names: puroks(13) },
+    )
+    expect add(signed_in("admin"), entry) fails e and e.message.contains("up to 12 nicknames")
+  })
+}
+
+test "a place that has come to have too many names can still be corrected" {
+  play(() => {
+    editor = signed_in("admin")
+    id = add(editor, Entry { name: "Luna", nicknames: puroks(11), old_names: puroks(12) })
+    amend(joined("carlo"), id, entry => entry.nicknames.push("Ibaba"))
+    amend(editor, id, entry => (entry.name, entry.nicknames) = ("Mabini", puroks(12)))
+    approve(editor, listed(editor, :waiting)[0])
+
+    amend(editor, id, entry => entry.town = "Palo")
+    saved = entry_of(editor, id)
+    expect (saved.nicknames.size, saved.old_names.size) == (13, 13) and saved.town == "Palo"
   })
 }
