@@ -73,6 +73,8 @@ pub spec fn key_of(text: Str) -> [u8] {
   words_of(text).join("")
 }
 
+fn words_if_any(text: Str) -> List<Text>? { words(text) }
+
 // Whether some of the text's words, whole and in a row, spell this key.
 pub spec fn has_run(text: Str, key: [u8]) -> Bool {
   opaque
@@ -102,18 +104,7 @@ pub spec fn has_words(text: Str, typed: [Text]) -> Bool {
 pub proof fn first_words_find(text: Str, typed: [Text], count: Int) {
   require has_words(text, typed) and 0 < count <= typed.size
   claim has_run(text, typed[..count].join(""))
-
-  all = words_of(text)
-  prove every start in 0..=all.size - typed.size {
-    if all[start..start + typed.size] == typed { has_run(text, typed[..count].join("")) }
-  } by {
-    last = start + count - 1
-    prove all[start..last + 1] == typed[..count]
-    prove has_run_from(all, start, all.size, typed[..count].join(""))
-  }
 }
-
-fn words_if_any(text: Str) -> List<Text>? { words(text) }
 
 // Whether one key is likely to be a mistyping of the other. A longer name is allowed more slips.
 pub fn is_close(a: Str, b: Str) -> Bool {

@@ -38,6 +38,7 @@ export mutation load_sample(_: Staff, edit db: State, edit tx: Tx) -> Imported {
 fn add_all(edit db: State, edit tx: Tx, rows: [Entry], note: Note) -> Imported {
   var imported = Imported {}
   for wanted in rows {
+    // Each change so far adds its row as it is, which `State.rules` needs to know.
     invariant every change_id: Text {
       if db.changes.row(change_id) is some(change)
           and not identical(some(change), (old db).changes.row(change_id)) {

@@ -9,8 +9,8 @@ import ./state { State }
 // What a sender said, as the key of a name and then any other words, such as a province.
 pub data Phrase { name_key: Text, extra_words: List<Text> = [] }
 
-// A comma ends the name, if what comes before it is one. Otherwise words are only split off if no
-// name has them all, and what comes before them is a place's whole name.
+// A comma ends the name, if what comes before it is one, and that hides no place. Otherwise words
+// are only split off if no name has them all, and what comes before them is a place's whole name.
 pub fn parse(db: State, said: Str) -> Phrase {
   spec typed = spelling.words_of(said)
 
@@ -21,7 +21,7 @@ pub fn parse(db: State, said: Str) -> Phrase {
     }
   }
 
-  // It never searches for something that wasn't said, nor for less than it has to.
+  // It searches for all that was said, or what's before a comma, or failing those, the first words.
   claim result.name_key == spelling.key_of(said)
     or (said.cut(',') is (name, some(_)) and result.name_key == spelling.key_of(name))
     or ((any end in 1..typed.size { result.name_key == typed[..end].join("") })

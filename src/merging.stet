@@ -8,6 +8,8 @@ pub fn merged(current: Entry, was: Entry, wanted: Entry) -> Entry {
 
   claim result.name == (if wanted.name == was.name { current.name } else { wanted.name })
   claim result.kind == (if wanted.kind == was.kind { current.kind } else { wanted.kind })
+
+  // One correction may make it a town, while another gives it one.
   claim if result.kind is :town {
     result.town is none
   } else {

@@ -104,6 +104,9 @@ pub fn questions(places: [Candidate], clues: [Clue]) -> List<Question> {
   claim every detail: Detail {
     is_asked(detail, clues)
       or may_leave(places, detail, result.first()?.worst_case else places.size)
+  } by {
+    // The answer that gives its own worst case leaves at least that many.
+    prove may_leave(places, detail, question(places, detail).worst_case)
   }
 
   var useful = List<Question>()

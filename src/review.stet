@@ -65,21 +65,7 @@ pub fn outcome_of(proposal: Proposal, current: Entry?) -> Entry {
 
   wanted = proposal.wanted
   entry = current else return Entry { ..wanted, town: wanted.kind.town_if_any(wanted.town) }
-  was = proposal.was else entry
-  after = merging.merged(entry, was, wanted)
-  prove if row_rules.nicknames_follow(
-    entry.nicknames, after.nicknames, was.nicknames, wanted.nicknames,
-  ) returns is_so {
-    is_so
-  }
-
-  prove if row_rules.old_names_follow(
-    entry, after.name, after.old_names, wanted.old_names,
-  ) returns is_so {
-    is_so
-  }
-
-  after
+  merging.merged(entry, proposal.was else entry, wanted)
 }
 
 pub fn put_into_effect(edit db: State, tx: Tx, change_id: Str, proposal: Proposal) {

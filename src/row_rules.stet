@@ -55,13 +55,13 @@ fn follows<T: Equal>(before: T, after: T, was: T, wanted: T) -> Bool {
   if was == wanted { after == before } else { after == wanted }
 }
 
-pub fn nicknames_follow(before: [Name], after: [Name], was: [Name], wanted: [Name]) -> Bool {
+fn nicknames_follow(before: [Name], after: [Name], was: [Name], wanted: [Name]) -> Bool {
   before.all(it => after.has(it) == (wanted.has(it) or not was.has(it)))
     and wanted.all(it => was.has(it) or has_name(after, it))
     and after.all(it => before.has(it) or (wanted.has(it) and not was.has(it)))
 }
 
-pub fn old_names_follow(before: Entry, name: Name, after: [Name], wanted: [Name]) -> Bool {
+fn old_names_follow(before: Entry, name: Name, after: [Name], wanted: [Name]) -> Bool {
   wanted.all(it => has_name([copy name], it) or has_name(after, it))
     and after.all(it => it == before.name or before.old_names.has(it) or wanted.has(it))
 }
