@@ -7,6 +7,8 @@ The brief leaves these open. Each says what the app does today.
 - **May a clerk see a place's office outside a lookup?** Yes. The directory shows it as part of the record, since clerks have to be able to correct it. Only a lookup gives an *answer*.
 - **What if all the places that remain share one office?** It's still not shown. The brief says exactly one place.
 - **Should a landmark rule places out?** The brief doesn't list landmarks, but two villages in one town need something. A landmark that's on one place's record rules out those that have another, so the answer then comes with a caution to read it back.
+- **Should "San Norte" find San Isidro Norte?** It doesn't. The words in rule 1 have to be next to each other.
+- **Should a correction be refused if it gives a town to what has since become a town?** No. It can be approved, and the rest of it takes effect. The town is left out, and isn't among the differences that the editor is shown.
 - **Can an old name that was a mistake be dropped?** No. Every name stays findable, so a mistaken one goes on matching too. The only way out is to take the place out of lookups and add it afresh.
 
 ## Rules that must always hold
