@@ -145,3 +145,21 @@ test "words after the name are offered as answers, and rule nothing out by thems
     expect look_up(editor, "San Pedro").matched == 0
   })
 }
+
+test "a word isn't on a place's record because it's part of something else there" {
+  play(() => {
+    editor = signed_in("admin")
+    _ = add(editor, village("San Isidro", "Panabo", :davao_del_norte))
+    _ = add(editor, village("Magsaysay", "Liloan", :southern_leyte))
+    expect look_up(editor, "San Isidro Norte").found?.stray_words == ["norte"]
+    expect look_up(editor, "Magsaysay, Leyte").found?.stray_words == ["leyte"]
+  })
+}
+
+test "a sender who says Southern Leyte isn't taken to have said Leyte" {
+  play(() => {
+    editor = signed_in("admin")
+    _ = (add(editor, village("Luna", "Palo", :leyte)), add(editor, village("Luna", "Bogo", :cebu)))
+    expect look_up(editor, "Luna, Southern Leyte").mentioned.is_empty()
+  })
+}
