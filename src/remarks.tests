@@ -1,0 +1,73 @@
+import server/scenarios { TestClient }
+import ../share/asking { Answer }
+import ../share/entries { Entry }
+import ../share/provinces { Province }
+import ./account { signed_in }
+import ./lookup { Lookup, Said }
+import ./main { play }
+import ./proposals { add, village }
+
+with scenarios
+
+fn look_up(person: TestClient, said: Text) -> Lookup {
+  person.send(Server.lookup.find(Said.of(said) else panic("each is short"), []))
+}
+
+test "a province after the name is only ever taken for itself" {
+  set_time_limit(2m)
+  play(() => {
+    editor = signed_in("admin")
+    province = Province.all[each(0..Province.all.size)]
+    _ = add(editor, village("Luna", none, province))
+    _ = (add(editor, village("Ipil", none, province)), add(editor, village("Ipil", none, none)))
+    for other in Province.all {
+      for name in other.all_names() {
+        is_its_own = other == province
+        expect look_up(editor, "Luna, {name}").found?.stray_words.is_empty() == is_its_own
+        expect look_up(editor, "Ipil, Palo, {name}").mentioned
+          == (if is_its_own { [Answer { detail: :province, value: province.label }] } else { [] })
+      }
+    }
+  })
+}
+
+const mabini = Entry {
+  name: "Mabini Proper",
+  town: "Santa Maria City",
+  province: :davao_de_oro,
+  landmark: "Old rice mill",
+  old_names: ["Bagong Silang"],
+}
+
+// Each is a whole detail of that place, however it's spelled, or else only the end of one.
+table Remark   | words: Str          | is_on_record: Bool {
+  town         | "Sta. Maria"        | true
+  joined_town  | "Santamaria"        | true
+  province     | "Davao de Oro"      | true
+  old_province | "Compostela Valley" | true
+  islands      | "Mindanao"          | true
+  landmark     | "old ricemill"      | true
+  old_name     | "Bagong Silang"     | true
+  kind         | "village"           | true
+  of_town      | "Maria"             | false
+  of_province  | "Oro"               | false
+  of_landmark  | "rice mill"         | false
+  of_old_name  | "Silang"            | false
+}
+
+type Remarks = List<Remark> where it.size <= 4
+
+test "the clerk is told of just those words after the name that aren't a whole detail" (
+  remarks: Remarks,
+  has_commas: Bool,
+) {
+  play(() => {
+    editor = signed_in("admin")
+    _ = add(editor, mabini)
+    name = each("Mabini Proper", "Mabini, Proper")
+    parts = [Text(name)] + remarks.map(remark => Text(remark.words))
+    strays = remarks.filter(remark => not remark.is_on_record).map(remark => Text(remark.words))
+    found = look_up(editor, parts.join(if has_commas { ", " } else { " " })).found
+    expect found?.stray_words.join(" ") == strays.join(" ").lower_ascii()
+  })
+}
