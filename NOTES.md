@@ -44,7 +44,7 @@ Nobody joins without an invitation, and a visitor sees nothing but the sign-in f
 
 ## Other rules
 - Case, accents, spaces and punctuation don't matter in a name. Nor do short forms such as Sto., Sta., Gen. and Pob., or words such as Barangay, Sitio and City.
-- Words after a name, as in "San Isidro, Leyte", are offered as answers and rule nothing out by themselves. If one place remains and they aren't on its record, the clerk is told.
+- Words after a name, as in "San Isidro, Leyte", are offered as answers and rule nothing out by themselves. If one place remains and they aren't on its record, the clerk is told. Only a whole detail counts, so "Leyte" isn't on the record of a place in Southern Leyte.
 - A place whose whole name is a word such as Barrio is found by "Barrio, Leyte" only if no place has Leyte in its name. Otherwise those are listed, as rule 1 asks, and the clerk is told about Barrio.
 - The questions are the province, the town, the island group, the full name, town or village, a landmark and another name. A tie goes to the earlier one. The clerk may ask any of them instead of the best, and take any answer back.
 - A question isn't offered if no answer to it could shorten the list without emptying it.

@@ -7,11 +7,11 @@ import server/backend { User }
 import ../share/asking { Answer, Detail }
 import ../share/entries { Entry }
 import ../share/office { Office }
-import ../share/provinces { Province }
 import ../share/spelling
-import ./matching
+import ./matching { Phrase }
 import ./narrowing { Candidate, Clue, Question }
 import ./on_record { may_leave }
+import ./remarks
 import ./review
 import ./state { State }
 import ./summaries { Summary }
@@ -123,14 +123,10 @@ export query find(_: User, db: State, said: Said, answers: List<Answer>) -> Look
       left: narrowing.remaining(matches, clues[..i + 1]).size,
     }),
     places,
-    mentioned: mentioned(questions, phrase.extra_words),
+    mentioned: remarks.mentioned(questions, phrase.extra_words),
     questions,
     waiting_namesakes: waiting_namesakes(db, entries, phrase.name_key),
-    found: if left is [only] {
-      found(db, only, entries[only.id], answers, phrase.extra_words)
-    } else {
-      none
-    },
+    found: if left is [only] { found(db, only, entries[only.id], answers, phrase) } else { none },
   }
 }
 
@@ -157,20 +153,12 @@ fn listing(left: [Candidate], entries: Map<Text, Entry>) -> List<Summary> {
   summaries.in_order(left.map(place => Summary(place.id, entries[place.id])))
 }
 
-fn found(
-  db: State,
-  place: Candidate,
-  entry: Entry,
-  answers: [Answer],
-  extra_words: [Text],
-) -> Found {
-  known_words =
-    Detail.all.flat_map(detail => place.facts(detail).flat_map(fact => spelling.words(fact.label)))
+fn found(db: State, place: Candidate, entry: Entry, answers: [Answer], phrase: Phrase) -> Found {
   Found {
     place: Summary(place.id, entry),
     payout: payout(db, entry),
     unchecked: answers.filter(answer => answer.value is not none and place.is_blank(answer.detail)),
-    stray_words: extra_words.filter(word => not known_words.has(word)),
+    stray_words: remarks.stray_words(place, entry, phrase.name_key, phrase.extra_words),
     has_waiting_change: db.changes
       .all_with_key(it => it.place, place.id)
       .values()
@@ -184,17 +172,6 @@ fn payout(db: State, entry: Entry) -> Payout {
 
   nearest = db.offices.get(entry.office_id else return :unknown) else return :unknown
   if nearest.is_open { :at(nearest) } else { :closed(nearest.name) }
-}
-
-// These are offered and not applied, since "Quezon" may be a province or any of six towns.
-fn mentioned(questions: [Question], extra_words: [Text]) -> List<Answer> {
-  if extra_words.is_empty() { return [] }
-  extra = extra_words.join(" ")
-  keys = spelling.keys_in(extra) + [spelling.key(Province.named(extra)?.label else extra)]
-  questions.flat_map(question => {
-    named = question.choices.filter(choice => keys.has(spelling.key(choice.label)))
-    named.map(choice => Answer { detail: question.detail, value: choice.label })
-  })
 }
 
 fn waiting_namesakes(db: State, matches: Map<Text, Entry>, name_key: Str) -> Int {

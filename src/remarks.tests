@@ -1,7 +1,4 @@
 import server/scenarios { TestClient }
-import ../share/asking { Answer }
-import ../share/entries { Entry }
-import ../share/provinces { Province }
 import ./account { signed_in }
 import ./lookup { Lookup, Said }
 import ./main { play }
