@@ -142,3 +142,14 @@ test "a place that has come to have too many names can still be corrected" {
     expect (saved.nicknames.size, saved.old_names.size) == (13, 13) and saved.town == "Palo"
   })
 }
+
+test "a place can't be renamed into a copy of one that used to have its name" {
+  play(() => {
+    editor = signed_in("admin")
+    id = add(editor, village("San Isidro", "Palo", :leyte))
+    _ = add(editor, Entry { ..village("Mabini", "Palo", :leyte), old_names: ["San Isidro"] })
+    amend(editor, id, entry => entry.nicknames = ["Ibaba"])
+    expect amend(editor, id, entry => entry.name = "Mabini") fails e
+      and e.message.starts_with("That place is already in the directory.")
+  })
+}
