@@ -8,7 +8,6 @@ import ./row_rules
 import ./sample
 import ./sheet
 import ./state { State }
-import ./vetting
 
 pub data Imported { added: Int = 0, skipped: Int = 0 }
 
@@ -49,14 +48,9 @@ fn add_all(edit db: State, edit tx: Tx, rows: [Entry], note: Note) -> Imported {
     }
 
     id = tx.new_id()
-    if vetting.is_duplicate(db, id, none, wanted) {
-      imported.skipped += 1
-      continue
-    }
-
     proposal = Proposal { place_id: id, was: none, wanted, note, author_id: tx.user_id, at: tx.now }
-    review.add_approved(edit db, tx, proposal)
-    imported.added += 1
+    is_added = review.add_approved(edit db, tx, proposal)
+    if is_added { imported.added += 1 } else { imported.skipped += 1 }
   }
 
   imported

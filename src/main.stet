@@ -33,6 +33,10 @@ claim never uses access.reason except [changes.shown]
 claim never uses records.Approval.new except [review.approve, proposals.submit, review.add_approved]
 claim never uses calls.Seen.of
 
+// A place only changes by an approval, so it's enough for these two to prove that they make no
+// twins.
+claim never uses records.Approval.new except [review.put_into_effect, review.add_approved]
+
 fn main() {
   system.private_file_modes()  // so that this machine's other users can't read what it saves
   host = settings.host("HOST") else "127.0.0.1"

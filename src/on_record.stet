@@ -1,6 +1,6 @@
-// What the directory has on record about a place, and so what an answer rules out. The lookup's
-// claims are written in these terms. None of this is run, and none of it calls the code that it
-// judges. `name_key` is what was searched for.
+// What the directory has on record about a place, and so what an answer rules out. The claims about
+// lookups and duplicates are written in these terms. None of this is run, and none of it calls the
+// code that it judges. `name_key` is what was searched for.
 import ../share/asking { Answer, Detail }
 import ../share/entries { Entry, Name }
 import ../share/spelling { has_run, key_of }
@@ -89,4 +89,35 @@ pub spec fn is_its_town_renamed(db: State, village: Entry, town: Name, id: Str, 
   other.is_renamed_town(key_of(town))
     and other.was_ever_called(key)
     and (village.province is none or other.province is none or village.province == other.province)
+}
+
+// Whether these are listed under one name and address, with no landmarks to tell them apart.
+pub spec fn are_twins(a: Entry, b: Entry) -> Bool {
+  a.is_listed
+    and b.is_listed
+    and key_of(a.name) == key_of(b.name)
+    and a.kind == b.kind
+    and a.province is not none
+    and a.province == b.province
+    and (a.kind is :town
+      or (a.town is some(ours) and b.town is some(theirs) and key_of(ours) == key_of(theirs)))
+    and not (a.landmark is some(near_a)
+      and b.landmark is some(near_b)
+      and key_of(near_a) != key_of(near_b))
+}
+
+pub spec fn are_twins_in(db: State, id: Str, other_id: Str) -> Bool {
+  id != other_id
+    and db.places.row(id) is some(place)
+    and db.places.row(other_id) is some(other)
+    and are_twins(place.entry, other.entry)
+}
+
+// Whether each pair of twins was one before, as an earlier release could leave them.
+pub spec fn has_no_new_twins(before: State, after: State) -> Bool {
+  every id: Text {
+    every other_id: Text {
+      if are_twins_in(after, id, other_id) { are_twins_in(before, id, other_id) }
+    }
+  }
 }

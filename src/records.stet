@@ -85,12 +85,17 @@ pub PlaceIndexes is store.Indexes<Text, Place> {
       @renamed_town.has(key) == ((old @renamed_town).has(key) or place.entry.is_renamed_town(key))
     }
 
+    claim every address: (Text, Text) {
+      @town_and_name.has(address)
+        == ((old @town_and_name).has(address) or is_filed_under(place.entry, address.0, address.1))
+    }
+
     entry = place.entry
     if not entry.is_listed { return }
     if entry.office_id is some(id) { @office.add(id) }
     add_each(edit @name, search_keys(entry))
     official_keys = Set.of(entry.official_names().map(name => spelling.key(name)))
-    for key in official_keys { @town_and_name.add((town_key(entry), copy key)) }
+    add_each_in(edit @town_and_name, town_key(entry), official_keys)
     if entry.kind is :town and not entry.old_names.is_empty() {
       add_each(edit @renamed_town, official_keys)
     }
@@ -121,4 +126,29 @@ fn add_each(edit index: store.Index<Text>, keys: Set<Text>) {
   for key in keys { index.add(key) }
 }
 
-pub fn town_key(entry: Entry) -> Text { spelling.key(entry.town else "") }
+fn add_each_in(edit index: store.Index<(Text, Text)>, town: Text, keys: Set<Text>) {
+  claim every address: (Text, Text) {
+    index.has(address) == ((old index).has(address) or (address.0 == town and keys.has(address.1)))
+  }
+
+  for key in keys { index.add((copy town, copy key)) }
+}
+
+pub spec fn is_filed_under(entry: Entry, town: [u8], name: [u8]) -> Bool {
+  entry.is_listed and town == town_key_of(entry) and entry.was_ever_called(name)
+}
+
+// A town is in no town, though an earlier release may have saved it with one.
+pub spec fn town_key_of(entry: Entry) -> [u8] {
+  if entry.kind is :village and entry.town is some(town) {
+    spelling.key_of(town)
+  } else {
+    spelling.key_of("")
+  }
+}
+
+pub fn town_key(entry: Entry) -> Text {
+  claim result == town_key_of(entry)
+
+  spelling.key(entry.town else "")
+}

@@ -5,6 +5,7 @@ import server/private_rows { Private }
 import ../share/entries { Entry }
 import ./access
 import ./merging
+import ./on_record
 import ./records { Approval, Change, Place, Proposal, Reason, Refusal }
 import ./row_rules
 import ./state { State }
@@ -69,6 +70,8 @@ pub fn outcome_of(proposal: Proposal, current: Entry?) -> Entry {
 }
 
 pub fn put_into_effect(edit db: State, tx: Tx, change_id: Str, proposal: Proposal) {
+  claim if succeeds { on_record.has_no_new_twins(old db, db) }
+
   before = db.places.get(proposal.place_id)?.entry
   after = outcome_of(proposal, before)
   vetting.check_is_no_duplicate(db, proposal.place_id, before, after)
@@ -78,11 +81,17 @@ pub fn put_into_effect(edit db: State, tx: Tx, change_id: Str, proposal: Proposa
   db.places.put(proposal.place_id, Place { entry: after, change_id })
 }
 
-// Adds a new place in one step, as an import does. Its change has the same id.
-pub fn add_approved(edit db: State, tx: Tx, proposal: Proposal) {
+// Adds a new place in one step, as an import does, or returns false if it's a duplicate. Its change
+// has the same id.
+pub fn add_approved(edit db: State, tx: Tx, proposal: Proposal) -> Bool {
+  claim on_record.has_no_new_twins(old db, db)
+
   id = proposal.place_id
   after = outcome_of(proposal, none)
+  if vetting.is_duplicate(db, id, none, after) { return false }
+
   approval = Approval(tx.user_id, tx.now, none, after)
   db.changes.insert(id, Change { proposal, outcome: :approved(approval) })
   db.places.insert(id, Place { entry: after, change_id: id })
+  true
 }

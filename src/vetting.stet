@@ -3,6 +3,7 @@ import calls
 import unicode
 import ../share/entries { Entry, Name, has_name }
 import ../share/spelling
+import ./on_record { are_twins }
 import ./records
 import ./state { State }
 
@@ -58,7 +59,36 @@ pub fn check_is_no_duplicate(db: State, place_id: Str, current: Entry?, entry: E
 
 // Whether going from `current` to `entry` would make it a copy of another place.
 pub fn is_duplicate(db: State, place_id: Str, current: Entry?, entry: Entry) -> Bool {
+  claim every id: Text {
+    if id != place_id and db.places.row(id) is some(other) and are_twins(entry, other.entry) {
+      result or (current is some(earlier) and are_twins(earlier, other.entry))
+    }
+  }
+
+  // The other harm would be to keep a place out for one that's elsewhere, or never had its name.
+  claim if result {
+    any id: Text {
+      id != place_id
+        and db.places.row(id) is some(other)
+        and records.is_filed_under(
+          other.entry,
+          records.town_key_of(entry),
+          spelling.key_of(entry.name),
+        )
+        and (other.entry.kind, other.entry.province) == (entry.kind, entry.province)
+    }
+  }
+
   address = (records.town_key(entry), spelling.key(entry.name))
+  prove every other: Entry {
+    if are_twins(entry, other) {
+      records.is_filed_under(other, address.0, address.1)
+        and other.is_listed
+        and is_located(other)
+        and address.1 == spelling.key_of(other.name)
+    }
+  }
+
   for row in db.places.all_with_key(it => it.town_and_name, address) {
     other = row.value().entry
     was_so_already = current is some(earlier) and is_same_place(earlier, other)
@@ -71,16 +101,25 @@ pub fn is_duplicate(db: State, place_id: Str, current: Entry?, entry: Entry) -> 
 // Two entries with blanks may well be two places. To refuse one would hide it from lookups, and
 // give its money to the other's office, so those are only the same if nothing at all differs.
 fn is_same_place(entry: Entry, other: Entry) -> Bool {
+  claim are_twins(entry, other)
+    == (result
+      and other.is_listed
+      and is_located(other)
+      and spelling.key_of(entry.name) == spelling.key_of(other.name))
+
   if not entry.is_listed { return false }
-  is_located = entry.province is not none and (entry.kind is :town or entry.town is not none)
   landmarks_differ = entry.landmark is some(ours)
     and other.landmark is some(theirs)
     and spelling.key(ours) != spelling.key(theirs)
 
   entry == other
-    or (is_located
+    or (is_located(entry)
       and (entry.kind, entry.province) == (other.kind, other.province)
       and records.town_key(entry) == records.town_key(other)
       and has_name(other.official_names(), entry.name)
       and not landmarks_differ)
+}
+
+fn is_located(entry: Entry) -> Bool {
+  entry.province is not none and (entry.kind is :town or entry.town is not none)
 }
