@@ -150,5 +150,5 @@ pub spec fn town_key_of(entry: Entry) -> [u8] {
 pub fn town_key(entry: Entry) -> Text {
   claim result == town_key_of(entry)
 
-  spelling.key(entry.town else "")
+  spelling.key(entry.kind.town_if_any(entry.town) else "")
 }

@@ -91,7 +91,11 @@ pub fn is_duplicate(db: State, place_id: Str, current: Entry?, entry: Entry) -> 
 
   for row in db.places.all_with_key(it => it.town_and_name, address) {
     other = row.value().entry
-    was_so_already = current is some(earlier) and is_same_place(earlier, other)
+
+    // A copy that's there already can still be corrected, but not renamed into a closer one.
+    was_so_already = current is some(earlier)
+      and spelling.key(earlier.name) == address.1
+      and is_same_place(earlier, other)
     if row.key() != place_id and is_same_place(entry, other) and not was_so_already { return true }
   }
 
