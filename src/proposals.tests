@@ -153,3 +153,16 @@ test "a place can't be renamed into a copy of one that used to have its name" {
       and e.message.starts_with("That place is already in the directory.")
   })
 }
+
+test "a place with a blank may be renamed to a namesake's name, since its old name still differs" {
+  play(() => {
+    editor = signed_in("admin")
+    _ = add(editor, village("Luna", none, :leyte))
+    id = add(editor, village("Mabini", none, :leyte))
+    amend(
+      if each(true, false) { editor } else { joined("carlo") },
+      id,
+      entry => entry.name = "Luna",
+    )
+  })
+}
