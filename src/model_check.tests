@@ -205,3 +205,21 @@ test "the server agrees with a plain model" (day: Day, replies: Replies) {
     for said in Called.all { world.expect_same_lookups(said, replies) }
   })
 }
+
+// A day seldom has two places that are so alike.
+test "they agree on a correction that makes a place like another" (
+  fix: Fix,
+  town: Called?,
+  region: Region?,
+  is_by_editor: Bool,
+) {
+  play(() => {
+    var world = World { editor: signed_in("admin"), clerk: joined("carlo") }
+    first = village("Mabini", town.map(it => it.as_name()), region?.province)
+    world.propose(first, true)
+    world.propose(Entry { ..fixed(first, fix), old_names: [] }, true)
+    world.correct(0, fix, is_by_editor)
+    if world.model.waiting.size > 0 { world.decide(0) }
+    world.expect_same_places()
+  })
+}
