@@ -64,7 +64,8 @@ export mutation withdraw(user: User, edit db: State, id: Text) {
 
 // An editor's own change needs nobody else's approval.
 fn submit(edit db: State, tx: Tx, id: Str, proposal: Proposal) {
-  vetting.check_is_no_duplicate(db, proposal.place_id, proposal.was, proposal.wanted)
+  after = review.outcome_of(proposal, proposal.was)
+  vetting.check_is_no_duplicate(db, proposal.place_id, proposal.was, after)
   if access.may_approve(tx.role) {
     db.changes.insert(id, Change { proposal })
     review.put_into_effect(edit db, tx, id, proposal)
