@@ -49,6 +49,7 @@ test "a file that has a mistake adds nothing, and says where it is" {
     editor = signed_in("admin")
     mistakes: List<(Str, Str)> = [
       ("name,province\nLuna,Leyte\nLuna,Leyt", "Row 3: There's no province called “Leyt”."),
+      ("name,province\nLuna,Leyte\n\n\nLuna,Leyt", "Row 5: There's no province called “Leyt”."),
       ("name,office\nLuna,\nLuna,Ormoc", "Row 3: There's no office called “Ormoc”."),
       ("name,town\nLuna,?", "Row 2: “?” isn't a name"),
       ("name,town\nLuna,\n,Palo", "Row 3: It has no name."),
