@@ -15,28 +15,33 @@ const columns: List<Text> = [
 type Cells = Map<Text, Text>
 
 pub fn read(db: State, text: Str) -> List<Entry> {
-  rows = csv.rows(text, ',') catch e { fail refusal("That file isn't CSV: {e}.") }
-  header =
-    (rows.first() else fail refusal("That file is empty.")).map(cell => cell.trim().lower_ascii())
+  var reader = csv.reader(text, ',')
+  if not next_row(edit reader) { fail refusal("That file is empty.") }
+  header = reader.row.map(cell => cell.trim().lower_ascii())
   check_header(header)
 
   office_ids = OfficeIds(db)
   var entries = List<Entry>()
-  for at, row in rows[1..] {
-    if row.size > header.size {
-      fail refusal("Row {at + 2}: It has more cells than there are columns.")
+  while next_row(edit reader) {
+    number = reader.row_number
+    if reader.row.size > header.size {
+      fail refusal("Row {number}: It has more cells than there are columns.")
     }
 
-    cells = cells_of(header, row)
+    cells = cells_of(header, reader.row)
     if cells.size == 0 { continue }
     entry = vetting.vetted(db, entry_from(cells, office_ids), none) catch e {
-      fail refusal("Row {at + 2}: {e.message}")
+      fail refusal("Row {number}: {e.message}")
     }
 
     entries.push(entry)
   }
 
   entries
+}
+
+fn next_row(edit reader: csv.Reader) -> Bool {
+  reader.next() catch e { fail refusal("That file isn't CSV: {e}.") }
 }
 
 fn refusal(message: Str) -> calls.CallError { calls.invalid(message, field: "file") }
