@@ -1,10 +1,10 @@
 // The directory and its import, through the page. The figures are worked out from sample.csv.
 import test_tabs { BrowserTab, css }
-import server/scenarios { wait }
+import server/scenarios { TestClient, wait }
 import ./account { joined, signed_in }
 import ./importing { with_sample }
 import ./main { play }
-import ./offices { close_office }
+import ./offices { add_office, close_office }
 
 with scenarios, test_tabs
 
@@ -68,5 +68,32 @@ test "an empty directory offers the sample to an editor, and not to a clerk" {
     wait(1s)
     expect tab.is_visible("51 places are on record.")
       and clerk.is_visible("51 places are on record.")
+  })
+}
+
+// Returns the numbers of the rows that the page asks the editor to check.
+fn rows_to_check(editor: TestClient, sheet: Text) -> List<Text> {
+  tab = editor.open_tab("/import")
+  tab.add_file("places.csv", "text/csv", sheet)
+  tab.type("A CSV file of up to 1 MB", "places.csv")
+  tab.click("Import")
+  expect tab.has_text(css(".alert.success"), "Added")
+  tab.texts(css(".rows-to-check")).flat_map(text => text.split_text(", ").map(it => Text(it)))
+}
+
+test "an editor is told of a skipped row that may be another place" {
+  play(() => {
+    editor = signed_in("admin")
+    _ = (add_office(editor, "Ormoc"), add_office(editor, "Tacloban"))
+    sheet = """
+      name,town,province,old names,office
+      Ilaya,Jaro,Leyte,,Ormoc
+      Ilaya,Jaro,Leyte,,Tacloban
+      ILAYA,Jaro,Leyte,,Ormoc
+      Mabini,Jaro,Leyte,Tugop,Ormoc
+      Tugop,Jaro,Leyte,,Ormoc
+      """
+
+    expect rows_to_check(editor, sheet) == ["3", "6"]
   })
 }
