@@ -5,6 +5,7 @@ import ./account { joined, signed_in }
 import ./importing { with_sample }
 import ./main { play }
 import ./offices { add_office, close_office }
+import ./proposals { entry_of }
 
 with scenarios, test_tabs
 
@@ -95,5 +96,50 @@ test "an editor is told of a skipped row that may be another place" {
       """
 
     expect rows_to_check(editor, sheet) == ["3", "6"]
+  })
+}
+
+type Word = luna | ipil
+
+data Line {
+  name: Word,
+  town: Word?,
+  landmark: Word?,
+  nickname: Word?,
+  old_name: Word?,
+  office: Word?,
+}
+
+type Lines = List<Line> where it.size <= 5
+
+fn Line.written(self) -> Text {
+  cells = [some(@name), @town, @landmark, @nickname, @old_name, @office]
+  cells.map(cell => Text(cell?.name else "")).join(",") + ",Leyte"
+}
+
+fn Line.is_all_in(self, entry: Entry, office_ids: Map<Text, Text>) -> Bool {
+  names = [copy entry.name] + entry.nicknames + entry.old_names
+  entry.name == @name.name
+    and (entry.town else "") == (@town?.name else "")
+    and (@landmark is none or (entry.landmark else "") == (@landmark?.name else ""))
+    and [@nickname, @old_name].all(other => other is none or names.any(it => it == other?.name))
+    and (@office is none or entry.office_id == office_ids.get(@office?.name else ""))
+}
+
+test "each row of an import ends up on record, or else the editor is told of it" (lines: Lines) {
+  set_time_limit(2m)
+  play(() => {
+    editor = signed_in("admin")
+    office_ids = Map.of(Word.all, word => (Text(word.name), add_office(editor, word.name)))
+    header = "name,town,landmark,nicknames,old names,office,province\n"
+    told = rows_to_check(editor, header + lines.map(line => line.written()).join("\n"))
+
+    saved = editor.send(Server.directory.list(Query {})).rows.map(row => entry_of(editor, row.id))
+    for at, line in lines {
+      expect told.has("{at + 2}") or saved.any(entry => line.is_all_in(entry, office_ids))
+    }
+
+    // The first row, and an exact repeat of it, need no checking.
+    for at, line in lines { expect line != lines[0] or not told.has("{at + 2}") }
   })
 }
