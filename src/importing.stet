@@ -1,7 +1,8 @@
 // Adding many places at once, from a spreadsheet or from the sample.
 import calls
 import server/backend { Staff, Tx }
-import ../share/entries { Entry }
+import ../share/entries { Entry, has_name }
+import ../share/spelling
 import ./records { Note, Proposal }
 import ./review
 import ./row_rules
@@ -9,10 +10,10 @@ import ./sample
 import ./sheet
 import ./state { State }
 
-pub data Imported { added: Int = 0, skipped: Int = 0 }
+// `rows_to_check` were skipped, but say something that isn't on record, so each may be another place.
+pub data Imported { added: Int = 0, skipped: Int = 0, rows_to_check: List<Int> = [] }
 
-// If any row is wrong, nothing is added. A place that's already listed is skipped, so it's safe to
-// import a file again.
+// If any row is wrong, nothing is added. A place that's already listed is skipped.
 export mutation from_file(
   _: Staff,
   edit db: State,
@@ -34,9 +35,9 @@ export mutation load_sample(_: Staff, edit db: State, edit tx: Tx) -> Imported {
   add_all(edit db, edit tx, sheet.read(db, sample.places), "From the sample.")
 }
 
-fn add_all(edit db: State, edit tx: Tx, rows: [Entry], note: Note) -> Imported {
+fn add_all(edit db: State, edit tx: Tx, rows: [sheet.Row], note: Note) -> Imported {
   var imported = Imported {}
-  for wanted in rows {
+  for row in rows {
     // Each change so far adds its row as it is, which `State.rules` needs to know.
     invariant every change_id: Text {
       if db.changes.row(change_id) is some(change)
@@ -47,11 +48,29 @@ fn add_all(edit db: State, edit tx: Tx, rows: [Entry], note: Note) -> Imported {
       }
     }
 
-    id = tx.new_id()
+    (id, wanted) = (tx.new_id(), row.entry)
     proposal = Proposal { place_id: id, was: none, wanted, note, author_id: tx.user_id, at: tx.now }
-    is_added = review.add_approved(edit db, tx, proposal)
-    if is_added { imported.added += 1 } else { imported.skipped += 1 }
+    if review.add_approved(edit db, tx, proposal) {
+      imported.added += 1
+    } else {
+      imported.skipped += 1
+      if not is_on_record(db, wanted) { imported.rows_to_check.push(row.number) }
+    }
   }
 
   imported
+}
+
+// Whether a listed place goes by the row's name, and has each detail that the row gives.
+fn is_on_record(db: State, row: Entry) -> Bool {
+  name_key = spelling.key(row.name)
+  namesakes = db.places.all_with_key(it => it.town_and_name, (records.town_key(row), copy name_key))
+  namesakes.values().any(place => {
+    listed = place.entry
+    spelling.key(listed.name) == name_key
+      and (listed.kind, listed.province) == (row.kind, row.province)
+      and (row.office_id is none or row.office_id == listed.office_id)
+      and (row.landmark is none or spelling.key(row.landmark else "") == spelling.key(listed.landmark else ""))
+      and row.all_names().all(name => has_name(listed.all_names(), name))
+  })
 }

@@ -14,14 +14,17 @@ const columns: List<Text> = [
 // One row's cells, by their column's name. A blank cell is left out.
 type Cells = Map<Text, Text>
 
-pub fn read(db: State, text: Str) -> List<Entry> {
+// `number` is what a spreadsheet shows beside it.
+pub data Row { number: Int, entry: Entry }
+
+pub fn read(db: State, text: Str) -> List<Row> {
   var reader = csv.reader(text, ',')
   if not next_row(edit reader) { fail refusal("That file is empty.") }
   header = reader.row.map(cell => cell.trim().lower_ascii())
   check_header(header)
 
   office_ids = OfficeIds(db)
-  var entries = List<Entry>()
+  var rows = List<Row>()
   while next_row(edit reader) {
     number = reader.row_number
     if reader.row.size > header.size {
@@ -34,10 +37,10 @@ pub fn read(db: State, text: Str) -> List<Entry> {
       fail refusal("Row {number}: {e.message}")
     }
 
-    entries.push(entry)
+    rows.push(Row { number, entry })
   }
 
-  entries
+  rows
 }
 
 fn next_row(edit reader: csv.Reader) -> Bool {

@@ -80,7 +80,8 @@ def fill(villages):
         call("offices/add", office={"name": f"Office {number}", "address": "Rizal Street"})
     for start in range(0, len(villages), ROWS_PER_FILE):
         rows = villages[start : start + ROWS_PER_FILE]
-        assert timed("import", lambda: import_rows(rows)) == {"added": len(rows), "skipped": 0}
+        imported = timed("import", lambda: import_rows(rows))
+        assert imported == {"added": len(rows), "skipped": 0, "rows_to_check": []}
 
 
 def narrow(villages):

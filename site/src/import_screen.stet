@@ -37,10 +37,21 @@ view ImportScreen() at "/import" in Shell {
           <p class="alert success">
             "Added {imported.added.with_noun("place", "places")}, and skipped {imported.skipped.with_commas()} already listed."
           </p>
+          if not imported.rows_to_check.is_empty() { <RowsToCheck numbers={imported.rows_to_check}/> }
         }
       </div>
     </form>
     <Columns/>
+  </div>
+}
+
+view RowsToCheck(numbers: [Int]) {
+  <div class="alert warning">
+    <div class="stack">
+      <strong>"These rows were skipped, but differ from the place that's listed:"</strong>
+      <p class="rows-to-check">{numbers.map(number => "{number}").join(", ")}</p>
+      <p>"If one is another place, give each of the two a landmark, and import it again."</p>
+    </div>
   </div>
 }
 
