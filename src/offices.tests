@@ -60,3 +60,12 @@ test "a clerk can read the offices, but not change them" with test_tabs {
     expect close_office(clerk, "Ormoc") fails e and e.kind is :forbidden
   })
 }
+
+test "a second space doesn't make an office's name another" {
+  play(() => {
+    editor = signed_in("admin")
+    _ = add_office(editor, "Cebu Colon")
+    expect add_office(editor, "Cebu  Colon") fails e
+      and e.message == "Another office has that name."
+  })
+}
