@@ -69,3 +69,31 @@ test "a second space doesn't make an office's name another" {
       and e.message == "Another office has that name."
   })
 }
+
+// What a page shows as nothing, or as part of one space.
+table Unseen  | text: Str {
+  space       | " "
+  tab         | "\t"
+  no_break    | "\u{a0}"
+  zero_width  | "\u{200b}"
+  soft_hyphen | "\u{ad}"
+  order_mark  | "\u{feff}"
+}
+
+type Padding = List<Unseen> where it.size <= 3
+
+test "names that look alike are one office's, and others aren't" (
+  before: Padding,
+  between: Padding,
+  after: Padding,
+) {
+  play(() => {
+    [start, middle, end] = [before, between, after].map(all => all.map(it => it.text).join(""))
+      else panic("there are three")
+    editor = signed_in("admin")
+    _ = add_office(editor, "Cebu Colon")
+    expect add_office(editor, "{start}CEBU {middle}Colón{end}") fails e
+      and e.message == "Another office has that name."
+    _ = add_office(editor, "{start}Cebu {middle}City Colon{end}")
+  })
+}
