@@ -10,7 +10,8 @@ import ./sample
 import ./sheet
 import ./state { State }
 
-// `rows_to_check` were skipped, but say something that isn't on record, so each may be another place.
+// `rows_to_check` were skipped, but say something that isn't on record, so each may be another
+// place.
 pub data Imported { added: Int = 0, skipped: Int = 0, rows_to_check: List<Int> = [] }
 
 // If any row is wrong, nothing is added. A place that's already listed is skipped.
@@ -70,7 +71,8 @@ fn is_on_record(db: State, row: Entry) -> Bool {
     spelling.key(listed.name) == name_key
       and (listed.kind, listed.province) == (row.kind, row.province)
       and (row.office_id is none or row.office_id == listed.office_id)
-      and (row.landmark is none or spelling.key(row.landmark else "") == spelling.key(listed.landmark else ""))
+      and (row.landmark is none
+        or spelling.key(row.landmark else "") == spelling.key(listed.landmark else ""))
       and row.all_names().all(name => has_name(listed.all_names(), name))
   })
 }

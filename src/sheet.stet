@@ -83,10 +83,16 @@ fn entry_from(cells: Cells, office_ids: OfficeIds) -> Entry {
     landmark: cells.get("landmark").map(cell => name_from(cell)),
     nicknames: names_from(cells.get("nicknames") else ""),
     old_names: names_from(cells.get("old names") else ""),
-    office_id: cells.get("office").map(cell => {
-      office_ids.named(cell)
-        else fail calls.invalid("There's no office called “{cell.first_bytes(80)}”. Add it first.")
-    }),
+    office_id: cells.get("office").map(cell => office_from(cell, office_ids)),
+  }
+}
+
+fn office_from(cell: Str, office_ids: OfficeIds) -> Text {
+  name = cell.first_bytes(80)
+  match office_ids.named(cell) {
+    [id] => copy id
+    [] => fail calls.invalid("There's no office called “{name}”. Add it first.")
+    else => fail calls.invalid("Several offices are called “{name}”. Rename all but one.")
   }
 }
 
