@@ -165,3 +165,19 @@ test "the queue is oldest first, and its second page starts where the first ends
     expect editor.send(Server.changes.count_waiting()) == 22
   })
 }
+
+test "an editor is shown that a nickname is split in two" {
+  play(() => {
+    editor = signed_in("admin")
+    id = add(editor, Entry { name: "Luna", nicknames: ["Ibaba; Sentro"] })
+    amend(joined("carlo"), id, entry => entry.nicknames = ["Ibaba", "Sentro"])
+    expect in_words(listed(editor, :waiting)[0]) == ["Nicknames: \"Ibaba; Sentro\" > Ibaba; Sentro"]
+  })
+}
+
+test "an editor is shown an old name that would find the place by another word" {
+  play(() => {
+    _ = add(joined("carlo"), Entry { name: "Palompon", old_names: ["Palo Mpon"] })
+    expect in_words(listed(signed_in("admin"), :waiting)[0]).has("Old names: - > Palo Mpon")
+  })
+}
