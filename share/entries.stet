@@ -61,9 +61,14 @@ pub spec fn Entry.is_renamed_town(self, key: [u8]) -> Bool {
   @is_listed and @kind is :town and @old_names.size > 0 and @was_ever_called(key)
 }
 
-// The old names that are worth showing, which leaves out other spellings of its present one.
+// The old names that are worth showing. This leaves out another spelling of its present one, unless
+// that has a word which the present one isn't found by.
 pub fn Entry.former_names(self) -> List<Name> {
-  @old_names.filter(name => spelling.key(name) != spelling.key(@name))
+  @old_names.filter(name => {
+    if spelling.key(name) != spelling.key(@name) { return true }
+    present_keys = spelling.keys_in(@name)
+    spelling.words(name).any(word => not present_keys.has(word))
+  })
 }
 
 pub fn Entry.keeps_names_of(self, earlier: Entry) -> Bool {

@@ -35,7 +35,12 @@ pub fn telling_parts(db: State, entry: Entry) -> List<Part> {
 }
 
 fn joined(names: [Name]) -> Text? {
-  if names.is_empty() { none } else { names.join("; ") }
+  if names.is_empty() { none } else { names.map(quoted_if_needed).join("; ") }
+}
+
+// One name mustn't read as two.
+fn quoted_if_needed(name: Name) -> Text {
+  if name.has(';') or name.has('"') { "\"" + name.replace("\"", "\"\"") + "\"" } else { Text(name) }
 }
 
 pub fn office_name(db: State, id: Str) -> Text {
