@@ -6,7 +6,7 @@ import ./changes { listed }
 import ./main { play }
 import ./offices { add_office }
 import ./people { invited }
-import ./proposals { add, amend, entry_of, village }
+import ./proposals { add, amend, entry_of, puroks, village }
 
 with scenarios, test_tabs
 
@@ -98,5 +98,17 @@ test "the queue marks a duplicate, and a place that would be hard to tell from a
     tab = editor.open_tab("/changes")
     expect tab.is_disabled("Approve Sto. Niño") and tab.is_enabled("Approve Santo Nino")
     expect tab.texts(css(".look-alikes li")) == ["Santo Niño Palo, Leyte"]
+  })
+}
+
+test "an editor who clears the queue's last page isn't told that nothing is waiting" {
+  play(() => {
+    (editor, carlo) = (signed_in("admin"), joined("carlo"))
+    for name in puroks(21) { _ = add(carlo, village(name, "Palo", :leyte)) }
+    tab = editor.open_tab("/changes")
+    tab.click("Next page")
+    tab.click("Approve Purok 20")
+    expect tab.texts(css("nav .badge")) == ["20"]
+    expect tab.texts(css(".empty")) == ["There are no more on this page."]
   })
 }

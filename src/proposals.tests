@@ -115,7 +115,7 @@ test "a place isn't listed twice, but a namesake that may be another is let in" 
   })
 }
 
-fn puroks(count: Size) -> List<Name> {
+pub fn puroks(count: Size) -> List<Name> {
   List.filled_by(count, n => Name.of("Purok {n}") else panic("that's a name"))
 }
 
