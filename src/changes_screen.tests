@@ -112,3 +112,18 @@ test "an editor who clears the queue's last page isn't told that nothing is wait
     expect tab.texts(css(".empty")) == ["There are no more on this page."]
   })
 }
+
+test "the queue says that nothing is waiting only if its first page is empty" {
+  play(() => {
+    (editor, carlo) = (signed_in("admin"), joined("carlo"))
+    ids = puroks(21).map(name => add(carlo, village(name, "Palo", :leyte)))
+    cursor = editor.send(Server.changes.list(:waiting, "")).next else panic("there are two pages")
+    left = each(0, 1, 20, 21)
+    for id in ids[left..] { carlo.send(Server.proposals.withdraw(id)) }
+
+    for after in ["", cursor[..]] {
+      tab = editor.open_tab("/changes?after={after}")
+      expect tab.is_visible("Nothing is waiting for the editor.") == (left == 0 and after == "")
+    }
+  })
+}
