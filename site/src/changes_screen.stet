@@ -39,7 +39,11 @@ view ChangesScreen(edit shelf: Shelf? = none, edit after: Text = "") at "/change
     view label(each_shelf) { {label_of(each_shelf)} }
   </tabs.Tabs>
   <tabs.Panel id="shelves" class="stack changes">
-    if @page.changes.is_empty() { <p class="empty">{when_empty(@page.shelf)}</p> }
+    if @page.changes.is_empty() {
+      <p class="empty">
+        if @after.is_empty() { {when_empty(@page.shelf)} } else { "There are no more on this page." }
+      </p>
+    }
     for change in @page.changes { <ChangeCard change={change}/> }
     <div class="row">
       if not @after.is_empty() {
