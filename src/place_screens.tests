@@ -134,3 +134,31 @@ test "a correction that was declined is revised from the place as it is now" {
     expect tab.texts(css("dd")) == ["blank → Pier", "blank → Peir"]
   })
 }
+
+test "a form that has a nickname is still filled in after a look at a namesake, or a reload" {
+  set_time_limit(2m)
+  play(() => {
+    editor = signed_in("admin")
+    _ = (add_office(editor, "Ormoc"), add(editor, village("Luna", none, :leyte)))
+    id = add(editor, village("Ipil", none, none))
+    tab = joined("carlo").open_tab(each("/places/new", "/places/{id}/correct"))
+    tab.type("Name", "Luna")
+    tab.type("Province", "leyte")
+    tab.type("Nearest payout office", "orm")
+    tab.click(css("[role=option]"))
+    tab.type("Nicknames", "Pantalan")
+    tab.press_in("Nicknames", "enter")
+    wait(2s)
+    if each(true, false) {
+      tab.click(css(".look-alikes a"))
+      wait(2s)
+      tab.back()
+    } else {
+      tab.reload()
+    }
+
+    wait(2s)
+    expect tab.value("Name") == "Luna" and tab.value("Province") == "leyte"
+    expect tab.value("Nearest payout office") == "Ormoc" and tab.is_visible("Pantalan")
+  })
+}
