@@ -56,6 +56,7 @@ Nobody joins without an invitation, and a visitor sees nothing but the sign-in f
 - A place is refused as a duplicate if a listed one has its name, kind, town and province, unless their landmarks differ. With a blank town or province, it's refused only if nothing at all differs.
 - A proposal is refused if it changes nothing, if a clerk's is the same as one that's waiting, or if it newly names an office that has closed.
 - A name has up to 80 characters, with at least one Latin letter or digit. A form takes up to 12 nicknames and 12 old names.
+- A place's form is kept on the device, for that account, until it's sent or canceled. Its note may only be quoted back.
 - Two offices can't have the same name, whatever its case, accents or extra spaces. When one closes, its places keep it until they're corrected, and the directory marks them.
 - An import is a CSV file of up to 1 MB. It adds all of its rows or none, skips duplicates, and never changes a place that's there. The editor is told which skipped rows say something that the listed place doesn't, such as another office.
 - The sample can only be loaded while there are no places or offices.

@@ -69,8 +69,9 @@ pub fn Model.outcome(self, change: Waiting) -> Entry {
 pub fn Model.would_duplicate(self, change: Waiting) -> Bool {
   after = @outcome(change)
   @places.any((id, other) => {
-    was_one =
-      @places.get(change.place_id) is some(now) and now.name == after.name and is_copy_of(now, other)
+    was_one = @places.get(change.place_id) is some(now)
+      and now.name == after.name
+      and is_copy_of(now, other)
     id != change.place_id and is_copy_of(after, other) and not was_one
   })
 }

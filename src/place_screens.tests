@@ -162,3 +162,20 @@ test "a form that has a nickname is still filled in after a look at a namesake, 
     expect tab.value("Nearest payout office") == "Ormoc" and tab.is_visible("Pantalan")
   })
 }
+
+test "a form starts afresh once it has been sent or canceled" {
+  set_time_limit(2m)
+  play(() => {
+    id = add(signed_in("admin"), village("Ipil", none, none))
+    address: Text = each("/places/new", "/places/{id}/correct")
+    tab = joined("carlo").open_tab(address)
+    tab.type("Name", "Luna")
+    tab.type("Town", "Palo")
+    wait(2s)
+    tab.click(each("Send to the editor", "Cancel"))
+    wait(2s)
+    tab.visit(address)
+    wait(2s)
+    expect tab.value("Town") == "" and not tab.has_text(css("main"), "Palo")
+  })
+}

@@ -41,7 +41,11 @@ view ChangesScreen(edit shelf: Shelf? = none, edit after: Text = "") at "/change
   <tabs.Panel id="shelves" class="stack changes">
     if @page.changes.is_empty() {
       <p class="empty">
-        if @after.is_empty() { {when_empty(@page.shelf)} } else { "There are no more on this page." }
+        if @after.is_empty() {
+          {when_empty(@page.shelf)}
+        } else {
+          "There are no more on this page."
+        }
       </p>
     }
     for change in @page.changes { <ChangeCard change={change}/> }

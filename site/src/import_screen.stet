@@ -37,7 +37,9 @@ view ImportScreen() at "/import" in Shell {
           <p class="alert success">
             "Added {imported.added.with_noun("place", "places")}, and skipped {imported.skipped.with_commas()} already listed."
           </p>
-          if not imported.rows_to_check.is_empty() { <RowsToCheck numbers={imported.rows_to_check}/> }
+          if not imported.rows_to_check.is_empty() {
+            <RowsToCheck numbers={imported.rows_to_check}/>
+          }
         }
       </div>
     </form>

@@ -1,5 +1,6 @@
 // The forms that propose a new place and a correction.
 import calls
+import drafts
 import editing { Draft }
 import router
 import widgets/toasts
@@ -40,6 +41,7 @@ view NewPlaceScreen(name: Text = "", revise: Text? = none) at "/places/new" in S
         move_on(@me.is_editor, id)
       }
     >
+      <drafts.Autosave name="new place {revise else name}"/>
       <EntryFields entry={edit @draft}/>
       <Ending is_editor={@me.is_editor} on.cancel={router.return_to("/")}/>
     </form>
@@ -68,6 +70,7 @@ view CorrectionScreen(id: Text, revise: Text? = none) at "/places/{id}/correct" 
         move_on(@me.is_editor, id)
       }
     >
+      <drafts.Autosave name="correction {revise else ""}"/>
       <EntryFields entry={edit @draft} saved={@saved}/>
       <label>
         <input type="checkbox" checked={edit @draft.is_listed}/>
@@ -104,7 +107,15 @@ view Ending(is_editor: Bool, on.cancel) {
     <button class="primary">
       if is_editor { "Save" } else { "Send to the editor" }
     </button>
-    <button type="button" on.click={on.cancel()}>"Cancel"</button>
+    <button
+      type="button"
+      on.click={
+        form.reset()
+        on.cancel()
+      }
+    >
+      "Cancel"
+    </button>
   </footer>
 }
 
