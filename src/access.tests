@@ -79,6 +79,11 @@ const only_for_admins = """
   /_calls/people/set_disabled
   """
 
+// `leavers` lets someone go on using what's shared, which here is the whole directory.
+const only_for_members = """
+  /_calls/* except /_calls/account/join /_calls/account/sign_in /_calls/reset/* /_calls/sign_out
+  """
+
 // This is called for each of two users, on one server. If the test can't make an export work, it
 // prints a line to add here, and a release waits for that.
 fn set_up_users(name: Str) -> Customer {
@@ -86,6 +91,8 @@ fn set_up_users(name: Str) -> Customer {
   expect signed_out.post("/_calls/sign_out", "").status() == 204
   ((editor, _), (leaver, leaver_id)) =
     (invited("editor-{name}", :editor), invited("left-{name}", :editor))
+  (disabled, disabled_id) = invited("disabled-{name}", :editor)
+  admin.send(Server.people.set_disabled(disabled_id, true))
   office_id = add_office(admin, "Office of {name}")
   _ = add(user, village("San Isidro", Name.of(name), :leyte, office_id))
   Customer {
@@ -95,7 +102,11 @@ fn set_up_users(name: Str) -> Customer {
       "/_calls/people/*", "/_calls/offices/add", "/_calls/offices/update", "/_calls/review/*",
       "/_calls/importing/*",
     ],
-    refused: [(signed_out, "/_calls/account/me"), (editor, only_for_admins)],
+    refused: [
+      (signed_out, only_for_members),
+      (disabled, only_for_members),
+      (editor, only_for_admins),
+    ],
     leavers: [(leaver, admin.new_call(Server.people.set_disabled(leaver_id, true)))],
   }
 }
