@@ -17,7 +17,7 @@ The numbers are those of the rules in NOTES.md.
 
 **Of the lookup that the server sends,** for any saved places and any answers:
 - It lists each listed place whose name, nickname or old name has the typed words in a row, unless an answer rules it out. Every place that it lists has the name that was searched for, and is there once (1).
-- An answer rules a place out when, and only when, the place has that detail on record and it differs. A blank never does, and nor does "Doesn't know". So if the sender's name for it and their answers are true, their place is never lost, and no other is given (2).
+- An answer rules a place out when, and only when, the place has that detail on record and it differs. A blank never does, and nor does "Doesn't know". So if the sender's name for it is on its record, and each answer is too or meets a blank, their place is never lost, and no other is given (2). A true answer that isn't on record, such as a second landmark, can still rule it out.
 - Of the questions that are still open, none has a smaller worst case than the first. Each one's worst case is exact, blanks included (3).
 - It has an answer when, and only when, it lists exactly one place. It then gives the office on that place's record if that's open, and no other (4).
 
@@ -25,17 +25,18 @@ These take a name's words and its spelling from share/spelling.stet, which is on
 
 **Of every mutation,** including any that's added later:
 - A place changes only when an editor approves a change to it. The approval records just what the place was and what it became (5, 6).
-- An approval adds the place that was proposed, or changes just the details that its author changed, starting from the place as it was when they proposed it. A nickname that they added is there, one that they removed is gone, and the rest are left alone (11).
+- An approval adds the place that was proposed, or changes just the details that its author changed, starting from the place as it was when they proposed it. A nickname that they added is there, one that they removed is gone unless someone has since respelled it, and the rest are left alone (11).
 - A place is never deleted, and keeps each name and old name that it has had (7).
 - A proposal is saved in its author's name, and is never rewritten or deleted (8).
 - A change is decided once. Only an editor approves or declines it, in their own name, and only its author withdraws it (8, 9).
 - Only an editor adds or changes an office, and none is deleted (12).
 - No town is saved with a town of its own (13). One that an earlier release saved keeps it until its next correction.
+- No two places become twins: listed under one name, kind, town and province, with no landmarks that differ (14). Any that an earlier release saved stay until one is corrected.
 - Only an editor sets someone else's name.
 
-That a proposal holds what was typed in its form is only tested.
+A place only counts as a duplicate if a listed one of its kind, town and province has had its name. That a different landmark then lets it in is only tested, and so is that a proposal holds what was typed in its form.
 
-**Of approving** (10): a waiting change is approved only if its place is still as the editor's page says that they saw it. If it is, the change is only refused as a duplicate. The editor is sent that same entry, with the differences that approving would make to it, though putting those into words is only tested. The compiler checks that nothing else makes an approval, apart from an editor's own change and an import.
+**Of approving** (10): a waiting change is approved only if its place is still as the editor's page says that they saw it. If it is, the change is only refused as a duplicate. The editor is sent that same entry, and it's compared with what approving would make of it. That the comparison shows every difference is only tested. The compiler checks that nothing else makes an approval, apart from an editor's own change and an import.
 
 **Of why a change was declined:** it's saved as its author's, and makes no difference to how any change is shown to another clerk. The compiler checks that nothing else reads it.
 
@@ -45,7 +46,7 @@ These proofs are about calls that return, and take Stet's store and accounts on 
 That a place's office exists (12) is checked on every write, and isn't proved.
 
 ## What's only tested
-Everything on the page, and on the server: spellings, how ties are settled, which other questions are offered, the counts beside each answer, the details that are shown for a place, the cautions, what counts as a duplicate, reading an import, suggestions, the directory's filters, inviting and disabling people, keeping visitors out, and keeping email addresses from clerks.
+Everything on the page, and on the server: spellings, how ties are settled, which other questions are offered, the counts beside each answer, the details that are shown for a place, the cautions, the words after a name, duplicates that have a blank, reading an import and its rows to check, suggestions, the directory's filters, inviting and disabling people, keeping visitors out, and keeping email addresses from clerks.
 
 src/model_check.tests compares the server with a plain model, over generated days of proposals, approvals, crashes and lookups. Other tests have several people acting at once, lost replies, and a crash during an approval. test/whole_country.py runs the built server with 42,000 places. There, a lookup with 3,000 matches took about 50 ms, and the server about 120 MB.
 
@@ -53,15 +54,15 @@ src/model_check.tests compares the server with a plain model, over generated day
 | | |
 |-|-|
 | src/narrowing.stet | Which places remain, and what to ask. Start here |
-| src/matching.stet, src/lookup.stet | From what was said to an answer |
-| src/on_record.stet | What the lookup's claims mean by "on record" and "rules out" |
+| src/matching.stet, src/remarks.stet, src/lookup.stet | From what was said to an answer |
+| src/on_record.stet | What the claims mean by "on record", "rules out" and "twins" |
 | src/state.stet, src/records.stet, src/row_rules.stet | What's saved, and the rules for every write |
 | src/proposals.stet, src/review.stet, src/merging.stet | From a proposal to a changed place |
 | src/access.stet, src/privacy.stet | Who may do what, and the proof that a reason is private |
 | share/ | What both sides use, such as spellings and the provinces |
 | site/ | The page, which starts in site/src/app.stet |
 
-The page uses Stet's look, data tables, comboboxes, dialogs, tabs and toasts. It leaves extra/diff_view, which compares documents and code, where a change here is a few named fields. It also leaves widgets/shortcuts, since the focus is always in a field during a lookup, and uploads, since an import is one small file in a form.
+The page uses Stet's look, data tables, comboboxes, dialogs, drafts, tabs and toasts. It leaves extra/diff_view, which compares documents and code, where a change here is a few named fields. It also leaves widgets/shortcuts, since the focus is always in a field during a lookup, and uploads, since an import is one small file in a form.
 
 After changing a saved type, run `stet accept`. `stet release` writes a release to out/.
 

@@ -1,4 +1,4 @@
-// What's checked of an entry when it's proposed, and again when it's approved.
+// What's checked of an entry when it's proposed. Duplicates are looked for again at its approval.
 import calls
 import unicode
 import ../share/entries { Entry, Name, has_name }
