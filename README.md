@@ -31,10 +31,11 @@ These take a name's words and its spelling from share/spelling.stet, which is on
 - A change is decided once. Only an editor approves or declines it, in their own name, and only its author withdraws it (8, 9).
 - Only an editor adds or changes an office, and none is deleted (12).
 - No town is saved with a town of its own (13). One that an earlier release saved keeps it until its next correction.
-- No two places become twins: listed under one name, kind, town and province, with no landmarks that differ (14). Any that an earlier release saved stay until one is corrected.
 - Only an editor sets someone else's name.
 
-A place only counts as a duplicate if a listed one of its kind, town and province has had its name. That a different landmark then lets it in is only tested, and so is that a proposal holds what was typed in its form.
+That a proposal holds what was typed in its form is only tested.
+
+**Of duplicates** (14): no approval or import leaves two places newly listed under one name, kind, town and province, unless their landmarks differ. This leaves out places with a blank town or province, and pairs that an earlier release saved. A place only counts as a duplicate if a listed one of its kind, town and province has had its name. That a different landmark then lets it in is only tested.
 
 **Of approving** (10): a waiting change is approved only if its place is still as the editor's page says that they saw it. If it is, the change is only refused as a duplicate. The editor is sent that same entry, and it's compared with what approving would make of it. That the comparison shows every difference is only tested. The compiler checks that nothing else makes an approval, apart from an editor's own change and an import.
 
