@@ -4,6 +4,7 @@ import server/scenarios { becomes_true, wait }
 import ../share/entries { Entry }
 import ./account { joined, signed_in }
 import ./changes { listed }
+import ./lookup
 import ./lookup_screen { search }
 import ./main { play }
 import ./offices { add_office, close_office }
@@ -177,5 +178,26 @@ test "a form starts afresh once it has been sent or canceled" {
     tab.visit(address)
     wait(2s)
     expect tab.value("Town") == "" and not tab.has_text(css("main"), "Palo")
+  })
+}
+
+test "one press sends a name that was typed without Enter" {
+  set_time_limit(2m)
+  play(() => {
+    (editor, carlo) = (signed_in("admin"), joined("carlo"))
+    tab = carlo.open_tab("/places/new")
+    tab.type("Name", "Ipil")
+    tab.type("Town", "Dulag")
+    tab.type("Nicknames", "Pantalan")
+    tab.click("Send to the editor")
+    expect listed(editor, :waiting).map(change => change.place.nicknames) == [["Pantalan"]]
+
+    id = copy listed(editor, :waiting)[0].id
+    editors_tab = editor.open_tab("/changes")
+    editors_tab.click("Approve Ipil")
+    editors_tab.visit("/places/{id}/correct")
+    editors_tab.type("Old names", "Luma")
+    editors_tab.click("Save")
+    expect carlo.send(Server.lookup.find("Luma", [])).found?.place.name == "Ipil"
   })
 }
