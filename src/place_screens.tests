@@ -201,3 +201,45 @@ test "one press sends a name that was typed without Enter" {
     expect carlo.send(Server.lookup.find("Luma", [])).found?.place.name == "Ipil"
   })
 }
+
+table Typed | label: Str  | text: Str  | shown: Str {
+  name      | "Name"      | "Mabini"   | "Mabini"
+  kind      | "Kind"      | "town"     | "Town or city"
+  town      | "Town"      | "Dulag"    | "Dulag"
+  province  | "Province"  | "leyte"    | "Leyte"
+  landmark  | "Landmark"  | "Chapel"   | "Chapel"
+  nickname  | "Nicknames" | "Pantalan" | "Pantalan"
+  old_name  | "Old names" | "Luma"     | "Luma"
+}
+
+// What a form's screen asks the server for.
+table Slow | call: Str {
+  preview  | "look_alikes/preview"
+  offices  | "offices/list"
+}
+
+test "one press sends a form once, whichever field came last and whatever is still loading" (
+  last: Typed,
+  slow: Slow,
+  is_correction: Bool,
+  is_editor: Bool,
+) {
+  set_time_limit(2m)
+  play(() => {
+    editor = signed_in("admin")
+    id = add(editor, village("Ipil", none, none))
+    author = if is_editor { copy editor } else { joined("carlo") }
+    tab = author.open_tab(if is_correction { "/places/{id}" } else { "/?said=Luna" })
+    if slow is :offices { tab.set_network(:late_reply(1s), only: slow.call) }
+    tab.click(if is_correction { "Correct this place" } else { "Add it to the directory" })
+    expect becomes_true(2s, () => tab.is_visible("Cancel"))
+    if slow is :preview { tab.set_network(:late_reply(1s), only: slow.call) }
+    tab.type(last.label, last.text)
+    tab.click(if is_editor { "Save" } else { "Send to the editor" })
+    wait(5s)
+
+    sent = listed(author, :mine).filter(change => change.id != id)
+    expect sent.map(change => change.is_new_place) == [not is_correction]
+    expect sent[0].differences.any(it => it.after == last.shown)
+  })
+}
