@@ -44,6 +44,10 @@ export query count_waiting(_: User, db: State) -> Int {
   db.changes.all_by(it => it.waiting).count()
 }
 
+export query count_decided(_: User, db: State) -> Int {
+  db.changes.all_by(it => it.decided).count()
+}
+
 // Those that are waiting come oldest first, as a queue does, and the others newest first.
 export query list(user: User, db: State, shelf: Shelf?, cursor: Text) -> ChangePage {
   chosen = shelf else if access.may_approve(user.role) { Shelf.waiting } else { Shelf.mine }

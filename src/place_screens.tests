@@ -87,6 +87,24 @@ test "the form warns of a look-alike until a detail tells them apart" {
   })
 }
 
+test "the form's warning follows other people's changes, and catches up after an outage" {
+  set_time_limit(2m)
+  play(() => {
+    editor = signed_in("admin")
+    id = add(editor, village("Luna", "Palo", :leyte))
+    tab = joined("carlo").open_tab("/places/new?name=Luna")
+    expect tab.texts(css(".look-alikes li")) == ["Luna Palo, Leyte"]
+    amend(editor, id, entry => entry.town = "Jaro")
+    expect becomes_true(2s, () => tab.texts(css(".look-alikes li")) == ["Luna Jaro, Leyte"])
+
+    tab.set_network(:offline)
+    tab.type("Town", "Dulag")
+    wait(1m)
+    tab.set_network(:ok)
+    expect becomes_true(10s, () => tab.is_visible("These details tell it from all the others."))
+  })
+}
+
 test "a clerk revises a place that was declined, and it's sent once though the reply is lost" {
   play(() => {
     (editor, carlo) = (signed_in("admin"), joined("carlo"))

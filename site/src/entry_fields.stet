@@ -9,7 +9,7 @@ import ../../src/offices { ListedOffice }
 import ./layout { Field }
 
 // `saved` is the entry that's being corrected.
-pub view EntryFields(edit entry: Draft<Entry>, saved: Entry? = none) {
+pub view EntryFields(edit entry: Draft<Entry>, offices: [ListedOffice], saved: Entry? = none) {
   live kept_names = saved?.old_names else []
   live more_old_names = (@entry.old_names.value() else []).filter(name => not @kept_names.has(name))
 
@@ -34,7 +34,7 @@ pub view EntryFields(edit entry: Draft<Entry>, saved: Entry? = none) {
       </select>
     </label>
   </div>
-  <OfficeField office_id={edit @entry.office_id}/>
+  <OfficeField office_id={edit @entry.office_id} listed={offices}/>
   <Field
     label="Landmark"
     placeholder="Something that anyone from there would know"
@@ -58,11 +58,9 @@ pub view EntryFields(edit entry: Draft<Entry>, saved: Entry? = none) {
   }
 }
 
-view OfficeField(edit office_id: Draft<Text?>) {
-  live all = Server.offices.list()
+view OfficeField(edit office_id: Draft<Text?>, listed: [ListedOffice]) {
   var typed = ""
 
-  listed = @all else return
   chosen = listed.first_where(it => it.id == @office_id.text())
 
   <div class="labeled">

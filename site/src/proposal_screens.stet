@@ -1,5 +1,5 @@
-// The forms that propose a new place and a correction.
-import calls
+// The forms that propose a new place and a correction. Stet won't send one while a live query is
+// loading, so each query here is awaited, by its screen or by a task.
 import drafts
 import editing { Draft }
 import router
@@ -7,7 +7,8 @@ import widgets/toasts
 import ../../share/entries { Entry, Name }
 import ../../src/account
 import ../../src/changes
-import ../../src/look_alikes
+import ../../src/look_alikes { Namesakes }
+import ../../src/offices
 import ../../src/places
 import ../../src/proposals
 import ./entry_fields { EntryFields }
@@ -19,6 +20,8 @@ import ./place_list { NamesakesNote }
 view NewPlaceScreen(name: Text = "", revise: Text? = none) at "/places/new" in Shell {
   live me = await Server.account.me()
   live earlier = await Server.changes.wanted(revise)
+  live all_offices = await Server.offices.list()
+  live decided = await Server.changes.count_decided()
   var draft = Draft<Entry>.blank().preset((edit new) => {
     if @earlier is some(entry) { new.set(entry) }
     if Name.of(name.cut(',').0) is some(said) { new.name.set(said) }
@@ -42,10 +45,10 @@ view NewPlaceScreen(name: Text = "", revise: Text? = none) at "/places/new" in S
       }
     >
       <drafts.Autosave name="new place {revise else name}"/>
-      <EntryFields entry={edit @draft}/>
+      <EntryFields entry={edit @draft} offices={@all_offices}/>
       <Ending is_editor={@me.is_editor} on.cancel={router.return_to("/")}/>
     </form>
-    <Preview id="" entry={@draft.value()}/>
+    <Preview id="" entry={@draft.value()} decided={@decided}/>
   </div>
 }
 
@@ -53,6 +56,8 @@ view CorrectionScreen(id: Text, revise: Text? = none) at "/places/{id}/correct" 
   live me = await Server.account.me()
   live saved = await Server.places.entry(id)
   live earlier = await Server.changes.wanted(revise)
+  live all_offices = await Server.offices.list()
+  live decided = await Server.changes.count_decided()
   var draft = Draft.of(@saved).preset((edit new) => if @earlier is some(entry) { new.set(entry) })
 
   <title>"Correct {@saved.name}"</title>
@@ -71,7 +76,7 @@ view CorrectionScreen(id: Text, revise: Text? = none) at "/places/{id}/correct" 
       }
     >
       <drafts.Autosave name="correction {revise else ""}"/>
-      <EntryFields entry={edit @draft} saved={@saved}/>
+      <EntryFields entry={edit @draft} offices={@all_offices} saved={@saved}/>
       <label>
         <input type="checkbox" checked={edit @draft.is_listed}/>
         "Include it in lookups"
@@ -79,7 +84,7 @@ view CorrectionScreen(id: Text, revise: Text? = none) at "/places/{id}/correct" 
       <small class="muted">"Untick that only if it's a duplicate, or doesn't exist."</small>
       <Ending is_editor={@me.is_editor} on.cancel={router.return_to("/places/{id}")}/>
     </form>
-    <Preview id={id} entry={@draft.value()}/>
+    <Preview id={id} entry={@draft.value()} decided={@decided}/>
   </div>
 }
 
@@ -119,25 +124,38 @@ view Ending(is_editor: Bool, on.cancel) {
   </footer>
 }
 
-// `entry` is none until the form has a name.
-view Preview(id: Str, entry: Entry?) {
+// `entry` is none until the form has a name. `decided` goes up whenever a place changes.
+view Preview(id: Str, entry: Entry?, decided: Int) {
   <aside class="stack">
     <h2>"Can it be told apart?"</h2>
     if entry is some(typed) {
-      <PreviewOf id={id} entry={typed}/>
+      <PreviewOf id={id} entry={typed} decided={decided}/>
     } else {
       <p class="muted">"Enter a name, and any namesakes will show here."</p>
     }
   </aside>
 }
 
-view PreviewOf(id: Str, entry: Entry) {
-  live latest = Server.look_alikes.preview(id, entry)
-  live kept = calls.keep_previous(@latest)
+view PreviewOf(id: Str, entry: Entry, decided: Int) {
+  var latest: Namesakes? = none
+
+  task compare {
+    restart on entry, decided
+
+    loop {
+      @latest = await Server.look_alikes.preview(id, entry) catch error {
+        if error.kind is not :unreachable | :failed { return }
+        await sleep(3s)
+        continue
+      }
+
+      return
+    }
+  }
 
   if not entry.is_listed {
     <p class="muted">"It won't be in any lookup."</p>
-  } else if @kept.value is some(namesakes) {
+  } else if @latest is some(namesakes) {
     <NamesakesNote name={entry.name} namesakes={namesakes}/>
     if namesakes.count > 0 and namesakes.alike.is_empty() {
       <p class="alert success">"These details tell it from all the others."</p>
