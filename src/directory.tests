@@ -48,8 +48,10 @@ test "the places that need attention can be picked out, as after an office close
 test "an editor imports a file, after being told of its mistake" {
   play(() => {
     tab = signed_in("admin").open_tab("/import")
+    expect tab.has_text(css("dl"), "A row with neither is a mistake.")
+    expect tab.has_text(css("form .warning"), "Importing a file again may bring back places")
     tab.add_file("bad.csv", "text/csv", "name,province\nLuna,Leyt")
-    tab.add_file("good.csv", "text/csv", "name,province\nLuna,Leyte\nRizal,Cebu\nLuna,Leyte")
+    tab.add_file("good.csv", "text/csv", "name,kind\nLuna,town\nRizal,village\nLuna,town")
     tab.type("A CSV file of up to 1 MB", "bad.csv")
     tab.click("Import")
     expect tab.is_visible("Row 2: There's no province called “Leyt”.")
@@ -114,7 +116,7 @@ type Lines = List<Line> where it.size <= 5
 
 fn Line.written(self) -> Text {
   cells = [some(@name), @town, @landmark, @nickname, @old_name, @office]
-  cells.map(cell => Text(cell?.name else "")).join(",") + ",Leyte"
+  cells.map(cell => Text(cell?.name else "")).join(",") + ",Leyte,village"
 }
 
 fn Line.is_all_in(self, entry: Entry, office_ids: Map<Text, Text>) -> Bool {
@@ -131,7 +133,7 @@ test "each row of an import ends up on record, or else the editor is told of it"
   play(() => {
     editor = signed_in("admin")
     office_ids = Map.of(Word.all, word => (Text(word.name), add_office(editor, word.name)))
-    header = "name,town,landmark,nicknames,old names,office,province\n"
+    header = "name,town,landmark,nicknames,old names,office,province,kind\n"
     told = rows_to_check(editor, header + lines.map(line => line.written()).join("\n"))
 
     saved = editor.send(Server.directory.list(Query {})).rows.map(row => entry_of(editor, row.id))

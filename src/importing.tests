@@ -1,5 +1,6 @@
 import server/scenarios { TestClient }
 import ./account { joined, signed_in }
+import ./directory
 import ./lookup
 import ./main { play }
 import ./offices { add_office }
@@ -27,7 +28,7 @@ test "a file's columns may come in any order, and importing it again adds nothin
     editor = signed_in("admin")
     office_id = add_office(editor, "Ormoc")
     text = "\u{feff}Office,Name,Old names,Nicknames,Province,Town,Landmark\r\n"
-      + "ormoc,Mabini,San Isidro,Ibaba; Sentro,Compostela Valley,Maco,\"Pier, old\"\r\n,,,,,,\r\n,Luna,,,,,\r\n"
+      + "ormoc,Mabini,San Isidro,Ibaba; Sentro,Compostela Valley,Maco,\"Pier, old\"\r\n,,,,,,\r\n,Luna,,,,Palo,\r\n"
     expect import_text(editor, text) == Imported { added: 2 }
     expect import_text(editor, text) == Imported { skipped: 2 }
 
@@ -48,11 +49,17 @@ test "a file that has a mistake adds nothing, and says where it is" {
   play(() => {
     editor = signed_in("admin")
     mistakes: List<(Str, Str)> = [
-      ("name,province\nLuna,Leyte\nLuna,Leyt", "Row 3: There's no province called “Leyt”."),
-      ("name,province\nLuna,Leyte\n\n\nLuna,Leyt", "Row 5: There's no province called “Leyt”."),
-      ("name,office\nLuna,\nLuna,Ormoc", "Row 3: There's no office called “Ormoc”."),
+      (
+        "name,town,province\nLuna,Palo,Leyte\nLuna,Jaro,Leyt",
+        "Row 3: There's no province called “Leyt”.",
+      ),
+      (
+        "name,town,province\nLuna,Palo,Leyte\n\n\nLuna,Jaro,Leyt",
+        "Row 5: There's no province called “Leyt”.",
+      ),
+      ("name,town,office\nLuna,Palo,\nLuna,Jaro,Ormoc", "Row 3: There's no office called “Ormoc”."),
       ("name,town\nLuna,?", "Row 2: “?” isn't a name"),
-      ("name,town\nLuna,\n,Palo", "Row 3: It has no name."),
+      ("name,town\nLuna,Jaro\n,Palo", "Row 3: It has no name."),
       ("name,kind\nLuna,island", "Row 2: Its kind has to be"),
       ("name,city\nLuna,Palo", "“city” isn't a column."),
       ("name,town,town\nLuna,Palo,Jaro", "There are two “town” columns."),
@@ -67,6 +74,22 @@ test "a file that has a mistake adds nothing, and says where it is" {
 
     expect import_text(editor, [0xf1]) fails e and e.message.contains("CSV UTF-8")
     expect editor.send(Server.lookup.find("Luna", [])).matched == 0
+  })
+}
+
+test "a row with neither a kind nor a town is refused, and one with just a town is a village" {
+  play(() => {
+    editor = signed_in("admin")
+    start = "name,kind,town,province\nPili,,Dulag,Leyte\n"
+    expect import_text(editor, start + each("Luna,,,Leyte", "Luna, , ,Leyte", "Luna")) fails e
+      and e.message == "Row 3: It has no town, so give its kind: “village” or “town”."
+    expect import_text(editor, "name\nLuna") fails e
+      and e.message.starts_with("Row 2: It has no town")
+    expect editor.send(Server.directory.size()) == 0
+
+    expect import_text(editor, start + "Luna,town,,Leyte") == Imported { added: 2 }
+    expect editor.send(Server.lookup.find("Pili", [])).found?.place.kind == :village
+    expect editor.send(Server.lookup.find("Luna", [])).found?.place.kind == :town
   })
 }
 

@@ -74,7 +74,6 @@ fn cells_of(header: [Text], row: [Text]) -> Cells {
 fn entry_from(cells: Cells, office_ids: OfficeIds) -> Entry {
   Entry {
     name: name_from(cells.get("name") else fail calls.invalid("It has no name.")),
-    kind: kind_from(cells.get("kind") else "village"),
     town: cells.get("town").map(cell => name_from(cell)),
     province: cells.get("province").map(cell => {
       Province.named(cell)
@@ -84,6 +83,7 @@ fn entry_from(cells: Cells, office_ids: OfficeIds) -> Entry {
     nicknames: names_from(cells.get("nicknames") else ""),
     old_names: names_from(cells.get("old names") else ""),
     office_id: cells.get("office").map(cell => office_from(cell, office_ids)),
+    kind: kind_from(cells),
   }
 }
 
@@ -96,7 +96,13 @@ fn office_from(cell: Str, office_ids: OfficeIds) -> Text {
   }
 }
 
-fn kind_from(cell: Str) -> Kind {
+// A kind is never blank on record, so a wrong guess would let a true answer rule the place out.
+fn kind_from(cells: Cells) -> Kind {
+  cell = cells.get("kind") else {
+    if cells.has("town") { return :village }
+    fail calls.invalid("It has no town, so give its kind: “village” or “town”.")
+  }
+
   match cell.lower_ascii() {
     "village" | "barangay" | "sitio" => :village
     "town" | "municipality" | "city" => :town

@@ -31,6 +31,9 @@ view ImportScreen() at "/import" in Shell {
           <input type="file" name="file" accept=".csv,text/csv" required/>
         </label>
       </div>
+      <p class="alert warning">
+        "Importing a file again may bring back places that were since corrected or taken out of lookups."
+      </p>
       <button class="primary">"Import"</button>
       <div role="status">
         if @last is some(imported) {
@@ -62,9 +65,9 @@ view Columns() {
     <h2>"The first row names the columns"</h2>
     <dl class="parts">
       <dt><code>"name"</code></dt>
-      <dd>"This is the only one that's required."</dd>
+      <dd>"Every row needs one."</dd>
       <dt><code>"kind"</code></dt>
-      <dd>"“village” or “town”. A blank is a village."</dd>
+      <dd>"“village” or “town”. A row with a town and no kind is a village. A row with neither is a mistake."</dd>
       <dt><code>"town"</code></dt>
       <dd>"The town or city that a village is in."</dd>
       <dt><code>"province"</code></dt>
