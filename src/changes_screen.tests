@@ -4,7 +4,7 @@ import server/scenarios { becomes_true, wait }
 import ./account { joined, signed_in }
 import ./changes { listed }
 import ./main { play }
-import ./offices { add_office }
+import ./offices { add_office, close_office }
 import ./people { invited }
 import ./proposals { add, amend, entry_of, puroks, village }
 
@@ -42,6 +42,18 @@ test "an editor is told that another town makes no difference to what's now a to
     amend(editor, id, entry => entry.kind = :town)
     tab = editor.open_tab("/changes")
     expect tab.is_visible("This makes no difference to the place.") and tab.count(css("dd")) == 0
+  })
+}
+
+test "an editor is told which office has closed, and the change stays in the queue" {
+  play(() => {
+    editor = signed_in("admin")
+    _ = add(joined("carlo"), village("Ipil", "Dulag", :leyte, add_office(editor, "South")))
+    close_office(editor, "South")
+    tab = editor.open_tab("/changes")
+    tab.click("Approve Ipil")
+    expect tab.has_text(css("body"), "South has closed.")
+    expect tab.texts(css(".change > header > .badge")) == ["Waiting"]
   })
 }
 

@@ -20,6 +20,8 @@ pub table Region | province: Province {
   abra           | :abra
 }
 
+pub type Branch = ormoc | bogo
+
 pub type Fix =
   | rename(Called)
   | set_kind(Kind)
@@ -28,9 +30,10 @@ pub type Fix =
   | set_landmark(Called?)
   | add_nickname(Called)
   | drop_nickname(Called)
+  | set_office(Branch?)
   | set_listed(Bool)
 
-pub fn fixed(entry: Entry, fix: Fix) -> Entry {
+pub fn Model.fixed(self, entry: Entry, fix: Fix) -> Entry {
   var after = copy entry
   match fix {
     :rename(called) => {
@@ -45,6 +48,7 @@ pub fn fixed(entry: Entry, fix: Fix) -> Entry {
       after.nicknames.push(called.as_name())
     }
     :drop_nickname(called) => after.nicknames.retain(it => it != called.as_name())
+    :set_office(branch) => after.office_id = branch.map(it => copy @office_ids[it])
     :set_listed(is_listed) => after.is_listed = is_listed
   }
 
@@ -57,13 +61,25 @@ pub type Work = new_place(Entry) | correction(was: Entry, fix: Fix)
 pub data Waiting { place_id: Text, work: Work }
 
 // `waiting` is oldest first.
-pub data Model { places: Map<Text, Entry> = Map(), waiting: List<Waiting> = [] }
+pub data Model {
+  office_ids: Map<Branch, Text> = Map(),
+  closed: List<Branch> = [],
+  places: Map<Text, Entry> = Map(),
+  waiting: List<Waiting> = [],
+}
 
 pub fn Model.outcome(self, change: Waiting) -> Entry {
   match change.work {
     :new_place(entry) => copy entry
-    :correction(_, fix) => fixed(@places[change.place_id], fix)
+    :correction(_, fix) => @fixed(@places[change.place_id], fix)
   }
+}
+
+// The closed office that it would newly give its place.
+pub fn Model.closed_office_in(self, change: Waiting) -> Branch? {
+  given = @outcome(change).office_id
+  if given == @places.get(change.place_id)?.office_id { return none }
+  @closed.first_where(branch => given == @office_ids[branch])
 }
 
 pub fn Model.would_duplicate(self, change: Waiting) -> Bool {
@@ -95,6 +111,7 @@ pub fn Model.accepts(self, change: Waiting, is_by_editor: Bool) -> Bool {
 
   @places.get(change.place_id) != @outcome(change)
     and not @would_duplicate(change)
+    and @closed_office_in(change) is none
     and (is_by_editor or not is_waiting)
 }
 

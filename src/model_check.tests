@@ -8,8 +8,8 @@ import ./changes { listed }
 import ./directory
 import ./lookup { Found, Said }
 import ./main { play }
-import ./model { Called, Fix, Model, Region, Waiting, fixed }
-import ./offices { add_office }
+import ./model { Branch, Called, Fix, Model, Region, Waiting }
+import ./offices { add_office, set_open }
 import ./proposals { add, amend, entry_of, village }
 import ./review { Case }
 
@@ -24,6 +24,7 @@ type Action =
   | correct_as_editor(place: Pick, fix: Fix)
   | approve(Pick)
   | withdraw(Pick)
+  | close_or_reopen(Branch)
   | crash
 
 type Day = List<Action> where it.size <= 12
@@ -33,18 +34,20 @@ type Reply = truth_of(place: Pick, which: Pick) | elsewhere | unknown
 
 type Replies = List<(Detail, Reply)> where it.size <= 3
 
-// `offices` has each one's name, by id.
-data World {
-  editor: TestClient,
-  clerk: TestClient,
-  offices: Map<Text, Text> = Map(),
-  model: Model = Model {},
+data World { editor: TestClient, clerk: TestClient, model: Model = Model {} }
+
+fn World.without_places() -> World {
+  var world = World { editor: signed_in("admin"), clerk: joined("carlo") }
+  for branch in Branch.all {
+    world.model.office_ids[branch] = add_office(world.editor, branch.name)
+  }
+
+  world
 }
 
 fn World.new() -> World {
-  var world = World { editor: signed_in("admin"), clerk: joined("carlo") }
-  (ormoc, bogo) = (add_office(world.editor, "Ormoc"), add_office(world.editor, "Bogo"))
-  (world.offices[ormoc], world.offices[bogo]) = ("Ormoc", "Bogo")
+  var world = World.without_places()
+  (ormoc, bogo) = (copy world.model.office_ids[:ormoc], copy world.model.office_ids[:bogo])
   first_places = [
     village("Santo Niño", "Mabini", :leyte, ormoc),
     Entry { ..village("Santo Niño", "Luna", :cebu, bogo), nicknames: ["Mabini"] },
@@ -74,7 +77,7 @@ fn World.correct(edit self, place: Pick, fix: Fix, is_by_editor: Bool) {
   was = copy @model.places[id]
 
   // A form leaves the old names to the server.
-  wanted = Entry { ..fixed(was, fix), old_names: was.old_names }
+  wanted = Entry { ..@model.fixed(was, fix), old_names: was.old_names }
   change = Waiting { place_id: id, work: :correction(was, fix) }
   if not @model.accepts(change, is_by_editor) {
     expect amend(author, id, entry => entry = wanted) fails e and e.kind is :invalid
@@ -85,13 +88,16 @@ fn World.correct(edit self, place: Pick, fix: Fix, is_by_editor: Bool) {
   if is_by_editor { @model.approve(change) } else { @model.waiting.push(change) }
 }
 
-// Approves it unless that would list a place twice, and then declines it.
+// Approves it, or declines it once that has been refused.
 fn World.decide(edit self, at: Int) {
   change = @model.waiting.remove(at)
   change_id = copy listed(@editor, :waiting)[at].id
   current: Entry? = @model.places.get(change.place_id)
   approval = Server.review.approve(Seen.of(Case { change_id, current }))
-  if @model.would_duplicate(change) {
+  if @model.closed_office_in(change) is some(branch) {
+    expect @editor.send(approval) fails e and e.message == "{branch.name} has closed."
+    @editor.send(Server.review.decline(change_id, "It has closed."))
+  } else if @model.would_duplicate(change) {
     expect @editor.send(approval) fails e and e.message.starts_with("That place is already")
     @editor.send(Server.review.decline(change_id, "It's there already."))
   } else {
@@ -116,6 +122,11 @@ fn World.act(edit self, action: Action) {
       at = Int(pick) % count
       @clerk.send(Server.proposals.withdraw(listed(@clerk, :waiting)[at].id))
       @model.waiting.remove(at)
+    }
+    :close_or_reopen(branch) => {
+      was_closed = @model.closed.has(branch)
+      set_open(@editor, branch.name, was_closed)
+      if was_closed { @model.closed.retain(it => it != branch) } else { @model.closed.push(branch) }
     }
     :crash => {
       kill()
@@ -183,7 +194,8 @@ fn World.expect_same_lookup(self, said: Called, answers: [Answer]) {
 fn World.expect_same_answer(self, found: Found, called: Called, answers: [Answer]) {
   id = found.place.id
   given = if found.payout is :at(office) { Text(office.name) } else { "" }
-  expect given == (@offices.get(@model.places[id].office_id else "") else "")
+  nearest = Branch.all.first_where(it => @model.places[id].office_id == @model.office_ids[it])
+  expect given == (if nearest is some(it) and not @model.closed.has(it) { it.name } else { "" })
   expect found.has_waiting_change == @model.waiting.any(change => change.place_id == id)
   expect found.unchecked == answers.filter(answer => {
     answer.value is not none and @model.truths(id, called, answer.detail).is_empty()
@@ -214,12 +226,29 @@ test "they agree on a correction that makes a place like another" (
   is_by_editor: Bool,
 ) {
   play(() => {
-    var world = World { editor: signed_in("admin"), clerk: joined("carlo") }
+    var world = World.without_places()
     first = village("Mabini", town.map(it => it.as_name()), region?.province)
     world.propose(first, true)
-    world.propose(Entry { ..fixed(first, fix), old_names: [] }, true)
+    world.propose(Entry { ..world.model.fixed(first, fix), old_names: [] }, true)
     world.correct(0, fix, is_by_editor)
     if world.model.waiting.size > 0 { world.decide(0) }
+    world.expect_same_places()
+  })
+}
+
+// Nor does it often close an office while a correction waits.
+test "they agree on a correction whose office may have closed" (
+  place: Pick,
+  wanted: Branch?,
+  meanwhile: Fix,
+  closed: Branch,
+) {
+  play(() => {
+    var world = World()
+    world.correct(place, :set_office(wanted), false)
+    world.correct(place, meanwhile, true)
+    world.act(:close_or_reopen(closed))
+    world.act(:approve(0))
     world.expect_same_places()
   })
 }

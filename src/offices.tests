@@ -10,11 +10,13 @@ pub fn add_office(editor: TestClient, name: Str) -> Text {
   editor.send(Server.offices.add(Office { name, address: "1 Rizal Street" }))
 }
 
-pub fn close_office(editor: TestClient, name: Str) {
+pub fn close_office(editor: TestClient, name: Str) { set_open(editor, name, false) }
+
+pub fn set_open(editor: TestClient, name: Str, is_open: Bool) {
   all = editor.send(Server.offices.list())
   listed = all.first_where(it => it.office.name == name) else panic("there's no such office")
-  closing = Edit.of(listed.office, Office { ..listed.office, is_open: false })
-  _ = editor.send(Server.offices.update(listed.id, closing))
+  change = Edit.of(listed.office, Office { ..listed.office, is_open })
+  _ = editor.send(Server.offices.update(listed.id, change))
 }
 
 test "an editor adds an office, and later closes it" with test_tabs {

@@ -30,8 +30,14 @@ export mutation approve(_: Staff, edit db: State, edit tx: Tx, seen: Seen<Case>)
       and db.changes.differs_only_at((old db).changes, case.change_id)
   }
 
-  // The only other reason to refuse is that it would list a place twice.
-  claim if fails and is_as_seen { vetting.check_is_no_duplicate failed _ }
+  // The only other reasons to refuse are that it would list a place twice, or give it an office
+  // that isn't open.
+  claim if fails and is_as_seen {
+    vetting.check_is_no_duplicate failed _ or vetting.check_office failed _
+  }
+
+  // A change that's refused goes on waiting.
+  claim if fails { identical(db, old db) }
 
   id = seen.value.change_id
   change = access.change(db, id)
@@ -74,6 +80,7 @@ pub fn put_into_effect(edit db: State, tx: Tx, change_id: Str, proposal: Proposa
 
   before = db.places.get(proposal.place_id)?.entry
   after = outcome_of(proposal, before)
+  vetting.check_office(db, before, after)
   vetting.check_is_no_duplicate(db, proposal.place_id, before, after)
 
   approval = Approval(tx.user_id, tx.now, before, after)
@@ -88,6 +95,7 @@ pub fn add_approved(edit db: State, tx: Tx, proposal: Proposal) -> Bool {
 
   id = proposal.place_id
   after = outcome_of(proposal, none)
+  vetting.check_office(db, none, after)
   if vetting.is_duplicate(db, id, none, after) { return false }
 
   approval = Approval(tx.user_id, tx.now, none, after)

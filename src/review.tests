@@ -2,7 +2,9 @@ import tasks
 import server/scenarios { kill, start }
 import ./account { joined, signed_in }
 import ./changes { listed }
+import ./lookup
 import ./main { play }
+import ./offices { add_office, close_office, set_open }
 import ./people { invited }
 import ./proposals { add, amend, entry_of, village }
 
@@ -81,6 +83,46 @@ test "if two clerks propose the same place, only one can be approved" {
     editor.send(approval_of_new(first))
     expect editor.send(approval_of_new(second)) fails e
       and e.message.starts_with("That place is already in the directory.")
+  })
+}
+
+test "a change goes on waiting while the office that it gives is closed" {
+  play(() => {
+    (editor, clerk) = (signed_in("admin"), joined("carlo"))
+    (north, south) = (add_office(editor, "North"), add_office(editor, "South"))
+    pili = add(editor, village("Pili", "Dulag", :leyte, north))
+    amend(clerk, pili, entry => entry.office_id = south)
+    ipil = add(clerk, village("Ipil", "Dulag", :leyte, south))
+    close_office(editor, "South")
+    for change in listed(editor, :waiting) {
+      expect changes.approve(editor, change) fails e and e.message == "South has closed."
+    }
+
+    expect listed(editor, :waiting).size == 2
+    expect clerk.send(Server.lookup.find("Pili", [])).found?.payout is some(:at(given))
+      and given.name == "North"
+
+    set_open(editor, "South", true)
+    for change in listed(editor, :waiting) { changes.approve(editor, change) }
+    expect [pili, ipil].all(id => entry_of(clerk, id).office_id == south)
+
+    close_office(editor, "South")
+    amend(clerk, pili, entry => entry.landmark = "Chapel")
+    changes.approve(editor, listed(editor, :waiting)[0])
+    expect entry_of(clerk, pili).landmark == "Chapel"
+  })
+}
+
+test "a closed office doesn't stop a correction to a place that has since been given it" {
+  play(() => {
+    editor = signed_in("admin")
+    south = add_office(editor, "South")
+    id = add(editor, village("Pili", "Dulag", :leyte))
+    amend(joined("carlo"), id, entry => (entry.town, entry.office_id) = ("Jaro", south))
+    amend(editor, id, entry => entry.office_id = south)
+    close_office(editor, "South")
+    changes.approve(editor, listed(editor, :waiting)[0])
+    expect entry_of(editor, id).town == "Jaro"
   })
 }
 

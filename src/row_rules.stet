@@ -71,6 +71,11 @@ pub fn keeps_its_names(old_place: Place?, new_place: Place?) -> Bool {
   new_place is some(later) and later.entry.keeps_names_of(earlier.entry)
 }
 
+pub fn gets_no_closed_office(after: State, old_place: Place?, new_place: Place?) -> Bool {
+  id = new_place?.entry.office_id else return true
+  old_place?.entry.office_id == id or after.offices.get(id)?.is_open != false
+}
+
 pub fn keeps_its_proposal(old_change: Change?, new_change: Change?, user_id: Str) -> Bool {
   later = new_change else return false
   match old_change {

@@ -98,6 +98,13 @@ pub State is saved_state.Stored {
     kept_towns = tx.keeps_rule("a town has no town of its own", are_in_no_town)
     proved require kept_towns
 
+    get_open_offices = places.all_changes(before.places, (_, old_place, new_place) => {
+      row_rules.gets_no_closed_office(after, old_place, new_place)
+    })
+
+    kept_open = tx.keeps_rule("no place is newly given an office that's closed", get_open_offices)
+    proved require kept_open
+
     proposals_stay = changes.all_changes(before.changes, (_, old_change, new_change) => {
       row_rules.keeps_its_proposal(old_change, new_change, tx.user_id)
     })

@@ -165,6 +165,17 @@ test "a town has no town of its own" {
   expect broken_by_granting(Entry { ..moved, kind: :town }) == "a town has no town of its own"
 }
 
+test "no place is newly given an office that's closed" {
+  rule = "no place is newly given an office that's closed"
+  closed = Office { ..ormoc, is_open: false }
+  given = Entry { ..first, office_id: "ormoc" }
+  new = Proposal { ..proposal, place_id: "new", was: none, wanted: given }
+  expect rule == broken("edna", db => {
+    db.offices.put("ormoc", closed)
+    approve(edit db, "edna", given)
+  }, waiting: each(wanting(given), new))
+}
+
 test "a proposal is its author's, and is never rewritten" {
   rule = "a proposal is its author's, and is never rewritten"
   expect broken("carlo", db => decide(edit db, "new", :waiting)) is none

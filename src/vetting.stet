@@ -1,4 +1,5 @@
-// What's checked of an entry when it's proposed. Duplicates are looked for again at its approval.
+// What's checked of an entry when it's proposed. Its office and duplicates are checked again at
+// its approval.
 import calls
 import unicode
 import ../share/entries { Entry, Name, has_name }
@@ -17,14 +18,7 @@ pub fn vetted(db: State, entry: Entry, was: Entry?) -> Entry {
     fail calls.invalid("A place can have up to {max_other_names} nicknames, and as many old names.")
   }
 
-  if entry.office_id is some(id) and entry.office_id != was?.office_id {
-    office =
-      db.offices.get(id) else fail calls.invalid("There's no such office.", field: "office_id")
-    if not office.is_open {
-      fail calls.invalid("{office.name} has closed.", field: "office_id")
-    }
-  }
-
+  check_office(db, was, entry)
   Entry {
     ..entry,
     name: tidy(entry.name),
@@ -32,6 +26,21 @@ pub fn vetted(db: State, entry: Entry, was: Entry?) -> Entry {
     landmark: entry.landmark.map(tidy),
     nicknames: tidy_all(entry.nicknames),
     old_names: tidy_all(entry.old_names),
+  }
+}
+
+// A place may keep an office that has closed, but can't be given one.
+pub fn check_office(db: State, current: Entry?, entry: Entry) {
+  claim fails == (entry.office_id is some(id)
+    and current?.office_id != id
+    and db.offices.row(id)?.is_open != true)
+
+  if entry.office_id is some(id) and entry.office_id != current?.office_id {
+    office =
+      db.offices.get(id) else fail calls.invalid("There's no such office.", field: "office_id")
+    if not office.is_open {
+      fail calls.invalid("{office.name} has closed.", field: "office_id")
+    }
   }
 }
 
