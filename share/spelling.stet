@@ -20,16 +20,34 @@ fn is_filler(word: Str) -> Bool {
 
 const word_bytes = ascii_set_where(c => c is 'a'..='z' | '0'..='9')
 
+// `may_be_barrio` marks a "Bo" that means Barrio if a name starts there, unlike that of "Bo-ol".
+pub data Word { text: Text, may_be_barrio: Bool = false }
+
 // The words that count, in lower case and without accents or abbreviations.
-pub fn words(text: Str) -> List<Text> {
-  var spaced = ""
-  for byte in text_search.fold(text).bytes {
-    spaced.push_char(if word_bytes.has(byte) { Char(byte) } else { ' ' })
+pub fn words(text: Str) -> List<Text> { marked_words(text).map(word => copy word.text) }
+
+pub fn marked_words(text: Str) -> List<Word> {
+  folded = text_search.fold(text)
+  var all = List<Word>(), start = next_word(folded, 0), is_at_start = true
+  while start < folded.size {
+    end = folded.bytes.skip(start, word_bytes)
+    next = next_word(folded, end)
+    (word, gap) = (folded[start..end], folded[end..next])
+    goes_on = next < folded.size and not gap.has(',')
+    may_be_barrio = word == "bo" and goes_on and (gap[0] == '.' or gap[0].is_space())
+    in_full = if may_be_barrio and is_at_start { "barrio" } else { spelled_out(word) else word }
+    is_at_start = is_at_start and is_filler(in_full)
+    all.push(Word { text: in_full, may_be_barrio })
+    start = next
   }
 
-  all = spaced.words().list().map(word => Text(spelled_out(word) else word))
-  telling = all.filter(word => not is_filler(word))
-  if telling.is_empty() { all } else { telling }
+  if not is_at_start { all.retain(word => not is_filler(word.text)) }
+  all
+}
+
+// Where the first word at or after `from` starts, or else the text's end.
+fn next_word(text: Str, from: Int) -> Int {
+  if text.bytes[from..].find_in(word_bytes) is some(offset) { from + offset } else { text.size }
 }
 
 // A key has no spaces, since "Lapu-Lapu" is also written "Lapulapu".

@@ -5,6 +5,21 @@ test "the ways to write one name have one key" {
   expect key(each("Barangay 12", "bgy 12")) == "12"
 }
 
+test "Bo means Barrio at the start of a name, before a full stop or a space and another word" {
+  expect key(each("Barrio Obrero", "Bo. Obrero", "bo obrero", " BO.Obrero", "Bo\u{a0}Obrero"))
+    == "obrero"
+  expect key("Brgy. Bo. Obrero") == "obrero"
+  expect key(each("Bo-ol", "Bool", "Bo'ol", "Brgy. Bo-ol")) == "bool"
+  expect key(each("Bo", "Bo.", "Bo ", "Barrio Bo")) == "bo"
+  expect key(each("Bo, Leyte", "Bo., Leyte")) == "boleyte"
+  expect key("Tam Bo Norte") == "tambonorte"
+}
+
+test "Bo. and Barrio are the same before any name" (name: Text) {
+  rest = "x{name}"
+  expect words("Bo. {rest}") == words("Barrio {rest}")
+}
+
 test "a name that's only filler keeps its words" {
   expect key("Barangay") == "barangay"
   expect key(each("", " ", "?!")) == ""

@@ -94,6 +94,7 @@ fn Filters.admit(self, entry: Entry, row: DirectoryRow) -> Bool {
 }
 
 fn has_words(row: DirectoryRow, words: [Text]) -> Bool {
-  searched = spelling.key("{row.name} {row.other_names} {row.town} {row.province}")
+  // The comma keeps a place that's only called Bo from reading as a barrio.
+  searched = spelling.key("{row.name}, {row.other_names} {row.town} {row.province}")
   words.all(word => searched.contains(word))
 }

@@ -5,7 +5,7 @@ import ./account { joined, signed_in }
 import ./importing { with_sample }
 import ./main { play }
 import ./offices { add_office, close_office }
-import ./proposals { entry_of }
+import ./proposals { add, entry_of, village }
 
 with scenarios, test_tabs
 
@@ -24,6 +24,18 @@ test "the directory is listed by name, and can be searched, sorted and paged" {
     expect tab.texts(css("tbody td:nth-child(3)")) == ["Tanauan", "Tacloban City"]
     tab.visit("/places?search=san+isidro&filter=province:isabela")
     expect names(tab) == ["Bagong Silang", "San Isidro"]
+  })
+}
+
+test "the directory's search finds a place that's only called Bo, and a Bo. as Barrio" {
+  play(() => {
+    editor = signed_in("admin")
+    _ = (
+      add(editor, village("Bo", "Dulag", :leyte)),
+      add(editor, village("Bo. Obrero", "Jaro", none)),
+    )
+    expect names(editor.open_tab("/places?search=bo")) == ["Bo"]
+    expect names(editor.open_tab("/places?search=barrio+obrero")) == ["Bo. Obrero"]
   })
 }
 

@@ -163,3 +163,17 @@ test "a sender who says Southern Leyte isn't taken to have said Leyte" {
     expect look_up(editor, "Luna, Southern Leyte").mentioned.is_empty()
   })
 }
+
+test "Bo. is Barrio, typed or on record, and Bo-ol is still Bool" {
+  play(() => {
+    editor = signed_in("admin")
+    _ = add(editor, village("Barrio Obrero", "Dulag", :leyte))
+    _ = add(editor, village("Bo. Obrero", "Jaro", :leyte))
+    _ = add(editor, village("Bool", "Tagbilaran City", :bohol))
+    for said in [Said("Bo. Obrero"), "bo obrero", "Barrio Obrero", "Brgy. Bo. Obrero Leyte"] {
+      expect towns(look_up(editor, said)) == ["Dulag", "Jaro"]
+    }
+
+    expect towns(look_up(editor, "Bo-ol")) == ["Tagbilaran City"]
+  })
+}

@@ -1,13 +1,13 @@
 // Finds the places that have a name, and the facts by which each could be told from the rest.
 import ../share/asking { Detail }
 import ../share/entries { Entry, Name }
-import ../share/spelling
+import ../share/spelling { Word }
 import ./narrowing { Candidate, Clue, Fact }
 import ./on_record
 import ./state { State }
 
 // What a sender said, as the key of a name and then any other words, such as a province.
-pub data Phrase { name_key: Text, extra_words: List<Text> = [] }
+pub data Phrase { name_key: Text, extra_words: List<Word> = [] }
 
 // A comma ends the name, if what comes before it is one, and that hides no place. Otherwise words
 // are only split off if no name has them all, and what comes before them is a place's whole name.
@@ -38,20 +38,22 @@ pub fn parse(db: State, said: Str) -> Phrase {
     name_words = spelling.words(name)
     is_first = name_words.size > 0 and words.starts_with(name_words)
     if not is_first and finds_any(db, whole.name_key) {
-      return Phrase { ..whole, extra_words: name_words }
+      return Phrase { ..whole, extra_words: spelling.marked_words(name) }
     }
 
     if is_first {
       proof first_words_find(db, typed, name_words.size)
     }
 
-    return Phrase { name_key: name_words.join(""), extra_words: spelling.words(rest) }
+    return Phrase { name_key: name_words.join(""), extra_words: spelling.marked_words(rest) }
   }
 
   if finds_any(db, whole.name_key) { return whole }
   for end in reverse 1..words.size {
     name_key = words[..end].join("")
-    if is_a_whole_name(db, name_key) { return Phrase { name_key, extra_words: copy words[end..] } }
+    if is_a_whole_name(db, name_key) {
+      return Phrase { name_key, extra_words: spelling.marked_words(said)[end..] }
+    }
   }
 
   whole

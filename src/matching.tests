@@ -25,6 +25,8 @@ test "a place that's only called Barrio doesn't hide the name after a comma" {
   var db = State {}
   db.places.insert("meant", Place { entry: Entry { name: "Barrio, Luz" }, change_id: "" })
   db.places.insert("other", Place { entry: Entry { name: "Barrio" }, change_id: "" })
-  expect parse(db, "Barrio, Luz") == Phrase { name_key: "luz", extra_words: ["barrio"] }
-  expect parse(db, "Barrio, Palo") == Phrase { name_key: "barrio", extra_words: ["palo"] }
+  expect parse(db, "Barrio, Luz")
+    == Phrase { name_key: "luz", extra_words: [Word { text: "barrio" }] }
+  expect parse(db, "Barrio, Palo")
+    == Phrase { name_key: "barrio", extra_words: [Word { text: "palo" }] }
 }

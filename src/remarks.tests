@@ -33,6 +33,7 @@ const mabini = Entry {
   town: "Santa Maria City",
   province: :davao_de_oro,
   landmark: "Old rice mill",
+  nicknames: ["Bo. Obrero"],
   old_names: ["Bagong Silang"],
 }
 
@@ -44,6 +45,7 @@ table Remark   | words: Str          | is_on_record: Bool {
   old_province | "Compostela Valley" | true
   islands      | "Mindanao"          | true
   landmark     | "old ricemill"      | true
+  nickname     | "Bo. Obrero"        | true
   old_name     | "Bagong Silang"     | true
   kind         | "village"           | true
   of_town      | "Maria"             | false

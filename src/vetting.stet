@@ -24,16 +24,17 @@ pub fn vetted(db: State, entry: Entry, was: Entry?) -> Entry {
     name: tidy(entry.name),
     town: entry.kind.town_if_any(entry.town.map(tidy)),
     landmark: entry.landmark.map(tidy),
-    nicknames: tidy_all(entry.nicknames),
-    old_names: tidy_all(entry.old_names),
+    nicknames: tidy_all(entry.nicknames, was?.nicknames else []),
+    old_names: tidy_all(entry.old_names, was?.old_names else []),
   }
 }
 
 // A place may keep an office that has closed, but can't be given one.
 pub fn check_office(db: State, current: Entry?, entry: Entry) {
-  claim fails == (entry.office_id is some(id)
-    and current?.office_id != id
-    and db.offices.row(id)?.is_open != true)
+  claim fails
+    == (entry.office_id is some(id)
+      and current?.office_id != id
+      and db.offices.row(id)?.is_open != true)
 
   if entry.office_id is some(id) and entry.office_id != current?.office_id {
     office =
@@ -48,10 +49,12 @@ fn tidy(name: Name) -> Name {
   Name.of(unicode.words(name).join(" ")) else panic("dropping spaces leaves a name's letters")
 }
 
-fn tidy_all(names: [Name]) -> List<Name> {
+// Two `saved` names may have come to be spellings of one, and a correction mustn't drop either.
+fn tidy_all(names: [Name], saved: [Name]) -> List<Name> {
   var distinct = List<Name>()
   for name in names {
-    if not has_name(distinct, name) { distinct.push(tidy(name)) }
+    is_repeat = if saved.has(name) { distinct.has(name) } else { has_name(distinct, name) }
+    if not is_repeat { distinct.push(tidy(name)) }
   }
 
   distinct

@@ -67,7 +67,9 @@ view Columns() {
       <dt><code>"name"</code></dt>
       <dd>"Every row needs one."</dd>
       <dt><code>"kind"</code></dt>
-      <dd>"“village” or “town”. A row with a town and no kind is a village. A row with neither is a mistake."</dd>
+      <dd>
+        "“village” or “town”. A row with a town and no kind is a village. A row with neither is a mistake."
+      </dd>
       <dt><code>"town"</code></dt>
       <dd>"The town or city that a village is in."</dd>
       <dt><code>"province"</code></dt>
