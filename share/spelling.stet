@@ -57,11 +57,33 @@ pub fn key(text: Str) -> Text {
   words(text).join("")
 }
 
-// The key of each run of whole words, which are all the keys that find this name.
+fn without_initials(all: [Text]) -> List<Text> {
+  claim result == shortened(all)
+
+  if all.size < 3 { return copy all }
+  last = all.size - 1
+  all[..1] + all[1..last].filter(word => word.size != 1 or word[0].is_digit()) + all[last..]
+}
+
+// The keys of the whole name, with its middle initials and then without them.
+pub fn whole_keys(text: Str) -> List<Text> {
+  all = words(text)
+  [all.join(""), without_initials(all).join("")]
+}
+
+// All the keys that find this name.
 pub fn keys_in(text: Str) -> List<Text> {
   claim every wanted: Text { result.has(wanted) == has_run(text, wanted) }
 
   all = words(text)
+  fewer = without_initials(all)
+  if fewer == all { runs(all) } else { runs(all) + runs(fewer) }
+}
+
+// The key of each run of whole words.
+fn runs(all: [Text]) -> List<Text> {
+  claim every wanted: Text { result.has(wanted) == is_run_of(all, wanted) }
+
   var keys = List<Text>()
   for start in 0..all.size {
     invariant every wanted: Text {
@@ -93,11 +115,22 @@ pub spec fn key_of(text: Str) -> [u8] {
 
 fn words_if_any(text: Str) -> List<Text>? { words(text) }
 
-// Whether some of the text's words, whole and in a row, spell this key.
+// A middle initial is a single letter that's neither the first word nor the last.
+spec fn shortened(all: [Text]) -> [Text] {
+  if all.size <= 2 { return all }
+  middle = all[1..all.size - 1].filter(word => not (word.size == 1 and not word[0].is_digit()))
+  [all[0]] + middle + [all[all.size - 1]]
+}
+
+// Whether some of the text's words, whole and in a row, spell this key, with its middle initials or
+// without them.
 pub spec fn has_run(text: Str, key: [u8]) -> Bool {
   opaque
 
-  all = words_of(text)
+  is_run_of(words_of(text), key) or is_run_of(shortened(words_of(text)), key)
+}
+
+spec fn is_run_of(all: [Text], key: [u8]) -> Bool {
   any start in 0..all.size { has_run_from(all, start, all.size, key) }
 }
 
@@ -107,13 +140,16 @@ spec fn has_run_from(all: [Text], start: Int, limit: Int, key: [u8]) -> Bool {
     and (any last in start..limit { all[start..last + 1].join("") == key })
 }
 
-// Whether the text has these very words, in a row.
+// Whether the text has these very words in a row, with its middle initials or without them.
 pub spec fn has_words(text: Str, typed: [Text]) -> Bool {
   opaque
 
   claim if result { typed.size > 0 }
 
-  all = words_of(text)
+  are_in_a_row(words_of(text), typed) or are_in_a_row(shortened(words_of(text)), typed)
+}
+
+spec fn are_in_a_row(all: [Text], typed: [Text]) -> Bool {
   typed.size > 0
     and (any start in 0..=all.size - typed.size { all[start..start + typed.size] == typed })
 }

@@ -30,6 +30,14 @@ test "a name is found by any run of its whole words" {
     == ["san", "sanisidro", "sanisidropoblacion", "isidro", "isidropoblacion", "poblacion"]
 }
 
+test "a name is also found with all of its middle initials left out, and with no other gap" {
+  expect keys_in("Jose P. Rizal").has("joserizal") and key("Jose P. Rizal") == "joseprizal"
+  expect keys_in("Gen. Jose P. L. Rizal Norte").has(each("joserizal", "joseplrizal"))
+  expect not keys_in("Jose P. L. Rizal").has(each("joseprizal", "joselrizal"))
+  expect whole_keys("J. P. Rizal B") == ["jprizalb", "jrizalb"]
+  expect not keys_in(each("San Isidro Norte", "San 1 Norte", "San de Norte")).has("sannorte")
+}
+
 test "every name is found by its own key" (name: Text) {
   expect key(name).is_empty() or keys_in(name).has(key(name))
 }

@@ -177,3 +177,32 @@ test "Bo. is Barrio, typed or on record, and Bo-ol is still Bool" {
     expect towns(look_up(editor, "Bo-ol")) == ["Tagbilaran City"]
   })
 }
+
+test "a place is found without its middle initials, which make no duplicate" {
+  play(() => {
+    editor = signed_in("admin")
+    _ = add(editor, village("Jose P. Rizal", "Dulag", :leyte, add_office(editor, "North")))
+    _ = add(editor, village("Jose Rizal", "Jaro", :leyte, add_office(editor, "South")))
+    _ = add(editor, village("San Isidro Norte", "Jaro", :leyte))
+    both = look_up(editor, "Jose Rizal")
+    expect towns(both) == ["Dulag", "Jaro"] and both.found is none
+    narrowed = look_up(editor, "Jose Rizal", [saying(:town, "Dulag")])
+    expect office_name(narrowed) == "North"
+    expect narrowed.found is some(one) and one.unchecked.is_empty() and one.stray_words.is_empty()
+    expect towns(look_up(editor, each("Jose P. Rizal", "P. Rizal"))) == ["Dulag"]
+    expect look_up(editor, "San Norte").matched == 0
+
+    _ = add(editor, village("Jose Rizal", "Dulag", :leyte))
+    _ = add(editor, village("Jose P. Rizal", "Jaro", :leyte))
+    expect look_up(editor, "Jose Rizal").matched == 4
+  })
+}
+
+test "words may follow a name whose middle initials were left out" {
+  play(() => {
+    editor = signed_in("admin")
+    _ = add(editor, village("Jose P. Rizal Norte", "Dulag", :leyte))
+    said = each(Said("Jose Rizal Norte Leyte"), "Jose Rizal, Norte", "Jose P. Rizal, Norte, Dulag")
+    expect look_up(editor, said).found?.stray_words.is_empty() == true
+  })
+}

@@ -87,7 +87,8 @@ fn finds_any(db: State, key: Str) -> Bool {
 }
 
 fn is_a_whole_name(db: State, key: Str) -> Bool {
-  matches(db, key).any((_, entry) => entry.all_names().any(name => spelling.key(name) == key))
+  matches(db, key)
+    .any((_, entry) => entry.all_names().any(name => spelling.whole_keys(name).has(key)))
 }
 
 // The listed places that a key finds, by id.

@@ -12,6 +12,41 @@ test "a place is found by any of its names, whatever is in them" (name: Name) {
   expect is_found(Entry { name: "Mabini", nicknames: [copy name] }, name)
 }
 
+table Part | written: Str | is_letter: Bool {
+  jose     | "Jose"       | false
+  rizal    | "Rizal"      | false
+  p        | "P."         | true
+  l        | "L"          | true
+  one      | "1"          | false
+}
+
+type Parts = List<Part> where 1 <= it.size <= 5
+
+fn written(parts: [Part]) -> Name {
+  Name.of(parts.map(part => part.written).join(" ")) else panic("each is a short name")
+}
+
+test "a name is found by any of its words in a row, with or without its middle initials" (
+  parts: Parts,
+) {
+  var short = List<Part>()
+  for at, part in parts {
+    if at == 0 or at == parts.size - 1 or not part.is_letter { short.push(part) }
+  }
+
+  name = written(parts)
+  for all in [parts[..], short[..]] {
+    for start in 0..all.size {
+      for end in start + 1..=all.size {
+        said = written(all[start..end])
+        expect is_found(Entry { name }, said)
+        expect is_found(Entry { name: "Mabini", old_names: [copy name] }, said)
+        expect is_found(Entry { name: "Mabini", nicknames: [copy name] }, said)
+      }
+    }
+  }
+}
+
 test "a comma that doesn't follow a name is only a slip" {
   expect is_found(
     Entry { name: "San Isidro" },

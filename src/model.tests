@@ -8,6 +8,7 @@ import ../share/provinces { Province }
 pub table Called | written: Str       | typed: Str {
   nino           | "Santo Niño"       | "brgy. sto nino"
   nino_norte     | "Santo Niño Norte" | "Santo-Nino NORTE"
+  p_nino         | "Santo P. Niño"    | "Sto. P Nino"
   mabini         | "Mabini"           | "mabini, "
   luna           | "Luna"             | "Luna City"
 }
@@ -122,7 +123,9 @@ pub fn Model.approve(edit self, change: Waiting) {
 
 // ## Looking a place up
 
-fn is_match(name: Str, called: Called) -> Bool { name.starts_with(called.written) }
+fn is_match(name: Str, called: Called) -> Bool {
+  name.starts_with(called.written) or name.replace(" P. ", " ").starts_with(called.written)
+}
 
 fn has_a_match(entry: Entry, called: Called) -> Bool {
   entry.is_listed and names_of(entry).any(name => is_match(name, called))

@@ -30,7 +30,9 @@ pub fn stray_words(place: Candidate, entry: Entry, name_key: Str, words: [Word])
 
   // They may be the rest of its name, as in "Poblacion, Norte".
   for name in place.full_name {
-    (before, after) = name.key.cut_text(name_key)
+    spelled = spelling.whole_keys(name.label).first_where(key => key.contains(name_key))
+      else panic("a full name is one that the search found")
+    (before, after) = spelled.cut_text(name_key)
     known.extend([Text(before), Text(after else "")])
   }
 
