@@ -21,7 +21,8 @@ fn is_filler(word: Str) -> Bool {
 const word_bytes = ascii_set_where(c => c is 'a'..='z' | '0'..='9')
 
 // `may_be_barrio` marks a "Bo" that means Barrio if a name starts there, unlike that of "Bo-ol".
-pub data Word { text: Text, may_be_barrio: Bool = false }
+// `is_before_city` marks the Quezon of "Quezon City", since City itself doesn't count.
+pub data Word { text: Text, may_be_barrio: Bool = false, is_before_city: Bool = false }
 
 // The words that count, in lower case and without accents or abbreviations.
 pub fn words(text: Str) -> List<Text> { marked_words(text).map(word => copy word.text) }
@@ -37,7 +38,8 @@ pub fn marked_words(text: Str) -> List<Word> {
     may_be_barrio = word == "bo" and goes_on and (gap[0] == '.' or gap[0].is_space())
     in_full = if may_be_barrio and is_at_start { "barrio" } else { spelled_out(word) else word }
     is_at_start = is_at_start and is_filler(in_full)
-    all.push(Word { text: in_full, may_be_barrio })
+    is_before_city = goes_on and folded[next..folded.bytes.skip(next, word_bytes)] == "city"
+    all.push(Word { text: in_full, may_be_barrio, is_before_city })
     start = next
   }
 

@@ -206,3 +206,21 @@ test "words may follow a name whose middle initials were left out" {
     expect look_up(editor, said).found?.stray_words.is_empty() == true
   })
 }
+
+test "something followed by City is a town, for the caution and for the answers offered" {
+  play(() => {
+    editor = signed_in("admin")
+    _ = add(editor, village("Bagong Silang", "Lopez", :quezon, add_office(editor, "North")))
+    _ = add(editor, village("Luna", "Tacloban", :leyte, add_office(editor, "South")))
+    said = each(Said("Bagong Silang, Quezon City"), "Brgy. Bagong Silang quezon CITY")
+    expect office_name(look_up(editor, said)) == "North"
+    expect look_up(editor, said).found?.stray_words == ["quezon city"]
+    for fitting in [Said("Bagong Silang, Quezon"), "Luna, Tacloban City", "Luna City, Leyte"] {
+      expect look_up(editor, fitting).found?.stray_words.is_empty() == true
+    }
+
+    _ = add(editor, village("Bagong Silang", "Quezon City", :metro_manila))
+    expect towns(look_up(editor, said)) == ["Quezon City", "Lopez"]
+    expect look_up(editor, said).mentioned == [saying(:town, "Quezon City")]
+  })
+}

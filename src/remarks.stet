@@ -10,16 +10,24 @@ import ./narrowing { Candidate, Question }
 pub fn mentioned(questions: [Question], words: [Word]) -> List<Answer> {
   if words.is_empty() { return [] }
   labels = questions.flat_map(question => question.choices.map(choice => copy choice.label))
-  keys = terms(words, labels.map(label => spelling.key(label))).flat_map(term => {
-    said = key_of(term)
-    [spelling.key(Province.named(said)?.label else said), said]
+  said = terms(words, labels.map(label => spelling.key(label)))
+  towns = said.filter(term => is_a_town(term)).map(term => key_of(term))
+  others = said.filter(term => not is_a_town(term)).flat_map(term => {
+    key = key_of(term)
+    [spelling.key(Province.named(key)?.label else key), key]
   })
 
   questions.flat_map(question => {
-    named = question.choices.filter(choice => keys.has(spelling.key(choice.label)))
+    named = question.choices.filter(choice => {
+      key = spelling.key(choice.label)
+      others.has(key) or (question.detail is :town and towns.has(key))
+    })
+
     named.map(choice => Answer { detail: question.detail, value: choice.label })
   })
 }
+
+fn is_a_town(term: [Word]) -> Bool { term.last()?.is_before_city == true }
 
 // The words that aren't on the place's record. `name_key` is what it was found by.
 pub fn stray_words(place: Candidate, entry: Entry, name_key: Str, words: [Word]) -> List<Text> {
@@ -36,22 +44,35 @@ pub fn stray_words(place: Candidate, entry: Entry, name_key: Str, words: [Word])
     known.extend([Text(before), Text(after else "")])
   }
 
-  strays = terms(words, known).filter(term => not known.has(key_of(term)))
-  strays.flat_map(term => term.map(word => copy word.text))
+  strays = terms(words, known).filter(term => {
+    not (if is_a_town(term) { place.has(:town, key_of(term)) } else { known.has(key_of(term)) })
+  })
+
+  strays.flat_map(term => {
+    term.map(word => if word.is_before_city { "{word.text} city" } else { copy word.text })
+  })
 }
 
 fn key_of(term: [Word]) -> Text { term.map(word => word.text[..]).join("") }
 
+// This is the one city whose name starts with a province's, and goes on.
+const cagayan_de_oro = spelling.key("Cagayan de Oro")
+
 // Splits the words into the longest runs that spell one of these keys or a province. Any other word
 // is a term by itself, apart from a "Bo." that starts another name.
 fn terms(words: [Word], keys: [Text]) -> List<List<Word>> {
-  provinces = Province.all.flat_map(province => province.all_names())
-  known = Set.of(keys + provinces.map(name => spelling.key(name)))
-  texts = words.map(word => word.text[..])
+  provinces = Set.of(Province.all.flat_map(it => it.all_names()).map(name => spelling.key(name)))
+  known = Set.of(keys + [copy cagayan_de_oro])
   var found = List<List<Word>>(), start = 0
   while start < words.size {
     var end: Int = words.size
-    while end > start + 1 and not known.has(texts[start..end].join("")) { end -= 1 }
+    while end > start + 1 {
+      key = key_of(words[start..end])
+      spans_city = words[start..end - 1].any(word => word.is_before_city)
+      if (if provinces.has(key) { not spans_city } else { known.has(key) }) { break }
+      end -= 1
+    }
+
     if end > start + 1 or not words[start].may_be_barrio { found.push(words[start..end]) }
     start = end
   }

@@ -1,8 +1,9 @@
 import server/scenarios { TestClient }
+import ../share/entries { Name }
 import ./account { signed_in }
 import ./lookup { Lookup, Said }
 import ./main { play }
-import ./proposals { add, village }
+import ./proposals { add, amend, village }
 
 with scenarios
 
@@ -28,6 +29,42 @@ test "a province after the name is only ever taken for itself" {
   })
 }
 
+test "no province followed by City is taken for the province, but it fits a town of that name" {
+  set_time_limit(2m)
+  play(() => {
+    editor = signed_in("admin")
+    province = Province.all[each(0..Province.all.size)]
+    for written in province.all_names() {
+      town = Name.of(written) else panic("each is a name")
+      elsewhere = add(editor, Entry { ..village("Luna", "Palo", province), landmark: town })
+      expect look_up(editor, "Luna, {town} City").found?.stray_words.is_empty() == false
+
+      there = add(editor, village("Luna", town, none))
+      expect look_up(editor, "Luna {town} City").mentioned
+        == [Answer { detail: :town, value: Text(town) }]
+      amend(editor, elsewhere, entry => entry.is_listed = false)
+      expect look_up(editor, "Luna, {town} City").found?.stray_words.is_empty() == true
+      amend(editor, there, entry => entry.is_listed = false)
+    }
+  })
+}
+
+test "a province isn't made from part of a city's name, and a comma keeps City from one" {
+  play(() => {
+    editor = signed_in("admin")
+    _ = add(editor, village("Luna", "Aparri", :cagayan))
+    _ = add(editor, village("Luna", "Mati", :davao_oriental))
+    for rest in ["Cagayan de Oro City", "Davao City Oriental"] {
+      expect look_up(editor, "Luna, {rest}").mentioned.is_empty()
+    }
+
+    for rest in ["Cagayan, City of Tuguegarao", "Tuguegarao City Cagayan"] {
+      expect look_up(editor, "Luna, {rest}").mentioned
+        == [Answer { detail: :province, value: "Cagayan" }]
+    }
+  })
+}
+
 const mabini = Entry {
   name: "Mabini Proper",
   town: "Santa Maria City",
@@ -37,10 +74,13 @@ const mabini = Entry {
   old_names: ["Bagong Silang"],
 }
 
-// Each is a whole detail of that place, however it's spelled, or else only the end of one.
+// Each is a whole detail of that place, however it's spelled, or else only the end of one, or a
+// city that it isn't in.
 table Remark   | words: Str          | is_on_record: Bool {
   town         | "Sta. Maria"        | true
   joined_town  | "Santamaria"        | true
+  city         | "Santa Maria City"  | true
+  no_such_city | "Davao de Oro City" | false
   province     | "Davao de Oro"      | true
   old_province | "Compostela Valley" | true
   islands      | "Mindanao"          | true
