@@ -30,6 +30,7 @@ pub data Found {
   unchecked: List<Answer>,  // The place has a blank for these.
   stray_words: List<Text>,  // The sender said these after its name, and they aren't on its record.
   has_waiting_change: Bool,
+  may_return: List<Summary>,  // These were ruled out, but a waiting correction would leave each in.
 }
 
 pub data Lookup {
@@ -126,7 +127,7 @@ export query find(_: User, db: State, said: Said, answers: List<Answer>) -> Look
     mentioned: remarks.mentioned(questions, phrase.extra_words),
     questions,
     waiting_namesakes: waiting_namesakes(db, entries, phrase.name_key),
-    found: if left is [only] { found(db, only, entries[only.id], answers, phrase) } else { none },
+    found: if left is [only] { found(db, only, entries, answers, phrase) } else { none },
   }
 }
 
@@ -153,7 +154,14 @@ fn listing(left: [Candidate], entries: Map<Text, Entry>) -> List<Summary> {
   summaries.in_order(left.map(place => Summary(place.id, entries[place.id])))
 }
 
-fn found(db: State, place: Candidate, entry: Entry, answers: [Answer], phrase: Phrase) -> Found {
+fn found(
+  db: State,
+  place: Candidate,
+  matches: Map<Text, Entry>,
+  answers: [Answer],
+  phrase: Phrase,
+) -> Found {
+  entry = matches[place.id]
   Found {
     place: Summary(place.id, entry),
     payout: payout(db, entry),
@@ -163,7 +171,43 @@ fn found(db: State, place: Candidate, entry: Entry, answers: [Answer], phrase: P
       .all_with_key(it => it.place, place.id)
       .values()
       .any(change => change.outcome is :waiting),
+    may_return: may_return(db, matches, place.id, answers.map(clue), phrase.name_key),
   }
+}
+
+// The matches, other than the one that's left, that would remain if one of their waiting
+// corrections were approved. Each is given as it's recorded now.
+fn may_return(
+  db: State,
+  matches: Map<Text, Entry>,
+  left_id: Str,
+  clues: [Clue],
+  name_key: Str,
+) -> List<Summary> {
+  var places = Map<Text, Summary>()
+  for change in db.changes.all_by(it => it.waiting).values() {
+    id = change.proposal.place_id
+    entry = matches.get(id) else continue
+    if id == left_id or places.has(id) { continue }
+    after = review.outcome_of(change.proposal, entry)
+    if would_remain(db, id, after, clues, name_key) { places[id] = Summary(id, entry) }
+  }
+
+  summaries.in_order(places.values())
+}
+
+fn would_remain(db: State, id: Str, after: Entry, clues: [Clue], name_key: Str) -> Bool {
+  // A town that's corrected to a village mustn't be taken for its own town.
+  var others = copy db
+
+  // allow(lost-edit): this is a dry run
+  others.places.remove(id)
+  is_match(after, name_key)
+    and not narrowing.remaining([matching.candidate(others, id, after, name_key)], clues).is_empty()
+}
+
+fn is_match(entry: Entry, name_key: Str) -> Bool {
+  entry.is_listed and entry.all_names().any(name => spelling.keys_in(name).has(name_key))
 }
 
 fn payout(db: State, entry: Entry) -> Payout {
@@ -178,7 +222,6 @@ fn waiting_namesakes(db: State, matches: Map<Text, Entry>, name_key: Str) -> Int
   db.changes.all_by(it => it.waiting).values().count(change => {
     place_id = change.proposal.place_id
     if matches.has(place_id) { return false }
-    after = review.outcome_of(change.proposal, db.places.get(place_id)?.entry)
-    after.is_listed and after.all_names().any(name => spelling.keys_in(name).has(name_key))
+    is_match(review.outcome_of(change.proposal, db.places.get(place_id)?.entry), name_key)
   })
 }

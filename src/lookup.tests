@@ -3,7 +3,7 @@ import ./account { joined, signed_in }
 import ./changes { listed }
 import ./main { play }
 import ./offices { add_office, close_office }
-import ./proposals { add, amend, village }
+import ./proposals { add, amend, entry_of, village }
 
 with scenarios
 
@@ -82,6 +82,41 @@ test "an answer is only cautioned about a correction while that waits" {
     expect look_up(editor, "San Isidro").found?.has_waiting_change == true
     editor.send(Server.review.decline(listed(editor, :waiting)[0].id, "It isn't."))
     expect look_up(editor, "San Isidro").found?.has_waiting_change == false
+  })
+}
+
+test "a place that was ruled out is named if one correction by itself would leave it in" {
+  play(() => {
+    (editor, carlo) = (signed_in("admin"), joined("carlo"))
+    _ = add(editor, Entry { ..village("Pili", "Jaro", :leyte), landmark: "Bridge" })
+    id = add(editor, Entry {
+      ..village("Luna", "Bogo", :cebu),
+      nicknames: ["Pili"],
+      landmark: "Pier",
+    })
+
+    answers: List<Answer> = [saying(:province, "Leyte"), saying(:town, "Jaro")]
+    amend(carlo, id, entry => entry.town = "Jaro")
+    amend(carlo, id, entry => entry.province = :leyte)
+    amend(carlo, id, entry => (entry.town, entry.province, entry.is_listed) = (none, none, false))
+    amend(carlo, id, entry => (entry.town, entry.province, entry.nicknames) = (none, none, []))
+    expect look_up(editor, "Pili", answers).found?.may_return.is_empty() == true
+
+    amend(carlo, id, entry => (entry.town, entry.province) = (none, none))
+    amend(carlo, id, entry => (entry.town, entry.province) = ("Jaro", :leyte))
+    expect look_up(editor, "Pili", answers).found?.may_return == [Summary(id, entry_of(editor, id))]
+  })
+}
+
+test "a town that a correction would make a village no longer answers to its own names" {
+  play(() => {
+    editor = signed_in("admin")
+    _ = add(editor, village("Pili", "Pili", :leyte))
+    id = add(editor, Entry { name: "Pili", kind: :town, old_names: ["Jaro"] })
+    amend(joined("carlo"), id, entry => (entry.kind, entry.town) = (:village, "Jaro"))
+    town = each("Jaro", "Pili")
+    lookup = look_up(editor, "Pili", [saying(:kind, "Village"), saying(:town, town)])
+    expect lookup.found?.may_return.size == (if town == "Jaro" { 1 } else { 0 })
   })
 }
 

@@ -2,12 +2,15 @@
 // These run in Chromium, which can be slow to start, so each has a longer time limit.
 import test_tabs { BrowserTab, css }
 import server/scenarios { becomes_true, wait }
-import ./account { joined }
+import ../share/entries { Entry }
+import ./account { joined, signed_in }
+import ./changes { listed }
 import ./importing { with_sample }
 import ./lookup
 import ./main { play }
-import ./offices { close_office }
+import ./offices { add_office, close_office }
 import ./proposals { add, amend, village }
+import ./review
 
 with scenarios, test_tabs
 
@@ -184,5 +187,27 @@ test "a stray word is pointed out beside the only match" {
     tab = after_searching("Bagong Silang, Cebu")
     expect tab.texts(css(".alert"))
       == ["The sender also said “cebu”, which isn't on this place's record."]
+  })
+}
+
+test "a caution names a place that was ruled out, while a correction would leave it in" {
+  set_time_limit(2m)
+  play(() => {
+    (editor, carlo) = (signed_in("admin"), joined("carlo"))
+    (north, south) = (add_office(editor, "North"), add_office(editor, "South"))
+    id = add(editor, Entry { ..village("Pili", "Dulag", :leyte, north), landmark: "Chapel" })
+    _ = add(editor, Entry { ..village("Pili", "Jaro", :leyte, south), landmark: "Bridge" })
+    amend(carlo, id, entry => entry.town = "Jaro")
+    tab = carlo.open_tab("/?said=Pili&answers=town:Jaro")
+    expect payout(tab) == "South" and trail(tab) == ["2", "1"]
+    expect tab.texts(css(".alert")) == [
+      "Pili (Dulag, Leyte, landmark Chapel) was ruled out, but would remain if a waiting correction to it were approved.",
+    ]
+
+    editor.send(Server.review.decline(listed(editor, :waiting)[0].id, "It's in Dulag."))
+    expect becomes_true(2s, () => tab.count(css(".alert")) == 0)
+    amend(carlo, id, entry => entry.landmark = "School")
+    tab.reload()
+    expect payout(tab) == "South" and tab.count(css(".alert")) == 0
   })
 }

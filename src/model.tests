@@ -215,3 +215,13 @@ pub fn Model.waiting_namesakes(self, called: Called) -> Int {
     has_a_match(@outcome(change), called) and not @left(called, []).has(change.place_id)
   })
 }
+
+// The places that were ruled out, but wouldn't be once one of their corrections was approved.
+pub fn Model.may_return(self, called: Called, answers: [Answer]) -> List<Text> {
+  ruled_out = @left(called, []).filter(id => not @left(called, answers).has(id))
+  ruled_out.filter(id => @waiting.any(change => {
+    var approved = copy self
+    approved.approve(change)
+    change.place_id == id and approved.left(called, answers).has(id)
+  }))
+}

@@ -197,6 +197,7 @@ fn World.expect_same_answer(self, found: Found, called: Called, answers: [Answer
   nearest = Branch.all.first_where(it => @model.places[id].office_id == @model.office_ids[it])
   expect given == (if nearest is some(it) and not @model.closed.has(it) { it.name } else { "" })
   expect found.has_waiting_change == @model.waiting.any(change => change.place_id == id)
+  expect found.may_return.map(place => place.id).sorted() == @model.may_return(called, answers)
   expect found.unchecked == answers.filter(answer => {
     answer.value is not none and @model.truths(id, called, answer.detail).is_empty()
   })
@@ -250,5 +251,30 @@ test "they agree on a correction whose office may have closed" (
     world.act(:close_or_reopen(closed))
     world.act(:approve(0))
     world.expect_same_places()
+  })
+}
+
+// Nor does it often narrow to one place while corrections to the others wait.
+test "they agree on what waiting corrections do to a lookup of any one place" (
+  corrections: ((Pick, Fix), (Pick, Fix), (Pick, Fix)),
+) {
+  set_time_limit(2m)
+  play(() => {
+    var world = World()
+    for (place, fix) in [corrections.0, corrections.1, corrections.2] {
+      world.correct(place, fix, false)
+    }
+
+    ids = world.model.left(:nino, [])
+    for id in ids {
+      for detail in Detail.all {
+        for value in world.model.truths(id, :nino, detail) {
+          province = world.model.truths(id, :nino, :province).first()
+          answers = [Answer { detail, value }, Answer { detail: :province, value: province }]
+          world.expect_same_lookup(:nino, answers)
+          world.expect_same_lookup(:nino, answers + [Answer { detail: :town, value: "Mabini" }])
+        }
+      }
+    }
   })
 }

@@ -3,13 +3,14 @@ import icons { Icon }
 import widgets/toasts
 import ../../share/office { Office }
 import ../../src/lookup { Found, Lookup }
+import ../../src/summaries { Summary }
 import ./place_list { OtherNames, Whereabouts }
 
 pub view AnswerCard(found: Found, lookup: Lookup) {
   live place = found.place
 
   <div class="stack answer" role="status">
-    for caution in cautions(found, lookup) {
+    for i, caution in cautions(found, lookup) key i {
       <p class="alert warning"><Icon name={icons.triangle_alert}/>{caution}</p>
     }
     <div class="answer-halves">
@@ -80,9 +81,23 @@ fn cautions(found: Found, lookup: Lookup) -> List<Text> {
     all.push("A correction to this place is waiting for the editor.")
   }
 
+  for other in found.may_return {
+    all.push(
+      "{described(other)} was ruled out, but would remain if a waiting correction to it were approved."
+    )
+  }
+
   if lookup.waiting_namesakes > 0 {
     all.push("Another place with this name is waiting for the editor's approval.")
   }
 
   all
+}
+
+// A place and where it's recorded, as in "Pili (Dulag, Leyte, landmark Chapel)".
+fn described(place: Summary) -> Text {
+  province = place.province?.label else "province not known"
+  town = if place.kind is :town { "a town in" } else { "{place.town else "town not known"}," }
+  landmark = if place.landmark is some(near) { ", landmark {near}" } else { "" }
+  "{place.name} ({town} {province}{landmark})"
 }
