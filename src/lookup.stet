@@ -206,8 +206,13 @@ fn would_remain(db: State, id: Str, after: Entry, clues: [Clue], name_key: Str) 
     and not narrowing.remaining([matching.candidate(others, id, after, name_key)], clues).is_empty()
 }
 
+// Every lookup asks this of every waiting change, and a long name has hundreds of keys. Each is
+// part of a whole one, which is much quicker to look in.
 fn is_match(entry: Entry, name_key: Str) -> Bool {
-  entry.is_listed and entry.all_names().any(name => spelling.keys_in(name).has(name_key))
+  entry.is_listed and entry.all_names().any(name => {
+    spelling.whole_keys(name).any(key => key.contains(name_key))
+      and spelling.keys_in(name).has(name_key)
+  })
 }
 
 fn payout(db: State, entry: Entry) -> Payout {
