@@ -22,6 +22,7 @@ import ./records
 import ./review
 import ./routes
 import ./state { database }
+import ./waiting_proof
 
 // Only access.reason can read why a change was declined, and only for changes.shown, which
 // privacy.stet's proof is about.

@@ -22,6 +22,10 @@ export mutation approve(_: Staff, edit db: State, edit tx: Tx, seen: Seen<Case>)
     and it.outcome is :waiting
     and (old db).places.row(it.proposal.place_id)?.entry == case.current
 
+  spec names_a_closed_office = saved?.proposal.wanted.office_id is some(office_id)
+    and case.current?.office_id != office_id
+    and (old db).offices.row(office_id)?.is_open != true
+
   // It approves the change that the editor saw, to the place as they saw it, and no other.
   claim if succeeds {
     is_as_seen
@@ -33,7 +37,7 @@ export mutation approve(_: Staff, edit db: State, edit tx: Tx, seen: Seen<Case>)
   // The only other reasons to refuse are that it would list a place twice, or give it an office
   // that isn't open.
   claim if fails and is_as_seen {
-    vetting.check_is_no_duplicate failed _ or vetting.check_office failed _
+    vetting.check_is_no_duplicate failed _ or names_a_closed_office
   }
 
   // A change that's refused goes on waiting.

@@ -126,6 +126,29 @@ test "a closed office doesn't stop a correction to a place that has since been g
   })
 }
 
+test "when an office closes as a change that gives it is approved, that's saved or goes on waiting" {
+  play(() => {
+    (admin, (edna, _), clerk) = (signed_in("admin"), invited("edna", :editor), joined("carlo"))
+    id = add(clerk, village("Ipil", "Dulag", :leyte, add_office(admin, "South")))
+    simulate(only: [], () => {
+      refusals = tasks.map_index(2, i => {
+        if i == 0 {
+          edna.send(approval_of_new(id)) catch e { return some(e.message) }
+        } else {
+          close_office(admin, "South")
+        }
+
+        none
+      })
+
+      is_refused = refusals[0] == "South has closed."
+      expect is_refused or refusals[0] is none
+      expect listed(admin, :waiting).size == (if is_refused { 1 } else { 0 })
+      expect (entry_of(clerk, id) fails _) == is_refused
+    })
+  })
+}
+
 test "an approval is saved once, even if the server crashes or its disk fails" {
   play(() => {
     (editor, clerk) = (signed_in("admin"), joined("carlo"))
