@@ -2,6 +2,10 @@
 
 A remittance company's directory of Philippine places, which tells apart towns and villages that share a name. A clerk types what the sender said and sees every match. The app suggests the question whose worst answer leaves the fewest places, and shows the payout office once exactly one remains. Clerks propose new places and corrections, and an editor approves them. NOTES.md has the rules.
 
+Two limits can still give a sender another place's office with no caution:
+- Typing a middle initial that the record lacks misses it. "Jose Rizal" finds Jose P. Rizal, but "Jose P. Rizal" doesn't find Jose Rizal.
+- After a name, "Quezon City" is never the province, but it fits a town called Quezon, since towns are often recorded without "City".
+
 ## Trying it
 It's written in Stet. Its tests and `stet run` need Node 22.15 or later.
 
@@ -16,12 +20,13 @@ Open http://127.0.0.1:8081, sign in with those, press **Load a sample**, and sea
 The numbers are those of the rules in NOTES.md.
 
 **Of the lookup that the server sends,** for any saved places and any answers:
-- It lists each listed place whose name, nickname or old name has the typed words in a row, unless an answer rules it out. Every place that it lists has the name that was searched for, and is there once (1).
-- An answer rules a place out when, and only when, the place has that detail on record and it differs. A blank never does, and nor does "Doesn't know". So if the sender's name for it is on its record, and each answer is too or meets a blank, their place is never lost, and no other is given (2). A true answer that isn't on record, such as a second landmark, can still rule it out.
+- It lists each listed place whose name, nickname or old name has the typed words in a row, with or without its middle initials, unless an answer rules it out. Every place that it lists has the name that was searched for, and is there once (1).
+- An answer rules a place out when, and only when, the place has that detail on record and it differs. A blank never does, and nor does "Doesn't know". So if the sender's name for it is on its record, and each answer is too or meets a blank, their place is never lost, and no other is given (2). A true answer that isn't on record, such as a second landmark or a full name without its initials, can still rule it out.
 - Of the questions that are still open, none has a smaller worst case than the first. Each one's worst case is exact, blanks included (3).
 - It has an answer when, and only when, it lists exactly one place. It then gives the office on that place's record if that's open, and no other (4).
+- No waiting change makes a difference to the places that it lists, or to the office that it gives (4).
 
-These take a name's words and its spelling from share/spelling.stet, which is only tested. So is where a name ends in "San Isidro, Leyte", beyond that it hides no place that has all the words.
+These take a name's words and its spelling from share/spelling.stet, where reading them, as of "Bo.", is only tested. So is where a name ends in "San Isidro, Leyte", beyond that it hides no place that has all the words.
 
 **Of every mutation,** including any that's added later:
 - A place changes only when an editor approves a change to it. The approval records just what the place was and what it became (5, 6).
@@ -31,13 +36,14 @@ These take a name's words and its spelling from share/spelling.stet, which is on
 - A change is decided once. Only an editor approves or declines it, in their own name, and only its author withdraws it (8, 9).
 - Only an editor adds or changes an office, and none is deleted (12).
 - No town is saved with a town of its own (13). One that an earlier release saved keeps it until its next correction.
+- No place is newly given an office that's closed (15).
 - Only an editor sets someone else's name.
 
 That a proposal holds what was typed in its form is only tested.
 
 **Of duplicates** (14): no approval or import leaves two places newly listed under one name, kind, town and province, unless their landmarks differ. This leaves out places with a blank town or province, and pairs that an earlier release saved. A place only counts as a duplicate if a listed one of its kind, town and province has had its name. That a different landmark then lets it in is only tested.
 
-**Of approving** (10): a waiting change is approved only if its place is still as the editor's page says that they saw it. If it is, the change is only refused as a duplicate. The editor is sent that same entry, and it's compared with what approving would make of it. That the comparison shows every difference is only tested. The compiler checks that nothing else makes an approval, apart from an editor's own change and an import.
+**Of approving** (10): a waiting change is approved only if its place is still as the editor's page says that they saw it. If it is, the change is only refused as a duplicate, or for naming an office that isn't open and isn't already its place's. One that's refused goes on waiting. The editor is sent that same entry, and it's compared with what approving would make of it. That the comparison shows every difference is only tested. The compiler checks that nothing else makes an approval, apart from an editor's own change and an import.
 
 **Of why a change was declined:** it's saved as its author's, and makes no difference to how any change is shown to another clerk. The compiler checks that nothing else reads it.
 
@@ -47,15 +53,16 @@ These proofs are about calls that return, and take Stet's store and accounts on 
 That a place's office exists (12) is checked on every write, and isn't proved.
 
 ## What's only tested
-Everything on the page, and on the server: spellings, how ties are settled, which other questions are offered, the counts beside each answer, the details that are shown for a place, the cautions, the words after a name, duplicates that have a blank, reading an import and its rows to check, suggestions, the directory's filters, inviting and disabling people, keeping visitors out, and keeping email addresses from clerks.
+Everything on the page, and on the server: spellings, how ties are settled, which other questions are offered, the counts beside each answer, the details that are shown for a place, the cautions (including those for waiting corrections), the words after a name (including "City"), duplicates that have a blank, reading an import and its rows to check, suggestions, the directory's filters, inviting and disabling people, keeping visitors out, and keeping email addresses from clerks.
 
-src/model_check.tests compares the server with a plain model, over generated days of proposals, approvals, crashes and lookups. Other tests have several people acting at once, lost replies, and a crash during an approval. test/whole_country.py runs the built server with 42,000 places. There, a lookup with 3,000 matches took about 50 ms, and the server about 120 MB.
+src/model_check.tests compares the server with a plain model, over generated days of proposals, approvals, closed offices, crashes and lookups. Other tests have several people acting at once, lost replies, and a crash during an approval. test/whole_country.py runs the built server with 42,000 places. There, a lookup with 3,000 matches took about 50 ms, and the server about 120 MB.
 
 ## Where things are
 | | |
 |-|-|
 | src/narrowing.stet | Which places remain, and what to ask. Start here |
 | src/matching.stet, src/remarks.stet, src/lookup.stet | From what was said to an answer |
+| src/waiting_proof.stet | The proof that a waiting change doesn't alter an answer |
 | src/on_record.stet | What the claims mean by "on record", "rules out" and "twins" |
 | src/state.stet, src/records.stet, src/row_rules.stet | What's saved, and the rules for every write |
 | src/proposals.stet, src/review.stet, src/merging.stet | From a proposal to a changed place |
