@@ -9,6 +9,7 @@
 | Propose a new place or a correction, and withdraw their own while it waits | yes | yes | yes |
 | Read why a change was declined | their own | yes | yes |
 | Approve or decline a change, import places, and keep the list of offices | | yes | yes |
+| Download places, and preview and confirm a file of corrections | | yes | yes |
 | Invite and disable clerks, and see email addresses | | yes | yes |
 | Give roles | | | yes |
 
@@ -33,6 +34,11 @@ Nobody joins without an invitation, and a visitor sees nothing but the sign-in f
 14. No change lists a place twice, under one name, kind, town and province, unless their landmarks differ.
 15. No approval newly gives a place an office that's closed.
 
+### Correcting places in a spreadsheet
+16. A file changes only the details that I edited. Brought back unedited, it changes nothing, whatever has happened to places or offices since. Rules 7 and 13 still apply, so a renamed place gains an old name, and a town loses its town.
+17. Confirming makes exactly the changes that I was shown, or none, also after a crash or a lost reply.
+18. Every rule for changing the directory holds for a file too.
+
 ## Other rules
 
 ### Names and lookups
@@ -51,6 +57,7 @@ Nobody joins without an invitation, and a visitor sees nothing but the sign-in f
 - It also does if a namesake was ruled out, and one of its waiting corrections would leave it among those that remain. The caution names that place and where it's recorded. Each correction is judged by itself, and counts even while it can't be approved, as when its office has closed.
 - Lookups aren't saved on the server. One is kept in the page's address, and follows the directory as it changes.
 - The directory shows each place's office to every clerk, so that they can correct it. Only a lookup gives an answer.
+- The directory writes "or" before a place's nicknames, and "formerly" before its old names.
 
 ### Changes
 - An editor's own change takes effect at once, with no second editor, and is recorded like any other.
@@ -72,3 +79,17 @@ Nobody joins without an invitation, and a visitor sees nothing but the sign-in f
 - A row with a town and no kind is a village. A row with neither is a mistake, also where the columns are missing.
 - Importing a file again may bring back places that were since corrected or taken out of lookups. The import screen warns of that.
 - The sample can only be loaded while there are no places or offices.
+
+### Files of corrections
+- A download has every place that the directory's search and filters let through, in its order. Its columns are `ref`, the import's eight and `listed`. One of over 1 MB is refused, and a file that's brought back may have 2 MB.
+- A `ref` stands for the place and its office's name as they were downloaded. It never expires, and any editor may bring it back. One that's been altered is unknown.
+- A cell that a spreadsheet would run as a formula, or change as a number, is downloaded with a ' before it. It reads the same with or without that.
+- A nickname or old name that has a semicolon is downloaded in quotes. In an edited cell it stays one name while it's left like that.
+- Only a cell that differs from the download counts. It's read as in an import, and follows a correction's rules. One that reads as what was downloaded, as "leyte" does for Leyte, changes nothing and never clashes.
+- An emptied cell makes its detail blank, and so does one that's missing from the end of a row. An emptied kind is read as in an import. Rows and columns may be reordered or left out, apart from `ref`, and empty ones are skipped.
+- An edited detail clashes if it has since been changed to a different value from the file's. Its whole row is left out unless the editor ticks it. Nicknames and old names merge, and never clash. A clash shows each office under its present name.
+- A tick is for the place as it was shown, so it's dropped if the place changes again. Ticking brings the preview up to date, and the editor is told if that changes it.
+- A row is a mistake if its `ref` is blank or unknown, an earlier row has its place, its `listed` is neither yes nor no, it has a cell under no column, or a correction would refuse it. That goes for a clash too, ticked or not. An unedited detail is never a mistake. Each row is listed for its first mistake, and a file with any can't be confirmed.
+- Duplicates are judged on the directory as confirming would leave it, so without the clashes that aren't ticked.
+- If a place that would change has changed since the preview, even if it was changed back, or a row has become a mistake, confirming changes nothing and brings a fresh preview. So it does if the file would now make any other change.
+- Each changed place gets one correction, as the editor's own, with the file's note. Waiting changes go on waiting.
