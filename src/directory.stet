@@ -12,7 +12,8 @@ import ./state { State }
 pub data DirectoryRow {
   id: Text,
   name: Text,
-  other_names: Text,
+  former_names: Text,
+  nicknames: Text,
   kind: Text,
   town: Text,
   province: Text,
@@ -46,7 +47,8 @@ fn DirectoryRow.new(db: State, id: Str, entry: Entry) -> DirectoryRow {
   DirectoryRow {
     id,
     name: entry.name,
-    other_names: (entry.former_names() + entry.nicknames).join(", "),
+    former_names: entry.former_names().join(", "),
+    nicknames: entry.nicknames.join(", "),
     kind: entry.kind.label,
     town: if entry.kind is :town { entry.name } else { entry.town else "" },
     province: entry.province?.label else "",
@@ -95,6 +97,7 @@ fn Filters.admit(self, entry: Entry, row: DirectoryRow) -> Bool {
 
 fn has_words(row: DirectoryRow, words: [Text]) -> Bool {
   // The comma keeps a place that's only called Bo from reading as a barrio.
-  searched = spelling.key("{row.name}, {row.other_names} {row.town} {row.province}")
+  searched =
+    spelling.key("{row.name}, {row.former_names}, {row.nicknames} {row.town} {row.province}")
   words.all(word => searched.contains(word))
 }

@@ -39,6 +39,22 @@ test "the directory's search finds a place that's only called Bo, and a Bo. as B
   })
 }
 
+test "the directory tells an old name from a nickname, and finds a place by either" {
+  play(() => {
+    editor = signed_in("admin")
+    _ = (
+      add(editor, Entry { name: "Ipil", nicknames: ["Ibaba", "Sentro"] }),
+      add(editor, Entry { name: "Mabini", old_names: ["San Isidro"] }),
+      add(editor, Entry { name: "Rizal", nicknames: ["Ilaya"], old_names: ["Luna", "Tabuk"] }),
+    )
+
+    expect editor.open_tab("/places").texts(css("tbody small"))
+      == ["or Ibaba, Sentro", "formerly San Isidro", "or Ilaya · formerly Luna, Tabuk"]
+    expect names(editor.open_tab("/places?search=tabuk+ilaya")) == ["Rizal"]
+    expect names(editor.open_tab("/places?search=formerly")) == []
+  })
+}
+
 test "the places that need attention can be picked out, as after an office closes" {
   play(() => {
     editor = with_sample()

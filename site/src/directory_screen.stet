@@ -90,7 +90,16 @@ view DirectoryScreen(
   </data_table.DataTable>
 }
 
+fn other_names_of(row: DirectoryRow) -> List<Text> {
+  var names = List<Text>()
+  if not row.nicknames.is_empty() { names.push("or {row.nicknames}") }
+  if not row.former_names.is_empty() { names.push("formerly {row.former_names}") }
+  names
+}
+
 view NameCell(row: DirectoryRow) {
+  live other_names = other_names_of(row)
+
   <a class="row-link" href="/places/{row.id}">{row.name}</a>
-  if not row.other_names.is_empty() { " " <small class="muted">"or {row.other_names}"</small> }
+  if not @other_names.is_empty() { " " <small class="muted">{@other_names.join(" · ")}</small> }
 }
