@@ -1,5 +1,6 @@
 /* A change, and the parts of an entry */
 .changes { max-width: 52rem }
+.changes:has(> .empty) { max-width: none }
 .change { display: grid; gap: .9rem; overflow-wrap: anywhere }
 .change > *, .change > header > div > * { max-width: none; margin: 0 }
 .change > header { display: flex; align-items: start; justify-content: space-between; gap: 1rem }

@@ -139,3 +139,12 @@ test "the queue says that nothing is waiting only if its first page is empty" {
     }
   })
 }
+
+test "with nothing waiting, a wide screen says so in its middle" {
+  play(() => {
+    tab = signed_in("admin").open_tab("/changes")
+    tab.resize(1600, 700)
+    (message, page) = (tab.bounding_box(css(".empty")), tab.bounding_box(css("main")))
+    expect ((message.x + message.width / 2.0) - (page.x + page.width / 2.0)).abs() < 1.0
+  })
+}
