@@ -101,7 +101,7 @@ fn set_up_users(name: Str) -> Customer {
     staff: [copy admin, copy editor],  // They may see every user's data.
     staff_only: [
       "/_calls/people/*", "/_calls/offices/add", "/_calls/offices/update", "/_calls/review/*",
-      "/_calls/importing/*",
+      "/_calls/importing/*", "/_calls/spreadsheet/*",
     ],
     refused: [
       (signed_out, only_for_members),

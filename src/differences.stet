@@ -39,7 +39,7 @@ fn joined(names: [Name]) -> Text? {
 }
 
 // One name mustn't read as two.
-fn quoted_if_needed(name: Name) -> Text {
+pub fn quoted_if_needed(name: Name) -> Text {
   if name.has(';') or name.has('"') { "\"" + name.replace("\"", "\"\"") + "\"" } else { Text(name) }
 }
 

@@ -26,6 +26,18 @@ pub DirectoryRow is fields.Fields
 export query size(_: User, db: State) -> Int { db.places.size() }
 
 export query list(_: User, db: State, query: Query) -> ServerPage<DirectoryRow> {
+  rows = admitted(db, query)
+  page = query.page_of(positions_in_order(rows, query))
+  ServerPage { rows: page.rows.map(i => copy rows[i]), total: page.total, query: page.query }
+}
+
+// The ids of the places on all of the query's pages.
+pub fn all_ids(db: State, query: Query) -> List<Text> {
+  rows = admitted(db, query)
+  positions_in_order(rows, query).map(i => copy rows[i].id)
+}
+
+fn admitted(db: State, query: Query) -> List<DirectoryRow> {
   filters = Filters(query)
   var rows = List<DirectoryRow>()
   for saved in db.places.all() {
@@ -34,12 +46,15 @@ export query list(_: User, db: State, query: Query) -> ServerPage<DirectoryRow> 
     if filters.admit(entry, row) { rows.push(row) }
   }
 
+  rows
+}
+
+fn positions_in_order(rows: [DirectoryRow], query: Query) -> List<Int> {
   order = query.order("name")
   keys = rows.map(row => sort_key(row, order.field))
   var positions = List.filled_by(rows.size, i => i).sorted_by(i => keys[i][..])
   if order.is_descending { positions.reverse() }
-  page = query.page_of(positions)
-  ServerPage { rows: page.rows.map(i => copy rows[i]), total: page.total, query: page.query }
+  positions
 }
 
 fn DirectoryRow.new(db: State, id: Str, entry: Entry) -> DirectoryRow {

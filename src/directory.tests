@@ -6,6 +6,7 @@ import ./importing { with_sample }
 import ./main { play }
 import ./offices { add_office, close_office }
 import ./proposals { add, entry_of, village }
+import ./spreadsheet { Sheet }
 
 with scenarios, test_tabs
 
@@ -70,6 +71,17 @@ test "the places that need attention can be picked out, as after an office close
     expect tab.texts(css("[aria-label$='nearest to Ormoc']")) == ["3"]
     tab.click("Places nearest to Lucena")
     expect tab.texts(css("tbody td:nth-child(3)")) == ["Lopez"]
+  })
+}
+
+test "an editor downloads the places that the directory is showing" {
+  play(() => {
+    tab = with_sample().open_tab("/places?search=san+isidro&filter=province:isabela")
+    tab.click("Download")
+    [file] = tab.downloads() else panic("there's one download")
+    expect file.name == "places.csv" and file.body.starts_with("\u{feff}ref,")
+    expect Sheet.read(file.text()).column("name") == ["Bagong Silang", "San Isidro"]
+    expect not joined("carlo").open_tab("/places").is_visible("Download")
   })
 }
 

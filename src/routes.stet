@@ -14,6 +14,7 @@ import ./places
 import ./proposals
 import ./reset
 import ./review
+import ./spreadsheet
 import ./suggestions
 import ./state { database }
 
@@ -38,6 +39,7 @@ pub fn add(edit router: backend.Router) {
   proposals.add_routes(edit router)
   reset.add_routes(edit router)
   review.add_routes(edit router)
+  spreadsheet.add_routes(edit router)
   suggestions.add_routes(edit router)
   backend.add_sign_out(edit router, database)
   router.background(() => account_mail.send_codes(database))

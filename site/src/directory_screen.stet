@@ -1,4 +1,5 @@
 // Every place, to browse, and to find the entries that need work.
+import browser
 import icons { Icon }
 import extra/data_table { Column, FilterOption, Query }
 import ../../share/gaps { Gap }
@@ -6,6 +7,7 @@ import ../../share/provinces { Province }
 import ../../src/account
 import ../../src/directory { DirectoryRow }
 import ../../src/offices { ListedOffice }
+import ../../src/spreadsheet
 import ./layout { Shell }
 
 fn columns(all_offices: [ListedOffice]) -> List<Column> {
@@ -72,6 +74,15 @@ view DirectoryScreen(
     </hgroup>
     <div class="row">
       if @me.is_editor {
+        <button
+          on.click={
+            text = await Server.spreadsheet.download(@query)
+            Files.download(File([text], "places.csv"))
+          }
+        >
+          <Icon name={icons.download}/>
+          "Download"
+        </button>
         <a class="button" href="/import"><Icon name={icons.upload}/>"Import"</a>
       }
       <a class="button primary" href="/places/new"><Icon name={icons.plus}/>"Add a place"</a>

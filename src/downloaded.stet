@@ -1,0 +1,64 @@
+// A place as a download has it: its cells, and the ref by which they're known when it comes back.
+import codec
+import sha256
+import ../share/entries { Entry, Name }
+import ./differences
+import ./records { Place }
+import ./state { State }
+
+// The columns that follow `ref`.
+pub table Column | heading: Str {
+  place_name     | "name"
+  kind           | "kind"
+  town           | "town"
+  province       | "province"
+  landmark       | "landmark"
+  nicknames      | "nicknames"
+  old_names      | "old names"
+  office         | "office"
+  listed         | "listed"
+}
+
+pub fn headings() -> List<Text> { ["ref"] + Column.all.map(column => Text(column.heading)) }
+
+pub fn row_for(db: State, place: Place) -> List<Text> {
+  office = office_cell(db, place.entry)
+  [ref_for(place.change_id, mark_of(office))]
+    + Column.all.map(column => cell_of(place.entry, column) else copy office)
+}
+
+// This is none for the office, whose name isn't in the entry.
+fn cell_of(entry: Entry, column: Column) -> Text? {
+  match column {
+    :place_name => Text(entry.name)
+    :kind => Text(entry.kind.name)
+    :town => Text(entry.kind.town_if_any(entry.town) else "")
+    :province => Text(entry.province?.label else "")
+    :landmark => Text(entry.landmark else "")
+    :nicknames => entry.nicknames.map(written).join("; ")
+    :old_names => entry.old_names.map(written).join("; ")
+    :office => none
+    :listed => Text(if entry.is_listed { "yes" } else { "no" })
+  }
+}
+
+// One name among several. Only a semicolon would make it read as two.
+pub fn written(name: Name) -> Text {
+  if name.has(';') { differences.quoted_if_needed(name) } else { Text(name) }
+}
+
+fn office_cell(db: State, entry: Entry) -> Text {
+  id = entry.office_id else return ""
+  office = db.offices.get(id) else panic("an office is never deleted")
+  office.name.trim()
+}
+
+// The change that made an entry says what it was, but nothing keeps an office's earlier names, so a
+// ref has a mark of the one that it had. Its last part shows up a ref that has been altered, as by
+// a spreadsheet's fill handle.
+fn ref_for(change_id: Str, office_mark: Str) -> Text {
+  start = "p-{change_id}-{office_mark}"
+  "{start}-{mark_of(start)[..4]}"
+}
+
+fn mark_of(text: Str) -> Text { codec.hex(sha256.sha256(text)[..8]) }

@@ -1,0 +1,31 @@
+// Correcting many places at once: an editor downloads them, edits the file and brings it back.
+import calls
+import csv
+import extra/data_table { Query }
+import server/backend { Staff }
+import ./access
+import ./directory
+import ./downloaded
+import ./state { State }
+
+const max_download_bytes = 1_000_000
+
+// Excel needs this to show accents properly.
+const byte_order_mark = "\u{feff}"
+
+// The text of a CSV file, with the places on all of the query's pages.
+export query download(_: Staff, db: State, query: Query) -> Text {
+  headings = downloaded.headings()
+  var writer = csv.Writer.for_people(',', List.filled(headings.size, csv.ColumnFormat.words))
+  writer.write_row(headings)
+  for id in directory.all_ids(db, query) {
+    writer.write_row(downloaded.row_for(db, access.place(db, id)))
+    if byte_order_mark.size + writer.pending_bytes() > max_download_bytes {
+      fail calls.invalid(
+        "That download would be over 1 MB. Use narrower filters, such as one province."
+      )
+    }
+  }
+
+  byte_order_mark + writer.take_text()
+}
