@@ -62,3 +62,25 @@ fn ref_for(change_id: Str, office_mark: Str) -> Text {
 }
 
 fn mark_of(text: Str) -> Text { codec.hex(sha256.sha256(text)[..8]) }
+
+pub data Downloaded { place_id: Text, entry: Entry, office_mark: Text }
+
+// Returns none if no download could have had this ref.
+pub fn by_ref(db: State, ref: Str) -> Downloaded? {
+  [_, change_id, office_mark, _] = ref.split('-').list() else return none
+  if ref != ref_for(change_id, office_mark) { return none }
+  change = try db.changes.get(change_id)
+  :approved(approval) = change.outcome else return none
+  Downloaded { place_id: change.proposal.place_id, entry: approval.after, office_mark }
+}
+
+// The column's cell, if the row has one and it isn't as it was downloaded.
+pub fn Downloaded.edited(self, cells: Map<Column, Text>, column: Column) -> Text? {
+  cell = try cells.get(column)
+  is_the_same = match cell_of(@entry, column) {
+    some(was) => cell == was.trim()
+    none => mark_of(cell) == @office_mark
+  }
+
+  if is_the_same { none } else { copy cell }
+}

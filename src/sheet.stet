@@ -19,9 +19,8 @@ pub data Row { number: Int, entry: Entry }
 
 pub fn read(db: State, text: Str) -> List<Row> {
   var reader = csv.reader(text, ',')
-  if not next_row(edit reader) { fail refusal("That file is empty.") }
-  header = reader.row.map(cell => cell.trim().lower_ascii())
-  check_header(header)
+  header = read_header(edit reader)
+  check_header(header, columns)
 
   office_ids = OfficeIds(db)
   var rows = List<Row>()
@@ -43,17 +42,22 @@ pub fn read(db: State, text: Str) -> List<Row> {
   rows
 }
 
-fn next_row(edit reader: csv.Reader) -> Bool {
+pub fn read_header(edit reader: csv.Reader) -> List<Text> {
+  if not next_row(edit reader) { fail refusal("That file is empty.") }
+  reader.row.map(cell => cell.trim().lower_ascii())
+}
+
+pub fn next_row(edit reader: csv.Reader) -> Bool {
   reader.next() catch e { fail refusal("That file isn't CSV: {e}.") }
 }
 
-fn refusal(message: Str) -> calls.CallError { calls.invalid(message, field: "file") }
+pub fn refusal(message: Str) -> calls.CallError { calls.invalid(message, field: "file") }
 
 // A column that's misspelled would otherwise leave that detail blank in every place.
-fn check_header(header: [Text]) {
+pub fn check_header(header: [Text], known: [Text]) {
   for column in header {
-    if not columns.has(column) {
-      fail refusal("“{column.first_bytes(40)}” isn't a column. They are: {columns.join(", ")}.")
+    if not known.has(column) {
+      fail refusal("“{column.first_bytes(40)}” isn't a column. They are: {known.join(", ")}.")
     }
 
     if header.count(other => other == column) > 1 {
@@ -75,19 +79,21 @@ fn entry_from(cells: Cells, office_ids: OfficeIds) -> Entry {
   Entry {
     name: name_from(cells.get("name") else fail calls.invalid("It has no name.")),
     town: cells.get("town").map(cell => name_from(cell)),
-    province: cells.get("province").map(cell => {
-      Province.named(cell)
-        else fail calls.invalid("There's no province called “{cell.first_bytes(80)}”.")
-    }),
+    province: cells.get("province").map(cell => province_from(cell)),
     landmark: cells.get("landmark").map(cell => name_from(cell)),
     nicknames: names_from(cells.get("nicknames") else ""),
     old_names: names_from(cells.get("old names") else ""),
     office_id: cells.get("office").map(cell => office_from(cell, office_ids)),
-    kind: kind_from(cells),
+    kind: kind_from(cells.get("kind") else "", has_town: cells.has("town")),
   }
 }
 
-fn office_from(cell: Str, office_ids: OfficeIds) -> Text {
+pub fn province_from(cell: Str) -> Province {
+  Province.named(cell)
+    else fail calls.invalid("There's no province called “{cell.first_bytes(80)}”.")
+}
+
+pub fn office_from(cell: Str, office_ids: OfficeIds) -> Text {
   name = cell.first_bytes(80)
   match office_ids.named(cell) {
     [id] => copy id
@@ -97,25 +103,22 @@ fn office_from(cell: Str, office_ids: OfficeIds) -> Text {
 }
 
 // A kind is never blank on record, so a wrong guess would let a true answer rule the place out.
-fn kind_from(cells: Cells) -> Kind {
-  cell = cells.get("kind") else {
-    if cells.has("town") { return :village }
-    fail calls.invalid("It has no town, so give its kind: “village” or “town”.")
-  }
-
+pub fn kind_from(cell: Str, has_town: Bool) -> Kind {
   match cell.lower_ascii() {
+    "" if has_town => :village
+    "" => fail calls.invalid("It has no town, so give its kind: “village” or “town”.")
     "village" | "barangay" | "sitio" => :village
     "town" | "municipality" | "city" => :town
     else => fail calls.invalid("Its kind has to be “village” or “town”.")
   }
 }
 
-fn name_from(cell: Str) -> Name {
+pub fn name_from(cell: Str) -> Name {
   Name.of(Text(cell)) else fail calls.invalid(
     "“{cell.first_bytes(80)}” isn't a name of up to 80 characters. If it isn't known, leave it blank."
   )
 }
 
-fn names_from(cell: Str) -> List<Name> {
+pub fn names_from(cell: Str) -> List<Name> {
   cell.split(';').list().filter(part => not part.is_blank()).map(part => name_from(part))
 }

@@ -15,10 +15,14 @@ const byte_order_mark = "\u{feff}"
 
 // The text of a CSV file, with the places on all of the query's pages.
 export query download(_: Staff, db: State, query: Query) -> Text {
+  file_of(db, directory.all_ids(db, query))
+}
+
+pub fn file_of(db: State, ids: [Text]) -> Text {
   headings = downloaded.headings()
   var writer = csv.Writer.for_people(',', List.filled(headings.size, csv.ColumnFormat.words))
   writer.write_row(headings)
-  for id in directory.all_ids(db, query) {
+  for id in ids {
     writer.write_row(downloaded.row_for(db, access.place(db, id)))
     if byte_order_mark.size + writer.pending_bytes() > max_download_bytes {
       fail calls.invalid(

@@ -13,11 +13,8 @@ const max_other_names = 12
 // Returns the entry without stray spaces or repeated names, or refuses it. `was` is the entry that
 // it corrects, whose office may have closed since.
 pub fn vetted(db: State, entry: Entry, was: Entry?) -> Entry {
-  if entry.nicknames.size > max(max_other_names, was?.nicknames.size else 0)
-      or entry.old_names.size > max(max_other_names, was?.old_names.size else 0) {
-    fail calls.invalid("A place can have up to {max_other_names} nicknames, and as many old names.")
-  }
-
+  check_count(entry.nicknames, was?.nicknames else [])
+  check_count(entry.old_names, was?.old_names else [])
   check_office(db, was, entry)
   Entry {
     ..entry,
@@ -26,6 +23,12 @@ pub fn vetted(db: State, entry: Entry, was: Entry?) -> Entry {
     landmark: entry.landmark.map(tidy),
     nicknames: tidy_all(entry.nicknames, was?.nicknames else []),
     old_names: tidy_all(entry.old_names, was?.old_names else []),
+  }
+}
+
+pub fn check_count(names: [Name], saved: [Name]) {
+  if names.size > max(max_other_names, saved.size) {
+    fail calls.invalid("A place can have up to {max_other_names} nicknames, and as many old names.")
   }
 }
 
@@ -45,12 +48,12 @@ pub fn check_office(db: State, current: Entry?, entry: Entry) {
   }
 }
 
-fn tidy(name: Name) -> Name {
+pub fn tidy(name: Name) -> Name {
   Name.of(unicode.words(name).join(" ")) else panic("dropping spaces leaves a name's letters")
 }
 
 // Two `saved` names may have come to be spellings of one, and a correction mustn't drop either.
-fn tidy_all(names: [Name], saved: [Name]) -> List<Name> {
+pub fn tidy_all(names: [Name], saved: [Name]) -> List<Name> {
   var distinct = List<Name>()
   for name in names {
     is_repeat = if saved.has(name) { distinct.has(name) } else { has_name(distinct, name) }
