@@ -8,8 +8,8 @@ pub data Part { key label: Text, value: Text? }
 // `overrides` says that someone else changed this part after the correction was proposed.
 pub data Difference { key label: Text, before: Text?, after: Text?, overrides: Bool = false }
 
-// Every entry has the same parts, in the same order.
-fn parts(db: State, entry: Entry) -> List<Part> {
+// Every entry has the same parts, in the order of a download's columns.
+pub fn parts(db: State, entry: Entry) -> List<Part> {
   Entry { name, kind, town, province, landmark, nicknames, old_names: _, office_id, is_listed } =
     entry
   [

@@ -12,6 +12,13 @@ pub fn add_office(editor: TestClient, name: Str) -> Text {
 
 pub fn close_office(editor: TestClient, name: Str) { set_open(editor, name, false) }
 
+pub fn rename_office(editor: TestClient, name: Str, new_name: office.OfficeName) {
+  listed = editor.send(Server.offices.list()).first_where(it => it.office.name == name)
+    else panic("there's no such office")
+  renamed = Office { ..listed.office, name: new_name }
+  _ = editor.send(Server.offices.update(listed.id, Edit.of(listed.office, renamed)))
+}
+
 pub fn set_open(editor: TestClient, name: Str, is_open: Bool) {
   all = editor.send(Server.offices.list())
   listed = all.first_where(it => it.office.name == name) else panic("there's no such office")

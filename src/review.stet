@@ -14,6 +14,9 @@ import ./vetting
 // A proposal is never rewritten, so all that an approval depends on is the entry that it changes.
 pub data Case { change_id: Text, current: Entry? }
 
+// One of several changes that an editor makes together, and the place that it was worked out from.
+pub data Correction { place_id: Text, before: Place, after: Entry }
+
 // allow(mass-assignment): the entry is only compared
 export mutation approve(_: Staff, edit db: State, edit tx: Tx, seen: Seen<Case>) {
   spec case = seen.value

@@ -39,7 +39,9 @@ pub fn add(edit router: backend.Router) {
   proposals.add_routes(edit router)
   reset.add_routes(edit router)
   review.add_routes(edit router)
-  spreadsheet.add_routes(edit router)
+
+  // In JSON, a byte of a 2 MB file may take six, and its ticks come with it.
+  router.with(http.Options { max_body: 14_000_000 }, group => spreadsheet.add_routes(edit group))
   suggestions.add_routes(edit router)
   backend.add_sign_out(edit router, database)
   router.background(() => account_mail.send_codes(database))

@@ -3,9 +3,14 @@ import calls
 import csv
 import extra/data_table { Query }
 import server/backend { Staff }
+import ../share/files
 import ./access
 import ./directory
 import ./downloaded
+import ./edits
+import ./planning { Plan }
+import ./previews { Preview }
+import ./sheet
 import ./state { State }
 
 const max_download_bytes = 1_000_000
@@ -32,4 +37,14 @@ pub fn file_of(db: State, ids: [Text]) -> Text {
   }
 
   byte_order_mark + writer.take_text()
+}
+
+// `file` is the text of a download that has come back, and `ticks` are the clashes to take.
+export query preview(_: Staff, db: State, file: Text, ticks: List<Text>) -> Preview {
+  Preview(db, plan_for(db, file, ticks))
+}
+
+fn plan_for(db: State, file: Str, ticks: [Text]) -> Plan {
+  if file.size > files.max_file_bytes { fail sheet.refusal(files.too_large) }
+  planning.plan(db, edits.read(file), ticks)
 }

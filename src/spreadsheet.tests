@@ -37,6 +37,24 @@ pub fn Sheet.column(self, heading: Str) -> List<Text> {
   @rows[1..].map(row => copy row[at])
 }
 
+// `number` is the row's, as a spreadsheet shows it.
+pub fn Sheet.setting(self, number: Int, heading: Str, cell: Str) -> Sheet {
+  var edited = copy self
+  at = @rows[0].find(Text(heading)) else panic("there's no such column")
+  edited.rows[number - 1][at] = Text(cell)
+  edited
+}
+
+pub fn Sheet.text(self) -> Text {
+  var writer = csv.Writer.for_programs(',')
+  for row in @rows { writer.write_row(row) }
+  writer.take_text()
+}
+
+pub fn Sheet.preview(self, editor: TestClient, ticks: List<Text> = []) -> Preview {
+  editor.send(Server.spreadsheet.preview(@text(), ticks))
+}
+
 test "a download has a ref, the import's columns and whether each place is listed" {
   play(() => {
     leyte = Leyte()

@@ -117,6 +117,16 @@ pub fn is_duplicate(db: State, place_id: Str, current: Entry?, entry: Entry) -> 
   false
 }
 
+// The same, for one of several places that changed together. Two changes that would each make the
+// copy alone mustn't excuse one another, as when both take away a landmark.
+pub fn has_become_a_duplicate(before: State, after: State, place_id: Str) -> Bool {
+  earlier = before.places.get(place_id)?.entry
+  entry = after.places.get(place_id)?.entry else return false
+  is_duplicate(after, place_id, none, entry)
+    and (is_duplicate(after, place_id, earlier, entry)
+      or is_duplicate(before, place_id, earlier, entry))
+}
+
 // Two entries with blanks may well be two places. To refuse one would hide it from lookups, and
 // give its money to the other's office, so those are only the same if nothing at all differs.
 fn is_same_place(entry: Entry, other: Entry) -> Bool {

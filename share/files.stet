@@ -1,0 +1,4 @@
+// A file of corrections, which may have grown since it was downloaded.
+pub const max_file_bytes = 2_000_000
+
+pub const too_large = "That file is over 2 MB. Split it, and bring back one part at a time."

@@ -1,0 +1,183 @@
+import extra/data_table { Query }
+import server/scenarios { TestClient }
+import ../share/office { OfficeName }
+import ./account { joined }
+import ./edits { directory_with, ref_in }
+import ./main { play }
+import ./offices { add_office, close_office, rename_office }
+import ./previews { Clash, Preview }
+import ./proposals { add, amend, entry_of, village }
+import ./spreadsheet { Leyte, Sheet }
+
+with scenarios
+
+// Each row that changes or clashes, with what it would change.
+pub fn said_by(preview: Preview) -> List<Text> {
+  preview.rows.map(row => {
+    changes = row.differences.map(it => "{it.label} {it.before else "-"} > {it.after else "-"}")
+    "{row.number}{if row.clashes.is_empty() { "" } else { " clashes" }}: {changes.join(", ")}"
+  })
+}
+
+pub fn mistakes_in(preview: Preview) -> List<Text> {
+  preview.mistakes.map(mistake => "{mistake.number}: {mistake.reason}")
+}
+
+pub fn has_nothing_to_change(preview: Preview) -> Bool {
+  preview.rows.is_empty() and preview.mistakes.is_empty() and preview.to_change == 0
+}
+
+test "an unedited file changes nothing, whatever has happened to places and offices" {
+  play(() => {
+    leyte = Leyte()
+    editor = leyte.editor
+    _ = add(editor, Entry {
+      ..village("Santo Niño", "Palo", :leyte),
+      landmark: "=1+1",
+      nicknames: ["Luma; Bago"],
+    })
+
+    sheet = Sheet.downloaded(editor)
+    expect sheet.rows.all(row => row.all(cell => not cell.starts_with("=")))
+    amend(editor, leyte.luna, entry => entry.name = "Mabini")
+    rename_office(editor, "North", "North Pier")
+    rename_office(editor, "South", "North")
+    close_office(editor, "North Pier")
+    expect has_nothing_to_change(sheet.preview(editor)) and sheet.preview(editor).staying == 4
+    expect said_by(sheet.setting(5, "town", "Tanauan").preview(editor))
+      == ["5: Town Palo > Tanauan"]
+  })
+}
+
+test "a file doesn't change a place just to tidy what an earlier release saved" {
+  db = directory_with(Entry { name: "Palo", kind: :town, town: "Jaro", nicknames: ["Uno", "Dos"] })
+  cells = each(",Uno; Dos", ",Dos; Uno", "Dulag,Uno; Dos")
+  expect plan(db, edits.read("ref,town,nicknames\n{ref_in(db)},{cells}"), []) == Plan { staying: 1 }
+}
+
+test "a detail that the file and someone else have changed differently is a clash" {
+  play(() => {
+    leyte = Leyte()
+    editor = leyte.editor
+    sheet = Sheet.downloaded(editor)
+      .setting(2, "landmark", "Pier")
+      .setting(2, "office", "North")
+      .setting(3, "office", "South")
+    amend(editor, leyte.dulag, entry => entry.landmark = "School")
+    amend(editor, leyte.luna, entry => entry.landmark = "Market")
+    preview = sheet.preview(editor)
+    expect said_by(preview) == [
+      "2 clashes: Landmark Market > Pier, Payout office South > North",
+      "3: Payout office North > South",
+    ]
+
+    expect preview.rows[0].clashes
+      == [Clash { label: "Landmark", downloaded: none, present: "Market", in_file: "Pier" }]
+    expect (preview.staying, preview.to_change) == (1, 1)
+
+    ticks = [copy preview.rows[0].tick]
+    expect sheet.preview(editor, ticks).to_change == 2
+    amend(editor, leyte.luna, entry => entry.landmark = "Plaza")
+    expect sheet.preview(editor, ticks).to_change == 1
+    amend(editor, leyte.luna, entry => entry.landmark = "Pier")
+    expect said_by(sheet.preview(editor))[0] == "2: Payout office South > North"
+  })
+}
+
+test "a clash names its detail" {
+  play(() => {
+    leyte = Leyte()
+    (sheet, east) = (Sheet.downloaded(leyte.editor), add_office(leyte.editor, "East"))
+    amend(leyte.editor, leyte.luna, entry => {
+      entry = Entry {
+        ..village("Rizal", "Jaro", :abra, east),
+        landmark: "Pier",
+        nicknames: ["Uno"],
+      }
+    })
+
+    row = "Mabini,,Cebu,Market,Dos,Tabuk,North"
+    header = "ref,name,town,province,landmark,nicknames,old names,office"
+    preview = Sheet.read("{header}\n{sheet.column("ref")[0]},{row}").preview(leyte.editor)
+    expect preview.rows[0].clashes == [
+      Clash { label: "Name", downloaded: "Luna", present: "Rizal", in_file: "Mabini" },
+      Clash { label: "Town", downloaded: "Palo", present: "Jaro", in_file: none },
+      Clash { label: "Province", downloaded: "Leyte", present: "Abra", in_file: "Cebu" },
+      Clash { label: "Landmark", downloaded: none, present: "Pier", in_file: "Market" },
+      Clash { label: "Payout office", downloaded: "South", present: "East", in_file: "North" },
+    ]
+
+    expect said_by(preview)[0]
+      .contains("Nicknames Uno > Uno; Dos, Old names Luna > Luna; Rizal; Tabuk")
+  })
+}
+
+test "a closed office is a mistake only where the file would newly give it" {
+  play(() => {
+    leyte = Leyte()
+    sheet = Sheet.downloaded(leyte.editor)
+      .setting(2, "landmark", "Pier")
+      .setting(3, "office", "South")
+      .setting(4, "office", "South")
+    amend(leyte.editor, leyte.dulag, entry => entry.office_id = leyte.south)
+    close_office(leyte.editor, "South")
+    preview = sheet.preview(leyte.editor)
+    expect mistakes_in(preview) == ["4: South has closed."]
+    expect said_by(preview) == ["2: Landmark - > Pier"] and preview.staying == 1
+  })
+}
+
+test "two downloads of one place can't both be in a file, and nor can a made-up ref" {
+  play(() => {
+    leyte = Leyte()
+    first = Sheet.downloaded(leyte.editor).column("ref")
+    amend(leyte.editor, leyte.luna, entry => entry.landmark = "Pier")
+    second = Sheet.downloaded(leyte.editor).column("ref")
+    file = "ref,listed\n{first[0]},maybe\n{second[0]},yes\n{leyte.jaro},yes\n{first[1]},yes,x"
+    expect mistakes_in(Sheet.read(file).preview(leyte.editor)) == [
+      "2: Its “listed” has to be “yes” or “no”.",
+      "3: Row 2 already has this place.",
+      "4: Its ref is unknown. Leave each ref as it was downloaded.",
+      "5: It has a cell that's under no column.",
+    ]
+  })
+}
+
+fn rows_with_mistakes(preview: Preview) -> List<Int> { preview.mistakes.map(it => it.number) }
+
+test "two rows can't make twins between them" {
+  play(() => {
+    leyte = Leyte()
+    amend(leyte.editor, leyte.jaro, entry => entry.town = "Dulag")
+    cell = each("", "Pier")
+    sheet = Sheet.downloaded(leyte.editor).setting(3, "landmark", cell).setting(4, "landmark", cell)
+    expect rows_with_mistakes(sheet.preview(leyte.editor)) == [3, 4]
+  })
+}
+
+test "a duplicate is the mistake of the row that makes it, and depends on the ticks" {
+  play(() => {
+    leyte = Leyte()
+    editor = leyte.editor
+    _ = add(editor, village("Luna", "Jaro", :leyte))
+    moved = Sheet.downloaded(editor).setting(2, "town", "Palo")
+    expect rows_with_mistakes(moved.setting(3, "office", "North").preview(editor)) == [2]
+
+    swapped = moved.setting(3, "town", "Jaro").setting(3, "office", "North")
+    amend(editor, leyte.luna, entry => entry.office_id = none)
+    preview = swapped.preview(editor)
+    expect rows_with_mistakes(preview) == [2]
+    expect rows_with_mistakes(swapped.preview(editor, [copy preview.rows[1].tick])) == []
+  })
+}
+
+test "a file may have 2 MB, even if each byte of it has to be escaped" {
+  set_time_limit(2m)
+  play(() => {
+    editor = Leyte().editor
+    file = "ref\n" + "\u{1}".repeat(1_999_996)
+    expect editor.send(Server.spreadsheet.preview(file, [])).mistakes.size == 1
+    expect editor.send(Server.spreadsheet.preview(file + "x", [])) fails e
+      and e.message.starts_with("That file is over 2 MB.")
+  })
+}

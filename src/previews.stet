@@ -1,0 +1,49 @@
+// A file's plan, in words.
+import ./differences { Difference }
+import ./planning { EditedRow, Mistake, Plan }
+import ./state { State }
+import ./summaries { Summary }
+
+// A detail that the file and someone else have both changed. A value is none if it's blank.
+pub data Clash { key label: Text, downloaded: Text?, present: Text?, in_file: Text? }
+
+// `differences` is what the row would change, and `tick` is what to send for a clash to be taken.
+pub data ShownRow {
+  number: Int,
+  place: Summary,
+  differences: List<Difference>,
+  clashes: List<Clash>,
+  tick: Text,
+}
+
+// `to_change` counts the places that confirming would change, with the clashes that are ticked.
+pub data Preview { rows: List<ShownRow>, staying: Int, mistakes: List<Mistake>, to_change: Int }
+
+pub fn Preview.new(db: State, plan: Plan) -> Preview {
+  Preview {
+    rows: plan.edited.map(row => shown(db, row)),
+    staying: plan.staying,
+    mistakes: plan.mistakes,
+    to_change: plan.corrections.size,
+  }
+}
+
+fn shown(db: State, row: EditedRow) -> ShownRow {
+  present = row.correction.before.entry
+  ShownRow {
+    number: row.number,
+    place: Summary(row.correction.place_id, present),
+    differences: differences.between(db, present, row.correction.after, none),
+    clashes: row.clashes.map(column => {
+      at = Int(column)
+      now = copy differences.parts(db, present)[at]
+      Clash {
+        label: now.label,
+        downloaded: differences.parts(db, row.was)[at].value,
+        present: now.value,
+        in_file: differences.parts(db, row.wanted)[at].value,
+      }
+    }),
+    tick: row.correction.before.change_id,
+  }
+}
