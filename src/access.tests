@@ -9,6 +9,7 @@ import ./offices { add_office }
 import ./people { invited }
 import ./proposals { add, village }
 import ./review
+import ./spreadsheet
 
 // This fails if a user can see or change what's another's, or use what's only for staff. It finds
 // each export by itself. The directory is the same for everyone, so what reads it is `:shared`.
@@ -46,7 +47,7 @@ test "only editors can tell what a clerk's email address is" with scenarios {
       () => admin.post_call(Server.people.invite("Ann", "amy@example.com", :clerk)),
     )
 
-    for outsider in outsiders { try_to_import(outsider) }
+    for outsider in outsiders { try_to_send_files(outsider) }
   })
 }
 
@@ -64,14 +65,15 @@ test "no other clerk can tell why a change was declined" with scenarios {
       () => admin.post_call(Server.review.decline(id, "Unproven")),
     )
 
-    for outsider in outsiders { try_to_import(outsider) }
+    for outsider in outsiders { try_to_send_files(outsider) }
   })
 }
 
 // two_worlds can't make up these calls by itself.
-fn try_to_import(person: TestClient) {
+fn try_to_send_files(person: TestClient) {
   _ = person.post_call(Server.importing.from_file(upload("name,town\nSan Isidro,Palo")))
   _ = person.post_call(Server.importing.load_sample())
+  _ = person.post_call(Server.spreadsheet.confirm("ref", [], "", ""))
 }
 
 // List what a lower role may use after `except`, so that a route that's added later is refused too.

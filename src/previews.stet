@@ -1,6 +1,10 @@
 // A file's plan, in words.
+import codec
+import json
+import sha256
 import ./differences { Difference }
 import ./planning { EditedRow, Mistake, Plan }
+import ./review { Correction }
 import ./state { State }
 import ./summaries { Summary }
 
@@ -17,7 +21,7 @@ pub data ShownRow {
 }
 
 // `to_change` counts the places that confirming would change, with the clashes that are ticked.
-pub data Preview { rows: List<ShownRow>, staying: Int, mistakes: List<Mistake>, to_change: Int }
+pub data Preview { rows: List<ShownRow>, staying: Int, mistakes: List<Mistake>, to_change: Int, fingerprint: Text }
 
 pub fn Preview.new(db: State, plan: Plan) -> Preview {
   Preview {
@@ -25,7 +29,19 @@ pub fn Preview.new(db: State, plan: Plan) -> Preview {
     staying: plan.staying,
     mistakes: plan.mistakes,
     to_change: plan.corrections.size,
+    fingerprint: fingerprint(plan.corrections),
   }
+}
+
+// This stands for the corrections, which may be too many to send back. It differs if one of their
+// places has changed at all, or would become anything else.
+pub fn fingerprint(corrections: [Correction]) -> Text {
+  var hash = sha256.Sha256.new()
+  for correction in corrections {
+    hash.add("{correction.before.change_id} {json.encode(correction.after)}\n")
+  }
+
+  codec.hex(hash.digest())
 }
 
 fn shown(db: State, row: EditedRow) -> ShownRow {

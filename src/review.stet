@@ -6,7 +6,7 @@ import ../share/entries { Entry }
 import ./access
 import ./merging
 import ./on_record
-import ./records { Approval, Change, Place, Proposal, Reason, Refusal }
+import ./records { Approval, Change, Note, Place, Proposal, Reason, Refusal }
 import ./row_rules
 import ./state { State }
 import ./vetting
@@ -109,4 +109,20 @@ pub fn add_approved(edit db: State, tx: Tx, proposal: Proposal) -> Bool {
   db.changes.insert(id, Change { proposal, outcome: :approved(approval) })
   db.places.insert(id, Place { entry: after, change_id: id })
   true
+}
+
+// Makes each as the editor's own correction. Duplicates are judged once all have been made, so that
+// two places can swap towns.
+pub fn correct_together(edit db: State, edit tx: Tx, corrections: [Correction], note: Note) {
+  original = copy db
+  for correction in corrections {
+    Correction { place_id, before, after } = correction
+    if db.places.get(place_id) != before { panic("a plan starts from each place as it is, once") }
+    change_id = tx.new_id()
+    was = before.entry
+    proposal = Proposal { place_id, was, wanted: after, note, author_id: tx.user_id, at: tx.now }
+    approval = Approval(tx.user_id, tx.now, was, after)
+    db.changes.insert(change_id, Change { proposal, outcome: :approved(approval) })
+    db.places.put(place_id, Place { entry: after, change_id })
+  }
 }

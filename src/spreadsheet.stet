@@ -2,7 +2,7 @@
 import calls
 import csv
 import extra/data_table { Query }
-import server/backend { Staff }
+import server/backend { Staff, Tx }
 import ../share/files
 import ./access
 import ./directory
@@ -10,6 +10,8 @@ import ./downloaded
 import ./edits
 import ./planning { Plan }
 import ./previews { Preview }
+import ./records { Note }
+import ./review
 import ./sheet
 import ./state { State }
 
@@ -42,6 +44,25 @@ pub fn file_of(db: State, ids: [Text]) -> Text {
 // `file` is the text of a download that has come back, and `ticks` are the clashes to take.
 export query preview(_: Staff, db: State, file: Text, ticks: List<Text>) -> Preview {
   Preview(db, plan_for(db, file, ticks))
+}
+
+// `shown` is the preview's fingerprint. Returns how many places were changed.
+export mutation confirm(
+  _: Staff,
+  edit db: State,
+  edit tx: Tx,
+  file: Text,
+  ticks: List<Text>,
+  shown: Text,
+  note: Note,
+) -> Int {
+  plan = plan_for(db, file, ticks)
+  if not plan.mistakes.is_empty() or previews.fingerprint(plan.corrections) != shown {
+    fail calls.invalid("Nothing was changed. Look at a fresh preview.").with_code(files.out_of_date)
+  }
+
+  review.correct_together(edit db, edit tx, plan.corrections, note)
+  plan.corrections.size
 }
 
 fn plan_for(db: State, file: Str, ticks: [Text]) -> Plan {
