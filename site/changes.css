@@ -40,3 +40,16 @@
 @media (max-width: 52rem) {
   .beside, .beside.form-first { grid-template-columns: minmax(0, 1fr) }
 }
+
+/* A file's preview */
+.preview > :is(h3, hgroup) { margin-top: 1rem }
+.preview > form { max-width: 40rem }
+.preview > [role=alert]:empty { display: none }
+.preview > form > footer { align-items: center }
+.preview td:has(.parts) { padding-block: .5rem }
+.preview .row-number { width: 5rem }
+.clash + .clash { margin-top: .75rem }
+
+@media (max-width: 52rem) {
+  .preview .parts { grid-template-columns: minmax(0, 1fr); row-gap: .15rem }
+}

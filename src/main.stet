@@ -31,12 +31,22 @@ claim never uses access.reason except [changes.shown]
 
 // A change that's waiting is only approved by review.approve, and on the page's word for what the
 // editor saw. The others approve a change that they've just made.
-claim never uses records.Approval.new except [review.approve, proposals.submit, review.add_approved, review.correct_together]
+claim never uses records.Approval.new except [
+  review.approve,
+  proposals.submit,
+  review.add_approved,
+  review.correct_together,
+]
+
 claim never uses calls.Seen.of
 
 // A place only changes by an approval, so it's enough for these three to prove that they make no
 // twins.
-claim never uses records.Approval.new except [review.put_into_effect, review.add_approved, review.correct_together]
+claim never uses records.Approval.new except [
+  review.put_into_effect,
+  review.add_approved,
+  review.correct_together,
+]
 
 fn main() {
   system.private_file_modes()  // so that this machine's other users can't read what it saves

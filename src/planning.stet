@@ -1,6 +1,7 @@
 // What confirming a file would do to the directory as it is now. A preview shows this plan, and
 // confirming works it out again.
 import calls
+import fields
 import ../share/entries { Entry }
 import ./access
 import ./downloaded { Column, Downloaded }
@@ -23,6 +24,8 @@ pub data EditedRow {
 }
 
 pub data Mistake { number: Int, reason: Text }
+
+pub Mistake is fields.Fields
 
 // `staying` counts the other rows. `corrections` is what confirming would make.
 pub data Plan {

@@ -1,7 +1,4 @@
-import extra/data_table { Query }
 import server/scenarios { TestClient }
-import ../share/office { OfficeName }
-import ./account { joined }
 import ./edits { directory_with, ref_in }
 import ./main { play }
 import ./offices { add_office, close_office, rename_office }

@@ -21,7 +21,13 @@ pub data ShownRow {
 }
 
 // `to_change` counts the places that confirming would change, with the clashes that are ticked.
-pub data Preview { rows: List<ShownRow>, staying: Int, mistakes: List<Mistake>, to_change: Int, fingerprint: Text }
+pub data Preview {
+  rows: List<ShownRow>,
+  staying: Int,
+  mistakes: List<Mistake>,
+  to_change: Int,
+  fingerprint: Text,
+}
 
 pub fn Preview.new(db: State, plan: Plan) -> Preview {
   Preview {

@@ -114,7 +114,6 @@ pub fn add_approved(edit db: State, tx: Tx, proposal: Proposal) -> Bool {
 // Makes each as the editor's own correction. Duplicates are judged once all have been made, so that
 // two places can swap towns.
 pub fn correct_together(edit db: State, edit tx: Tx, corrections: [Correction], note: Note) {
-  original = copy db
   for correction in corrections {
     Correction { place_id, before, after } = correction
     if db.places.get(place_id) != before { panic("a plan starts from each place as it is, once") }

@@ -1,4 +1,5 @@
 import tasks
+import test_tabs
 import server/scenarios { TestClient, kill, start }
 import ../share/asking { Answer }
 import ../share/entries { Entry }
@@ -126,7 +127,7 @@ test "no cell of a download runs as a formula" {
   })
 }
 
-test "a download may have 1 MB, and not a byte more" {
+test "a download may have 1 MB, and not a byte more" with test_tabs {
   set_time_limit(2m)
   play(() => {
     editor = signed_in("admin")
@@ -144,7 +145,9 @@ test "a download may have 1 MB, and not a byte more" {
 
     id = editor.send(Server.lookup.find("Sitio 0000", [])).places[0].id
     amend(editor, id, entry => entry.town = "Palos")
-    expect Sheet.downloaded(editor) fails e and e.message.contains("narrower filters")
+    tab = editor.open_tab("/places")
+    tab.click("Download")
+    expect tab.screen().contains("Use narrower filters") and tab.downloads().is_empty()
   })
 }
 

@@ -14,6 +14,7 @@ import ./place_screen
 import ./proposal_screens
 import ./reset_screens
 import ./sign_in { SignInForm }
+import ./spreadsheet_screen
 
 // The page's settings, which an ordinary app leaves as they are.
 const config = site.Config {}

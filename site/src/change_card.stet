@@ -52,7 +52,7 @@ pub view ChangeCard(change: ShownChange) {
   </article>
 }
 
-view Differences(differences: [Difference], is_new_place: Bool) {
+pub view Differences(differences: [Difference], is_new_place: Bool) {
   if differences.is_empty() {
     <p class="muted">"This makes no difference to the place."</p>
   }

@@ -83,6 +83,7 @@ view DirectoryScreen(
           <Icon name={icons.download}/>
           "Download"
         </button>
+        <a class="button" href="/spreadsheet"><Icon name={icons.sheet}/>"Bring a file back"</a>
         <a class="button" href="/import"><Icon name={icons.upload}/>"Import"</a>
       }
       <a class="button primary" href="/places/new"><Icon name={icons.plus}/>"Add a place"</a>
@@ -112,5 +113,7 @@ view NameCell(row: DirectoryRow) {
   live other_names = other_names_of(row)
 
   <a class="row-link" href="/places/{row.id}">{row.name}</a>
-  if not @other_names.is_empty() { " " <small class="muted">{@other_names.join(" · ")}</small> }
+  if not @other_names.is_empty() {
+    " " <small class="muted">{@other_names.join(" · ")}</small>
+  }
 }

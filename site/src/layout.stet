@@ -37,7 +37,10 @@ pub view Shell(children: view()) in Layout {
         <a href="/" aria-current={if @section == "" { "page" }}>
           <Icon name={icons.search}/>"Find"
         </a>
-        <a href="/places" aria-current={if @section is "places" | "import" { "page" }}>
+        <a
+          href="/places"
+          aria-current={if @section is "places" | "import" | "spreadsheet" { "page" }}
+        >
           <Icon name={icons.map}/>
           "Directory"
         </a>
