@@ -225,3 +225,65 @@ pub fn Model.may_return(self, called: Called, answers: [Answer]) -> List<Text> {
     change.place_id == id and approved.left(called, answers).has(id)
   }))
 }
+
+// ## A file of corrections
+
+// The column that a fix edits, and the cell that it leaves in a row that was downloaded as `was`.
+pub fn cell_for(was: Entry, fix: Fix) -> (Text, Text) {
+  match fix {
+    :rename(called) => ("name", Text(called.written))
+    :set_kind(kind) => ("kind", Text(kind.name))
+    :set_town(town) => ("town", Text(town?.written else ""))
+    :set_province(region) => ("province", Text(region?.province.label else ""))
+    :set_landmark(landmark) => ("landmark", Text(landmark?.written else ""))
+    :add_nickname(called) => ("nicknames", (was.nicknames + [called.as_name()]).join(";"))
+    :drop_nickname(called) => ("nicknames", was.nicknames.filter(it => it != called.written).join(";"))
+    :set_office(branch) => ("office", Text(branch?.name else ""))
+    :set_listed(is_listed) => ("listed", Text(if is_listed { "yes" } else { "no" }))
+  }
+}
+
+fn Model.is_already_so(self, entry: Entry, fix: Fix) -> Bool {
+  if fix is :set_town(town) { return entry.town == town.map(it => it.as_name()) }
+  @fixed(entry, fix) == entry
+}
+
+fn has_changed(was: Entry, now: Entry, fix: Fix) -> Bool {
+  match fix {
+    :rename(_) => was.name != now.name
+    :set_kind(_) => was.kind != now.kind
+    :set_town(_) => was.town != now.town
+    :set_province(_) => was.province != now.province
+    :set_landmark(_) => was.landmark != now.landmark
+    :set_office(_) => was.office_id != now.office_id
+    :set_listed(_) => was.is_listed != now.is_listed
+    :add_nickname(_) | :drop_nickname(_) => false
+  }
+}
+
+// What a row's fixes would make of its place now, and whether they clash. Each has its own column.
+pub fn Model.row_outcome(self, id: Str, was: Entry, fixes: [Fix]) -> (Entry, Bool) {
+  is_town = fixes.has(:set_kind(:town)) or (was.kind is :town and not fixes.has(:set_kind(:village)))
+  edits = fixes
+    .filter(fix => not @is_already_so(was, fix))
+    .map(fix => if fix is :set_town(_) and is_town { Fix.set_town(none) } else { copy fix })
+    .filter(fix => not @is_already_so(was, fix))
+
+  now = @places[id]
+  var after = copy now
+  for fix in edits.sorted_by(it => it is not :set_kind(_)) { after = @fixed(after, fix) }
+  (after, edits.any(fix => has_changed(was, now, fix) and not @is_already_so(now, fix)))
+}
+
+// Whether a file that led to `confirmed` made this place a copy of another. It didn't if the place
+// was one anyway, unless its own row would have been enough.
+pub fn Model.is_made_a_copy(self, confirmed: Model, id: Str) -> Bool {
+  (before, after) = (@places[id], confirmed.places[id])
+  confirmed.places.any((other_id, other) => {
+    earlier = @places[other_id]
+    was_one_anyway = before.name == after.name
+      and is_copy_of(before, other)
+      and (is_copy_of(before, earlier) or not is_copy_of(after, earlier))
+    other_id != id and is_copy_of(after, other) and not was_one_anyway
+  })
+}

@@ -1,5 +1,6 @@
 // Runs generated days of work on both the server and model.tests, and compares them.
 import calls { Seen }
+import extra/data_table { Query }
 import server/scenarios { TestClient, kill, start }
 import ../share/asking { Answer, Detail }
 import ../share/entries { Entry }
@@ -12,6 +13,7 @@ import ./model { Branch, Called, Fix, Model, Region, Waiting }
 import ./offices { add_office, set_open }
 import ./proposals { add, amend, entry_of, village }
 import ./review { Case }
+import ./spreadsheet { Sheet }
 
 with scenarios
 
@@ -276,5 +278,93 @@ test "they agree on what waiting corrections do to a lookup of any one place" (
         }
       }
     }
+  })
+}
+
+// Two cells of a row, of which the second is left out if it's in the first's column.
+data RowEdit { place: Pick, fixes: (Fix, Fix), is_ticked: Bool }
+
+type RowEdits = List<RowEdit> where it.size <= 4
+
+type Meanwhile = List<Action> where it.size <= 5
+
+// Downloads everything, edits it, and brings it back after others have been at work.
+fn World.correct_by_file(edit self, edits: RowEdits, meanwhile: [Action]) {
+  ids = @editor.send(Server.directory.list(Query {})).rows.map(row => copy row.id)
+  var sheet = Sheet.downloaded(@editor)
+  downloaded = copy @model.places
+  for action in meanwhile { @act(action) }
+
+  var confirmed = copy @model
+  var shown = List<(Int, Bool)>(), mistakes = List<Int>(), ticked = List<Int>()
+  for at, id in ids {
+    row = edits.first_where(it => Int(it.place) % ids.size == at) else continue
+    (number, was, (first, second)) = (at + 2, downloaded[id], row.fixes)
+    is_one_column = model.cell_for(was, first).0 == model.cell_for(was, second).0
+    fixes: List<Fix> = if is_one_column { [first] } else { [first, second] }
+    for (heading, cell) in fixes.map(fix => model.cell_for(was, fix)) {
+      sheet = sheet.setting(number, heading, cell)
+    }
+
+    (after, is_clash) = @model.row_outcome(id, was, fixes)
+    if @model.closed_office_in(Waiting { place_id: id, work: :new_place(after) }) is not none {
+      mistakes.push(number)
+    } else if is_clash or after != @model.places[id] {
+      shown.push((number, is_clash))
+      if row.is_ticked { ticked.push(number) }
+      if row.is_ticked or not is_clash { confirmed.places[id] = after }
+    }
+  }
+
+  changed = ids.filter(id => confirmed.places[id] != @model.places[id])
+  for at, id in ids {
+    if changed.has(id) and @model.is_made_a_copy(confirmed, id) { mistakes.push(at + 2) }
+  }
+
+  ticks =
+    sheet.preview(@editor).rows.filter(row => ticked.has(row.number)).map(row => copy row.tick)
+  preview = sheet.preview(@editor, ticks)
+  expect preview.rows.map(row => (row.number, not row.clashes.is_empty())) == shown
+  expect preview.mistakes.map(mistake => mistake.number) == mistakes.sorted()
+  @expect_same_places()
+  if mistakes.is_empty() {
+    expect @editor.send(sheet.confirmation(preview, ticks)) == changed.size
+    @model = confirmed
+  } else {
+    expect @editor.send(sheet.confirmation(preview, ticks)) fails e and e.kind is :invalid
+  }
+
+  @expect_same_places()
+}
+
+test "they agree on a file of corrections" (edits: RowEdits, meanwhile: Meanwhile) {
+  set_time_limit(2m)
+  play(() => {
+    var world = World()
+    world.correct_by_file(edits, meanwhile)
+    while world.model.waiting.size > 0 { world.decide(0) }
+    world.expect_same_places()
+  })
+}
+
+// A day seldom changes the very details that a file does, or has two places that a file makes
+// alike.
+test "they agree on a file whose places are alike, and have changed since" (
+  fixes: (Fix, Fix, Fix),
+  apart: Fix,
+  are_ticked: (Bool, Bool),
+) {
+  set_time_limit(2m)
+  play(() => {
+    var world = World.without_places()
+    first = village("Mabini", "Luna", :leyte)
+    world.propose(first, true)
+    world.propose(Entry { ..world.model.fixed(first, apart), old_names: [] }, true)
+    rows: RowEdits = [
+      RowEdit { place: 0, fixes: (fixes.0, apart), is_ticked: are_ticked.0 },
+      RowEdit { place: 1, fixes: (fixes.1, apart), is_ticked: are_ticked.1 },
+    ]
+
+    world.correct_by_file(rows, [:correct_as_editor(0, fixes.2), :correct_as_editor(1, fixes.0)])
   })
 }
