@@ -1,17 +1,23 @@
 #!/usr/bin/env python3
 """Imports as many villages as the Philippines has into the built server, and restarts it.
 
-It then narrows the commonest name to one place, checking each step against a plain count.
+It then narrows the commonest name to one place, checking each step against a plain count. Last, it
+corrects one province's places by a file, and then as many as the largest file has room for.
 """
-import collections, http.cookiejar, json, os, random, subprocess, time, urllib.error, urllib.request, uuid
+import collections, csv, http.cookiejar, io, json, os, random, subprocess, time, urllib.error, urllib.request, uuid
 
 URL = os.environ["URL"]
 ADMIN = {"email": "admin@example.com", "password": "a-long-password"}
 PROVINCES = ["Abra", "Aklan", "Albay", "Bohol", "Capiz", "Cebu", "Iloilo", "Leyte", "Rizal", "Sulu"]
 VILLAGES, OFFICES, ROWS_PER_FILE = 42_000, 1_000, 14_000
+SMALL_PROVINCE, ITS_VILLAGES = "Biliran", 2_000
 
 Village = collections.namedtuple("Village", "name town province office")
 browser = urllib.request.build_opener(urllib.request.HTTPCookieProcessor(http.cookiejar.CookieJar()))
+
+
+class Refused(Exception):
+    pass
 
 
 def post(path, body, content_type):
@@ -20,7 +26,7 @@ def post(path, body, content_type):
         with browser.open(urllib.request.Request(f"{URL}/_calls/{path}", body, headers)) as reply:
             return json.load(reply)
     except urllib.error.HTTPError as refusal:
-        raise SystemExit(f"{path}: {refusal.code} {refusal.read()}")
+        raise Refused(f"{path}: {refusal.code} {refusal.read()}")
 
 
 def call(path, **arguments):
@@ -66,7 +72,7 @@ def made_up_villages():
         Village(
             ["Poblacion Norte", "Poblacion Sur"][at] if at < 2 else word(),
             town,
-            PROVINCES[number % len(PROVINCES)],
+            SMALL_PROVINCE if number * 28 + at < ITS_VILLAGES else PROVINCES[number % len(PROVINCES)],
             f"Office {number % OFFICES}",
         )
         for number, town in enumerate(towns)
@@ -111,8 +117,55 @@ def browse(villages):
     assert timed("namesakes", lambda: call("look_alikes/preview", id="", entry=entry))["alike"] == []
 
 
+def download(province):
+    text = call("spreadsheet/download", query={"filter": f"province:{province.lower()}"})
+    return list(csv.DictReader(io.StringIO(text.removeprefix("\ufeff"))))
+
+
+def download_all():
+    return [row for province in [SMALL_PROVINCE] + PROVINCES for row in download(province)]
+
+
+def give_office(rows, columns, office):
+    """Returns the seconds that the slower of the preview and the confirmation took."""
+    file = io.StringIO()
+    writer = csv.DictWriter(file, columns, extrasaction="ignore")
+    writer.writeheader()
+    writer.writerows(row | {"office": office} for row in rows)
+    sent = {"file": file.getvalue(), "ticks": []}
+    print(f"{len(rows)} rows in {len(sent['file'])} bytes")
+    start = time.monotonic()
+    preview = timed("preview", lambda: call("spreadsheet/preview", **sent))
+    between = time.monotonic()
+    changed = timed("confirm", lambda: call("spreadsheet/confirm", **sent, shown=preview["fingerprint"], note=""))
+    assert changed == len(preview["rows"]) == len(rows)
+    return max(between - start, time.monotonic() - between)
+
+
+def correct_a_province(villages):
+    try:
+        timed("refused download", lambda: call("spreadsheet/download", query={}))
+        raise SystemExit("everything was downloaded")
+    except Refused as refusal:
+        assert "narrower filters" in str(refusal)
+
+    call("offices/add", office={"name": "Naval", "address": "Rizal Street"})
+    rows = timed("download", lambda: download(SMALL_PROVINCE))
+    assert len(rows) == ITS_VILLAGES and give_office(rows, list(rows[0]), "Naval") < 10
+    now = [Village(*(row[column] for column in Village._fields)) for row in download_all()]
+    moved = [village._replace(office="Naval") for village in villages[:ITS_VILLAGES]]
+    assert sorted(now) == sorted(moved + villages[ITS_VILLAGES:])
+
+
+def correct_the_most(_):
+    call("offices/add", office={"name": "X", "address": "Rizal Street"})
+    rows = download_all()
+    room = (2_000_000 - len("ref,office\r\n")) // len(rows[0]["ref"] + ",X\r\n")
+    give_office(rows[:room], ["ref", "office"], "X")
+
+
 villages = made_up_villages()
-for steps in [[fill], [narrow, browse]]:
+for steps in [[fill], [narrow, browse, correct_a_province, correct_the_most]]:
     server = timed("start", start_server)
     try:
         for step in steps:
