@@ -3,6 +3,7 @@ import calls
 import csv
 import ../share/entries { Entry, Name }
 import ./downloaded { Column, Downloaded }
+import ./file_rules
 import ./offices { OfficeIds }
 import ./sheet
 import ./vetting
@@ -51,6 +52,11 @@ fn has_stray_cell(header: [Text], row: [Text]) -> Bool {
 // The entry as it was downloaded, with the row's edits. Its old names are just those that were
 // added, since none can be dropped.
 pub fn wanted(start: Downloaded, cells: Cells, office_ids: OfficeIds) -> Entry {
+  claim if succeeds { file_rules.has_only_the_edits(start, cells, result) }
+  claim if fails {
+    any column: Column { file_rules.is_edited(start, cells, column) }
+  }
+
   was = start.entry
   var entry = copy was
   if start.edited(cells, :place_name) is some(cell) {

@@ -237,7 +237,8 @@ pub fn cell_for(was: Entry, fix: Fix) -> (Text, Text) {
     :set_province(region) => ("province", Text(region?.province.label else ""))
     :set_landmark(landmark) => ("landmark", Text(landmark?.written else ""))
     :add_nickname(called) => ("nicknames", (was.nicknames + [called.as_name()]).join(";"))
-    :drop_nickname(called) => ("nicknames", was.nicknames.filter(it => it != called.written).join(";"))
+    :drop_nickname(called) =>
+      ("nicknames", was.nicknames.filter(it => it != called.written).join(";"))
     :set_office(branch) => ("office", Text(branch?.name else ""))
     :set_listed(is_listed) => ("listed", Text(if is_listed { "yes" } else { "no" }))
   }
@@ -263,7 +264,8 @@ fn has_changed(was: Entry, now: Entry, fix: Fix) -> Bool {
 
 // What a row's fixes would make of its place now, and whether they clash. Each has its own column.
 pub fn Model.row_outcome(self, id: Str, was: Entry, fixes: [Fix]) -> (Entry, Bool) {
-  is_town = fixes.has(:set_kind(:town)) or (was.kind is :town and not fixes.has(:set_kind(:village)))
+  is_town =
+    fixes.has(:set_kind(:town)) or (was.kind is :town and not fixes.has(:set_kind(:village)))
   edits = fixes
     .filter(fix => not @is_already_so(was, fix))
     .map(fix => if fix is :set_town(_) and is_town { Fix.set_town(none) } else { copy fix })

@@ -6,6 +6,7 @@ import ../share/entries { Entry }
 import ./access
 import ./downloaded { Column, Downloaded }
 import ./edits { Row }
+import ./file_rules
 import ./merging
 import ./offices { OfficeIds }
 import ./records { Place }
@@ -14,13 +15,15 @@ import ./state { State }
 import ./vetting
 
 // A row that would change its place, or that clashes. `was` is the entry as it was downloaded, and
-// `wanted` is what the row made of that.
+// `wanted` is what the row made of that. A clash has no correction if it would make no difference.
 pub data EditedRow {
   number: Int,
+  place_id: Text,
+  present: Place,
   was: Entry,
   wanted: Entry,
   clashes: List<Column>,
-  correction: Correction,
+  correction: Correction?,
 }
 
 pub data Mistake { number: Int, reason: Text }
@@ -37,27 +40,52 @@ pub data Plan {
 
 // A tick names the change that its place was at, so it lapses if the place changes again.
 pub fn plan(db: State, rows: [Row], ticks: [Text]) -> Plan {
+  claim every correction in result.corrections {
+    any row in rows {
+      file_rules.asks_for(db, row, correction, is_ticked: ticks.has(correction.before.change_id))
+    }
+  }
+
   office_ids = OfficeIds(db)
-  var made = Plan {}, first_rows = Map<Text, Int>()
+  var edited = List<EditedRow>(), mistakes = List<Mistake>(), staying = 0
+  var first_rows = Map<Text, Int>()
   for row in rows {
+    invariant every it in edited {
+      any source in rows { comes_from(db, it, source) }
+    }
+
     judged = judge(db, row, start_of(db, row, edit first_rows), office_ids) catch e {
-      made.mistakes.push(Mistake { number: row.number, reason: e.message })
+      mistakes.push(Mistake { number: row.number, reason: e.message })
       continue
     }
 
-    if judged is some(edited) { made.edited.push(edited) } else { made.staying += 1 }
+    if judged is some(it) { edited.push(it) } else { staying += 1 }
   }
 
   ticked = Set.of(ticks)
-  taken = made.edited.filter(row => row.is_taken(ticked))
-  made.mistakes.append(duplicates_among(db, taken))
-  made.mistakes.sort_by(mistake => mistake.number)
-  made.corrections = taken.map(row => copy row.correction)
-  made
+  corrections = edited
+    .filter(row => row.clashes.is_empty() or ticked.has(row.present.change_id))
+    .filter_map(row => copy row.correction)
+
+  reason = "It would be a duplicate of another place. If it isn't one, give each a landmark."
+  for id in duplicates_after(db, corrections) {
+    mistakes.push(Mistake { number: first_rows[id], reason })
+  }
+
+  mistakes.sort_by(mistake => mistake.number)
+  Plan { edited, staying, mistakes, corrections }
+}
+
+spec fn comes_from(db: State, edited: EditedRow, row: Row) -> Bool {
+  correction = edited.correction else return true
+  correction.before.change_id == edited.present.change_id
+    and file_rules.asks_for(db, row, correction, is_ticked: not edited.clashes.is_empty())
 }
 
 // `first_rows` has the number of the first row for each place so far.
 fn start_of(db: State, row: Row, edit first_rows: Map<Text, Int>) -> Downloaded {
+  claim if succeeds { identical(file_rules.start_of(db, row), some(result)) }
+
   if row.ref.is_empty() {
     fail calls.invalid("It has no ref. New places go by Import.")
   }
@@ -74,26 +102,40 @@ fn start_of(db: State, row: Row, edit first_rows: Map<Text, Int>) -> Downloaded 
 
 // Returns none if the row leaves its place as it is.
 fn judge(db: State, row: Row, start: Downloaded, office_ids: OfficeIds) -> EditedRow? {
-  if row.has_stray_cell { fail calls.invalid("It has a cell that's under no column.") }
-  (was, wanted) = (start.entry, edits.wanted(start, row.cells, office_ids))
-  before = access.place(db, start.place_id)
-  after = corrected(before.entry, was, wanted)
-  vetting.check_office(db, before.entry, after)
-  clashes = Column.all.filter(column => clashes_in(column, was, before.entry, wanted))
-  if clashes.is_empty() and after == before.entry { return none }
-  correction = Correction { place_id: start.place_id, before, after }
-  EditedRow { number: row.number, was, wanted, clashes, correction }
-}
-
-// Any correction tidies a few things, such as a town that an earlier release saved with a town.
-// That alone is no reason to change a place.
-fn corrected(current: Entry, was: Entry, wanted: Entry) -> Entry {
-  after = merging.merged(current, was, wanted)
-  if after == merging.merged(current, was, Entry { ..was, old_names: [] }) {
-    copy current
-  } else {
-    after
+  claim if succeeds and result is some(edited) and edited.correction is some(correction) {
+    correction.place_id == start.place_id
+      and identical(correction.before, edited.present)
+      and file_rules.changes_only_what_was_edited(start, row.cells, correction)
+      and (not edited.clashes.is_empty() or file_rules.undoes_nothing(start, correction))
   }
+
+  // A row that wasn't edited is no change, no clash and no mistake.
+  claim if file_rules.is_unedited(start, row) and db.places.row(start.place_id) is not none {
+    succeeds and result is none
+  }
+
+  if row.has_stray_cell { fail calls.invalid("It has a cell that's under no column.") }
+  (place_id, was, wanted) =
+    (start.place_id, start.entry, edits.wanted(start, row.cells, office_ids))
+  present = access.place(db, place_id)
+  if wanted == Entry { ..was, old_names: [] } { return none }
+
+  after = merging.merged(present.entry, was, wanted)
+  vetting.check_office(db, present.entry, after)
+  clashes = Column.all.filter(column => clashes_in(column, was, present.entry, wanted))
+
+  // Any correction tidies a few things, such as a town that an earlier release saved with a town.
+  // That alone is no reason to change a place.
+  is_a_change =
+    after != present.entry and after != merging.merged(present.entry, present.entry, present.entry)
+  if clashes.is_empty() and not is_a_change { return none }
+  correction = if is_a_change {
+    some(Correction { place_id, before: present, after })
+  } else {
+    none
+  }
+
+  EditedRow { number: row.number, place_id, present, was, wanted, clashes, correction }
 }
 
 fn clashes_in(column: Column, was: Entry, current: Entry, wanted: Entry) -> Bool {
@@ -110,22 +152,18 @@ fn clashes_in(column: Column, was: Entry, current: Entry, wanted: Entry) -> Bool
 
 fn all_differ<T: Equal>(a: T, b: T, c: T) -> Bool { a != b and b != c and a != c }
 
-fn EditedRow.is_taken(self, ticked: Set<Text>) -> Bool {
-  before = @correction.before
-  @correction.after != before.entry and (@clashes.is_empty() or ticked.has(before.change_id))
-}
-
-fn duplicates_among(db: State, rows: [EditedRow]) -> List<Mistake> {
+// The ids of the places that these would make duplicates.
+fn duplicates_after(db: State, corrections: [Correction]) -> List<Text> {
   var confirmed = copy db
-  for row in rows {
-    Correction { place_id, before, after } = row.correction
-
+  for correction in corrections {
     // allow(lost-edit): this is a dry run
-    confirmed.places.put(place_id, Place { ..before, entry: after })
+    confirmed.places.put(correction.place_id, Place {
+      ..correction.before,
+      entry: correction.after,
+    })
   }
 
-  reason = "It would be a duplicate of another place. If it isn't one, give each a landmark."
-  rows
-    .filter(row => vetting.has_become_a_duplicate(db, confirmed, row.correction.place_id))
-    .map(row => Mistake { number: row.number, reason })
+  corrections
+    .map(it => copy it.place_id)
+    .filter(id => vetting.has_become_a_duplicate(db, confirmed, id))
 }

@@ -51,11 +51,11 @@ pub fn fingerprint(corrections: [Correction]) -> Text {
 }
 
 fn shown(db: State, row: EditedRow) -> ShownRow {
-  present = row.correction.before.entry
+  present = row.present.entry
   ShownRow {
     number: row.number,
-    place: Summary(row.correction.place_id, present),
-    differences: differences.between(db, present, row.correction.after, none),
+    place: Summary(row.place_id, present),
+    differences: differences.between(db, present, row.correction?.after else present, none),
     clashes: row.clashes.map(column => {
       at = Int(column)
       now = copy differences.parts(db, present)[at]
@@ -66,6 +66,6 @@ fn shown(db: State, row: EditedRow) -> ShownRow {
         in_file: differences.parts(db, row.wanted)[at].value,
       }
     }),
-    tick: row.correction.before.change_id,
+    tick: row.present.change_id,
   }
 }

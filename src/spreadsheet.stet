@@ -56,6 +56,14 @@ export mutation confirm(
   shown: Text,
   note: Note,
 ) -> Int {
+  // It makes the corrections of a plan that has no mistake and the preview's fingerprint, or none.
+  claim before review.correct_together(_, _, corrections, _) {
+    last plan_for returned planned
+      and planned.mistakes.is_empty()
+      and identical(corrections, planned.corrections)
+      and last previews.fingerprint(corrections) returned shown
+  }
+
   plan = plan_for(db, file, ticks)
   if not plan.mistakes.is_empty() or previews.fingerprint(plan.corrections) != shown {
     fail calls.invalid("Nothing was changed. Look at a fresh preview.").with_code(files.out_of_date)

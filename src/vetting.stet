@@ -120,6 +120,20 @@ pub fn is_duplicate(db: State, place_id: Str, current: Entry?, entry: Entry) -> 
 // The same, for one of several places that changed together. Two changes that would each make the
 // copy alone mustn't excuse one another, as when both take away a landmark.
 pub fn has_become_a_duplicate(before: State, after: State, place_id: Str) -> Bool {
+  // If it passes, it was already the twin of each that it now has, and of what that one used to be
+  // if it's the twin of that too.
+  claim every id: Text {
+    if not result and on_record.are_twins_in(after, place_id, id) {
+      before.places.row(place_id) is some(was)
+        and after.places.row(place_id) is some(now)
+        and after.places.row(id) is some(other)
+        and are_twins(was.entry, other.entry)
+        and (if before.places.row(id) is some(other_was) and are_twins(now.entry, other_was.entry) {
+          are_twins(was.entry, other_was.entry)
+        })
+    }
+  }
+
   earlier = before.places.get(place_id)?.entry
   entry = after.places.get(place_id)?.entry else return false
   is_duplicate(after, place_id, none, entry)

@@ -130,7 +130,10 @@ view FilePreview(file: Brought, on.confirm: Int) {
       <div>
         <label>
           "Note (optional)"
-          <textarea name="note" placeholder="Everyone can read this, in each changed place's history."></textarea>
+          <textarea
+            name="note"
+            placeholder="Everyone can read this, in each changed place's history."
+          ></textarea>
         </label>
       </div>
       <footer>
