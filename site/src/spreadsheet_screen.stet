@@ -63,6 +63,7 @@ view SpreadsheetScreen() at "/spreadsheet" in Shell {
   </div>
   if @brought is some(file) {
     <FilePreview
+      key={@files_read}
       file={file}
       on.confirm={
         (@brought, @changed) = (none, value)
