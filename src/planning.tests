@@ -4,6 +4,7 @@ import ./main { play }
 import ./offices { add_office, close_office, rename_office }
 import ./previews { Clash, Preview }
 import ./proposals { add, amend, entry_of, village }
+import ./records { Approval }
 import ./spreadsheet { Leyte, Sheet }
 
 with scenarios
@@ -150,6 +151,20 @@ test "two rows can't make twins between them" {
     sheet = Sheet.downloaded(leyte.editor).setting(3, "landmark", cell).setting(4, "landmark", cell)
     expect rows_with_mistakes(sheet.preview(leyte.editor)) == [3, 4]
   })
+}
+
+test "twins that an earlier release saved can still be corrected, but not by both moving" {
+  var db = directory_with(village("Bo. Obrero", "Palo", :leyte))
+  db.places.insert("2", Place { entry: village("Barrio Obrero", "Palo", :leyte), change_id: "2" })
+  var twin = db.changes.get("1") else panic("it has that change")
+  twin.proposal.place_id = "2"
+  twin.outcome = :approved(Approval("edna", Moment.epoch(), none, access.place(db, "2").entry))
+  db.changes.insert("2", twin)
+
+  file = spreadsheet.file_of(db, ["1", "2"])
+  given_south = plan(db, edits.read(file.replace(",yes", "South,yes")), [])
+  expect given_south.corrections.size == 2 and given_south.mistakes.is_empty()
+  expect plan(db, edits.read(file.replace("Palo", "Jaro")), []).mistakes.size == 2
 }
 
 test "a duplicate is the mistake of the row that makes it, and depends on the ticks" {

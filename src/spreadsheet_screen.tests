@@ -59,6 +59,21 @@ test "an editor downloads places, brings them back and confirms once, whatever t
   })
 }
 
+test "pressing Confirm again after a long outage doesn't correct a place twice" {
+  set_time_limit(2m)
+  play(() => {
+    leyte = Leyte()
+    tab = previewing(leyte.editor, leyte.both_pilis_south())
+    tab.set_network(:lost_reply(1_000))
+    tab.click("Confirm")
+    wait(5m)
+    tab.set_network(:ok)
+    wait(1m)
+    tab.click("Confirm")
+    expect tab.is_visible("Changed 2 places.") and notes_on(leyte.editor, leyte.jaro).size == 2
+  })
+}
+
 test "a clash shows its three values, and its row is taken once it's ticked" {
   set_time_limit(2m)
   play(() => {
