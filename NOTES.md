@@ -90,6 +90,6 @@ Nobody joins without an invitation, and a visitor sees nothing but the sign-in f
 - An edited detail clashes if it has since been changed to a different value from the file's. Its whole row is left out unless the editor ticks it. Nicknames and old names merge, and never clash. A clash shows each office under its present name.
 - A tick is for the place as it was shown, so it's dropped if the place changes again. Ticking brings the preview up to date, and the editor is told if that changes it.
 - A row is a mistake if its `ref` is blank or unknown, an earlier row has its place, its `listed` is neither yes nor no, it has a cell under no column, or a correction would refuse it. That goes for a clash too, ticked or not. An unedited detail is never a mistake. Each row is listed for its first mistake, and a file with any can't be confirmed.
-- Duplicates are judged on the directory as confirming would leave it, so without the clashes that aren't ticked.
+- Duplicates are judged on the directory as confirming would leave it, so without the clashes that aren't ticked. A duplicate is a mistake in each row that helps to make it. Two saved places that are already duplicates can't both be moved to one town.
 - If a place that would change has changed since the preview, even if it was changed back, or a row has become a mistake, confirming changes nothing and brings a fresh preview. So it does if the file would now make any other change.
 - Each changed place gets one correction, as the editor's own, with the file's note. Waiting changes go on waiting.

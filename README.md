@@ -1,10 +1,12 @@
 # Which San Isidro
 
-A remittance company's directory of Philippine places, which tells apart towns and villages that share a name. A clerk types what the sender said and sees every match. The app suggests the question whose worst answer leaves the fewest places, and shows the payout office once exactly one remains. Clerks propose new places and corrections, and an editor approves them. NOTES.md has the rules.
+A remittance company's directory of Philippine places, which tells apart towns and villages that share a name. A clerk types what the sender said and sees every match. The app suggests the question whose worst answer leaves the fewest places, and shows the payout office once exactly one remains. Clerks propose new places and corrections, and an editor approves them. An editor can also download places, edit them in a spreadsheet and bring the file back. NOTES.md has the rules.
 
 Two limits can still give a sender another place's office with no caution:
 - Typing a middle initial that the record lacks misses it. "Jose Rizal" finds Jose P. Rizal, but "Jose P. Rizal" doesn't find Jose Rizal.
 - After a name, "Quezon City" is never the province, but it fits a town called Quezon, since towns are often recorded without "City".
+
+A spreadsheet may turn a name such as "May 1" into a date. That comes back as an edit, which the preview shows like any other.
 
 ## Trying it
 It's written in Stet. Its tests and `stet run` need Node 22.15 or later.
@@ -41,21 +43,28 @@ These take a name's words and its spelling from share/spelling.stet, where readi
 
 That a proposal holds what was typed in its form is only tested.
 
-**Of duplicates** (14): no approval or import leaves two places newly listed under one name, kind, town and province, unless their landmarks differ. This leaves out places with a blank town or province, and pairs that an earlier release saved. A place only counts as a duplicate if a listed one of its kind, town and province has had its name. That a different landmark then lets it in is only tested.
+**Of duplicates** (14): no approval, import or file of corrections leaves two places newly listed under one name, kind, town and province, unless their landmarks differ. This leaves out places with a blank town or province, and pairs that an earlier release saved. A place only counts as a duplicate if a listed one of its kind, town and province has had its name. That a different landmark then lets it in is only tested.
 
-**Of approving** (10): a waiting change is approved only if its place is still as the editor's page says that they saw it. If it is, the change is only refused as a duplicate, or for naming an office that isn't open and isn't already its place's. One that's refused goes on waiting. The editor is sent that same entry, and it's compared with what approving would make of it. That the comparison shows every difference is only tested. The compiler checks that nothing else makes an approval, apart from an editor's own change and an import.
+**Of approving** (10): a waiting change is approved only if its place is still as the editor's page says that they saw it. If it is, the change is only refused as a duplicate, or for naming an office that isn't open and isn't already its place's. One that's refused goes on waiting. The editor is sent that same entry, and it's compared with what approving would make of it. That the comparison shows every difference is only tested. The compiler checks that nothing else makes an approval, apart from an editor's own change, an import and a file of corrections.
+
+**Of a file of corrections,** which also keeps the rules of every mutation above (18):
+- A correction is only planned for a place whose row has an edited cell, and changes only the edited details. The exceptions are that a town loses its town, and that a place's old names gain the name that it had, and lose the one that it has. An unedited row is no change, no clash and no mistake of its details, whatever has happened since (16).
+- Unless its row is ticked, a correction overwrites nothing that has changed since the download, apart from a town's town.
+- Confirming only goes ahead if the plan has no mistake, and has the fingerprint that the page sent. Each planned place then goes from what it was planned from to what was planned. No other place changes, and nor does any waiting change (17).
+
+Reading the file, which place a ref stands for, and which cells were edited are only tested. So are that an edited cell takes effect, which rows are mistakes, that the preview shows the whole plan, and that different plans have different fingerprints.
 
 **Of why a change was declined:** it's saved as its author's, and makes no difference to how any change is shown to another clerk. The compiler checks that nothing else reads it.
 
 These proofs are about calls that return, and take Stet's store and accounts on trust.
 
 ## What's checked as it runs
-That a place's office exists (12) is checked on every write, and isn't proved.
+That a place's office exists (12) is checked on every write, and isn't proved. Confirming a file checks again, as it writes, that each place is there once and as it was planned from, that its office is open, and that it's no duplicate. The proofs about files rest on those checks.
 
 ## What's only tested
-Everything on the page, and on the server: spellings, how ties are settled, which other questions are offered, the counts beside each answer, the details that are shown for a place, the cautions (including those for waiting corrections), the words after a name (including "City"), duplicates that have a blank, reading an import and its rows to check, suggestions, the directory's filters, inviting and disabling people, keeping visitors out, and keeping email addresses from clerks.
+Everything on the page, and on the server: spellings, how ties are settled, which other questions are offered, the counts beside each answer, the details that are shown for a place, the cautions (including those for waiting corrections), the words after a name (including "City"), duplicates that have a blank, reading an import and its rows to check, downloads, suggestions, the directory's filters, inviting and disabling people, keeping visitors out, and keeping email addresses from clerks.
 
-src/model_check.tests compares the server with a plain model, over generated days of proposals, approvals, closed offices, crashes and lookups. Other tests have several people acting at once, lost replies, and a crash during an approval. test/whole_country.py runs the built server with 42,000 places. There, a lookup with 3,000 matches took about 50 ms, and the server about 120 MB.
+src/model_check.tests compares the server with a plain model, over generated days of proposals, approvals, closed offices, crashes, lookups and files of corrections. Other tests have several people acting at once, lost replies, and a crash during an approval or a confirmation. test/whole_country.py runs the built server with 42,000 places. There, a lookup with 3,000 matches took about 50 ms, and the server about 120 MB. A file that corrects 2,000 places took under 0.1 s to preview or confirm, and the largest, with 33,000, about 2 s.
 
 ## Where things are
 | | |
@@ -66,11 +75,13 @@ src/model_check.tests compares the server with a plain model, over generated day
 | src/on_record.stet | What the claims mean by "on record", "rules out" and "twins" |
 | src/state.stet, src/records.stet, src/row_rules.stet | What's saved, and the rules for every write |
 | src/proposals.stet, src/review.stet, src/merging.stet | From a proposal to a changed place |
+| src/spreadsheet.stet, src/downloaded.stet, src/edits.stet, src/planning.stet | From a download to the corrections that it comes back with |
+| src/file_rules.stet | What the claims about those corrections mean |
 | src/access.stet, src/privacy.stet | Who may do what, and the proof that a reason is private |
 | share/ | What both sides use, such as spellings and the provinces |
 | site/ | The page, which starts in site/src/app.stet |
 
-The page uses Stet's look, data tables, comboboxes, dialogs, drafts, tabs and toasts. It leaves extra/diff_view, which compares documents and code, where a change here is a few named fields. It also leaves widgets/shortcuts, since the focus is always in a field during a lookup, and uploads, since an import is one small file in a form.
+The page uses Stet's look, data tables, comboboxes, dialogs, drafts, tabs and toasts. It leaves extra/diff_view, which compares documents and code, where a change here is a few named fields. It also leaves widgets/shortcuts, since the focus is always in a field during a lookup, and uploads, since an import or a file of corrections is one small file in a form.
 
 After changing a saved type, run `stet accept`. `stet release` writes a release to out/.
 
