@@ -75,4 +75,5 @@ pub spec fn undoes_nothing(start: Downloaded, made: Correction) -> Bool {
     and (before.office_id == was.office_id or after.office_id == before.office_id)
     and (before.is_listed == was.is_listed or after.is_listed == before.is_listed)
     and (every it in before.nicknames { was.nicknames.has(it) or after.nicknames.has(it) })
+    and (every it in was.nicknames { before.nicknames.has(it) or not after.nicknames.has(it) })
 }
