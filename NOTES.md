@@ -1,5 +1,9 @@
 # Notes
 
+## Open questions
+- A village may itself be called Zone 1, Purok 3 or Taga. Should "Zone 1, Palo" then list it, or only what's called Palo? For now it lists both, since choosing could give the sender another place's office. The price is that every address that starts with "Zone 1" lists those villages too.
+- Should a second lead-in be passed over, as in "Purok 3, Zone 1 Poblacion"? For now it isn't, since nothing later in the text is one. That finds Zone 1 Poblacion, but not the other Poblacions, which "Zone 1 Poblacion" by itself also lists.
+
 ## Rules that must always hold
 
 ### Who may do what
@@ -39,12 +43,19 @@ Nobody joins without an invitation, and a visitor sees nothing but the sign-in f
 17. Confirming makes exactly the changes that I was shown, or none, also after a crash or a lost reply.
 18. Every rule for changing the directory holds for a file too.
 
+### An address that starts with a lead-in
+19. Putting a lead-in before a name never loses a place that the name alone finds. Rule 1 still holds for all that I typed, so "Zone 1 Poblacion" lists the place of that name and every Poblacion.
+20. A lead-in never rules a place out. An answer that would leave a place in, after the name alone, leaves it in.
+
 ## Other rules
 
 ### Names and lookups
 - Case, accents, spaces and punctuation don't matter in a name. Nor do short forms such as Sto., Sta., Gen. and Pob., or words such as Barangay, Sitio and City.
 - At the start of a name, typed or on record, "Bo" followed by a full stop or a space, and then another word, means Barrio. It's still the start after a word such as Brgy. "Bo-ol" is Bool.
 - A name's middle initials are its single letters that are neither its first word nor its last. A search may leave out all of them, but not just some, and no other gap matches. This widens only the search: in an answer, and for duplicates, Jose Rizal isn't Jose P. Rizal.
+- A lead-in starts what's typed in Find, and has a name after it. It's "taga", or "Purok", "Prk" or "Zone" and a number in digits, or "taga" and then one of those. Case doesn't matter, nor do spaces, commas, hyphens and periods around them. "Purok3" is one, but "Purok 3A", "Purok #3" and the start of "Tagaytay" aren't.
+- What follows a lead-in is read as if it had been typed alone, and names are suggested for it too. The lead-in isn't offered as an answer, and brings no caution. What was typed is also read whole, and "taga Zone 1, Palo" also from "Zone". The list has the places that any of those readings finds.
+- A line by the list quotes the lead-in that was passed over, as it was typed. There's none if the text finds places as it stands, and passing over adds no other.
 - Words after a name, as in "San Isidro, Leyte", are offered as answers and rule nothing out by themselves. If one place remains and they aren't on its record, the clerk is told. Only a whole detail counts, so "Leyte" isn't on the record of a place in Southern Leyte.
 - Among those words, something followed by "City", with no comma between, is a town, and never a province or any other detail. It still fits a town recorded without "City".
 - A place whose whole name is a word such as Barrio is found by "Barrio, Leyte" only if no place has Leyte in its name. Otherwise those are listed, as rule 1 asks, and the clerk is told about Barrio.
@@ -92,4 +103,5 @@ Nobody joins without an invitation, and a visitor sees nothing but the sign-in f
 - A row is a mistake if its `ref` is blank or unknown, an earlier row has its place, its `listed` is neither yes nor no, it has a cell under no column, or a correction would refuse it. That goes for a clash too, ticked or not. An unedited detail is never a mistake. Each row is listed for its first mistake, and a file with any can't be confirmed.
 - Duplicates are judged on the directory as confirming would leave it, so without the clashes that aren't ticked. A duplicate is a mistake in each row that helps to make it. Two saved places that are already duplicates can't both be moved to one town.
 - If a place that would change has changed since the preview, even if it was changed back, or a row has become a mistake, confirming changes nothing and brings a fresh preview. So it does if the file would now make any other change.
+- On a phone, each row of a preview is headed as in "Row 4".
 - Each changed place gets one correction, as the editor's own, with the file's note. Waiting changes go on waiting.
