@@ -155,6 +155,23 @@ test "a file can't be confirmed while it has a mistake, which a tick may do away
   })
 }
 
+test "on a phone, each clash, change and mistake is headed by Row and its number" {
+  set_time_limit(2m)
+  play(() => {
+    leyte = Leyte()
+    sheet = Sheet.downloaded(leyte.editor)
+      .setting(2, "landmark", "Pier")
+      .setting(3, "office", "South")
+      .setting(4, "office", "Nowhere")
+    amend(leyte.editor, leyte.luna, entry => entry.landmark = "Market")
+    tab = previewing(leyte.editor, sheet)
+    tab.resize(390, 800)
+    expect tab.texts(css("td.row-number")) == ["Row 4", "Row 2", "Row 3"]
+    tab.resize(1200, 800)
+    expect tab.texts(css("td.row-number")) == ["4", "2", "3"]
+  })
+}
+
 test "a file that can't be read is refused, and the last preview goes" {
   set_time_limit(2m)
   play(() => {

@@ -57,7 +57,16 @@ view MistakeTable(mistakes: List<Mistake>) {
 
   live table = data_table.table(mistakes, mistake => "{mistake.number}", @columns)
 
-  <data_table.DataTable table={@table} label="Mistakes"/>
+  <data_table.DataTable table={@table} label="Mistakes">
+    view cell(mistake, field) {
+      if field == "number" { <RowNumber number={mistake.number}/> } else { {mistake.reason} }
+    }
+  </data_table.DataTable>
+}
+
+// On a phone each row is a card, with no column heading to say what its number is.
+view RowNumber(number: Int) {
+  <span><span class="narrow-only">"Row "</span>"{number}"</span>
 }
 
 // What a table sorts, searches and filters a row by. `at` is its position among the rows.
@@ -119,7 +128,7 @@ view RowTable(
           checked={ticks.has(row.tick)}
           on.change={on.tick(row.tick)}
         />
-        else => "{row.number}"
+        else => <RowNumber number={row.number}/>
       }
     }
   </data_table.DataTable>
