@@ -1,0 +1,41 @@
+// What a sender may say before a place's name, as in "Purok 3, San Roque" or "taga San Roque".
+import unicode
+import ../share/spelling
+
+// `lead_in` is as it was typed, without the separators around it.
+pub data Split { lead_in: Text, rest: Text }
+
+// Each way to read the text as a lead-in and then a name, with the shorter lead-in first. There are
+// two for "taga Zone 1, Palo", since Zone 1 may be the name.
+pub fn splits(said: Str) -> List<Split> {
+  text = after_separators(said)
+  after_from = after_taga(text)
+  ends = [after_from, after_purok(after_separators(after_from else text))]
+  ends.filter_map(end => {
+    rest = try end
+    if spelling.words(rest).is_empty() { return none }
+    Split { lead_in: text[..text.size - rest.size], rest: after_separators(rest) }
+  })
+}
+
+fn after_taga(text: Str) -> Str? {
+  (word, rest) = unicode.split_prefix_where(text, is_letter_or_digit)
+  if word.equals_no_case_ascii("taga") { rest } else { none }
+}
+
+// The word may run into its number, as in "Purok3", but the number can't run on, as in "Purok 3A".
+fn after_purok(text: Str) -> Str? {
+  (word, after_word) = unicode.split_prefix_where(text, unicode.is_letter)
+  (number, rest) = unicode.split_prefix_where(after_separators(after_word), is_letter_or_digit)
+  is_number = not number.is_empty() and number.bytes.all(byte => byte.is_digit())
+  if is_number and word.lower_ascii() is "purok" | "prk" | "zone" { rest } else { none }
+}
+
+fn is_letter_or_digit(c: Char) -> Bool { unicode.is_letter(c) or c.is_digit() }
+
+fn after_separators(text: Str) -> Str { unicode.split_prefix_where(text, is_separator).1 }
+
+// Pasted text may have another kind of space or hyphen.
+fn is_separator(c: Char) -> Bool {
+  c is ',' | '.' | '-' | '\u{2010}'..='\u{2015}' or unicode.trim("{c}").is_empty()
+}
