@@ -35,6 +35,7 @@ pub data Found {
 
 pub data Lookup {
   said: Said,
+  passed_over: Text?,  // a lead-in, as it was typed
   matched: Int,
   steps: List<Step>,
   places: List<Summary>,      // those that remain
@@ -48,13 +49,13 @@ spec fn Lookup.ids(self) -> [Text] { @places.map(place => place.id) }
 spec fn Lookup.worst_case(self) -> Int { @questions.first()?.worst_case else @places.size }
 
 export query find(_: User, db: State, said: Said, answers: List<Answer>) -> Lookup {
-  spec name_key = matching.parse(db, said).name_key
+  spec searched = matching.readings(db, said).map(it => it.name_key)
   claim fails == (answers.size > Detail.all.size)
 
   // It lists each place that has the name and that no answer rules out, once, and no other.
   claim if succeeds {
     every id: Text {
-      result.ids().has(id) == on_record.remains(db, id, name_key, answers)
+      result.ids().has(id) == on_record.remains(db, id, searched, answers)
     }
   }
 
@@ -63,7 +64,8 @@ export query find(_: User, db: State, said: Said, answers: List<Answer>) -> Look
   // The harm would be to lose the place that the sender means, or to settle on another. That can't
   // happen if it has the words that they said, and each answer is true of it or meets a blank.
   claim every id: Text {
-    if succeeds and on_record.may_be_meant(db, id, said, name_key, answers) {
+    if succeeds
+        and on_record.may_be_meant(db, id, said, matching.parse(db, said).name_key, answers) {
       result.ids().has(id) and (if result.found is some(one) { one.place.id == id })
     }
   }
@@ -72,15 +74,15 @@ export query find(_: User, db: State, said: Said, answers: List<Answer>) -> Look
   claim if succeeds {
     every offered in result.questions {
       not answers.any(answer => answer.detail == offered.detail)
-        and may_leave(db, result.ids(), name_key, offered.detail, offered.worst_case)
-        and not may_leave(db, result.ids(), name_key, offered.detail, offered.worst_case + 1)
+        and may_leave(db, result.ids(), searched, offered.detail, offered.worst_case)
+        and not may_leave(db, result.ids(), searched, offered.detail, offered.worst_case + 1)
     }
   }
 
   // No open question does better than the first, or than asking nothing if none is offered.
   claim every detail: Detail {
     if succeeds and not answers.any(answer => answer.detail == detail) {
-      may_leave(db, result.ids(), name_key, detail, result.worst_case())
+      may_leave(db, result.ids(), searched, detail, result.worst_case())
     }
   }
 
@@ -102,15 +104,16 @@ export query find(_: User, db: State, said: Said, answers: List<Answer>) -> Look
   }
 
   if answers.size > Detail.all.size { fail calls.invalid("There aren't that many questions.") }
-  phrase = matching.parse(db, said)
-  entries = matching.matches(db, phrase.name_key)
-  matches = matching.candidates(db, entries, phrase.name_key)
+  phrases = matching.readings(db, said)
+  name_keys = phrases.map(phrase => copy phrase.name_key)
+  entries = matching.matches_of_any(db, name_keys)
+  matches = matching.candidates(db, entries, name_keys)
   clues = answers.map(clue)
   left = narrowing.remaining(matches, clues)
   questions = narrowing.questions(left, clues)
   places = listing(left, entries)
-  proof leaves_the_right_places(db, phrase.name_key, matches, answers, clues, left)
-  proof counts_agree(db, phrase.name_key, left, places.map(place => place.id))
+  proof leaves_the_right_places(db, name_keys, matches, answers, clues, left)
+  proof counts_agree(db, name_keys, left, places.map(place => place.id))
   prove places.size == left.size
   prove every detail: Detail {
     narrowing.is_asked(detail, clues) == answers.any(answer => answer.detail == detail)
@@ -118,17 +121,51 @@ export query find(_: User, db: State, said: Said, answers: List<Answer>) -> Look
 
   Lookup {
     said,
+    passed_over: passed_over(db, phrases),
     matched: matches.size,
     steps: List.filled_by(answers.size, i => Step {
       answer: answers[i],
       left: narrowing.remaining(matches, clues[..i + 1]).size,
     }),
     places,
-    mentioned: remarks.mentioned(questions, phrase.extra_words),
+    mentioned: mentioned(questions, left, entries, phrases),
     questions,
-    waiting_namesakes: waiting_namesakes(db, entries, phrase.name_key),
-    found: if left is [only] { found(db, only, entries, answers, phrase) } else { none },
+    waiting_namesakes: waiting_namesakes(db, entries, name_keys),
+    found: if left is [only] { found(db, only, entries, answers, phrases) } else { none },
   }
+}
+
+// The lead-in of the last reading that adds a match, or else of the last of all. So there's none if
+// "Zone 1 Poblacion" finds only the place of that name.
+fn passed_over(db: State, phrases: [Phrase]) -> Text? {
+  var seen = Set<Text>(), lead_in = phrases.last()?.lead_in
+  for phrase in phrases {
+    for id in db.places.all_with_key(it => it.name, phrase.name_key).keys() {
+      if seen.add(id) { lead_in = phrase.lead_in }
+    }
+  }
+
+  lead_in
+}
+
+// The words after a name are only about the places that have it. So in "Zone 1, Palo", Palo may be
+// the town of a Zone 1, but isn't offered as the full name of a Palo.
+fn mentioned(
+  questions: [Question],
+  left: [Candidate],
+  matches: Map<Text, Entry>,
+  phrases: [Phrase],
+) -> List<Answer> {
+  all = phrases.flat_map(
+    phrase => remarks.mentioned(questions, phrase.extra_words).filter(answer => {
+      key = spelling.key(answer.value else panic("each is a choice"))
+      left.any(
+        place => place.has(answer.detail, key) and is_match(matches[place.id], phrase.name_key)
+      )
+    })
+  )
+
+  Set.of(all).into_list()
 }
 
 fn clue(answer: Answer) -> Clue {
@@ -159,19 +196,24 @@ fn found(
   place: Candidate,
   matches: Map<Text, Entry>,
   answers: [Answer],
-  phrase: Phrase,
+  phrases: [Phrase],
 ) -> Found {
   entry = matches[place.id]
+
+  // The last reading leaves out the most, so that a purok is never a stray word.
+  phrase = phrases.last_where(it => is_match(entry, it.name_key)) else panic("one of them found it")
+  as_read = matching.candidate(db, place.id, entry, phrase.name_key)
+  name_keys = phrases.map(it => copy it.name_key)
   Found {
     place: Summary(place.id, entry),
     payout: payout(db, entry),
     unchecked: answers.filter(answer => answer.value is not none and place.is_blank(answer.detail)),
-    stray_words: remarks.stray_words(place, entry, phrase.name_key, phrase.extra_words),
+    stray_words: remarks.stray_words(as_read, entry, phrase.name_key, phrase.extra_words),
     has_waiting_change: db.changes
       .all_with_key(it => it.place, place.id)
       .values()
       .any(change => change.outcome is :waiting),
-    may_return: may_return(db, matches, place.id, answers.map(clue), phrase.name_key),
+    may_return: may_return(db, matches, place.id, answers.map(clue), name_keys),
   }
 }
 
@@ -182,7 +224,7 @@ fn may_return(
   matches: Map<Text, Entry>,
   left_id: Str,
   clues: [Clue],
-  name_key: Str,
+  name_keys: [Text],
 ) -> List<Summary> {
   var places = Map<Text, Summary>()
   for change in db.changes.all_by(it => it.waiting).values() {
@@ -190,20 +232,21 @@ fn may_return(
     entry = matches.get(id) else continue
     if id == left_id or places.has(id) { continue }
     after = review.outcome_of(change.proposal, entry)
-    if would_remain(db, id, after, clues, name_key) { places[id] = Summary(id, entry) }
+    if would_remain(db, id, after, clues, name_keys) { places[id] = Summary(id, entry) }
   }
 
   summaries.in_order(places.values())
 }
 
-fn would_remain(db: State, id: Str, after: Entry, clues: [Clue], name_key: Str) -> Bool {
+fn would_remain(db: State, id: Str, after: Entry, clues: [Clue], name_keys: [Text]) -> Bool {
   // A town that's corrected to a village mustn't be taken for its own town.
   var others = copy db
 
   // allow(lost-edit): this is a dry run
   others.places.remove(id)
-  is_match(after, name_key)
-    and not narrowing.remaining([matching.candidate(others, id, after, name_key)], clues).is_empty()
+  name_keys.any(key => is_match(after, key))
+    and not narrowing.remaining([matching.candidate_for_any(others, id, after, name_keys)], clues)
+      .is_empty()
 }
 
 // Every lookup asks this of every waiting change, and a long name has hundreds of keys. Each is
@@ -223,10 +266,11 @@ fn payout(db: State, entry: Entry) -> Payout {
   if nearest.is_open { :at(nearest) } else { :closed(nearest.name) }
 }
 
-fn waiting_namesakes(db: State, matches: Map<Text, Entry>, name_key: Str) -> Int {
+fn waiting_namesakes(db: State, matches: Map<Text, Entry>, name_keys: [Text]) -> Int {
   db.changes.all_by(it => it.waiting).values().count(change => {
     place_id = change.proposal.place_id
     if matches.has(place_id) { return false }
-    is_match(review.outcome_of(change.proposal, db.places.get(place_id)?.entry), name_key)
+    after = review.outcome_of(change.proposal, db.places.get(place_id)?.entry)
+    name_keys.any(key => is_match(after, key))
   })
 }

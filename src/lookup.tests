@@ -1,6 +1,8 @@
+import extra/data_table { Query }
 import server/scenarios { TestClient, anonymous }
 import ./account { joined, signed_in }
 import ./changes { listed }
+import ./directory
 import ./main { play }
 import ./offices { add_office, close_office }
 import ./proposals { add, amend, entry_of, village }
@@ -257,5 +259,131 @@ test "something followed by City is a town, for the caution and for the answers 
     _ = add(editor, village("Bagong Silang", "Quezon City", :metro_manila))
     expect towns(look_up(editor, said)) == ["Quezon City", "Lopez"]
     expect look_up(editor, said).mentioned == [saying(:town, "Quezon City")]
+  })
+}
+
+// ## An address that starts with a lead-in
+
+// Returns the editor of a directory that has three San Roques, an Obrero, a Mabini and a Rizal.
+pub fn with_san_roques() -> TestClient {
+  editor = signed_in("admin")
+  (north, south) = (add_office(editor, "North"), add_office(editor, "South"))
+  _ = add(editor, village("San Roque", "Palo", :leyte, north))
+  _ = add(editor, village("San Roque", "Jaro", :leyte, south))
+  _ = add(editor, village("San Roque", "Baclayon", :bohol, south))
+  _ = add(editor, village("Obrero", "Dulag", :leyte, north))
+  _ = add(editor, Entry { ..village("Mabini", "Palo", :leyte, south), old_names: ["Luna"] })
+  _ = add(editor, village("Jose P. Rizal", "Jaro", :leyte, north))
+  editor
+}
+
+fn names(lookup: Lookup) -> List<Text> { lookup.places.map(place => Text(place.name)).sorted() }
+
+test "a lead-in is passed over, and the rest is looked up as if it had been typed alone" {
+  play(() => {
+    editor = with_san_roques()
+    alone = look_up(editor, "San Roque")
+    expect alone.matched == 3 and alone.passed_over is none
+    cases: List<(Said, Text)> = [
+      ("Purok 3, San Roque", "Purok 3"),
+      ("taga San Roque", "taga"),
+      ("Taga-San Roque", "Taga"),
+      ("PRK. 12 san roque", "PRK. 12"),
+      ("taga Zone 4, San Roque", "taga Zone 4"),
+    ]
+
+    for (said, lead_in) in cases {
+      expect look_up(editor, said) == Lookup { ..alone, said, passed_over: lead_in }
+    }
+  })
+}
+
+test "the words after the name are offered as answers, and the purok isn't" {
+  play(() => {
+    editor = with_san_roques()
+    said: Said = "Purok 3, Brgy. San Roque, Palo, Leyte"
+    offered = [saying(:town, "Palo"), saying(:province, "Leyte")]
+    expect look_up(editor, said).matched == 3 and look_up(editor, said).mentioned == offered
+    in_leyte = look_up(editor, said, [saying(:province, "Leyte")])
+    expect towns(in_leyte) == ["Jaro", "Palo"] and in_leyte.found is none
+
+    amend(editor, in_leyte.places[0].id, entry => entry.landmark = "Purok 3")
+    amend(editor, in_leyte.places[1].id, entry => entry.landmark = "Chapel")
+    expect look_up(editor, said).mentioned == offered
+  })
+}
+
+test "nothing else is passed over, and the directory's search passes over nothing" {
+  play(() => {
+    editor = with_san_roques()
+    for said in [Said("Purok 3, Mabuhay"), "Purok Malinis, Obrero", "Purok 3, taga Obrero"] {
+      expect look_up(editor, said).matched == 0
+    }
+
+    later = look_up(editor, "Obrero, Purok 3")
+    expect office_name(later) == "North" and later.passed_over is none
+    expect later.found?.stray_words == ["purok", "3"]
+    expect editor.send(Server.directory.list(Query { search: "San Roque" })).total == 3
+    expect editor.send(Server.directory.list(Query { search: "taga San Roque" })).total == 0
+  })
+}
+
+test "a name that starts like a lead-in is still found, beside those that the rest finds" {
+  play(() => {
+    editor = signed_in("admin")
+    _ = add(editor, village("Zone 1 Poblacion", "Dulag", :leyte))
+    _ = add(editor, village("Tagaytay", "Jaro", :leyte))
+    by_itself = look_up(editor, each("Zone 1 Poblacion", "Zone 1", "Taga-ytay"))
+    expect by_itself.found?.stray_words.is_empty() == true and by_itself.passed_over is none
+
+    _ = add(editor, village("Poblacion", "Palo", :leyte))
+    both = look_up(editor, "Zone 1 Poblacion")
+    expect towns(both) == ["Dulag", "Palo"] and both.passed_over == "Zone 1"
+    expect look_up(editor, "taga Zone 1").passed_over == "taga"
+    expect towns(look_up(editor, "Purok 3, Zone 1 Poblacion")) == ["Dulag"]
+  })
+}
+
+test "a village called Zone 1 isn't taken for its town, and doesn't hide the name after it" {
+  play(() => {
+    editor = signed_in("admin")
+    _ = add(editor, village("Zone 1", "Palo", :leyte))
+    _ = add(editor, Entry { name: "Palo", kind: :town, province: :leyte })
+    _ = add(editor, village("Palo Alto", "Calamba", :laguna))
+    said = each(Said("Zone 1, Palo, Leyte"), "taga Zone 1, Palo, Leyte")
+    expect names(look_up(editor, said)) == ["Palo", "Palo Alto", "Zone 1"]
+    expect look_up(editor, said).mentioned == [saying(:province, "Leyte"), saying(:town, "Palo")]
+    for name in [Text("Zone 1"), "Palo"] {
+      one = look_up(editor, said, [saying(:full_name, name)]).found
+      expect one?.place.name == name and one?.stray_words.is_empty() == true
+    }
+
+    expect look_up(editor, "Zone 1, Mabuhay").found?.stray_words == ["mabuhay"]
+  })
+}
+
+test "a place that two readings find by different names fits an answer by either" {
+  play(() => {
+    editor = signed_in("admin")
+    _ = add(editor, Entry { name: "Zone 1", nicknames: ["Luna Norte", "Ibaba"] })
+    for name in [Text("Zone 1"), "Luna Norte"] {
+      answer = saying(each(:full_name, :nickname), name)
+      expect look_up(editor, "Zone 1, Luna", [answer]).found?.stray_words.is_empty() == true
+    }
+
+    expect look_up(editor, "Zone 1, Luna", [saying(:full_name, "Ibaba")]).places.is_empty()
+    expect look_up(editor, "Zone 1, Luna", [saying(:nickname, "Sentro")]).places.is_empty()
+  })
+}
+
+test "waiting changes bring their cautions after a lead-in too" {
+  play(() => {
+    (editor, carlo) = (with_san_roques(), joined("carlo"))
+    _ = add(carlo, village("Obrero", "Palo", :leyte))
+    expect look_up(editor, "Purok 3, Obrero").waiting_namesakes == 1
+
+    jaro = look_up(editor, "San Roque", [saying(:town, "Jaro")]).places
+    amend(carlo, jaro[0].id, entry => entry.town = none)
+    expect look_up(editor, "taga San Roque", [saying(:town, "Palo")]).found?.may_return == jaro
   })
 }

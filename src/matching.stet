@@ -2,12 +2,22 @@
 import ../share/asking { Detail }
 import ../share/entries { Entry, Name }
 import ../share/spelling { Word }
+import ./lead_ins
 import ./narrowing { Candidate, Clue, Fact }
 import ./on_record
 import ./state { State }
 
 // What a sender said, as the key of a name and then any other words, such as a province.
-pub data Phrase { name_key: Text, extra_words: List<Word> = [] }
+// `lead_in` is what was passed over to reach the name.
+pub data Phrase { name_key: Text, extra_words: List<Word> = [], lead_in: Text? = none }
+
+// All that was said, and then what follows each lead-in. A lookup lists what any of these finds,
+// since "Zone 1, Palo" may mean a village called Zone 1, and choosing could lose the sender's
+// place.
+pub fn readings(db: State, said: Str) -> List<Phrase> {
+  [parse(db, said)]
+    + lead_ins.splits(said).map(it => Phrase { ..parse(db, it.rest), lead_in: it.lead_in })
+}
 
 // A comma ends the name, if what comes before it is one, and that hides no place. Otherwise words
 // are only split off if no name has them all, and what comes before them is a place's whole name.
@@ -91,6 +101,27 @@ fn is_a_whole_name(db: State, key: Str) -> Bool {
     .any((_, entry) => entry.all_names().any(name => spelling.whole_keys(name).has(key)))
 }
 
+// The listed places that any of these keys finds, by id.
+pub fn matches_of_any(db: State, name_keys: [Text]) -> Map<Text, Entry> {
+  claim every id, entry in result {
+    db.places.row(id)?.entry == entry and (any key in name_keys { entry.is_found_by(key) })
+  }
+
+  claim every id: Text {
+    if db.places.row(id) is some(place)
+        and (any key in name_keys { place.entry.is_found_by(key) }) {
+      result.has(id)
+    }
+  }
+
+  var found = Map<Text, Entry>()
+  for key in name_keys {
+    for id, entry in take matches(db, key) { found[id] = entry }
+  }
+
+  found
+}
+
 // The listed places that a key finds, by id.
 pub fn matches(db: State, name_key: Str) -> Map<Text, Entry> {
   claim every id, entry in result {
@@ -109,22 +140,50 @@ pub fn matches(db: State, name_key: Str) -> Map<Text, Entry> {
   found
 }
 
-pub fn candidates(db: State, matches: Map<Text, Entry>, name_key: Str) -> List<Candidate> {
-  proved require every id, entry in matches { db.places.row(id)?.entry == entry }
-  claim result.map(it => it.id) == matches.entry_list().map(it => it.key)
-  claim every place in result { is_faithful(db, place, name_key) }
+pub fn candidates(db: State, matches: Map<Text, Entry>, name_keys: [Text]) -> List<Candidate> {
+  proved require every id, entry in matches {
+    db.places.row(id)?.entry == entry and (any key in name_keys { entry.is_found_by(key) })
+  }
 
-  matches.map((id, entry) => candidate(db, id, entry, name_key))
+  claim result.map(it => it.id) == matches.entry_list().map(it => it.key)
+  claim every place in result { is_faithful(db, place, name_keys) }
+
+  matches.map((id, entry) => candidate_for_any(db, id, entry, name_keys))
 }
 
 // Whether an answer rules the candidate out just when it should rule out the saved place.
-pub spec fn is_faithful(db: State, place: Candidate, name_key: Str) -> Bool {
+pub spec fn is_faithful(db: State, place: Candidate, name_keys: [Text]) -> Bool {
   entry = db.places.row(place.id)?.entry else return false
   every detail: Detail {
     every key: Text {
       narrowing.rules_out(Clue { detail, key }, place)
-        == on_record.rules_out(db, entry, name_key, detail, key)
+        == on_record.rules_out_for_all(db, entry, name_keys, detail, key)
     }
+  }
+}
+
+// Which of its names are full names depends on the key. So if several find it, an answer may fit
+// by any of them.
+pub fn candidate_for_any(db: State, id: Str, entry: Entry, name_keys: [Text]) -> Candidate {
+  var place = candidate(db, id, entry, name_keys[0])
+  for name_key in name_keys[1..] {
+    other = candidate(db, id, entry, name_key)
+    if other.is_blank(:full_name) { continue }  // This key finds none of its names.
+    place = if place.is_blank(:full_name) { other } else { either(place, other) }
+  }
+
+  place
+}
+
+fn either(a: Candidate, b: Candidate) -> Candidate {
+  Candidate {
+    ..a,
+    full_name: a.full_name + b.full_name,
+    nickname: if a.is_blank(:nickname) or b.is_blank(:nickname) {
+      []
+    } else {
+      a.nickname + b.nickname
+    },
   }
 }
 

@@ -1,18 +1,18 @@
 // What the directory has on record about a place, and so what an answer rules out. The claims about
 // lookups and duplicates are written in these terms. None of this is run, and none of it calls the
-// code that it judges. `name_key` is what was searched for.
+// code that it judges. `name_key` is what was searched for, and after a lead-in there are several.
 import ../share/asking { Answer, Detail }
 import ../share/entries { Entry, Name }
 import ../share/spelling { has_run, key_of }
 import ./state { State }
 
 // Whether a lookup should list the place with this id, after these answers.
-pub spec fn remains(db: State, id: Str, name_key: Str, answers: [Answer]) -> Bool {
+pub spec fn remains(db: State, id: Str, name_keys: [Text], answers: [Answer]) -> Bool {
   entry = db.places.row(id)?.entry else return false
-  entry.is_found_by(name_key) and not answers.any(answer => {
+  (any name_key in name_keys { entry.is_found_by(name_key) }) and not answers.any(answer => {
     answer.value is some(value)
       and key_of(value).size > 0
-      and rules_out(db, entry, name_key, answer.detail, key_of(value))
+      and rules_out_for_all(db, entry, name_keys, answer.detail, key_of(value))
   })
 }
 
@@ -38,16 +38,36 @@ spec fn is_blank(entry: Entry, detail: Detail) -> Bool {
 }
 
 // Whether some answer about this detail would leave at least `count` of these places.
-pub spec fn may_leave(db: State, ids: [Text], name_key: Str, detail: Detail, count: Int) -> Bool {
+pub spec fn may_leave(
+  db: State,
+  ids: [Text],
+  name_keys: [Text],
+  detail: Detail,
+  count: Int,
+) -> Bool {
   opaque
 
-  any key: Text { left_by(db, ids, name_key, detail, key) >= count }
+  any key: Text { left_by(db, ids, name_keys, detail, key) >= count }
 }
 
-pub spec fn left_by(db: State, ids: [Text], name_key: Str, detail: Detail, key: Str) -> Int {
+pub spec fn left_by(db: State, ids: [Text], name_keys: [Text], detail: Detail, key: Str) -> Int {
   ids.count(
-    id => db.places.row(id) is some(place) and not rules_out(db, place.entry, name_key, detail, key)
+    id => db.places.row(id) is some(place)
+      and not rules_out_for_all(db, place.entry, name_keys, detail, key)
   )
+}
+
+// Whether an answer rules the place out, whichever of the keys that find it was meant.
+pub spec fn rules_out_for_all(
+  db: State,
+  entry: Entry,
+  name_keys: [Text],
+  detail: Detail,
+  key: [u8],
+) -> Bool {
+  every name_key in name_keys {
+    if entry.is_found_by(name_key) { rules_out(db, entry, name_key, detail, key) }
+  }
 }
 
 // An answer rules a place out if something else is on record for that detail, and it isn't.
