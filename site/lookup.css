@@ -25,6 +25,7 @@
 .trail b, .choices b { flex: none; min-width: 1.6rem; padding: .1rem .45rem; border-radius: 1rem; font-size: .8rem; font-style: normal; text-align: center }
 .trail b { background: var(--primary); color: var(--primary-foreground) }
 .trail button { border-radius: 50% }
+.passed-over { font-size: .875rem; overflow-wrap: anywhere }
 
 /* The question, beside the places that remain */
 .lookup { display: grid; grid-template-columns: minmax(0, 7fr) minmax(0, 5fr); align-items: start; gap: 2rem }

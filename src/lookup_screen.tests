@@ -6,7 +6,7 @@ import ../share/entries { Entry }
 import ./account { joined, signed_in }
 import ./changes { listed }
 import ./importing { with_sample }
-import ./lookup
+import ./lookup { with_san_roques }
 import ./main { play }
 import ./offices { add_office, close_office }
 import ./proposals { add, amend, village }
@@ -209,5 +209,54 @@ test "a caution names a place that was ruled out, while a correction would leave
     amend(carlo, id, entry => entry.landmark = "School")
     tab.reload()
     expect payout(tab) == "South" and tab.count(css(".alert")) == 0
+  })
+}
+
+fn passed_over(tab: BrowserTab) -> Text { tab.texts(css(".passed-over")).join("") }
+
+test "the page says what it passed over, and keeps all that was typed" {
+  set_time_limit(2m)
+  play(() => {
+    tab = with_san_roques().open_tab("/")
+    search(tab, "Purok 3, San Roque")
+    expect tab.texts(css(".whereabouts")) == ["Baclayon, Bohol", "Jaro, Leyte", "Palo, Leyte"]
+    expect payout(tab) == "" and question(tab) == "Which town or city is it in?"
+    expect passed_over(tab) == "Passed over “Purok 3”, and looked up what follows."
+
+    tab.click("Palo, leaves 1")
+    if each(false, true) { tab.reload() }
+    expect payout(tab) == "North" and tab.count(css(".alert")) == 0
+    expect passed_over(tab).contains("“Purok 3”")
+    expect tab.value("What the sender said") == "Purok 3, San Roque"
+
+    search(tab, "San Roque")
+    expect trail(tab) == ["3"] and passed_over(tab) == ""
+    search(tab, "Purok 3, Mabuhay")
+    expect tab.is_visible("No place is called “Purok 3, Mabuhay”")
+    expect passed_over(tab).contains("“Purok 3”")
+  })
+}
+
+test "a lead-in brings no caution, and a stray word after the name still does" {
+  set_time_limit(2m)
+  play(() => {
+    tab = with_san_roques().open_tab("/")
+    cases = [
+      ("Zone 2, Bo. Obrero", "Obrero", "North"),
+      ("taga Luna", "Mabini", "South"),
+      ("Purok 7 Jose Rizal", "Jose P. Rizal", "North"),
+    ]
+
+    for (said, name, office) in cases {
+      search(tab, said)
+      expect tab.texts(css(".answer h2")) == [name, office] and tab.count(css(".alert")) == 0
+    }
+
+    for said in ["Purok 1, Obrero, Bohol", "Obrero, Bohol"] {
+      search(tab, said)
+      expect tab.texts(css(".answer h2")) == ["Obrero", "North"]
+      expect tab.texts(css(".alert"))
+        == ["The sender also said “bohol”, which isn't on this place's record."]
+    }
   })
 }

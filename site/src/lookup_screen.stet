@@ -44,9 +44,11 @@ view LookupScreen(edit said: Said = "", edit answers: List<Text> = []) at "/" in
   } else if @lookup.said != @said {
     <p class="muted" role="status">"Looking…"</p>
   } else if @lookup.matched == 0 {
+    <PassedOver lookup={@lookup}/>
     <NoMatch lookup={@lookup} on.search={search(value)}/>
   } else {
     <Trail lookup={@lookup} on.take_back={take_back(value)} on.clear={search("")}/>
+    <PassedOver lookup={@lookup}/>
     <div class="lookup" aria-busy={not @is_current}>
       if @lookup.found is some(found) {
         if @is_current {
@@ -98,6 +100,12 @@ view SearchBox(said: Str, on.search: Text) {
     </combobox.Combobox>
     <button class="primary">"Search"</button>
   </form>
+}
+
+view PassedOver(lookup: Lookup) {
+  if lookup.passed_over is some(lead_in) {
+    <p class="muted passed-over">"Passed over “{lead_in}”, and looked up what follows."</p>
+  }
 }
 
 // What's been asked, and how many places were left after each answer.
