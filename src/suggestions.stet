@@ -1,6 +1,7 @@
 // Names to offer while a clerk types, and when what they typed matches nothing.
 import server/backend { User }
 import ../share/spelling
+import ./lead_ins
 import ./lookup { Said }
 import ./state { State }
 
@@ -9,14 +10,16 @@ pub data Suggestion { key name: Text, places: Int }
 const max_suggestions = 8
 
 // The names that the most places share come first. If no name goes on from what's been typed, this
-// gives those that are spelled much like it.
+// gives those that are spelled much like it. A name may also start after a lead-in.
 export query list(_: User, db: State, typed: Said) -> List<Suggestion> {
-  typed_key = spelling.key(typed.cut(',').0)
-  if typed_key.size < 2 { return [] }
+  texts = [Text(typed)] + lead_ins.splits(typed).map(split => copy split.rest)
+  typed_keys = texts.map(text => spelling.key(text.cut(',').0)).filter(key => key.size >= 2)
+  if typed_keys.is_empty() { return [] }
 
-  var keys = keys_starting_with(db, typed_key)
+  var keys = typed_keys.flat_map(typed_key => keys_starting_with(db, typed_key))
   if keys.is_empty() {
-    keys = keys_starting_with(db, "").filter(key => spelling.is_close(key, typed_key))
+    keys =
+      keys_starting_with(db, "").filter(key => typed_keys.any(it => spelling.is_close(key, it)))
   }
 
   keys.sort_by(key => -count(db, key))

@@ -1,6 +1,7 @@
 import server/scenarios { TestClient }
 import ./importing { with_sample }
 import ./main { play }
+import ./proposals { add, village }
 
 fn offered(person: TestClient, typed: Said) -> List<Text> {
   person.send(Server.suggestions.list(typed)).map(it => "{it.name} {it.places}")
@@ -15,5 +16,15 @@ test "names are offered from the start of any word, or else by their spelling" w
     expect offered(editor, "San Ysidro, Leyte") == ["San Isidro 22"]
     expect offered(editor, "bumb") == ["Bumbaran 1"]
     expect offered(editor, each("", "s", "Zamboanga")).is_empty()
+  })
+}
+
+test "names are offered for what follows a lead-in, and for all that was typed" with scenarios {
+  play(() => {
+    editor = with_sample()
+    expect offered(editor, each("Purok 3, sto", "taga Sto", "taga Zone 4 Santo Nimo, Palo"))
+      == ["Santo Niño 7"]
+    _ = add(editor, village("Zone 1 Bumbay", "Palo", :leyte))
+    expect offered(editor, "Zone 1 bumb") == ["Zone 1 Bumbay 1", "Bumbaran 1"]
   })
 }
