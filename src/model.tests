@@ -226,6 +226,51 @@ pub fn Model.may_return(self, called: Called, answers: [Answer]) -> List<Text> {
   }))
 }
 
+// ## Lead-ins
+
+// Here names and what's said are made of the same few pieces, so a name may start like a lead-in.
+pub table Piece | written: Str {
+  taga          | "Taga"
+  zone          | "Zone 1"
+  luna          | "Luna"
+  norte         | "Norte"
+}
+
+pub type Pieces = List<Piece> where 1 <= it.size <= 4
+
+fn has_in_a_row(name: [Piece], wanted: [Piece]) -> Bool {
+  for start in 0..name.size {
+    if name[start..].starts_with(wanted) { return true }
+  }
+
+  false
+}
+
+// The name that's searched for if no lead-in is passed over. A comma follows `comma` of the pieces.
+fn name_in(names: [Pieces], said: [Piece], comma: Int) -> [Piece] {
+  if 0 < comma < said.size and names.any(name => has_in_a_row(name, said[..comma])) {
+    return said[..comma]
+  }
+
+  if names.any(name => has_in_a_row(name, said)) { return said }
+  for end in reverse 1..said.size {
+    if names.any(name => name[..] == said[..end]) { return said[..end] }
+  }
+
+  said
+}
+
+// Whether a place with this name is listed, in a directory that has all of `names`.
+pub fn is_listed_for(names: [Pieces], name: Pieces, said: Pieces, comma: Int) -> Bool {
+  starts: List<Int> = match said[..] {
+    [:taga, :zone, _, ..] => [0, 1, 2]
+    [:taga | :zone, _, ..] => [0, 1]
+    else => [0]
+  }
+
+  starts.any(start => has_in_a_row(name, name_in(names, said[start..], comma - start)))
+}
+
 // ## A file of corrections
 
 // The column that a fix edits, and the cell that it leaves in a row that was downloaded as `was`.

@@ -3,13 +3,13 @@ import calls { Seen }
 import extra/data_table { Query }
 import server/scenarios { TestClient, kill, start }
 import ../share/asking { Answer, Detail }
-import ../share/entries { Entry }
+import ../share/entries { Entry, Name }
 import ./account { joined, signed_in }
 import ./changes { listed }
 import ./directory
-import ./lookup { Found, Said }
+import ./lookup { Found, Lookup, Said }
 import ./main { play }
-import ./model { Branch, Called, Fix, Model, Region, Waiting }
+import ./model { Branch, Called, Fix, Model, Piece, Pieces, Region, Waiting }
 import ./offices { add_office, set_open }
 import ./proposals { add, amend, entry_of, village }
 import ./review { Case }
@@ -168,6 +168,12 @@ fn World.expect_same_lookups(self, said: Called, replies: Replies) {
 fn World.expect_same_lookup(self, said: Called, answers: [Answer]) {
   typed = Said.of(Text(said.typed)) else panic("each is short")
   lookup = @clerk.send(Server.lookup.find(typed, answers))
+
+  // No place here has a name that's like a lead-in, so one makes no other difference.
+  address = Said.of("taga Purok 3, {typed}") else panic("each is short")
+  expect @clerk.send(Server.lookup.find(address, answers))
+    == Lookup { ..lookup, said: address, passed_over: "taga Purok 3" }
+
   called = @model.searched_for(said)
   left = @model.left(called, answers)
   expect lookup.places.map(place => place.id).sorted() == left
@@ -277,6 +283,33 @@ test "they agree on what waiting corrections do to a lookup of any one place" (
           world.expect_same_lookup(:nino, answers + [Answer { detail: :town, value: "Mabini" }])
         }
       }
+    }
+  })
+}
+
+fn spelled(pieces: [Piece]) -> Text { pieces.map(piece => piece.written).join(" ") }
+
+type Names = List<Pieces> where it.size <= 6
+
+test "they agree on names that start like a lead-in" (names: Names, said: Pieces, comma: Pick) {
+  play(() => {
+    editor = signed_in("admin")
+    ids = List.filled_by(names.size, at => {
+      name = Name.of(spelled(names[at])) else panic("each is short")
+      add(editor, village(name, Name.of("Town {at}"), :leyte))
+    })
+
+    at = Int(comma)
+    text = if 0 < at < said.size {
+      "{spelled(said[..at])}, {spelled(said[at..])}"
+    } else {
+      spelled(said)
+    }
+
+    lookup = editor.send(Server.lookup.find(Said.of(text) else panic("each is short"), []))
+    for i, id in ids {
+      expect lookup.places.any(place => place.id == id)
+        == model.is_listed_for(names, names[i], said, at)
     }
   })
 }
