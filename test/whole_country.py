@@ -1,8 +1,9 @@
 #!/usr/bin/env python3
 """Imports as many villages as the Philippines has into the built server, and restarts it.
 
-It then narrows the commonest name to one place, checking each step against a plain count. Last, it
-corrects one province's places by a file, and then as many as the largest file has room for.
+It then narrows the commonest name to one place, checking each step against a plain count, and looks
+that name up after a lead-in. Last, it corrects one province's places by a file, and then as many as
+the largest file has room for.
 """
 import collections, csv, http.cookiejar, io, json, os, random, subprocess, time, urllib.error, urllib.request, uuid
 
@@ -109,6 +110,18 @@ def narrow(villages):
         left = [village for village in left if getattr(village, column) == getattr(meant, column)]
 
 
+def pass_over(_):
+    alone = call("lookup/find", said="Pob.", answers=[])
+    longest = ("taga Zone 4, Pob., " + "x " * 100)[:200]
+    for said in ["taga Zone 4, Pob.", longest]:
+        lookup = timed("lead-in", lambda: call("lookup/find", said=said, answers=[]))
+        assert lookup == alone | {"said": said, "passed_over": "taga Zone 4"}
+    nothing = ("taga Zone 4 " + "x " * 100)[:200]
+    assert timed("no match", lambda: call("lookup/find", said=nothing, answers=[]))["matched"] == 0
+    assert timed("no suggestion", lambda: call("suggestions/list", typed=nothing)) == []
+    assert timed("misspelled lead-in", lambda: call("suggestions/list", typed="taga Zone 4 Publacion"))
+
+
 def browse(villages):
     assert timed("directory", lambda: call("directory/list", query={}))["total"] == len(villages)
     name = villages[5].name
@@ -165,7 +178,7 @@ def correct_the_most(_):
 
 
 villages = made_up_villages()
-for steps in [[fill], [narrow, browse, correct_a_province, correct_the_most]]:
+for steps in [[fill], [narrow, pass_over, browse, correct_a_province, correct_the_most]]:
     server = timed("start", start_server)
     try:
         for step in steps:
