@@ -8,6 +8,7 @@ import ../share/asking { Answer, Detail }
 import ../share/entries { Entry }
 import ../share/office { Office }
 import ../share/spelling
+import ./lead_ins
 import ./matching { Phrase }
 import ./narrowing { Candidate, Clue, Question }
 import ./on_record { may_leave }
@@ -70,6 +71,32 @@ export query find(_: User, db: State, said: Said, answers: List<Answer>) -> Look
     }
   }
 
+  // A lead-in neither loses a place that the name after it finds, nor helps to rule one out.
+  claim every split in lead_ins.splits(said) {
+    every id: Text {
+      if succeeds
+          and on_record.remains(db, id, [matching.parse(db, split.rest).name_key], answers) {
+        result.ids().has(id)
+      }
+    }
+  }
+
+  // So the sender's place is just as safe if they said its name after a lead-in.
+  claim every split in lead_ins.splits(said) {
+    every id: Text {
+      if succeeds
+          and on_record.may_be_meant(
+            db,
+            id,
+            split.rest,
+            matching.parse(db, split.rest).name_key,
+            answers,
+          ) {
+        result.ids().has(id) and (if result.found is some(one) { one.place.id == id })
+      }
+    }
+  }
+
   // Each question is still open, and its worst case is the most that any answer would leave.
   claim if succeeds {
     every offered in result.questions {
@@ -113,6 +140,7 @@ export query find(_: User, db: State, said: Said, answers: List<Answer>) -> Look
   questions = narrowing.questions(left, clues)
   places = listing(left, entries)
   proof leaves_the_right_places(db, name_keys, matches, answers, clues, left)
+  proof more_keys_lose_no_place(db, name_keys, answers)
   proof counts_agree(db, name_keys, left, places.map(place => place.id))
   prove places.size == left.size
   prove every detail: Detail {
@@ -156,16 +184,19 @@ fn mentioned(
   matches: Map<Text, Entry>,
   phrases: [Phrase],
 ) -> List<Answer> {
-  all = phrases.flat_map(
-    phrase => remarks.mentioned(questions, phrase.extra_words).filter(answer => {
+  var offered = Set<Answer>()
+  for phrase in phrases {
+    for answer in remarks.mentioned(questions, phrase.extra_words) {
       key = spelling.key(answer.value else panic("each is a choice"))
-      left.any(
+      is_true_of_one = left.any(
         place => place.has(answer.detail, key) and is_match(matches[place.id], phrase.name_key)
       )
-    })
-  )
 
-  Set.of(all).into_list()
+      if is_true_of_one { offered.add(answer) }
+    }
+  }
+
+  offered.into_list()
 }
 
 fn clue(answer: Answer) -> Clue {
@@ -188,7 +219,9 @@ spec fn stands_for(clue: Clue, answer: Answer) -> Bool {
 fn listing(left: [Candidate], entries: Map<Text, Entry>) -> List<Summary> {
   claim is_permutation(result.map(it => it.id), left.map(it => it.id))
 
-  summaries.in_order(left.map(place => Summary(place.id, entries[place.id])))
+  unsorted = left.map(place => Summary(place.id, entries[place.id]))
+  prove unsorted.map(it => it.id) == left.map(it => it.id)
+  summaries.in_order(unsorted)
 }
 
 fn found(

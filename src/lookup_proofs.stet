@@ -46,3 +46,26 @@ proof fn counts_agree(db: State, name_keys: [Text], left: [Candidate], ids: [Tex
     }
   }
 }
+
+// What one of the keys would leave is left by them all, and so is the place that the sender means.
+proof fn more_keys_lose_no_place(db: State, name_keys: [Text], answers: [Answer]) {
+  claim every name_key in name_keys {
+    every id: Text {
+      if on_record.remains(db, id, [name_key], answers) {
+        on_record.remains(db, id, name_keys, answers)
+      }
+    }
+  }
+
+  claim every name_key in name_keys {
+    every said: Text {
+      every id: Text {
+        if on_record.may_be_meant(db, id, said, name_key, answers)
+            and db.places.row(id) is some(place)
+            and place.entry.is_found_by(name_key) {
+          on_record.remains(db, id, name_keys, answers)
+        }
+      }
+    }
+  }
+}

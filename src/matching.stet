@@ -12,9 +12,27 @@ import ./state { State }
 pub data Phrase { name_key: Text, extra_words: List<Word> = [], lead_in: Text? = none }
 
 // All that was said, and then what follows each lead-in. A lookup lists what any of these finds,
-// since "Zone 1, Palo" may mean a village called Zone 1, and choosing could lose the sender's
-// place.
+// since the Zone 1 of "Zone 1, Palo" may be the very village that the sender means.
 pub fn readings(db: State, said: Str) -> List<Phrase> {
+  claim every phrase in result {
+    phrase.name_key == parse(db, said).name_key
+      or (any split in lead_ins.splits(said) { phrase.name_key == parse(db, split.rest).name_key })
+  }
+
+  claim result.size > 0 and result[0].name_key == parse(db, said).name_key
+  claim every split in lead_ins.splits(said) {
+    any phrase in result { phrase.name_key == parse(db, split.rest).name_key }
+  }
+
+  // No place that has all of the words after a lead-in is hidden by a shorter name.
+  claim every split in lead_ins.splits(said) {
+    every id: Text {
+      if db.places.row(id) is some(place) and place.entry.has_words(spelling.words_of(split.rest)) {
+        place.entry.is_found_by(parse(db, split.rest).name_key)
+      }
+    }
+  }
+
   [parse(db, said)]
     + lead_ins.splits(said).map(it => Phrase { ..parse(db, it.rest), lead_in: it.lead_in })
 }
@@ -116,7 +134,7 @@ pub fn matches_of_any(db: State, name_keys: [Text]) -> Map<Text, Entry> {
 
   var found = Map<Text, Entry>()
   for key in name_keys {
-    for id, entry in take matches(db, key) { found[id] = entry }
+    for id, entry in matches(db, key) { found[id] = entry }
   }
 
   found
@@ -154,6 +172,10 @@ pub fn candidates(db: State, matches: Map<Text, Entry>, name_keys: [Text]) -> Li
 // Whether an answer rules the candidate out just when it should rule out the saved place.
 pub spec fn is_faithful(db: State, place: Candidate, name_keys: [Text]) -> Bool {
   entry = db.places.row(place.id)?.entry else return false
+  is_ruled_out_as(place, db, entry, name_keys)
+}
+
+spec fn is_ruled_out_as(place: Candidate, db: State, entry: Entry, name_keys: [Text]) -> Bool {
   every detail: Detail {
     every key: Text {
       narrowing.rules_out(Clue { detail, key }, place)
@@ -165,26 +187,29 @@ pub spec fn is_faithful(db: State, place: Candidate, name_keys: [Text]) -> Bool 
 // Which of its names are full names depends on the key. So if several find it, an answer may fit
 // by any of them.
 pub fn candidate_for_any(db: State, id: Str, entry: Entry, name_keys: [Text]) -> Candidate {
+  claim if (any name_key in name_keys { entry.is_found_by(name_key) }) {
+    is_ruled_out_as(result, db, entry, name_keys)
+  }
+
+  claim result.id == id
+
   var place = candidate(db, id, entry, name_keys[0])
-  for name_key in name_keys[1..] {
-    other = candidate(db, id, entry, name_key)
+  for at in 1..name_keys.size {
+    invariant place.id == id
+    invariant if entry.is_listed {
+      place.is_blank(:full_name) != (any done in name_keys[..at] { entry.is_found_by(done) })
+    }
+
+    invariant if entry.is_listed and not place.is_blank(:full_name) {
+      is_ruled_out_as(place, db, entry, name_keys[..at])
+    }
+
+    other = candidate(db, id, entry, name_keys[at])
     if other.is_blank(:full_name) { continue }  // This key finds none of its names.
-    place = if place.is_blank(:full_name) { other } else { either(place, other) }
+    place = if place.is_blank(:full_name) { other } else { narrowing.either(place, other) }
   }
 
   place
-}
-
-fn either(a: Candidate, b: Candidate) -> Candidate {
-  Candidate {
-    ..a,
-    full_name: a.full_name + b.full_name,
-    nickname: if a.is_blank(:nickname) or b.is_blank(:nickname) {
-      []
-    } else {
-      a.nickname + b.nickname
-    },
-  }
 }
 
 pub fn candidate(db: State, id: Str, entry: Entry, name_key: Str) -> Candidate {
@@ -206,6 +231,7 @@ pub fn candidate(db: State, id: Str, entry: Entry, name_key: Str) -> Candidate {
   claim if entry.kind is :village and entry.town is none { result.is_blank(:town) }
   claim if entry.landmark is none { result.is_blank(:landmark) }
   claim if entry.nicknames.is_empty() { result.is_blank(:nickname) }
+  claim if entry.is_listed { result.is_blank(:full_name) != entry.is_found_by(name_key) }
   claim result.id == id
 
   // A sender doesn't know which of a place's names is official. So the ones that have what they

@@ -80,6 +80,33 @@ fn Candidate.survives(self, clue: Clue) -> Bool {
   @fits(clue.detail, clue.key else return true)
 }
 
+// One place that's been found in two ways, which an answer only rules out if it does so in both.
+pub fn either(take a: Candidate, b: Candidate) -> Candidate {
+  claim result.id == a.id
+  claim every detail: Detail {
+    result.is_blank(detail) == (a.is_blank(detail) or b.is_blank(detail))
+  }
+
+  claim every clue: Clue {
+    rules_out(clue, result) == (rules_out(clue, a) and rules_out(clue, b))
+  }
+
+  Candidate {
+    id: a.id,
+    province: pooled(a.province, b.province),
+    town: pooled(a.town, b.town),
+    islands: pooled(a.islands, b.islands),
+    full_name: pooled(a.full_name, b.full_name),
+    kind: pooled(a.kind, b.kind),
+    landmark: pooled(a.landmark, b.landmark),
+    nickname: pooled(a.nickname, b.nickname),
+  }
+}
+
+fn pooled(a: [Fact], b: [Fact]) -> List<Fact> {
+  if a.is_empty() or b.is_empty() { [] } else { a + b }
+}
+
 // ## What to ask
 
 // The questions that could narrow these places, with the best one first.
