@@ -44,7 +44,7 @@ Nobody joins without an invitation, and a visitor sees nothing but the sign-in f
 18. Every rule for changing the directory holds for a file too.
 
 ### An address that starts with a lead-in
-19. Putting a lead-in before a name never loses a place that the name alone finds. Rule 1 still holds for all that I typed, so "Zone 1 Poblacion" lists the place of that name and every Poblacion.
+19. Putting a lead-in before a name never loses a place that the name alone finds, other than by passing over a lead-in of its own (see the open questions). Rule 1 still holds for all that I typed, so "Zone 1 Poblacion" lists the place of that name and every Poblacion.
 20. A lead-in never rules a place out. An answer that would leave a place in, after the name alone, leaves it in.
 
 ## Other rules

@@ -1,10 +1,11 @@
 # Which San Isidro
 
-A remittance company's directory of Philippine places, which tells apart towns and villages that share a name. A clerk types what the sender said and sees every match. The app suggests the question whose worst answer leaves the fewest places, and shows the payout office once exactly one remains. Clerks propose new places and corrections, and an editor approves them. An editor can also download places, edit them in a spreadsheet and bring the file back. NOTES.md has the rules.
+A remittance company's directory of Philippine places, which tells apart towns and villages that share a name. A clerk types what the sender said and sees every match, even after a lead-in such as "Purok 3" or "taga". The app suggests the question whose worst answer leaves the fewest places, and shows the payout office once exactly one remains. Clerks propose new places and corrections, and an editor approves them. An editor can also download places, edit them in a spreadsheet and bring the file back. NOTES.md has the rules.
 
-Two limits can still give a sender another place's office with no caution:
+Three limits can still give a sender another place's office with no caution:
 - Typing a middle initial that the record lacks misses it. "Jose Rizal" finds Jose P. Rizal, but "Jose P. Rizal" doesn't find Jose Rizal.
 - After a name, "Quezon City" is never the province, but it fits a town called Quezon, since towns are often recorded without "City".
+- A lead-in is never checked against the record. So if Zone 2 Poblacion is missing from the directory, typing it may find Zone 1 Poblacion.
 
 A spreadsheet may turn a name such as "May 1" into a date. That comes back as an edit, which the preview shows like any other.
 
@@ -22,13 +23,14 @@ Open http://127.0.0.1:8081, sign in with those, press **Load a sample**, and sea
 The numbers are those of the rules in NOTES.md.
 
 **Of the lookup that the server sends,** for any saved places and any answers:
-- It lists each listed place whose name, nickname or old name has the typed words in a row, with or without its middle initials, unless an answer rules it out. Every place that it lists has the name that was searched for, and is there once (1).
+- It lists each listed place whose name, nickname or old name has the typed words in a row, with or without its middle initials, unless an answer rules it out. Every place that it lists has the name that was searched for, or the one after a lead-in, and is there once (1).
 - An answer rules a place out when, and only when, the place has that detail on record and it differs. A blank never does, and nor does "Doesn't know". So if the sender's name for it is on its record, and each answer is too or meets a blank, their place is never lost, and no other is given (2). A true answer that isn't on record, such as a second landmark or a full name without its initials, can still rule it out.
+- After a lead-in, it lists each place that the name which follows would leave, with the same answers. So the sender's place is just as safe (19, 20). A place that's found both with and without the lead-in is only ruled out by an answer that would do so both ways. A second lead-in is read as part of the name.
 - Of the questions that are still open, none has a smaller worst case than the first. Each one's worst case is exact, blanks included (3).
 - It has an answer when, and only when, it lists exactly one place. It then gives the office on that place's record if that's open, and no other (4).
 - No waiting change makes a difference to the places that it lists, or to the office that it gives (4).
 
-These take a name's words and its spelling from share/spelling.stet, where reading them, as of "Bo.", is only tested. So is where a name ends in "San Isidro, Leyte", beyond that it hides no place that has all the words.
+These take a name's words and its spelling from share/spelling.stet, where reading them, as of "Bo.", is only tested. So is where a name ends in "San Isidro, Leyte", beyond that it hides no place that has all the words. Telling what's a lead-in, and where it ends, is only tested too.
 
 **Of every mutation,** including any that's added later:
 - A place changes only when an editor approves a change to it. The approval records just what the place was and what it became (5, 6).
@@ -62,7 +64,7 @@ These proofs are about calls that return, and take Stet's store and accounts on 
 That a place's office exists (12) is checked on every write, and isn't proved. Confirming a file checks again, as it writes, that each place is there once and as it was planned from, that its office is open, and that it's no duplicate. The proofs about files rest on those checks.
 
 ## What's only tested
-Everything on the page, and on the server: spellings, how ties are settled, which other questions are offered, the counts beside each answer, the details that are shown for a place, the cautions (including those for waiting corrections), the words after a name (including "City"), duplicates that have a blank, reading an import and its rows to check, downloads, suggestions, the directory's filters, inviting and disabling people, keeping visitors out, and keeping email addresses from clerks.
+Everything on the page, and on the server: spellings, how ties are settled, which other questions are offered, the counts beside each answer, the details that are shown for a place, the cautions (including those for waiting corrections), the words after a name (including "City"), that a lead-in is neither offered nor a caution, which one is quoted, duplicates that have a blank, reading an import and its rows to check, downloads, suggestions, the directory's filters, inviting and disabling people, keeping visitors out, and keeping email addresses from clerks.
 
 src/model_check.tests compares the server with a plain model, over generated days of proposals, approvals, closed offices, crashes, lookups and files of corrections. Other tests have several people acting at once, lost replies, and a crash during an approval or a confirmation. test/whole_country.py runs the built server with 42,000 places. There, a lookup with 3,000 matches took about 50 ms, and the server about 120 MB. A file that corrects 2,000 places took under 0.1 s to preview or confirm, and the largest, with 33,000, about 2 s.
 
@@ -70,7 +72,7 @@ src/model_check.tests compares the server with a plain model, over generated day
 | | |
 |-|-|
 | src/narrowing.stet | Which places remain, and what to ask. Start here |
-| src/matching.stet, src/remarks.stet, src/lookup.stet | From what was said to an answer |
+| src/lead_ins.stet, src/matching.stet, src/remarks.stet, src/lookup.stet | From what was said to an answer |
 | src/waiting_proof.stet | The proof that a waiting change doesn't alter an answer |
 | src/on_record.stet | What the claims mean by "on record", "rules out" and "twins" |
 | src/state.stet, src/records.stet, src/row_rules.stet | What's saved, and the rules for every write |
