@@ -2,7 +2,7 @@
 
 A remittance company's directory of Philippine places, which tells apart towns and villages that share a name. A clerk types what the sender said and sees every match, even after a lead-in such as "Purok 3" or "taga". The app suggests the question whose worst answer leaves the fewest places, and shows the payout office once exactly one remains. Clerks propose new places and corrections, and an editor approves them. An editor can also download places, edit them in a spreadsheet and bring the file back. NOTES.md has the rules.
 
-Three limits can still give a sender another place's office with no caution:
+These limits can still give a sender another place's office with no caution, and REVIEWS.md lists others:
 - Typing a middle initial that the record lacks misses it. "Jose Rizal" finds Jose P. Rizal, but "Jose P. Rizal" doesn't find Jose Rizal.
 - After a name, "Quezon City" is never the province, but it fits a town called Quezon, since towns are often recorded without "City".
 - A lead-in is never checked against the record. So if Zone 2 Poblacion is missing from the directory, typing it may find Zone 1 Poblacion.
@@ -22,19 +22,23 @@ Open http://127.0.0.1:8081, sign in with those, press **Load a sample**, and sea
 ## What's proved
 The numbers are those of the rules in NOTES.md.
 
-**Of the lookup that the server sends,** for any saved places and any answers:
-- It lists each listed place whose name, nickname or old name has the typed words in a row, with or without its middle initials, unless an answer rules it out. Every place that it lists has the name that was searched for, or the one after a lead-in, and is there once (1).
+**Of a lookup,** for any saved places and any answers that the server is sent:
+- It lists each place that's in lookups and whose name, nickname or old name has the typed words in a row, with or without its middle initials, unless an answer rules it out. Every place that it lists has the name that was searched for, or the one after a lead-in, and is there once (1).
 - An answer rules a place out when, and only when, the place has that detail on record and it differs. A blank never does, and nor does "Doesn't know". So if the sender's name for it is on its record, and each answer is too or meets a blank, their place is never lost, and no other is given (2). A true answer that isn't on record, such as a second landmark or a full name without its initials, can still rule it out.
-- After a lead-in, it lists each place that the name which follows would leave, with the same answers. So the sender's place is just as safe (19, 20). A place that's found both with and without the lead-in is only ruled out by an answer that would do so both ways. A second lead-in is read as part of the name.
-- Of the questions that are still open, none has a smaller worst case than the first. Each one's worst case is exact, blanks included (3).
-- It has an answer when, and only when, it lists exactly one place. It then gives the office on that place's record if that's open, and no other (4).
+- Putting a lead-in before a name loses no place that the name alone would leave, with the same answers (19, 20). The exception is a name that starts with a lead-in itself: "Purok 3, Zone 1 Poblacion" doesn't list a plain Poblacion, though "Zone 1 Poblacion" does.
+- The suggested question is the one whose worst answer leaves the fewest places, of those not yet asked. That number is exact for each question that's offered, blanks included (3).
+- It gives an office when, and only when, exactly one place remains and the office on its record is open. It never gives any other office (4).
 - No waiting change makes a difference to the places that it lists, or to the office that it gives (4).
 
-These take a name's words and its spelling from share/spelling.stet, where reading them, as of "Bo.", is only tested. So is where a name ends in "San Isidro, Leyte", beyond that it hides no place that has all the words. Telling what's a lead-in, and where it ends, is only tested too.
+Reading what people type is only tested, so a misreading can still lose the sender's place. That covers:
+- which spellings count as the same, such as "Bo." and "Barrio";
+- what's a lead-in, and where it ends;
+- where the name ends in "San Isidro, Leyte", though it's proved that a place with all of those words is listed;
+- which answer the page sends for what a clerk typed, and which province a file's cell names. Today both take "Quezon City" for Quezon province (REVIEWS.md).
 
-**Of every mutation,** including any that's added later:
+**Of everything that's saved,** even by code that's added later:
 - A place changes only when an editor approves a change to it. The approval records just what the place was and what it became (5, 6).
-- An approval adds the place that was proposed, or changes just the details that its author changed, starting from the place as it was when they proposed it. A nickname that they added is there, one that they removed is gone unless someone has since respelled it, and the rest are left alone (11).
+- An approval adds the place that was proposed, or changes just the details that the correction's author changed, except that a town loses its town. A nickname that they added is there, one that they removed is gone unless someone has since respelled it, and the rest are left alone (11).
 - A place is never deleted, and keeps each name and old name that it has had (7).
 - A proposal is saved in its author's name, and is never rewritten or deleted (8).
 - A change is decided once. Only an editor approves or declines it, in their own name, and only its author withdraws it (8, 9).
@@ -45,23 +49,23 @@ These take a name's words and its spelling from share/spelling.stet, where readi
 
 That a proposal holds what was typed in its form is only tested.
 
-**Of duplicates** (14): no approval, import or file of corrections leaves two places newly listed under one name, kind, town and province, unless their landmarks differ. This leaves out places with a blank town or province, and pairs that an earlier release saved. A place only counts as a duplicate if a listed one of its kind, town and province has had its name. That a different landmark then lets it in is only tested.
+**Of duplicates** (14): no approval, import or file of corrections leaves two places newly listed under one name, kind, town and province, unless their landmarks differ. This leaves out places with a blank town or province, and pairs that an earlier release saved. The check for duplicates only objects if a listed place of the same kind, town and province has had the name. That other places do get in, such as one with a different landmark, is only tested.
 
-**Of approving** (10): a waiting change is approved only if its place is still as the editor's page says that they saw it. If it is, the change is only refused as a duplicate, or for naming an office that isn't open and isn't already its place's. One that's refused goes on waiting. The editor is sent that same entry, and it's compared with what approving would make of it. That the comparison shows every difference is only tested. The compiler checks that nothing else makes an approval, apart from an editor's own change, an import and a file of corrections.
+**Of approving** (10): a waiting change is approved only if its place is still as the editor's page says that they saw it. If it is, the change is only refused as a duplicate, or for naming an office that isn't open and isn't already its place's. One that's refused goes on waiting. The differences that the editor is sent are between the place as it is and as approving would leave it. That none is left out is only tested. The compiler checks that nothing else makes an approval, apart from an editor's own change, an import and a file of corrections.
 
-**Of a file of corrections,** which also keeps the rules of every mutation above (18):
-- A correction is only planned for a place whose row has an edited cell, and changes only the edited details. The exceptions are that a town loses its town, and that a place's old names gain the name that it had, and lose the one that it has. An unedited row is no change, no clash and no mistake of its details, whatever has happened since (16).
+**Of a file of corrections,** which also keeps the rules above for everything that's saved (18):
+- A file only corrects a place whose row has an edited cell, and changes only the edited details. The exceptions are that a town loses its town, and that a place's old names gain the name that it had, and lose the one that it has. An unedited row changes nothing, never clashes, and isn't refused for its details, whatever has happened since (16).
 - Unless its row is ticked, a correction overwrites nothing that has changed since the download, apart from a town's town.
-- Confirming only goes ahead if the plan has no mistake, and has the fingerprint that the page sent. Each planned place then goes from what it was planned from to what was planned. No other place changes, and nor does any waiting change (17).
+- Confirming works the corrections out again. It only goes ahead if the file has no mistake, and their fingerprint (a hash of them) is the one that the page sent from its preview. Making them changes those places just as worked out, and no other place or waiting change (17).
 
-Reading the file, which place a ref stands for, and which cells were edited are only tested. So are that an edited cell takes effect, which rows are mistakes, that the preview shows the whole plan, and that different plans have different fingerprints.
+Reading the file, which place a ref stands for, and which cells were edited are only tested. So are which rows are mistakes, that a file with none goes ahead, that an edited cell takes effect, that the preview shows every correction, and that different corrections have different fingerprints.
 
 **Of why a change was declined:** it's saved as its author's, and makes no difference to how any change is shown to another clerk. The compiler checks that nothing else reads it.
 
 These proofs are about calls that return, and take Stet's store and accounts on trust.
 
 ## What's checked as it runs
-That a place's office exists (12) is checked on every write, and isn't proved. Confirming a file checks again, as it writes, that each place is there once and as it was planned from, that its office is open, and that it's no duplicate. The proofs about files rest on those checks.
+That a place's office exists (12) is checked on every write, and isn't proved. Confirming a file checks again, as it writes, that each place is there once and hasn't changed, that its office is open, and that it's no duplicate. The proofs about files rest on those checks.
 
 ## What's only tested
 Everything on the page, and on the server: spellings, how ties are settled, which other questions are offered, the counts beside each answer, the details that are shown for a place, the cautions (including those for waiting corrections), the words after a name (including "City"), that a lead-in is neither offered nor a caution, which one is quoted, duplicates that have a blank, reading an import and its rows to check, downloads, suggestions, the directory's filters, inviting and disabling people, keeping visitors out, and keeping email addresses from clerks.
