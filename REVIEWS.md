@@ -39,3 +39,40 @@ These follow NOTES.md, or README.md names them. The first six give an office wit
 7. **A purok with a letter.** "Purok 3-A, Obrero" passes over "Purok 3" and looks up "A". It misses Obrero, and gives Barangay 6-A's office, with a caution about "obrero".
 8. **Adding a place after a lead-in.** After "Purok 3, Mabuhay" finds nothing, "Add it to the directory" fills in the name "Purok 3". If that's approved, it joins the list for every address that starts that way.
 9. **Numbers in a name.** Barangay 1-1 and Barangay 11 count as one name. An import that has both, in one town and with one office, skips the second and gives no row to check.
+
+## 2027-01-09, of d8a4e54
+The code is the same as in the review above, whose findings I haven't repeated. I ran the built server, by its calls and in Chromium, and looked elsewhere:
+- suggested names, and the form's office and nickname fields;
+- invitations, a session that ends, and a server that's down during a lookup;
+- the queue moving under a click, an office edited by two people, paging, and history;
+- broken and cut-short imports, other encodings, and oddly named offices in a download;
+- data saved by 715507d and opened by this release;
+- 42,000 places with 2,000 waiting changes, and three people deciding one change at once.
+
+Nothing panicked or took over 3 seconds, and I saw no lost data or leak. Each case starts with just the open offices North and South. Places are villages, in Leyte unless said otherwise.
+
+### Bugs
+1. **After a misspelling, "Did they mean" offers one of several places that share the name, and that gives its office.**
+   - Input: there's a Santa Cruz Norte in Palo (North) and a Santa Cruz Sur in Jaro (South). Search for "Santa Crus", and press what's offered.
+   - Right: it offers Santa Cruz, or both places. What was typed is no closer to one than to the other, and "Santa Cruz" lists both and asks for the town.
+   - Seen: it offers only Santa Cruz Sur, which gives South with no question and no caution.
+   - It can also leave out the very name that was meant. Import Poblacion 1 to Poblacion 20 in Palo (North), and then 50 villages called just Poblacion, in 50 towns of Bohol (South). "Poblasyon" offers only Poblacion 1, which gives North with no caution, where "Poblacion" finds 70 places. The names suggested while typing "Pob" or "Poblacion" are eight numbered ones, and never Poblacion.
+2. **A place's form won't take an office by its exact name, if 50 others mention that name.** This one is small.
+   - Input: add the offices Branch 1 to Branch 50, each at "Rizal Avenue, Metro Manila", and the office Manila, at "Taft Avenue". Under "Add a place", fill in a name, type "Manila" as the nearest payout office, and save.
+   - Right: Manila is offered and taken, as "South" is when it's typed in full. The field says "Type a name or an address".
+   - Seen: the list has just the 50 branches, with no sign that there are more, and saving says "Choose one of the options." Typing "Manila Taft" gets round it.
+3. **A space matters beside a short form, or a word such as Barangay.** This one is small too.
+   - Input: there's a Barangay 1 in Palo, and the town of General Santos, in South Cotabato, is nicknamed GenSan. Search for "Brgy1", "Barangay1", "Gen San" and "Gen-San".
+   - Right: each finds its place. NOTES.md says that spaces and punctuation don't matter in a name, and "Brgy 1" and "GenSan" do find them.
+   - Seen: none matches anything. "Gen San" does get General Santos suggested, but "Brgy1" only offers to add it to the directory.
+
+### For the owner to decide
+These follow NOTES.md, or it doesn't say. All but the last give an office with no caution, though the sender may mean another place.
+1. **Taking a suggested name drops the rest of the address.** With just an Obrero in Dulag, "Obrero, Bohol" brings a caution about Bohol. "Obrera, Bohol" and then "Did they mean Obrero" gives the same office with none. Picking Obrero from the list under the search box drops Bohol too.
+2. **Other common spellings.** With Zabali II in Palo and Zabali 2 in Jaro, "Zabali 2" gives Jaro's office, though the two sound alike. So does "Maria Cristina", with Ma. Cristina in Palo and Maria Cristina in Jaro.
+3. **"(Pob.)" counts as part of a full name.** Official lists put it after many names. With San Miguel (Pob.) in Palo and San Miguel in Jaro, the full name "San Miguel" rules out the first.
+4. **An import takes any text for a town.** A Bato whose town is "unknown" or "N/A" is ruled out by the answer Jaro, where a blank wouldn't be. A file that's cut short at `Mabini,Ja` is also taken, and puts that village in the town "Ja".
+5. **A renamed town with no province lends its name to every town of its old one.** List the town Tanauan, formerly San Jose, with a blank province. With a Pili in San Jose, Batangas, and another in Dulag, the answer Tanauan gives the Batangas one's office.
+6. **A town's old name is only kept if the town itself is listed.** If it isn't, and a village's town is corrected from Bumbaran to Amai Manabilang, the answer Bumbaran rules that village out.
+7. **A province that's also an island.** With a Bato in Samar and another in Northern Samar, the answer Samar gives the first one's office, though the sender may mean the island.
+8. **A place's history is in the order of proposing, and not of taking effect.** A clerk proposes South for a place, an editor empties its office, and then approves the proposal. The place has South, but the top of its history says that its office became blank.
