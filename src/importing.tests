@@ -77,6 +77,22 @@ test "a file that has a mistake adds nothing, and says where it is" {
   })
 }
 
+test "a city in the province column is a mistake, and in the town column it's a town" {
+  play(() => {
+    editor = signed_in("admin")
+    start = "name,town,province\nBagong Silang,Quezon City,"
+    city = each("Quezon City", "City of Isabela", "Cebu City")
+    expect import_text(editor, "{start}{city}\nLuna,Palo,Leyte") fails e
+      and e.message == "Row 2: “{city}” is a city, and not a province."
+    expect editor.send(Server.directory.size()) == 0
+
+    expect import_text(editor, "{start}NCR\nBagong Silang,Lopez,Quezon") == Imported { added: 2 }
+    saved = editor.send(Server.lookup.find("Bagong Silang", [])).places
+    expect saved.map(place => "{place.town else ""}, {place.province?.label else ""}")
+      == ["Quezon City, Metro Manila", "Lopez, Quezon"]
+  })
+}
+
 test "a row with neither a kind nor a town is refused, and one with just a town is a village" {
   play(() => {
     editor = signed_in("admin")

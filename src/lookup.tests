@@ -262,6 +262,20 @@ test "something followed by City is a town, for the caution and for the answers 
   })
 }
 
+test "so is something that follows City of" {
+  play(() => {
+    editor = signed_in("admin")
+    _ = add(editor, village("Luna", "Echague", :isabela, add_office(editor, "North")))
+    said = each(Said("Luna, City of Isabela"), "Luna city of Isabela")
+    expect office_name(look_up(editor, said)) == "North"
+    expect look_up(editor, said).found?.stray_words == ["city of isabela"]
+    expect look_up(editor, "Luna, Isabela City").found?.stray_words == ["isabela city"]
+    for fitting in [Said("Luna, Isabela"), "Luna, City of Echague Isabela"] {
+      expect look_up(editor, fitting).found?.stray_words.is_empty() == true
+    }
+  })
+}
+
 // ## An address that starts with a lead-in
 
 // Returns the editor of a directory that has three San Roques, an Obrero, a Mabini and a Rizal.

@@ -122,6 +122,35 @@ test "a clerk asks another question, and types an answer that's on no record" {
   })
 }
 
+test "a city that's typed as the province offers none, and Enter records nothing" {
+  set_time_limit(2m)
+  play(() => {
+    editor = signed_in("admin")
+    (north, south) = (add_office(editor, "North"), add_office(editor, "South"))
+    _ = add(editor, village("Bagong Silang", "Quezon City", :metro_manila, north))
+    _ = add(editor, village("Bagong Silang", "Lopez", :quezon, south))
+    tab = editor.open_tab("/?said=Bagong+Silang")
+    expect question(tab) == "Which province is it in?"
+    for city in ["Quezon City", "City of Quezon", "Cebu City"] {
+      tab.type("Their answer", city)
+      expect tab.count(css(".choices button")) == 0
+      expect tab.has_text(css(".question"), "“{city}” is a city, and not a province.")
+      tab.press_in("Their answer", "enter")
+      expect trail(tab) == ["2"] and payout(tab) == ""
+    }
+
+    tab.type("Their answer", "Quezon")
+    tab.press_in("Their answer", "enter")
+    expect payout(tab) == "South"
+
+    tab.click("Take back Province")
+    tab.click("Ask by Town: 1 left at worst")
+    tab.type("Their answer", "Quezon City")
+    tab.press_in("Their answer", "enter")
+    expect payout(tab) == "North"
+  })
+}
+
 test "a name is suggested while it's typed, and after it's misspelled" {
   set_time_limit(2m)
   play(() => {

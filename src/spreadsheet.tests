@@ -325,6 +325,16 @@ test "a file's mistakes are listed together, and it can't be confirmed" {
   })
 }
 
+test "a province that's edited to a city is a mistake" {
+  play(() => {
+    editor = Leyte().editor
+    city = each("Quezon City", "City of Isabela", "Cebu City", "Leyte City")
+    sheet = Sheet.downloaded(editor).setting(2, "province", city).setting(3, "province", "NCR")
+    expect mistakes_in(sheet.preview(editor)) == ["2: “{city}” is a city, and not a province."]
+    expect said_by(sheet.preview(editor)) == ["3: Province Leyte > Metro Manila"]
+  })
+}
+
 fn Sheet.in_each_order(self) -> Sheet {
   if each(true, false) { copy self } else { Sheet { rows: @rows[..1] + @rows[1..].reversed() } }
 }
