@@ -28,6 +28,15 @@ pub data Word { text: Text, may_be_barrio: Bool = false, is_before_city: Bool = 
 pub fn words(text: Str) -> List<Text> { marked_words(text).map(word => copy word.text) }
 
 pub fn marked_words(text: Str) -> List<Word> {
+  var all = with_filler(text)
+  if not all.all(word => is_filler(word.text)) { all.retain(word => not is_filler(word.text)) }
+  all
+}
+
+// Its key can't tell, since Quezon City has the same one as Quezon.
+pub fn is_a_city(text: Str) -> Bool { with_filler(text).any(word => word.text == "city") }
+
+fn with_filler(text: Str) -> List<Word> {
   folded = text_search.fold(text)
   var all = List<Word>(), start = next_word(folded, 0), is_at_start = true
   while start < folded.size {
@@ -43,7 +52,6 @@ pub fn marked_words(text: Str) -> List<Word> {
     start = next
   }
 
-  if not is_at_start { all.retain(word => not is_filler(word.text)) }
   all
 }
 

@@ -12,8 +12,14 @@ pub spec fn remains(db: State, id: Str, name_keys: [Text], answers: [Answer]) ->
   (any name_key in name_keys { entry.is_found_by(name_key) }) and not answers.any(answer => {
     answer.value is some(value)
       and key_of(value).size > 0
+      and not is_a_city_for_a_province(answer)
       and rules_out_for_all(db, entry, name_keys, answer.detail, key_of(value))
   })
+}
+
+// A city says nothing of the province, since Quezon City isn't in Quezon.
+pub spec fn is_a_city_for_a_province(answer: Answer) -> Bool {
+  answer.detail is :province and answer.value is some(value) and spelling.is_a_city(value)
 }
 
 // Whether a sender who means this place, and makes no mistake, could have said all of this.
@@ -21,7 +27,7 @@ pub spec fn may_be_meant(db: State, id: Str, said: Str, name_key: Str, answers: 
   entry = db.places.row(id)?.entry else return false
   entry.has_words(spelling.words_of(said))
     and (every answer in answers {
-      if answer.value is some(value) {
+      if answer.value is some(value) and not is_a_city_for_a_province(answer) {
         has(db, entry, name_key, answer.detail, key_of(value)) or is_blank(entry, answer.detail)
       }
     })

@@ -1,6 +1,7 @@
 import server/scenarios { TestClient }
 import ../share/entries { Name }
 import ./account { signed_in }
+import ./importing { import_text }
 import ./lookup { Lookup, Said }
 import ./main { play }
 import ./proposals { add, amend, village }
@@ -49,12 +50,39 @@ test "no province followed by City is taken for the province, but it fits a town
   })
 }
 
+fn as_a_city(name: Str) -> List<Text> {
+  ["{name} City", "{name}-CITY", "{name} (city)", "City of {name}", "CITY  OF {name}."]
+}
+
+test "no city is taken for the province of its name: in an answer, in a file, or after a name" {
+  set_time_limit(2m)
+  play(() => {
+    editor = signed_in("admin")
+    province = Province.all[each(0..Province.all.size)]
+    _ = add(editor, village("Luna", "Palo", province))
+    for it in [province, if province is :abra { :cebu } else { :abra }] {
+      _ = add(editor, village("Ipil", "Palo", it))
+    }
+
+    for city in province.all_names().flat_map(name => as_a_city(name)) {
+      answer = Answer { detail: :province, value: city }
+      expect editor.send(Server.lookup.find("Ipil", [answer])).places.size == 2
+      expect import_text(editor, "name,town,province\nPili,Palo,{city}") fails e
+        and e.message.contains("is a city")
+      for gap in [" ", ", ", ", Palo, "] {
+        expect look_up(editor, "Luna{gap}{city}").found?.stray_words.is_empty() == false
+        expect look_up(editor, "Ipil{gap}{city}").mentioned.is_empty()
+      }
+    }
+  })
+}
+
 test "a province isn't made from part of a city's name, and a comma keeps City from one" {
   play(() => {
     editor = signed_in("admin")
     _ = add(editor, village("Luna", "Aparri", :cagayan))
     _ = add(editor, village("Luna", "Mati", :davao_oriental))
-    for rest in ["Cagayan de Oro City", "Davao City Oriental"] {
+    for rest in ["Cagayan de Oro City", "Davao City Oriental", "Davao, City of Oriental"] {
       expect look_up(editor, "Luna, {rest}").mentioned.is_empty()
     }
 
