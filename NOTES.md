@@ -47,6 +47,9 @@ Nobody joins without an invitation, and a visitor sees nothing but the sign-in f
 19. Putting a lead-in before a name never loses a place that the name alone finds, other than by passing over a lead-in of its own (see the open questions). Rule 1 still holds for all that I typed, so "Zone 1 Poblacion" lists the place of that name and every Poblacion.
 20. A lead-in never rules a place out. An answer that would leave a place in, after the name alone, leaves it in.
 
+### What a sender or a file says
+21. A city is never taken for a province: in an answer, in a file, or after a name.
+
 ## Other rules
 
 ### Names and lookups
@@ -57,7 +60,8 @@ Nobody joins without an invitation, and a visitor sees nothing but the sign-in f
 - What follows a lead-in is read as if it had been typed alone, and names are suggested for it too. The lead-in isn't offered as an answer, and brings no caution. What was typed is also read whole, and "taga Zone 1, Palo" also from "Zone". The list has the places that any of those readings finds.
 - A line by the list quotes the lead-in that was passed over, as it was typed. There's none if the text finds places as it stands, and passing over adds no other.
 - Words after a name, as in "San Isidro, Leyte", are offered as answers and rule nothing out by themselves. If one place remains and they aren't on its record, the clerk is told. Only a whole detail counts, so "Leyte" isn't on the record of a place in Southern Leyte.
-- Among those words, something followed by "City", with no comma between, is a town, and never a province or any other detail. It still fits a town recorded without "City".
+- Among those words, something that has "City" after it or "City of" before it, with no comma between, is a town, and never a province or any other detail. It still fits a town recorded without "City".
+- Whatever has the word "City" in it isn't a province, not even Cebu City. Typed as the province, it offers none, Enter records nothing, and the page says that it's a city. Put in the page's address, it rules nothing out. In a file's province column it's a mistake.
 - A place whose whole name is a word such as Barrio is found by "Barrio, Leyte" only if no place has Leyte in its name. Otherwise those are listed, as rule 1 asks, and the clerk is told about Barrio.
 - The questions are the province, the town, the island group, the full name, town or village, a landmark and another name. A tie goes to the earlier one. The clerk may ask any of them instead of the best, and take any answer back.
 - A question isn't offered if no answer to it could shorten the list without emptying it.

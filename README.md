@@ -34,7 +34,7 @@ Reading what people type is only tested, so a misreading can still lose the send
 - which spellings count as the same, such as "Bo." and "Barrio";
 - what's a lead-in, and where it ends;
 - where the name ends in "San Isidro, Leyte", though it's proved that a place with all of those words is listed;
-- which answer the page sends for what a clerk typed, and which province a file's cell names. Today both take "Quezon City" for Quezon province (REVIEWS.md).
+- which answer the page sends for what a clerk typed, and which province a file's cell names.
 
 **Of everything that's saved,** even by code that's added later:
 - A place changes only when an editor approves a change to it. The approval records just what the place was and what it became (5, 6).

@@ -102,6 +102,7 @@ pub fn Province.all_names(self) -> List<Text> {
 pub fn Province.named(name: Str) -> Province? {
   claim if spelling.is_a_city(name) { result is none }
 
+  if spelling.is_a_city(name) { return none }
   wanted = spelling.key(name)
   Province.all.first_where(it => it.all_names().any(known => spelling.key(known) == wanted))
 }

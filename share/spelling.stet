@@ -21,8 +21,13 @@ fn is_filler(word: Str) -> Bool {
 const word_bytes = ascii_set_where(c => c is 'a'..='z' | '0'..='9')
 
 // `may_be_barrio` marks a "Bo" that means Barrio if a name starts there, unlike that of "Bo-ol".
-// `is_before_city` marks the Quezon of "Quezon City", since City itself doesn't count.
-pub data Word { text: Text, may_be_barrio: Bool = false, is_before_city: Bool = false }
+// The other two mark the Quezon of "Quezon City" and "City of Quezon", since City doesn't count.
+pub data Word {
+  text: Text,
+  may_be_barrio: Bool = false,
+  is_before_city: Bool = false,
+  is_after_city_of: Bool = false,
+}
 
 // The words that count, in lower case and without accents or abbreviations.
 pub fn words(text: Str) -> List<Text> { marked_words(text).map(word => copy word.text) }
@@ -38,7 +43,7 @@ pub fn is_a_city(text: Str) -> Bool { with_filler(text).any(word => word.text ==
 
 fn with_filler(text: Str) -> List<Word> {
   folded = text_search.fold(text)
-  var all = List<Word>(), start = next_word(folded, 0), is_at_start = true
+  var all = List<Word>(), start = next_word(folded, 0), is_at_start = true, is_after_city_of = false
   while start < folded.size {
     end = folded.bytes.skip(start, word_bytes)
     next = next_word(folded, end)
@@ -48,7 +53,9 @@ fn with_filler(text: Str) -> List<Word> {
     in_full = if may_be_barrio and is_at_start { "barrio" } else { spelled_out(word) else word }
     is_at_start = is_at_start and is_filler(in_full)
     is_before_city = goes_on and folded[next..folded.bytes.skip(next, word_bytes)] == "city"
-    all.push(Word { text: in_full, may_be_barrio, is_before_city })
+    all.push(Word { text: in_full, may_be_barrio, is_before_city, is_after_city_of })
+    is_after_city_of =
+      goes_on and word == "of" and all.size >= 2 and all[all.size - 2].text == "city"
     start = next
   }
 

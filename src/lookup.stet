@@ -204,12 +204,15 @@ fn clue(answer: Answer) -> Clue {
 
   value = answer.value else return Clue { detail: answer.detail, key: none }
   key = spelling.key(value)
-  Clue { detail: answer.detail, key: if key.is_empty() { none } else { key } }
+  says_nothing = key.is_empty() or (answer.detail is :province and spelling.is_a_city(value))
+  Clue { detail: answer.detail, key: if says_nothing { none } else { key } }
 }
 
 spec fn stands_for(clue: Clue, answer: Answer) -> Bool {
   if clue.detail != answer.detail { return false }
-  if answer.value is some(value) and spelling.key_of(value).size > 0 {
+  if answer.value is some(value)
+      and spelling.key_of(value).size > 0
+      and not on_record.is_a_city_for_a_province(answer) {
     clue.key is some(key) and key == spelling.key_of(value)
   } else {
     clue.key is none

@@ -27,7 +27,9 @@ pub fn mentioned(questions: [Question], words: [Word]) -> List<Answer> {
   })
 }
 
-fn is_a_town(term: [Word]) -> Bool { term.last()?.is_before_city == true }
+fn is_a_town(term: [Word]) -> Bool {
+  term.first()?.is_after_city_of == true or term.last()?.is_before_city == true
+}
 
 // The words that aren't on the place's record. `name_key` is what it was found by.
 pub fn stray_words(place: Candidate, entry: Entry, name_key: Str, words: [Word]) -> List<Text> {
@@ -48,9 +50,12 @@ pub fn stray_words(place: Candidate, entry: Entry, name_key: Str, words: [Word])
     not (if is_a_town(term) { place.has(:town, key_of(term)) } else { known.has(key_of(term)) })
   })
 
-  strays.flat_map(term => {
-    term.map(word => if word.is_before_city { "{word.text} city" } else { copy word.text })
-  })
+  strays.flat_map(term => term.map(word => quoted(word)))
+}
+
+fn quoted(word: Word) -> Text {
+  if word.is_before_city { return "{word.text} city" }
+  if word.is_after_city_of { "city of {word.text}" } else { copy word.text }
 }
 
 fn key_of(term: [Word]) -> Text { term.map(word => word.text[..]).join("") }
@@ -69,6 +74,7 @@ fn terms(words: [Word], keys: [Text]) -> List<List<Word>> {
     while end > start + 1 {
       key = key_of(words[start..end])
       spans_city = words[start..end - 1].any(word => word.is_before_city)
+        or words[start + 1..end].any(word => word.is_after_city_of)
       if (if provinces.has(key) { not spans_city } else { known.has(key) }) { break }
       end -= 1
     }

@@ -3,6 +3,7 @@ import calls
 import csv
 import ../share/entries { Entry, Kind, Name }
 import ../share/provinces { Province }
+import ../share/spelling
 import ./offices { OfficeIds }
 import ./state { State }
 import ./vetting
@@ -89,8 +90,12 @@ fn entry_from(cells: Cells, office_ids: OfficeIds) -> Entry {
 }
 
 pub fn province_from(cell: Str) -> Province {
-  Province.named(cell)
-    else fail calls.invalid("There's no province called “{cell.first_bytes(80)}”.")
+  name = cell.first_bytes(80)
+  if spelling.is_a_city(cell) {
+    fail calls.invalid("“{name}” is a city, and not a province.")
+  }
+
+  Province.named(cell) else fail calls.invalid("There's no province called “{name}”.")
 }
 
 pub fn office_from(cell: Str, office_ids: OfficeIds) -> Text {

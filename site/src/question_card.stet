@@ -113,6 +113,11 @@ view Choices(question: Question, on.pick: Text) {
     <button class="other-answer" on.click={on.pick(Text(@typed.trim()))}>
       "Another town: {@typed.trim()}"
     </button>
+  } else if is_a_city_for_a_province(question, @typed) {
+    <p class="alert warning" role="status">
+      <Icon name={icons.triangle_alert}/>
+      "“{@typed.trim()}” is a city, and not a province. Ask which province it's in, or give it as the town."
+    </p>
   } else if @offered.is_empty() {
     <p class="muted">
       "No place has that on record. It could still be true of any of them, so go on as if they don't know."
@@ -125,12 +130,17 @@ view Choices(question: Question, on.pick: Text) {
 fn choices_for(question: Question, typed: Str) -> List<Choice> {
   recorded = question.choices.sorted_by(choice => text_search.fold(choice.label))
   if typed.is_blank() { return recorded }
+  if is_a_city_for_a_province(question, typed) { return [] }
 
   others = all_answers(question.detail).filter(label => is_new_answer(question, label))
   all = recorded + others.map(label => Choice { label, left: question.blanks })
   all.filter(
     choice => resembles(choice.label, typed) or is_other_name(question.detail, choice.label, typed)
   )
+}
+
+fn is_a_city_for_a_province(question: Question, typed: Str) -> Bool {
+  question.detail is :province and spelling.is_a_city(typed)
 }
 
 fn all_answers(detail: Detail) -> List<Text> {
