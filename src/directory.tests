@@ -1,6 +1,7 @@
 // The directory and its import, through the page. The figures are worked out from sample.csv.
 import test_tabs { BrowserTab, css }
 import server/scenarios { TestClient, wait }
+import ../share/entries { Name }
 import ./account { joined, signed_in }
 import ./importing { with_sample }
 import ./main { play }
@@ -37,6 +38,19 @@ test "the directory's search finds a place that's only called Bo, and a Bo. as B
     )
     expect names(editor.open_tab("/places?search=bo")) == ["Bo"]
     expect names(editor.open_tab("/places?search=barrio+obrero")) == ["Bo. Obrero"]
+  })
+}
+
+test "the directory's search finds a number either way, and a word that starts like one" {
+  play(() => {
+    editor = signed_in("admin")
+    for name in [Name("Poblacion II"), "Poblacion 2", "San Vicente"] {
+      _ = add(editor, village(name, "Palo", :leyte))
+    }
+
+    expect names(editor.open_tab("/places?search=poblacion+{each("2", "ii")}"))
+      == ["Poblacion 2", "Poblacion II"]
+    expect names(editor.open_tab("/places?search=San+Vi")) == ["San Vicente"]
   })
 }
 

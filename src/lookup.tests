@@ -1,5 +1,6 @@
 import extra/data_table { Query }
 import server/scenarios { TestClient, anonymous }
+import ../share/entries { Name }
 import ./account { joined, signed_in }
 import ./changes { listed }
 import ./directory
@@ -241,6 +242,40 @@ test "words may follow a name whose middle initials were left out" {
     _ = add(editor, village("Jose P. Rizal Norte", "Dulag", :leyte))
     said = each(Said("Jose Rizal Norte Leyte"), "Jose Rizal, Norte", "Jose P. Rizal, Norte, Dulag")
     expect look_up(editor, said).found?.stray_words.is_empty() == true
+  })
+}
+
+test "a number is found whether it's in digits or in Roman numerals" {
+  play(() => {
+    editor = signed_in("admin")
+    _ = add(editor, village("Poblacion II", "Palo", :leyte, add_office(editor, "North")))
+    _ = add(editor, village("Poblacion 2", "Jaro", :leyte, add_office(editor, "South")))
+    said = each(Said("Poblacion 2"), "poblacion ii")
+    expect towns(look_up(editor, said)) == ["Jaro", "Palo"]
+    expect look_up(editor, said).questions.map(it => it.detail) == [:town]
+    in_palo = look_up(editor, said, [saying(:town, "Palo")])
+    expect office_name(in_palo) == "North" and in_palo.found?.place.name == "Poblacion II"
+    expect look_up(editor, "Poblacion 11").matched == 0
+    expect add(editor, village("Poblacion 2", "Palo", :leyte)) fails e
+      and e.message.starts_with("That place is already in the directory.")
+  })
+}
+
+test "a numeral may still be an initial, and the i of Tab-i is a letter" {
+  play(() => {
+    editor = signed_in("admin")
+    cases: List<(Name, List<Said>)> = [
+      ("Zone I (Pob.)", ["Zone 1", "Zone I"]),
+      ("Pio V. Corpuz", ["Pio Corpuz", "Pio V. Corpuz"]),
+      ("Tab-i", ["Tabi", "Tab-i"]),
+    ]
+
+    for (name, _) in cases { _ = add(editor, village(name, "Palo", :leyte)) }
+    for (name, ways) in cases {
+      for said in ways { expect look_up(editor, said).found?.place.name == Text(name) }
+    }
+
+    expect look_up(editor, "Tabi, V. Luna").found?.stray_words == ["v", "luna"]
   })
 }
 

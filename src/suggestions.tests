@@ -1,4 +1,6 @@
 import server/scenarios { TestClient }
+import ../share/entries { Name }
+import ./account { signed_in }
 import ./importing { with_sample }
 import ./main { play }
 import ./proposals { add, village }
@@ -26,5 +28,18 @@ test "names are offered for what follows a lead-in, and for all that was typed" 
       == ["Santo Niño 7"]
     _ = add(editor, village("Zone 1 Bumbay", "Palo", :leyte))
     expect offered(editor, "Zone 1 bumb") == ["Zone 1 Bumbay 1", "Bumbaran 1"]
+  })
+}
+
+test "a last word that's a numeral may be a number, or only the start of a word" with scenarios {
+  play(() => {
+    editor = signed_in("admin")
+    for name in [Name("San Vicente"), "Poblacion II", "Zone 14"] {
+      _ = add(editor, village(name, "Palo", :leyte))
+    }
+
+    expect offered(editor, each("San V", "San Vi", "Vi", "Purok 3, Sn Vi")) == ["San Vicente 1"]
+    expect offered(editor, each("Poblacion 2", "Pob. I", "Pob. II", "II")) == ["Poblacion II 1"]
+    expect offered(editor, each("Zone X", "Zone XI", "Zone XIV")) == ["Zone 14 1"]
   })
 }
