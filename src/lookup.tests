@@ -261,6 +261,57 @@ test "a number is found whether it's in digits or in Roman numerals" {
   })
 }
 
+fn in_roman(number: Int) -> Text {
+  units = ["", "I", "II", "III", "IV", "V", "VI", "VII", "VIII", "IX"]
+  "X".repeat(number / 10) + units[number % 10]
+}
+
+test "wherever names are compared, each number up to 20 is the same written either way" {
+  set_time_limit(2m)
+  play(() => {
+    editor = signed_in("admin")
+    number = each(1..=20)
+    (digits, roman) = ("{number}", in_roman(number))
+    (recorded, said) = if each(true, false) { (digits, roman) } else { (roman, digits) }
+    entry = numbered(recorded)
+    id = add(editor, entry)
+    _ = add(editor, numbered("{number % 20 + 1}"))
+
+    spoken = numbered(said)
+    for name in spoken.all_names() {
+      expect look_up(editor, Said.of(Text(name)) else "").found?.place.id == id
+    }
+
+    answers = [
+      saying(:full_name, spoken.name),
+      saying(:nickname, spoken.nicknames[0]),
+      saying(:town, spoken.town else ""),
+      saying(:landmark, spoken.landmark else ""),
+    ]
+
+    for answer in answers {
+      expect look_up(editor, "Poblacion", [answer]).found?.place.id == id
+      address = Said.of("{entry.name}, {answer.value else ""}") else ""
+      expect look_up(editor, address).found?.stray_words.is_empty() == true
+    }
+
+    expect add(editor, spoken) fails e and e.message.starts_with("That place is already")
+  })
+}
+
+fn numbered(number: Str) -> Entry {
+  Entry {
+    name: as_name("Poblacion {number}"),
+    town: as_name("Pio {number}"),
+    province: :leyte,
+    landmark: as_name("Gate {number}, North"),
+    nicknames: [as_name("Luna {number} (Sur)")],
+    old_names: [as_name("Brgy. {number}")],
+  }
+}
+
+fn as_name(text: Text) -> Name { Name.of(text) else panic("each is a name") }
+
 test "a numeral may still be an initial, and the i of Tab-i is a letter" {
   play(() => {
     editor = signed_in("admin")

@@ -17,7 +17,9 @@ table Part | written: Str | is_letter: Bool {
   rizal    | "Rizal"      | false
   p        | "P."         | true
   l        | "L"          | true
+  v        | "V."         | true
   one      | "1"          | false
+  two      | "II"         | false
 }
 
 type Parts = List<Part> where 1 <= it.size <= 5
