@@ -55,7 +55,8 @@ Nobody joins without an invitation, and a visitor sees nothing but the sign-in f
 ### Names and lookups
 - Case, accents, spaces and punctuation don't matter in a name. Nor do short forms such as Sto., Sta., Gen. and Pob., or words such as Barangay, Sitio and City.
 - At the start of a name, typed or on record, "Bo" followed by a full stop or a space, and then another word, means Barrio. It's still the start after a word such as Brgy. "Bo-ol" is Bool.
-- A name's middle initials are its single letters that are neither its first word nor its last. A search may leave out all of them, but not just some, and no other gap matches. This widens only the search: in an answer, and for duplicates, Jose Rizal isn't Jose P. Rizal.
+- Wherever names are compared, apart from those of offices, a word that's a Roman numeral from I to XX is that number in digits. An "i" that a hyphen joins to the word before or after it, as in Tab-i, is a letter. Numbers in words, such as "Dos", aren't read. In suggestions and the directory's search, a numeral may also be the start of a word, as in "San Vi".
+- A name's middle initials are its single letters that are neither its first word nor its last, even I, V and X. A search may leave out all of them, but not just some, and no other gap matches. This widens only the search: in an answer, and for duplicates, Jose Rizal isn't Jose P. Rizal.
 - A lead-in starts what's typed in Find, and has a name after it. It's "taga", or "Purok", "Prk" or "Zone" and a number in digits, or "taga" and then one of those. Case doesn't matter, nor do spaces, commas, hyphens and periods around them. "Purok3" is one, but "Purok 3A", "Purok #3" and the start of "Tagaytay" aren't.
 - What follows a lead-in is read as if it had been typed alone, and names are suggested for it too. The lead-in isn't offered as an answer, and brings no caution. What was typed is also read whole, and "taga Zone 1, Palo" also from "Zone". The list has the places that any of those readings finds.
 - A line by the list quotes the lead-in that was passed over, as it was typed. There's none if the text finds places as it stands, and passing over adds no other.
@@ -81,7 +82,7 @@ Nobody joins without an invitation, and a visitor sees nothing but the sign-in f
 - An old name that was a mistake can't be dropped, and goes on matching. The way out is to take the place out of lookups and add it afresh.
 - A place is refused as a duplicate if a listed one of its kind, town and province has its name or used to, unless their landmarks differ, whatever their offices. With a blank town or province, it's refused only if nothing at all differs, not even a capital letter.
 - A village isn't a duplicate under its town's other name. A form warns that no question tells the two apart, and an import doesn't.
-- Two saved places that have come to share a name, as Bo. Obrero and Barrio Obrero do, both stay and can be corrected.
+- Two saved places that have come to share a name, as Bo. Obrero and Barrio Obrero or Poblacion II and Poblacion 2 do, both stay and can be corrected.
 - A proposal is refused if it changes nothing, if a clerk's is the same as one that's waiting, or if it newly names an office that has closed.
 - If that office closes while the change waits, approving it is refused, the editor is told which office, and it goes on waiting. A place whose office has closed can still be corrected in other ways.
 - A correction that gives a town to what has since become a town can be approved. The town is left out, and isn't among the differences that the editor is shown.

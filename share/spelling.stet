@@ -18,19 +18,34 @@ fn is_filler(word: Str) -> Bool {
   word is "barangay" | "brgy" | "bgy" | "barrio" | "sitio" | "city" | "municipality" | "of"
 }
 
+const numerals: List<Text> = [
+  "i", "ii", "iii", "iv", "v", "vi", "vii", "viii", "ix", "x",
+  "xi", "xii", "xiii", "xiv", "xv", "xvi", "xvii", "xviii", "xix", "xx",
+]
+
+fn in_digits(word: Str) -> Text? { numerals.find_where(it => it == word).map(at => "{at + 1}") }
+
 const word_bytes = ascii_set_where(c => c is 'a'..='z' | '0'..='9')
 
+// If it was written as a Roman numeral, `text` has its digits and `numeral` has its letters.
 // `may_be_barrio` marks a "Bo" that means Barrio if a name starts there, unlike that of "Bo-ol".
-// The other two mark the Quezon of "Quezon City" and "City of Quezon", since City doesn't count.
+// The last two mark the Quezon of "Quezon City" and "City of Quezon", since City doesn't count.
 pub data Word {
   text: Text,
+  numeral: Text? = none,
   may_be_barrio: Bool = false,
   is_before_city: Bool = false,
   is_after_city_of: Bool = false,
 }
 
-// The words that count, in lower case and without accents or abbreviations.
-pub fn words(text: Str) -> List<Text> { marked_words(text).map(word => copy word.text) }
+pub fn Word.as_written(self) -> Str {
+  if @numeral is some(letters) { letters } else { @text }
+}
+
+// The words that count, in lower case and without accents, abbreviations or Roman numerals.
+pub fn words(text: Str) -> List<Text> { texts(marked_words(text)) }
+
+fn texts(all: [Word]) -> List<Text> { all.map(word => copy word.text) }
 
 pub fn marked_words(text: Str) -> List<Word> {
   var all = with_filler(text)
@@ -43,7 +58,8 @@ pub fn is_a_city(text: Str) -> Bool { with_filler(text).any(word => word.text ==
 
 fn with_filler(text: Str) -> List<Word> {
   folded = text_search.fold(text)
-  var all = List<Word>(), start = next_word(folded, 0), is_at_start = true, is_after_city_of = false
+  var all = List<Word>(), start = next_word(folded, 0), gap_before = folded[..start]
+  var is_at_start = true, is_after_city_of = false
   while start < folded.size {
     end = folded.bytes.skip(start, word_bytes)
     next = next_word(folded, end)
@@ -53,7 +69,17 @@ fn with_filler(text: Str) -> List<Word> {
     in_full = if may_be_barrio and is_at_start { "barrio" } else { spelled_out(word) else word }
     is_at_start = is_at_start and is_filler(in_full)
     is_before_city = goes_on and folded[next..folded.bytes.skip(next, word_bytes)] == "city"
-    all.push(Word { text: in_full, may_be_barrio, is_before_city, is_after_city_of })
+    is_joined = (not all.is_empty() and gap_before == "-") or (goes_on and gap == "-")
+    digits = if word == "i" and is_joined { none } else { in_digits(word) }
+    all.push(Word {
+      numeral: if digits is none { none } else { Text(word) },
+      text: digits else Text(in_full),
+      may_be_barrio,
+      is_before_city,
+      is_after_city_of,
+    })
+
+    gap_before = gap
     is_after_city_of =
       goes_on and word == "of" and all.size >= 2 and all[all.size - 2].text == "city"
     start = next
@@ -74,26 +100,37 @@ pub fn key(text: Str) -> Text {
   words(text).join("")
 }
 
-fn without_initials(all: [Text]) -> List<Text> {
+// What a key may start with, if the last word is still being typed. "San Vi" may go on to be San
+// Vicente or San VII. The first has that word as it was typed.
+pub fn key_starts(text: Str) -> List<Text> {
+  all = marked_words(text)
+  last = all.last()?.as_written() else return [""]
+  before = texts(all[..all.size - 1]).join("")
+  numbers = numerals.filter(it => it.starts_with(last)).filter_map(it => in_digits(it))
+  ([Text(last)] + numbers).map(ending => "{before}{ending}")
+}
+
+fn without_initials(all: [Word]) -> List<Text> {
   claim result == shortened(all)
 
-  if all.size < 3 { return copy all }
+  if all.size < 3 { return texts(all) }
   last = all.size - 1
-  all[..1] + all[1..last].filter(word => word.size != 1 or word[0].is_digit()) + all[last..]
+  middle = all[1..last].filter(it => it.as_written().size != 1 or it.as_written()[0].is_digit())
+  texts(all[..1] + middle + all[last..])
 }
 
 // The keys of the whole name, with its middle initials and then without them.
 pub fn whole_keys(text: Str) -> List<Text> {
-  all = words(text)
-  [all.join(""), without_initials(all).join("")]
+  all = marked_words(text)
+  [texts(all).join(""), without_initials(all).join("")]
 }
 
 // All the keys that find this name.
 pub fn keys_in(text: Str) -> List<Text> {
   claim every wanted: Text { result.has(wanted) == has_run(text, wanted) }
 
-  all = words(text)
-  fewer = without_initials(all)
+  marked = marked_words(text)
+  (all, fewer) = (texts(marked), without_initials(marked))
   if fewer == all { runs(all) } else { runs(all) + runs(fewer) }
 }
 
@@ -132,11 +169,19 @@ pub spec fn key_of(text: Str) -> [u8] {
 
 fn words_if_any(text: Str) -> List<Text>? { words(text) }
 
-// A middle initial is a single letter that's neither the first word nor the last.
-spec fn shortened(all: [Text]) -> [Text] {
-  if all.size <= 2 { return all }
-  middle = all[1..all.size - 1].filter(word => not (word.size == 1 and not word[0].is_digit()))
-  [all[0]] + middle + [all[all.size - 1]]
+spec fn marked_words_of(text: Str) -> [Word] { marked_words_if_any(text) else [] }
+
+fn marked_words_if_any(text: Str) -> List<Word>? { marked_words(text) }
+
+// A middle initial is a single letter that's neither the first word nor the last. It may be a
+// numeral too, as in Pio V. Corpuz.
+spec fn shortened(all: [Word]) -> [Text] {
+  if all.size <= 2 { return all.map(word => word.text) }
+  middle = all[1..all.size - 1].filter(word => {
+    not (word.as_written().size == 1 and not word.as_written()[0].is_digit())
+  })
+
+  ([all[0]] + middle + [all[all.size - 1]]).map(word => word.text)
 }
 
 // Whether some of the text's words, whole and in a row, spell this key, with its middle initials or
@@ -144,7 +189,7 @@ spec fn shortened(all: [Text]) -> [Text] {
 pub spec fn has_run(text: Str, key: [u8]) -> Bool {
   opaque
 
-  is_run_of(words_of(text), key) or is_run_of(shortened(words_of(text)), key)
+  is_run_of(words_of(text), key) or is_run_of(shortened(marked_words_of(text)), key)
 }
 
 spec fn is_run_of(all: [Text], key: [u8]) -> Bool {
@@ -163,7 +208,7 @@ pub spec fn has_words(text: Str, typed: [Text]) -> Bool {
 
   claim if result { typed.size > 0 }
 
-  are_in_a_row(words_of(text), typed) or are_in_a_row(shortened(words_of(text)), typed)
+  are_in_a_row(words_of(text), typed) or are_in_a_row(shortened(marked_words_of(text)), typed)
 }
 
 spec fn are_in_a_row(all: [Text], typed: [Text]) -> Bool {

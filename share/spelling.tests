@@ -20,6 +20,26 @@ test "Bo. and Barrio are the same before any name" (name: Text) {
   expect words("Bo. {rest}") == words("Barrio {rest}")
 }
 
+test "a word that's a Roman numeral from I to XX is a number, apart from an i joined by a hyphen" {
+  expect key(each("Poblacion II", "Pob. ii", "Poblacion-II", "Poblacion (2)")) == "poblacion2"
+  expect key(each("Zone I", "Zone - I", "Zone I-", "Zone 1")) == "zone1"
+  expect key(each("Barangay XIX-A", "19A")) == "19a"
+  expect key(each("Tab-i", "TAB-I", "Tab\u{2011}i", "Tabi")) == "tabi"
+  expect key("I-ba") == "iba" and key("-I Ba") == "1ba"
+  expect words("XXI IIII L Dos Vic") == ["xxi", "iiii", "l", "dos", "vic"]
+}
+
+test "only a numeral of one letter is also a middle initial" {
+  expect whole_keys("Pio V. Corpuz") == ["pio5corpuz", "piocorpuz"]
+  expect not keys_in(each("Pio 5 Corpuz", "Pio VI Corpuz")).has("piocorpuz")
+}
+
+test key_starts {
+  "Sn Vi"     => ["sanvi", "san6", "san7", "san8"]
+  "Zone II B" => ["zone2b"]
+  "?"         => [""]
+}
+
 test "a name that's only filler keeps its words" {
   expect key("Barangay") == "barangay"
   expect key(each("", " ", "?!")) == ""

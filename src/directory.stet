@@ -92,11 +92,16 @@ fn sort_key(row: DirectoryRow, field: Str) -> Text {
 }
 
 // An empty list lets every place through.
-data Filters { words: List<Text>, provinces: List<Text>, offices: List<Text>, gaps: List<Text> }
+data Filters {
+  words: List<spelling.Word>,
+  provinces: List<Text>,
+  offices: List<Text>,
+  gaps: List<Text>,
+}
 
 fn Filters.new(query: Query) -> Filters {
   Filters {
-    words: spelling.words(query.search.first_bytes(200)),
+    words: spelling.marked_words(query.search.first_bytes(200)),
     provinces: query.filter_values("province"),
     offices: query.filter_values("office"),
     gaps: query.filter_values("gaps"),
@@ -110,9 +115,13 @@ fn Filters.admit(self, entry: Entry, row: DirectoryRow) -> Bool {
     and (@words.is_empty() or has_words(row, @words))
 }
 
-fn has_words(row: DirectoryRow, words: [Text]) -> Bool {
+// A word that's a numeral may be a number, or only part of a word, as in "San Vi".
+fn has_words(row: DirectoryRow, words: [spelling.Word]) -> Bool {
   // The comma keeps a place that's only called Bo from reading as a barrio.
-  searched =
-    spelling.key("{row.name}, {row.former_names}, {row.nicknames} {row.town} {row.province}")
-  words.all(word => searched.contains(word))
+  searched = spelling.marked_words(
+    "{row.name}, {row.former_names}, {row.nicknames} {row.town} {row.province}"
+  )
+  key = searched.map(word => word.text[..]).join("")
+  as_written = searched.map(word => word.as_written()).join("")
+  words.all(word => key.contains(word.text) or as_written.contains(word.as_written()))
 }

@@ -45,7 +45,7 @@ test "the directory's search finds a number either way, and a word that starts l
   play(() => {
     editor = signed_in("admin")
     for name in [Name("Poblacion II"), "Poblacion 2", "San Vicente"] {
-      _ = add(editor, village(name, "Palo", :leyte))
+      _ = add(editor, village(name, none, :leyte))
     }
 
     expect names(editor.open_tab("/places?search=poblacion+{each("2", "ii")}"))

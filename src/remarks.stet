@@ -14,7 +14,7 @@ pub fn mentioned(questions: [Question], words: [Word]) -> List<Answer> {
   towns = said.filter(term => is_a_town(term)).map(term => key_of(term))
   others = said.filter(term => not is_a_town(term)).flat_map(term => {
     key = key_of(term)
-    [spelling.key(Province.named(key)?.label else key), key]
+    if Province.named(key) is some(province) { [spelling.key(province.label), key] } else { [key] }
   })
 
   questions.flat_map(question => {
@@ -54,8 +54,9 @@ pub fn stray_words(place: Candidate, entry: Entry, name_key: Str, words: [Word])
 }
 
 fn quoted(word: Word) -> Text {
-  if word.is_before_city { return "{word.text} city" }
-  if word.is_after_city_of { "city of {word.text}" } else { copy word.text }
+  text = word.as_written()
+  if word.is_before_city { return "{text} city" }
+  if word.is_after_city_of { "city of {text}" } else { Text(text) }
 }
 
 fn key_of(term: [Word]) -> Text { term.map(word => word.text[..]).join("") }

@@ -13,7 +13,10 @@ const max_suggestions = 8
 // gives those that are spelled much like it. A name may also start after a lead-in.
 export query list(_: User, db: State, typed: Said) -> List<Suggestion> {
   texts = [Text(typed)] + lead_ins.splits(typed).map(split => copy split.rest)
-  typed_keys = texts.map(text => spelling.key(text.cut(',').0)).filter(key => key.size >= 2)
+  typed_keys = texts
+    .map(text => spelling.key_starts(text.cut(',').0))
+    .filter(starts => starts[0].size >= 2)
+    .flat_map(starts => copy starts)
   if typed_keys.is_empty() { return [] }
 
   var keys = typed_keys.flat_map(typed_key => keys_starting_with(db, typed_key))

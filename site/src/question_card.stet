@@ -154,7 +154,7 @@ fn all_answers(detail: Detail) -> List<Text> {
 fn resembles(label: Str, typed: Str) -> Bool {
   (key, typed_key) = (spelling.key(label), spelling.key(typed))
   text_search.contains(label, typed.trim())
-    or key.contains(typed_key)
+    or spelling.key_starts(typed).any(start => key.contains(start))
     or spelling.is_close(key, typed_key)
 }
 
