@@ -11,6 +11,7 @@ import ./main { play }
 import ./offices { add_office, close_office }
 import ./proposals { add, amend, village }
 import ./review
+import ./suggestions { add_poblacions }
 
 with scenarios, test_tabs
 
@@ -162,6 +163,32 @@ test "a name is suggested while it's typed, and after it's misspelled" {
     tab.type("What the sender said", "sta c")
     tab.click(css("[role=option]"))
     expect trail(tab) == ["4"] and tab.value("What the sender said") == "Santa Cruz"
+  })
+}
+
+fn did_they_mean(tab: BrowserTab) -> List<Text> { tab.texts(css(".dead-end button")) }
+
+test "what's offered for a misspelling lists all of its namesakes" {
+  set_time_limit(2m)
+  play(() => {
+    editor = signed_in("admin")
+    _ = add(editor, village("Santa Cruz Norte", "Palo", :leyte, add_office(editor, "North")))
+    _ = add(editor, village("Santa Cruz Sur", "Jaro", :leyte, add_office(editor, "South")))
+    add_poblacions(editor)
+    tab = editor.open_tab("/")
+    for said in ["Santa Crus", "Santa Cru", "Santa Cruzs"] {
+      search(tab, said)
+      expect did_they_mean(tab) == ["Santa Cruz"]
+      tab.click("Santa Cruz")
+      expect trail(tab) == ["2"] and payout(tab) == ""
+    }
+
+    for said in ["Poblasyon", "Poblacon"] {
+      search(tab, said)
+      expect did_they_mean(tab) == ["Poblacion"]
+      tab.click("Poblacion")
+      expect trail(tab) == ["70"]
+    }
   })
 }
 

@@ -1,7 +1,7 @@
 import server/scenarios { TestClient }
 import ../share/entries { Name }
 import ./account { signed_in }
-import ./importing { with_sample }
+import ./importing { import_text, with_sample }
 import ./main { play }
 import ./proposals { add, village }
 
@@ -41,5 +41,22 @@ test "a last word that's a numeral may be a number, or only the start of a word"
     expect offered(editor, each("San V", "San Vi", "Vi", "Purok 3, Sn Vi")) == ["San Vicente 1"]
     expect offered(editor, each("Poblacion 2", "Pob. I", "Pob. II", "II")) == ["Poblacion II 1"]
     expect offered(editor, each("Zone X", "Zone XI", "Zone XIV")) == ["Zone 14 1"]
+  })
+}
+
+// Twenty that are numbered, and then fifty that aren't.
+pub fn add_poblacions(editor: TestClient) {
+  numbered = List.filled_by(20, n => "Poblacion {n + 1},Palo,Leyte")
+  plain = List.filled_by(50, n => "Poblacion,Town {n},Bohol")
+  _ = import_text(editor, (["name,town,province"] + numbered + plain).join("\n"))
+}
+
+test "a name that many places share is suggested before those that add to it" with scenarios {
+  play(() => {
+    editor = signed_in("admin")
+    add_poblacions(editor)
+    names = offered(editor, each("Pob", "Poblacion"))
+    expect names.size == 8 and names[0] == "Poblacion 70"
+    expect offered(editor, "Poblasyon") == ["Poblacion 70"]
   })
 }
