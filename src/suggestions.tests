@@ -2,6 +2,7 @@ import server/scenarios { TestClient }
 import ../share/entries { Name }
 import ./account { signed_in }
 import ./importing { import_text, with_sample }
+import ./lookup
 import ./main { play }
 import ./proposals { add, village }
 
@@ -58,5 +59,100 @@ test "a name that many places share is suggested before those that add to it" wi
     names = offered(editor, each("Pob", "Poblacion"))
     expect names.size == 8 and names[0] == "Poblacion 70"
     expect offered(editor, "Poblasyon") == ["Poblacion 70"]
+  })
+}
+
+// ## Generated directories
+
+table Part | written: Str {
+  santa    | "Santa"
+  cruz     | "Cruz"
+  nino     | "Niño"
+  sur      | "Sur"
+  lapu     | "Lapu-Lapu"
+  initial  | "P."
+  one      | "1"
+  two      | "II"
+}
+
+type Parts = List<Part> where 1 <= it.size <= 2
+
+fn spelled(parts: [Part]) -> Said {
+  Said.of(parts.map(part => part.written).join(" ")) else panic("each is short")
+}
+
+fn with_villages(names: [List<Part>]) -> TestClient {
+  editor = signed_in("admin")
+  rows = List.filled_by(names.size, at => "{spelled(names[at])},Town {at},Leyte")
+  _ = import_text(editor, (["name,town,province"] + rows).join("\n"))
+  editor
+}
+
+fn listed_for(person: TestClient, said: Str) -> List<Text> {
+  lookup = person.send(Server.lookup.find(Said.of(Text(said)) else panic("each is short"), []))
+  lookup.places.map(place => copy place.id)
+}
+
+fn did_they_mean(person: TestClient, said: Str) -> List<Text> {
+  typed = Said.of(Text(said)) else panic("each is short")
+  person.send(Server.suggestions.list(typed)).map(it => copy it.name)
+}
+
+// What may come before and after the words that are misspelled.
+type Namesakes = List<(Part?, Part?)> where 2 <= it.size <= 6
+
+fn if_any(part: Part?) -> List<Part> {
+  if part is some(it) { [it] } else { [] }
+}
+
+table Slip | right: List<Part>         | typed: Str {
+  changed  | [:santa, :cruz]           | "Santa Crus"
+  dropped  | [:santa, :cruz]           | "Santa Cru"
+  added    | [:santa, :cruz]           | "Santa Cruzs"
+  swapped  | [:santa, :nino]           | "Sta. Nion"
+  one_word | [:nino]                   | "Nimo"
+  joined   | [:lapu]                   | "Lapulapo"
+  numbered | [:santa, :two]            | "Sanda 2"
+  initial  | [:santa, :initial, :cruz] | "Santa P Crus"
+}
+
+test "what's offered for a misspelling finds all that the right spelling does" (
+  namesakes: Namesakes,
+  has_lead_in: Bool,
+) with scenarios {
+  set_time_limit(2m)
+  play(() => {
+    slip = Slip.all[each(0..Slip.all.size)]
+    names = namesakes.map(((before, after)) => if_any(before) + slip.right + if_any(after))
+    editor = with_villages(names)
+    right = listed_for(editor, spelled(slip.right))
+    expect right.size == names.size
+
+    offers = did_they_mean(editor, "{if has_lead_in { "Purok 3, " } else { "" }}{slip.typed}")
+    expect not offers.is_empty()
+    for offer in offers { expect listed_for(editor, offer) == right }
+  })
+}
+
+type Copies = u8 where 1 <= it <= 6
+type Crowd = List<(Parts, Copies)> where it.size <= 20
+
+test "a whole name is never crowded out by one that finds fewer places" (
+  crowd: Crowd,
+  shared: Parts,
+) with scenarios {
+  set_time_limit(2m)
+  play(() => {
+    // Most of the names have Cruz in them, so that there are too many to suggest.
+    names = crowd.flat_map(((parts, copies)) => List.filled(copies, parts + [:cruz]))
+      + List.filled(3, [Part.cruz] + shared)
+    editor = with_villages(names)
+    suggested = editor.send(Server.suggestions.list("Cru"))
+    for it in suggested { expect listed_for(editor, it.name).size == it.places }
+    for name in Set.of(names.map(parts => spelled(parts))) {
+      if suggested.any(it => spelling.key(it.name) == spelling.key(name)) { continue }
+      count = listed_for(editor, name).size
+      expect suggested.size == 8 and suggested.all(it => it.places >= count)
+    }
   })
 }
