@@ -49,6 +49,7 @@ Nobody joins without an invitation, and a visitor sees nothing but the sign-in f
 
 ### What a sender or a file says
 21. A city is never taken for a province: in an answer, in a file, or after a name.
+22. Taking what's offered for a misspelling never hides a place that the right spelling finds.
 
 ## Other rules
 
@@ -64,6 +65,8 @@ Nobody joins without an invitation, and a visitor sees nothing but the sign-in f
 - Among those words, something that has "City" after it or "City of" before it, with no comma between, is a town, and never a province or any other detail. It still fits a town recorded without "City".
 - Whatever has the word "City" in it isn't a province, not even Cebu City. Typed as the province, it offers none, Enter records nothing, and the page says that it's a city. Put in the page's address, it rules nothing out. In a file's province column it's a mistake.
 - A place whose whole name is a word such as Barrio is found by "Barrio, Leyte" only if no place has Leyte in its name. Otherwise those are listed, as rule 1 asks, and the clerk is told about Barrio.
+- While I type, up to eight whole names are suggested, those that find the most places first. None is left out for one that finds fewer.
+- What's offered for a misspelling is those words spelled right, even if they're no place's whole name. A spelling whose places another offer finds too is left out, unless it's closer to what was typed and adds no word. One slip is allowed, or two in seven letters or more, and a name that was cut short is offered too.
 - The questions are the province, the town, the island group, the full name, town or village, a landmark and another name. A tie goes to the earlier one. The clerk may ask any of them instead of the best, and take any answer back.
 - A question isn't offered if no answer to it could shorten the list without emptying it.
 - A province, town or island group that's on no record leaves just the places that have a blank there. A landmark or a name that's on no record can't be given as an answer.

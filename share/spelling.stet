@@ -1,6 +1,7 @@
 // How names are compared. People write the same name in many ways, so "Brgy. Sto. Niño", "santo
 // nino" and "Santo-Nino" all have one key.
 import text_search
+import unicode
 
 table spelled_out(word: Str) -> Str? {
   "sto"  => "santo"
@@ -222,10 +223,44 @@ pub proof fn first_words_find(text: Str, typed: [Text], count: Int) {
   claim has_run(text, typed[..count].join(""))
 }
 
-// Whether one key is likely to be a mistyping of the other. A longer name is allowed more slips.
-pub fn is_close(a: Str, b: Str) -> Bool {
-  allowed = if min(a.size, b.size) < 7 { 1 } else { 2 }
-  (a.size - b.size).abs() <= allowed and edit_distance(a.bytes, b.bytes) <= allowed
+// The words of a name that spell this key, written so that they have that key by themselves. The i
+// of Tab-i can't be.
+pub fn excerpt(name: Str, wanted: Str) -> Text? {
+  marked = marked_words(name)
+  for all in [texts(marked), without_initials(marked)] {
+    for start in 0..all.size {
+      for end in start + 1..=all.size {
+        if all[start..end].join("") != wanted { continue }
+        spaced = all[start..end].map(word => written_in(name, word)).join(" ")
+        return [spaced, capitalized(wanted)].first_where(text => key(text) == wanted)
+      }
+    }
+  }
+
+  none
+}
+
+// A word as the name has it, with its accents or as a numeral, unless that's a short form.
+fn written_in(name: Str, word: Str) -> Text {
+  for piece in unicode.split_where(name, c => not unicode.is_word_char(c)) {
+    folded = text_search.fold(piece)
+    if folded == word or in_digits(folded) == word { return Text(piece) }
+  }
+
+  capitalized(word)
+}
+
+fn capitalized(word: Str) -> Text { word[..1].upper_ascii() + word[1..] }
+
+// Whether one key is likely to be a mistyping of the other.
+pub fn is_close(a: Str, b: Str) -> Bool { slips(a, b, min(a.size, b.size)) is not none }
+
+// How many slips turn one key into the other, unless that's too many for a name of this size.
+pub fn slips(a: Str, b: Str, size: Int) -> Int? {
+  allowed = if size < 7 { 1 } else { 2 }
+  if (a.size - b.size).abs() > allowed { return none }
+  count = edit_distance(a.bytes, b.bytes)
+  if count <= allowed { count } else { none }
 }
 
 // The fewest bytes that have to be added, removed or replaced to turn one into the other.

@@ -62,6 +62,14 @@ test "every name is found by its own key" (name: Text) {
   expect key(name).is_empty() or keys_in(name).has(key(name))
 }
 
+test excerpt {
+  "Brgy. Sto. Niño, Norte", "santonino" => "Santo Niño"
+  "Jose P. Rizal II Sur", "joserizal2"  => "Jose Rizal II"
+  "Tab-i Norte", "tabi"                 => "Tabi"
+  "Tab-i Norte", "i"                    => none
+  "Santa Cruz", "cru"                   => none
+}
+
 test "a slip or two is close, and another name isn't" {
   expect is_close("sanisidro", each("sanysidro", "sanisdro", "sanisirdo", "sanisidroo"))
   expect not is_close("sanisidro", each("sanpedro", "sanjose", ""))

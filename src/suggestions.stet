@@ -1,5 +1,6 @@
 // Names to offer while a clerk types, and when what they typed matches nothing.
 import server/backend { User }
+import ../share/entries { Name }
 import ../share/spelling
 import ./lead_ins
 import ./lookup { Said }
@@ -9,42 +10,85 @@ pub data Suggestion { key name: Text, places: Int }
 
 const max_suggestions = 8
 
-// The names that the most places share come first. If no name goes on from what's been typed, this
-// gives those that are spelled much like it. A name may also start after a lead-in.
-export query list(_: User, db: State, typed: Said) -> List<Suggestion> {
+// The whole names that go on from what's been typed, with those that find the most places first. If
+// there are none, it may be misspelled.
+export query list(user: User, db: State, typed: Said) -> List<Suggestion> {
+  starts = Set.of(names_in(typed).flat_map(name => spelling.key_starts(name))).into_list()
+  var names = Set<Name>()
+  for start in starts {
+    // A key has only letters and digits, which come before this sign.
+    for row in db.places.all_by(it => it.name).from(start).before("{start}~") {
+      names.extend(row.value().entry.all_names())
+    }
+  }
+
+  var by_key = Map<Text, Suggestion>()
+  for name in names {
+    if not spelling.keys_in(name).any(key => starts.any(it => key.starts_with(it))) { continue }
+    key = spelling.key(name)
+    edit kept = by_key.get_or_insert(key, Suggestion { name, places: count(db, key) })
+    if name.char_count() < kept.name.char_count() { kept.name = name }
+  }
+
+  if by_key.size == 0 { return respellings(user, db, typed) }
+  var suggested = by_key.values().sorted_by(suggestion => -suggestion.places)
+  suggested.truncate(max_suggestions)
+  suggested
+}
+
+// A key that may have been meant. It has no slips if it only goes on from what was typed.
+data Guess { key: Text, slips: Int, words_typed: Int, ids: Set<Text> }
+
+// The words that may have been meant, which needn't be any place's whole name. "Santa Crus" gives
+// Santa Cruz, since offering Santa Cruz Sur would hide Santa Cruz Norte.
+export query respellings(_: User, db: State, said: Said) -> List<Suggestion> {
+  var taken = List<Guess>(), offered = List<Suggestion>()
+  for guess in guesses(db, names_in(said)) {
+    // One that finds nothing new has to be closer than the others, without adding a word.
+    wider = taken.filter(other => guess.ids.all(id => other.ids.has(id)))
+    if wider.any(other => other.slips <= guess.slips) { continue }
+    name = written(db, guess.key) else continue
+    if not wider.is_empty() and spelling.words(name).size > guess.words_typed { continue }
+
+    taken.push(guess)
+    offered.push(Suggestion { name, places: guess.ids.size })
+    if offered.size == max_suggestions { break }
+  }
+
+  offered
+}
+
+// Those that find the most places come first.
+fn guesses(db: State, typed_names: [Text]) -> List<Guess> {
+  if typed_names.is_empty() { return [] }
+  keys = all_keys(db)
+  all = typed_names.flat_map(typed => {
+    (typed_key, starts) = (spelling.key(typed), spelling.key_starts(typed))
+    words_typed = spelling.words(typed).size
+    keys.filter_map(key => {
+      goes_on = starts.any(start => key.starts_with(start))
+      slips = if goes_on { 0 } else { try spelling.slips(key, typed_key, typed_key.size) }
+      ids = Set.of(db.places.all_with_key(it => it.name, key).keys())
+      Guess { key, slips, words_typed, ids }
+    })
+  })
+
+  all.sorted_by(guess => (-guess.ids.size, guess.slips, guess.key.size))
+}
+
+// A name ends at a comma, and may start after a lead-in. One letter is too little to go by.
+fn names_in(typed: Str) -> List<Text> {
   texts = [Text(typed)] + lead_ins.splits(typed).map(split => copy split.rest)
-  typed_keys = texts
-    .map(text => spelling.key_starts(text.cut(',').0))
-    .filter(starts => starts[0].size >= 2)
-    .flat_map(starts => copy starts)
-  if typed_keys.is_empty() { return [] }
-
-  var keys = typed_keys.flat_map(typed_key => keys_starting_with(db, typed_key))
-  if keys.is_empty() {
-    keys =
-      keys_starting_with(db, "").filter(key => typed_keys.any(it => spelling.is_close(key, it)))
-  }
-
-  keys.sort_by(key => -count(db, key))
-
-  var names = Map<Text, Suggestion>()
-  for key in keys {
-    name = a_name_with(db, key)
-    name_key = spelling.key(name)
-    names[name_key] = Suggestion { name, places: count(db, name_key) }
-    if names.size == max_suggestions { break }
-  }
-
-  names.values().sorted_by(suggestion => -suggestion.places)
+  texts.map(text => Text(text.cut(',').0)).filter(name => spelling.key_starts(name)[0].size >= 2)
 }
 
 fn count(db: State, key: Str) -> Int { db.places.count_by(it => it.name, key) }
 
 // This steps from each key to the next, past all the places that share it.
-fn keys_starting_with(db: State, prefix: Str) -> List<Text> {
+fn all_keys(db: State) -> List<Text> {
   var keys = List<Text>()
-  var next = db.places.all_by(it => it.name).from(prefix).limit(1).map(row => row.walk_key())
-  while next.pop() is some(key) and key.starts_with(prefix) {
+  var next = db.places.all_by(it => it.name).limit(1).map(row => row.walk_key())
+  while next.pop() is some(key) {
     next = db.places.all_by(it => it.name).after(key).limit(1).map(row => row.walk_key())
     keys.push(key)
   }
@@ -52,13 +96,16 @@ fn keys_starting_with(db: State, prefix: Str) -> List<Text> {
   keys
 }
 
-// The shortest name that the key finds, among the first few places.
-fn a_name_with(db: State, key: Str) -> Text {
-  places = db.places.all_with_key(it => it.name, key).limit(20).values()
-  names = places
-    .flat_map(place => place.entry.all_names())
-    .filter(name => spelling.keys_in(name).has(key))
-  Text(
-    names.min_by(name => name.char_count()) else panic("a key comes from one of a place's names")
-  )
+// What to type in order to search for just this key: a whole name if one has it, or else part of
+// one. It has no comma, which would end the name.
+fn written(db: State, key: Str) -> Text? {
+  places = db.places.all_with_key(it => it.name, key).values()
+  names = Set.of(places.flat_map(place => place.entry.all_names())).into_list()
+  whole = names.filter(name => spelling.key(name) == key and not name.has(','))
+  if whole.min_by(name => name.char_count()) is some(name) { return Text(name) }
+  for name in names {
+    if spelling.excerpt(name, key) is some(part) { return part }
+  }
+
+  none
 }

@@ -62,6 +62,22 @@ test "a name that many places share is suggested before those that add to it" wi
   })
 }
 
+test "a spelling that finds fewer places is offered if it's closer and adds no word"
+    with scenarios {
+  play(() => {
+    editor = signed_in("admin")
+    add_poblacions(editor)
+    for name in [Name("Mabini 1"), "Mabini 2", "Luna", "Lipa"] {
+      _ = add(editor, village(name, "Palo", :leyte))
+    }
+
+    expect did_they_mean(editor, "Poblacon 7") == ["Poblacion", "Poblacion 7"]
+    expect did_they_mean(editor, "Poblasyon 7") == ["Poblacion 7"]
+    expect did_they_mean(editor, each("Mab", "Mabenis")) == ["Mabini"]
+    expect did_they_mean(editor, "Lina") == ["Lipa", "Luna"]
+  })
+}
+
 // ## Generated directories
 
 table Part | written: Str {
@@ -95,7 +111,7 @@ fn listed_for(person: TestClient, said: Str) -> List<Text> {
 
 fn did_they_mean(person: TestClient, said: Str) -> List<Text> {
   typed = Said.of(Text(said)) else panic("each is short")
-  person.send(Server.suggestions.list(typed)).map(it => copy it.name)
+  person.send(Server.suggestions.respellings(typed)).map(it => copy it.name)
 }
 
 // What may come before and after the words that are misspelled.

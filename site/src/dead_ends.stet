@@ -5,7 +5,7 @@ import ../../src/lookup { Lookup }
 import ../../src/suggestions
 
 pub view NoMatch(lookup: Lookup, on.search: Text) {
-  live alike = Server.suggestions.list(lookup.said)
+  live alike = Server.suggestions.respellings(lookup.said)
 
   <section class="card stack dead-end">
     <h2>"No place is called “{lookup.said}”"</h2>
