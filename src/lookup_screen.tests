@@ -316,3 +316,38 @@ test "a lead-in brings no caution, and a stray word after the name still does" {
     }
   })
 }
+
+test "a zone that was passed over brings a caution, unless a village's full name follows" {
+  set_time_limit(2m)
+  play(() => {
+    editor = signed_in("admin")
+    (north, south) = (add_office(editor, "North"), add_office(editor, "South"))
+    _ = add(editor, village("Zone 1 Poblacion", "Digos", :davao_del_sur, north))
+    _ = add(editor, Entry { name: "Palo", kind: :town, province: :leyte, office_id: south })
+    _ = add(editor, village("Obrero", "Dulag", :leyte, north))
+    _ = add(joined("carlo"), village("Zone 4", "Palo", :leyte, north))
+    cases: List<(Str, Str, Str?)> = [
+      ("Zone 2 Poblacion", "North", "Zone 2"),
+      ("Zone 2 Poblacion, Digos", "North", "Zone 2"),
+      ("Zone 4, Palo", "South", "Zone 4"),
+      ("Zone 1 Poblacion", "North", none),
+      ("taga Palo", "South", none),
+      ("Purok 3, Obrero", "North", none),
+      ("Purok 3, Brgy. Obrero, Dulag", "North", none),
+    ]
+
+    tab = editor.open_tab("/")
+    for (said, office, quoted) in cases {
+      search(tab, said)
+      expect payout(tab) == office
+      expect tab.texts(css(".alert"))
+        == (if quoted is some(zone) {
+          [
+            "“{zone}” was passed over, but may be part of the village's name. Read this place back to the sender.",
+          ]
+        } else {
+          []
+        })
+    }
+  })
+}
