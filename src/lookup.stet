@@ -30,6 +30,7 @@ pub data Found {
   payout: Payout,
   unchecked: List<Answer>,  // The place has a blank for these.
   stray_words: List<Text>,  // The sender said these after its name, and they aren't on its record.
+  doubtful_lead_in: Text?,  // This was passed over, but may be part of the village's name.
   has_waiting_change: Bool,
   may_return: List<Summary>,  // These were ruled out, but a waiting correction would leave each in.
 }
@@ -245,6 +246,7 @@ fn found(
     payout: payout(db, entry),
     unchecked: answers.filter(answer => answer.value is not none and place.is_blank(answer.detail)),
     stray_words: remarks.stray_words(as_read, entry, phrase.name_key, phrase.extra_words),
+    doubtful_lead_in: none,
     has_waiting_change: db.changes
       .all_with_key(it => it.place, place.id)
       .values()

@@ -262,13 +262,25 @@ fn name_in(names: [Pieces], said: [Piece], comma: Int) -> [Piece] {
 
 // Whether a place with this name is listed, in a directory that has all of `names`.
 pub fn is_listed_for(names: [Pieces], name: Pieces, said: Pieces, comma: Int) -> Bool {
+  not starts_that_find(names, name, said, comma).is_empty()
+}
+
+// How many pieces a caution quotes, if that place is the one that remains.
+pub fn quoted_for(names: [Pieces], name: Pieces, kind: Kind, said: Pieces, comma: Int) -> Int? {
+  starts = starts_that_find(names, name, said, comma)
+  needs_a_zone = starts.all(start => said[..start].has(:zone))
+  is_in_full = starts.any(start => name_in(names, said[start..], comma - start) == name[..])
+  if needs_a_zone and not (kind is :village and is_in_full) { starts.min() } else { none }
+}
+
+fn starts_that_find(names: [Pieces], name: Pieces, said: Pieces, comma: Int) -> List<Int> {
   starts: List<Int> = match said[..] {
     [:taga, :zone, _, ..] => [0, 1, 2]
     [:taga | :zone, _, ..] => [0, 1]
     else => [0]
   }
 
-  starts.any(start => has_in_a_row(name, name_in(names, said[start..], comma - start)))
+  starts.filter(start => has_in_a_row(name, name_in(names, said[start..], comma - start)))
 }
 
 // ## A file of corrections

@@ -3,7 +3,7 @@ import calls { Seen }
 import extra/data_table { Query }
 import server/scenarios { TestClient, kill, start }
 import ../share/asking { Answer, Detail }
-import ../share/entries { Entry, Name }
+import ../share/entries { Entry, Kind, Name }
 import ./account { joined, signed_in }
 import ./changes { listed }
 import ./directory
@@ -289,6 +289,16 @@ test "they agree on what waiting corrections do to a lookup of any one place" (
 
 fn spelled(pieces: [Piece]) -> Text { pieces.map(piece => piece.written).join(" ") }
 
+fn with_comma(said: [Piece], at: Int) -> Said {
+  text = if 0 < at < said.size {
+    "{spelled(said[..at])}, {spelled(said[at..])}"
+  } else {
+    spelled(said)
+  }
+
+  Said.of(text) else panic("each is short")
+}
+
 type Names = List<Pieces> where it.size <= 6
 
 test "they agree on names that start like a lead-in" (names: Names, said: Pieces, comma: Pick) {
@@ -300,16 +310,50 @@ test "they agree on names that start like a lead-in" (names: Names, said: Pieces
     })
 
     at = Int(comma)
-    text = if 0 < at < said.size {
-      "{spelled(said[..at])}, {spelled(said[at..])}"
-    } else {
-      spelled(said)
-    }
-
-    lookup = editor.send(Server.lookup.find(Said.of(text) else panic("each is short"), []))
+    lookup = editor.send(Server.lookup.find(with_comma(said, at), []))
     for i, id in ids {
       expect lookup.places.any(place => place.id == id)
         == model.is_listed_for(names, names[i], said, at)
+    }
+  })
+}
+
+type Places = List<(Pieces, Kind)> where 1 <= it.size <= 4
+
+test "they agree on when a zone that was passed over brings a caution" (
+  places: Places,
+  comma: Pick,
+) {
+  set_time_limit(2m)
+  play(() => {
+    editor = signed_in("admin")
+    for at, (name, kind) in places {
+      landmark = Name.of("Pier {at}")
+      _ = add(editor, Entry {
+        name: Name.of(spelled(name)) else panic("each is short"),
+        kind,
+        landmark,
+      })
+    }
+
+    names = places.map(place => copy place.0)
+    lead_ins: List<List<Piece>> = [
+      [],
+      [:taga],
+      [:zone],
+      [:taga, :zone],
+      [:zone, :taga],
+      [:zone, :zone],
+    ]
+    for at, (name, kind) in places {
+      only_it = [Answer { detail: :landmark, value: "Pier {at}" }]
+      for rest in [name[..], name[..1], name[name.size - 1..]] {
+        for said in lead_ins.filter_map(lead_in => Pieces.of(lead_in + rest)) {
+          found = editor.send(Server.lookup.find(with_comma(said, comma), only_it)).found
+          quoted = model.quoted_for(names, name, kind, said, comma)
+          expect found?.doubtful_lead_in == quoted.map(end => Text(with_comma(said[..end], comma)))
+        }
+      }
     }
   })
 }
