@@ -2,8 +2,8 @@
 import unicode
 import ../share/spelling
 
-// `lead_in` is as it was typed, without the separators around it.
-pub data Split { lead_in: Text, rest: Text }
+// `lead_in` is as it was typed, without the separators around it. A purok counts as a zone.
+pub data Split { lead_in: Text, has_zone: Bool, rest: Text }
 
 // Each way to read the text as a lead-in and then a name, with the shorter lead-in first. There are
 // two for "taga Zone 1, Palo", since Zone 1 may be the name.
@@ -14,7 +14,8 @@ pub fn splits(said: Str) -> List<Split> {
   ends.filter_map(end => {
     rest = try end
     if spelling.words(rest).is_empty() { return none }
-    Split { lead_in: text[..text.size - rest.size], rest: after_separators(rest) }
+    lead_in = text[..text.size - rest.size]
+    Split { lead_in, has_zone: end != after_from, rest: after_separators(rest) }
   })
 }
 

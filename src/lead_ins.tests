@@ -46,5 +46,5 @@ test "any lead-in is quoted as it was typed, and leaves just what follows it" (
   lead_in = each("TAGA", "{purok}", "taga{gaps.1.written}{purok}")
   rest = "x{name}"
   said = "{each("", gaps.1.written)}{lead_in}{gaps.2.written}{rest}"
-  expect splits(said).last() == Split { lead_in, rest }
+  expect splits(said).last() == Split { lead_in, has_zone: lead_in != "TAGA", rest }
 }

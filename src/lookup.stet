@@ -236,9 +236,10 @@ fn found(
   phrases: [Phrase],
 ) -> Found {
   entry = matches[place.id]
+  finding = phrases.filter(it => is_match(entry, it.name_key))
 
   // The last reading leaves out the most, so that a purok is never a stray word.
-  phrase = phrases.last_where(it => is_match(entry, it.name_key)) else panic("one of them found it")
+  phrase = finding.last() else panic("one of them found it")
   as_read = matching.candidate(db, place.id, entry, phrase.name_key)
   name_keys = phrases.map(it => copy it.name_key)
   Found {
@@ -246,13 +247,21 @@ fn found(
     payout: payout(db, entry),
     unchecked: answers.filter(answer => answer.value is not none and place.is_blank(answer.detail)),
     stray_words: remarks.stray_words(as_read, entry, phrase.name_key, phrase.extra_words),
-    doubtful_lead_in: none,
+    doubtful_lead_in: doubtful_lead_in(entry, finding),
     has_waiting_change: db.changes
       .all_with_key(it => it.place, place.id)
       .values()
       .any(change => change.outcome is :waiting),
     may_return: may_return(db, matches, place.id, answers.map(clue), name_keys),
   }
+}
+
+// A sender who says "Zone 4, Palo" may mean a village called Zone 4 that isn't listed. `finding`
+// has the readings that found the place, of which the first passed over the least.
+fn doubtful_lead_in(entry: Entry, finding: [Phrase]) -> Text? {
+  is_village_in_full =
+    entry.kind is :village and finding.any(it => matching.is_named_in_full(entry, it.name_key))
+  if finding[0].is_after_zone and not is_village_in_full { finding[0].lead_in } else { none }
 }
 
 // The matches, other than the one that's left, that would remain if one of their waiting

@@ -293,7 +293,7 @@ test "the page says what it passed over, and keeps all that was typed" {
   })
 }
 
-test "a lead-in brings no caution, and a stray word after the name still does" {
+test "a lead-in before a village's full name brings no caution, and a stray word still does" {
   set_time_limit(2m)
   play(() => {
     tab = with_san_roques().open_tab("/")

@@ -8,8 +8,13 @@ import ./on_record
 import ./state { State }
 
 // What a sender said, as the key of a name and then any other words, such as a province.
-// `lead_in` is what was passed over to reach the name.
-pub data Phrase { name_key: Text, extra_words: List<Word> = [], lead_in: Text? = none }
+// `lead_in` is what was passed over to reach the name, which may include a purok or a zone.
+pub data Phrase {
+  name_key: Text,
+  extra_words: List<Word> = [],
+  lead_in: Text? = none,
+  is_after_zone: Bool = false,
+}
 
 // All that was said, and then what follows each lead-in. A lookup lists what any of these finds,
 // since the Zone 1 of "Zone 1, Palo" may be the very village that the sender means.
@@ -33,8 +38,8 @@ pub fn readings(db: State, said: Str) -> List<Phrase> {
     }
   }
 
-  [parse(db, said)]
-    + lead_ins.splits(said).map(it => Phrase { ..parse(db, it.rest), lead_in: it.lead_in })
+  [parse(db, said)] + lead_ins.splits(said)
+    .map(it => Phrase { ..parse(db, it.rest), lead_in: it.lead_in, is_after_zone: it.has_zone })
 }
 
 // A comma ends the name, if what comes before it is one, and that hides no place. Otherwise words
@@ -115,8 +120,12 @@ fn finds_any(db: State, key: Str) -> Bool {
 }
 
 fn is_a_whole_name(db: State, key: Str) -> Bool {
-  matches(db, key)
-    .any((_, entry) => entry.all_names().any(name => spelling.whole_keys(name).has(key)))
+  matches(db, key).any((_, entry) => is_named_in_full(entry, key))
+}
+
+// Whether the key is all of one of its names, with or without the middle initials.
+pub fn is_named_in_full(entry: Entry, key: Str) -> Bool {
+  entry.all_names().any(name => spelling.whole_keys(name).has(key))
 }
 
 // The listed places that any of these keys finds, by id.

@@ -139,6 +139,12 @@ fn names_of(entry: Entry) -> List<Text> {
   official_names_of(entry) + entry.nicknames.map(name => Text(name))
 }
 
+pub fn Model.is_a_village_called(self, id: Str, called: Called) -> Bool {
+  @places[id].kind is :village
+    and names_of(@places[id])
+      .any(it => it == called.written or it.replace(" P. ", " ") == called.written)
+}
+
 // If no place has Norte in its name, that's taken for a word after the name.
 pub fn Model.searched_for(self, said: Called) -> Called {
   is_split = said is :nino_norte and @left(said, []).is_empty() and not @left(:nino, []).is_empty()

@@ -169,12 +169,18 @@ fn World.expect_same_lookup(self, said: Called, answers: [Answer]) {
   typed = Said.of(Text(said.typed)) else panic("each is short")
   lookup = @clerk.send(Server.lookup.find(typed, answers))
 
-  // No place here has a name that's like a lead-in, so one makes no other difference.
-  address = Said.of("taga Purok 3, {typed}") else panic("each is short")
-  expect @clerk.send(Server.lookup.find(address, answers))
-    == Lookup { ..lookup, said: address, passed_over: "taga Purok 3" }
-
+  // No place here has a name that's like a lead-in, so one only brings its line and its caution.
   called = @model.searched_for(said)
+  address = Said.of("taga Purok 3, {typed}") else panic("each is short")
+  var after_lead_in = Lookup { ..lookup, said: address, passed_over: "taga Purok 3" }
+  if edit after_lead_in.found is some(one)
+      and not @model.is_a_village_called(one.place.id, called) {
+    one.doubtful_lead_in = "taga Purok 3"
+  }
+
+  expect @clerk.send(Server.lookup.find(address, answers)) == after_lead_in
+  expect lookup.found?.doubtful_lead_in is none
+
   left = @model.left(called, answers)
   expect lookup.places.map(place => place.id).sorted() == left
   expect lookup.matched == @model.left(called, []).size

@@ -71,6 +71,12 @@ fn cautions(found: Found, lookup: Lookup) -> List<Text> {
     )
   }
 
+  if found.doubtful_lead_in is some(lead_in) {
+    all.push(
+      "“{lead_in}” was passed over, but may be part of the village's name. Read this place back to the sender."
+    )
+  }
+
   if not found.stray_words.is_empty() {
     all.push(
       "The sender also said “{found.stray_words.join(" ")}”, which isn't on this place's record."
