@@ -444,6 +444,27 @@ test "a name that starts like a lead-in is still found, beside those that the re
   })
 }
 
+test "any number of lead-ins are passed over, and each reading's places are listed" {
+  play(() => {
+    editor = signed_in("admin")
+    (north, south) = (add_office(editor, "North"), add_office(editor, "South"))
+    _ = add(editor, village("Zone 1 Poblacion", "Dulag", :leyte, north))
+    _ = add(editor, village("Poblacion", "Jaro", :leyte, south))
+    _ = add(editor, village("San Roque", "Palo", :leyte, south))
+    both = look_up(editor, "Purok 3, Zone 1 Poblacion")
+    expect names(both) == ["Poblacion", "Zone 1 Poblacion"] and both.found is none
+    expect names(look_up(editor, "Purok 3, Zone 1, San Roque")) == ["San Roque", "Zone 1 Poblacion"]
+
+    in_palo = look_up(editor, "Purok 3, Zone 1, San Roque", [saying(:town, "Palo")])
+    alone = look_up(editor, "Purok 3, Zone 2, San Roque")
+    expect alone.passed_over == "Purok 3, Zone 2"
+    for lookup in [in_palo, alone] {
+      expect office_name(lookup) == "South"
+      expect lookup.found == look_up(editor, "San Roque").found
+    }
+  })
+}
+
 test "a village called Zone 1 isn't taken for its town, and doesn't hide the name after it" {
   play(() => {
     editor = signed_in("admin")
