@@ -67,3 +67,39 @@ test "a place that's only called Barrio doesn't hide the name after a comma" {
   expect parse(db, "Barrio, Palo")
     == Phrase { name_key: "barrio", extra_words: [Word { text: "palo" }] }
 }
+
+// These make names and addresses, which may have a lead-in or stray punctuation anywhere.
+table Bit | written: Str {
+  taga    | "taga "
+  zone    | "Zone 1 "
+  luna    | "Luna "
+  norte   | "Norte "
+  joined  | "Lunanorte "
+  comma   | ", "
+}
+
+type Bits = List<Bit> where it.size <= 5
+
+fn text_of(bits: [Bit]) -> Text { bits.map(bit => bit.written).join("") }
+
+fn found_by(db: State, said: Str) -> List<Text> {
+  matches_of_any(db, readings(db, said).map(it => copy it.name_key)).keys()
+}
+
+test "a lead-in before any text loses no place that the text alone finds" (
+  names: List<Bits>,
+  said: Bits,
+) {
+  var db = State {}
+  for name in names.map(bits => text_of(bits)) + Bit.all.map(bit => Text(bit.written)) {
+    entry = Entry { name: Name.of(name) else continue }
+    db.places.put(name, Place { entry, change_id: "" })
+  }
+
+  for text in [text_of(said), ", {text_of(said)}", ", Luna, {text_of(said)}"] {
+    for lead_in in ["taga ", "Purok 3, ", "Zone 1 ", "taga Prk. 2-", "Zone 1, Purok 3, taga "] {
+      with_it = found_by(db, "{lead_in}{text}")
+      expect found_by(db, text).all(id => with_it.has(id))
+    }
+  }
+}
