@@ -1,8 +1,7 @@
 # Notes
 
 ## Open questions
-- A village may itself be called Zone 1, Purok 3 or Taga. Should "Zone 1, Palo" then list it, or only what's called Palo? For now it lists both, since choosing could give the sender another place's office. The price is that every address that starts with "Zone 1" lists those villages too.
-- Should a second lead-in be passed over, as in "Purok 3, Zone 1 Poblacion"? For now it isn't, since nothing later in the text is one. That finds Zone 1 Poblacion, but not the other Poblacions, which "Zone 1 Poblacion" by itself also lists.
+None.
 
 ## Rules that must always hold
 
@@ -44,7 +43,7 @@ Nobody joins without an invitation, and a visitor sees nothing but the sign-in f
 18. Every rule for changing the directory holds for a file too.
 
 ### An address that starts with a lead-in
-19. Putting a lead-in before a name never loses a place that the name alone finds, other than by passing over a lead-in of its own (see the open questions). Rule 1 still holds for all that I typed, so "Zone 1 Poblacion" lists the place of that name and every Poblacion.
+19. Putting a lead-in before any text never loses a place that the text alone finds. Rule 1 still holds for all that I typed, so "Zone 1 Poblacion" lists the place of that name and every Poblacion.
 20. A lead-in never rules a place out. An answer that would leave a place in, after the name alone, leaves it in.
 
 ### What a sender or a file says
@@ -58,10 +57,11 @@ Nobody joins without an invitation, and a visitor sees nothing but the sign-in f
 - At the start of a name, typed or on record, "Bo" followed by a full stop or a space, and then another word, means Barrio. It's still the start after a word such as Brgy. "Bo-ol" is Bool.
 - Wherever names are compared, apart from those of offices, a word that's a Roman numeral from I to XX is that number in digits. An "i" that a hyphen joins to the word before or after it, as in Tab-i, is a letter. Numbers in words, such as "Dos", aren't read. In suggestions and the directory's search, a numeral may also be the start of a word, as in "San Vi".
 - A name's middle initials are its single letters that are neither its first word nor its last, even I, V and X. A search may leave out all of them, but not just some, and no other gap matches. This widens only the search: in an answer, and for duplicates, Jose Rizal isn't Jose P. Rizal.
-- A lead-in starts what's typed in Find, and has a name after it. It's "taga", or "Purok", "Prk" or "Zone" and a number in digits, or "taga" and then one of those. Case doesn't matter, nor do spaces, commas, hyphens and periods around them. "Purok3" is one, but "Purok 3A", "Purok #3" and the start of "Tagaytay" aren't.
-- What follows a lead-in is read as if it had been typed alone, and names are suggested for it too. The lead-in isn't offered as an answer. What was typed is also read whole, and "taga Zone 1, Palo" also from "Zone". The list has the places that any of those readings finds.
+- A lead-in starts what's typed in Find, and has a name after it. It's "taga", or "Purok", "Prk" or "Zone" and a number in digits, and any number of them may come in a row. Case doesn't matter, nor do spaces, commas, hyphens and periods around them. "Purok3" is one, but "Purok III", "Purok 3A", "Purok #3" and the start of "Tagaytay" aren't.
+- What follows a lead-in is read as if it had been typed alone, and names are suggested for it too. The lead-in isn't offered as an answer. What was typed is read whole, and from the end of each lead-in. The list has the places that any of those readings finds, so "Zone 1, Palo" lists a village called Zone 1 as well as Palo.
 - A line by the list quotes the lead-in that was passed over, as it was typed. There's none if the text finds places as it stands, and passing over adds no other.
 - If the place that remains was found only by passing over a purok or zone, a caution says that this may be part of the village's name. It quotes the least that had to be passed over. There's none if the place is a village and what follows is one of its names in full, middle initials aside. Words after the name don't affect this.
+- A comma ends a name, apart from one at the very start of what's typed.
 - Words after a name, as in "San Isidro, Leyte", are offered as answers and rule nothing out by themselves. If one place remains and they aren't on its record, the clerk is told. Only a whole detail counts, so "Leyte" isn't on the record of a place in Southern Leyte.
 - Among those words, something that has "City" after it or "City of" before it, with no comma between, is a town, and never a province or any other detail. It still fits a town recorded without "City".
 - Whatever has the word "City" in it isn't a province, not even Cebu City. Typed as the province, it offers none, Enter records nothing, and the page says that it's a city. Put in the page's address, it rules nothing out. In a file's province column it's a mistake.

@@ -5,18 +5,27 @@ import ../share/spelling
 // `lead_in` is as it was typed, without the separators around it. A purok counts as a zone.
 pub data Split { lead_in: Text, has_zone: Bool, rest: Text }
 
-// Each way to read the text as a lead-in and then a name, with the shorter lead-in first. There are
-// two for "taga Zone 1, Palo", since Zone 1 may be the name.
+// Each way to read the text as some lead-ins and then a name, with the fewest first. There are two
+// for "taga Zone 1, Palo", since Zone 1 may be the name.
 pub fn splits(said: Str) -> List<Split> {
   text = after_separators(said)
-  after_from = after_taga(text)
-  ends = [after_from, after_purok(after_separators(after_from else text))]
-  ends.filter_map(end => {
-    rest = try end
-    if spelling.words(rest).is_empty() { return none }
-    lead_in = text[..text.size - rest.size]
-    Split { lead_in, has_zone: end != after_from, rest: after_separators(rest) }
+  first = first_split(text) else return []
+  passed = text[..text.size - first.rest.size]
+  later = splits(first.rest).map(it => Split {
+    lead_in: "{passed}{it.lead_in}",
+    has_zone: first.has_zone or it.has_zone,
+    rest: it.rest,
   })
+
+  [first] + later
+}
+
+fn first_split(text: Str) -> Split? {
+  after_zone = after_purok(text)
+  rest = after_zone else try after_taga(text)
+  if spelling.words(rest).is_empty() { return none }
+  lead_in = text[..text.size - rest.size]
+  Split { lead_in, has_zone: after_zone is not none, rest: after_separators(rest) }
 }
 
 fn after_taga(text: Str) -> Str? {
@@ -34,7 +43,7 @@ fn after_purok(text: Str) -> Str? {
 
 fn is_letter_or_digit(c: Char) -> Bool { unicode.is_letter(c) or c.is_digit() }
 
-fn after_separators(text: Str) -> Str { unicode.split_prefix_where(text, is_separator).1 }
+pub fn after_separators(text: Str) -> Str { unicode.split_prefix_where(text, is_separator).1 }
 
 // Pasted text may have another kind of space or hyphen.
 fn is_separator(c: Char) -> Bool {

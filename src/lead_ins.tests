@@ -13,9 +13,11 @@ test shown {
   "Purok 3 4"                     => "Purok 3|4"
   "taga Purok Malinis, Obrero"    => "taga|Purok Malinis, Obrero"
   "taga Purok 3"                  => "taga|Purok 3"
-  "taga taga Luna"                => "taga|taga Luna"
-  "Purok 3, taga Luna"            => "Purok 3|taga Luna"
-  "Purok 3, Zone 4, Luna"         => "Purok 3|Zone 4, Luna"
+  "taga taga Luna"                => "taga|taga Luna or taga taga|Luna"
+  "Purok 3, taga Luna"            => "Purok 3|taga Luna or Purok 3, taga|Luna"
+  "Purok 3, Zone 4, Luna"         => "Purok 3|Zone 4, Luna or Purok 3, Zone 4|Luna"
+  "Purok 3, Zone 4"               => "Purok 3|Zone 4"
+  "Purok 3, Zone IV, Luna"        => "Purok 3|Zone IV, Luna"
 }
 
 test "nothing else is a lead-in" {

@@ -416,7 +416,7 @@ test "the words after the name are offered as answers, and the purok isn't" {
 test "nothing else is passed over, and the directory's search passes over nothing" {
   play(() => {
     editor = with_san_roques()
-    for said in [Said("Purok 3, Mabuhay"), "Purok Malinis, Obrero", "Purok 3, taga Obrero"] {
+    for said in [Said("Purok 3, Mabuhay"), "Purok Malinis, Obrero", "Purok III, Obrero"] {
       expect look_up(editor, said).matched == 0
     }
 
@@ -440,7 +440,7 @@ test "a name that starts like a lead-in is still found, beside those that the re
     both = look_up(editor, "Zone 1 Poblacion")
     expect towns(both) == ["Dulag", "Palo"] and both.passed_over == "Zone 1"
     expect look_up(editor, "taga Zone 1").passed_over == "taga"
-    expect towns(look_up(editor, "Purok 3, Zone 1 Poblacion")) == ["Dulag"]
+    expect towns(look_up(editor, "Purok 3, Zone 1 Poblacion")) == ["Dulag", "Palo"]
   })
 }
 

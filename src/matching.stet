@@ -56,7 +56,7 @@ pub fn parse(db: State, said: Str) -> Phrase {
 
   // It searches for all that was said, or what's before a comma, or failing those, the first words.
   claim result.name_key == spelling.key_of(said)
-    or (said.cut(',') is (name, some(_)) and result.name_key == spelling.key_of(name))
+    or (at_comma(said) is (name, some(_)) and result.name_key == spelling.key_of(name))
     or ((any end in 1..typed.size { result.name_key == typed[..end].join("") })
       and not is_any_found(db, spelling.key_of(said)))
 
@@ -66,7 +66,7 @@ pub fn parse(db: State, said: Str) -> Phrase {
     proof first_words_find(db, typed, words.size)
   }
 
-  if said.cut(',') is (name, some(rest)) and finds_any(db, spelling.key(name)) {
+  if at_comma(said) is (name, some(rest)) and finds_any(db, spelling.key(name)) {
     // A word such as Barrio only counts if it stands alone, and then it isn't one of `words`.
     name_words = spelling.words(name)
     is_first = name_words.size > 0 and words.starts_with(name_words)
@@ -91,6 +91,9 @@ pub fn parse(db: State, said: Str) -> Phrase {
 
   whole
 }
+
+// One at the very start doesn't count, so that a text reads the same alone as after a lead-in.
+fn at_comma(said: Str) -> (Str, Str?) { lead_ins.after_separators(said).cut(',') }
 
 proof fn first_words_find(db: State, typed: [Text], count: Int) {
   require 0 < count <= typed.size

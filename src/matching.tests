@@ -56,6 +56,12 @@ test "a comma that doesn't follow a name is only a slip" {
   )
 }
 
+test "a comma at the very start doesn't change where the name ends" {
+  var db = State {}
+  db.places.insert("meant", Place { entry: Entry { name: "Luna Norte" }, change_id: "" })
+  expect parse(db, ", Luna, Norte") == parse(db, "Luna, Norte")
+}
+
 test "a name that starts with a comma is found" { expect is_found(Entry { name: ",a" }, ",a") }
 
 test "a place that's only called Barrio doesn't hide the name after a comma" {

@@ -280,7 +280,8 @@ pub fn quoted_for(names: [Pieces], name: Pieces, kind: Kind, said: Pieces, comma
 }
 
 fn starts_that_find(names: [Pieces], name: Pieces, said: Pieces, comma: Int) -> List<Int> {
-  starts = List.filled_by(said.size, at => Int(at))
+  starts = List
+    .filled_by(said.size, at => Int(at))
     .filter(start => said[..start].all(piece => piece is :taga | :zone))
   starts.filter(start => has_in_a_row(name, name_in(names, said[start..], comma - start)))
 }

@@ -2,7 +2,7 @@
 """Imports as many villages as the Philippines has into the built server, and restarts it.
 
 It then narrows the commonest name to one place, checking each step against a plain count, and looks
-that name up after a lead-in. Last, it corrects one province's places by a file, and then as many as
+that name up after lead-ins. Last, it corrects one province's places by a file, and then as many as
 the largest file has room for.
 """
 import collections, csv, http.cookiejar, io, json, os, random, subprocess, time, urllib.error, urllib.request, uuid
@@ -116,6 +116,13 @@ def pass_over(_):
     for said in ["taga Zone 4, Pob.", longest]:
         lookup = timed("lead-in", lambda: call("lookup/find", said=said, answers=[]))
         assert lookup == alone | {"said": said, "passed_over": "taga Zone 4"}
+    for lead_in in ["taga ", "Prk1 ", "Prk1,"]:
+        for count in [39, 20]:
+            said = (lead_in * count + "Pob.," + "x " * 100)[:200]
+            lookup = timed(f"{count} lead-ins", lambda: call("lookup/find", said=said, answers=[]))
+            assert lookup == alone | {"said": said, "passed_over": (lead_in * count)[:-1]}
+            assert timed("their suggestions", lambda: call("suggestions/list", typed=said))
+            assert timed("their respellings", lambda: call("suggestions/respellings", said=said))
     nothing = ("taga Zone 4 " + "x " * 100)[:200]
     assert timed("no match", lambda: call("lookup/find", said=nothing, answers=[]))["matched"] == 0
     assert timed("no suggestion", lambda: call("suggestions/list", typed=nothing)) == []
@@ -126,6 +133,10 @@ def browse(villages):
     assert timed("directory", lambda: call("directory/list", query={}))["total"] == len(villages)
     name = villages[5].name
     assert timed("misspelling", lambda: call("suggestions/list", typed="x" + name[1:]))
+    assert len(timed("two letters", lambda: call("suggestions/list", typed="ba"))) == 8
+    assert len(timed("cut short", lambda: call("suggestions/respellings", said="ba"))) == 8
+    meant = timed("did they mean", lambda: call("suggestions/respellings", said="Poblasyon"))
+    assert meant == [{"name": "Poblacion", "places": 3000}]
     entry = {"name": "Poblacion Norte", "town": "Palo", "province": "leyte"}
     assert timed("namesakes", lambda: call("look_alikes/preview", id="", entry=entry))["alike"] == []
 
