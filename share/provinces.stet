@@ -100,7 +100,7 @@ pub fn Province.all_names(self) -> List<Text> {
 }
 
 pub fn Province.named(name: Str) -> Province? {
-  claim if spelling.is_a_city(name) { result is none }
+  claim if spelling.names_a_city(name) { result is none }
 
   if spelling.is_a_city(name) { return none }
   wanted = spelling.key(name)

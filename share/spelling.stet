@@ -55,7 +55,11 @@ pub fn marked_words(text: Str) -> List<Word> {
 }
 
 // Its key can't tell, since Quezon City has the same one as Quezon.
-pub fn is_a_city(text: Str) -> Bool { with_filler(text).any(word => word.text == "city") }
+pub fn is_a_city(text: Str) -> Bool {
+  claim result == names_a_city(text)
+
+  with_filler(text).any(word => word.text == "city")
+}
 
 fn with_filler(text: Str) -> List<Word> {
   folded = text_search.fold(text)
@@ -169,6 +173,14 @@ pub spec fn key_of(text: Str) -> [u8] {
 }
 
 fn words_if_any(text: Str) -> List<Text>? { words(text) }
+
+pub spec fn names_a_city(text: Str) -> Bool {
+  opaque
+
+  (with_filler_if_any(text) else []).any(word => word.text == "city")
+}
+
+fn with_filler_if_any(text: Str) -> List<Word>? { with_filler(text) }
 
 spec fn marked_words_of(text: Str) -> [Word] { marked_words_if_any(text) else [] }
 

@@ -8,9 +8,16 @@ pub data Split { lead_in: Text, has_zone: Bool, rest: Text }
 // Each way to read the text as some lead-ins and then a name, with the fewest first. There are two
 // for "taga Zone 1, Palo", since Zone 1 may be the name.
 pub fn splits(said: Str) -> List<Split> {
+  // Whatever could be passed over in what's left has been.
+  claim every split in result {
+    every inner in splits(split.rest) { result.any(it => it.rest == inner.rest) }
+  }
+
   text = after_separators(said)
   first = first_split(text) else return []
   passed = text[..text.size - first.rest.size]
+
+  // allow(may-not-terminate): each call takes off a lead-in, and a search has 200 characters
   later = splits(first.rest).map(it => Split {
     lead_in: "{passed}{it.lead_in}",
     has_zone: first.has_zone or it.has_zone,

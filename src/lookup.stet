@@ -72,17 +72,11 @@ export query find(_: User, db: State, said: Said, answers: List<Answer>) -> Look
     }
   }
 
-  // A lead-in neither loses a place that a lookup of the text after it would list, nor helps to
-  // rule one out.
+  // A lead-in neither loses a place that the name after it finds, nor helps to rule one out.
   claim every split in lead_ins.splits(said) {
     every id: Text {
       if succeeds
-          and on_record.remains(
-            db,
-            id,
-            matching.readings(db, split.rest).map(it => it.name_key),
-            answers,
-          ) {
+          and on_record.remains(db, id, [matching.parse(db, split.rest).name_key], answers) {
         result.ids().has(id)
       }
     }

@@ -1,4 +1,5 @@
-// The lemmas that take what's proved of candidates, in narrowing.stet, to the saved places.
+// The lemmas that take what's proved of candidates, in narrowing.stet, to the saved places,
+// and the proof that compares two lookups. Nothing calls that.
 part of lookup
 
 proof fn leaves_the_right_places(
@@ -68,4 +69,39 @@ proof fn more_keys_lose_no_place(db: State, name_keys: [Text], answers: [Answer]
       }
     }
   }
+}
+
+proof fn fewer_keys_leave_no_more(db: State, fewer: [Text], all: [Text], answers: [Answer]) {
+  require every key in fewer { all.has(key) }
+  claim every id: Text {
+    if on_record.remains(db, id, fewer, answers) { on_record.remains(db, id, all, answers) }
+  }
+}
+
+// Whatever `rest` lists by itself is listed after any lead-ins too, with the same answers.
+pub fn lead_ins_lose_no_place(
+  user: User,
+  db: State,
+  said: Said,
+  rest: Said,
+  answers: List<Answer>,
+) -> ProofOnly<Bool> fails nothing {
+  claim result
+
+  splits = lead_ins.splits(said)
+  if not splits.any(split => split.rest == rest) { return proof_only(true) }
+  alone = find(user, db, rest, answers) catch _ { return proof_only(true) }
+  after_lead_ins = find(user, db, said, answers) catch _ { return proof_only(false) }
+
+  (fewer, all) = (matching.readings(db, rest), matching.readings(db, said))
+  inner = lead_ins.splits(rest)
+  prove every split in inner { splits.any(it => it.rest == split.rest) }
+  prove every phrase in fewer { all.any(it => it.name_key == phrase.name_key) }
+  proof fewer_keys_leave_no_more(
+    db,
+    fewer.map(it => it.name_key),
+    all.map(it => it.name_key),
+    answers,
+  )
+  proof_only(every id in alone.ids() { after_lead_ins.ids().has(id) })
 }

@@ -19,7 +19,7 @@ pub spec fn remains(db: State, id: Str, name_keys: [Text], answers: [Answer]) ->
 
 // A city says nothing of the province, since Quezon City isn't in Quezon.
 pub spec fn is_a_city_for_a_province(answer: Answer) -> Bool {
-  answer.detail is :province and answer.value is some(value) and spelling.is_a_city(value)
+  answer.detail is :province and answer.value is some(value) and spelling.names_a_city(value)
 }
 
 // Whether a sender who means this place, and makes no mistake, could have said all of this.
