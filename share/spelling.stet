@@ -262,7 +262,7 @@ fn written_in(name: Str, word: Str) -> Text {
   capitalized(word)
 }
 
-fn capitalized(word: Str) -> Text { word[..1].upper_ascii() + word[1..] }
+pub fn capitalized(word: Str) -> Text { word[..1].upper_ascii() + word[1..] }
 
 // Whether one key is likely to be a mistyping of the other.
 pub fn is_close(a: Str, b: Str) -> Bool { slips(a, b, min(a.size, b.size)) is not none }

@@ -47,7 +47,7 @@ export query respellings(_: User, db: State, said: Said) -> List<Suggestion> {
     // One that finds nothing new has to be closer than the others, without adding a word.
     wider = taken.filter(other => guess.ids.all(id => other.ids.has(id)))
     if wider.any(other => other.slips <= guess.slips) { continue }
-    name = written(db, guess.key) else continue
+    name = with_plain_lead_in(written(db, guess.key) else continue)
     if not wider.is_empty() and spelling.words(name).size > guess.words_typed { continue }
 
     taken.push(guess)
@@ -108,4 +108,11 @@ fn written(db: State, key: Str) -> Text? {
   }
 
   none
+}
+
+// "Zone 1 Poblacion" also finds every Poblacion, and the same name written "Zone I (Pob.)" doesn't.
+fn with_plain_lead_in(name: Str) -> Text {
+  plain = spelling.words(name).map(word => spelling.capitalized(word)).join(" ")
+  finds_more = lead_ins.splits(plain).size > lead_ins.splits(name).size
+  if finds_more and spelling.key(plain) == spelling.key(name) { plain } else { Text(name) }
 }

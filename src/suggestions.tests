@@ -78,6 +78,20 @@ test "a spelling that finds fewer places is offered if it's closer and adds no w
   })
 }
 
+test "a misspelled lead-in is offered so that it's passed over too" with scenarios {
+  play(() => {
+    editor = signed_in("admin")
+    _ = add(
+      editor,
+      village(each("Zone 1 Poblacion", "Zone I (Pob.)", "Brgy. Zone 1 Pob."), "Dulag", :leyte),
+    )
+    _ = add(editor, village("Poblacion", "Jaro", :leyte))
+    for said in ["Zome 1 Poblacion", "Zone 1 Poblasyon"] {
+      expect did_they_mean(editor, said) is [offer] and listed_for(editor, offer).size == 2
+    }
+  })
+}
+
 // ## Generated directories
 
 table Part | written: Str {
