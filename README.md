@@ -1,11 +1,16 @@
 # Which San Isidro
 
-A remittance company's directory of Philippine places, which tells apart towns and villages that share a name. A clerk types what the sender said and sees every match, even after a lead-in such as "Purok 3" or "taga". The app suggests the question whose worst answer leaves the fewest places, and shows the payout office once exactly one remains. Clerks propose new places and corrections, and an editor approves them. An editor can also download places, edit them in a spreadsheet and bring the file back. NOTES.md has the rules.
+A remittance company's directory of Philippine places, which tells apart towns and villages that share a name. A clerk types what the sender said and sees every match, even after lead-ins such as "Purok 3" or "taga". The app suggests the question whose worst answer leaves the fewest places, and shows the payout office once exactly one remains. Clerks propose new places and corrections, and an editor approves them. An editor can also download places, edit them in a spreadsheet and bring the file back. NOTES.md has the rules.
 
 These limits can still give a sender another place's office with no caution, and REVIEWS.md lists others:
 - Typing a middle initial that the record lacks misses it. "Jose Rizal" finds Jose P. Rizal, but "Jose P. Rizal" doesn't find Jose Rizal.
-- After a name, "Quezon City" is never the province, but it fits a town called Quezon, since towns are often recorded without "City".
-- A lead-in is never checked against the record. So if Zone 2 Poblacion is missing from the directory, typing it may find Zone 1 Poblacion.
+- "Quezon City" is never the province, but it fits a town called Quezon, since towns are often recorded without "City". A city is only known by that word, so a sender who calls it "Quezon" is taken to mean the province.
+- A place that an earlier import saved in Quezon province, for "Quezon City", stays there until it's corrected. Download that province to check it, and likewise Isabela and Cotabato.
+- Only a whole word from I to XX is read as a number. So "Poblacion 2" misses Poblacion Dos and PoblacionII, and "Zone 1-A" misses Zone I-A, whose I is joined by a hyphen. An initial is read as one too, so "Barangay 5" finds Pio V. Corpuz, and "JV Luna" misses J. V. Luna.
+- A lead-in's number is in digits, so "Zone I Poblacion" doesn't list a plain Poblacion, though "Zone 1 Poblacion" does.
+- A lead-in is never checked against the record, and brings no caution before a village's full name. So if Zone 2 Poblacion is missing from the directory, typing it may give the office of a village called Poblacion.
+- A slip that's closer to another name is taken for that one, and one that spells another name finds it. While a name is being typed, only whole names are suggested, so picking Santa Cruz Sur after "Santa Cru" leaves out Santa Cruz Norte.
+- Taking a suggested name drops the rest of the address, and any caution that it would have brought.
 
 A spreadsheet may turn a name such as "May 1" into a date. That comes back as an edit, which the preview shows like any other.
 
@@ -23,15 +28,16 @@ Open http://127.0.0.1:8081, sign in with those, press **Load a sample**, and sea
 The numbers are those of the rules in NOTES.md.
 
 **Of a lookup,** for any saved places and any answers that the server is sent:
-- It lists each place that's in lookups and whose name, nickname or old name has the typed words in a row, with or without its middle initials, unless an answer rules it out. Every place that it lists has the name that was searched for, or the one after a lead-in, and is there once (1).
-- An answer rules a place out when, and only when, the place has that detail on record and it differs. A blank never does, and nor does "Doesn't know". So if the sender's name for it is on its record, and each answer is too or meets a blank, their place is never lost, and no other is given (2). A true answer that isn't on record, such as a second landmark or a full name without its initials, can still rule it out.
-- Putting a lead-in before a name loses no place that the name alone would leave, with the same answers (19, 20). The exception is a name that starts with a lead-in itself: "Purok 3, Zone 1 Poblacion" doesn't list a plain Poblacion, though "Zone 1 Poblacion" does.
+- It lists each place that's in lookups and whose name, nickname or old name has the typed words in a row, with or without its middle initials, unless an answer rules it out. Every place that it lists has the name that was searched for, or one after its lead-ins, and is there once (1).
+- An answer rules a place out when, and only when, the place has that detail on record and it differs. A blank never does, and nor does "Doesn't know", or a city that's given as the province (21). So if the sender's name for it is on its record, and each answer is too or meets a blank, their place is never lost, and no other is given (2). A true answer that isn't on record, such as a second landmark or a full name without its initials, can still rule it out.
+- Whatever the text after any number of lead-ins lists by itself is listed with them too, given the same answers (19, 20). That's the text from its first word, and punctuation before that is only tested.
 - The suggested question is the one whose worst answer leaves the fewest places, of those not yet asked. That number is exact for each question that's offered, blanks included (3).
 - It gives an office when, and only when, exactly one place remains and the office on its record is open. It never gives any other office (4).
 - No waiting change makes a difference to the places that it lists, or to the office that it gives (4).
 
 Reading what people type is only tested, so a misreading can still lose the sender's place. That covers:
-- which spellings count as the same, such as "Bo." and "Barrio";
+- which spellings count as the same, such as "Bo." and "Barrio", or "II" and "2";
+- what's a city, though it's proved that nothing that's read as one names a province;
 - what's a lead-in, and where it ends;
 - where the name ends in "San Isidro, Leyte", though it's proved that a place with all of those words is listed;
 - which answer the page sends for what a clerk typed, and which province a file's cell names.
@@ -68,15 +74,17 @@ These proofs are about calls that return, and take Stet's store and accounts on 
 That a place's office exists (12) is checked on every write, and isn't proved. Confirming a file checks again, as it writes, that each place is there once and hasn't changed, that its office is open, and that it's no duplicate. The proofs about files rest on those checks.
 
 ## What's only tested
-Everything on the page, and on the server: spellings, how ties are settled, which other questions are offered, the counts beside each answer, the details that are shown for a place, the cautions (including those for waiting corrections), the words after a name (including "City"), that a lead-in is neither offered nor a caution, which one is quoted, duplicates that have a blank, reading an import and its rows to check, downloads, suggestions, the directory's filters, inviting and disabling people, keeping visitors out, and keeping email addresses from clerks.
+Everything on the page, and on the server: spellings, how ties are settled, which other questions are offered, the counts beside each answer, the details that are shown for a place, the cautions (including those for waiting corrections and for a purok or zone), the words after a name (including "City" and "City of"), that a lead-in isn't offered as an answer, which one is quoted, duplicates that have a blank, reading an import and its rows to check, downloads, suggestions (including that what's offered for a misspelling hides no place, 22), the directory's filters, inviting and disabling people, keeping visitors out, and keeping email addresses from clerks.
 
-src/model_check.tests compares the server with a plain model, over generated days of proposals, approvals, closed offices, crashes, lookups and files of corrections. Other tests have several people acting at once, lost replies, and a crash during an approval or a confirmation. test/whole_country.py runs the built server with 42,000 places. There, a lookup with 3,000 matches took about 50 ms, and the server about 120 MB. A file that corrects 2,000 places took under 0.1 s to preview or confirm, and the largest, with 33,000, about 2 s.
+src/model_check.tests compares the server with a plain model, over generated days of proposals, approvals, closed offices, crashes, lookups and files of corrections. Other tests have several people acting at once, lost replies, and a crash during an approval or a confirmation. test/whole_country.py runs the built server with 42,000 places. There, a lookup with 3,000 matches took about 50 ms, or 130 ms after 39 lead-ins, and the server about 120 MB. A file that corrects 2,000 places took under 0.1 s to preview or confirm, and the largest, with 33,000, about 2 s.
 
 ## Where things are
 | | |
 |-|-|
 | src/narrowing.stet | Which places remain, and what to ask. Start here |
 | src/lead_ins.stet, src/matching.stet, src/remarks.stet, src/lookup.stet | From what was said to an answer |
+| src/suggestions.stet | The names that are offered while typing, and for a misspelling |
+| src/lookup_proofs.stet | A lookup's lemmas, and the proof that lead-ins lose no place |
 | src/waiting_proof.stet | The proof that a waiting change doesn't alter an answer |
 | src/on_record.stet | What the claims mean by "on record", "rules out" and "twins" |
 | src/state.stet, src/records.stet, src/row_rules.stet | What's saved, and the rules for every write |

@@ -1,4 +1,7 @@
 # Reviews
+Each says how the program behaved at its commit. These have been dealt with since:
+- from the first, bugs 1 and 2, the missing caution in bug 3, and the owner's cases 1 and 2 and "City of" in 4;
+- from the second, bug 1, and the Roman numerals in the owner's case 2.
 
 ## 2027-01-09, of 10fdede
 I ran the built server, by its calls and in Chromium. I tried lead-ins, words after a name, imports, a download of 900 oddly named places brought back, and 42,000 places with a file of 30,000 corrections. I also tried visitors and each role, two editors at once, double clicks, drafts and open forms during someone else's change, revising, and restarts. Nothing panicked or was slow, and I saw no lost data or leak.
