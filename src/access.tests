@@ -3,13 +3,12 @@ import server/scenarios { TestClient, anonymous }
 import server/two_worlds
 import ../share/entries { Name }
 import ./account { joined, signed_in }
-import ./importing { upload }
+import ./helpers { add, add_office, upload, village }
 import ./main { play }
-import ./offices { add_office }
 import ./people { invited }
-import ./proposals { add, village }
 import ./review
 import ./spreadsheet
+import ./importing
 
 // This fails if a user can see or change what's another's, or use what's only for staff. It finds
 // each export by itself. The directory is the same for everyone, so what reads it is `:shared`.

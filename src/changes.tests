@@ -1,21 +1,12 @@
 import calls { Edit, Seen }
 import server/scenarios { TestClient }
 import ./account { joined, signed_in }
+import ./helpers { add, add_office, amend, approve, entry_of, listed, village }
 import ./main { play }
-import ./offices { add_office }
 import ./places
-import ./proposals { add, amend, entry_of, village }
+import ./proposals
 
 with scenarios
-
-pub fn listed(person: TestClient, shelf: Shelf) -> List<ShownChange> {
-  person.send(Server.changes.list(shelf, "")).changes
-}
-
-pub fn approve(editor: TestClient, change: ShownChange) {
-  case = change.review?.case else panic("an editor is sent a review")
-  editor.send(Server.review.approve(Seen.of(case)))
-}
 
 fn in_words(change: ShownChange) -> List<Text> {
   change.differences.map(it => {

@@ -2,11 +2,11 @@
 import test_tabs { css }
 import server/scenarios { becomes_true, wait }
 import ./account { joined, signed_in }
-import ./changes { listed }
+import ./helpers { add, add_office, amend, close_office, entry_of, listed, puroks, village }
 import ./main { play }
-import ./offices { add_office, close_office }
 import ./people { invited }
-import ./proposals { add, amend, entry_of, puroks, village }
+import ./changes
+import ./proposals
 
 with scenarios, test_tabs
 

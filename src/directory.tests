@@ -3,11 +3,9 @@ import test_tabs { BrowserTab, css }
 import server/scenarios { TestClient, wait }
 import ../share/entries { Name }
 import ./account { joined, signed_in }
-import ./importing { with_sample }
+import ./file_helpers { Leyte, Sheet }
+import ./helpers { add, add_office, close_office, entry_of, village, with_sample }
 import ./main { play }
-import ./offices { add_office, close_office }
-import ./proposals { add, entry_of, village }
-import ./spreadsheet { Sheet }
 
 with scenarios, test_tabs
 

@@ -1,7 +1,6 @@
 import ../share/office { Office, OfficeName }
-import ./records { Approval, Change, Place, Proposal }
+import ./file_helpers { directory_with, ref_in }
 import ./spreadsheet
-import ./state { State }
 
 const luna = Entry {
   name: "Luna",
@@ -11,22 +10,6 @@ const luna = Entry {
   nicknames: ["Ibaba", "Luma; Bago"],
   old_names: ["Tabuk"],
   office_id: "north",
-}
-
-// A directory with one place, which may be one that only an earlier release could save.
-pub fn directory_with(entry: Entry, office: OfficeName = "North") -> State {
-  var db = State {}
-  db.offices.insert("north", Office { name: office, address: "Pier 1" })
-  db.offices.insert("south", Office { name: "South", address: "Pier 2" })
-  at = Moment.epoch()
-  proposal = Proposal { place_id: "1", was: none, wanted: entry, author_id: "edna", at }
-  db.changes.insert("1", Change { proposal, outcome: :approved(Approval("edna", at, none, entry)) })
-  db.places.insert("1", Place { entry, change_id: "1" })
-  db
-}
-
-pub fn ref_in(db: State) -> Text {
-  copy downloaded.row_for(db, db.places.get("1") else panic("it has that place"))[0]
 }
 
 // What's wanted of Luna by a file that has these columns after `ref`.

@@ -1,27 +1,11 @@
 import server/scenarios { TestClient }
 import ./account { joined, signed_in }
 import ./directory
+import ./helpers { add, add_office, entry_of, import_text }
 import ./lookup
 import ./main { play }
-import ./offices { add_office }
-import ./proposals { add, entry_of }
 
 with scenarios
-
-pub fn upload(text: [u8]) -> calls.Upload<1_000_000> {
-  calls.Upload { client_file_name: "places.csv", client_content_type: "text/csv", bytes: text }
-}
-
-pub fn import_text(person: TestClient, text: [u8]) -> Imported {
-  person.send(Server.importing.from_file(upload(text)))
-}
-
-// Returns an editor, who has loaded the sample.
-pub fn with_sample() -> TestClient {
-  editor = signed_in("admin")
-  _ = editor.send(Server.importing.load_sample())
-  editor
-}
 
 test "a file's columns may come in any order, and importing it again adds nothing" {
   play(() => {

@@ -2,11 +2,11 @@ import extra/data_table { Query }
 import server/scenarios { TestClient, anonymous }
 import ../share/entries { Name }
 import ./account { joined, signed_in }
-import ./changes { listed }
 import ./directory
+import ./helpers {
+  add, add_office, amend, close_office, entry_of, listed, village, with_san_roques,
+}
 import ./main { play }
-import ./offices { add_office, close_office }
-import ./proposals { add, amend, entry_of, village }
 
 with scenarios
 
@@ -363,19 +363,6 @@ test "so is something that follows City of" {
 }
 
 // ## An address that starts with a lead-in
-
-// Returns the editor of a directory that has three San Roques, an Obrero, a Mabini and a Rizal.
-pub fn with_san_roques() -> TestClient {
-  editor = signed_in("admin")
-  (north, south) = (add_office(editor, "North"), add_office(editor, "South"))
-  _ = add(editor, village("San Roque", "Palo", :leyte, north))
-  _ = add(editor, village("San Roque", "Jaro", :leyte, south))
-  _ = add(editor, village("San Roque", "Baclayon", :bohol, south))
-  _ = add(editor, village("Obrero", "Dulag", :leyte, north))
-  _ = add(editor, Entry { ..village("Mabini", "Palo", :leyte, south), old_names: ["Luna"] })
-  _ = add(editor, village("Jose P. Rizal", "Jaro", :leyte, north))
-  editor
-}
 
 fn names(lookup: Lookup) -> List<Text> { lookup.places.map(place => Text(place.name)).sorted() }
 

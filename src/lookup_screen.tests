@@ -4,21 +4,15 @@ import test_tabs { BrowserTab, css }
 import server/scenarios { becomes_true, wait }
 import ../share/entries { Entry }
 import ./account { joined, signed_in }
-import ./changes { listed }
-import ./importing { with_sample }
-import ./lookup { with_san_roques }
+import ./helpers {
+  add, add_office, add_poblacions, amend, close_office, listed, search, village, with_sample,
+  with_san_roques,
+}
 import ./main { play }
-import ./offices { add_office, close_office }
-import ./proposals { add, amend, village }
 import ./review
-import ./suggestions { add_poblacions }
+import ./lookup
 
 with scenarios, test_tabs
-
-pub fn search(tab: BrowserTab, said: Str) {
-  tab.type("What the sender said", said)
-  tab.click("Search")
-}
 
 fn after_searching(said: Str) -> BrowserTab {
   _ = with_sample()

@@ -5,15 +5,14 @@ import server/scenarios { TestClient, kill, start }
 import ../share/asking { Answer, Detail }
 import ../share/entries { Entry, Kind, Name }
 import ./account { joined, signed_in }
-import ./changes { listed }
 import ./directory
+import ./file_helpers { Sheet }
+import ./helpers { add, add_office, amend, approve, entry_of, listed, set_open, village }
 import ./lookup { Found, Lookup, Said }
 import ./main { play }
 import ./model { Branch, Called, Fix, Model, Piece, Pieces, Region, Waiting }
-import ./offices { add_office, set_open }
-import ./proposals { add, amend, entry_of, village }
 import ./review { Case }
-import ./spreadsheet { Sheet }
+import ./proposals
 
 with scenarios
 

@@ -1,30 +1,10 @@
 import test_tabs { css }
 import server/scenarios { TestClient }
 import ./account { joined, signed_in }
+import ./helpers { add_office, close_office }
 import ./main { play }
 
 with scenarios
-
-// Returns the new office's id.
-pub fn add_office(editor: TestClient, name: Str) -> Text {
-  editor.send(Server.offices.add(Office { name, address: "1 Rizal Street" }))
-}
-
-pub fn close_office(editor: TestClient, name: Str) { set_open(editor, name, false) }
-
-pub fn rename_office(editor: TestClient, name: Str, new_name: office.OfficeName) {
-  listed = editor.send(Server.offices.list()).first_where(it => it.office.name == name)
-    else panic("there's no such office")
-  renamed = Office { ..listed.office, name: new_name }
-  _ = editor.send(Server.offices.update(listed.id, Edit.of(listed.office, renamed)))
-}
-
-pub fn set_open(editor: TestClient, name: Str, is_open: Bool) {
-  all = editor.send(Server.offices.list())
-  listed = all.first_where(it => it.office.name == name) else panic("there's no such office")
-  change = Edit.of(listed.office, Office { ..listed.office, is_open })
-  _ = editor.send(Server.offices.update(listed.id, change))
-}
 
 test "an editor adds an office, and later closes it" with test_tabs {
   play(() => {

@@ -3,12 +3,9 @@ import test_tabs { css }
 import server/scenarios { becomes_true, wait }
 import ../share/entries { Entry }
 import ./account { joined, signed_in }
-import ./changes { listed }
+import ./helpers { add, add_office, amend, close_office, entry_of, listed, search, village }
 import ./lookup
-import ./lookup_screen { search }
 import ./main { play }
-import ./offices { add_office, close_office }
-import ./proposals { add, amend, entry_of, village }
 import ./review
 
 with scenarios, test_tabs

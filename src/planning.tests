@@ -1,29 +1,14 @@
 import server/scenarios { TestClient }
-import ./edits { directory_with, ref_in }
+import ./file_helpers {
+  Leyte, Sheet, directory_with, has_nothing_to_change, mistakes_in, ref_in, said_by,
+}
+import ./helpers { add, add_office, amend, close_office, rename_office, village }
 import ./main { play }
-import ./offices { add_office, close_office, rename_office }
 import ./previews { Clash, Preview }
-import ./proposals { add, amend, entry_of, village }
 import ./records { Approval }
-import ./spreadsheet { Leyte, Sheet }
+import ./spreadsheet
 
 with scenarios
-
-// Each row that changes or clashes, with what it would change.
-pub fn said_by(preview: Preview) -> List<Text> {
-  preview.rows.map(row => {
-    changes = row.differences.map(it => "{it.label} {it.before else "-"} > {it.after else "-"}")
-    "{row.number}{if row.clashes.is_empty() { "" } else { " clashes" }}: {changes.join(", ")}"
-  })
-}
-
-pub fn mistakes_in(preview: Preview) -> List<Text> {
-  preview.mistakes.map(mistake => "{mistake.number}: {mistake.reason}")
-}
-
-pub fn has_nothing_to_change(preview: Preview) -> Bool {
-  preview.rows.is_empty() and preview.mistakes.is_empty() and preview.to_change == 0
-}
 
 test "an unedited file changes nothing, whatever has happened to places and offices" {
   play(() => {

@@ -1,31 +1,12 @@
 import server/scenarios { TestClient }
-import ../share/provinces { Province }
 import ../share/entries { Name }
 import ./account { joined, signed_in }
-import ./changes { approve, listed }
+import ./helpers {
+  add, add_office, amend, approve, close_office, entry_of, listed, puroks, village,
+}
 import ./main { play }
-import ./offices { add_office, close_office }
-import ./places
 
 with scenarios
-
-pub fn village(name: Name, town: Name?, province: Province?, office_id: Text? = none) -> Entry {
-  Entry { name, town, province, office_id }
-}
-
-// Returns the place's id, which is also the change's.
-pub fn add(person: TestClient, entry: Entry) -> Text {
-  person.send(Server.proposals.add_place(entry, ""))
-}
-
-pub fn entry_of(person: TestClient, id: Str) -> Entry { person.send(Server.places.entry(id)) }
-
-pub fn amend(person: TestClient, id: Str, make_edit: fn(edit Entry)) {
-  was = entry_of(person, id)
-  var wanted = copy was
-  make_edit(edit wanted)
-  _ = person.send(Server.proposals.correct(id, Edit.of(was, wanted), ""))
-}
 
 test "a clerk's change waits, and an editor's takes effect at once" {
   play(() => {
@@ -113,10 +94,6 @@ test "a place isn't listed twice, but a namesake that may be another is let in" 
     _ = add(editor, palo)
     expect amend(editor, id, entry => entry.is_listed = true) fails e and e.kind is :invalid
   })
-}
-
-pub fn puroks(count: Size) -> List<Name> {
-  List.filled_by(count, n => Name.of("Purok {n}") else panic("that's a name"))
 }
 
 test "a place can't have endless nicknames or old names" {

@@ -1,10 +1,9 @@
 import server/scenarios { TestClient }
 import ../share/entries { Name }
 import ./account { signed_in }
-import ./importing { import_text }
+import ./helpers { add, amend, import_text, village }
 import ./lookup { Lookup, Said }
 import ./main { play }
-import ./proposals { add, amend, village }
 
 with scenarios
 

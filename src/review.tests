@@ -1,12 +1,13 @@
 import tasks
 import server/scenarios { kill, start }
 import ./account { joined, signed_in }
-import ./changes { listed }
+import ./helpers {
+  add, add_office, amend, approve, close_office, entry_of, listed, set_open, village,
+}
 import ./lookup
 import ./main { play }
-import ./offices { add_office, close_office, set_open }
 import ./people { invited }
-import ./proposals { add, amend, entry_of, village }
+import ./proposals
 
 with scenarios
 
@@ -95,7 +96,7 @@ test "a change goes on waiting while the office that it gives is closed" {
     ipil = add(clerk, village("Ipil", "Dulag", :leyte, south))
     close_office(editor, "South")
     for change in listed(editor, :waiting) {
-      expect changes.approve(editor, change) fails e and e.message == "South has closed."
+      expect approve(editor, change) fails e and e.message == "South has closed."
     }
 
     expect listed(editor, :waiting).size == 2
@@ -103,12 +104,12 @@ test "a change goes on waiting while the office that it gives is closed" {
       and given.name == "North"
 
     set_open(editor, "South", true)
-    for change in listed(editor, :waiting) { changes.approve(editor, change) }
+    for change in listed(editor, :waiting) { approve(editor, change) }
     expect [pili, ipil].all(id => entry_of(clerk, id).office_id == south)
 
     close_office(editor, "South")
     amend(clerk, pili, entry => entry.landmark = "Chapel")
-    changes.approve(editor, listed(editor, :waiting)[0])
+    approve(editor, listed(editor, :waiting)[0])
     expect entry_of(clerk, pili).landmark == "Chapel"
   })
 }
@@ -121,7 +122,7 @@ test "a closed office doesn't stop a correction to a place that has since been g
     amend(joined("carlo"), id, entry => (entry.town, entry.office_id) = ("Jaro", south))
     amend(editor, id, entry => entry.office_id = south)
     close_office(editor, "South")
-    changes.approve(editor, listed(editor, :waiting)[0])
+    approve(editor, listed(editor, :waiting)[0])
     expect entry_of(editor, id).town == "Jaro"
   })
 }

@@ -4,77 +4,17 @@ import server/scenarios { TestClient, kill, start }
 import ../share/asking { Answer }
 import ../share/entries { Entry }
 import ./account { joined, signed_in }
-import ./changes { approve, listed }
-import ./importing { import_text, with_sample }
+import ./file_helpers { Leyte, Sheet, has_nothing_to_change, mistakes_in, notes_on, said_by }
+import ./helpers {
+  add, add_office, amend, approve, close_office, entry_of, import_text, listed, rename_office,
+  village, with_sample,
+}
 import ./main { play }
-import ./offices { add_office, close_office, rename_office }
 import ./people { invited }
-import ./planning { has_nothing_to_change, mistakes_in, said_by }
-import ./proposals { add, amend, entry_of, village }
 import ./lookup { Said }
 import ./places
 
 with scenarios
-
-// What each of the ticket's cases starts with. Apart from the editor, these are ids.
-pub data Leyte { editor: TestClient, north: Text, south: Text, dulag: Text, jaro: Text, luna: Text }
-
-pub fn Leyte.new() -> Leyte {
-  editor = signed_in("admin")
-  (north, south) = (add_office(editor, "North"), add_office(editor, "South"))
-  dulag = add(editor, Entry { ..village("Pili", "Dulag", :leyte, north), landmark: "Chapel" })
-  jaro = add(editor, Entry { ..village("Pili", "Jaro", :leyte, north), landmark: "Bridge" })
-  luna = add(editor, village("Luna", "Palo", :leyte, south))
-  Leyte { editor, north, south, dulag, jaro, luna }
-}
-
-// A file as a spreadsheet holds it. The first row has the headings.
-pub data Sheet { rows: List<List<Text>> }
-
-pub fn Sheet.read(text: Str) -> Sheet {
-  Sheet { rows: csv.rows(text, ',') catch e { panic("{e}") } }
-}
-
-pub fn Sheet.downloaded(editor: TestClient, query: Query = Query {}) -> Sheet {
-  Sheet.read(editor.send(Server.spreadsheet.download(query)))
-}
-
-pub fn Sheet.column(self, heading: Str) -> List<Text> {
-  at = @rows[0].find(Text(heading)) else panic("there's no such column")
-  @rows[1..].map(row => copy row[at])
-}
-
-// `number` is the row's, as a spreadsheet shows it.
-pub fn Sheet.setting(self, number: Int, heading: Str, cell: Str) -> Sheet {
-  var edited = copy self
-  at = @rows[0].find(Text(heading)) else panic("there's no such column")
-  edited.rows[number - 1][at] = Text(cell)
-  edited
-}
-
-pub fn Sheet.text(self) -> Text {
-  var writer = csv.Writer.for_programs(',')
-  for row in @rows { writer.write_row(row) }
-  writer.take_text()
-}
-
-pub fn Sheet.preview(self, editor: TestClient, ticks: List<Text> = []) -> Preview {
-  editor.send(Server.spreadsheet.preview(@text(), ticks))
-}
-
-pub fn Sheet.confirmation(
-  self,
-  shown: Preview,
-  ticks: List<Text> = [],
-  note: Note = "",
-) -> calls.ExportCall<Int> {
-  Server.spreadsheet.confirm(@text(), ticks, shown.fingerprint, note)
-}
-
-// Previews it, and confirms that at once.
-pub fn Sheet.confirm(self, editor: TestClient, ticks: List<Text> = []) -> Int {
-  editor.send(@confirmation(@preview(editor, ticks), ticks))
-}
 
 test "a download has a ref, the import's columns and whether each place is listed" {
   play(() => {
@@ -160,19 +100,6 @@ test "a clerk is refused a download" {
 fn office_for(person: TestClient, said: Said, town: Str) -> Text? {
   lookup = person.send(Server.lookup.find(said, [Answer { detail: :town, value: Text(town) }]))
   if lookup.found?.payout is some(:at(office)) { Text(office.name) } else { none }
-}
-
-// The notes of a place's changes, newest first.
-pub fn notes_on(person: TestClient, id: Str) -> List<Text> {
-  person.send(Server.places.page(id)).history.map(change => copy change.note)
-}
-
-fn Leyte.offices(self) -> List<Text?> {
-  [@dulag[..], @jaro[..], @luna[..]].map(id => entry_of(@editor, id).office_id)
-}
-
-pub fn Leyte.both_pilis_south(self) -> Sheet {
-  Sheet.downloaded(@editor).setting(3, "office", "South").setting(4, "office", "South")
 }
 
 test "a closed office's places are given another, with one correction each" {

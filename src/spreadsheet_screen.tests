@@ -3,11 +3,10 @@ import test_tabs { BrowserTab, css }
 import extra/data_table { Query }
 import server/scenarios { TestClient, wait }
 import ./account { joined }
-import ./importing { import_text }
+import ./file_helpers { Leyte, Sheet, notes_on }
+import ./helpers { add, amend, close_office, entry_of, import_text, village }
 import ./main { play }
-import ./offices { close_office }
-import ./proposals { add, amend, entry_of, village }
-import ./spreadsheet { Leyte, Sheet, notes_on }
+import ./spreadsheet
 
 with scenarios, test_tabs
 

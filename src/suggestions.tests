@@ -1,10 +1,9 @@
 import server/scenarios { TestClient }
 import ../share/entries { Name }
 import ./account { signed_in }
-import ./importing { import_text, with_sample }
+import ./helpers { add, add_poblacions, import_text, village, with_sample }
 import ./lookup
 import ./main { play }
-import ./proposals { add, village }
 
 fn offered(person: TestClient, typed: Said) -> List<Text> {
   person.send(Server.suggestions.list(typed)).map(it => "{it.name} {it.places}")
@@ -43,13 +42,6 @@ test "a last word that's a numeral may be a number, or only the start of a word"
     expect offered(editor, each("Poblacion 2", "Pob. I", "Pob. II", "II")) == ["Poblacion II 1"]
     expect offered(editor, each("Zone X", "Zone XI", "Zone XIV")) == ["Zone 14 1"]
   })
-}
-
-// Twenty that are numbered, and then fifty that aren't.
-pub fn add_poblacions(editor: TestClient) {
-  numbered = List.filled_by(20, n => "Poblacion {n + 1},Palo,Leyte")
-  plain = List.filled_by(50, n => "Poblacion,Town {n},Bohol")
-  _ = import_text(editor, (["name,town,province"] + numbered + plain).join("\n"))
 }
 
 test "a name that many places share is suggested before those that add to it" with scenarios {
