@@ -1,7 +1,7 @@
-import calls { Edit, Seen }
-import server/scenarios { TestClient }
+import calls { Edit }
+import server/scenarios
 import ./account { joined, signed_in }
-import ./helpers { add, add_office, amend, approve, entry_of, listed, village }
+import ./helpers { add, add_office, amend, approve, as_name, entry_of, listed, village }
 import ./main { play }
 import ./places
 import ./proposals
@@ -144,9 +144,7 @@ test "the editor is warned of a place that no question could tell from another" 
 test "the queue is oldest first, and its second page starts where the first ends" {
   play(() => {
     (editor, carlo) = (signed_in("admin"), joined("carlo"))
-    for number in 1..=22 {
-      _ = add(carlo, Entry { name: entries.Name.of("Purok {number}") else panic("that's a name") })
-    }
+    for number in 1..=22 { _ = add(carlo, Entry { name: as_name("Purok {number}") }) }
 
     first = editor.send(Server.changes.list(none, ""))
     second = editor.send(Server.changes.list(none, first.next else ""))

@@ -2,10 +2,12 @@
 import test_tabs { css }
 import server/scenarios { becomes_true, wait }
 import ./account { joined, signed_in }
-import ./helpers { add, add_office, amend, close_office, entry_of, listed, puroks, village }
+import ./changes
+import ./helpers {
+  add, add_office, amend, close_office, entry_of, listed, puroks, village, with_two_offices,
+}
 import ./main { play }
 import ./people { invited }
-import ./changes
 import ./proposals
 
 with scenarios, test_tabs
@@ -47,8 +49,8 @@ test "an editor is told that another town makes no difference to what's now a to
 
 test "an editor is told which office has closed, and the change stays in the queue" {
   play(() => {
-    editor = signed_in("admin")
-    _ = add(joined("carlo"), village("Ipil", "Dulag", :leyte, add_office(editor, "South")))
+    (editor, _, south) = with_two_offices()
+    _ = add(joined("carlo"), village("Ipil", "Dulag", :leyte, south))
     close_office(editor, "South")
     tab = editor.open_tab("/changes")
     tab.click("Approve Ipil")

@@ -1,4 +1,5 @@
 import ../share/spelling
+import ./helpers { as_name }
 
 // Names that are easily taken for one another, alone or in a list.
 table Alike  | written: Str {
@@ -12,7 +13,7 @@ table Alike  | written: Str {
 
 // Each list of up to two of them.
 fn all_lists() -> List<List<Name>> {
-  names = Alike.all.map(it => Name.of(Text(it.written)) else panic("each is a name"))
+  names = Alike.all.map(it => as_name(it.written))
   var lists: List<List<Name>> = [[]]
   for first in names {
     lists.push([copy first])

@@ -3,7 +3,7 @@ import test_tabs { BrowserTab, css }
 import server/scenarios { TestClient, wait }
 import ../share/entries { Name }
 import ./account { joined, signed_in }
-import ./file_helpers { Leyte, Sheet }
+import ./file_helpers { Sheet }
 import ./helpers { add, add_office, close_office, entry_of, village, with_sample }
 import ./main { play }
 

@@ -1,5 +1,6 @@
-import ../share/office { Office, OfficeName }
+import ../share/office { OfficeName }
 import ./file_helpers { directory_with, ref_in }
+import ./helpers { as_name }
 import ./spreadsheet
 
 const luna = Entry {
@@ -99,11 +100,9 @@ const pieces: List<Text> = [
 type Piece = Int where 0 <= it < 14
 type Pieces = List<Piece> where it.size <= 6
 
-fn odd_name(before: Pieces, after: Pieces) -> Name {
-  text =
-    before.map(at => copy pieces[at]).join("") + "1" + after.map(at => copy pieces[at]).join("")
-  Name.of(text) else panic("it's short, and has a digit")
-}
+fn spelled(chosen: Pieces) -> Text { chosen.map(at => copy pieces[at]).join("") }
+
+fn odd_name(before: Pieces, after: Pieces) -> Name { as_name("{spelled(before)}1{spelled(after)}") }
 
 test "no cell of a download reads as edited, whatever its names have in them" (
   a: Pieces,

@@ -5,9 +5,8 @@ import extra/data_table { Query }
 import server/scenarios { TestClient }
 import ../share/entries { Entry }
 import ../share/office { Office, OfficeName }
-import ./account { signed_in }
 import ./downloaded
-import ./helpers { add, add_office, entry_of, village }
+import ./helpers { add, entry_of, village, with_two_offices }
 import ./places
 import ./previews { Preview }
 import ./records { Approval, Change, Note, Place, Proposal }
@@ -20,8 +19,7 @@ import ./state { State }
 pub data Leyte { editor: TestClient, north: Text, south: Text, dulag: Text, jaro: Text, luna: Text }
 
 pub fn Leyte.new() -> Leyte {
-  editor = signed_in("admin")
-  (north, south) = (add_office(editor, "North"), add_office(editor, "South"))
+  (editor, north, south) = with_two_offices()
   dulag = add(editor, Entry { ..village("Pili", "Dulag", :leyte, north), landmark: "Chapel" })
   jaro = add(editor, Entry { ..village("Pili", "Jaro", :leyte, north), landmark: "Bridge" })
   luna = add(editor, village("Luna", "Palo", :leyte, south))

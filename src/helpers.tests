@@ -2,12 +2,14 @@
 import calls { Edit, Seen }
 import test_tabs { BrowserTab }
 import server/scenarios { TestClient }
+import ../share/asking { Answer, Detail }
 import ../share/entries { Entry, Name }
 import ../share/office { Office, OfficeName }
 import ../share/provinces { Province }
 import ./account { signed_in }
 import ./changes { Shelf, ShownChange }
 import ./importing { Imported }
+import ./lookup { Lookup, Said }
 import ./offices
 import ./places
 import ./proposals
@@ -15,13 +17,16 @@ import ./review
 
 // ## Values
 
+pub fn as_name(text: Str) -> Name { Name.of(Text(text)) else panic("“{text}” isn't a name") }
+pub fn as_said(text: Str) -> Said { Said.of(Text(text)) else panic("“{text}” is too long") }
+
+pub fn saying(detail: Detail, value: Str) -> Answer { Answer { detail, value: Text(value) } }
+
 pub fn village(name: Name, town: Name?, province: Province?, office_id: Text? = none) -> Entry {
   Entry { name, town, province, office_id }
 }
 
-pub fn puroks(count: Size) -> List<Name> {
-  List.filled_by(count, n => Name.of("Purok {n}") else panic("that's a name"))
-}
+pub fn puroks(count: Size) -> List<Name> { List.filled_by(count, n => as_name("Purok {n}")) }
 
 // ## Offices
 
@@ -81,6 +86,13 @@ pub fn import_text(person: TestClient, text: [u8]) -> Imported {
 
 // ## Directories to start from
 
+// Returns an editor, and the ids of the open offices North and South.
+pub fn with_two_offices() -> (TestClient, Text, Text) {
+  editor = signed_in("admin")
+  (north, south) = (add_office(editor, "North"), add_office(editor, "South"))
+  (editor, north, south)
+}
+
 // Returns an editor, who has loaded the sample.
 pub fn with_sample() -> TestClient {
   editor = signed_in("admin")
@@ -90,8 +102,7 @@ pub fn with_sample() -> TestClient {
 
 // Returns the editor of a directory that has three San Roques, an Obrero, a Mabini and a Rizal.
 pub fn with_san_roques() -> TestClient {
-  editor = signed_in("admin")
-  (north, south) = (add_office(editor, "North"), add_office(editor, "South"))
+  (editor, north, south) = with_two_offices()
   _ = add(editor, village("San Roque", "Palo", :leyte, north))
   _ = add(editor, village("San Roque", "Jaro", :leyte, south))
   _ = add(editor, village("San Roque", "Baclayon", :bohol, south))
@@ -109,6 +120,22 @@ pub fn add_poblacions(editor: TestClient) {
 }
 
 // ## Looking a place up
+
+pub fn look_up(person: TestClient, said: Str, answers: List<Answer> = []) -> Lookup {
+  person.send(Server.lookup.find(as_said(said), answers))
+}
+
+pub fn ids_in(lookup: Lookup) -> List<Text> { lookup.places.map(place => copy place.id) }
+
+pub fn place_names_in(lookup: Lookup) -> List<Text> {
+  lookup.places.map(place => copy place.name).sorted()
+}
+
+pub fn towns_in(lookup: Lookup) -> List<Text> { lookup.places.map(place => place.town else "?") }
+
+pub fn office_in(lookup: Lookup) -> Text? {
+  if lookup.found?.payout is some(:at(given)) { Text(given.name) } else { none }
+}
 
 pub fn search(tab: BrowserTab, said: Str) {
   tab.type("What the sender said", said)

@@ -1,8 +1,7 @@
-import server/scenarios { TestClient }
+import server/scenarios
 import ./account { joined, signed_in }
 import ./directory
-import ./helpers { add, add_office, entry_of, import_text }
-import ./lookup
+import ./helpers { add, add_office, entry_of, import_text, look_up }
 import ./main { play }
 
 with scenarios
@@ -16,7 +15,7 @@ test "a file's columns may come in any order, and importing it again adds nothin
     expect import_text(editor, text) == Imported { added: 2 }
     expect import_text(editor, text) == Imported { skipped: 2 }
 
-    id = editor.send(Server.lookup.find("San Isidro", [])).places[0].id
+    id = look_up(editor, "San Isidro").places[0].id
     expect entry_of(editor, id) == Entry {
       name: "Mabini",
       town: "Maco",
@@ -57,7 +56,7 @@ test "a file that has a mistake adds nothing, and says where it is" {
     }
 
     expect import_text(editor, [0xf1]) fails e and e.message.contains("CSV UTF-8")
-    expect editor.send(Server.lookup.find("Luna", [])).matched == 0
+    expect look_up(editor, "Luna").matched == 0
   })
 }
 
@@ -71,7 +70,7 @@ test "a city in the province column is a mistake, and in the town column it's a 
     expect editor.send(Server.directory.size()) == 0
 
     expect import_text(editor, "{start}NCR\nBagong Silang,Lopez,Quezon") == Imported { added: 2 }
-    saved = editor.send(Server.lookup.find("Bagong Silang", [])).places
+    saved = look_up(editor, "Bagong Silang").places
     expect saved.map(place => "{place.town else ""}, {place.province?.label else ""}")
       == ["Quezon City, Metro Manila", "Lopez, Quezon"]
   })
@@ -88,8 +87,8 @@ test "a row with neither a kind nor a town is refused, and one with just a town 
     expect editor.send(Server.directory.size()) == 0
 
     expect import_text(editor, start + "Luna,town,,Leyte") == Imported { added: 2 }
-    expect editor.send(Server.lookup.find("Pili", [])).found?.place.kind == :village
-    expect editor.send(Server.lookup.find("Luna", [])).found?.place.kind == :town
+    expect look_up(editor, "Pili").found?.place.kind == :village
+    expect look_up(editor, "Luna").found?.place.kind == :town
   })
 }
 

@@ -1,25 +1,15 @@
 import extra/data_table { Query }
-import server/scenarios { TestClient, anonymous }
+import server/scenarios { anonymous }
 import ../share/entries { Name }
 import ./account { joined, signed_in }
 import ./directory
 import ./helpers {
-  add, add_office, amend, close_office, entry_of, listed, village, with_san_roques,
+  add, add_office, amend, as_name, close_office, entry_of, listed, look_up, office_in,
+  place_names_in, saying, towns_in, village, with_san_roques, with_two_offices,
 }
 import ./main { play }
 
 with scenarios
-
-fn look_up(person: TestClient, said: Said, answers: List<Answer> = []) -> Lookup {
-  person.send(Server.lookup.find(said, answers))
-}
-
-fn towns(lookup: Lookup) -> List<Text> { lookup.places.map(place => place.town else "?") }
-fn saying(detail: Detail, value: Text) -> Answer { Answer { detail, value } }
-
-fn office_name(lookup: Lookup) -> Text? {
-  if lookup.found?.payout is some(:at(given)) { Text(given.name) } else { none }
-}
 
 test "a place is matched by its name, a nickname or an old name, in whole words" {
   play(() => {
@@ -36,9 +26,9 @@ test "a place is matched by its name, a nickname or an old name, in whole words"
     _ = add(joined("carlo"), village("Santo Niño", "Jaro", :leyte))
 
     lookup = look_up(editor, "Brgy. sto nino")
-    expect towns(lookup) == ["Alangalang", "Burauen", "Carigara", "Dulag"]
+    expect towns_in(lookup) == ["Alangalang", "Burauen", "Carigara", "Dulag"]
     expect lookup.waiting_namesakes == 1
-    expect towns(look_up(editor, "Mabini")) == ["Dulag"]
+    expect towns_in(look_up(editor, "Mabini")) == ["Dulag"]
     expect look_up(editor, each("", " , ", "Santo Ni")).matched == 0
     expect look_up(anonymous(), "Mabini") fails e and e.kind is :signed_out
   })
@@ -55,7 +45,7 @@ test "no office is sent until exactly one place remains, even if they all share 
       and not reply.contains("Tacloban")
       and not reply.contains(tacloban)
     expect look_up(editor, "San Isidro", [saying(:town, "Jaro")]).found is none
-    expect office_name(look_up(editor, "San Isidro", [saying(:town, "palo")])) == "Tacloban"
+    expect office_in(look_up(editor, "San Isidro", [saying(:town, "palo")])) == "Tacloban"
 
     close_office(editor, "Tacloban")
     expect look_up(editor, "San Isidro", [saying(:town, "Palo")]).found?.payout
@@ -68,7 +58,7 @@ test "a blank is never ruled out, and the clerk is told what couldn't be checked
     editor = signed_in("admin")
     _ = add(editor, village("San Isidro", "Palo", :leyte))
     _ = add(editor, village("San Isidro", none, none))
-    expect towns(look_up(editor, "San Isidro", [saying(:town, "Palo")])) == ["Palo", "?"]
+    expect towns_in(look_up(editor, "San Isidro", [saying(:town, "Palo")])) == ["Palo", "?"]
 
     answer = saying(each(:province, :islands, :town), "Elsewhere")
     lookup = look_up(editor, "San Isidro", [Answer { detail: :kind, value: none }, copy answer])
@@ -166,7 +156,7 @@ test "a sender who gives a place's official name as its other name doesn't rule 
     _ = add(editor, Entry { ..village("Mabini", "Palo", :leyte), nicknames: ["Ibaba", "Sentro"] })
     _ = add(editor, Entry { ..village("Ibaba", "Dulag", :leyte), nicknames: ["Mabini"] })
     _ = add(editor, Entry { ..village("Ibaba", "Jaro", :leyte), nicknames: ["Pantalan"] })
-    expect towns(look_up(editor, "Ibaba", [saying(:nickname, "Mabini")])) == ["Dulag", "Palo"]
+    expect towns_in(look_up(editor, "Ibaba", [saying(:nickname, "Mabini")])) == ["Dulag", "Palo"]
   })
 }
 
@@ -208,26 +198,26 @@ test "Bo. is Barrio, typed or on record, and Bo-ol is still Bool" {
     _ = add(editor, village("Barrio Obrero", "Dulag", :leyte))
     _ = add(editor, village("Bo. Obrero", "Jaro", :leyte))
     _ = add(editor, village("Bool", "Tagbilaran City", :bohol))
-    for said in [Said("Bo. Obrero"), "bo obrero", "Barrio Obrero", "Brgy. Bo. Obrero Leyte"] {
-      expect towns(look_up(editor, said)) == ["Dulag", "Jaro"]
+    for said in ["Bo. Obrero", "bo obrero", "Barrio Obrero", "Brgy. Bo. Obrero Leyte"] {
+      expect towns_in(look_up(editor, said)) == ["Dulag", "Jaro"]
     }
 
-    expect towns(look_up(editor, "Bo-ol")) == ["Tagbilaran City"]
+    expect towns_in(look_up(editor, "Bo-ol")) == ["Tagbilaran City"]
   })
 }
 
 test "a place is found without its middle initials, which make no duplicate" {
   play(() => {
-    editor = signed_in("admin")
-    _ = add(editor, village("Jose P. Rizal", "Dulag", :leyte, add_office(editor, "North")))
-    _ = add(editor, village("Jose Rizal", "Jaro", :leyte, add_office(editor, "South")))
+    (editor, north, south) = with_two_offices()
+    _ = add(editor, village("Jose P. Rizal", "Dulag", :leyte, north))
+    _ = add(editor, village("Jose Rizal", "Jaro", :leyte, south))
     _ = add(editor, village("San Isidro Norte", "Jaro", :leyte))
     both = look_up(editor, "Jose Rizal")
-    expect towns(both) == ["Dulag", "Jaro"] and both.found is none
+    expect towns_in(both) == ["Dulag", "Jaro"] and both.found is none
     narrowed = look_up(editor, "Jose Rizal", [saying(:town, "Dulag")])
-    expect office_name(narrowed) == "North"
+    expect office_in(narrowed) == "North"
     expect narrowed.found is some(one) and one.unchecked.is_empty() and one.stray_words.is_empty()
-    expect towns(look_up(editor, each("Jose P. Rizal", "P. Rizal"))) == ["Dulag"]
+    expect towns_in(look_up(editor, each("Jose P. Rizal", "P. Rizal"))) == ["Dulag"]
     expect look_up(editor, "San Norte").matched == 0
 
     _ = add(editor, village("Jose Rizal", "Dulag", :leyte))
@@ -240,21 +230,21 @@ test "words may follow a name whose middle initials were left out" {
   play(() => {
     editor = signed_in("admin")
     _ = add(editor, village("Jose P. Rizal Norte", "Dulag", :leyte))
-    said = each(Said("Jose Rizal Norte Leyte"), "Jose Rizal, Norte", "Jose P. Rizal, Norte, Dulag")
+    said = each("Jose Rizal Norte Leyte", "Jose Rizal, Norte", "Jose P. Rizal, Norte, Dulag")
     expect look_up(editor, said).found?.stray_words.is_empty() == true
   })
 }
 
 test "a number is found whether it's in digits or in Roman numerals" {
   play(() => {
-    editor = signed_in("admin")
-    _ = add(editor, village("Poblacion II", "Palo", :leyte, add_office(editor, "North")))
-    _ = add(editor, village("Poblacion 2", "Jaro", :leyte, add_office(editor, "South")))
-    said = each(Said("Poblacion 2"), "poblacion ii")
-    expect towns(look_up(editor, said)) == ["Jaro", "Palo"]
+    (editor, north, south) = with_two_offices()
+    _ = add(editor, village("Poblacion II", "Palo", :leyte, north))
+    _ = add(editor, village("Poblacion 2", "Jaro", :leyte, south))
+    said = each("Poblacion 2", "poblacion ii")
+    expect towns_in(look_up(editor, said)) == ["Jaro", "Palo"]
     expect look_up(editor, said).questions.map(it => it.detail) == [:town]
     in_palo = look_up(editor, said, [saying(:town, "Palo")])
-    expect office_name(in_palo) == "North" and in_palo.found?.place.name == "Poblacion II"
+    expect office_in(in_palo) == "North" and in_palo.found?.place.name == "Poblacion II"
     expect look_up(editor, "Poblacion 11").matched == 0
     expect add(editor, village("Poblacion 2", "Palo", :leyte)) fails e
       and e.message.starts_with("That place is already in the directory.")
@@ -278,9 +268,7 @@ test "wherever names are compared, each number up to 20 is the same written eith
     _ = add(editor, numbered("{number % 20 + 1}"))
 
     spoken = numbered(said)
-    for name in spoken.all_names() {
-      expect look_up(editor, Said.of(Text(name)) else "").found?.place.id == id
-    }
+    for name in spoken.all_names() { expect look_up(editor, name).found?.place.id == id }
 
     answers = [
       saying(:full_name, spoken.name),
@@ -291,7 +279,7 @@ test "wherever names are compared, each number up to 20 is the same written eith
 
     for answer in answers {
       expect look_up(editor, "Poblacion", [answer]).found?.place.id == id
-      address = Said.of("{entry.name}, {answer.value else ""}") else ""
+      address = "{entry.name}, {answer.value else ""}"
       expect look_up(editor, address).found?.stray_words.is_empty() == true
     }
 
@@ -310,12 +298,10 @@ fn numbered(number: Str) -> Entry {
   }
 }
 
-fn as_name(text: Text) -> Name { Name.of(text) else panic("each is a name") }
-
 test "a numeral may still be an initial, and the i of Tab-i is a letter" {
   play(() => {
     editor = signed_in("admin")
-    cases: List<(Name, List<Said>)> = [
+    cases: List<(Name, List<Str>)> = [
       ("Zone I (Pob.)", ["Zone 1", "Zone I"]),
       ("Pio V. Corpuz", ["Pio Corpuz", "Pio V. Corpuz"]),
       ("Tab-i", ["Tabi", "Tab-i"]),
@@ -332,39 +318,37 @@ test "a numeral may still be an initial, and the i of Tab-i is a letter" {
 
 test "something followed by City is a town, for the caution and for the answers offered" {
   play(() => {
-    editor = signed_in("admin")
-    _ = add(editor, village("Bagong Silang", "Lopez", :quezon, add_office(editor, "North")))
-    _ = add(editor, village("Luna", "Tacloban", :leyte, add_office(editor, "South")))
-    said = each(Said("Bagong Silang, Quezon City"), "Brgy. Bagong Silang quezon CITY")
-    expect office_name(look_up(editor, said)) == "North"
+    (editor, north, south) = with_two_offices()
+    _ = add(editor, village("Bagong Silang", "Lopez", :quezon, north))
+    _ = add(editor, village("Luna", "Tacloban", :leyte, south))
+    said = each("Bagong Silang, Quezon City", "Brgy. Bagong Silang quezon CITY")
+    expect office_in(look_up(editor, said)) == "North"
     expect look_up(editor, said).found?.stray_words == ["quezon city"]
-    for fitting in [Said("Bagong Silang, Quezon"), "Luna, Tacloban City", "Luna City, Leyte"] {
+    for fitting in ["Bagong Silang, Quezon", "Luna, Tacloban City", "Luna City, Leyte"] {
       expect look_up(editor, fitting).found?.stray_words.is_empty() == true
     }
 
     _ = add(editor, village("Bagong Silang", "Quezon City", :metro_manila))
-    expect towns(look_up(editor, said)) == ["Quezon City", "Lopez"]
+    expect towns_in(look_up(editor, said)) == ["Quezon City", "Lopez"]
     expect look_up(editor, said).mentioned == [saying(:town, "Quezon City")]
   })
 }
 
 test "so is something that follows City of" {
   play(() => {
-    editor = signed_in("admin")
-    _ = add(editor, village("Luna", "Echague", :isabela, add_office(editor, "North")))
-    said = each(Said("Luna, City of Isabela"), "Luna city of Isabela")
-    expect office_name(look_up(editor, said)) == "North"
+    (editor, north, _) = with_two_offices()
+    _ = add(editor, village("Luna", "Echague", :isabela, north))
+    said = each("Luna, City of Isabela", "Luna city of Isabela")
+    expect office_in(look_up(editor, said)) == "North"
     expect look_up(editor, said).found?.stray_words == ["city of isabela"]
     expect look_up(editor, "Luna, Isabela City").found?.stray_words == ["isabela city"]
-    for fitting in [Said("Luna, Isabela"), "Luna, City of Echague Isabela"] {
+    for fitting in ["Luna, Isabela", "Luna, City of Echague Isabela"] {
       expect look_up(editor, fitting).found?.stray_words.is_empty() == true
     }
   })
 }
 
 // ## An address that starts with a lead-in
-
-fn names(lookup: Lookup) -> List<Text> { lookup.places.map(place => Text(place.name)).sorted() }
 
 test "a lead-in is passed over, and the rest is looked up as if it had been typed alone" {
   play(() => {
@@ -388,11 +372,11 @@ test "a lead-in is passed over, and the rest is looked up as if it had been type
 test "the words after the name are offered as answers, and the purok isn't" {
   play(() => {
     editor = with_san_roques()
-    said: Said = "Purok 3, Brgy. San Roque, Palo, Leyte"
+    said = "Purok 3, Brgy. San Roque, Palo, Leyte"
     offered = [saying(:town, "Palo"), saying(:province, "Leyte")]
     expect look_up(editor, said).matched == 3 and look_up(editor, said).mentioned == offered
     in_leyte = look_up(editor, said, [saying(:province, "Leyte")])
-    expect towns(in_leyte) == ["Jaro", "Palo"] and in_leyte.found is none
+    expect towns_in(in_leyte) == ["Jaro", "Palo"] and in_leyte.found is none
 
     amend(editor, in_leyte.places[0].id, entry => entry.landmark = "Purok 3")
     amend(editor, in_leyte.places[1].id, entry => entry.landmark = "Chapel")
@@ -403,12 +387,12 @@ test "the words after the name are offered as answers, and the purok isn't" {
 test "nothing else is passed over, and the directory's search passes over nothing" {
   play(() => {
     editor = with_san_roques()
-    for said in [Said("Purok 3, Mabuhay"), "Purok Malinis, Obrero", "Purok III, Obrero"] {
+    for said in ["Purok 3, Mabuhay", "Purok Malinis, Obrero", "Purok III, Obrero"] {
       expect look_up(editor, said).matched == 0
     }
 
     later = look_up(editor, "Obrero, Purok 3")
-    expect office_name(later) == "North" and later.passed_over is none
+    expect office_in(later) == "North" and later.passed_over is none
     expect later.found?.stray_words == ["purok", "3"]
     expect editor.send(Server.directory.list(Query { search: "San Roque" })).total == 3
     expect editor.send(Server.directory.list(Query { search: "taga San Roque" })).total == 0
@@ -425,28 +409,28 @@ test "a name that starts like a lead-in is still found, beside those that the re
 
     _ = add(editor, village("Poblacion", "Palo", :leyte))
     both = look_up(editor, "Zone 1 Poblacion")
-    expect towns(both) == ["Dulag", "Palo"] and both.passed_over == "Zone 1"
+    expect towns_in(both) == ["Dulag", "Palo"] and both.passed_over == "Zone 1"
     expect look_up(editor, "taga Zone 1").passed_over == "taga"
-    expect towns(look_up(editor, "Purok 3, Zone 1 Poblacion")) == ["Dulag", "Palo"]
+    expect towns_in(look_up(editor, "Purok 3, Zone 1 Poblacion")) == ["Dulag", "Palo"]
   })
 }
 
 test "any number of lead-ins are passed over, and each reading's places are listed" {
   play(() => {
-    editor = signed_in("admin")
-    (north, south) = (add_office(editor, "North"), add_office(editor, "South"))
+    (editor, north, south) = with_two_offices()
     _ = add(editor, village("Zone 1 Poblacion", "Dulag", :leyte, north))
     _ = add(editor, village("Poblacion", "Jaro", :leyte, south))
     _ = add(editor, village("San Roque", "Palo", :leyte, south))
     both = look_up(editor, "Purok 3, Zone 1 Poblacion")
-    expect names(both) == ["Poblacion", "Zone 1 Poblacion"] and both.found is none
-    expect names(look_up(editor, "Purok 3, Zone 1, San Roque")) == ["San Roque", "Zone 1 Poblacion"]
+    expect place_names_in(both) == ["Poblacion", "Zone 1 Poblacion"] and both.found is none
+    expect place_names_in(look_up(editor, "Purok 3, Zone 1, San Roque"))
+      == ["San Roque", "Zone 1 Poblacion"]
 
     in_palo = look_up(editor, "Purok 3, Zone 1, San Roque", [saying(:town, "Palo")])
     alone = look_up(editor, "Purok 3, Zone 2, San Roque")
     expect alone.passed_over == "Purok 3, Zone 2"
     for lookup in [in_palo, alone] {
-      expect office_name(lookup) == "South"
+      expect office_in(lookup) == "South"
       expect lookup.found == look_up(editor, "San Roque").found
     }
   })
@@ -458,10 +442,10 @@ test "a village called Zone 1 isn't taken for its town, and doesn't hide the nam
     _ = add(editor, village("Zone 1", "Palo", :leyte))
     _ = add(editor, Entry { name: "Palo", kind: :town, province: :leyte })
     _ = add(editor, village("Palo Alto", "Calamba", :laguna))
-    said = each(Said("Zone 1, Palo, Leyte"), "taga Zone 1, Palo, Leyte")
-    expect names(look_up(editor, said)) == ["Palo", "Palo Alto", "Zone 1"]
+    said = each("Zone 1, Palo, Leyte", "taga Zone 1, Palo, Leyte")
+    expect place_names_in(look_up(editor, said)) == ["Palo", "Palo Alto", "Zone 1"]
     expect look_up(editor, said).mentioned == [saying(:province, "Leyte"), saying(:town, "Palo")]
-    for name in [Text("Zone 1"), "Palo"] {
+    for name in ["Zone 1", "Palo"] {
       one = look_up(editor, said, [saying(:full_name, name)]).found
       expect one?.place.name == name and one?.stray_words.is_empty() == true
     }
@@ -474,7 +458,7 @@ test "a place that two readings find by different names fits an answer by either
   play(() => {
     editor = signed_in("admin")
     _ = add(editor, Entry { name: "Zone 1", nicknames: ["Luna Norte", "Ibaba"] })
-    for name in [Text("Zone 1"), "Luna Norte"] {
+    for name in ["Zone 1", "Luna Norte"] {
       answer = saying(each(:full_name, :nickname), name)
       expect look_up(editor, "Zone 1, Luna", [answer]).found?.stray_words.is_empty() == true
     }

@@ -3,14 +3,13 @@
 import test_tabs { BrowserTab, css }
 import server/scenarios { becomes_true, wait }
 import ../share/entries { Entry }
-import ./account { joined, signed_in }
+import ./account { joined }
 import ./helpers {
-  add, add_office, add_poblacions, amend, close_office, listed, search, village, with_sample,
-  with_san_roques,
+  add, add_poblacions, amend, close_office, listed, look_up, search, village, with_sample,
+  with_san_roques, with_two_offices,
 }
 import ./main { play }
 import ./review
-import ./lookup
 
 with scenarios, test_tabs
 
@@ -120,8 +119,7 @@ test "a clerk asks another question, and types an answer that's on no record" {
 test "a city that's typed as the province offers none, and Enter records nothing" {
   set_time_limit(2m)
   play(() => {
-    editor = signed_in("admin")
-    (north, south) = (add_office(editor, "North"), add_office(editor, "South"))
+    (editor, north, south) = with_two_offices()
     _ = add(editor, village("Bagong Silang", "Quezon City", :metro_manila, north))
     _ = add(editor, village("Bagong Silang", "Lopez", :quezon, south))
     tab = editor.open_tab("/?said=Bagong+Silang")
@@ -165,9 +163,9 @@ fn did_they_mean(tab: BrowserTab) -> List<Text> { tab.texts(css(".dead-end butto
 test "what's offered for a misspelling lists all of its namesakes" {
   set_time_limit(2m)
   play(() => {
-    editor = signed_in("admin")
-    _ = add(editor, village("Santa Cruz Norte", "Palo", :leyte, add_office(editor, "North")))
-    _ = add(editor, village("Santa Cruz Sur", "Jaro", :leyte, add_office(editor, "South")))
+    (editor, north, south) = with_two_offices()
+    _ = add(editor, village("Santa Cruz Norte", "Palo", :leyte, north))
+    _ = add(editor, village("Santa Cruz Sur", "Jaro", :leyte, south))
     add_poblacions(editor)
     tab = editor.open_tab("/")
     for said in ["Santa Crus", "Santa Cru", "Santa Cruzs"] {
@@ -193,7 +191,7 @@ test "an answer on the screen follows what the editor and other clerks do" {
     tab = joined("carlo").open_tab("/?said=Bagong+Silang")
     expect payout(tab) == "Santiago"
 
-    id = bea.send(Server.lookup.find("Bagong Silang", [])).places[0].id
+    id = look_up(bea, "Bagong Silang").places[0].id
     amend(bea, id, entry => entry.office_id = none)
     expect becomes_true(
       2s,
@@ -243,8 +241,8 @@ test "a stray word is pointed out beside the only match" {
 test "a caution names a place that was ruled out, while a correction would leave it in" {
   set_time_limit(2m)
   play(() => {
-    (editor, carlo) = (signed_in("admin"), joined("carlo"))
-    (north, south) = (add_office(editor, "North"), add_office(editor, "South"))
+    (editor, north, south) = with_two_offices()
+    carlo = joined("carlo")
     id = add(editor, Entry { ..village("Pili", "Dulag", :leyte, north), landmark: "Chapel" })
     _ = add(editor, Entry { ..village("Pili", "Jaro", :leyte, south), landmark: "Bridge" })
     amend(carlo, id, entry => entry.town = "Jaro")
@@ -314,8 +312,7 @@ test "a lead-in before a village's full name brings no caution, and a stray word
 test "a zone that was passed over brings a caution, unless a village's full name follows" {
   set_time_limit(2m)
   play(() => {
-    editor = signed_in("admin")
-    (north, south) = (add_office(editor, "North"), add_office(editor, "South"))
+    (editor, north, south) = with_two_offices()
     _ = add(editor, village("Zone 1 Poblacion", "Digos", :davao_del_sur, north))
     _ = add(editor, Entry { name: "Palo", kind: :town, province: :leyte, office_id: south })
     _ = add(editor, village("Obrero", "Dulag", :leyte, north))

@@ -1,3 +1,4 @@
+import ./helpers { as_name }
 import ./records { Place }
 
 fn is_found(entry: Entry, said: Str) -> Bool {
@@ -24,9 +25,7 @@ table Part | written: Str | is_letter: Bool {
 
 type Parts = List<Part> where 1 <= it.size <= 5
 
-fn written(parts: [Part]) -> Name {
-  Name.of(parts.map(part => part.written).join(" ")) else panic("each is a short name")
-}
+fn written(parts: [Part]) -> Name { as_name(parts.map(part => part.written).join(" ")) }
 
 test "a name is found by any of its words in a row, with or without its middle initials" (
   parts: Parts,

@@ -3,6 +3,7 @@
 import ../share/asking { Answer, Detail }
 import ../share/entries { Entry, Kind, Name }
 import ../share/provinces { Province }
+import ./helpers { as_name }
 
 // There are few of each, so that places share them and corrections cross.
 pub table Called | written: Str       | typed: Str {
@@ -13,7 +14,7 @@ pub table Called | written: Str       | typed: Str {
   luna           | "Luna"             | "Luna City"
 }
 
-pub fn Called.as_name(self) -> Name { Name.of(Text(@written)) else panic("each is a name") }
+pub fn Called.as_name(self) -> Name { as_name(@written) }
 
 pub table Region | province: Province {
   leyte          | :leyte

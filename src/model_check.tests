@@ -7,12 +7,15 @@ import ../share/entries { Entry, Kind, Name }
 import ./account { joined, signed_in }
 import ./directory
 import ./file_helpers { Sheet }
-import ./helpers { add, add_office, amend, approve, entry_of, listed, set_open, village }
-import ./lookup { Found, Lookup, Said }
+import ./helpers {
+  add, add_office, amend, as_name, as_said, entry_of, ids_in, listed, look_up, saying, set_open,
+  village,
+}
+import ./lookup { Found, Lookup }
 import ./main { play }
 import ./model { Branch, Called, Fix, Model, Piece, Pieces, Region, Waiting }
-import ./review { Case }
 import ./proposals
+import ./review { Case }
 
 with scenarios
 
@@ -165,23 +168,22 @@ fn World.expect_same_lookups(self, said: Called, replies: Replies) {
 }
 
 fn World.expect_same_lookup(self, said: Called, answers: [Answer]) {
-  typed = Said.of(Text(said.typed)) else panic("each is short")
-  lookup = @clerk.send(Server.lookup.find(typed, answers))
+  lookup = look_up(@clerk, said.typed, answers)
 
   // No place here has a name that's like a lead-in, so one only brings its line and its caution.
   called = @model.searched_for(said)
-  address = Said.of("taga Purok 3, {typed}") else panic("each is short")
+  address = as_said("taga Purok 3, {said.typed}")
   var after_lead_in = Lookup { ..lookup, said: address, passed_over: "taga Purok 3" }
   if edit after_lead_in.found is some(one)
       and not @model.is_a_village_called(one.place.id, called) {
     one.doubtful_lead_in = "taga Purok 3"
   }
 
-  expect @clerk.send(Server.lookup.find(address, answers)) == after_lead_in
+  expect look_up(@clerk, address, answers) == after_lead_in
   expect lookup.found?.doubtful_lead_in is none
 
   left = @model.left(called, answers)
-  expect lookup.places.map(place => place.id).sorted() == left
+  expect ids_in(lookup).sorted() == left
   expect lookup.matched == @model.left(called, []).size
   expect lookup.waiting_namesakes == @model.waiting_namesakes(called)
   expect lookup.steps.map(step => step.left)
@@ -285,7 +287,7 @@ test "they agree on what waiting corrections do to a lookup of any one place" (
           province = world.model.truths(id, :nino, :province).first()
           answers = [Answer { detail, value }, Answer { detail: :province, value: province }]
           world.expect_same_lookup(:nino, answers)
-          world.expect_same_lookup(:nino, answers + [Answer { detail: :town, value: "Mabini" }])
+          world.expect_same_lookup(:nino, answers + [saying(:town, "Mabini")])
         }
       }
     }
@@ -294,14 +296,8 @@ test "they agree on what waiting corrections do to a lookup of any one place" (
 
 fn spelled(pieces: [Piece]) -> Text { pieces.map(piece => piece.written).join(" ") }
 
-fn with_comma(said: [Piece], at: Int) -> Said {
-  text = if 0 < at < said.size {
-    "{spelled(said[..at])}, {spelled(said[at..])}"
-  } else {
-    spelled(said)
-  }
-
-  Said.of(text) else panic("each is short")
+fn with_comma(said: [Piece], at: Int) -> Text {
+  if 0 < at < said.size { "{spelled(said[..at])}, {spelled(said[at..])}" } else { spelled(said) }
 }
 
 type Names = List<Pieces> where it.size <= 6
@@ -310,15 +306,14 @@ test "they agree on names that start like a lead-in" (names: Names, said: Pieces
   play(() => {
     editor = signed_in("admin")
     ids = List.filled_by(names.size, at => {
-      name = Name.of(spelled(names[at])) else panic("each is short")
+      name = as_name(spelled(names[at]))
       add(editor, village(name, Name.of("Town {at}"), :leyte))
     })
 
     at = Int(comma)
-    lookup = editor.send(Server.lookup.find(with_comma(said, at), []))
+    lookup = look_up(editor, with_comma(said, at))
     for i, id in ids {
-      expect lookup.places.any(place => place.id == id)
-        == model.is_listed_for(names, names[i], said, at)
+      expect ids_in(lookup).has(id) == model.is_listed_for(names, names[i], said, at)
     }
   })
 }
@@ -334,11 +329,7 @@ test "they agree on when a zone that was passed over brings a caution" (
     editor = signed_in("admin")
     for at, (name, kind) in places {
       landmark = Name.of("Pier {at}")
-      _ = add(editor, Entry {
-        name: Name.of(spelled(name)) else panic("each is short"),
-        kind,
-        landmark,
-      })
+      _ = add(editor, Entry { name: as_name(spelled(name)), kind, landmark })
     }
 
     names = places.map(place => copy place.0)
@@ -351,12 +342,12 @@ test "they agree on when a zone that was passed over brings a caution" (
       [:zone, :zone],
     ]
     for at, (name, kind) in places {
-      only_it = [Answer { detail: :landmark, value: "Pier {at}" }]
+      only_it = [saying(:landmark, "Pier {at}")]
       for rest in [name[..], name[..1], name[name.size - 1..]] {
         for said in lead_ins.filter_map(lead_in => Pieces.of(lead_in + rest)) {
-          found = editor.send(Server.lookup.find(with_comma(said, comma), only_it)).found
+          found = look_up(editor, with_comma(said, comma), only_it).found
           quoted = model.quoted_for(names, name, kind, said, comma)
-          expect found?.doubtful_lead_in == quoted.map(end => Text(with_comma(said[..end], comma)))
+          expect found?.doubtful_lead_in == quoted.map(end => with_comma(said[..end], comma))
         }
       }
     }

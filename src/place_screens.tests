@@ -3,8 +3,9 @@ import test_tabs { css }
 import server/scenarios { becomes_true, wait }
 import ../share/entries { Entry }
 import ./account { joined, signed_in }
-import ./helpers { add, add_office, amend, close_office, entry_of, listed, search, village }
-import ./lookup
+import ./helpers {
+  add, add_office, amend, close_office, entry_of, listed, look_up, search, village,
+}
 import ./main { play }
 import ./review
 
@@ -213,7 +214,7 @@ test "one press sends a name that was typed without Enter" {
     editors_tab.visit("/places/{id}/correct")
     editors_tab.type("Old names", "Luma")
     editors_tab.click("Save")
-    expect carlo.send(Server.lookup.find("Luma", [])).found?.place.name == "Ipil"
+    expect look_up(carlo, "Luma").found?.place.name == "Ipil"
   })
 }
 

@@ -1,4 +1,4 @@
-import server/scenarios { TestClient }
+import server/scenarios
 import ./file_helpers {
   Leyte, Sheet, directory_with, has_nothing_to_change, mistakes_in, ref_in, said_by,
 }

@@ -1,5 +1,4 @@
-import server/scenarios { TestClient }
-import ../share/entries { Name }
+import server/scenarios
 import ./account { joined, signed_in }
 import ./helpers {
   add, add_office, amend, approve, close_office, entry_of, listed, puroks, village,

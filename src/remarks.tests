@@ -1,15 +1,9 @@
-import server/scenarios { TestClient }
-import ../share/entries { Name }
+import server/scenarios
 import ./account { signed_in }
-import ./helpers { add, amend, import_text, village }
-import ./lookup { Lookup, Said }
+import ./helpers { add, amend, as_name, import_text, look_up, saying, village }
 import ./main { play }
 
 with scenarios
-
-fn look_up(person: TestClient, said: Text) -> Lookup {
-  person.send(Server.lookup.find(Said.of(said) else panic("each is short"), []))
-}
 
 test "a province after the name is only ever taken for itself" {
   set_time_limit(2m)
@@ -23,7 +17,7 @@ test "a province after the name is only ever taken for itself" {
         is_its_own = other == province
         expect look_up(editor, "Luna, {name}").found?.stray_words.is_empty() == is_its_own
         expect look_up(editor, "Ipil, Palo, {name}").mentioned
-          == (if is_its_own { [Answer { detail: :province, value: province.label }] } else { [] })
+          == (if is_its_own { [saying(:province, province.label)] } else { [] })
       }
     }
   })
@@ -35,13 +29,12 @@ test "no province followed by City is taken for the province, but it fits a town
     editor = signed_in("admin")
     province = Province.all[each(0..Province.all.size)]
     for written in province.all_names() {
-      town = Name.of(written) else panic("each is a name")
+      town = as_name(written)
       elsewhere = add(editor, Entry { ..village("Luna", "Palo", province), landmark: town })
       expect look_up(editor, "Luna, {town} City").found?.stray_words.is_empty() == false
 
       there = add(editor, village("Luna", town, none))
-      expect look_up(editor, "Luna {town} City").mentioned
-        == [Answer { detail: :town, value: Text(town) }]
+      expect look_up(editor, "Luna {town} City").mentioned == [saying(:town, town)]
       amend(editor, elsewhere, entry => entry.is_listed = false)
       expect look_up(editor, "Luna, {town} City").found?.stray_words.is_empty() == true
       amend(editor, there, entry => entry.is_listed = false)
@@ -64,8 +57,8 @@ test "no city is taken for the province of its name: in an answer, in a file, or
     }
 
     for city in province.all_names().flat_map(name => as_a_city(name)) {
-      answer = Answer { detail: :province, value: city }
-      expect editor.send(Server.lookup.find("Ipil", [answer])).places.size == 2
+      answer = saying(:province, city)
+      expect look_up(editor, "Ipil", [answer]).places.size == 2
       expect import_text(editor, "name,town,province\nPili,Palo,{city}") fails e
         and e.message.contains("is a city")
       for gap in [" ", ", ", ", Palo, "] {
@@ -86,8 +79,7 @@ test "a province isn't made from part of a city's name, and a comma keeps City f
     }
 
     for rest in ["Cagayan, City of Tuguegarao", "Tuguegarao City Cagayan"] {
-      expect look_up(editor, "Luna, {rest}").mentioned
-        == [Answer { detail: :province, value: "Cagayan" }]
+      expect look_up(editor, "Luna, {rest}").mentioned == [saying(:province, "Cagayan")]
     }
   })
 }

@@ -2,9 +2,9 @@ import tasks
 import server/scenarios { kill, start }
 import ./account { joined, signed_in }
 import ./helpers {
-  add, add_office, amend, approve, close_office, entry_of, listed, set_open, village,
+  add, add_office, amend, approve, close_office, entry_of, listed, look_up, office_in, set_open,
+  village, with_two_offices,
 }
-import ./lookup
 import ./main { play }
 import ./people { invited }
 import ./proposals
@@ -89,8 +89,8 @@ test "if two clerks propose the same place, only one can be approved" {
 
 test "a change goes on waiting while the office that it gives is closed" {
   play(() => {
-    (editor, clerk) = (signed_in("admin"), joined("carlo"))
-    (north, south) = (add_office(editor, "North"), add_office(editor, "South"))
+    (editor, north, south) = with_two_offices()
+    clerk = joined("carlo")
     pili = add(editor, village("Pili", "Dulag", :leyte, north))
     amend(clerk, pili, entry => entry.office_id = south)
     ipil = add(clerk, village("Ipil", "Dulag", :leyte, south))
@@ -100,8 +100,7 @@ test "a change goes on waiting while the office that it gives is closed" {
     }
 
     expect listed(editor, :waiting).size == 2
-    expect clerk.send(Server.lookup.find("Pili", [])).found?.payout is some(:at(given))
-      and given.name == "North"
+    expect office_in(look_up(clerk, "Pili")) == "North"
 
     set_open(editor, "South", true)
     for change in listed(editor, :waiting) { approve(editor, change) }
@@ -116,8 +115,7 @@ test "a change goes on waiting while the office that it gives is closed" {
 
 test "a closed office doesn't stop a correction to a place that has since been given it" {
   play(() => {
-    editor = signed_in("admin")
-    south = add_office(editor, "South")
+    (editor, _, south) = with_two_offices()
     id = add(editor, village("Pili", "Dulag", :leyte))
     amend(joined("carlo"), id, entry => (entry.town, entry.office_id) = ("Jaro", south))
     amend(editor, id, entry => entry.office_id = south)

@@ -1,17 +1,15 @@
 import tasks
 import test_tabs
-import server/scenarios { TestClient, kill, start }
-import ../share/asking { Answer }
+import server/scenarios { kill, start }
 import ../share/entries { Entry }
 import ./account { joined, signed_in }
 import ./file_helpers { Leyte, Sheet, has_nothing_to_change, mistakes_in, notes_on, said_by }
 import ./helpers {
-  add, add_office, amend, approve, close_office, entry_of, import_text, listed, rename_office,
-  village, with_sample,
+  add, add_office, amend, approve, close_office, entry_of, ids_in, import_text, listed, look_up,
+  office_in, rename_office, saying, village, with_sample,
 }
 import ./main { play }
 import ./people { invited }
-import ./lookup { Said }
 import ./places
 
 with scenarios
@@ -83,7 +81,7 @@ test "a download may have 1 MB, and not a byte more" with test_tabs {
     _ = import_text(editor, "name,town,landmark\n" + fillers.join("\n"))
     expect editor.send(Server.spreadsheet.download(Query {})).size == 1_000_000
 
-    id = editor.send(Server.lookup.find("Sitio 0000", [])).places[0].id
+    id = look_up(editor, "Sitio 0000").places[0].id
     amend(editor, id, entry => entry.town = "Palos")
     tab = editor.open_tab("/places")
     tab.click("Download")
@@ -95,11 +93,6 @@ test "a clerk is refused a download" {
   play(() => {
     expect Sheet.downloaded(joined("carlo")) fails e and e.kind is :forbidden
   })
-}
-
-fn office_for(person: TestClient, said: Said, town: Str) -> Text? {
-  lookup = person.send(Server.lookup.find(said, [Answer { detail: :town, value: Text(town) }]))
-  if lookup.found?.payout is some(:at(office)) { Text(office.name) } else { none }
 }
 
 test "a closed office's places are given another, with one correction each" {
@@ -116,10 +109,10 @@ test "a closed office's places are given another, with one correction each" {
 
     expect sheet.preview(clerk) fails e and e.kind is :forbidden
     expect clerk.send(sheet.confirmation(shown)) fails e and e.kind is :forbidden
-    expect office_for(clerk, "Pili", "Dulag") is none
+    expect office_in(look_up(clerk, "Pili", [saying(:town, "Dulag")])) is none
 
     expect editor.send(sheet.confirmation(shown, note: "North closed")) == 2
-    expect office_for(clerk, "Pili", "Dulag") == "South"
+    expect office_in(look_up(clerk, "Pili", [saying(:town, "Dulag")])) == "South"
     expect [leyte.dulag[..], leyte.jaro[..], leyte.luna[..]].map(id => notes_on(clerk, id))
       == [["North closed", ""], ["North closed", ""], [""]]
 
@@ -281,7 +274,7 @@ test "duplicates are judged on what confirming would leave, whatever the rows' o
       expect entry_of(editor, leyte.luna).town == "Jaro" and entry_of(editor, other).town == "Palo"
     } else {
       expect moved.setting(3, "listed", "no").in_each_order().confirm(editor) == 2
-      expect editor.send(Server.lookup.find("Luna", [])).places.map(it => it.id) == [other]
+      expect ids_in(look_up(editor, "Luna")) == [other]
     }
   })
 }
@@ -293,9 +286,9 @@ test "a file follows a correction's rules, and leaves a clerk's change waiting" 
     amend(joined("carlo"), leyte.luna, entry => entry.nicknames.push("Ilaya"))
     ref = copy Sheet.downloaded(editor).column("ref")[0]
     expect Sheet.read("name,ref\nMabini,{ref}").confirm(editor) == 1
-    found = editor.send(Server.lookup.find("Luna", [])).found else panic("one place was Luna")
+    found = look_up(editor, "Luna").found else panic("one place was Luna")
     expect found.place.name == "Mabini" and found.place.town == "Palo" and found.has_waiting_change
-    expect office_for(editor, "Luna", "Palo") == "South"
+    expect office_in(look_up(editor, "Luna", [saying(:town, "Palo")])) == "South"
     expect editor.send(Server.directory.list(Query {})).rows[0].former_names == "Luna"
 
     approve(editor, listed(editor, :waiting)[0])

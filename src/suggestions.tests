@@ -1,7 +1,9 @@
 import server/scenarios { TestClient }
 import ../share/entries { Name }
 import ./account { signed_in }
-import ./helpers { add, add_poblacions, import_text, village, with_sample }
+import ./helpers {
+  add, add_poblacions, as_said, ids_in, import_text, look_up, village, with_sample,
+}
 import ./lookup
 import ./main { play }
 
@@ -79,7 +81,7 @@ test "a misspelled lead-in is offered so that it's passed over too" with scenari
     )
     _ = add(editor, village("Poblacion", "Jaro", :leyte))
     for said in ["Zome 1 Poblacion", "Zone 1 Poblasyon"] {
-      expect did_they_mean(editor, said) is [offer] and listed_for(editor, offer).size == 2
+      expect did_they_mean(editor, said) is [offer] and look_up(editor, offer).places.size == 2
     }
   })
 }
@@ -99,9 +101,7 @@ table Part | written: Str {
 
 type Parts = List<Part> where 1 <= it.size <= 2
 
-fn spelled(parts: [Part]) -> Said {
-  Said.of(parts.map(part => part.written).join(" ")) else panic("each is short")
-}
+fn spelled(parts: [Part]) -> Text { parts.map(part => part.written).join(" ") }
 
 fn with_villages(names: [List<Part>]) -> TestClient {
   editor = signed_in("admin")
@@ -110,14 +110,8 @@ fn with_villages(names: [List<Part>]) -> TestClient {
   editor
 }
 
-fn listed_for(person: TestClient, said: Str) -> List<Text> {
-  lookup = person.send(Server.lookup.find(Said.of(Text(said)) else panic("each is short"), []))
-  lookup.places.map(place => copy place.id)
-}
-
 fn did_they_mean(person: TestClient, said: Str) -> List<Text> {
-  typed = Said.of(Text(said)) else panic("each is short")
-  person.send(Server.suggestions.respellings(typed)).map(it => copy it.name)
+  person.send(Server.suggestions.respellings(as_said(said))).map(it => copy it.name)
 }
 
 // What may come before and after the words that are misspelled.
@@ -147,12 +141,12 @@ test "what's offered for a misspelling finds all that the right spelling does" (
     slip = Slip.all[each(0..Slip.all.size)]
     names = namesakes.map(((before, after)) => if_any(before) + slip.right + if_any(after))
     editor = with_villages(names)
-    right = listed_for(editor, spelled(slip.right))
+    right = ids_in(look_up(editor, spelled(slip.right)))
     expect right.size == names.size
 
     offers = did_they_mean(editor, "{if has_lead_in { "Purok 3, " } else { "" }}{slip.typed}")
     expect not offers.is_empty()
-    for offer in offers { expect listed_for(editor, offer) == right }
+    for offer in offers { expect ids_in(look_up(editor, offer)) == right }
   })
 }
 
@@ -170,10 +164,10 @@ test "a whole name is never crowded out by one that finds fewer places" (
       + List.filled(3, [Part.cruz] + shared)
     editor = with_villages(names)
     suggested = editor.send(Server.suggestions.list("Cru"))
-    for it in suggested { expect listed_for(editor, it.name).size == it.places }
+    for it in suggested { expect look_up(editor, it.name).places.size == it.places }
     for name in Set.of(names.map(parts => spelled(parts))) {
       if suggested.any(it => spelling.key(it.name) == spelling.key(name)) { continue }
-      count = listed_for(editor, name).size
+      count = look_up(editor, name).places.size
       expect suggested.size == 8 and suggested.all(it => it.places >= count)
     }
   })
