@@ -1,6 +1,6 @@
 // What the tests of several features share. Their people come from account.tests and people.tests.
 import calls { Edit, Seen }
-import test_tabs { BrowserTab }
+import test_tabs { BrowserTab, css }
 import server/scenarios { TestClient }
 import ../share/asking { Answer, Detail }
 import ../share/entries { Entry, Name }
@@ -137,7 +137,15 @@ pub fn office_in(lookup: Lookup) -> Text? {
   if lookup.found?.payout is some(:at(given)) { Text(given.name) } else { none }
 }
 
+// ## The lookup's screen
+
 pub fn search(tab: BrowserTab, said: Str) {
   tab.type("What the sender said", said)
   tab.click("Search")
 }
+
+pub fn payout_on(tab: BrowserTab) -> Text { tab.texts(css(".payout h2")).join("") }
+pub fn cautions_on(tab: BrowserTab) -> List<Text> { tab.texts(css(".alert")) }
+
+// How many places were left at first, and after each answer.
+pub fn trail_on(tab: BrowserTab) -> List<Text> { tab.texts(css(".trail b")) }
