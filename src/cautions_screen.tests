@@ -23,6 +23,27 @@ test "a stray word is pointed out beside the only match" {
   })
 }
 
+test "a short form brings no caution, and nor does Municipality of" {
+  set_time_limit(2m)
+  play(() => {
+    (editor, north, south) = with_two_offices()
+    _ = add(editor, village("Mount Carmel", "Palo", :leyte, north))
+    _ = add(editor, village("President Roxas", "Jaro", :leyte, south))
+    _ = add(editor, village("General Luna II", "Dulag", :leyte, north))
+    cases = [
+      ("Mt. Carmel", "North"),
+      ("Sitio Pres. Roxas", "South"),
+      ("Purok 3, Bo. Gen. Luna 2, Municipality of Dulag", "North"),
+    ]
+
+    tab = editor.open_tab("/")
+    for (said, office) in cases {
+      search(tab, said)
+      expect payout_on(tab) == office and cautions_on(tab).is_empty()
+    }
+  })
+}
+
 // ## Lead-ins
 
 test "a lead-in before a village's full name brings no caution, and a stray word still does" {
@@ -83,6 +104,23 @@ test "a zone that was passed over brings a caution, unless a village's full name
   })
 }
 
+test "one caution quotes the least that had to be passed over, and another has the stray word" {
+  set_time_limit(2m)
+  play(() => {
+    (editor, north, _) = with_two_offices()
+    _ = add(editor, village("Zone 1 Poblacion", "Digos", :davao_del_sur, north))
+    tab = editor.open_tab("/")
+    for (zone, quoted) in [("Zone 1", "Purok 3"), ("Zone 2", "Purok 3, Zone 2")] {
+      search(tab, "Purok 3, {zone}, Poblacion, Cebu")
+      expect payout_on(tab) == "North"
+      expect cautions_on(tab) == [
+        "“{quoted}” was passed over, but may be part of the village's name. Read this place back to the sender.",
+        "The sender also said “cebu”, which isn't on this place's record.",
+      ]
+    }
+  })
+}
+
 // ## Waiting changes
 
 test "an answer on the screen follows what the editor and other clerks do" {
@@ -127,5 +165,24 @@ test "a caution names a place that was ruled out, while a correction would leave
     amend(carlo, id, entry => entry.landmark = "School")
     tab.reload()
     expect payout_on(tab) == "South" and cautions_on(tab).is_empty()
+  })
+}
+
+test "each place that may return is named by where it's recorded, in the order of a list" {
+  set_time_limit(2m)
+  play(() => {
+    (editor, north, _) = with_two_offices()
+    carlo = joined("carlo")
+    _ = add(editor, village("Pili", "Jaro", :leyte, north))
+    others = [Entry { name: "Pili", kind: :town, province: :cebu }, village("Pili", none, :bohol)]
+    for other in others {
+      amend(carlo, add(editor, other), entry => entry.province = :leyte)
+    }
+
+    tab = carlo.open_tab("/?said=Pili&answers=province:Leyte")
+    may_return = "was ruled out, but would remain if a waiting correction to it were approved."
+    expect payout_on(tab) == "North"
+    expect cautions_on(tab)
+      == ["Pili (town not known, Bohol) {may_return}", "Pili (a town in Cebu) {may_return}"]
   })
 }

@@ -4,7 +4,7 @@ import server/scenarios
 import ../share/entries { Name }
 import ./account { joined, signed_in }
 import ./file_helpers { Sheet }
-import ./helpers { add, close_office, village, with_sample }
+import ./helpers { add, close_office, village, with_sample, with_two_offices }
 import ./main { play }
 
 with scenarios, test_tabs
@@ -24,6 +24,24 @@ test "the directory is listed by name, and can be searched, sorted and paged" {
     expect tab.texts(css("tbody td:nth-child(3)")) == ["Tanauan", "Tacloban City"]
     tab.visit("/places?search=san+isidro&filter=province:isabela")
     expect names(tab) == ["Bagong Silang", "San Isidro"]
+  })
+}
+
+test "a blank sorts first, and a town doesn't count as having no town" {
+  play(() => {
+    (editor, north, south) = with_two_offices()
+    _ = add(editor, Entry { name: "Abuyog", kind: :town, province: :leyte, office_id: south })
+    _ = add(editor, village("Ipil", none, :cebu, north))
+    _ = add(editor, village("Luna", "Palo", none))
+    cases: List<(Str, List<Text>)> = [
+      ("sort=kind", ["Abuyog", "Ipil", "Luna"]),
+      ("sort=province", ["Luna", "Ipil", "Abuyog"]),
+      ("sort=office", ["Luna", "Ipil", "Abuyog"]),
+      ("filter=gaps:no_town", ["Ipil"]),
+      ("filter=gaps:no_province", ["Luna"]),
+    ]
+
+    for (query, expected) in cases { expect names(editor.open_tab("/places?{query}")) == expected }
   })
 }
 

@@ -1,9 +1,11 @@
-import test_tabs
+import test_tabs { css }
 import extra/data_table { Query }
 import server/scenarios
 import ./account { joined, signed_in }
-import ./file_helpers { Leyte, Sheet }
-import ./helpers { add, add_office, amend, close_office, import_text, look_up, with_sample }
+import ./file_helpers { Leyte, Sheet, has_nothing_to_change }
+import ./helpers {
+  add, add_office, amend, close_office, import_text, look_up, village, with_sample,
+}
 import ./main { play }
 import ./spreadsheet
 
@@ -57,6 +59,22 @@ test "no cell of a download runs as a formula" {
 
     expect Sheet.downloaded(editor).rows[1][1..]
       == ["'=A1", "village", "'+A1", "", "'=1+1", "'-A1", "'@A1", "'=B2", "yes"]
+  })
+}
+
+test "a nickname's quotes are doubled on its page, and left as they are in a download"
+    with test_tabs {
+  play(() => {
+    editor = signed_in("admin")
+    id = add(editor, Entry {
+      ..village("Luna", "Palo", :leyte),
+      nicknames: [`Luma "Uno"`, "Ibaba"],
+    })
+
+    expect editor.open_tab("/places/{id}").texts(css(".record dd")).has(`"Luma ""Uno"""; Ibaba`)
+    sheet = Sheet.downloaded(editor)
+    expect sheet.column("nicknames") == [`Luma "Uno"; Ibaba`]
+    expect has_nothing_to_change(sheet.preview(editor))
   })
 }
 

@@ -119,6 +119,12 @@ pub fn add_poblacions(editor: TestClient) {
   _ = import_text(editor, (["name,town,province"] + numbered + plain).join("\n"))
 }
 
+// Each is in another town of Leyte.
+pub fn add_lunas(editor: TestClient, count: Size) {
+  rows = List.filled_by(count, n => "Luna,Town {n},Leyte")
+  _ = import_text(editor, "name,town,province\n" + rows.join("\n"))
+}
+
 // ## Looking a place up
 
 pub fn look_up(person: TestClient, said: Str, answers: List<Answer> = []) -> Lookup {

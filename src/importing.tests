@@ -1,7 +1,8 @@
 import server/scenarios
 import ./account { joined, signed_in }
 import ./directory
-import ./helpers { add, add_office, entry_of, import_text, look_up }
+import ./file_helpers { Sheet }
+import ./helpers { add, add_office, entry_of, ids_in, import_text, look_up }
 import ./main { play }
 
 with scenarios
@@ -60,6 +61,34 @@ test "a file that has a mistake adds nothing, and says where it is" {
   })
 }
 
+test "an import has no blank or listed column, and no cell past its last, even an empty one" {
+  play(() => {
+    editor = signed_in("admin")
+    columns = "They are: name, kind, town, province, landmark, nicknames, old names, office."
+    heading = each("", "listed", "ref")
+    expect import_text(editor, "name,town,{heading}\nIpil,Palo") fails e
+      and e.message == "“{heading}” isn't a column. {columns}"
+    expect import_text(editor, "name,town\n{each("Ipil,Palo,", ",,")}") fails e
+      and e.message == "Row 2: It has more cells than there are columns."
+  })
+}
+
+test "an import is refused for its first mistake, even if it later stops being CSV" {
+  play(() => {
+    expect import_text(signed_in("admin"), "name,town\n,Palo\n\"Luna") fails e
+      and e.message == "Row 2: It has no name."
+  })
+}
+
+test "an imported cell keeps its apostrophe, and is blank if it has only spaces of any kind" {
+  play(() => {
+    editor = signed_in("admin")
+    _ = import_text(editor, "name,town,landmark,province\nIpil,Palo,'=1+1,\u{a0}")
+    expect entry_of(editor, ids_in(look_up(editor, "Ipil"))[0])
+      == Entry { name: "Ipil", town: "Palo", landmark: "'=1+1" }
+  })
+}
+
 test "a city in the province column is a mistake, and in the town column it's a town" {
   play(() => {
     editor = signed_in("admin")
@@ -89,6 +118,22 @@ test "a row with neither a kind nor a town is refused, and one with just a town 
     expect import_text(editor, start + "Luna,town,,Leyte") == Imported { added: 2 }
     expect look_up(editor, "Pili").found?.place.kind == :village
     expect look_up(editor, "Luna").found?.place.kind == :town
+  })
+}
+
+test "a barangay or sitio is a village, and a municipality or city is a town with no town" {
+  play(() => {
+    editor = signed_in("admin")
+    _ = import_text(editor, """
+      name,kind,town,province
+      Ipil,Barangay,Palo,Leyte
+      Luna,sitio,Palo,Leyte
+      Jaro,Municipality,,Leyte
+      Ormoc,city,Palo,Leyte
+      """)
+
+    expect Sheet.downloaded(editor).rows[1..].map(row => row[1..4].join("|"))
+      == ["Ipil|village|Palo", "Jaro|town|", "Luna|village|Palo", "Ormoc|town|"]
   })
 }
 

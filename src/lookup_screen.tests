@@ -2,9 +2,9 @@
 // These run in Chromium, which can be slow to start, so each has a longer time limit.
 import test_tabs { BrowserTab, css }
 import server/scenarios { wait }
-import ./account { joined }
+import ./account { joined, signed_in }
 import ./helpers {
-  add, add_poblacions, cautions_on, payout_on, search, trail_on, village, with_sample,
+  add, add_lunas, add_poblacions, cautions_on, payout_on, search, trail_on, village, with_sample,
   with_san_roques, with_two_offices,
 }
 import ./main { play }
@@ -111,6 +111,17 @@ test "a clerk asks another question, and types an answer that's on no record" {
     tab.type("Their answer", "tolosa")
     tab.press_in("Their answer", "enter")
     expect payout_on(tab) == "Tacloban" and cautions_on(tab).is_empty()
+  })
+}
+
+test "a question shows 24 choices, and says how many more can be found by typing" {
+  set_time_limit(2m)
+  play(() => {
+    editor = signed_in("admin")
+    add_lunas(editor, 30)
+    tab = editor.open_tab("/?said=Luna")
+    expect question(tab) == "Which town or city is it in?"
+    expect tab.count(css(".choices button")) == 24 and tab.is_visible("Type to find the other 6.")
   })
 }
 

@@ -4,7 +4,7 @@ import server/scenarios { becomes_true, wait }
 import ../share/entries { Entry }
 import ./account { joined, signed_in }
 import ./helpers {
-  add, add_office, amend, close_office, entry_of, listed, look_up, search, village,
+  add, add_lunas, add_office, amend, close_office, entry_of, listed, look_up, search, village,
 }
 import ./main { play }
 import ./review
@@ -82,6 +82,17 @@ test "the form warns of a look-alike until a detail tells them apart" {
     expect tab.has_text(css("form.card"), "That place is already in the directory.")
     tab.type("Town", "Dulag")
     expect tab.is_visible("These details tell it from all the others.")
+  })
+}
+
+test "the form counts all of a place's namesakes, and lists five that look like it" {
+  play(() => {
+    editor = signed_in("admin")
+    add_lunas(editor, 30)
+    tab = editor.open_tab("/places/new?name=Luna")
+    expect tab.texts(css(".namesakes")) == ["30 other places have this name."]
+    expect tab.is_visible("No question is sure to tell it from:")
+    expect tab.count(css(".look-alikes li")) == 5
   })
 }
 

@@ -1,4 +1,5 @@
 import server/scenarios
+import ./account { signed_in }
 import ./file_helpers {
   Leyte, Sheet, directory_with, has_nothing_to_change, mistakes_in, ref_in, said_by,
 }
@@ -36,6 +37,19 @@ test "a file doesn't change a place just to tidy what an earlier release saved" 
   db = directory_with(Entry { name: "Palo", kind: :town, town: "Jaro", nicknames: ["Uno", "Dos"] })
   cells = each(",Uno; Dos", ",Dos; Uno", "Dulag,Uno; Dos")
   expect plan(db, edits.read("ref,town,nicknames\n{ref_in(db)},{cells}"), []) == Plan { staying: 1 }
+}
+
+test "a file of corrections may have an empty last column, and a formula loses its apostrophe" {
+  play(() => {
+    editor = signed_in("admin")
+    _ = add(editor, village("Luna", "Palo", :leyte))
+    sheet = Sheet.downloaded(editor)
+    file = "{each("ref,town,", "ref,town")}\n{sheet.column("ref")[0]},Jaro,"
+    preview = editor.send(Server.spreadsheet.preview(file, []))
+    expect said_by(preview) == ["2: Town Palo > Jaro"] and preview.mistakes.is_empty()
+    expect said_by(sheet.setting(2, "landmark", "'=1+1").preview(editor))
+      == ["2: Landmark - > =1+1"]
+  })
 }
 
 test "a detail that the file and someone else have changed differently is a clash" {
