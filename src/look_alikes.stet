@@ -2,6 +2,7 @@
 import server/backend { User }
 import ../share/entries { Entry }
 import ../share/spelling
+import ./candidates
 import ./matching
 import ./narrowing
 import ./state { State }
@@ -23,12 +24,12 @@ pub fn namesakes(db: State, id: Str, entry: Entry) -> Namesakes {
   if not entry.is_listed { return Namesakes { count: 0, alike: [] } }
 
   key = spelling.key(entry.name)
-  others = matching.matches(db, key).filter((other_id, _) => other_id != id)
-  ours = matching.candidate(db, id, entry, key)
+  others = matching.entries_for(db, key).filter((other_id, _) => other_id != id)
+  ours = candidates.candidate(db, id, entry, key)
   var alike = List<Summary>()
   for other_id, other in others {
     if alike.size == max_shown { break }
-    if not narrowing.can_tell_apart(ours, matching.candidate(db, other_id, other, key)) {
+    if not narrowing.can_tell_apart(ours, candidates.candidate(db, other_id, other, key)) {
       alike.push(Summary(other_id, other))
     }
   }

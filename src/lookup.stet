@@ -8,10 +8,12 @@ import ../share/asking { Answer, Detail }
 import ../share/entries { Entry }
 import ../share/office { Office }
 import ../share/spelling
+import ./candidates
 import ./lead_ins
-import ./matching { Phrase }
+import ./matching
 import ./narrowing { Candidate, Clue, Question }
 import ./on_record { may_leave }
+import ./readings { Phrase, parse, readings_of }
 import ./remarks
 import ./review
 import ./state { State }
@@ -51,7 +53,7 @@ spec fn Lookup.ids(self) -> [Text] { @places.map(place => place.id) }
 spec fn Lookup.worst_case(self) -> Int { @questions.first()?.worst_case else @places.size }
 
 export query find(_: User, db: State, said: Said, answers: List<Answer>) -> Lookup {
-  spec searched = matching.readings(db, said).map(it => it.name_key)
+  spec searched = readings_of(db, said).map(it => it.name_key)
   claim fails == (answers.size > Detail.all.size)
 
   // It lists each place that has the name and that no answer rules out, once, and no other.
@@ -66,8 +68,7 @@ export query find(_: User, db: State, said: Said, answers: List<Answer>) -> Look
   // The harm would be to lose the place that the sender means, or to settle on another. That can't
   // happen if it has the words that they said, and each answer is true of it or meets a blank.
   claim every id: Text {
-    if succeeds
-        and on_record.may_be_meant(db, id, said, matching.parse(db, said).name_key, answers) {
+    if succeeds and on_record.may_be_meant(db, id, said, parse(db, said).name_key, answers) {
       result.ids().has(id) and (if result.found is some(one) { one.place.id == id })
     }
   }
@@ -75,8 +76,7 @@ export query find(_: User, db: State, said: Said, answers: List<Answer>) -> Look
   // A lead-in neither loses a place that the name after it finds, nor helps to rule one out.
   claim every split in lead_ins.splits(said) {
     every id: Text {
-      if succeeds
-          and on_record.remains(db, id, [matching.parse(db, split.rest).name_key], answers) {
+      if succeeds and on_record.remains(db, id, [parse(db, split.rest).name_key], answers) {
         result.ids().has(id)
       }
     }
@@ -86,13 +86,7 @@ export query find(_: User, db: State, said: Said, answers: List<Answer>) -> Look
   claim every split in lead_ins.splits(said) {
     every id: Text {
       if succeeds
-          and on_record.may_be_meant(
-            db,
-            id,
-            split.rest,
-            matching.parse(db, split.rest).name_key,
-            answers,
-          ) {
+          and on_record.may_be_meant(db, id, split.rest, parse(db, split.rest).name_key, answers) {
         result.ids().has(id) and (if result.found is some(one) { one.place.id == id })
       }
     }
@@ -132,10 +126,10 @@ export query find(_: User, db: State, said: Said, answers: List<Answer>) -> Look
   }
 
   if answers.size > Detail.all.size { fail calls.invalid("There aren't that many questions.") }
-  phrases = matching.readings(db, said)
+  phrases = readings_of(db, said)
   name_keys = phrases.map(phrase => copy phrase.name_key)
-  entries = matching.matches_of_any(db, name_keys)
-  matches = matching.candidates(db, entries, name_keys)
+  entries = matching.entries_for_any(db, name_keys)
+  matches = candidates.for_each(db, entries, name_keys)
   clues = answers.map(clue)
   left = narrowing.remaining(matches, clues)
   questions = narrowing.questions(left, clues)
@@ -240,7 +234,7 @@ fn found(
 
   // The last reading leaves out the most, so that a purok is never a stray word.
   phrase = finding.last() else panic("one of them found it")
-  as_read = matching.candidate(db, place.id, entry, phrase.name_key)
+  as_read = candidates.candidate(db, place.id, entry, phrase.name_key)
   name_keys = phrases.map(it => copy it.name_key)
   Found {
     place: Summary(place.id, entry),
@@ -292,7 +286,7 @@ fn would_remain(db: State, id: Str, after: Entry, clues: [Clue], name_keys: [Tex
   // allow(lost-edit): this is a dry run
   others.places.remove(id)
   name_keys.any(key => is_match(after, key))
-    and not narrowing.remaining([matching.candidate_for_any(others, id, after, name_keys)], clues)
+    and not narrowing.remaining([candidates.candidate_for_any(others, id, after, name_keys)], clues)
       .is_empty()
 }
 

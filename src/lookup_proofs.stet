@@ -10,7 +10,7 @@ proof fn leaves_the_right_places(
   clues: [Clue],
   left: [Candidate],
 ) {
-  require every place in matches { matching.is_faithful(db, place, name_keys) }
+  require every place in matches { candidates.is_faithful(db, place, name_keys) }
   require every id: Text {
     matches.map(it => it.id).has(id) == on_record.remains(db, id, name_keys, [])
   }
@@ -32,7 +32,7 @@ proof fn leaves_the_right_places(
 }
 
 proof fn counts_agree(db: State, name_keys: [Text], left: [Candidate], ids: [Text]) {
-  require every place in left { matching.is_faithful(db, place, name_keys) }
+  require every place in left { candidates.is_faithful(db, place, name_keys) }
   require is_permutation(ids, left.map(it => it.id))
   claim every detail: Detail {
     every count: Int {
@@ -93,7 +93,7 @@ pub fn lead_ins_lose_no_place(
   alone = find(user, db, rest, answers) catch _ { return proof_only(true) }
   after_lead_ins = find(user, db, said, answers) catch _ { return proof_only(false) }
 
-  (fewer, all) = (matching.readings(db, rest), matching.readings(db, said))
+  (fewer, all) = (readings_of(db, rest), readings_of(db, said))
   inner = lead_ins.splits(rest)
   prove every split in inner { splits.any(it => it.rest == split.rest) }
   prove every phrase in fewer { all.any(it => it.name_key == phrase.name_key) }

@@ -1,10 +1,11 @@
+import ../share/entries { Entry, Name }
 import ./helpers { as_name }
 import ./records { Place }
 
 fn is_found(entry: Entry, said: Str) -> Bool {
   var db = State {}
   db.places.insert("meant", Place { entry, change_id: "" })
-  matches(db, parse(db, said).name_key).has("meant")
+  matching.entries_for(db, parse(db, said).name_key).has("meant")
 }
 
 test "a place is found by any of its names, whatever is in them" (name: Name) {
@@ -88,7 +89,7 @@ type Bits = List<Bit> where it.size <= 5
 fn text_of(bits: [Bit]) -> Text { bits.map(bit => bit.written).join("") }
 
 fn found_by(db: State, said: Str) -> List<Text> {
-  matches_of_any(db, readings(db, said).map(it => copy it.name_key)).keys()
+  matching.entries_for_any(db, readings_of(db, said).map(it => copy it.name_key)).keys()
 }
 
 test "a lead-in before any text loses no place that the text alone finds" (

@@ -1,0 +1,108 @@
+// The ways to read what a sender said: where the name starts, and where it ends.
+import ../share/spelling { Word }
+import ./lead_ins
+import ./matching
+import ./state { State }
+
+// What a sender said, as the key of a name and then any other words, such as a province.
+// `lead_in` is what was passed over to reach the name, which may include a purok or a zone.
+pub data Phrase {
+  name_key: Text,
+  extra_words: List<Word> = [],
+  lead_in: Text? = none,
+  is_after_zone: Bool = false,
+}
+
+// All that was said, and then what follows each lead-in. A lookup lists what any of these finds,
+// since the Zone 1 of "Zone 1, Palo" may be the very village that the sender means.
+pub fn readings_of(db: State, said: Str) -> List<Phrase> {
+  claim every phrase in result {
+    phrase.name_key == parse(db, said).name_key
+      or (any split in lead_ins.splits(said) { phrase.name_key == parse(db, split.rest).name_key })
+  }
+
+  claim result.size > 0 and result[0].name_key == parse(db, said).name_key
+  claim every split in lead_ins.splits(said) {
+    any phrase in result { phrase.name_key == parse(db, split.rest).name_key }
+  }
+
+  // No place that has all of the words after a lead-in is hidden by a shorter name.
+  claim every split in lead_ins.splits(said) {
+    every id: Text {
+      if db.places.row(id) is some(place) and place.entry.has_words(spelling.words_of(split.rest)) {
+        place.entry.is_found_by(parse(db, split.rest).name_key)
+      }
+    }
+  }
+
+  [parse(db, said)] + lead_ins.splits(said)
+    .map(it => Phrase { ..parse(db, it.rest), lead_in: it.lead_in, is_after_zone: it.has_zone })
+}
+
+// A comma ends the name, if what comes before it is one, and that hides no place. Otherwise words
+// are only split off if no name has them all, and what comes before them is a place's whole name.
+pub fn parse(db: State, said: Str) -> Phrase {
+  spec typed = spelling.words_of(said)
+
+  // The harm would be that a shorter name hides a place that has all of the words.
+  claim every id: Text {
+    if db.places.row(id) is some(place) and place.entry.has_words(typed) {
+      place.entry.is_found_by(result.name_key)
+    }
+  }
+
+  // It searches for all that was said, or what's before a comma, or failing those, the first words.
+  claim result.name_key == spelling.key_of(said)
+    or (at_comma(said) is (name, some(_)) and result.name_key == spelling.key_of(name))
+    or ((any end in 1..typed.size { result.name_key == typed[..end].join("") })
+      and not matching.is_any_found(db, spelling.key_of(said)))
+
+  words = spelling.words(said)
+  whole = Phrase { name_key: words.join("") }
+  if words.size > 0 {
+    proof first_words_find(db, typed, words.size)
+  }
+
+  if at_comma(said) is (name, some(rest)) and matching.finds_any(db, spelling.key(name)) {
+    // A word such as Barrio only counts if it stands alone, and then it isn't one of `words`.
+    name_words = spelling.words(name)
+    is_first = name_words.size > 0 and words.starts_with(name_words)
+    if not is_first and matching.finds_any(db, whole.name_key) {
+      return Phrase { ..whole, extra_words: spelling.marked_words(name) }
+    }
+
+    if is_first {
+      proof first_words_find(db, typed, name_words.size)
+    }
+
+    return Phrase { name_key: name_words.join(""), extra_words: spelling.marked_words(rest) }
+  }
+
+  if matching.finds_any(db, whole.name_key) { return whole }
+  for end in reverse 1..words.size {
+    name_key = words[..end].join("")
+    if matching.is_a_whole_name(db, name_key) {
+      return Phrase { name_key, extra_words: spelling.marked_words(said)[end..] }
+    }
+  }
+
+  whole
+}
+
+// One at the very start doesn't count, so that a text reads the same alone as after a lead-in.
+fn at_comma(said: Str) -> (Str, Str?) { lead_ins.after_separators(said).cut(',') }
+
+proof fn first_words_find(db: State, typed: [Text], count: Int) {
+  require 0 < count <= typed.size
+  claim every id: Text {
+    if db.places.row(id) is some(place) and place.entry.has_words(typed) {
+      place.entry.is_found_by(typed[..count].join(""))
+    }
+  }
+
+  prove every name: Text {
+    if spelling.has_words(name, typed) { spelling.has_run(name, typed[..count].join("")) }
+  } by {
+    spelling.first_words_find(name, typed, count)
+  }
+}
