@@ -162,6 +162,48 @@ fn runs(all: [Text]) -> List<Text> {
   keys
 }
 
+// Whether the key is one of those that find this name. It doesn't list them, since a long name has
+// hundreds, and every lookup asks this of every waiting change.
+pub fn finds(wanted: Str, text: Str) -> Bool {
+  claim result == has_run(text, wanted)
+
+  marked = marked_words(text)
+  is_a_run(texts(marked), wanted) or is_a_run(without_initials(marked), wanted)
+}
+
+fn is_a_run(all: [Text], wanted: Str) -> Bool {
+  claim result == is_run_of(all, wanted)
+
+  for start in 0..all.size {
+    if is_a_run_from(all, start, wanted) { return true }
+  }
+
+  false
+}
+
+fn is_a_run_from(all: [Text], start: Int, wanted: Str) -> Bool {
+  require 0 <= start < all.size
+  claim result == has_run_from(all, start, all.size, wanted)
+
+  var run = ""
+  for last in start..all.size {
+    invariant run == all[start..last].join("") and not has_run_from(all, start, last, wanted)
+
+    run.add(all[last])
+    if run == wanted { return true }
+    if not wanted.starts_with(run) {
+      prove every later in last..all.size {
+        all[start..later + 1].join("")
+          == all[start..last + 1].join("") + all[last + 1..later + 1].join("")
+      }
+
+      return false
+    }
+  }
+
+  false
+}
+
 // Claims use these in place of `words` and `key`, which a proof doesn't know to return. So they
 // hold however a text is split into words, and that's left to the tests.
 pub spec fn words_of(text: Str) -> [Text] { words_if_any(text) else [] }

@@ -144,7 +144,7 @@ fn split(names: [Name], name_key: Str) -> (List<Name>, List<Name>) {
     result.1.has(name) == (names.has(name) and not spelling.has_run(name, name_key))
   }
 
-  matched = names.filter(name => spelling.keys_in(name).has(name_key))
+  matched = names.filter(name => spelling.finds(name_key, name))
   others = names.filter(name => not matched.has(name))
   (matched, others)
 }

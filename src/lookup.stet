@@ -184,7 +184,8 @@ fn mentioned(
     for answer in remarks.mentioned(questions, phrase.extra_words) {
       key = spelling.key(answer.value else panic("each is a choice"))
       is_true_of_one = left.any(
-        place => place.has(answer.detail, key) and is_match(matches[place.id], phrase.name_key)
+        place => place.has(answer.detail, key)
+          and matching.finds(phrase.name_key, matches[place.id])
       )
 
       if is_true_of_one { offered.add(answer) }
@@ -230,7 +231,7 @@ fn found(
   phrases: [Phrase],
 ) -> Found {
   entry = matches[place.id]
-  finding = phrases.filter(it => is_match(entry, it.name_key))
+  finding = phrases.filter(it => matching.finds(it.name_key, entry))
 
   // The last reading leaves out the most, so that a purok is never a stray word.
   phrase = finding.last() else panic("one of them found it")
@@ -285,18 +286,9 @@ fn would_remain(db: State, id: Str, after: Entry, clues: [Clue], name_keys: [Tex
 
   // allow(lost-edit): this is a dry run
   others.places.remove(id)
-  name_keys.any(key => is_match(after, key))
+  name_keys.any(key => matching.finds(key, after))
     and not narrowing.remaining([candidates.candidate_for_any(others, id, after, name_keys)], clues)
       .is_empty()
-}
-
-// Every lookup asks this of every waiting change, and a long name has hundreds of keys. Each is
-// part of a whole one, which is much quicker to look in.
-fn is_match(entry: Entry, name_key: Str) -> Bool {
-  entry.is_listed and entry.all_names().any(name => {
-    spelling.whole_keys(name).any(key => key.contains(name_key))
-      and spelling.keys_in(name).has(name_key)
-  })
 }
 
 fn payout(db: State, entry: Entry) -> Payout {
@@ -312,6 +304,6 @@ fn waiting_namesakes(db: State, matches: Map<Text, Entry>, name_keys: [Text]) ->
     place_id = change.proposal.place_id
     if matches.has(place_id) { return false }
     after = review.outcome_of(change.proposal, db.places.get(place_id)?.entry)
-    name_keys.any(key => is_match(after, key))
+    name_keys.any(key => matching.finds(key, after))
   })
 }

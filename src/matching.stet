@@ -3,6 +3,12 @@ import ../share/entries { Entry }
 import ../share/spelling
 import ./state { State }
 
+pub fn finds(name_key: Str, entry: Entry) -> Bool {
+  claim result == entry.is_found_by(name_key)
+
+  entry.is_listed and entry.all_names().any(name => spelling.finds(name_key, name))
+}
+
 pub spec fn is_any_found(db: State, key: [u8]) -> Bool {
   any id: Text {
     db.places.row(id) is some(place) and place.entry.is_found_by(key)
