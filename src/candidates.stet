@@ -5,17 +5,18 @@ import ../share/entries { Entry, Name }
 import ../share/spelling
 import ./narrowing { Candidate, Clue, Fact }
 import ./on_record
+import ./readings { Reading, keys_of }
 import ./state { State }
 
-pub fn for_each(db: State, entries: Map<Text, Entry>, name_keys: [Text]) -> List<Candidate> {
+pub fn for_each(db: State, entries: Map<Text, Entry>, readings: [Reading]) -> List<Candidate> {
   proved require every id, entry in entries {
-    db.places.row(id)?.entry == entry and (any key in name_keys { entry.is_found_by(key) })
+    db.places.row(id)?.entry == entry and (any key in keys_of(readings) { entry.is_found_by(key) })
   }
 
   claim result.map(it => it.id) == entries.entry_list().map(it => it.key)
-  claim every place in result { is_faithful(db, place, name_keys) }
+  claim every place in result { is_faithful(db, place, keys_of(readings)) }
 
-  entries.map((id, entry) => candidate_for_any(db, id, entry, name_keys))
+  entries.map((id, entry) => candidate_for_any(db, id, entry, readings))
 }
 
 // Whether an answer rules the candidate out just when it should rule out the saved place.
@@ -33,28 +34,29 @@ spec fn is_ruled_out_as(place: Candidate, db: State, entry: Entry, name_keys: [T
   }
 }
 
-// Which of its names are full names depends on the key. So if several find it, an answer may fit
-// by any of them.
-pub fn candidate_for_any(db: State, id: Str, entry: Entry, name_keys: [Text]) -> Candidate {
-  claim if (any name_key in name_keys { entry.is_found_by(name_key) }) {
-    is_ruled_out_as(result, db, entry, name_keys)
+// Which of its names are full names depends on the reading. So if several find it, an answer may
+// fit by any of them.
+pub fn candidate_for_any(db: State, id: Str, entry: Entry, readings: [Reading]) -> Candidate {
+  claim if (any name_key in keys_of(readings) { entry.is_found_by(name_key) }) {
+    is_ruled_out_as(result, db, entry, keys_of(readings))
   }
 
   claim result.id == id
 
-  var place = candidate(db, id, entry, name_keys[0])
-  for at in 1..name_keys.size {
+  var place = candidate(db, id, entry, readings[0].name_key)
+  for at in 1..readings.size {
     invariant place.id == id
     invariant if entry.is_listed {
-      place.is_blank(:full_name) != (any done in name_keys[..at] { entry.is_found_by(done) })
+      place.is_blank(:full_name)
+        != (any done in keys_of(readings)[..at] { entry.is_found_by(done) })
     }
 
     invariant if entry.is_listed and not place.is_blank(:full_name) {
-      is_ruled_out_as(place, db, entry, name_keys[..at])
+      is_ruled_out_as(place, db, entry, keys_of(readings)[..at])
     }
 
-    other = candidate(db, id, entry, name_keys[at])
-    if other.is_blank(:full_name) { continue }  // This key finds none of its names.
+    other = candidate(db, id, entry, readings[at].name_key)
+    if other.is_blank(:full_name) { continue }  // This reading finds none of its names.
     place = if place.is_blank(:full_name) { other } else { narrowing.either(place, other) }
   }
 

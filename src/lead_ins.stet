@@ -2,8 +2,11 @@
 import unicode
 import ../share/spelling
 
-// `lead_in` is as it was typed, without the separators around it. A purok counts as a zone.
-pub data Split { lead_in: Text, has_zone: Bool, rest: Text }
+// One or several in a row, as they were typed but without the separators around them. A purok
+// counts as a zone.
+pub data LeadIn { text: Text, has_zone: Bool }
+
+pub data Split { lead_in: LeadIn, rest: Text }
 
 // Each way to read the text as some lead-ins and then a name, with the fewest first. There are two
 // for "taga Zone 1, Palo", since Zone 1 may be the name.
@@ -19,8 +22,10 @@ pub fn splits(said: Str) -> List<Split> {
 
   // allow(may-not-terminate): each call takes off a lead-in, and a search has 200 characters
   later = splits(first.rest).map(it => Split {
-    lead_in: "{passed}{it.lead_in}",
-    has_zone: first.has_zone or it.has_zone,
+    lead_in: LeadIn {
+      text: "{passed}{it.lead_in.text}",
+      has_zone: first.lead_in.has_zone or it.lead_in.has_zone,
+    },
     rest: it.rest,
   })
 
@@ -31,8 +36,8 @@ fn first_split(text: Str) -> Split? {
   after_zone = after_purok(text)
   rest = after_zone else try after_taga(text)
   if spelling.words(rest).is_empty() { return none }
-  lead_in = text[..text.size - rest.size]
-  Split { lead_in, has_zone: after_zone is not none, rest: after_separators(rest) }
+  lead_in = LeadIn { text: text[..text.size - rest.size], has_zone: after_zone is not none }
+  Split { lead_in, rest: after_separators(rest) }
 }
 
 fn after_taga(text: Str) -> Str? {

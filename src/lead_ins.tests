@@ -1,5 +1,5 @@
 fn shown(said: Str) -> Text {
-  splits(said).map(it => "{it.lead_in}|{it.rest}").join(" or ")
+  splits(said).map(it => "{it.lead_in.text}|{it.rest}").join(" or ")
 }
 
 test shown {
@@ -48,5 +48,6 @@ test "any lead-in is quoted as it was typed, and leaves just what follows it" (
   lead_in = each("TAGA", "{purok}", "taga{gaps.1.written}{purok}")
   rest = "x{name}"
   said = "{each("", gaps.1.written)}{lead_in}{gaps.2.written}{rest}"
-  expect splits(said).last() == Split { lead_in, has_zone: lead_in != "TAGA", rest }
+  expect splits(said).last()
+    == Split { lead_in: LeadIn { text: lead_in, has_zone: lead_in != "TAGA" }, rest }
 }

@@ -13,7 +13,7 @@ import ./lead_ins
 import ./matching
 import ./narrowing { Candidate, Clue, Question }
 import ./on_record { may_leave }
-import ./readings { Phrase, parse, readings_of }
+import ./readings { Reading, entries_found_by, keys_of, parse, readings_of }
 import ./remarks
 import ./review
 import ./state { State }
@@ -53,7 +53,7 @@ spec fn Lookup.ids(self) -> [Text] { @places.map(place => place.id) }
 spec fn Lookup.worst_case(self) -> Int { @questions.first()?.worst_case else @places.size }
 
 export query find(_: User, db: State, said: Said, answers: List<Answer>) -> Lookup {
-  spec searched = readings_of(db, said).map(it => it.name_key)
+  spec searched = keys_of(readings_of(db, said))
   claim fails == (answers.size > Detail.all.size)
 
   // It lists each place that has the name and that no answer rules out, once, and no other.
@@ -126,14 +126,14 @@ export query find(_: User, db: State, said: Said, answers: List<Answer>) -> Look
   }
 
   if answers.size > Detail.all.size { fail calls.invalid("There aren't that many questions.") }
-  phrases = readings_of(db, said)
-  name_keys = phrases.map(phrase => copy phrase.name_key)
-  entries = matching.entries_for_any(db, name_keys)
-  matches = candidates.for_each(db, entries, name_keys)
+  readings = readings_of(db, said)
+  entries = entries_found_by(db, readings)
+  matches = candidates.for_each(db, entries, readings)
   clues = answers.map(clue)
   left = narrowing.remaining(matches, clues)
   questions = narrowing.questions(left, clues)
   places = listing(left, entries)
+  spec name_keys = keys_of(readings)
   proof leaves_the_right_places(db, name_keys, matches, answers, clues, left)
   proof more_keys_lose_no_place(db, name_keys, answers)
   proof counts_agree(db, name_keys, left, places.map(place => place.id))
@@ -144,31 +144,31 @@ export query find(_: User, db: State, said: Said, answers: List<Answer>) -> Look
 
   Lookup {
     said,
-    passed_over: passed_over(db, phrases),
+    passed_over: passed_over(db, readings),
     matched: matches.size,
     steps: List.filled_by(answers.size, i => Step {
       answer: answers[i],
       left: narrowing.remaining(matches, clues[..i + 1]).size,
     }),
     places,
-    mentioned: mentioned(questions, left, entries, phrases),
+    mentioned: mentioned(questions, left, entries, readings),
     questions,
-    waiting_namesakes: waiting_namesakes(db, entries, name_keys),
-    found: if left is [only] { found(db, only, entries, answers, phrases) } else { none },
+    waiting_namesakes: waiting_namesakes(db, entries, readings),
+    found: if left is [only] { found(db, only, entries, readings, answers, clues) } else { none },
   }
 }
 
 // The lead-in of the last reading that adds a match, or else of the last of all. So there's none if
 // "Zone 1 Poblacion" finds only the place of that name.
-fn passed_over(db: State, phrases: [Phrase]) -> Text? {
-  var seen = Set<Text>(), lead_in = phrases.last()?.lead_in
-  for phrase in phrases {
-    for id in db.places.all_with_key(it => it.name, phrase.name_key).keys() {
-      if seen.add(id) { lead_in = phrase.lead_in }
+fn passed_over(db: State, readings: [Reading]) -> Text? {
+  var seen = Set<Text>(), lead_in = readings.last()?.lead_in
+  for reading in readings {
+    for id in db.places.all_with_key(it => it.name, reading.name_key).keys() {
+      if seen.add(id) { lead_in = reading.lead_in }
     }
   }
 
-  lead_in
+  lead_in?.text
 }
 
 // The words after a name are only about the places that have it. So in "Zone 1, Palo", Palo may be
@@ -176,17 +176,15 @@ fn passed_over(db: State, phrases: [Phrase]) -> Text? {
 fn mentioned(
   questions: [Question],
   left: [Candidate],
-  matches: Map<Text, Entry>,
-  phrases: [Phrase],
+  entries: Map<Text, Entry>,
+  readings: [Reading],
 ) -> List<Answer> {
   var offered = Set<Answer>()
-  for phrase in phrases {
-    for answer in remarks.mentioned(questions, phrase.extra_words) {
+  for reading in readings {
+    for answer in remarks.mentioned(questions, reading.extra_words) {
       key = spelling.key(answer.value else panic("each is a choice"))
-      is_true_of_one = left.any(
-        place => place.has(answer.detail, key)
-          and matching.finds(phrase.name_key, matches[place.id])
-      )
+      is_true_of_one =
+        left.any(place => place.has(answer.detail, key) and reading.finds(entries[place.id]))
 
       if is_true_of_one { offered.add(answer) }
     }
@@ -226,68 +224,69 @@ fn listing(left: [Candidate], entries: Map<Text, Entry>) -> List<Summary> {
 fn found(
   db: State,
   place: Candidate,
-  matches: Map<Text, Entry>,
+  entries: Map<Text, Entry>,
+  readings: [Reading],
   answers: [Answer],
-  phrases: [Phrase],
+  clues: [Clue],
 ) -> Found {
-  entry = matches[place.id]
-  finding = phrases.filter(it => matching.finds(it.name_key, entry))
+  entry = entries[place.id]
+  finding = readings.filter(it => it.finds(entry))
 
   // The last reading leaves out the most, so that a purok is never a stray word.
-  phrase = finding.last() else panic("one of them found it")
-  as_read = candidates.candidate(db, place.id, entry, phrase.name_key)
-  name_keys = phrases.map(it => copy it.name_key)
+  reading = finding.last() else panic("one of them found it")
+  as_read = candidates.candidate(db, place.id, entry, reading.name_key)
   Found {
     place: Summary(place.id, entry),
     payout: payout(db, entry),
     unchecked: answers.filter(answer => answer.value is not none and place.is_blank(answer.detail)),
-    stray_words: remarks.stray_words(as_read, entry, phrase.name_key, phrase.extra_words),
+    stray_words: remarks.stray_words(as_read, entry, reading.name_key, reading.extra_words),
     doubtful_lead_in: doubtful_lead_in(entry, finding),
     has_waiting_change: db.changes
       .all_with_key(it => it.place, place.id)
       .values()
       .any(change => change.outcome is :waiting),
-    may_return: may_return(db, matches, place.id, answers.map(clue), name_keys),
+    may_return: may_return(db, entries, place.id, readings, clues),
   }
 }
 
 // A sender who says "Zone 4, Palo" may mean a village called Zone 4 that isn't listed. `finding`
 // has the readings that found the place, of which the first passed over the least.
-fn doubtful_lead_in(entry: Entry, finding: [Phrase]) -> Text? {
+fn doubtful_lead_in(entry: Entry, finding: [Reading]) -> Text? {
+  lead_in = try finding[0].lead_in
   is_village_in_full =
     entry.kind is :village and finding.any(it => matching.is_named_in_full(entry, it.name_key))
-  if finding[0].is_after_zone and not is_village_in_full { finding[0].lead_in } else { none }
+  if lead_in.has_zone and not is_village_in_full { lead_in.text } else { none }
 }
 
 // The matches, other than the one that's left, that would remain if one of their waiting
 // corrections were approved. Each is given as it's recorded now.
 fn may_return(
   db: State,
-  matches: Map<Text, Entry>,
+  entries: Map<Text, Entry>,
   left_id: Str,
+  readings: [Reading],
   clues: [Clue],
-  name_keys: [Text],
 ) -> List<Summary> {
   var places = Map<Text, Summary>()
   for change in db.changes.all_by(it => it.waiting).values() {
     id = change.proposal.place_id
-    entry = matches.get(id) else continue
+    entry = entries.get(id) else continue
     if id == left_id or places.has(id) { continue }
     after = review.outcome_of(change.proposal, entry)
-    if would_remain(db, id, after, clues, name_keys) { places[id] = Summary(id, entry) }
+    if would_remain(db, id, after, readings, clues) { places[id] = Summary(id, entry) }
   }
 
   summaries.in_order(places.values())
 }
 
-fn would_remain(db: State, id: Str, after: Entry, clues: [Clue], name_keys: [Text]) -> Bool {
+fn would_remain(db: State, id: Str, after: Entry, readings: [Reading], clues: [Clue]) -> Bool {
   // A town that's corrected to a village mustn't be taken for its own town.
   var others = copy db
 
   // allow(lost-edit): this is a dry run
   others.places.remove(id)
-  name_keys.any(key => matching.finds(key, after))
-    and not narrowing.remaining([candidates.candidate_for_any(others, id, after, name_keys)], clues)
+  readings.any(it => it.finds(after))
+    and not narrowing.remaining([candidates.candidate_for_any(others, id, after, readings)], clues)
       .is_empty()
 }
 
@@ -299,11 +298,11 @@ fn payout(db: State, entry: Entry) -> Payout {
   if nearest.is_open { :at(nearest) } else { :closed(nearest.name) }
 }
 
-fn waiting_namesakes(db: State, matches: Map<Text, Entry>, name_keys: [Text]) -> Int {
+fn waiting_namesakes(db: State, entries: Map<Text, Entry>, readings: [Reading]) -> Int {
   db.changes.all_by(it => it.waiting).values().count(change => {
     place_id = change.proposal.place_id
-    if matches.has(place_id) { return false }
+    if entries.has(place_id) { return false }
     after = review.outcome_of(change.proposal, db.places.get(place_id)?.entry)
-    name_keys.any(key => matching.finds(key, after))
+    readings.any(it => it.finds(after))
   })
 }

@@ -96,12 +96,7 @@ pub fn lead_ins_lose_no_place(
   (fewer, all) = (readings_of(db, rest), readings_of(db, said))
   inner = lead_ins.splits(rest)
   prove every split in inner { splits.any(it => it.rest == split.rest) }
-  prove every phrase in fewer { all.any(it => it.name_key == phrase.name_key) }
-  proof fewer_keys_leave_no_more(
-    db,
-    fewer.map(it => it.name_key),
-    all.map(it => it.name_key),
-    answers,
-  )
+  prove every reading in fewer { all.any(it => it.name_key == reading.name_key) }
+  proof fewer_keys_leave_no_more(db, keys_of(fewer), keys_of(all), answers)
   proof_only(every id in alone.ids() { after_lead_ins.ids().has(id) })
 }

@@ -3,12 +3,6 @@ import ../share/entries { Entry }
 import ../share/spelling
 import ./state { State }
 
-pub fn finds(name_key: Str, entry: Entry) -> Bool {
-  claim result == entry.is_found_by(name_key)
-
-  entry.is_listed and entry.all_names().any(name => spelling.finds(name_key, name))
-}
-
 pub spec fn is_any_found(db: State, key: [u8]) -> Bool {
   any id: Text {
     db.places.row(id) is some(place) and place.entry.is_found_by(key)
@@ -28,27 +22,6 @@ pub fn is_a_whole_name(db: State, key: Str) -> Bool {
 // Whether the key is all of one of its names, with or without the middle initials.
 pub fn is_named_in_full(entry: Entry, key: Str) -> Bool {
   entry.all_names().any(name => spelling.whole_keys(name).has(key))
-}
-
-// The listed places that any of these keys finds, by id.
-pub fn entries_for_any(db: State, name_keys: [Text]) -> Map<Text, Entry> {
-  claim every id, entry in result {
-    db.places.row(id)?.entry == entry and (any key in name_keys { entry.is_found_by(key) })
-  }
-
-  claim every id: Text {
-    if db.places.row(id) is some(place)
-        and (any key in name_keys { place.entry.is_found_by(key) }) {
-      result.has(id)
-    }
-  }
-
-  var found = Map<Text, Entry>()
-  for key in name_keys {
-    for id, entry in entries_for(db, key) { found[id] = entry }
-  }
-
-  found
 }
 
 // The listed places that a key finds, by id.

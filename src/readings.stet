@@ -1,29 +1,32 @@
 // The ways to read what a sender said: where the name starts, and where it ends.
+import ../share/entries { Entry }
 import ../share/spelling { Word }
-import ./lead_ins
+import ./lead_ins { LeadIn }
 import ./matching
 import ./state { State }
 
-// What a sender said, as the key of a name and then any other words, such as a province.
-// `lead_in` is what was passed over to reach the name, which may include a purok or a zone.
-pub data Phrase {
-  name_key: Text,
-  extra_words: List<Word> = [],
-  lead_in: Text? = none,
-  is_after_zone: Bool = false,
+// What was said, as the lead-in that's passed over, the key of a name, and then any other words,
+// such as a province.
+pub data Reading { lead_in: LeadIn? = none, name_key: Text, extra_words: List<Word> = [] }
+
+pub fn Reading.finds(self, entry: Entry) -> Bool {
+  entry.is_listed and entry.all_names().any(name => spelling.finds(@name_key, name))
 }
+
+// The claims only need to know which names were searched for.
+pub spec fn keys_of(readings: [Reading]) -> [Text] { readings.map(it => it.name_key) }
 
 // All that was said, and then what follows each lead-in. A lookup lists what any of these finds,
 // since the Zone 1 of "Zone 1, Palo" may be the very village that the sender means.
-pub fn readings_of(db: State, said: Str) -> List<Phrase> {
-  claim every phrase in result {
-    phrase.name_key == parse(db, said).name_key
-      or (any split in lead_ins.splits(said) { phrase.name_key == parse(db, split.rest).name_key })
+pub fn readings_of(db: State, said: Str) -> List<Reading> {
+  claim every reading in result {
+    reading.name_key == parse(db, said).name_key
+      or (any split in lead_ins.splits(said) { reading.name_key == parse(db, split.rest).name_key })
   }
 
   claim result.size > 0 and result[0].name_key == parse(db, said).name_key
   claim every split in lead_ins.splits(said) {
-    any phrase in result { phrase.name_key == parse(db, split.rest).name_key }
+    any reading in result { reading.name_key == parse(db, split.rest).name_key }
   }
 
   // No place that has all of the words after a lead-in is hidden by a shorter name.
@@ -35,13 +38,13 @@ pub fn readings_of(db: State, said: Str) -> List<Phrase> {
     }
   }
 
-  [parse(db, said)] + lead_ins.splits(said)
-    .map(it => Phrase { ..parse(db, it.rest), lead_in: it.lead_in, is_after_zone: it.has_zone })
+  [parse(db, said)]
+    + lead_ins.splits(said).map(it => Reading { ..parse(db, it.rest), lead_in: it.lead_in })
 }
 
 // A comma ends the name, if what comes before it is one, and that hides no place. Otherwise words
 // are only split off if no name has them all, and what comes before them is a place's whole name.
-pub fn parse(db: State, said: Str) -> Phrase {
+pub fn parse(db: State, said: Str) -> Reading {
   spec typed = spelling.words_of(said)
 
   // The harm would be that a shorter name hides a place that has all of the words.
@@ -58,7 +61,7 @@ pub fn parse(db: State, said: Str) -> Phrase {
       and not matching.is_any_found(db, spelling.key_of(said)))
 
   words = spelling.words(said)
-  whole = Phrase { name_key: words.join("") }
+  whole = Reading { name_key: words.join("") }
   if words.size > 0 {
     proof first_words_find(db, typed, words.size)
   }
@@ -68,21 +71,21 @@ pub fn parse(db: State, said: Str) -> Phrase {
     name_words = spelling.words(name)
     is_first = name_words.size > 0 and words.starts_with(name_words)
     if not is_first and matching.finds_any(db, whole.name_key) {
-      return Phrase { ..whole, extra_words: spelling.marked_words(name) }
+      return Reading { ..whole, extra_words: spelling.marked_words(name) }
     }
 
     if is_first {
       proof first_words_find(db, typed, name_words.size)
     }
 
-    return Phrase { name_key: name_words.join(""), extra_words: spelling.marked_words(rest) }
+    return Reading { name_key: name_words.join(""), extra_words: spelling.marked_words(rest) }
   }
 
   if matching.finds_any(db, whole.name_key) { return whole }
   for end in reverse 1..words.size {
     name_key = words[..end].join("")
     if matching.is_a_whole_name(db, name_key) {
-      return Phrase { name_key, extra_words: spelling.marked_words(said)[end..] }
+      return Reading { name_key, extra_words: spelling.marked_words(said)[end..] }
     }
   }
 
@@ -105,4 +108,25 @@ proof fn first_words_find(db: State, typed: [Text], count: Int) {
   } by {
     spelling.first_words_find(name, typed, count)
   }
+}
+
+// The listed places that any of the readings finds, by id.
+pub fn entries_found_by(db: State, readings: [Reading]) -> Map<Text, Entry> {
+  claim every id, entry in result {
+    db.places.row(id)?.entry == entry and (any key in keys_of(readings) { entry.is_found_by(key) })
+  }
+
+  claim every id: Text {
+    if db.places.row(id) is some(place)
+        and (any key in keys_of(readings) { place.entry.is_found_by(key) }) {
+      result.has(id)
+    }
+  }
+
+  var found = Map<Text, Entry>()
+  for reading in readings {
+    for id, entry in matching.entries_for(db, reading.name_key) { found[id] = entry }
+  }
+
+  found
 }

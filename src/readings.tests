@@ -1,4 +1,4 @@
-import ../share/entries { Entry, Name }
+import ../share/entries { Name }
 import ./helpers { as_name }
 import ./records { Place }
 
@@ -69,9 +69,9 @@ test "a place that's only called Barrio doesn't hide the name after a comma" {
   db.places.insert("meant", Place { entry: Entry { name: "Barrio, Luz" }, change_id: "" })
   db.places.insert("other", Place { entry: Entry { name: "Barrio" }, change_id: "" })
   expect parse(db, "Barrio, Luz")
-    == Phrase { name_key: "luz", extra_words: [Word { text: "barrio" }] }
+    == Reading { name_key: "luz", extra_words: [Word { text: "barrio" }] }
   expect parse(db, "Barrio, Palo")
-    == Phrase { name_key: "barrio", extra_words: [Word { text: "palo" }] }
+    == Reading { name_key: "barrio", extra_words: [Word { text: "palo" }] }
 }
 
 // These make names and addresses, which may have a lead-in or stray punctuation anywhere.
@@ -89,7 +89,7 @@ type Bits = List<Bit> where it.size <= 5
 fn text_of(bits: [Bit]) -> Text { bits.map(bit => bit.written).join("") }
 
 fn found_by(db: State, said: Str) -> List<Text> {
-  matching.entries_for_any(db, readings_of(db, said).map(it => copy it.name_key)).keys()
+  entries_found_by(db, readings_of(db, said)).keys()
 }
 
 test "a lead-in before any text loses no place that the text alone finds" (
