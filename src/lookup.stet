@@ -6,36 +6,24 @@ import calls
 import server/backend { User }
 import ../share/asking { Answer, Detail }
 import ../share/entries { Entry }
-import ../share/office { Office }
 import ../share/spelling
 import ./candidates
+import ./last_place { Found }
 import ./lead_ins
 import ./matching
 import ./narrowing { Candidate, Clue, Question }
 import ./on_record { may_leave }
-import ./readings { Reading, entries_found_by, keys_of, parse, readings_of }
+import ./readings { entries_found_by, keys_of, parse, passed_over, readings_of }
 import ./remarks
 import ./review
 import ./state { State }
 import ./summaries { Summary }
+import ./waiting_changes
 
 pub type Said = Text where it.char_count() <= 200, "That's too long for the name of a place."
 
 // An answer, and how many places were left after it.
 pub data Step { answer: Answer, left: Int }
-
-pub type Payout = at(Office) | closed(name: Text) | unknown
-
-// The one place that remains, and any reasons for the clerk to read it back to the sender.
-pub data Found {
-  place: Summary,
-  payout: Payout,
-  unchecked: List<Answer>,  // The place has a blank for these.
-  stray_words: List<Text>,  // The sender said these after its name, and they aren't on its record.
-  doubtful_lead_in: Text?,  // This was passed over, but may be part of the village's name.
-  has_waiting_change: Bool,
-  may_return: List<Summary>,  // These were ruled out, but a waiting correction would leave each in.
-}
 
 pub data Lookup {
   said: Said,
@@ -151,46 +139,11 @@ export query find(_: User, db: State, said: Said, answers: List<Answer>) -> Look
       left: narrowing.remaining(matches, clues[..i + 1]).size,
     }),
     places,
-    mentioned: mentioned(questions, left, entries, readings),
+    mentioned: remarks.mentioned(questions, left, entries, readings),
     questions,
-    waiting_namesakes: waiting_namesakes(db, entries, readings),
-    found: if left is [only] { found(db, only, entries, readings, answers, clues) } else { none },
+    waiting_namesakes: waiting_changes.count_namesakes(db, entries, readings),
+    found: if left is [only] { Found(db, only, entries, readings, answers, clues) } else { none },
   }
-}
-
-// The lead-in of the last reading that adds a match, or else of the last of all. So there's none if
-// "Zone 1 Poblacion" finds only the place of that name.
-fn passed_over(db: State, readings: [Reading]) -> Text? {
-  var seen = Set<Text>(), lead_in = readings.last()?.lead_in
-  for reading in readings {
-    for id in db.places.all_with_key(it => it.name, reading.name_key).keys() {
-      if seen.add(id) { lead_in = reading.lead_in }
-    }
-  }
-
-  lead_in?.text
-}
-
-// The words after a name are only about the places that have it. So in "Zone 1, Palo", Palo may be
-// the town of a Zone 1, but isn't offered as the full name of a Palo.
-fn mentioned(
-  questions: [Question],
-  left: [Candidate],
-  entries: Map<Text, Entry>,
-  readings: [Reading],
-) -> List<Answer> {
-  var offered = Set<Answer>()
-  for reading in readings {
-    for answer in remarks.mentioned(questions, reading.extra_words) {
-      key = spelling.key(answer.value else panic("each is a choice"))
-      is_true_of_one =
-        left.any(place => place.has(answer.detail, key) and reading.finds(entries[place.id]))
-
-      if is_true_of_one { offered.add(answer) }
-    }
-  }
-
-  offered.into_list()
 }
 
 fn clue(answer: Answer) -> Clue {
@@ -219,90 +172,4 @@ fn listing(left: [Candidate], entries: Map<Text, Entry>) -> List<Summary> {
   unsorted = left.map(place => Summary(place.id, entries[place.id]))
   prove unsorted.map(it => it.id) == left.map(it => it.id)
   summaries.in_order(unsorted)
-}
-
-fn found(
-  db: State,
-  place: Candidate,
-  entries: Map<Text, Entry>,
-  readings: [Reading],
-  answers: [Answer],
-  clues: [Clue],
-) -> Found {
-  entry = entries[place.id]
-  finding = readings.filter(it => it.finds(entry))
-
-  // The last reading leaves out the most, so that a purok is never a stray word.
-  reading = finding.last() else panic("one of them found it")
-  as_read = candidates.candidate(db, place.id, entry, reading.name_key)
-  Found {
-    place: Summary(place.id, entry),
-    payout: payout(db, entry),
-    unchecked: answers.filter(answer => answer.value is not none and place.is_blank(answer.detail)),
-    stray_words: remarks.stray_words(as_read, entry, reading.name_key, reading.extra_words),
-    doubtful_lead_in: doubtful_lead_in(entry, finding),
-    has_waiting_change: db.changes
-      .all_with_key(it => it.place, place.id)
-      .values()
-      .any(change => change.outcome is :waiting),
-    may_return: may_return(db, entries, place.id, readings, clues),
-  }
-}
-
-// A sender who says "Zone 4, Palo" may mean a village called Zone 4 that isn't listed. `finding`
-// has the readings that found the place, of which the first passed over the least.
-fn doubtful_lead_in(entry: Entry, finding: [Reading]) -> Text? {
-  lead_in = try finding[0].lead_in
-  is_village_in_full =
-    entry.kind is :village and finding.any(it => matching.is_named_in_full(entry, it.name_key))
-  if lead_in.has_zone and not is_village_in_full { lead_in.text } else { none }
-}
-
-// The matches, other than the one that's left, that would remain if one of their waiting
-// corrections were approved. Each is given as it's recorded now.
-fn may_return(
-  db: State,
-  entries: Map<Text, Entry>,
-  left_id: Str,
-  readings: [Reading],
-  clues: [Clue],
-) -> List<Summary> {
-  var places = Map<Text, Summary>()
-  for change in db.changes.all_by(it => it.waiting).values() {
-    id = change.proposal.place_id
-    entry = entries.get(id) else continue
-    if id == left_id or places.has(id) { continue }
-    after = review.outcome_of(change.proposal, entry)
-    if would_remain(db, id, after, readings, clues) { places[id] = Summary(id, entry) }
-  }
-
-  summaries.in_order(places.values())
-}
-
-fn would_remain(db: State, id: Str, after: Entry, readings: [Reading], clues: [Clue]) -> Bool {
-  // A town that's corrected to a village mustn't be taken for its own town.
-  var others = copy db
-
-  // allow(lost-edit): this is a dry run
-  others.places.remove(id)
-  readings.any(it => it.finds(after))
-    and not narrowing.remaining([candidates.candidate_for_any(others, id, after, readings)], clues)
-      .is_empty()
-}
-
-fn payout(db: State, entry: Entry) -> Payout {
-  claim (result is :at(_)) == (entry.office_id is some(id) and db.offices.row(id)?.is_open == true)
-  claim if result is :at(given) { entry.office_id is some(id) and db.offices.row(id) == given }
-
-  nearest = db.offices.get(entry.office_id else return :unknown) else return :unknown
-  if nearest.is_open { :at(nearest) } else { :closed(nearest.name) }
-}
-
-fn waiting_namesakes(db: State, entries: Map<Text, Entry>, readings: [Reading]) -> Int {
-  db.changes.all_by(it => it.waiting).values().count(change => {
-    place_id = change.proposal.place_id
-    if entries.has(place_id) { return false }
-    after = review.outcome_of(change.proposal, db.places.get(place_id)?.entry)
-    readings.any(it => it.finds(after))
-  })
 }

@@ -1,4 +1,5 @@
 import server/scenarios { anonymous }
+import ../share/entries { Entry }
 import ./account { joined, signed_in }
 import ./helpers {
   add, add_office, amend, close_office, look_up, office_in, saying, towns_in, village,

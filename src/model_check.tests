@@ -11,7 +11,8 @@ import ./helpers {
   add, add_office, amend, as_name, as_said, entry_of, ids_in, listed, look_up, saying, set_open,
   village,
 }
-import ./lookup { Found, Lookup }
+import ./last_place { Found }
+import ./lookup { Lookup }
 import ./main { play }
 import ./model { Branch, Called, Fix, Model, Piece, Pieces, Region, Waiting }
 import ./proposals

@@ -130,3 +130,16 @@ pub fn entries_found_by(db: State, readings: [Reading]) -> Map<Text, Entry> {
 
   found
 }
+
+// The lead-in of the last reading that adds a match, or else of the last of all. So there's none if
+// "Zone 1 Poblacion" finds only the place of that name.
+pub fn passed_over(db: State, readings: [Reading]) -> Text? {
+  var seen = Set<Text>(), lead_in = readings.last()?.lead_in
+  for reading in readings {
+    for id in db.places.all_with_key(it => it.name, reading.name_key).keys() {
+      if seen.add(id) { lead_in = reading.lead_in }
+    }
+  }
+
+  lead_in?.text
+}

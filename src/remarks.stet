@@ -4,10 +4,37 @@ import ../share/asking { Answer, Detail }
 import ../share/entries { Entry }
 import ../share/provinces { Province }
 import ../share/spelling { Word }
+import ./candidates
 import ./narrowing { Candidate, Question }
+import ./readings { Reading }
+import ./state { State }
 
-// These are offered and not applied, since "Quezon" may be a province or any of six towns.
-pub fn mentioned(questions: [Question], words: [Word]) -> List<Answer> {
+// The answers that the sender may have given already. These are offered and not applied, since
+// "Quezon" may be a province or any of six towns.
+//
+// The words after a name are only about the places that have it. So in "Zone 1, Palo", Palo may be
+// the town of a Zone 1, but isn't offered as the full name of a Palo.
+pub fn mentioned(
+  questions: [Question],
+  left: [Candidate],
+  entries: Map<Text, Entry>,
+  readings: [Reading],
+) -> List<Answer> {
+  var offered = Set<Answer>()
+  for reading in readings {
+    for answer in choices_named(questions, reading.extra_words) {
+      key = spelling.key(answer.value else panic("each is a choice"))
+      is_true_of_one =
+        left.any(place => place.has(answer.detail, key) and reading.finds(entries[place.id]))
+
+      if is_true_of_one { offered.add(answer) }
+    }
+  }
+
+  offered.into_list()
+}
+
+fn choices_named(questions: [Question], words: [Word]) -> List<Answer> {
   if words.is_empty() { return [] }
   labels = questions.flat_map(question => question.choices.map(choice => copy choice.label))
   said = terms(words, labels.map(label => spelling.key(label)))
@@ -31,8 +58,10 @@ fn is_a_town(term: [Word]) -> Bool {
   term.first()?.is_after_city_of == true or term.last()?.is_before_city == true
 }
 
-// The words that aren't on the place's record. `name_key` is what it was found by.
-pub fn stray_words(place: Candidate, entry: Entry, name_key: Str, words: [Word]) -> List<Text> {
+// The words after the name that aren't on the record of a place that this reading finds.
+pub fn stray_words(db: State, id: Str, entry: Entry, reading: Reading) -> List<Text> {
+  name_key = reading.name_key
+  place = candidates.candidate(db, id, entry, name_key)
   var known = Detail.all.flat_map(detail => place.facts(detail).map(fact => copy fact.key))
   known.extend(entry.all_names().map(name => spelling.key(name)))
   known.extend((entry.province?.all_names() else []).map(name => spelling.key(name)))
@@ -46,7 +75,7 @@ pub fn stray_words(place: Candidate, entry: Entry, name_key: Str, words: [Word])
     known.extend([Text(before), Text(after else "")])
   }
 
-  strays = terms(words, known).filter(term => {
+  strays = terms(reading.extra_words, known).filter(term => {
     not (if is_a_town(term) { place.has(:town, key_of(term)) } else { known.has(key_of(term)) })
   })
 

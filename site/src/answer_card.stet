@@ -2,7 +2,8 @@
 import icons { Icon }
 import widgets/toasts
 import ../../share/office { Office }
-import ../../src/lookup { Found, Lookup }
+import ../../src/last_place { Found }
+import ../../src/lookup { Lookup }
 import ../../src/summaries { Summary }
 import ./place_list { OtherNames, Whereabouts }
 
