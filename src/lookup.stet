@@ -10,12 +10,10 @@ import ../share/spelling
 import ./candidates
 import ./last_place { Found }
 import ./lead_ins
-import ./matching
 import ./narrowing { Candidate, Clue, Question }
 import ./on_record { may_leave }
 import ./readings { entries_found_by, keys_of, parse, passed_over, readings_of }
 import ./remarks
-import ./review
 import ./state { State }
 import ./summaries { Summary }
 import ./waiting_changes
@@ -55,28 +53,10 @@ export query find(_: User, db: State, said: Said, answers: List<Answer>) -> Look
 
   // The harm would be to lose the place that the sender means, or to settle on another. That can't
   // happen if it has the words that they said, and each answer is true of it or meets a blank.
+  // `lead_ins_lose_no_place` carries this over to words that follow a lead-in.
   claim every id: Text {
     if succeeds and on_record.may_be_meant(db, id, said, parse(db, said).name_key, answers) {
       result.ids().has(id) and (if result.found is some(one) { one.place.id == id })
-    }
-  }
-
-  // A lead-in neither loses a place that the name after it finds, nor helps to rule one out.
-  claim every split in lead_ins.splits(said) {
-    every id: Text {
-      if succeeds and on_record.remains(db, id, [parse(db, split.rest).name_key], answers) {
-        result.ids().has(id)
-      }
-    }
-  }
-
-  // So the sender's place is just as safe if they said its name after a lead-in.
-  claim every split in lead_ins.splits(said) {
-    every id: Text {
-      if succeeds
-          and on_record.may_be_meant(db, id, split.rest, parse(db, split.rest).name_key, answers) {
-        result.ids().has(id) and (if result.found is some(one) { one.place.id == id })
-      }
     }
   }
 
@@ -97,11 +77,11 @@ export query find(_: User, db: State, said: Said, answers: List<Answer>) -> Look
   }
 
   claim if succeeds { (result.found is not none) == (result.places.size == 1) }
+  claim if succeeds and result.found is some(one) { one.place.id == result.places[0].id }
 
   // The harm would be to send the money to another place's office, or to one that has closed.
   claim if succeeds and result.found is some(one) and one.payout is :at(given) {
-    one.place.id == result.places[0].id
-      and db.places.row(one.place.id)?.entry.office_id is some(office_id)
+    db.places.row(one.place.id)?.entry.office_id is some(office_id)
       and db.offices.row(office_id) == given
       and given.is_open
   }
@@ -123,7 +103,7 @@ export query find(_: User, db: State, said: Said, answers: List<Answer>) -> Look
   places = listing(left, entries)
   spec name_keys = keys_of(readings)
   proof leaves_the_right_places(db, name_keys, matches, answers, clues, left)
-  proof more_keys_lose_no_place(db, name_keys, answers)
+  proof the_meant_place_remains(db, said, parse(db, said).name_key, name_keys, answers)
   proof counts_agree(db, name_keys, left, places.map(place => place.id))
   prove places.size == left.size
   prove every detail: Detail {

@@ -48,25 +48,24 @@ proof fn counts_agree(db: State, name_keys: [Text], left: [Candidate], ids: [Tex
   }
 }
 
-// What one of the keys would leave is left by them all, and so is the place that the sender means.
-proof fn more_keys_lose_no_place(db: State, name_keys: [Text], answers: [Answer]) {
-  claim every name_key in name_keys {
-    every id: Text {
-      if on_record.remains(db, id, [name_key], answers) {
-        on_record.remains(db, id, name_keys, answers)
-      }
+// The place that the sender means remains, whichever other names are searched for too.
+proof fn the_meant_place_remains(
+  db: State,
+  said: Str,
+  name_key: Str,
+  name_keys: [Text],
+  answers: [Answer],
+) {
+  require name_keys.size > 0 and name_keys[0] == name_key
+  require every id: Text {
+    if db.places.row(id) is some(place) and place.entry.has_words(spelling.words_of(said)) {
+      place.entry.is_found_by(name_key)
     }
   }
 
-  claim every name_key in name_keys {
-    every said: Text {
-      every id: Text {
-        if on_record.may_be_meant(db, id, said, name_key, answers)
-            and db.places.row(id) is some(place)
-            and place.entry.is_found_by(name_key) {
-          on_record.remains(db, id, name_keys, answers)
-        }
-      }
+  claim every id: Text {
+    if on_record.may_be_meant(db, id, said, name_key, answers) {
+      on_record.remains(db, id, name_keys, answers)
     }
   }
 }
@@ -78,7 +77,8 @@ proof fn fewer_keys_leave_no_more(db: State, fewer: [Text], all: [Text], answers
   }
 }
 
-// Whatever `rest` lists by itself is listed after any lead-ins too, with the same answers.
+// Whatever `rest` lists by itself is listed after any lead-ins too, with the same answers, and no
+// other place is settled on.
 pub fn lead_ins_lose_no_place(
   user: User,
   db: State,
@@ -98,5 +98,9 @@ pub fn lead_ins_lose_no_place(
   prove every split in inner { splits.any(it => it.rest == split.rest) }
   prove every reading in fewer { all.any(it => it.name_key == reading.name_key) }
   proof fewer_keys_leave_no_more(db, keys_of(fewer), keys_of(all), answers)
-  proof_only(every id in alone.ids() { after_lead_ins.ids().has(id) })
+  proof_only(
+    every id in alone.ids() {
+      after_lead_ins.ids().has(id) and (if after_lead_ins.found is some(one) { one.place.id == id })
+    }
+  )
 }

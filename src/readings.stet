@@ -10,6 +10,8 @@ import ./state { State }
 pub data Reading { lead_in: LeadIn? = none, name_key: Text, extra_words: List<Word> = [] }
 
 pub fn Reading.finds(self, entry: Entry) -> Bool {
+  claim result == entry.is_found_by(@name_key)
+
   entry.is_listed and entry.all_names().any(name => spelling.finds(@name_key, name))
 }
 
@@ -27,15 +29,6 @@ pub fn readings_of(db: State, said: Str) -> List<Reading> {
   claim result.size > 0 and result[0].name_key == parse(db, said).name_key
   claim every split in lead_ins.splits(said) {
     any reading in result { reading.name_key == parse(db, split.rest).name_key }
-  }
-
-  // No place that has all of the words after a lead-in is hidden by a shorter name.
-  claim every split in lead_ins.splits(said) {
-    every id: Text {
-      if db.places.row(id) is some(place) and place.entry.has_words(spelling.words_of(split.rest)) {
-        place.entry.is_found_by(parse(db, split.rest).name_key)
-      }
-    }
   }
 
   [parse(db, said)]
