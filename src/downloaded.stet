@@ -2,33 +2,21 @@
 import codec
 import sha256
 import ../share/entries { Entry, Name }
+import ./columns { Column }
 import ./differences
 import ./records { Place }
 import ./state { State }
-
-// The columns that follow `ref`.
-pub table Column | heading: Str {
-  place_name     | "name"
-  kind           | "kind"
-  town           | "town"
-  province       | "province"
-  landmark       | "landmark"
-  nicknames      | "nicknames"
-  old_names      | "old names"
-  office         | "office"
-  listed         | "listed"
-}
 
 pub fn headings() -> List<Text> { ["ref"] + Column.all.map(column => Text(column.heading)) }
 
 pub fn row_for(db: State, place: Place) -> List<Text> {
   office = office_cell(db, place.entry)
   [ref_for(place.change_id, mark_of(office))]
-    + Column.all.map(column => cell_of(place.entry, column) else copy office)
+    + Column.all.map(column => cell_of(place.entry, office, column))
 }
 
-// This is none for the office, whose name isn't in the entry.
-fn cell_of(entry: Entry, column: Column) -> Text? {
+// An entry has only its office's id, so the caller says what stands for the office.
+fn cell_of(entry: Entry, office: Str, column: Column) -> Text {
   match column {
     :place_name => Text(entry.name)
     :kind => Text(entry.kind.name)
@@ -37,7 +25,7 @@ fn cell_of(entry: Entry, column: Column) -> Text? {
     :landmark => Text(entry.landmark else "")
     :nicknames => entry.nicknames.map(written).join("; ")
     :old_names => entry.old_names.map(written).join("; ")
-    :office => none
+    :office => Text(office)
     :listed => Text(if entry.is_listed { "yes" } else { "no" })
   }
 }
@@ -77,10 +65,7 @@ pub fn by_ref(db: State, ref: Str) -> Downloaded? {
 // The column's cell, if the row has one and it isn't as it was downloaded.
 pub fn Downloaded.edited(self, cells: Map<Column, Text>, column: Column) -> Text? {
   cell = try cells.get(column)
-  is_the_same = match cell_of(@entry, column) {
-    some(was) => cell == was.trim()
-    none => mark_of(cell) == @office_mark
-  }
-
+  was = cell_of(@entry, @office_mark, column)
+  is_the_same = if column is :office { mark_of(cell) == was } else { cell == was.trim() }
   if is_the_same { none } else { copy cell }
 }

@@ -2,7 +2,8 @@
 import calls
 import csv
 import ../share/entries { Entry, Name }
-import ./downloaded { Column, Downloaded }
+import ./columns { Column }
+import ./downloaded { Downloaded }
 import ./file_rules
 import ./offices { OfficeIds }
 import ./sheet

@@ -2,7 +2,8 @@
 // downloaded.stet which place a ref stands for and whether a cell was edited, and calls nothing
 // else that it judges.
 import ../share/entries { Entry }
-import ./downloaded { Column, Downloaded }
+import ./columns { Column }
+import ./downloaded { Downloaded }
 import ./edits { Cells, Row }
 import ./review { Correction }
 import ./state { State }

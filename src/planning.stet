@@ -4,7 +4,8 @@ import calls
 import fields
 import ../share/entries { Entry }
 import ./access
-import ./downloaded { Column, Downloaded }
+import ./columns { Column }
+import ./downloaded { Downloaded }
 import ./edits { Row }
 import ./file_rules
 import ./merging

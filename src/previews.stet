@@ -56,15 +56,11 @@ fn shown(db: State, row: EditedRow) -> ShownRow {
     number: row.number,
     place: Summary(row.place_id, present),
     differences: differences.between(db, present, row.correction?.after else present, none),
-    clashes: row.clashes.map(column => {
-      at = Int(column)
-      now = copy differences.parts(db, present)[at]
-      Clash {
-        label: now.label,
-        downloaded: differences.parts(db, row.was)[at].value,
-        present: now.value,
-        in_file: differences.parts(db, row.wanted)[at].value,
-      }
+    clashes: row.clashes.map(column => Clash {
+      label: column.label,
+      downloaded: differences.value_of(db, row.was, column),
+      present: differences.value_of(db, present, column),
+      in_file: differences.value_of(db, row.wanted, column),
     }),
     tick: row.present.change_id,
   }
