@@ -7,8 +7,6 @@ import ./differences
 import ./records { Place }
 import ./state { State }
 
-pub fn headings() -> List<Text> { ["ref"] + Column.all.map(column => Text(column.heading)) }
-
 pub fn row_for(db: State, place: Place) -> List<Text> {
   office = office_cell(db, place.entry)
   [ref_for(place.change_id, mark_of(office))]

@@ -4,7 +4,7 @@
 import ../share/entries { Entry }
 import ./columns { Column }
 import ./downloaded { Downloaded }
-import ./edits { Cells, Row }
+import ./place_file { Cells, Row }
 import ./review { Correction }
 import ./state { State }
 

@@ -1,13 +1,13 @@
-// Adding many places at once, from a spreadsheet or from the sample.
+// Adding many places at once, from a file or from the sample.
 import calls
 import server/backend { Staff, Tx }
 import ../share/entries { Entry, has_name }
 import ../share/spelling
+import ./import_file { NewPlace }
 import ./records { Note, Proposal }
 import ./review
 import ./row_rules
 import ./sample
-import ./sheet
 import ./state { State }
 
 // `rows_to_check` were skipped, but say something that isn't on record, so each may be another
@@ -23,7 +23,7 @@ export mutation from_file(
 ) -> Imported {
   text = file.bytes.utf8()
     else fail calls.invalid("Save the file as “CSV UTF-8”, and try again.", field: "file")
-  add_all(edit db, edit tx, sheet.read(db, text), "Imported from a spreadsheet.")
+  add_all(edit db, edit tx, import_file.new_places(db, text), "Imported from a spreadsheet.")
 }
 
 // The sample's offices are made up, so it mustn't be mixed with real ones.
@@ -33,12 +33,12 @@ export mutation load_sample(_: Staff, edit db: State, edit tx: Tx) -> Imported {
   }
 
   for office in sample.offices() { db.offices.insert(tx.new_id(), office) }
-  add_all(edit db, edit tx, sheet.read(db, sample.places), "From the sample.")
+  add_all(edit db, edit tx, import_file.new_places(db, sample.places), "From the sample.")
 }
 
-fn add_all(edit db: State, edit tx: Tx, rows: [sheet.Row], note: Note) -> Imported {
+fn add_all(edit db: State, edit tx: Tx, places: [NewPlace], note: Note) -> Imported {
   var imported = Imported {}
-  for row in rows {
+  for place in places {
     // Each change so far adds its row as it is, which `State.rules` needs to know.
     invariant every change_id: Text {
       if db.changes.row(change_id) is some(change)
@@ -49,13 +49,13 @@ fn add_all(edit db: State, edit tx: Tx, rows: [sheet.Row], note: Note) -> Import
       }
     }
 
-    (id, wanted) = (tx.new_id(), row.entry)
+    (id, wanted) = (tx.new_id(), place.entry)
     proposal = Proposal { place_id: id, was: none, wanted, note, author_id: tx.user_id, at: tx.now }
     if review.add_approved(edit db, tx, proposal) {
       imported.added += 1
     } else {
       imported.skipped += 1
-      if not is_on_record(db, wanted) { imported.rows_to_check.push(row.number) }
+      if not is_on_record(db, wanted) { imported.rows_to_check.push(place.row_number) }
     }
   }
 

@@ -5,11 +5,12 @@ import fields
 import ../share/entries { Entry }
 import ./access
 import ./columns { Column }
+import ./corrections_file
 import ./downloaded { Downloaded }
-import ./edits { Row }
 import ./file_rules
 import ./merging
 import ./offices { OfficeIds }
+import ./place_file { Row }
 import ./records { Place }
 import ./review { Correction }
 import ./state { State }
@@ -117,7 +118,7 @@ fn judge(db: State, row: Row, start: Downloaded, office_ids: OfficeIds) -> Edite
 
   if row.has_stray_cell { fail calls.invalid("It has a cell that's under no column.") }
   (place_id, was, wanted) =
-    (start.place_id, start.entry, edits.wanted(start, row.cells, office_ids))
+    (start.place_id, start.entry, corrections_file.wanted(start, row.cells, office_ids))
   present = access.place(db, place_id)
   if wanted == Entry { ..was, old_names: [] } { return none }
 

@@ -36,7 +36,8 @@ test "an unedited file changes nothing, whatever has happened to places and offi
 test "a file doesn't change a place just to tidy what an earlier release saved" {
   db = directory_with(Entry { name: "Palo", kind: :town, town: "Jaro", nicknames: ["Uno", "Dos"] })
   cells = each(",Uno; Dos", ",Dos; Uno", "Dulag,Uno; Dos")
-  expect plan(db, edits.read("ref,town,nicknames\n{ref_in(db)},{cells}"), []) == Plan { staying: 1 }
+  expect plan(db, corrections_file.rows_of("ref,town,nicknames\n{ref_in(db)},{cells}"), [])
+    == Plan { staying: 1 }
 }
 
 test "a file of corrections may have an empty last column, and a formula loses its apostrophe" {
@@ -161,9 +162,9 @@ test "twins that an earlier release saved can still be corrected, but not by bot
   db.changes.insert("2", twin)
 
   file = spreadsheet.file_of(db, ["1", "2"])
-  given_south = plan(db, edits.read(file.replace(",yes", "South,yes")), [])
+  given_south = plan(db, corrections_file.rows_of(file.replace(",yes", "South,yes")), [])
   expect given_south.corrections.size == 2 and given_south.mistakes.is_empty()
-  expect plan(db, edits.read(file.replace("Palo", "Jaro")), []).mistakes.size == 2
+  expect plan(db, corrections_file.rows_of(file.replace("Palo", "Jaro")), []).mistakes.size == 2
 }
 
 test "a duplicate is the mistake of the row that makes it, and depends on the ticks" {

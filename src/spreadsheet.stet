@@ -1,18 +1,19 @@
 // Correcting many places at once: an editor downloads them, edits the file and brings it back.
+// Adding new places from a file is importing.stet's job.
 import calls
 import csv
 import extra/data_table { Query }
 import server/backend { Staff, Tx }
 import ../share/files
 import ./access
+import ./corrections_file
 import ./directory
 import ./downloaded
-import ./edits
+import ./place_file { FileKind }
 import ./planning { Plan }
 import ./previews { Preview }
 import ./records { Note }
 import ./review
-import ./sheet
 import ./state { State }
 
 const max_download_bytes = 1_000_000
@@ -26,7 +27,7 @@ export query download(_: Staff, db: State, query: Query) -> Text {
 }
 
 pub fn file_of(db: State, ids: [Text]) -> Text {
-  headings = downloaded.headings()
+  headings = FileKind.of_corrections.headings()
   var writer = csv.Writer.for_people(',', List.filled(headings.size, csv.ColumnFormat.words))
   writer.write_row(headings)
   for id in ids {
@@ -74,6 +75,6 @@ export mutation confirm(
 }
 
 fn plan_for(db: State, file: Str, ticks: [Text]) -> Plan {
-  if file.size > files.max_file_bytes { fail sheet.refusal(files.too_large) }
-  planning.plan(db, edits.read(file), ticks)
+  if file.size > files.max_file_bytes { fail place_file.refusal(files.too_large) }
+  planning.plan(db, corrections_file.rows_of(file), ticks)
 }

@@ -16,7 +16,7 @@ const luna = Entry {
 // What's wanted of Luna by a file that has these columns after `ref`.
 fn wanted_by(headings: Str, cells: Str) -> Entry fails calls.CallError {
   db = directory_with(luna)
-  row = copy read("ref,{headings}\n{ref_in(db)},{cells}")[0]
+  row = copy rows_of("ref,{headings}\n{ref_in(db)},{cells}")[0]
   wanted(downloaded.by_ref(db, row.ref) else panic("that's its ref"), row.cells, OfficeIds(db))
 }
 
@@ -69,15 +69,15 @@ test "an edited cell is refused as an import's or a form's would be" {
 }
 
 test "a file is refused if its columns can't be told" {
-  expect read("") fails e and e.message == "That file is empty."
-  expect read("name\nLuna") fails e and e.message.starts_with("That file has no “ref” column.")
-  expect read("ref,city") fails e and e.message.starts_with("“city” isn't a column.")
-  expect read("ref,town,Town") fails e and e.message == "There are two “town” columns."
-  expect read("ref\n\"p-") fails e and e.message.starts_with("That file isn't CSV")
+  expect rows_of("") fails e and e.message == "That file is empty."
+  expect rows_of("name\nLuna") fails e and e.message.starts_with("That file has no “ref” column.")
+  expect rows_of("ref,city") fails e and e.message.starts_with("“city” isn't a column.")
+  expect rows_of("ref,town,Town") fails e and e.message == "There are two “town” columns."
+  expect rows_of("ref\n\"p-") fails e and e.message.starts_with("That file isn't CSV")
 }
 
 test "empty rows and columns are skipped, but a cell under no column is noticed" {
-  rows = read("\u{feff}name,,ref,\r\nLuna,,a,,\r\n\r\n,,,\r\nIpil,x,b\r\nPili,,c,,x")
+  rows = rows_of("\u{feff}name,,ref,\r\nLuna,,a,,\r\n\r\n,,,\r\nIpil,x,b\r\nPili,,c,,x")
   expect rows.map(row => (row.number, row.ref[..], row.has_stray_cell))
     == [(2, "a", false), (5, "b", true), (6, "c", true)]
 }
@@ -111,7 +111,7 @@ test "no cell of a download reads as edited, whatever its names have in them" (
   (one, other) = (odd_name(a, b), odd_name(b, a))
   entry = Entry { ..luna, name: one, town: other, landmark: one, nicknames: [copy one, copy other] }
   db = directory_with(entry, OfficeName.of(Text(other)) else panic("a name suits an office"))
-  [row] = read(spreadsheet.file_of(db, ["1"])) else panic("it has one place")
+  [row] = rows_of(spreadsheet.file_of(db, ["1"])) else panic("it has one place")
   start = downloaded.by_ref(db, row.ref) else panic("that's its ref")
   expect row.cells.size == 9 and Column.all.all(column => start.edited(row.cells, column) is none)
 }

@@ -4,6 +4,6 @@ test "an import doesn't guess between offices that an earlier release saved with
   var db = State {}
   db.offices.insert("a", Office { name: "Cebu Colon", address: "Colon Street" })
   db.offices.insert("b", Office { name: "Cebu  Colon", address: "Pier 1" })
-  expect read(db, "name,office\nLuna,Cebu Colon") fails e
+  expect new_places(db, "name,office\nLuna,Cebu Colon") fails e
     and e.message.starts_with("Row 2: Several offices are called “Cebu Colon”.")
 }
