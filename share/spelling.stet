@@ -1,7 +1,7 @@
 // How names are compared. People write the same name in many ways, so "Brgy. Sto. Niño", "santo
 // nino" and "Santo-Nino" all have one key.
 import text_search
-import unicode
+import ./numerals
 
 table spelled_out(word: Str) -> Str? {
   "sto"  => "santo"
@@ -18,13 +18,6 @@ table spelled_out(word: Str) -> Str? {
 fn is_filler(word: Str) -> Bool {
   word is "barangay" | "brgy" | "bgy" | "barrio" | "sitio" | "city" | "municipality" | "of"
 }
-
-const numerals: List<Text> = [
-  "i", "ii", "iii", "iv", "v", "vi", "vii", "viii", "ix", "x",
-  "xi", "xii", "xiii", "xiv", "xv", "xvi", "xvii", "xviii", "xix", "xx",
-]
-
-fn in_digits(word: Str) -> Text? { numerals.find_where(it => it == word).map(at => "{at + 1}") }
 
 const word_bytes = ascii_set_where(c => c is 'a'..='z' | '0'..='9')
 
@@ -75,7 +68,7 @@ fn with_filler(text: Str) -> List<Word> {
     is_at_start = is_at_start and is_filler(in_full)
     is_before_city = goes_on and folded[next..folded.bytes.skip(next, word_bytes)] == "city"
     is_joined = (not all.is_empty() and gap_before == "-") or (goes_on and gap == "-")
-    digits = if word == "i" and is_joined { none } else { in_digits(word) }
+    digits = if word == "i" and is_joined { none } else { numerals.in_digits(word) }
     all.push(Word {
       numeral: if digits is none { none } else { Text(word) },
       text: digits else Text(in_full),
@@ -105,16 +98,6 @@ pub fn key(text: Str) -> Text {
   words(text).join("")
 }
 
-// What a key may start with, if the last word is still being typed. "San Vi" may go on to be San
-// Vicente or San VII. The first has that word as it was typed.
-pub fn key_starts(text: Str) -> List<Text> {
-  all = marked_words(text)
-  last = all.last()?.as_written() else return [""]
-  before = texts(all[..all.size - 1]).join("")
-  numbers = numerals.filter(it => it.starts_with(last)).filter_map(it => in_digits(it))
-  ([Text(last)] + numbers).map(ending => "{before}{ending}")
-}
-
 fn without_initials(all: [Word]) -> List<Text> {
   claim result == shortened(all)
 
@@ -124,11 +107,13 @@ fn without_initials(all: [Word]) -> List<Text> {
   texts(all[..1] + middle + all[last..])
 }
 
-// The keys of the whole name, with its middle initials and then without them.
-pub fn whole_keys(text: Str) -> List<Text> {
+// The words of the whole name, with its middle initials and then without them.
+pub fn word_lists(text: Str) -> List<List<Text>> {
   all = marked_words(text)
-  [texts(all).join(""), without_initials(all).join("")]
+  [texts(all), without_initials(all)]
 }
+
+pub fn whole_keys(text: Str) -> List<Text> { word_lists(text).map(all => all.join("")) }
 
 // All the keys that find this name.
 pub fn keys_in(text: Str) -> List<Text> {
@@ -275,60 +260,4 @@ spec fn are_in_a_row(all: [Text], typed: [Text]) -> Bool {
 pub proof fn first_words_find(text: Str, typed: [Text], count: Int) {
   require has_words(text, typed) and 0 < count <= typed.size
   claim has_run(text, typed[..count].join(""))
-}
-
-// The words of a name that spell this key, written so that they have that key by themselves. The i
-// of Tab-i can't be.
-pub fn excerpt(name: Str, wanted: Str) -> Text? {
-  marked = marked_words(name)
-  for all in [texts(marked), without_initials(marked)] {
-    for start in 0..all.size {
-      for end in start + 1..=all.size {
-        if all[start..end].join("") != wanted { continue }
-        spaced = all[start..end].map(word => written_in(name, word)).join(" ")
-        return [spaced, capitalized(wanted)].first_where(text => key(text) == wanted)
-      }
-    }
-  }
-
-  none
-}
-
-// A word as the name has it, with its accents or as a numeral, unless that's a short form.
-fn written_in(name: Str, word: Str) -> Text {
-  for piece in unicode.split_where(name, c => not unicode.is_word_char(c)) {
-    folded = text_search.fold(piece)
-    if folded == word or in_digits(folded) == word { return Text(piece) }
-  }
-
-  capitalized(word)
-}
-
-pub fn capitalized(word: Str) -> Text { word[..1].upper_ascii() + word[1..] }
-
-// Whether one key is likely to be a mistyping of the other.
-pub fn is_close(a: Str, b: Str) -> Bool { slips(a, b, min(a.size, b.size)) is not none }
-
-// How many slips turn one key into the other, unless that's too many for a name of this size.
-pub fn slips(a: Str, b: Str, size: Int) -> Int? {
-  allowed = if size < 7 { 1 } else { 2 }
-  if (a.size - b.size).abs() > allowed { return none }
-  count = edit_distance(a.bytes, b.bytes)
-  if count <= allowed { count } else { none }
-}
-
-// The fewest bytes that have to be added, removed or replaced to turn one into the other.
-fn edit_distance(a: [u8], b: [u8]) -> Int {
-  var costs = List.filled_by(b.size + 1, j => Int(j))
-  for i, byte in a {
-    var diagonal = costs[0]
-    costs[0] = i + 1
-    for j, other in b {
-      replaced = diagonal + (if byte == other { 0 } else { 1 })
-      diagonal = costs[j + 1]
-      costs[j + 1] = min(replaced, min(costs[j], diagonal) + 1)
-    }
-  }
-
-  costs[b.size]
 }

@@ -34,12 +34,6 @@ test "only a numeral of one letter is also a middle initial" {
   expect not keys_in(each("Pio 5 Corpuz", "Pio VI Corpuz")).has("piocorpuz")
 }
 
-test key_starts {
-  "Sn Vi"     => ["sanvi", "san6", "san7", "san8"]
-  "Zone II B" => ["zone2b"]
-  "?"         => [""]
-}
-
 test "a name that's only filler keeps its words" {
   expect key("Barangay") == "barangay"
   expect key(each("", " ", "?!")) == ""
@@ -61,19 +55,3 @@ test "a name is also found with all of its middle initials left out, and with no
 test "every name is found by its own key" (name: Text) {
   expect key(name).is_empty() or keys_in(name).has(key(name))
 }
-
-test excerpt {
-  "Brgy. Sto. Niño, Norte", "santonino" => "Santo Niño"
-  "Jose P. Rizal II Sur", "joserizal2"  => "Jose Rizal II"
-  "Tab-i Norte", "tabi"                 => "Tabi"
-  "Tab-i Norte", "i"                    => none
-  "Santa Cruz", "cru"                   => none
-}
-
-test "a slip or two is close, and another name isn't" {
-  expect is_close("sanisidro", each("sanysidro", "sanisdro", "sanisirdo", "sanisidroo"))
-  expect not is_close("sanisidro", each("sanpedro", "sanjose", ""))
-  expect is_close("rizal", "risal") and not is_close("rizal", "real")
-}
-
-expect edit_distance("kitten", "sitting") == 3

@@ -1,10 +1,12 @@
 // Names to offer while a clerk types, and when what they typed matches nothing.
 import server/backend { User }
 import ../share/entries { Name }
+import ../share/near_spellings { key_starts }
 import ../share/spelling
 import ./lead_ins
 import ./lookup { Said }
 import ./state { State }
+import ./wording
 
 pub data Suggestion { key name: Text, places: Int }
 
@@ -13,7 +15,7 @@ const max_suggestions = 8
 // The whole names that go on from what's been typed, with those that find the most places first. If
 // there are none, it may be misspelled.
 export query list(user: User, db: State, typed: Said) -> List<Suggestion> {
-  starts = Set.of(names_in(typed).flat_map(name => spelling.key_starts(name))).into_list()
+  starts = Set.of(names_in(typed).flat_map(name => key_starts(name))).into_list()
   var names = Set<Name>()
   for start in starts {
     // A key has only letters and digits, which come before this sign.
@@ -47,7 +49,7 @@ export query respellings(_: User, db: State, said: Said) -> List<Suggestion> {
     // One that finds nothing new has to be closer than the others, without adding a word.
     wider = taken.filter(other => guess.ids.all(id => other.ids.has(id)))
     if wider.any(other => other.slips <= guess.slips) { continue }
-    name = with_plain_lead_in(written(db, guess.key) else continue)
+    name = with_plain_lead_in(wording.for_key(db, guess.key) else continue)
     if not wider.is_empty() and spelling.words(name).size > guess.words_typed { continue }
 
     taken.push(guess)
@@ -63,11 +65,11 @@ fn guesses(db: State, typed_names: [Text]) -> List<Guess> {
   if typed_names.is_empty() { return [] }
   keys = all_keys(db)
   all = typed_names.flat_map(typed => {
-    (typed_key, starts) = (spelling.key(typed), spelling.key_starts(typed))
+    (typed_key, starts) = (spelling.key(typed), key_starts(typed))
     words_typed = spelling.words(typed).size
     keys.filter_map(key => {
       goes_on = starts.any(start => key.starts_with(start))
-      slips = if goes_on { 0 } else { try spelling.slips(key, typed_key, typed_key.size) }
+      slips = if goes_on { 0 } else { try near_spellings.slips(key, typed_key, typed_key.size) }
       ids = Set.of(db.places.all_with_key(it => it.name, key).keys())
       Guess { key, slips, words_typed, ids }
     })
@@ -79,7 +81,7 @@ fn guesses(db: State, typed_names: [Text]) -> List<Guess> {
 // A name ends at a comma, and may start after a lead-in. One letter is too little to go by.
 fn names_in(typed: Str) -> List<Text> {
   texts = [Text(typed)] + lead_ins.splits(typed).map(split => copy split.rest)
-  texts.map(text => Text(text.cut(',').0)).filter(name => spelling.key_starts(name)[0].size >= 2)
+  texts.map(text => Text(text.cut(',').0)).filter(name => key_starts(name)[0].size >= 2)
 }
 
 fn count(db: State, key: Str) -> Int { db.places.count_by(it => it.name, key) }
@@ -96,23 +98,9 @@ fn all_keys(db: State) -> List<Text> {
   keys
 }
 
-// What to type in order to search for just this key: a whole name if one has it, or else part of
-// one. It has no comma, which would end the name.
-fn written(db: State, key: Str) -> Text? {
-  places = db.places.all_with_key(it => it.name, key).values()
-  names = Set.of(places.flat_map(place => place.entry.all_names())).into_list()
-  whole = names.filter(name => spelling.key(name) == key and not name.has(','))
-  if whole.min_by(name => name.char_count()) is some(name) { return Text(name) }
-  for name in names {
-    if spelling.excerpt(name, key) is some(part) { return part }
-  }
-
-  none
-}
-
 // "Zone 1 Poblacion" also finds every Poblacion, and the same name written "Zone I (Pob.)" doesn't.
 fn with_plain_lead_in(name: Str) -> Text {
-  plain = spelling.words(name).map(word => spelling.capitalized(word)).join(" ")
+  plain = spelling.words(name).map(word => wording.capitalized(word)).join(" ")
   finds_more = lead_ins.splits(plain).size > lead_ins.splits(name).size
   if finds_more and spelling.key(plain) == spelling.key(name) { plain } else { Text(name) }
 }

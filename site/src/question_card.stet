@@ -2,6 +2,7 @@
 import icons { Icon }
 import text_search
 import ../../share/asking { Answer, Detail }
+import ../../share/near_spellings
 import ../../share/provinces { Islands, Province }
 import ../../share/spelling
 import ../../src/lookup { Lookup }
@@ -154,8 +155,8 @@ fn all_answers(detail: Detail) -> List<Text> {
 fn resembles(label: Str, typed: Str) -> Bool {
   (key, typed_key) = (spelling.key(label), spelling.key(typed))
   text_search.contains(label, typed.trim())
-    or spelling.key_starts(typed).any(start => key.contains(start))
-    or spelling.is_close(key, typed_key)
+    or near_spellings.key_starts(typed).any(start => key.contains(start))
+    or near_spellings.is_close(key, typed_key)
 }
 
 fn is_other_name(detail: Detail, label: Str, typed: Str) -> Bool {
