@@ -3,23 +3,7 @@
 import text_search
 import ./numerals
 
-table spelled_out(word: Str) -> Str? {
-  "sto"  => "santo"
-  "sta"  => "santa"
-  "sn"   => "san"
-  "gen"  => "general"
-  "pres" => "president"
-  "pob"  => "poblacion"
-  "mt"   => "mount"
-  else   => none
-}
-
-// These say what sort of place it is, and people add them or leave them out as they like.
-fn is_filler(word: Str) -> Bool {
-  word is "barangay" | "brgy" | "bgy" | "barrio" | "sitio" | "city" | "municipality" | "of"
-}
-
-const word_bytes = ascii_set_where(c => c is 'a'..='z' | '0'..='9')
+// ## Words
 
 // If it was written as a Roman numeral, `text` has its digits and `numeral` has its letters.
 // `may_be_barrio` marks a "Bo" that means Barrio if a name starts there, unlike that of "Bo-ol".
@@ -42,7 +26,7 @@ pub fn words(text: Str) -> List<Text> { texts(marked_words(text)) }
 fn texts(all: [Word]) -> List<Text> { all.map(word => copy word.text) }
 
 pub fn marked_words(text: Str) -> List<Word> {
-  var all = with_filler(text)
+  var all = all_words(text)
   if not all.all(word => is_filler(word.text)) { all.retain(word => not is_filler(word.text)) }
   all
 }
@@ -51,45 +35,103 @@ pub fn marked_words(text: Str) -> List<Word> {
 pub fn is_a_city(text: Str) -> Bool {
   claim result == names_a_city(text)
 
-  with_filler(text).any(word => word.text == "city")
+  all_words(text).any(word => word.text == "city")
 }
 
-fn with_filler(text: Str) -> List<Word> {
+// Every word, even one that doesn't count, with each of the rules below applied to it.
+fn all_words(text: Str) -> List<Word> {
   folded = text_search.fold(text)
-  var all = List<Word>(), start = next_word(folded, 0), gap_before = folded[..start]
-  var is_at_start = true, is_after_city_of = false
+  pieces = pieces_of(folded)
+  name_start = start_of_name(pieces)
+  List.filled_by(pieces.size, at => {
+    piece = pieces[at]
+    in_full = if at < name_start and piece.may_be_barrio() {
+      "barrio"
+    } else {
+      spelled_out(piece.text)
+    }
+
+    digits = if is_a_joined_i(pieces, at) { none } else { numerals.in_digits(piece.text) }
+    Word {
+      numeral: if digits is none { none } else { Text(piece.text) },
+      text: digits else Text(in_full),
+      may_be_barrio: piece.may_be_barrio(),
+      is_before_city: is_before_city(pieces, at),
+      is_after_city_of: is_after_city_of(pieces, at),
+    }
+  })
+}
+
+// A run of letters and digits, and the gap between it and the next. The last one's gap is "".
+data Piece { text: Str, gap: Str }
+
+const word_bytes = ascii_set_where(c => c is 'a'..='z' | '0'..='9')
+
+fn pieces_of(folded: Str) -> List<Piece> {
+  var pieces = List<Piece>(), start = next_piece(folded, 0)
   while start < folded.size {
     end = folded.bytes.skip(start, word_bytes)
-    next = next_word(folded, end)
-    (word, gap) = (folded[start..end], folded[end..next])
-    goes_on = next < folded.size and not gap.has(',')
-    may_be_barrio = word == "bo" and goes_on and (gap[0] == '.' or gap[0].is_space())
-    in_full = if may_be_barrio and is_at_start { "barrio" } else { spelled_out(word) else word }
-    is_at_start = is_at_start and is_filler(in_full)
-    is_before_city = goes_on and folded[next..folded.bytes.skip(next, word_bytes)] == "city"
-    is_joined = (not all.is_empty() and gap_before == "-") or (goes_on and gap == "-")
-    digits = if word == "i" and is_joined { none } else { numerals.in_digits(word) }
-    all.push(Word {
-      numeral: if digits is none { none } else { Text(word) },
-      text: digits else Text(in_full),
-      may_be_barrio,
-      is_before_city,
-      is_after_city_of,
+    next = next_piece(folded, end)
+    pieces.push(Piece {
+      text: folded[start..end],
+      gap: if next < folded.size { folded[end..next] } else { "" },
     })
 
-    gap_before = gap
-    is_after_city_of =
-      goes_on and word == "of" and all.size >= 2 and all[all.size - 2].text == "city"
     start = next
   }
 
-  all
+  pieces
 }
 
-// Where the first word at or after `from` starts, or else the text's end.
-fn next_word(text: Str, from: Int) -> Int {
+// Where the first piece at or after `from` starts, or else the text's end.
+fn next_piece(text: Str, from: Int) -> Int {
   if text.bytes[from..].find_in(word_bytes) is some(offset) { from + offset } else { text.size }
 }
+
+// Whether another piece follows it, with no comma between.
+fn Piece.goes_on(self) -> Bool { not @gap.is_empty() and not @gap.has(',') }
+
+// ## The rules for a word
+
+table spelled_out(word: Str) -> Str {
+  "sto"  => "santo"
+  "sta"  => "santa"
+  "sn"   => "san"
+  "gen"  => "general"
+  "pres" => "president"
+  "pob"  => "poblacion"
+  "mt"   => "mount"
+  else   => word
+}
+
+// These say what sort of place it is, and people add them or leave them out as they like.
+fn is_filler(word: Str) -> Bool {
+  word is "barangay" | "brgy" | "bgy" | "barrio" | "sitio" | "city" | "municipality" | "of"
+}
+
+fn Piece.may_be_barrio(self) -> Bool {
+  @text == "bo" and @goes_on() and (@gap[0] == '.' or @gap[0].is_space())
+}
+
+// "Bo." only means Barrio before this, as in "Brgy. Bo. Obrero" and not in "Tam Bo Norte".
+fn start_of_name(pieces: [Piece]) -> Int {
+  pieces.find_where(piece => not (is_filler(piece.text) or piece.may_be_barrio())) else pieces.size
+}
+
+// The i of Tab-i is a letter, and not a numeral.
+fn is_a_joined_i(pieces: [Piece], at: Int) -> Bool {
+  pieces[at].text == "i" and (pieces[at].gap == "-" or (at > 0 and pieces[at - 1].gap == "-"))
+}
+
+fn is_before_city(pieces: [Piece], at: Int) -> Bool {
+  pieces[at].goes_on() and pieces[at + 1].text == "city"
+}
+
+fn is_after_city_of(pieces: [Piece], at: Int) -> Bool {
+  pieces[..at] is [.., city, of] and city.text == "city" and of.text == "of" and of.goes_on()
+}
+
+// ## Keys
 
 // A key has no spaces, since "Lapu-Lapu" is also written "Lapulapu".
 pub fn key(text: Str) -> Text {
@@ -189,6 +231,8 @@ fn is_a_run_from(all: [Text], start: Int, wanted: Str) -> Bool {
   false
 }
 
+// ## What the claims mean
+
 // Claims use these in place of `words` and `key`, which a proof doesn't know to return. So they
 // hold however a text is split into words, and that's left to the tests.
 pub spec fn words_of(text: Str) -> [Text] { words_if_any(text) else [] }
@@ -204,10 +248,10 @@ fn words_if_any(text: Str) -> List<Text>? { words(text) }
 pub spec fn names_a_city(text: Str) -> Bool {
   opaque
 
-  (with_filler_if_any(text) else []).any(word => word.text == "city")
+  (all_words_if_any(text) else []).any(word => word.text == "city")
 }
 
-fn with_filler_if_any(text: Str) -> List<Word>? { with_filler(text) }
+fn all_words_if_any(text: Str) -> List<Word>? { all_words(text) }
 
 spec fn marked_words_of(text: Str) -> [Word] { marked_words_if_any(text) else [] }
 
