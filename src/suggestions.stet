@@ -41,23 +41,34 @@ export query list(user: User, db: State, typed: Said) -> List<Suggestion> {
 // A key that may have been meant. It has no slips if it only goes on from what was typed.
 data Guess { key: Text, slips: Int, words_typed: Int, ids: Set<Text> }
 
+fn Guess.finds_all_of(self, other: Guess) -> Bool { other.ids.all(id => @ids.has(id)) }
+
 // The words that may have been meant, which needn't be any place's whole name. "Santa Crus" gives
 // Santa Cruz, since offering Santa Cruz Sur would hide Santa Cruz Norte.
 export query respellings(_: User, db: State, said: Said) -> List<Suggestion> {
   var taken = List<Guess>(), offered = List<Suggestion>()
   for guess in guesses(db, names_in(said)) {
-    // One that finds nothing new has to be closer than the others, without adding a word.
-    wider = taken.filter(other => guess.ids.all(id => other.ids.has(id)))
-    if wider.any(other => other.slips <= guess.slips) { continue }
-    name = with_plain_lead_in(wording.for_key(db, guess.key) else continue)
-    if not wider.is_empty() and spelling.words(name).size > guess.words_typed { continue }
-
+    name = name_to_offer(db, guess, taken) else continue
     taken.push(guess)
     offered.push(Suggestion { name, places: guess.ids.size })
     if offered.size == max_suggestions { break }
   }
 
   offered
+}
+
+// Returns none if the guess isn't worth offering beside those that are already `taken`. One that
+// finds no more than another does could hide a namesake, so it has to be closer to what was typed,
+// and add no word to that. For "Poblacon 7", Poblacion 7 then follows Poblacion.
+fn name_to_offer(db: State, guess: Guess, taken: [Guess]) -> Text? {
+  wider = taken.filter(other => other.finds_all_of(guess))
+  if wider.is_empty() { return wording.for_key(db, guess.key) }
+
+  is_closer = wider.all(other => guess.slips < other.slips)
+  if not is_closer { return none }
+  name = try wording.for_key(db, guess.key)
+  adds_a_word = spelling.words(name).size > guess.words_typed
+  if adds_a_word { none } else { name }
 }
 
 // Those that find the most places come first.
@@ -96,11 +107,4 @@ fn all_keys(db: State) -> List<Text> {
   }
 
   keys
-}
-
-// "Zone 1 Poblacion" also finds every Poblacion, and the same name written "Zone I (Pob.)" doesn't.
-fn with_plain_lead_in(name: Str) -> Text {
-  plain = spelling.words(name).map(word => wording.capitalized(word)).join(" ")
-  finds_more = lead_ins.splits(plain).size > lead_ins.splits(name).size
-  if finds_more and spelling.key(plain) == spelling.key(name) { plain } else { Text(name) }
 }

@@ -3,11 +3,21 @@ import text_search
 import unicode
 import ../share/numerals
 import ../share/spelling
+import ./lead_ins
 import ./state { State }
 
-// What to type in order to search for just this key: a whole name if one has it, or else part of
-// one. It has no comma, which would end the name.
+// What to type in order to search for just this key. That's how a place's record has it, unless
+// plain words would find more: "Zone 1 Poblacion" also finds every Poblacion, since it starts with
+// a lead-in, and "Zone I (Pob.)" doesn't.
 pub fn for_key(db: State, key: Str) -> Text? {
+  recorded = try as_recorded(db, key)
+  plain = spelling.words(recorded).map(word => capitalized(word)).join(" ")
+  has_more_lead_ins = lead_ins.splits(plain).size > lead_ins.splits(recorded).size
+  if has_more_lead_ins and spelling.key(plain) == key { plain } else { recorded }
+}
+
+// A whole name if one has this key, or else part of one. It has no comma, which would end the name.
+fn as_recorded(db: State, key: Str) -> Text? {
   places = db.places.all_with_key(it => it.name, key).values()
   names = Set.of(places.flat_map(place => place.entry.all_names())).into_list()
   whole = names.filter(name => spelling.key(name) == key and not name.has(','))
@@ -45,4 +55,4 @@ fn written_in(name: Str, word: Str) -> Text {
   capitalized(word)
 }
 
-pub fn capitalized(word: Str) -> Text { word[..1].upper_ascii() + word[1..] }
+fn capitalized(word: Str) -> Text { word[..1].upper_ascii() + word[1..] }
