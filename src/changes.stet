@@ -5,12 +5,12 @@ import ../share/entries { Entry }
 import ./access
 import ./account
 import ./differences { Difference }
+import ./duplicates
 import ./look_alikes
 import ./records { Change }
 import ./review { Case }
 import ./state { State }
 import ./summaries { Summary }
-import ./vetting
 
 pub type Status = waiting | approved | declined | withdrawn
 
@@ -104,7 +104,7 @@ pub fn shown(db: State, user: User, id: Str, change: Change) -> ShownChange {
     review: if is_to_review {
       Review {
         case: Case { change_id: id, current: before },
-        is_duplicate: vetting.is_duplicate(db, proposal.place_id, before, after),
+        is_duplicate: duplicates.would_become_a_duplicate(db, proposal.place_id, before, after),
         alike: look_alikes.namesakes(db, proposal.place_id, after).alike,
       }
     } else {

@@ -89,12 +89,12 @@ pub fn Model.would_duplicate(self, change: Waiting) -> Bool {
   @places.any((id, other) => {
     was_one = @places.get(change.place_id) is some(now)
       and now.name == after.name
-      and is_copy_of(now, other)
-    id != change.place_id and is_copy_of(after, other) and not was_one
+      and is_duplicate_of(now, other)
+    id != change.place_id and is_duplicate_of(after, other) and not was_one
   })
 }
 
-fn is_copy_of(entry: Entry, other: Entry) -> Bool {
+fn is_duplicate_of(entry: Entry, other: Entry) -> Bool {
   if not (entry.is_listed and other.is_listed) { return false }
   if entry.province is none or (entry.kind is :village and entry.town is none) {
     return entry == other
@@ -338,15 +338,15 @@ pub fn Model.row_outcome(self, id: Str, was: Entry, fixes: [Fix]) -> (Entry, Boo
   (after, edits.any(fix => has_changed(was, now, fix) and not @is_already_so(now, fix)))
 }
 
-// Whether a file that led to `confirmed` made this place a copy of another. It didn't if the place
-// was one anyway, unless its own row would have been enough.
-pub fn Model.is_made_a_copy(self, confirmed: Model, id: Str) -> Bool {
+// Whether a file that led to `confirmed` made this place a duplicate of another. It didn't if the
+// place was one anyway, unless its own row would have been enough.
+pub fn Model.is_made_a_duplicate(self, confirmed: Model, id: Str) -> Bool {
   (before, after) = (@places[id], confirmed.places[id])
   confirmed.places.any((other_id, other) => {
     earlier = @places[other_id]
     was_one_anyway = before.name == after.name
-      and is_copy_of(before, other)
-      and (is_copy_of(before, earlier) or not is_copy_of(after, earlier))
-    other_id != id and is_copy_of(after, other) and not was_one_anyway
+      and is_duplicate_of(before, other)
+      and (is_duplicate_of(before, earlier) or not is_duplicate_of(after, earlier))
+    other_id != id and is_duplicate_of(after, other) and not was_one_anyway
   })
 }

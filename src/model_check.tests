@@ -392,7 +392,7 @@ fn World.correct_by_file(edit self, edits: RowEdits, meanwhile: [Action]) {
 
   changed = ids.filter(id => confirmed.places[id] != @model.places[id])
   for at, id in ids {
-    if changed.has(id) and @model.is_made_a_copy(confirmed, id) { mistakes.push(at + 2) }
+    if changed.has(id) and @model.is_made_a_duplicate(confirmed, id) { mistakes.push(at + 2) }
   }
 
   ticks =

@@ -7,6 +7,7 @@ import ./access
 import ./columns { Column }
 import ./corrections_file
 import ./downloaded { Downloaded }
+import ./duplicates
 import ./file_rules
 import ./merging
 import ./offices { OfficeIds }
@@ -167,5 +168,5 @@ fn duplicates_after(db: State, corrections: [Correction]) -> List<Text> {
 
   corrections
     .map(it => copy it.place_id)
-    .filter(id => vetting.has_become_a_duplicate(db, confirmed, id))
+    .filter(id => duplicates.has_become_a_duplicate(db, confirmed, id))
 }

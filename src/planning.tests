@@ -143,7 +143,7 @@ test "two downloads of one place can't both be in a file, and nor can a made-up 
 
 fn rows_with_mistakes(preview: Preview) -> List<Int> { preview.mistakes.map(it => it.number) }
 
-test "two rows can't make twins between them" {
+test "two rows can't make duplicates between them" {
   play(() => {
     leyte = Leyte()
     amend(leyte.editor, leyte.jaro, entry => entry.town = "Dulag")
@@ -153,13 +153,13 @@ test "two rows can't make twins between them" {
   })
 }
 
-test "twins that an earlier release saved can still be corrected, but not by both moving" {
+test "duplicates that an earlier release saved can still be corrected, but not by both moving" {
   var db = directory_with(village("Bo. Obrero", "Palo", :leyte))
   db.places.insert("2", Place { entry: village("Barrio Obrero", "Palo", :leyte), change_id: "2" })
-  var twin = db.changes.get("1") else panic("it has that change")
-  twin.proposal.place_id = "2"
-  twin.outcome = :approved(Approval("edna", Moment.epoch(), none, access.place(db, "2").entry))
-  db.changes.insert("2", twin)
+  var second = db.changes.get("1") else panic("it has that change")
+  second.proposal.place_id = "2"
+  second.outcome = :approved(Approval("edna", Moment.epoch(), none, access.place(db, "2").entry))
+  db.changes.insert("2", second)
 
   file = spreadsheet.file_of(db, ["1", "2"])
   given_south = plan(db, corrections_file.rows_of(file.replace(",yes", "South,yes")), [])

@@ -3,6 +3,7 @@ import calls { Edit }
 import server/backend { Tx, User }
 import ../share/entries { Entry }
 import ./access
+import ./duplicates
 import ./records { Change, Note, Proposal }
 import ./review
 import ./state { State }
@@ -65,7 +66,7 @@ export mutation withdraw(user: User, edit db: State, id: Text) {
 // An editor's own change needs nobody else's approval.
 fn submit(edit db: State, tx: Tx, id: Str, proposal: Proposal) {
   after = review.outcome_of(proposal, proposal.was)
-  vetting.check_is_no_duplicate(db, proposal.place_id, proposal.was, after)
+  duplicates.check_is_no_duplicate(db, proposal.place_id, proposal.was, after)
   if access.may_approve(tx.role) {
     db.changes.insert(id, Change { proposal })
     review.put_into_effect(edit db, tx, id, proposal)

@@ -75,26 +75,6 @@ test "a place can't be given an office that has closed, but may keep one" {
   })
 }
 
-test "a place isn't listed twice, but a namesake that may be another is let in" {
-  play(() => {
-    editor = signed_in("admin")
-    palo = Entry { ..village("Santo Niño", "Palo", :leyte), landmark: "Pier" }
-    id = add(editor, palo)
-    expect add(editor, village("Sto. Nino", "PALO", :leyte)) fails e
-      and e.message.starts_with("That place is already in the directory.")
-
-    _ = add(editor, Entry { ..palo, landmark: "Market" })
-    _ = add(editor, village("Santo Niño", "Palo", :cebu))
-    _ = add(editor, village("Santo Niño", none, :leyte, add_office(editor, "Ormoc")))
-    vague = add(editor, village("Santo Niño", none, :leyte))
-    expect amend(editor, vague, entry => entry.town = "Palo") fails e and e.kind is :invalid
-
-    amend(editor, id, entry => entry.is_listed = false)
-    _ = add(editor, palo)
-    expect amend(editor, id, entry => entry.is_listed = true) fails e and e.kind is :invalid
-  })
-}
-
 test "a place can't have endless nicknames or old names" {
   play(() => {
     entry = each(
@@ -116,29 +96,5 @@ test "a place that has come to have too many names can still be corrected" {
     amend(editor, id, entry => entry.town = "Palo")
     saved = entry_of(editor, id)
     expect (saved.nicknames.size, saved.old_names.size) == (13, 13) and saved.town == "Palo"
-  })
-}
-
-test "a place can't be renamed into a copy of one that used to have its name" {
-  play(() => {
-    editor = signed_in("admin")
-    id = add(editor, village("San Isidro", "Palo", :leyte))
-    _ = add(editor, Entry { ..village("Mabini", "Palo", :leyte), old_names: ["San Isidro"] })
-    amend(editor, id, entry => entry.nicknames = ["Ibaba"])
-    expect amend(editor, id, entry => entry.name = "Mabini") fails e
-      and e.message.starts_with("That place is already in the directory.")
-  })
-}
-
-test "a place with a blank may be renamed to a namesake's name, since its old name still differs" {
-  play(() => {
-    editor = signed_in("admin")
-    _ = add(editor, village("Luna", none, :leyte))
-    id = add(editor, village("Mabini", none, :leyte))
-    amend(
-      if each(true, false) { editor } else { joined("carlo") },
-      id,
-      entry => entry.name = "Luna",
-    )
   })
 }

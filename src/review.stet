@@ -4,6 +4,7 @@ import server/backend { Staff, Tx }
 import server/private_rows { Private }
 import ../share/entries { Entry }
 import ./access
+import ./duplicates
 import ./merging
 import ./on_record
 import ./records { Approval, Change, Note, Place, Proposal, Reason, Refusal }
@@ -41,7 +42,7 @@ export mutation approve(_: Staff, edit db: State, edit tx: Tx, seen: Seen<Case>)
   // The only other reasons to refuse are that it would list a place twice, or give it an office
   // that isn't open.
   claim if fails and is_as_seen {
-    vetting.check_is_no_duplicate failed _ or names_a_closed_office
+    duplicates.check_is_no_duplicate failed _ or names_a_closed_office
   }
 
   // A change that's refused goes on waiting.
@@ -89,7 +90,7 @@ pub fn put_into_effect(edit db: State, tx: Tx, change_id: Str, proposal: Proposa
   before = db.places.get(proposal.place_id)?.entry
   after = outcome_of(proposal, before)
   vetting.check_office(db, before, after)
-  vetting.check_is_no_duplicate(db, proposal.place_id, before, after)
+  duplicates.check_is_no_duplicate(db, proposal.place_id, before, after)
 
   approval = Approval(tx.user_id, tx.now, before, after)
   db.changes.put(change_id, Change { proposal, outcome: :approved(approval) })
@@ -104,7 +105,7 @@ pub fn add_approved(edit db: State, tx: Tx, proposal: Proposal) -> Bool {
   id = proposal.place_id
   after = outcome_of(proposal, none)
   vetting.check_office(db, none, after)
-  if vetting.is_duplicate(db, id, none, after) { return false }
+  if duplicates.would_become_a_duplicate(db, id, none, after) { return false }
 
   approval = Approval(tx.user_id, tx.now, none, after)
   db.changes.insert(id, Change { proposal, outcome: :approved(approval) })
@@ -181,7 +182,7 @@ pub fn correct_together(edit db: State, edit tx: Tx, corrections: [Correction], 
     db.places.put(place_id, Place { entry: after, change_id })
   }
 
-  if corrections.any(it => vetting.has_become_a_duplicate(original, db, it.place_id)) {
+  if corrections.any(it => duplicates.has_become_a_duplicate(original, db, it.place_id)) {
     fail calls.invalid("That would list a place twice.")
   }
 }
