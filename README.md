@@ -88,7 +88,7 @@ src/model_check.tests compares the server with a plain model, over generated day
 | src/waiting_proof.stet | The proof that a waiting change doesn't alter an answer |
 | src/on_record.stet | What the claims mean by "on record", "rules out" and "twins" |
 | src/state.stet, src/records.stet, src/row_rules.stet | What's saved, and the rules for every write |
-| src/proposals.stet, src/review.stet, src/merging.stet | From a proposal to a changed place |
+| src/proposals.stet, src/review.stet, src/approvals.stet, src/merging.stet | From a proposal to a changed place |
 | src/spreadsheet.stet, src/downloaded.stet, src/corrections_file.stet, src/planning.stet | From a download to the corrections that it comes back with |
 | src/file_rules.stet | What the claims about those corrections mean |
 | src/access.stet, src/privacy.stet | Who may do what, and the proof that a reason is private |

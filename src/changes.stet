@@ -4,6 +4,7 @@ import server/store
 import ../share/entries { Entry }
 import ./access
 import ./account
+import ./approvals
 import ./differences { Difference }
 import ./duplicates
 import ./look_alikes
@@ -71,7 +72,7 @@ export query list(user: User, db: State, shelf: Shelf?, cursor: Text) -> ChangeP
 // What one of the user's own changes would make of the place now, so that they can revise it.
 export query wanted(user: User, db: State, id: Text?) -> Entry? {
   proposal = access.own_change(db, user, id else return none).proposal
-  review.outcome_of(proposal, db.places.get(proposal.place_id)?.entry)
+  approvals.outcome_of(proposal, db.places.get(proposal.place_id)?.entry)
 }
 
 pub fn shown(db: State, user: User, id: Str, change: Change) -> ShownChange {
@@ -82,7 +83,7 @@ pub fn shown(db: State, user: User, id: Str, change: Change) -> ShownChange {
       and result.differences == differences.between(
         db,
         case.current,
-        review.outcome_of(change.proposal, case.current),
+        approvals.outcome_of(change.proposal, case.current),
         change.proposal.was,
       )
   }
@@ -120,7 +121,7 @@ fn versions(db: State, change: Change) -> (Entry?, Entry) {
     :approved(approval) => (approval.before, approval.after)
     :waiting => {
       current = db.places.get(proposal.place_id)?.entry
-      (current, review.outcome_of(proposal, current))
+      (current, approvals.outcome_of(proposal, current))
     }
     :declined(_) | :withdrawn => (proposal.was, proposal.wanted)
   }

@@ -2,10 +2,10 @@
 // downloaded.stet which place a ref stands for and whether a cell was edited, and calls nothing
 // else that it judges.
 import ../share/entries { Entry }
+import ./approvals { Correction }
 import ./columns { Column }
 import ./downloaded { Downloaded }
 import ./place_file { Cells, Row }
-import ./review { Correction }
 import ./state { State }
 
 pub spec fn start_of(db: State, row: Row) -> Downloaded? { downloaded.by_ref(db, row.ref) }

@@ -3,9 +3,9 @@ import calls
 import server/backend { Staff, Tx }
 import ../share/entries { Entry, has_name }
 import ../share/spelling
+import ./approvals
 import ./import_file { NewPlace }
 import ./records { Note, Proposal }
-import ./review
 import ./row_rules
 import ./sample
 import ./state { State }
@@ -51,7 +51,7 @@ fn add_all(edit db: State, edit tx: Tx, places: [NewPlace], note: Note) -> Impor
 
     (id, wanted) = (tx.new_id(), place.entry)
     proposal = Proposal { place_id: id, was: none, wanted, note, author_id: tx.user_id, at: tx.now }
-    if review.add_approved(edit db, tx, proposal) {
+    if approvals.add_approved(edit db, tx, proposal) {
       imported.added += 1
     } else {
       imported.skipped += 1

@@ -14,6 +14,7 @@ import server/http
 import server/private_rows
 import server/saved_state
 import ./access
+import ./approvals
 import ./changes
 import ./people
 import ./privacy
@@ -34,8 +35,8 @@ claim never uses access.reason except [changes.shown]
 claim never uses records.Approval.new except [
   review.approve,
   proposals.submit,
-  review.add_approved,
-  review.correct_together,
+  approvals.add_approved,
+  approvals.correct_together,
 ]
 
 claim never uses calls.Seen.of
@@ -43,9 +44,9 @@ claim never uses calls.Seen.of
 // A place only changes by an approval, so it's enough for these three to prove that they make no
 // twins.
 claim never uses records.Approval.new except [
-  review.put_into_effect,
-  review.add_approved,
-  review.correct_together,
+  approvals.put_into_effect,
+  approvals.add_approved,
+  approvals.correct_together,
 ]
 
 fn main() {

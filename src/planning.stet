@@ -4,6 +4,7 @@ import calls
 import fields
 import ../share/entries { Entry }
 import ./access
+import ./approvals { Correction }
 import ./columns { Column }
 import ./corrections_file
 import ./downloaded { Downloaded }
@@ -13,7 +14,6 @@ import ./merging
 import ./offices { OfficeIds }
 import ./place_file { Row }
 import ./records { Place }
-import ./review { Correction }
 import ./state { State }
 import ./vetting
 

@@ -2,9 +2,9 @@
 import codec
 import json
 import sha256
+import ./approvals { Correction }
 import ./differences { Difference }
 import ./planning { EditedRow, Mistake, Plan }
-import ./review { Correction }
 import ./state { State }
 import ./summaries { Summary }
 

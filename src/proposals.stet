@@ -3,6 +3,7 @@ import calls { Edit }
 import server/backend { Tx, User }
 import ../share/entries { Entry }
 import ./access
+import ./approvals
 import ./duplicates
 import ./records { Change, Note, Proposal }
 import ./review
@@ -50,7 +51,9 @@ export mutation correct(
   was = access.place(db, place_id).entry
   wanted = vetting.vetted(db, change.over(was), was)
   proposal = Proposal { place_id, was, wanted, note, author_id: user.id, at: tx.now }
-  if review.outcome_of(proposal, was) == was { fail calls.invalid("You haven't changed anything.") }
+  if approvals.outcome_of(proposal, was) == was {
+    fail calls.invalid("You haven't changed anything.")
+  }
 
   id = tx.new_id()
   submit(edit db, tx, id, proposal)
@@ -65,11 +68,11 @@ export mutation withdraw(user: User, edit db: State, id: Text) {
 
 // An editor's own change needs nobody else's approval.
 fn submit(edit db: State, tx: Tx, id: Str, proposal: Proposal) {
-  after = review.outcome_of(proposal, proposal.was)
+  after = approvals.outcome_of(proposal, proposal.was)
   duplicates.check_is_no_duplicate(db, proposal.place_id, proposal.was, after)
   if access.may_approve(tx.role) {
     db.changes.insert(id, Change { proposal })
-    review.put_into_effect(edit db, tx, id, proposal)
+    approvals.put_into_effect(edit db, tx, id, proposal)
   } else if is_already_waiting(db, proposal) {
     fail calls.invalid("The same change is already waiting for the editor.")
   } else {

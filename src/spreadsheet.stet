@@ -6,6 +6,7 @@ import extra/data_table { Query }
 import server/backend { Staff, Tx }
 import ../share/files
 import ./access
+import ./approvals
 import ./corrections_file
 import ./directory
 import ./downloaded
@@ -13,7 +14,6 @@ import ./place_file { FileKind }
 import ./planning { Plan }
 import ./previews { Preview }
 import ./records { Note }
-import ./review
 import ./state { State }
 
 const max_download_bytes = 1_000_000
@@ -58,7 +58,7 @@ export mutation confirm(
   note: Note,
 ) -> Int {
   // It makes the corrections of a plan that has no mistake and the preview's fingerprint, or none.
-  claim before review.correct_together(_, _, corrections, _) {
+  claim before approvals.correct_together(_, _, corrections, _) {
     last plan_for returned planned
       and planned.mistakes.is_empty()
       and identical(corrections, planned.corrections)
@@ -70,7 +70,7 @@ export mutation confirm(
     fail calls.invalid("Nothing was changed. Look at a fresh preview.").with_code(files.out_of_date)
   }
 
-  review.correct_together(edit db, edit tx, plan.corrections, note)
+  approvals.correct_together(edit db, edit tx, plan.corrections, note)
   plan.corrections.size
 }
 

@@ -1,10 +1,10 @@
 // What the changes that are waiting for the editor would do to a lookup. They only bring cautions.
 // `entries` has the places that the lookup's readings find now, by id.
 import ../share/entries { Entry }
+import ./approvals
 import ./candidates
 import ./narrowing { Clue }
 import ./readings { Reading }
-import ./review
 import ./state { State }
 import ./summaries { Summary }
 
@@ -20,7 +20,7 @@ pub fn count_namesakes(db: State, entries: Map<Text, Entry>, readings: [Reading]
   db.changes.all_by(it => it.waiting).values().count(change => {
     place_id = change.proposal.place_id
     if entries.has(place_id) { return false }
-    after = review.outcome_of(change.proposal, db.places.get(place_id)?.entry)
+    after = approvals.outcome_of(change.proposal, db.places.get(place_id)?.entry)
     readings.any(it => it.finds(after))
   })
 }
@@ -39,7 +39,7 @@ pub fn may_return(
     id = change.proposal.place_id
     entry = entries.get(id) else continue
     if id == left_id or places.has(id) { continue }
-    after = review.outcome_of(change.proposal, entry)
+    after = approvals.outcome_of(change.proposal, entry)
     if would_remain(db, id, after, readings, clues) { places[id] = Summary(id, entry) }
   }
 
