@@ -15,8 +15,8 @@ import ./proposals
 import ./reset
 import ./review
 import ./spreadsheet
-import ./suggestions
 import ./state { database }
+import ./suggestions
 
 // To keep one user from filling the server, add `calls_per_tenant` (`stet doc OVERLOAD`).
 pub fn config() -> http.Config {
@@ -44,7 +44,6 @@ pub fn add(edit router: backend.Router) {
   router.with(http.Options { max_body: 14_000_000 }, group => spreadsheet.add_routes(edit group))
   suggestions.add_routes(edit router)
   backend.add_sign_out(edit router, database)
-  router.background(() => account_mail.send_codes(database))
   router.background(() => account_mail.send_links(database))
 }
 
