@@ -124,7 +124,7 @@ fn is_a_joined_i(pieces: [Piece], at: Int) -> Bool {
 }
 
 fn is_before_city(pieces: [Piece], at: Int) -> Bool {
-  pieces[at].goes_on() and pieces[at + 1].text == "city"
+  pieces[at..] is [piece, next, ..] and piece.goes_on() and next.text == "city"
 }
 
 fn is_after_city_of(pieces: [Piece], at: Int) -> Bool {
@@ -304,4 +304,22 @@ spec fn are_in_a_row(all: [Text], typed: [Text]) -> Bool {
 pub proof fn first_words_find(text: Str, typed: [Text], count: Int) {
   require has_words(text, typed) and 0 < count <= typed.size
   claim has_run(text, typed[..count].join(""))
+
+  if are_in_a_row(words_of(text), typed) {
+    first_words_are_a_run(words_of(text), typed, count)
+  } else {
+    first_words_are_a_run(shortened(marked_words_of(text)), typed, count)
+  }
+}
+
+proof fn first_words_are_a_run(all: [Text], typed: [Text], count: Int) {
+  require are_in_a_row(all, typed) and 0 < count <= typed.size
+  claim is_run_of(all, typed[..count].join(""))
+
+  prove every start in 0..=all.size - typed.size {
+    if all[start..start + typed.size] == typed {
+      all[start..start + count] == typed[..count]
+        and has_run_from(all, start, all.size, typed[..count].join(""))
+    }
+  }
 }

@@ -106,6 +106,11 @@ export query find(_: User, db: State, said: Said, answers: List<Answer>) -> Look
   proof the_meant_place_remains(db, said, parse(db, said).name_key, name_keys, answers)
   proof counts_agree(db, name_keys, left, places.map(place => place.id))
   prove places.size == left.size
+  prove if left.size == 1 { places[0].id == left[0].id }
+  prove every id: Text {
+    places.map(it => it.id).has(id) == left.map(it => it.id).has(id)
+  }
+
   prove every detail: Detail {
     narrowing.is_asked(detail, clues) == answers.any(answer => answer.detail == detail)
   }
