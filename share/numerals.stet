@@ -5,7 +5,11 @@ const numerals: List<Text> = [
   "xi", "xii", "xiii", "xiv", "xv", "xvi", "xvii", "xviii", "xix", "xx",
 ]
 
-pub fn in_digits(word: Str) -> Text? { numerals.find_where(it => it == word).map(at => "{at + 1}") }
+pub fn in_digits(word: Str) -> Text? {
+  // Every word of every name is asked about, and this turns nearly all of them away at once.
+  if not word.bytes.all(letter => letter is 'i' | 'v' | 'x') { return none }
+  numerals.find_where(it => it == word).map(at => "{at + 1}")
+}
 
 // The number, in digits, of each numeral that starts with these letters.
 pub fn starting_with(letters: Str) -> List<Text> {

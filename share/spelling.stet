@@ -189,8 +189,7 @@ fn runs(all: [Text]) -> List<Text> {
   keys
 }
 
-// Whether the key is one of those that find this name. It doesn't list them, since a long name has
-// hundreds, and every lookup asks this of every waiting change.
+// Whether the key is one of those that find this name.
 pub fn finds(wanted: Str, text: Str) -> Bool {
   claim result == has_run(text, wanted)
 
@@ -198,37 +197,18 @@ pub fn finds(wanted: Str, text: Str) -> Bool {
   is_a_run(texts(marked), wanted) or is_a_run(without_initials(marked), wanted)
 }
 
+// Every lookup asks this of every waiting change, and a long name has hundreds of runs. Each is
+// part of the whole, which is much quicker to look in.
 fn is_a_run(all: [Text], wanted: Str) -> Bool {
   claim result == is_run_of(all, wanted)
 
-  for start in 0..all.size {
-    if is_a_run_from(all, start, wanted) { return true }
+  prove every start in 0..all.size {
+    every last in start..all.size { all.join("").contains(all[start..last + 1].join("")) }
+  } by {
+    a_run_is_in_the_whole(all, start, last + 1)
   }
 
-  false
-}
-
-fn is_a_run_from(all: [Text], start: Int, wanted: Str) -> Bool {
-  require 0 <= start < all.size
-  claim result == has_run_from(all, start, all.size, wanted)
-
-  var run = ""
-  for last in start..all.size {
-    invariant run == all[start..last].join("") and not has_run_from(all, start, last, wanted)
-
-    run.add(all[last])
-    if run == wanted { return true }
-    if not wanted.starts_with(run) {
-      prove every later in last..all.size {
-        all[start..later + 1].join("")
-          == all[start..last + 1].join("") + all[last + 1..later + 1].join("")
-      }
-
-      return false
-    }
-  }
-
-  false
+  all.join("").contains(wanted) and runs(all).has(wanted)
 }
 
 // ## What the claims mean
@@ -322,4 +302,16 @@ proof fn first_words_are_a_run(all: [Text], typed: [Text], count: Int) {
         and has_run_from(all, start, all.size, typed[..count].join(""))
     }
   }
+}
+
+proof fn a_run_is_in_the_whole(all: [Text], start: Int, end: Int) {
+  require 0 <= start <= end <= all.size
+  claim all.join("").contains(all[start..end].join(""))
+
+  (before, run) = (all[..start].join(""), all[start..end].join(""))
+  prove all == all[..end] + all[end..]
+  prove all[..end] == all[..start] + all[start..end]
+  prove all.join("") == all[..end].join("") + all[end..].join("")
+  prove all[..end].join("") == before + run
+  prove all.join("")[before.size..before.size + run.size] == run
 }
