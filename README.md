@@ -19,7 +19,7 @@ It's written in Stet. Its tests and `stet run` need Node 22.15 or later.
 
     ADMIN_EMAIL=you@example.com ADMIN_PASSWORD='a long password' stet run --watch
 
-Open http://127.0.0.1:8081, sign in with those, press **Load a sample**, and search for San Isidro. The sample's offices are made up and places can't be deleted, so remove the folder data/ before you enter real ones. Invite clerks and editors under **People**. Until mail is set up, each invitation's link is printed. An admin can demote or disable any other admin.
+Open http://127.0.0.1:8081, sign in with those, press **Load a sample**, and search for San Isidro. The sample can only be loaded while there are no places or offices. Its offices are made up and places can't be deleted, so remove the folder data/ before you enter real ones. Invite clerks and editors under **People**. Until mail is set up, each invitation's link is printed. An admin can demote or disable any other admin.
 
     stet prove --thorough
     stet test --thorough --scripts
@@ -29,8 +29,8 @@ The numbers are those of the rules in NOTES.md.
 
 **Of a lookup,** for any saved places and any answers that the server is sent:
 - It lists each place that's in lookups and whose name, nickname or old name has the typed words in a row, with or without its middle initials, unless an answer rules it out. Every place that it lists has the name that was searched for, or one after its lead-ins, and is there once (1).
-- An answer rules a place out when, and only when, the place has that detail on record and it differs. A blank never does, and nor does "Doesn't know", or a city that's given as the province (21). So if the sender's name for it is on its record, and each answer is too or meets a blank, their place is never lost, and no other is given (2). A true answer that isn't on record, such as a second landmark or a full name without its initials, can still rule it out.
-- Whatever the text after any number of lead-ins lists by itself is listed with them too, given the same answers (19, 20). That's the text from its first word, and punctuation before that is only tested.
+- An answer rules a place out when, and only when, the place has that detail on record and it differs. A blank never does, and nor does "Doesn't know", or a city that's given as the province (20). So if the sender's name for it is on its record, and each answer is too or meets a blank, their place is never lost, and no other is given (2). A true answer that isn't on record, such as a second landmark or a full name without its initials, can still rule it out.
+- Whatever the text after any number of lead-ins lists by itself is listed with them too, given the same answers, and no other place is then given (19). That's the text from its first word, and punctuation before that is only tested.
 - The suggested question is the one whose worst answer leaves the fewest places, of those not yet asked. That number is exact for each question that's offered, blanks included (3).
 - It gives an office when, and only when, exactly one place remains and the office on its record is open. It never gives any other office (4).
 - No waiting change makes a difference to the places that it lists, or to the office that it gives (4).
@@ -74,7 +74,7 @@ These proofs are about calls that return, and take Stet's store and accounts on 
 That a place's office exists (12) is checked on every write, and isn't proved. Confirming a file checks again, as it writes, that each place is there once and hasn't changed, that its office is open, and that it's no duplicate. The proofs about files rest on those checks.
 
 ## What's only tested
-Everything on the page, and on the server: spellings, how ties are settled, which other questions are offered, the counts beside each answer, the details that are shown for a place, the cautions (including those for waiting corrections and for a purok or zone), the words after a name (including "City" and "City of"), that a lead-in isn't offered as an answer, which one is quoted, duplicates that have a blank, reading an import and its rows to check, downloads, suggestions (including that what's offered for a misspelling hides no place, 22), the directory's filters, inviting and disabling people, keeping visitors out, and keeping email addresses from clerks.
+Everything on the page, and on the server: spellings, how ties are settled, which other questions are offered, the counts beside each answer, the details that are shown for a place, the cautions (including those for waiting corrections and for a purok or zone), the words after a name (including "City" and "City of"), that a lead-in isn't offered as an answer, which one is quoted, duplicates that have a blank, reading an import and its rows to check, downloads, suggestions (including that what's offered for a misspelling hides no place, 21), the directory's filters, inviting and disabling people, keeping visitors out, and keeping email addresses from clerks.
 
 src/model_check.tests compares the server with a plain model, over generated days of proposals, approvals, closed offices, crashes, lookups and files of corrections. Other tests have several people acting at once, lost replies, and a crash during an approval or a confirmation. test/whole_country.py runs the built server with 42,000 places. There, a lookup with 3,000 matches took about 50 ms, or 130 ms after 39 lead-ins, and the server about 120 MB. A file that corrects 2,000 places took under 0.1 s to preview or confirm, and the largest, with 33,000, about 2 s.
 
