@@ -28,6 +28,7 @@ fn ranking(tab: BrowserTab) -> List<Text> {
 
 // ## Questions and answers
 
+// This is README.md's example.
 test "a clerk narrows 22 San Isidros to one, and only then sees an office" {
   set_time_limit(2m)
   play(() => {
