@@ -119,6 +119,16 @@ pub fn candidate(db: State, id: Str, entry: Entry, name_key: Str) -> Candidate {
     place.has(:town, key) == on_record.has(db, entry, name_key, :town, key)
   }
 
+  prove every name: Name {
+    matched.has(name)
+      == (([entry.name] + entry.old_names + entry.nicknames).has(name)
+        and spelling.has_run(name, name_key))
+  }
+
+  prove every key: Text {
+    place.has(:full_name, key) == (any name in matched { spelling.key_of(name) == key })
+  }
+
   prove every key: Text {
     place.has(:full_name, key) == on_record.has(db, entry, name_key, :full_name, key)
   }
